@@ -1,0 +1,16 @@
+# Notes
+
+## Open questions
+SPEC.md is a short brief. These are the choices that its owner is most likely to want a say in.
+- **Who pays for a copy that crosses?** The publisher's tenant pays for every copy of its message, since it's the publish that gets refused. So an importer with many subscribers spends the exporter's allowance. The exporter sees its usage by receiving tenant, and can withdraw the export.
+- **Is a copy charged when it's made, or when it's delivered?** The spec says both. Here a publish *holds* allowance for all its copies, and each becomes *usage* as it's handed to its subscriber's connection. A copy that never gets that far costs nothing.
+- **Does an allowance renew?** No. It's a cap on all the copies that a tenant has ever used, and the operator raises it to sell more.
+- **What does "translates subscriptions" ask for?** It's read as behavior: a subscription in the importer's names gets the exporter's matching messages, under those names. The broker does this by renaming each message, so it keeps no translated subscriptions that could outlive an agreement.
+
+## Rules that must always hold
+1. **My messages stay in my tenant,** unless, as I publish, I export that topic to another tenant and it imports it from me.
+2. **I get what I subscribed to, and nothing else:** once, in order, and under the name that my import gives it. If I fall too far behind I'm told, and never silently skipped.
+3. **I never go over my allowance.** A publish that doesn't fit is refused whole, before any copy goes out, and one that fits isn't refused for it.
+4. **I pay for exactly the copies of my messages that went out,** and for nobody else's.
+5. **Only someone with a current key of mine can act as me,** and only the operator can change my allowance.
+6. **What was confirmed survives a crash.** A withdrawn export or key doesn't come back, and usage isn't forgotten.
