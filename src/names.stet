@@ -1,0 +1,8 @@
+// The names that the operator gives out.
+
+// The name of a tenant, or the label of one of its keys.
+pub type Name = Text where is_name(it)
+
+fn is_name(text: Str) -> Bool {
+  1 <= text.size <= 32 and text.bytes.all(byte => byte is 'a'..='z' | '0'..='9' | '-')
+}

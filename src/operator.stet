@@ -1,0 +1,42 @@
+// The connection of an operator, who looks after the tenants.
+import server/listener
+import ./accounts { Count }
+import ./refusal { Refusal }
+import ./state { change, database }
+import ./wire { listing, parse_name }
+
+pub fn serve(edit connection: listener.Connection) {
+  connection.idle_timeout = 10m
+  loop {
+    connection.mark_idle()
+    line = connection.read_line(wire.max_line_size)
+    reply = respond(wire.words(line)) catch Refusal(refusal) {
+      if refusal.ends_connection() { fail refusal }
+      refusal.reply()
+    }
+
+    connection.send(reply)
+    connection.flush()  // The next request may end the connection, and this reply mustn't be lost.
+  }
+}
+
+fn respond(words: [Str]) -> Text {
+  match words {
+    ["TENANT", name] => {
+      tenant = parse_name(name)
+      change((state, _) => state.accounts.open(tenant))
+      "OK\n"
+    }
+    ["TENANTS"] => listing(database.state().accounts.names().map(name => "{name}"))
+    ["ALLOW", name, copies] => {
+      (tenant, wanted) = (parse_name(name), parse_count(copies))
+      "OK {change((state, _) => state.accounts.set_allowance(tenant, wanted))}\n"
+    }
+    ["TENANT" | "TENANTS" | "ALLOW", ..] => fail Refusal.bad
+    else => fail Refusal.unknown
+  }
+}
+
+fn parse_count(word: Str) -> Count {
+  Count.of(word.parse_digits(10) else fail Refusal.bad) else fail Refusal.bad
+}

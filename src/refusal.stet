@@ -1,0 +1,12 @@
+// Why a request was refused. The client gets "ERR" and the case's name, and nothing has changed.
+pub type Refusal =
+  | unknown      // There's no such command for this client. The connection ends.
+  | denied       // The sign-in failed. The connection ends.
+  | bad          // An argument is missing, malformed or out of range.
+  | missing      // What the request names doesn't exist.
+  | exists       // A tenant already has that name.
+  | unavailable  // The broker can't do that just now, as when its disk is full.
+
+pub fn Refusal.ends_connection(self) -> Bool { self is :unknown | :denied }
+
+pub fn Refusal.reply(self) -> Text { "ERR {@name}\n" }

@@ -1,0 +1,17 @@
+// The pieces that all requests and replies are made of.
+import ./names { Name }
+import ./refusal { Refusal }
+
+pub const max_line_size = 1024
+
+// A request's line is words with spaces between them, and the first is its command.
+pub fn words(line: [u8]) -> List<Str> { (line.utf8() else fail Refusal.unknown).words().list() }
+
+pub fn parse_name(word: Str) -> Name { Name.of(word) else fail Refusal.bad }
+
+// A reply of several lines, which begins with how many follow.
+pub fn listing(lines: [Text]) -> Text {
+  var reply = "OK {lines.size}\n"
+  for line in lines { reply.add("{line}\n") }
+  reply
+}
