@@ -17,6 +17,10 @@ pub fn Accounts.new() -> Accounts { Accounts {} }
 
 pub fn Accounts.names(self) -> List<Name> { @tenants.all().keys() }
 
+pub fn Accounts.check_exists(self, tenant: Name) {
+  if not @tenants.has(tenant) { fail Refusal.missing }
+}
+
 pub fn Accounts.open(edit self, tenant: Name) {
   if @tenants.has(tenant) { fail Refusal.exists }
   @tenants.insert(tenant, Account {})

@@ -1,6 +1,8 @@
 // The connection of an operator, who looks after the tenants.
 import server/listener
 import ./accounts { Count }
+import ./keyring
+import ./names { Name }
 import ./refusal { Refusal }
 import ./state { change, database }
 import ./wire { listing, parse_name }
@@ -32,9 +34,39 @@ fn respond(words: [Str]) -> Text {
       (tenant, wanted) = (parse_name(name), parse_count(copies))
       "OK {change((state, _) => state.accounts.set_allowance(tenant, wanted))}\n"
     }
-    ["TENANT" | "TENANTS" | "ALLOW", ..] => fail Refusal.bad
+    ["KEY", name, label] => "OK {issue_key(parse_name(name), parse_name(label))}\n"
+    ["KEYS", name] => listing(key_labels(parse_name(name)))
+    ["REVOKE", name, label] => {
+      revoke_key(parse_name(name), parse_name(label))
+      "OK\n"
+    }
+    ["TENANT" | "TENANTS" | "ALLOW" | "KEY" | "KEYS" | "REVOKE", ..] => fail Refusal.bad
     else => fail Refusal.unknown
   }
+}
+
+// Returns the key's secret, which can't be had again.
+fn issue_key(tenant: Name, label: Name) -> Text {
+  secret = keyring.new_secret()
+  change((state, _) => {
+    state.accounts.check_exists(tenant)
+    state.keyring.issue(tenant, label, secret)
+  })
+
+  secret
+}
+
+fn key_labels(tenant: Name) -> List<Text> {
+  state = database.state()
+  state.accounts.check_exists(tenant)
+  state.keyring.labels(tenant).map(label => "{label}")
+}
+
+fn revoke_key(tenant: Name, label: Name) {
+  change((state, tx) => {
+    tx.allow_when_full()
+    state.keyring.revoke(tenant, label)
+  })
 }
 
 fn parse_count(word: Str) -> Count {

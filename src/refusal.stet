@@ -2,11 +2,12 @@
 pub type Refusal =
   | unknown      // There's no such command for this client. The connection ends.
   | denied       // The sign-in failed. The connection ends.
+  | revoked      // The key that the client signed in with is no longer good. The connection ends.
   | bad          // An argument is missing, malformed or out of range.
   | missing      // What the request names doesn't exist.
   | exists       // A tenant already has that name.
   | unavailable  // The broker can't do that just now, as when its disk is full.
 
-pub fn Refusal.ends_connection(self) -> Bool { self is :unknown | :denied }
+pub fn Refusal.ends_connection(self) -> Bool { self is :unknown | :denied | :revoked }
 
 pub fn Refusal.reply(self) -> Text { "ERR {@name}\n" }

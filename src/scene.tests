@@ -13,9 +13,7 @@ pub fn with_broker(scene: fn()) {
   })
 }
 
-pub fn sign_in_operator(connection: Str) {
-  expect send(connection, "OPERATOR {operator_token}") == "OK\n"
-}
+pub fn sign_in_operator(connection: Str) { confirm(connection, "OPERATOR {operator_token}") }
 
 // Sends a line on the named connection, which stays open, and returns what comes back.
 pub fn send(connection: Str, line: Str) -> Text {
@@ -27,4 +25,32 @@ pub fn send_last(connection: Str, line: Str) -> Text {
   reply = write_bytes(connection, "{line}\n", 5s)
   expect reply.is_closed()
   reply.bytes().utf8_lossy()
+}
+
+// Returns what has arrived on the named connection.
+pub fn receive(connection: Str) -> Text { write_bytes(connection, "", 1s).bytes().utf8_lossy() }
+
+// Like `receive`, for a connection that has to end.
+pub fn receive_last(connection: Str) -> Text {
+  reply = write_bytes(connection, "", 1s)
+  expect reply.is_closed()
+  reply.bytes().utf8_lossy()
+}
+
+// Sends a line that has to get a plain OK.
+pub fn confirm(connection: Str, line: Str) { expect send(connection, line) == "OK\n" }
+
+// Returns the new key's secret.
+pub fn issue_key(tenant: Str, label: Str) -> Text {
+  reply = send("operator", "KEY {tenant} {label}")
+  copy reply.trim_end().strip_prefix("OK ") else panic("no key was issued")
+}
+
+// Adds a tenant and signs in its clients, which are the named connections. Returns their secret.
+pub fn add_tenant(tenant: Str, allowance: Int, clients: [Str]) -> ignorable Text {
+  confirm("operator", "TENANT {tenant}")
+  expect send("operator", "ALLOW {tenant} {allowance}") == "OK {allowance}\n"
+  secret = issue_key(tenant, "main")
+  for client in clients { confirm(client, "LOGIN {tenant} {secret}") }
+  secret
 }

@@ -5,9 +5,10 @@ import server/rules
 import server/saved_state
 import server/store
 import ./accounts { Accounts }
+import ./keyring { Keyring }
 import ./refusal { Refusal }
 
-pub type State { pub accounts: Accounts = Accounts() }
+pub type State { pub accounts: Accounts = Accounts(), pub keyring: Keyring = Keyring() }
 
 pub State is store.Tables
 

@@ -4,8 +4,11 @@ import tasks
 import server/auth_throttle
 import server/config
 import server/listener
+import ./client
+import ./names { Name }
 import ./operator
 import ./refusal { Refusal }
+import ./state { database }
 import ./wire
 
 pub const options: listener.Options = listener.Options {
@@ -26,6 +29,16 @@ fn sign_in_and_serve(edit connection: listener.Connection, operators: config.Tok
   connection.mark_idle()
   line = connection.read_line(wire.max_line_size)
   match wire.words(line)[..] {
+    ["LOGIN", tenant, secret] => {
+      source = auth_throttle.from_conn(connection.socket).unless_long_token_text(secret)
+      pass = admitted(
+        auth_throttle.attempt(
+          source,
+          () => database.state().keyring.sign_in(try Name.of(tenant), secret),
+        )
+      )
+      client.serve(edit connection, pass)
+    }
     ["OPERATOR", token] => {
       _ = admitted(auth_throttle.verify_token_text(connection.socket, token, operators))
       connection.send("OK\n")

@@ -1,0 +1,82 @@
+// Signing in, and being signed out.
+import server/scenarios { checkpoint, count_writes_containing, power_loss, start, wait }
+import ./scene {
+  add_tenant, confirm, issue_key, receive, receive_last, send, send_last, with_broker,
+}
+
+with scenarios
+
+test "a key opens its own tenant, and nothing else" {
+  with_broker(() => {
+    secret = add_tenant("acme", 0, ["ann"])
+    add_tenant("bolt", 0, [])
+    confirm("ann", "PING")
+    for line in [
+      "LOGIN bolt {secret}",
+      "LOGIN nobody {secret}",
+      "LOGIN ACME {secret}",
+      "LOGIN acme {secret}0",
+      "LOGIN acme {scene.operator_token}",
+      "LOGIN acme",
+      "OPERATOR {secret}",
+      "PING",
+    ] {
+      expect send_last(line, line) == "ERR denied\n"
+    }
+  })
+}
+
+test "a client can't use the operator's commands" {
+  with_broker(() => {
+    add_tenant("acme", 0, ["ann"])
+    expect send_last("ann", each("ALLOW acme 9", "KEY acme more", "TENANTS")) == "ERR unknown\n"
+  })
+}
+
+test "a key that's revoked or replaced signs its clients out at once, and for good" {
+  with_broker(() => {
+    secret = add_tenant("acme", 0, ["ann"])
+    spare = issue_key("acme", "spare")
+    confirm("abe", "LOGIN acme {spare}")
+    expect send("operator", "KEYS acme") == "OK 2\nmain\nspare\n"
+
+    expect send("operator", each("REVOKE acme main", "KEY acme main")).starts_with("OK")
+    expect receive_last("ann") == "ERR revoked\n"
+    confirm("abe", "PING")
+
+    power_loss()
+    start([])
+    expect send_last("old", "LOGIN acme {secret}") == "ERR denied\n"
+    confirm("new", "LOGIN acme {spare}")
+  })
+}
+
+test "the operator is told of a tenant or a key that doesn't exist" {
+  with_broker(() => {
+    add_tenant("acme", 0, [])
+    for line in ["KEY bolt main", "KEYS bolt", "REVOKE acme other"] {
+      expect send("operator", line) == "ERR missing\n"
+    }
+  })
+}
+
+test "a secret is neither saved nor logged" {
+  with_broker(() => {
+    since = checkpoint()
+    secret = add_tenant("acme", 0, ["ann"])
+    expect count_writes_containing("acme") > 0
+    expect count_writes_containing(secret) == 0
+    expect not since.was_logged(secret)
+  })
+}
+
+test "a connection has ten seconds to sign in, and may then be silent" {
+  with_broker(() => {
+    add_tenant("acme", 0, ["ann"])
+    expect receive("stranger") == ""
+    wait(10s)
+    expect receive("stranger") == "BYE idle\n"
+    wait(1h)
+    confirm("ann", "PING")
+  })
+}
