@@ -10,6 +10,7 @@ import server/config
 import server/listener
 import server/rate
 import server/saved_state
+import ./roster { Roster }
 import ./state { database }
 import ./talk
 
@@ -26,6 +27,7 @@ fn run_listener(address: net.Address, operators: config.Tokens) {
     port => Console.line("listening on {address.line_with_port(port)}"),
     connection => talk.handle_connection(edit connection, operators),
     talk.send_goodbye,
+    background: roster.clear_departures,
   )
   if not has_listened { tasks.quit(1) }
 }
@@ -37,7 +39,9 @@ fn main() {
   options = cli.read<Options>("broker")
   operators = config.tokens_from_env("OPERATOR_TOKENS")
   data: Path = options.data?.path() else "data"
-  with saved_state.Store = database.open_in(data), rate.Rates = rate.Meter.new() {
+  with saved_state.Store = database.open_in(data),
+      rate.Rates = rate.Meter.new(),
+      Roster = roster.new() {
     database.upkeep().run(() => run_listener(options.listen, operators))
   }
 }

@@ -6,6 +6,7 @@ pub type Refusal =
   | bad          // An argument is missing, malformed or out of range.
   | missing      // What the request names doesn't exist.
   | exists       // A tenant already has that name.
+  | many         // The tenant has as many connections, subscriptions or agreements as it may.
   | unavailable  // The broker can't do that just now, as when its disk is full.
 
 pub fn Refusal.ends_connection(self) -> Bool { self is :unknown | :denied | :revoked }

@@ -6,9 +6,15 @@ import server/saved_state
 import server/store
 import ./accounts { Accounts }
 import ./keyring { Keyring }
+import ./names { ClientId }
 import ./refusal { Refusal }
+import ./subscriptions { Subscriptions }
 
-pub type State { pub accounts: Accounts = Accounts(), pub keyring: Keyring = Keyring() }
+pub type State {
+  pub accounts: Accounts = Accounts(),
+  pub keyring: Keyring = Keyring(),
+  pub subscriptions: Subscriptions = Subscriptions(),
+}
 
 pub State is store.Tables
 
@@ -26,3 +32,6 @@ pub fn change<T: Copy + Owned>(apply: saved_state.Edit<State, T, Refusal>) -> T 
     fail listener.EndReason.aborted
   }
 }
+
+// Forgets a client whose connection has ended. It's safe to repeat.
+pub fn State.leave(edit self, client: ClientId) { @subscriptions.remove_all(client) }
