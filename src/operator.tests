@@ -24,9 +24,9 @@ test "the operator adds tenants and sets their allowances" {
 
 test "nothing is run after a failed sign-in, or a line that isn't a command" {
   with_broker(() => {
-    expect send_last("guesser", "OPERATOR guess\nTENANT acme") == "ERR denied\n"
-    expect send_last("stranger", "TENANT acme\nTENANT acme") == "ERR denied\n"
-    expect send_last("operator", "HELLO\nTENANT acme") == "ERR unknown\n"
+    expect send_last("guesser", "OPERATOR guess\nTENANT acme") == "BYE denied\n"
+    expect send_last("stranger", "TENANT acme\nTENANT acme") == "BYE denied\n"
+    expect send_last("operator", "HELLO\nTENANT acme") == "BYE unknown\n"
     sign_in_operator("again")
     expect send("again", "TENANTS") == "OK 0\n"
   })

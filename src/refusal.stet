@@ -1,4 +1,5 @@
-// Why a request was refused. The client gets "ERR" and the case's name, and nothing has changed.
+// Why a request was refused. Nothing has changed, and the client is told the case's name: after
+// "BYE" if its connection then ends, and otherwise after "ERR".
 pub type Refusal =
   | unknown      // There's no such command for this client. The connection ends.
   | denied       // The sign-in failed. The connection ends.
@@ -12,3 +13,5 @@ pub type Refusal =
 pub fn Refusal.ends_connection(self) -> Bool { self is :unknown | :denied | :revoked }
 
 pub fn Refusal.reply(self) -> Text { "ERR {@name}\n" }
+
+pub fn Refusal.goodbye(self) -> Text { "BYE {@name}\n" }

@@ -21,7 +21,7 @@ pub const options: listener.Options = listener.Options {
 
 pub fn handle_connection(edit connection: listener.Connection, operators: config.Tokens) {
   sign_in_and_serve(edit connection, operators) catch Refusal(refusal) {
-    connection.send(refusal.reply())
+    connection.send(refusal.goodbye())
   }
 }
 

@@ -21,7 +21,7 @@ test "a key opens its own tenant, and nothing else" {
       "OPERATOR {secret}",
       "PING",
     ] {
-      expect send_last(line, line) == "ERR denied\n"
+      expect send_last(line, line) == "BYE denied\n"
     }
   })
 }
@@ -29,7 +29,7 @@ test "a key opens its own tenant, and nothing else" {
 test "a client can't use the operator's commands" {
   with_broker(() => {
     add_tenant("acme", 0, ["ann"])
-    expect send_last("ann", each("ALLOW acme 9", "KEY acme more", "TENANTS")) == "ERR unknown\n"
+    expect send_last("ann", each("ALLOW acme 9", "KEY acme more", "TENANTS")) == "BYE unknown\n"
   })
 }
 
@@ -41,12 +41,12 @@ test "a key that's revoked or replaced signs its clients out at once, and for go
     expect send("operator", "KEYS acme") == "OK 2\nmain\nspare\n"
 
     expect send("operator", each("REVOKE acme main", "KEY acme main")).starts_with("OK")
-    expect receive_last("ann") == "ERR revoked\n"
+    expect receive_last("ann") == "BYE revoked\n"
     confirm("abe", "PING")
 
     power_loss()
     start([])
-    expect send_last("old", "LOGIN acme {secret}") == "ERR denied\n"
+    expect send_last("old", "LOGIN acme {secret}") == "BYE denied\n"
     confirm("new", "LOGIN acme {spare}")
   })
 }
