@@ -1,34 +1,27 @@
-// The connection of a client that has signed in to a tenant.
+// The connection of a client that has signed in to a tenant. Only its own task writes to its
+// socket, taking turns between the copies in its outbox and the replies to its requests.
 import server/listener
+import ./broker
 import ./keyring { Pass }
 import ./names { ClientId }
+import ./outboxes { Message }
 import ./refusal { Refusal }
 import ./requests { Request }
 import ./roster
 import ./state { change, database, State }
-import ./wire
 
 type Session { client: ClientId, pass: Pass }
 
 pub fn serve(edit connection: listener.Connection, pass: Pass) {
   presence = roster.arrive(pass.tenant)
   session = Session { client: presence.client, pass }
+  session.change(state => state.outboxes.open(session.client))
   connection.idle_timeout = forever  // A client may only listen. TCP keepalive drops a dead one.
   connection.send("OK\n")
   loop {
-    news = database.watch(state => not state.keyring.is_current(pass)) catch _ {
-      fail listener.EndReason.aborted
-    }
-
-    connection.mark_idle()
-    line = connection.read_line_or(wire.max_line_size, news.key, () => news.is_due())
     session.check_key(database.state())
-    reply = session.respond(requests.parse(line else continue)) catch Refusal(refusal) {
-      if refusal.ends_connection() { fail refusal }
-      refusal.reply()
-    }
-
-    connection.send(reply)
+    session.deliver(edit connection)
+    if session.wait(edit connection) is :input { session.answer(edit connection) }
   }
 }
 
@@ -47,11 +40,60 @@ fn Session.change<T: Copy + Owned>(
   })
 }
 
+// Waits for a request, a copy, or the end of the client's key.
+fn Session.wait(self, edit connection: listener.Connection) -> listener.InputWaitResult {
+  news = database.watch(
+    state => state.outboxes.has_waiting(@client) or not state.keyring.is_current(@pass)
+  ) catch _ {
+    fail listener.EndReason.aborted
+  }
+
+  connection.mark_idle()
+  connection.wait_for_more_input_or(news.key, forever, () => news.is_due())
+}
+
+// ## Copies
+
+fn Session.deliver(self, edit connection: listener.Connection) {
+  if not database.state().outboxes.has_waiting(@client) { return }
+  batch = @change(state => broker.hand_over(edit state, @client))
+  connection.send(encode(batch))
+  connection.flush()
+}
+
+fn encode(batch: [Frozen<Message>]) -> List<u8> {
+  var bytes = List<u8>()
+  for message in batch {
+    bytes.extend("MSG {message.from} {message.topic} {message.payload.size}\n")
+    bytes.extend(message.payload)
+    bytes.push('\n')
+  }
+
+  bytes
+}
+
+// ## Requests
+
+// Answers the next request, if all of it has arrived.
+fn Session.answer(self, edit connection: listener.Connection) {
+  frame = requests.read_frame(connection.buffered()) else return
+  connection.skip(frame.size)
+  reply = @respond(frame.request) catch Refusal(refusal) {
+    if refusal.ends_connection() { fail refusal }
+    refusal.reply()
+  }
+
+  connection.send(reply)
+}
+
 fn Session.respond(self, request: Request) -> Text {
   match request {
     :ping => {}
     :subscribe(pattern) => @change(state => state.subscriptions.add(@client, pattern))
     :unsubscribe(pattern) => @change(state => state.subscriptions.remove(@client, pattern))
+    :publish(publication) =>
+      return "OK {@change(state => broker.publish(edit state, @client.tenant, publication))}\n"
+    :invalid(refusal) => fail refusal
   }
 
   "OK\n"

@@ -1,12 +1,66 @@
 // Reads what a tenant's client sends. README.md lists the commands.
 import ./refusal { Refusal }
-import ./topics { Pattern }
+import ./topics { Pattern, Topic }
 import ./wire
 
-pub type Request = ping | subscribe(Pattern) | unsubscribe(Pattern)
+pub const max_payload_size = 64 << 10
 
-pub fn parse(line: [u8]) -> Request {
-  match wire.words(line)[..] {
+pub data Publication { topic: Topic, payload: Frozen<List<u8>> }
+
+pub type Request =
+  | ping
+  | subscribe(Pattern)
+  | unsubscribe(Pattern)
+  | publish(Publication)
+  | invalid(Refusal)
+
+// A request, and the number of bytes that it takes up.
+pub data Frame { request: Request, size: Int }
+
+// Reads the request that the input begins with, or returns none if more of it has yet to arrive.
+pub fn read_frame(input: [u8]) -> Frame? {
+  claim if result is some(frame) { 0 < frame.size <= input.size }
+
+  (line, rest) = cut_line(input)
+  if line.size > wire.max_line_size {
+    return Frame { request: :invalid(:too_long), size: line.size }
+  }
+
+  after = try rest
+  line_size = input.size - after.size
+  words = wire.words(line)
+  if words.first() != "PUB" {
+    return Frame { request: parse(words) catch refusal { :invalid(refusal) }, size: line_size }
+  }
+
+  body = try read_publication(words, after)
+  Frame { request: body.request, size: line_size + body.size }
+}
+
+// A line ends with LF or CR LF. The second part is none if that hasn't arrived.
+fn cut_line(input: [u8]) -> ([u8], [u8]?) {
+  (line, rest) = input.cut('\n')
+  (line.strip_suffix("\r") else line, rest)
+}
+
+// `PUB topic size` is followed by that many bytes and a line ending. If the size is wrong, there's
+// no telling where the next request starts, and a payload mustn't be run as commands.
+fn read_publication(words: [Str], input: [u8]) -> Frame? {
+  unframed = Frame { request: :invalid(:unframed), size: 0 }
+  [_, name, digits] = words else return unframed
+  size = digits.parse_digits(10) else return unframed
+  if size > max_payload_size { return Frame { request: :invalid(:too_long), size: 0 } }
+
+  payload = try input.slice(0, size)
+  (extra, rest) = cut_line(input[size..])
+  if not extra.is_empty() { return unframed }
+  end = input.size - (try rest).size
+  topic = topics.parse_topic(name) else return Frame { request: :invalid(:bad), size: end }
+  Frame { request: :publish(Publication { topic, payload: Frozen.of(copy payload) }), size: end }
+}
+
+fn parse(words: [Str]) -> Request {
+  match words {
     ["PING"] => :ping
     ["SUB", pattern] => :subscribe(parse_pattern(pattern))
     ["UNSUB", pattern] => :unsubscribe(parse_pattern(pattern))

@@ -2,6 +2,7 @@
 // store, which may fail, so a task of its own keeps trying until it's done.
 import tasks
 import server/rules
+import ./broker
 import ./names { ClientId, Name }
 import ./state { database }
 
@@ -45,7 +46,7 @@ pub fn clear_departures() {
 fn try_to_clear(client: ClientId) -> Bool {
   database.change(rules.no_caller(), (state, tx) => {
     tx.allow_when_full()
-    state.leave(client)
+    broker.leave(edit state, client)
   }) catch _ {
     return false
   }

@@ -54,3 +54,15 @@ pub fn add_tenant(tenant: Str, allowance: Int, clients: [Str]) -> ignorable Text
   for client in clients { confirm(client, "LOGIN {tenant} {secret}") }
   secret
 }
+
+// A request to publish, without its last line ending.
+pub fn publication(topic: Str, payload: Str) -> Text { "PUB {topic} {payload.size}\n{payload}" }
+
+pub fn publish(connection: Str, topic: Str, payload: Str) -> Text {
+  send(connection, publication(topic, payload))
+}
+
+// A copy, as its subscriber gets it.
+pub fn message(from: Str, topic: Str, payload: Str) -> Text {
+  "MSG {from} {topic} {payload.size}\n{payload}\n"
+}

@@ -6,7 +6,7 @@ import server/saved_state
 import server/store
 import ./accounts { Accounts }
 import ./keyring { Keyring }
-import ./names { ClientId }
+import ./outboxes { Outboxes }
 import ./refusal { Refusal }
 import ./subscriptions { Subscriptions }
 
@@ -14,6 +14,7 @@ pub type State {
   pub accounts: Accounts = Accounts(),
   pub keyring: Keyring = Keyring(),
   pub subscriptions: Subscriptions = Subscriptions(),
+  pub outboxes: Outboxes = Outboxes(),
 }
 
 pub State is store.Tables
@@ -32,6 +33,3 @@ pub fn change<T: Copy + Owned>(apply: saved_state.Edit<State, T, Refusal>) -> T 
     fail listener.EndReason.aborted
   }
 }
-
-// Forgets a client whose connection has ended. It's safe to repeat.
-pub fn State.leave(edit self, client: ClientId) { @subscriptions.remove_all(client) }

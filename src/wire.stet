@@ -4,8 +4,9 @@ import ./refusal { Refusal }
 
 pub const max_line_size = 1024
 
-// A request's line is words with spaces between them, and the first is its command.
-pub fn words(line: [u8]) -> List<Str> { (line.utf8() else fail Refusal.unknown).words().list() }
+// A request's line is words with spaces between them, and the first is its command. A line that
+// isn't text has no words, and so no command.
+pub fn words(line: [u8]) -> List<Str> { (line.utf8() else return []).words().list() }
 
 pub fn parse_name(word: Str) -> Name { Name.of(word) else fail Refusal.bad }
 
