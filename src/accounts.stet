@@ -1,4 +1,5 @@
-// The tenants, and how many copies each of them is allowed.
+// The tenants, and their allowances. A publish *holds* part of its tenant's allowance, one for each
+// copy. That becomes *used* when the copy is handed over, or is released if the copy is dropped.
 import server/store
 import ./names { Name }
 import ./refusal { Refusal }
@@ -6,14 +7,22 @@ import ./refusal { Refusal }
 // A number of copies.
 pub type Count = Int where 0 <= it <= 1_000_000_000_000_000_000
 
-data Account { allowance: Count = 0 }
+pub data Account { allowance: Count = 0, used: Count = 0 }
 
-// A tenant is never removed, so its name can't pass to another customer.
-pub type Accounts { tenants: store.Table<Name, Account> = store.Table() }
+pub type Accounts {
+  // A tenant is never removed, so its name can't pass to another customer.
+  pub readonly tenants: store.Table<Name, Account> = store.Table(),
+  // The copies that these stand for are lost at a restart, so they aren't saved either.
+  pub readonly holds: store.Table<Name, Count, store.Unsaved> = store.Table(),
+  // What each tenant has used, by the tenant that got the copies.
+  receipts: store.Table<(Name, Name), Count> = store.Table(),
+}
 
 pub Accounts is store.Tables
 
 pub fn Accounts.new() -> Accounts { Accounts {} }
+
+// ## Reading
 
 pub fn Accounts.names(self) -> List<Name> { @tenants.all().keys() }
 
@@ -21,13 +30,60 @@ pub fn Accounts.check_exists(self, tenant: Name) {
   if not @tenants.has(tenant) { fail Refusal.missing }
 }
 
+fn Accounts.of(self, tenant: Name) -> Account {
+  @tenants.get(tenant) else panic("a tenant is never removed")
+}
+
+fn Accounts.held(self, tenant: Name) -> Count { @holds.get(tenant) else 0 }
+
+// How many more copies the tenant may make.
+pub fn Accounts.remaining(self, tenant: Name) -> Int {
+  account = @of(tenant)
+  account.allowance - account.used - @held(tenant)
+}
+
+// The lines of the reply to USAGE.
+pub fn Accounts.statement(self, tenant: Name) -> List<Text> {
+  account = @tenants.get(tenant) else fail Refusal.missing
+  var lines: List<Text> = [
+    "allowance {account.allowance}",
+    "used {account.used}",
+    "held {@held(tenant)}",
+  ]
+  for row in @receipts.all().under(tenant) { lines.push("to {row.key().1} {row.value()}") }
+  lines
+}
+
+// ## The operator's changes
+
 pub fn Accounts.open(edit self, tenant: Name) {
   if @tenants.has(tenant) { fail Refusal.exists }
   @tenants.insert(tenant, Account {})
 }
 
-pub fn Accounts.set_allowance(edit self, tenant: Name, allowance: Count) -> Count {
+// What's used or held can't be taken back, so asking for less than that leaves the tenant with
+// nothing more to spend. Returns the new allowance.
+pub fn Accounts.set_allowance(edit self, tenant: Name, wanted: Count) -> Count {
   account = @tenants.get(tenant) else fail Refusal.missing
+  allowance = max(wanted, account.used + @held(tenant))
   @tenants.put(tenant, Account { ..account, allowance })
   allowance
+}
+
+// ## Paying for copies
+
+pub fn Accounts.hold(edit self, payer: Name, copies: Size) {
+  if copies > @remaining(payer) { fail Refusal.allowance }
+  @holds.put(payer, @held(payer) + copies)
+}
+
+pub fn Accounts.release(edit self, payer: Name, copies: Size) {
+  @holds.put(payer, @held(payer) - copies)
+}
+
+pub fn Accounts.charge(edit self, payer: Name, receiver: Name, copies: Size) {
+  @release(payer, copies)
+  account = @of(payer)
+  @tenants.put(payer, Account { ..account, used: account.used + copies })
+  @receipts.put((payer, receiver), (@receipts.get((payer, receiver)) else 0) + copies)
 }

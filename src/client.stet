@@ -9,6 +9,7 @@ import ./refusal { Refusal }
 import ./requests { Request }
 import ./roster
 import ./state { change, database, State }
+import ./wire
 
 type Session { client: ClientId, pass: Pass }
 
@@ -93,6 +94,7 @@ fn Session.respond(self, request: Request) -> Text {
     :unsubscribe(pattern) => @change(state => state.subscriptions.remove(@client, pattern))
     :publish(publication) =>
       return "OK {@change(state => broker.publish(edit state, @client.tenant, publication))}\n"
+    :usage => return wire.listing(database.state().accounts.statement(@client.tenant))
     :invalid(refusal) => fail refusal
   }
 

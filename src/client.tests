@@ -1,6 +1,9 @@
 // A tenant's clients, against the real main.
+import tasks
 import server/scenarios { close, wait, write_bytes }
-import ./scene { add_tenant, confirm, message, publish, receive, send, send_last, with_broker }
+import ./scene {
+  add_tenant, confirm, message, publish, receive, send, send_last, usage, with_broker,
+}
 
 with scenarios
 
@@ -61,5 +64,61 @@ test "a payload is never run as commands" {
     add_tenant("acme", 100, ["ann"])
     expect send("ann", "PUB a.* 4\nPING") == "ERR bad\n"
     expect send_last("ann", "PUB a b 4\nPING") == "BYE unframed\n"
+  })
+}
+
+test "a publish that doesn't fit the allowance is refused whole, and one that just fits isn't" {
+  with_broker(() => {
+    add_tenant("acme", 3, ["ann", "abe", "al"])
+    for client in ["abe", "al"] { confirm(client, "SUB both") }
+    confirm("abe", "SUB one")
+
+    expect publish("ann", "both", "1") == "OK 2\n"
+    expect publish("ann", "both", "2") == "ERR allowance\n"
+    expect publish("ann", "one", "3") == "OK 1\n"
+    expect publish("ann", "one", "4") == "ERR allowance\n"
+    expect publish("ann", "nobody", "5") == "OK 0\n"
+    expect receive("abe") == message("acme", "both", "1") + message("acme", "one", "3")
+    expect receive("al") == message("acme", "both", "1")
+    expect send("al", "USAGE") == "OK 4\nallowance 3\nused 3\nheld 0\nto acme 3\n"
+
+    expect send("operator", "ALLOW acme 9") == "OK 9\n"
+    expect publish("ann", "both", "6") == "OK 2\n"
+    expect send("operator", "ALLOW acme 0") == "OK 5\n"
+    expect publish("ann", "one", "7") == "ERR allowance\n"
+    expect usage("acme") == "allowance 5, used 5, held 0, to acme 5"
+  })
+}
+
+test "publishers that race for the last of an allowance don't overspend it" {
+  with_broker(() => {
+    publishers = ["ann", "amy", "ava"]
+    add_tenant("acme", 5, ["ann", "amy", "ava", "abe", "al"])
+    for client in ["abe", "al"] { confirm(client, "SUB a") }
+
+    replies = simulate(only: [], () => tasks.map(publishers, client => publish(client, "a", "x")))
+    expect replies.sorted() == ["ERR allowance\n", "OK 2\n", "OK 2\n"]
+    for client in ["abe", "al"] {
+      expect receive(client) == message("acme", "a", "x").repeat(2)
+    }
+
+    expect usage("acme") == "allowance 5, used 4, held 0, to acme 4"
+  })
+}
+
+test "copies that wait for a client hold allowance, and cost nothing if it never gets them" {
+  with_broker(() => {
+    add_tenant("acme", 4, ["ann", "stalled"])
+    confirm("stalled", "SUB a")
+
+    // The network takes the first copy and part of the second.
+    for _ in 0..4 { expect publish("ann", "a", "x".repeat(60_000)) == "OK 1\n" }
+    expect publish("ann", "a", "x") == "ERR allowance\n"
+    expect usage("acme") == "allowance 4, used 2, held 2, to acme 2"
+    expect send("operator", "ALLOW acme 0") == "OK 4\n"
+
+    close("stalled")
+    wait(1s)
+    expect usage("acme") == "allowance 4, used 2, held 0, to acme 2"
   })
 }

@@ -34,13 +34,14 @@ fn respond(words: [Str]) -> Text {
       (tenant, wanted) = (parse_name(name), parse_count(copies))
       "OK {change((state, _) => state.accounts.set_allowance(tenant, wanted))}\n"
     }
+    ["USAGE", name] => listing(database.state().accounts.statement(parse_name(name)))
     ["KEY", name, label] => "OK {issue_key(parse_name(name), parse_name(label))}\n"
     ["KEYS", name] => listing(key_labels(parse_name(name)))
     ["REVOKE", name, label] => {
       revoke_key(parse_name(name), parse_name(label))
       "OK\n"
     }
-    ["TENANT" | "TENANTS" | "ALLOW" | "KEY" | "KEYS" | "REVOKE", ..] => fail Refusal.bad
+    ["TENANT" | "TENANTS" | "ALLOW" | "USAGE" | "KEY" | "KEYS" | "REVOKE", ..] => fail Refusal.bad
     else => fail Refusal.unknown
   }
 }

@@ -19,7 +19,8 @@ data Outbox { next_serial: Int = 0 }
 pub type Outboxes {
   // These are found by the tenant, the client's number, and the copy's place in line.
   clients: store.Table<(Name, Int), Outbox, store.Unsaved> = store.Table(),
-  copies: store.Table<(Name, Int, Int), Frozen<Message>, store.Unsaved> = store.Table(),
+  pub readonly copies: store.Table<(Name, Int, Int), Frozen<Message>, store.Unsaved> =
+    store.Table(),
 }
 
 pub Outboxes is store.Tables
@@ -37,10 +38,12 @@ pub fn Outboxes.open(edit self, client: ClientId) {
   @clients.insert(key_of(client), Outbox {})
 }
 
-// It's safe to repeat this.
-pub fn Outboxes.close(edit self, client: ClientId) {
+// Returns the copies that were still waiting. It's safe to repeat.
+pub fn Outboxes.close(edit self, client: ClientId) -> List<Frozen<Message>> {
+  dropped = @copies.all().under(key_of(client)).values()
   for key in @copies.all().under(key_of(client)).keys() { @copies.remove(key) }
   @clients.remove(key_of(client))
+  dropped
 }
 
 pub fn Outboxes.has_waiting(self, client: ClientId) -> Bool {

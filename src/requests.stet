@@ -12,6 +12,7 @@ pub type Request =
   | subscribe(Pattern)
   | unsubscribe(Pattern)
   | publish(Publication)
+  | usage
   | invalid(Refusal)
 
 // A request, and the number of bytes that it takes up.
@@ -64,7 +65,8 @@ fn parse(words: [Str]) -> Request {
     ["PING"] => :ping
     ["SUB", pattern] => :subscribe(parse_pattern(pattern))
     ["UNSUB", pattern] => :unsubscribe(parse_pattern(pattern))
-    ["PING" | "SUB" | "UNSUB", ..] => fail Refusal.bad
+    ["USAGE"] => :usage
+    ["PING" | "SUB" | "UNSUB" | "USAGE", ..] => fail Refusal.bad
     else => fail Refusal.unknown
   }
 }

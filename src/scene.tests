@@ -66,3 +66,8 @@ pub fn publish(connection: Str, topic: Str, payload: Str) -> Text {
 pub fn message(from: Str, topic: Str, payload: Str) -> Text {
   "MSG {from} {topic} {payload.size}\n{payload}\n"
 }
+
+// Returns a tenant's usage on one line, as the named connection of an operator sees it.
+pub fn usage(tenant: Str, operator: Str = "operator") -> Text {
+  send(operator, "USAGE {tenant}").lines()[1..].join(", ")
+}

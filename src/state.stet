@@ -6,6 +6,7 @@ import server/saved_state
 import server/store
 import ./accounts { Accounts }
 import ./keyring { Keyring }
+import ./names { Name }
 import ./outboxes { Outboxes }
 import ./refusal { Refusal }
 import ./subscriptions { Subscriptions }
@@ -20,7 +21,34 @@ pub type State {
 pub State is store.Tables
 
 pub State is saved_state.Stored {
-  fn rules(_before: State, _after: State, edit _tx: saved_state.Tx) {}
+  // This runs after every change, and nothing is kept if a rule is broken.
+  fn rules(before: State, after: State, edit tx: saved_state.Tx) {
+    (tenants, holds) = (after.accounts.tenants, after.accounts.holds)
+    is_covered = tenants.all_changes(before.accounts.tenants, (name, _, _) => after.covers(name))
+      and holds.all_changes(before.accounts.holds, (name, _, _) => after.covers(name))
+    tx.guard_rule("a tenant's allowance covers all that it has used and holds", is_covered)
+
+    only_grows = tenants.all_changes(
+      before.accounts.tenants,
+      (_, was, now) => (was?.used else 0) <= (now?.used else 0),
+    )
+    tx.guard_rule("usage never goes down", only_grows)
+
+    holds_add_up = after.outboxes.copies.totals_match(
+      before.outboxes.copies,
+      key: message => message.from,
+      amount: _ => 1,
+      totals: holds,
+      totals_before: before.accounts.holds,
+      total: held => held,
+    )
+    tx.guard_rule("a tenant holds one for each of its copies that's waiting", holds_add_up)
+  }
+}
+
+fn State.covers(self, tenant: Name) -> Bool {
+  @accounts.tenants.get(tenant) is some(account)
+    and account.used + (@accounts.holds.get(tenant) else 0) <= account.allowance
 }
 
 pub const database = saved_state.Database<State>.new()
