@@ -11,6 +11,8 @@ import ./roster
 import ./state { change, database, State }
 import ./wire
 
+const retry_delay = 1s
+
 type Session { client: ClientId, pass: Pass }
 
 pub fn serve(edit connection: listener.Connection, pass: Pass) {
@@ -21,8 +23,8 @@ pub fn serve(edit connection: listener.Connection, pass: Pass) {
   connection.send("OK\n")
   loop {
     session.check_key(database.state())
-    session.deliver(edit connection)
-    if session.wait(edit connection) is :input { session.answer(edit connection) }
+    can_deliver = session.deliver(edit connection)
+    if session.wait(edit connection, can_deliver) is :input { session.answer(edit connection) }
   }
 }
 
@@ -41,25 +43,36 @@ fn Session.change<T: Copy + Owned>(
   })
 }
 
-// Waits for a request, a copy, or the end of the client's key.
-fn Session.wait(self, edit connection: listener.Connection) -> listener.InputWaitResult {
-  news = database.watch(
-    state => state.outboxes.has_waiting(@client) or not state.keyring.is_current(@pass)
-  ) catch _ {
+// Waits for a request, the end of the client's key, or the time to deliver.
+fn Session.wait(
+  self,
+  edit connection: listener.Connection,
+  can_deliver: Bool,
+) -> listener.InputWaitResult {
+  news = database.watch(state => {
+    not state.keyring.is_current(@pass) or (can_deliver and state.outboxes.has_waiting(@client))
+  }) catch _ {
     fail listener.EndReason.aborted
   }
 
   connection.mark_idle()
-  connection.wait_for_more_input_or(news.key, forever, () => news.is_due())
+  timeout = if can_deliver { forever } else { retry_delay }
+  connection.wait_for_more_input_or(news.key, timeout, () => news.is_due())
 }
 
 // ## Copies
 
-fn Session.deliver(self, edit connection: listener.Connection) {
-  if not database.state().outboxes.has_waiting(@client) { return }
-  batch = @change(state => broker.hand_over(edit state, @client))
+// Sends the next batch of copies, once the charge for them is on disk. Returns false if that can't
+// be saved just now, in which case they go on waiting.
+fn Session.deliver(self, edit connection: listener.Connection) -> Bool {
+  if not database.state().outboxes.has_waiting(@client) { return true }
+  batch = @change(state => broker.hand_over(edit state, @client)) catch Refusal(:unavailable) {
+    return false
+  }
+
   connection.send(encode(batch))
   connection.flush()
+  true
 }
 
 fn encode(batch: [Frozen<Message>]) -> List<u8> {
