@@ -10,6 +10,7 @@ pub fn publish(edit state: State, from: Name, publication: Publication) -> Int {
   topic = topics.join(publication.topic)
   message = Frozen.of(Message { from, topic, payload: publication.payload })
   numbers = state.subscriptions.subscribers(from, publication.topic)
+    .filter(number => not state.outboxes.is_cut_off(ClientId { tenant: from, number }))
   state.accounts.hold(from, numbers.size)
   for number in numbers {
     state.outboxes.push(ClientId { tenant: from, number }, message)

@@ -24,6 +24,7 @@ pub fn serve(edit connection: listener.Connection, pass: Pass) {
   loop {
     session.check_key(database.state())
     can_deliver = session.deliver(edit connection)
+    if session.has_had_last_copy(database.state()) { fail Refusal.slow }
     if session.wait(edit connection, can_deliver) is :input { session.answer(edit connection) }
   }
 }
@@ -73,6 +74,10 @@ fn Session.deliver(self, edit connection: listener.Connection) -> Bool {
   connection.send(encode(batch))
   connection.flush()
   true
+}
+
+fn Session.has_had_last_copy(self, state: State) -> Bool {
+  state.outboxes.is_cut_off(@client) and not state.outboxes.has_waiting(@client)
 }
 
 fn encode(batch: [Frozen<Message>]) -> List<u8> {

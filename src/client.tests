@@ -2,7 +2,7 @@
 import tasks
 import server/scenarios { close, wait, write_bytes }
 import ./scene {
-  add_tenant, confirm, message, publish, receive, send, send_last, usage, with_broker,
+  add_tenant, confirm, message, publish, receive, receive_last, send, send_last, usage, with_broker,
 }
 
 with scenarios
@@ -120,5 +120,20 @@ test "copies that wait for a client hold allowance, and cost nothing if it never
     close("stalled")
     wait(1s)
     expect usage("acme") == "allowance 4, used 2, held 0, to acme 2"
+  })
+}
+
+test "a client that falls too far behind gets all that was made for it, and is then told" {
+  with_broker(() => {
+    add_tenant("acme", 1_000, ["ann", "stalled"])
+    confirm("stalled", "SUB a")
+    payload = "x".repeat(65_536)
+    var copies = 0
+    while publish("ann", "a", payload) == "OK 1\n" { copies += 1 }
+    expect copies == 129  // One is being written, and the rest are just over 8 MiB.
+    expect publish("ann", "a", "x") == "OK 0\n"
+
+    expect receive_last("stalled") == message("acme", "a", payload).repeat(129) + "BYE slow\n"
+    expect usage("acme") == "allowance 1000, used 129, held 0, to acme 129"
   })
 }

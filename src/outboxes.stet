@@ -5,8 +5,13 @@ import ./refusal { Refusal }
 
 pub const max_clients_per_tenant = 1_000
 
-// A client is handed about this much at a time.
-const batch_weight = 1 << 20
+// A client is handed about this much at a time. It's also the most that can be charged for and then
+// lost in a crash, or in a write that fails.
+const batch_weight = 256 << 10
+
+// How much may wait for one client, and for all of a tenant's.
+const max_client_backlog = 8 << 20
+const max_tenant_backlog = 128 << 20
 
 // A message as one tenant sees it. All of that tenant's copies share it.
 pub data Message { from: Name, topic: Text, payload: Frozen<List<u8>> }
@@ -14,13 +19,22 @@ pub data Message { from: Name, topic: Text, payload: Frozen<List<u8>> }
 // Roughly the memory that a copy would take if it shared nothing.
 fn Message.weight(self) -> Int { 256 + @topic.size + @payload.size }
 
-data Outbox { next_serial: Int = 0 }
+// An outbox that's cut off gets no more copies. Its client is sent those that it has, and then
+// told.
+data Outbox { next_serial: Int = 0, backlog: Size = 0, is_cut_off: Bool = false }
+
+// Once a tenant has too much waiting, only its clients that are keeping up may stay.
+fn is_too_far_behind(client_backlog: Size, tenant_backlog: Size) -> Bool {
+  limit = if tenant_backlog > max_tenant_backlog { batch_weight } else { max_client_backlog }
+  client_backlog > limit
+}
 
 pub type Outboxes {
   // These are found by the tenant, the client's number, and the copy's place in line.
   clients: store.Table<(Name, Int), Outbox, store.Unsaved> = store.Table(),
   pub readonly copies: store.Table<(Name, Int, Int), Frozen<Message>, store.Unsaved> =
     store.Table(),
+  tenant_backlogs: store.Table<Name, Size, store.Unsaved> = store.Table(),
 }
 
 pub Outboxes is store.Tables
@@ -40,33 +54,50 @@ pub fn Outboxes.open(edit self, client: ClientId) {
 
 // Returns the copies that were still waiting. It's safe to repeat.
 pub fn Outboxes.close(edit self, client: ClientId) -> List<Frozen<Message>> {
-  dropped = @copies.all().under(key_of(client)).values()
-  for key in @copies.all().under(key_of(client)).keys() { @copies.remove(key) }
+  if not @clients.has(key_of(client)) { return [] }
+  dropped = @take_oldest(client, Int.max_value())
   @clients.remove(key_of(client))
   dropped
 }
 
-pub fn Outboxes.has_waiting(self, client: ClientId) -> Bool {
-  @copies.all().under(key_of(client)).limit(1).keys().size > 0
-}
+pub fn Outboxes.has_waiting(self, client: ClientId) -> Bool { @of(client).backlog > 0 }
+
+pub fn Outboxes.is_cut_off(self, client: ClientId) -> Bool { @of(client).is_cut_off }
 
 pub fn Outboxes.push(edit self, client: ClientId, message: Frozen<Message>) {
   var outbox = @of(client)
   @copies.insert((client.tenant, client.number, outbox.next_serial), message)
   outbox.next_serial += 1
+  outbox.backlog += message.weight()
+  tenant_backlog = @change_tenant_backlog(client.tenant, message.weight())
+  if is_too_far_behind(outbox.backlog, tenant_backlog) { outbox.is_cut_off = true }
   @clients.put(key_of(client), outbox)
 }
 
 // Removes the client's oldest copies, and returns them in order.
 pub fn Outboxes.take_batch(edit self, client: ClientId) -> List<Frozen<Message>> {
-  var keys = List<(Name, Int, Int)>(), batch = List<Frozen<Message>>(), weight = 0
+  @take_oldest(client, batch_weight)
+}
+
+fn Outboxes.take_oldest(edit self, client: ClientId, enough: Int) -> List<Frozen<Message>> {
+  var keys = List<(Name, Int, Int)>(), taken = List<Frozen<Message>>(), weight = 0
   for row in @copies.all().under(key_of(client)) {
-    if weight >= batch_weight { break }
+    if weight >= enough { break }
     weight += row.value().weight()
     keys.push(row.key())
-    batch.push(row.value())
+    taken.push(row.value())
   }
 
   for key in keys { @copies.remove(key) }
-  batch
+  outbox = @of(client)
+  @clients.put(key_of(client), Outbox { ..outbox, backlog: outbox.backlog - weight })
+  _ = @change_tenant_backlog(client.tenant, -weight)
+  taken
+}
+
+// Returns the new backlog.
+fn Outboxes.change_tenant_backlog(edit self, tenant: Name, change: Int) -> Size {
+  backlog: Size = (@tenant_backlogs.get(tenant) else 0) + change
+  @tenant_backlogs.put(tenant, backlog)
+  backlog
 }

@@ -16,6 +16,7 @@ pub const options: listener.Options = listener.Options {
   request_read_timeout: 30s,
   shutdown_timeout: 4s,
   files_per_connection: 0,
+  memory_per_connection: 512 << 10,  // It may hold a batch of copies, and a request.
   limits: tasks.Limits { cpu: :per_slice(10s) },
 }
 

@@ -1,0 +1,50 @@
+fn client(tenant: Name, number: Int) -> ClientId { ClientId { tenant, number } }
+
+fn message(topic: Str, size: Size) -> Frozen<Message> {
+  Frozen.of(Message { from: "acme", topic, payload: Frozen.of(List.filled(size, u8(0))) })
+}
+
+test "copies are taken in order, a batch at a time" {
+  var all = Outboxes()
+  ann = client("acme", 1)
+  all.open(ann)
+  for topic in ["a", "b", "c", "d", "e", "f"] { all.push(ann, message(topic, 65_536)) }
+
+  expect all.take_batch(ann).map(taken => taken.topic) == ["a", "b", "c", "d"]
+  expect all.has_waiting(ann)
+  expect all.close(ann).map(dropped => dropped.topic) == ["e", "f"]
+  expect all.close(ann).is_empty()
+  expect all.copies.size() == 0 and all.tenant_backlogs.get("acme") == 0
+}
+
+test "a tenant with too much waiting loses only its own clients that are behind" {
+  var all = Outboxes()
+  large = message("a", 65_536)
+  for number in 0..20 {
+    all.open(client("acme", number))
+    for _ in 0..100 { all.push(client("acme", number), large) }
+    expect not all.is_cut_off(client("acme", number))
+  }
+
+  for _ in 0..5 {
+    for number in 0..20 { all.push(client("acme", number), large) }
+  }
+
+  expect all.is_cut_off(client("acme", 0))
+
+  (prompt, outsider) = (client("acme", 20), client("bolt", 21))
+  for newcomer in [prompt, outsider] { all.open(newcomer) }
+  all.push(prompt, large)
+  for _ in 0..100 { all.push(outsider, large) }
+  expect not all.is_cut_off(prompt) and not all.is_cut_off(outsider)
+}
+
+test "a tenant's quota of connections is its own" {
+  var all = Outboxes()
+  for number in 0..1_000 { all.open(client("acme", number)) }
+
+  expect all.open(client("acme", 1_000)) fails :many
+  all.open(client("bolt", 1_001))
+  _ = all.close(client("acme", 0))
+  all.open(client("acme", 1_002))
+}
