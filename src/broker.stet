@@ -5,18 +5,29 @@ import ./requests { Publication }
 import ./state { State }
 import ./topics
 
+// A copy that a publish is about to make.
+data Delivery { client: ClientId, message: Frozen<Message> }
+
 // Returns the number of copies that it made.
-pub fn publish(edit state: State, from: Name, publication: Publication) -> Int {
-  topic = topics.join(publication.topic)
-  message = Frozen.of(Message { from, topic, payload: publication.payload })
-  numbers = state.subscriptions.subscribers(from, publication.topic)
-    .filter(number => not state.outboxes.is_cut_off(ClientId { tenant: from, number }))
-  state.accounts.hold(from, numbers.size)
-  for number in numbers {
-    state.outboxes.push(ClientId { tenant: from, number }, message)
+pub fn publish(edit state: State, from: Name, publication: Publication) -> Size {
+  deliveries = plan(state, from, publication)
+  state.accounts.hold(from, deliveries.size)
+  for delivery in deliveries { state.outboxes.push(delivery.client, delivery.message) }
+  deliveries.size
+}
+
+fn plan(state: State, from: Name, publication: Publication) -> List<Delivery> {
+  var deliveries = List<Delivery>()
+  for address in state.agreements.addresses(from, publication.topic) {
+    topic = topics.join(address.topic)
+    message = Frozen.of(Message { from, topic, payload: publication.payload })
+    for number in state.subscriptions.subscribers(address.tenant, address.topic) {
+      client = ClientId { tenant: address.tenant, number }
+      if not state.outboxes.is_cut_off(client) { deliveries.push(Delivery { client, message }) }
+    }
   }
 
-  numbers.size
+  deliveries
 }
 
 // Returns the next copies to send to a client, and charges their publishers for them.

@@ -1,6 +1,7 @@
 // The connection of a client that has signed in to a tenant. Only its own task writes to its
 // socket, taking turns between the copies in its outbox and the replies to its requests.
 import server/listener
+import server/saved_state
 import ./broker
 import ./keyring { Pass }
 import ./names { ClientId }
@@ -18,7 +19,7 @@ type Session { client: ClientId, pass: Pass }
 pub fn serve(edit connection: listener.Connection, pass: Pass) {
   presence = roster.arrive(pass.tenant)
   session = Session { client: presence.client, pass }
-  session.change(state => state.outboxes.open(session.client))
+  session.change((state, _) => state.outboxes.open(session.client))
   connection.idle_timeout = forever  // A client may only listen. TCP keepalive drops a dead one.
   connection.send("OK\n")
   loop {
@@ -34,13 +35,18 @@ fn Session.check_key(self, state: State) {
 }
 
 // Every change for a client goes through here, so that none is made after its key is revoked.
-fn Session.change<T: Copy + Owned>(
-  self,
-  apply: pure fn(edit State) -> T fails Refusal uses nothing,
-) -> T {
-  change((state, _) => {
+fn Session.change<T: Copy + Owned>(self, apply: saved_state.Edit<State, T, Refusal>) -> T {
+  change((state, tx) => {
     @check_key(state)
-    apply(edit state)
+    apply(edit state, edit tx)
+  })
+}
+
+// For a change that takes something away, which has to work even when memory or disk is short.
+fn Session.withdraw<T: Copy + Owned>(self, apply: saved_state.Edit<State, T, Refusal>) -> T {
+  @change((state, tx) => {
+    tx.allow_when_full()
+    apply(edit state, edit tx)
   })
 }
 
@@ -67,7 +73,9 @@ fn Session.wait(
 // be saved just now, in which case they go on waiting.
 fn Session.deliver(self, edit connection: listener.Connection) -> Bool {
   if not database.state().outboxes.has_waiting(@client) { return true }
-  batch = @change(state => broker.hand_over(edit state, @client)) catch Refusal(:unavailable) {
+  batch = @withdraw(
+    (state, _) => broker.hand_over(edit state, @client)
+  ) catch Refusal(:unavailable) {
     return false
   }
 
@@ -108,10 +116,23 @@ fn Session.answer(self, edit connection: listener.Connection) {
 fn Session.respond(self, request: Request) -> Text {
   match request {
     :ping => {}
-    :subscribe(pattern) => @change(state => state.subscriptions.add(@client, pattern))
-    :unsubscribe(pattern) => @change(state => state.subscriptions.remove(@client, pattern))
+    :subscribe(pattern) => @change((state, _) => state.subscriptions.add(@client, pattern))
+    :unsubscribe(pattern) => @withdraw((state, _) => state.subscriptions.remove(@client, pattern))
     :publish(publication) =>
-      return "OK {@change(state => broker.publish(edit state, @client.tenant, publication))}\n"
+      return "OK {@change((state, _) => broker.publish(edit state, @client.tenant, publication))}\n"
+    :add_export(to, pattern) => @change((state, _) => {
+      state.accounts.check_exists(to)
+      state.agreements.add_export(@client.tenant, to, pattern)
+    })
+    :remove_export(to, pattern) =>
+      @withdraw((state, _) => state.agreements.remove_export(@client.tenant, to, pattern))
+    :add_import(from, renaming) => @change((state, _) => {
+      state.accounts.check_exists(from)
+      state.agreements.add_import(@client.tenant, from, renaming)
+    })
+    :remove_import(from, renaming) =>
+      @withdraw((state, _) => state.agreements.remove_import(@client.tenant, from, renaming))
+    :agreements => return wire.listing(database.state().agreements.listed(@client.tenant))
     :usage => return wire.listing(database.state().accounts.statement(@client.tenant))
     :invalid(refusal) => fail refusal
   }

@@ -137,3 +137,82 @@ test "a client that falls too far behind gets all that was made for it, and is t
     expect usage("acme") == "allowance 1000, used 129, held 0, to acme 129"
   })
 }
+
+test "an import brings an export's messages in under new names, and their publisher pays" {
+  with_broker(() => {
+    add_tenant("acme", 3, ["ann", "abe"])
+    add_tenant("bolt", 0, ["bo", "bea"])
+    confirm("abe", "SUB orders.*.new")
+    confirm("bo", "SUB acme.new.*")
+    confirm("bea", "SUB orders.>")
+    confirm("bo", "IMPORT acme orders.*.* acme.$2.$1")
+    expect publish("ann", "orders.eu.new", "1") == "OK 1\n"
+
+    confirm("ann", "EXPORT bolt orders.*.*")
+    expect publish("ann", "orders.eu.new", "2") == "OK 2\n"
+    expect publish("ann", "orders.eu.paid", "3") == "OK 0\n"
+    expect receive("bo") == message("acme", "acme.new.eu", "2")
+    expect receive("bea") == ""
+    expect usage("acme") == "allowance 3, used 3, held 0, to acme 2, to bolt 1"
+    expect usage("bolt") == "allowance 0, used 0, held 0"
+
+    expect send("operator", "ALLOW acme 4") == "OK 4\n"
+    expect publish("ann", "orders.eu.new", "4") == "ERR allowance\n"
+    expect receive("bo") == ""
+  })
+}
+
+test "either side can end an agreement, but only its own half" {
+  with_broker(() => {
+    add_tenant("acme", 9, ["ann"])
+    add_tenant("bolt", 9, ["bo"])
+    confirm("ann", "EXPORT bolt a.*")
+    confirm("bo", "IMPORT acme a.* b.$1")
+    confirm("bo", "SUB >")
+    expect send("ann", "AGREEMENTS") == "OK 1\nEXPORT bolt a.*\n"
+    expect send("bo", "AGREEMENTS") == "OK 1\nIMPORT acme a.* b.$1\n"
+    for (client, line, reply) in [
+      ("bo", "UNEXPORT acme a.*", "missing"),
+      ("bo", "UNEXPORT bolt a.*", "missing"),
+      ("ann", "UNIMPORT bolt a.* b.$1", "missing"),
+      ("ann", "EXPORT nobody a", "missing"),
+      ("ann", "IMPORT nobody a b", "missing"),
+      ("ann", "EXPORT acme a", "bad"),
+      ("ann", "IMPORT acme a b", "bad"),
+      ("ann", "IMPORT bolt a $1", "bad"),
+    ] {
+      expect send(client, line) == "ERR {reply}\n"
+    }
+
+    (client, line) = each(("ann", "UNEXPORT bolt a.*"), ("bo", "UNIMPORT acme a.* b.$1"))
+    confirm(client, line)
+    expect send(client, "AGREEMENTS") == "OK 0\n"
+    expect publish("ann", "a.b", "x") == "OK 0\n"
+  })
+}
+
+test "a publish that races with the end of an export is delivered and charged, or neither" {
+  with_broker(() => {
+    add_tenant("acme", 9, ["ann", "abe"])
+    add_tenant("bolt", 9, ["bo"])
+    confirm("abe", "EXPORT bolt a")
+    confirm("bo", "IMPORT acme a b")
+    confirm("bo", "SUB b")
+
+    (reply, _) = simulate(
+      only: [],
+      () => tasks.all(
+        () => publish("ann", "a", "racing"),
+        () => {
+          confirm("abe", "UNEXPORT bolt a")
+          expect publish("abe", "a", "late") == "OK 0\n"
+        },
+      ),
+    )
+    expect (reply, receive("bo"), usage("acme")) is (
+      "OK 1\n",
+      "MSG acme b 6\nracing\n",
+      "allowance 9, used 1, held 0, to bolt 1",
+    ) | ("OK 0\n", "", "allowance 9, used 0, held 0")
+  })
+}

@@ -1,7 +1,9 @@
 // Reads what a tenant's client sends. README.md lists the commands.
+import ./names { Name }
 import ./refusal { Refusal }
+import ./renaming { Renaming }
 import ./topics { Pattern, Topic }
-import ./wire
+import ./wire { parse_name }
 
 pub const max_payload_size = 64 << 10
 
@@ -12,6 +14,11 @@ pub type Request =
   | subscribe(Pattern)
   | unsubscribe(Pattern)
   | publish(Publication)
+  | add_export(to: Name, pattern: Pattern)
+  | remove_export(to: Name, pattern: Pattern)
+  | add_import(from: Name, renaming: Renaming)
+  | remove_import(from: Name, renaming: Renaming)
+  | agreements
   | usage
   | invalid(Refusal)
 
@@ -65,10 +72,26 @@ fn parse(words: [Str]) -> Request {
     ["PING"] => :ping
     ["SUB", pattern] => :subscribe(parse_pattern(pattern))
     ["UNSUB", pattern] => :unsubscribe(parse_pattern(pattern))
+    ["EXPORT", to, pattern] => :add_export(parse_name(to), parse_pattern(pattern))
+    ["UNEXPORT", to, pattern] => :remove_export(parse_name(to), parse_pattern(pattern))
+    ["IMPORT", from, pattern, template] =>
+      :add_import(parse_name(from), parse_renaming(pattern, template))
+    ["UNIMPORT", from, pattern, template] =>
+      :remove_import(parse_name(from), parse_renaming(pattern, template))
+    ["AGREEMENTS"] => :agreements
     ["USAGE"] => :usage
-    ["PING" | "SUB" | "UNSUB" | "USAGE", ..] => fail Refusal.bad
+    [word, ..] if is_command(word) => fail Refusal.bad
     else => fail Refusal.unknown
   }
 }
 
+fn is_command(word: Str) -> Bool {
+  word is "PING" | "SUB" | "UNSUB" | "EXPORT" | "UNEXPORT" | "IMPORT" | "UNIMPORT" | "AGREEMENTS"
+    | "USAGE"
+}
+
 fn parse_pattern(word: Str) -> Pattern { topics.parse_pattern(word) else fail Refusal.bad }
+
+fn parse_renaming(pattern: Str, template: Str) -> Renaming {
+  renaming.parse(parse_pattern(pattern), template) else fail Refusal.bad
+}

@@ -5,6 +5,7 @@ import server/rules
 import server/saved_state
 import server/store
 import ./accounts { Accounts }
+import ./agreements { Agreements }
 import ./keyring { Keyring }
 import ./names { Name }
 import ./outboxes { Outboxes }
@@ -14,6 +15,7 @@ import ./subscriptions { Subscriptions }
 pub type State {
   pub accounts: Accounts = Accounts(),
   pub keyring: Keyring = Keyring(),
+  pub agreements: Agreements = Agreements(),
   pub subscriptions: Subscriptions = Subscriptions(),
   pub outboxes: Outboxes = Outboxes(),
 }
