@@ -70,3 +70,44 @@ test "a shutdown sends the copies that it's in the middle of charging for" {
     expect usage_after_restart("acme") == "allowance 9, used 1, held 0, to acme 1"
   })
 }
+
+// Sends a line and returns whether it got OK, on a connection that may have been lost.
+fn is_confirmed(connection: Str, line: Str) -> Bool {
+  scene.send(connection, line).starts_with("OK")
+}
+
+test "whatever fails, what was delivered is charged, and what was withdrawn stays withdrawn" {
+  with_broker(() => {
+    acme = add_tenant("acme", 9, ["ann"])
+    bolt = add_tenant("bolt", 0, ["bo"])
+    confirm("ann", "EXPORT bolt a")
+    confirm("bo", "IMPORT acme a b")
+    confirm("bo", "SUB b")
+
+    (received, was_withdrawn) = simulate(() => {
+      var copies = 0
+      for _ in 0..2 {
+        _ = publish("ann", "a", "x")
+        copies += receive("bo").count(message("acme", "b", "x"))
+      }
+
+      (copies, is_confirmed("ann", "UNEXPORT bolt a"))
+    })
+
+    wait(10s)
+    copies = received + receive("bo").count(message("acme", "b", "x"))
+    power_loss()
+    statement = usage_after_restart("acme")
+
+    // A failure between a charge and its write can lose that one batch, but no copy goes out free.
+    expect [copies, copies + 1].any(
+      used => statement.starts_with("allowance 9, used {used}, held 0")
+    )
+
+    confirm("ann again", "LOGIN acme {acme}")
+    confirm("bo again", "LOGIN bolt {bolt}")
+    confirm("bo again", "SUB b")
+    expect scene.send("bo again", "AGREEMENTS") == "OK 1\nIMPORT acme a b\n"
+    if was_withdrawn { expect publish("ann again", "a", "x") == "OK 0\n" }
+  })
+}

@@ -1,0 +1,149 @@
+// Takes random steps in the real broker and in a plain model, and compares all that can be seen.
+import random
+import ./model { Client, Import, Model }
+import ./renaming { renaming }
+import ./topics { pattern, topic }
+
+// One name begins another, in case a walk over one tenant's rows strays into the next one's.
+const tenants: List<Text> = ["a", "a-b", "b"]
+const clients_per_tenant = 2
+
+table Step      | weight: Int {
+  subscribe     | 3
+  unsubscribe   | 1
+  add_export    | 2
+  remove_export | 1
+  add_import    | 3
+  remove_import | 1
+  publish       | 10
+  deliver       | 3
+  reconnect     | 1
+  allow         | 1
+}
+
+type World { rng: random.Rng, state: State = State {}, model: Model = Model {}, refusals: Int = 0 }
+
+fn id_of(client: Client) -> ClientId { ClientId { tenant: client.tenant, number: client.number } }
+
+fn World.pick<T: Copy + Owned>(edit self, choices: [T]) -> T { choices[@rng.below(choices.size)] }
+
+fn World.words(edit self, choices: [Text], at_least: Int) -> List<Text> {
+  var words = List<Text>()
+  for _ in 0..at_least + @rng.below(3) { words.push(@pick(choices)) }
+  words
+}
+
+fn World.any_pattern(edit self) -> Text {
+  has_tail = @rng.below(2) == 0
+  words = @words(["x", "y", "*", "*"], if has_tail { 0 } else { 1 })
+  (if has_tail { words + [">"] } else { words }).join(".")
+}
+
+fn World.any_template(edit self, from: Str) -> Text {
+  var words = @words(["x", "y"], 0)
+  for star in 1..=from.count("*") {
+    if @rng.below(4) > 0 { words.push("${star}") }
+  }
+
+  @rng.shuffle(edit words)
+  if from.ends_with(">") and @rng.below(4) > 0 { words.push(">") }
+  if words.is_empty() { "x" } else { words.join(".") }
+}
+
+fn World.take_step(edit self, step: Step, serial: Int) {
+  tenant = @pick(tenants)
+  partner = @pick(tenants.filter(other => other != tenant))
+  client = Client { tenant, number: @rng.below(clients_per_tenant) }
+  text = @any_pattern()
+  match step {
+    :subscribe => {
+      @model.subscriptions.add((client, text))
+      @state.subscriptions.add(id_of(client), pattern(text))
+    }
+    :unsubscribe => if not @model.subscriptions.is_empty() {
+      (owner, wanted) = @pick(@model.subscriptions.keys())
+      @model.subscriptions.swap_remove((owner, wanted))
+      @state.subscriptions.remove(id_of(owner), pattern(wanted))
+    }
+    :add_export => {
+      @model.exports.add((tenant, partner, text))
+      @state.agreements.add_export(tenant, partner, pattern(text))
+    }
+    :remove_export => if not @model.exports.is_empty() {
+      (from, to, offered) = @pick(@model.exports.keys())
+      @model.exports.swap_remove((from, to, offered))
+      @state.agreements.remove_export(from, to, pattern(offered))
+    }
+    :add_import => {
+      template = @any_template(text)
+      @model.imports.add(Import { to: tenant, from: partner, pattern: text, template })
+      @state.agreements.add_import(tenant, partner, renaming(text, template))
+    }
+    :remove_import => if not @model.imports.is_empty() {
+      terms = @pick(@model.imports.keys())
+      @model.imports.swap_remove(terms)
+      @state.agreements.remove_import(terms.to, terms.from, renaming(terms.pattern, terms.template))
+    }
+    :publish => @check_publish(tenant, @words(["x", "y"], 1).join("."), serial.zero_pad(4))
+    :deliver => @check_delivery(client)
+    :reconnect => {
+      @model.leave(client)
+      leave(edit @state, id_of(client))
+      @state.outboxes.open(id_of(client))
+    }
+    :allow => {
+      wanted = @rng.below(serial + 10)
+      @model.allowances[tenant] = max(wanted, @model.used(tenant) + @model.held(tenant))
+      _ = @state.accounts.set_allowance(tenant, wanted)
+    }
+  }
+}
+
+fn World.check_publish(edit self, from: Str, name: Str, payload: Str) {
+  publication = Publication { topic: topic(name), payload: Frozen.of(copy payload.bytes) }
+  if @model.publish(from, name, payload) is some(copies) {
+    expect publish(edit @state, from, publication) == copies
+  } else {
+    expect publish(edit @state, from, publication) fails :allowance
+    @refusals += 1
+  }
+}
+
+// Payloads count up, so they show the order. One message's several names may come in any order.
+fn World.check_delivery(edit self, client: Client) {
+  expected = @model.deliver(client).map(sent => (sent.payload, sent.from, sent.topic))
+  actual: List<(Text, Text, Text)> = hand_over(edit @state, id_of(client))
+    .map(sent => (sent.payload.utf8_lossy(), "{sent.from}", sent.topic))
+  expect actual.map(sent => sent.0).is_sorted()
+  expect actual.sorted() == expected.sorted()
+}
+
+fn play(seed: Int) -> World {
+  var world = World { rng: random.new(seed) }
+  for tenant in tenants {
+    world.state.accounts.open(tenant)
+    for number in 0..clients_per_tenant { world.state.outboxes.open(ClientId { tenant, number }) }
+  }
+
+  steps = Step.all.flat_map(step => List.filled(step.weight, step))
+  for serial in 0..300 {
+    world.take_step(world.pick(steps), serial)
+    for tenant in tenants {
+      expect world.state.accounts.statement(tenant) == world.model.statement(tenant, tenants)
+    }
+  }
+
+  world
+}
+
+test "the broker agrees with a model that translates subscriptions" {
+  set_time_limit(120s)
+  var crossings = 0, refusals = 0
+  for seed in 0..100 {
+    world = play(seed)
+    crossings += world.model.delivered.count(sent => sent.from != sent.client.tenant)
+    refusals += world.refusals
+  }
+
+  expect crossings > 1_000 and refusals > 1_000  // Otherwise the steps have become too tame.
+}
