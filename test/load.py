@@ -1,0 +1,167 @@
+#!/usr/bin/env python3
+"""Runs the built broker at its limits and under load, over real sockets and a real disk."""
+import asyncio
+import os
+import resource
+import secrets
+import signal
+import time
+
+PORT = int(os.environ["PORT"])
+OPERATOR_TOKEN = secrets.token_hex(16)
+
+
+class Client:
+    """One connection. It reads all the time, as a real client has to."""
+
+    @classmethod
+    async def open(cls, sign_in, expected="OK"):
+        self = cls()
+        self.reader, self.writer = await asyncio.open_connection("127.0.0.1", PORT)
+        self.replies, self.messages = asyncio.Queue(), []
+        self.reading = asyncio.create_task(self.read())
+        await self.expect(sign_in, expected)
+        return self
+
+    async def read(self):
+        while line := await self.reader.readline():
+            words = line.decode().split()
+            if words[0] == "MSG":
+                payload = await self.reader.readexactly(int(words[3]) + 1)
+                self.messages.append((words[2], payload[:-1]))
+            else:
+                self.replies.put_nowait(" ".join(words))
+
+    async def ask_all(self, requests):
+        self.writer.write(b"".join(r.encode() + b"\n" if isinstance(r, str) else r for r in requests))
+        return [await self.replies.get() for _ in requests]
+
+    async def ask(self, request):
+        return (await self.ask_all([request]))[0]
+
+    async def expect(self, request, expected="OK"):
+        reply = await self.ask(request)
+        assert reply == expected, (request[:60], reply)
+
+    async def wait_for_messages(self, count):
+        while len(self.messages) < count:
+            assert not self.reading.done(), "the broker closed a subscriber's connection"
+            await asyncio.sleep(0.005)
+
+
+class Broker:
+    @classmethod
+    async def start(cls):
+        self = cls()
+        self.process = await asyncio.create_subprocess_exec(
+            os.environ["PROGRAM"], "--listen", f"127.0.0.1:{PORT}", "--data", "data",
+            env={**os.environ, "OPERATOR_TOKENS": f"root:{OPERATOR_TOKEN}"},
+            stdout=asyncio.subprocess.PIPE)
+        processes.append(self.process)
+        assert await self.process.stdout.readline(), "the broker didn't start"
+        self.operator = await Client.open(f"OPERATOR {OPERATOR_TOKEN}")
+        return self
+
+    async def add_tenant(self, name, allowance):
+        """Returns the line that signs in to it."""
+        await self.operator.expect(f"TENANT {name}")
+        await self.operator.expect(f"ALLOW {name} {allowance}", f"OK {allowance}")
+        return f"LOGIN {name} " + (await self.operator.ask(f"KEY {name} main")).split()[1]
+
+    async def used(self, name):
+        count = int((await self.operator.ask(f"USAGE {name}")).split()[1])
+        lines = [await self.operator.replies.get() for _ in range(count)]
+        return int(lines[1].removeprefix("used "))
+
+
+def publication(topic, payload):
+    return b"PUB %s %d\n%s\n" % (topic.encode(), len(payload), payload)
+
+
+async def widest_publish(broker):
+    """The most connections, subscriptions and imports, and then the longest topic and payload."""
+    publisher = await Client.open(await broker.add_tenant("wide", 65_000))
+    login = await broker.add_tenant("crowd", 0)
+    crowd = [await Client.open(login) for _ in range(1_000)]
+    await Client.open(login, "BYE many")
+    patterns = [">"] + [f"*.unused{n}" for n in range(9)]
+    for replies in await asyncio.gather(*(c.ask_all([f"SUB {p}" for p in patterns]) for c in crowd)):
+        assert set(replies) == {"OK"}
+    await crowd[0].expect("SUB more", "ERR many")
+
+    await publisher.expect("EXPORT crowd >")
+    await crowd[0].expect("IMPORT wide > all.>")
+    for n in range(63):
+        await crowd[0].expect(f"IMPORT wide small name{n}")
+    await crowd[0].expect("IMPORT wide small more", "ERR many")
+
+    topic, payload = ".".join(["t" * 15] * 16) + "t", os.urandom(65_536)
+    await publisher.expect(publication(topic, payload), "OK 1000")
+    await publisher.expect(publication("small", b"x"), "OK 64000")
+    await publisher.expect(publication("small", b"x"), "ERR allowance")
+    for client in crowd:
+        await client.wait_for_messages(65)
+        assert len(client.messages) == 65 and client.messages[0] == (f"all.{topic}", payload)
+        client.writer.close()
+    assert await broker.used("wide") == 65_000
+
+
+async def flood(broker):
+    """Publishers that don't wait for replies run an allowance dry."""
+    login = await broker.add_tenant("busy", 100_001)
+    subscribers = [await Client.open(login) for _ in range(4)]
+    for subscriber in subscribers:
+        await subscriber.expect("SUB from.*")
+
+    async def publish(topic):
+        requests = [publication(topic, b"%d" % n) for n in range(10_000)]
+        return await (await Client.open(login)).ask_all(requests)
+
+    topics = [f"from.{n}" for n in range(4)]
+    replies = await asyncio.gather(*map(publish, topics))
+    accepted = [each.count("OK 4") for each in replies]
+    assert sum(accepted) == 25_000
+    for subscriber in subscribers:
+        await subscriber.wait_for_messages(25_000)
+    for topic, each, count in zip(topics, replies, accepted):
+        assert each[count:] == ["ERR allowance"] * (10_000 - count)
+        for subscriber in subscribers:
+            assert [int(p) for t, p in subscriber.messages if t == topic] == list(range(count))
+    assert await broker.used("busy") == 100_000
+
+
+async def shutdown_under_load(broker):
+    """After a restart, the usage is just what the subscribers got."""
+    login = await broker.add_tenant("late", 1_000_000)
+    subscribers = [await Client.open(login) for _ in range(20)]
+    for subscriber in subscribers:
+        await subscriber.expect("SUB a")
+    publisher = await Client.open(login)
+    publisher.writer.write(publication("a", b"x") * 4_000)
+    await subscribers[0].wait_for_messages(200)
+
+    broker.process.send_signal(signal.SIGTERM)
+    await asyncio.gather(*(subscriber.reading for subscriber in subscribers))
+    assert await broker.process.wait() == 0
+    restarted = await Broker.start()
+    assert await restarted.used("late") == sum(len(s.messages) for s in subscribers)
+
+
+async def main():
+    try:
+        broker = await Broker.start()
+        for check in [widest_publish, flood, shutdown_under_load]:
+            started = time.monotonic()
+            await asyncio.wait_for(check(broker), 120)
+            print(f"{check.__name__}: {time.monotonic() - started:.1f} s")
+    finally:
+        for process in processes:
+            if process.returncode is None:
+                process.kill()
+                await process.wait()
+
+
+processes = []
+_, most_files = resource.getrlimit(resource.RLIMIT_NOFILE)
+resource.setrlimit(resource.RLIMIT_NOFILE, (min(most_files, 8_192), most_files))
+asyncio.run(main())
