@@ -4,15 +4,19 @@ import server/listener
 import server/saved_state
 import ./broker
 import ./keyring { Pass }
-import ./names { ClientId }
+import ./names { ClientId, Name }
 import ./outboxes { Message }
 import ./refusal { Refusal }
-import ./requests { Request }
+import ./requests { Publication, Request }
 import ./roster
 import ./state { change, database, State }
 import ./wire
 
 const retry_delay = 1s
+
+// Other clients wait while a run of publishes is made, so it ends at either of these.
+const max_run_size = 100
+const max_run_time = 2ms
 
 type Session { client: ClientId, pass: Pass }
 
@@ -105,7 +109,7 @@ fn encode(batch: [Frozen<Message>]) -> List<u8> {
 fn Session.answer(self, edit connection: listener.Connection) {
   frame = requests.read_frame(connection.buffered()) else return
   connection.skip(frame.size)
-  reply = @respond(frame.request) catch Refusal(refusal) {
+  reply = @respond(edit connection, frame.request) catch Refusal(refusal) {
     if refusal.ends_connection() { fail refusal }
     refusal.reply()
   }
@@ -113,13 +117,12 @@ fn Session.answer(self, edit connection: listener.Connection) {
   connection.send(reply)
 }
 
-fn Session.respond(self, request: Request) -> Text {
+fn Session.respond(self, edit connection: listener.Connection, request: Request) -> Text {
   match request {
     :ping => {}
     :subscribe(pattern) => @change((state, _) => state.subscriptions.add(@client, pattern))
     :unsubscribe(pattern) => @withdraw((state, _) => state.subscriptions.remove(@client, pattern))
-    :publish(publication) =>
-      return "OK {@change((state, _) => broker.publish(edit state, @client.tenant, publication))}\n"
+    :publish(publication) => return @publish_run(edit connection, publication)
     :add_export(to, pattern) => @change((state, _) => {
       state.accounts.check_exists(to)
       state.agreements.add_export(@client.tenant, to, pattern)
@@ -138,4 +141,29 @@ fn Session.respond(self, request: Request) -> Text {
   }
 
   "OK\n"
+}
+
+// Makes a publish, along with those that have arrived right behind it, and returns their replies.
+// They share one change, or each would wait for the disk to charge for the one before.
+fn Session.publish_run(self, edit connection: listener.Connection, first: Publication) -> Text {
+  following = requests.read_publications(connection.buffered(), max_run_size - 1)
+  run = [first] + following.map(((publication, _)) => publication)
+  replies = @change((state, _) => {
+    deadline = Clock.monotonic() + max_run_time
+    var done = List<Text>()
+    for publication in run {
+      done.push(reply_to_publish(edit state, @client.tenant, publication))
+      if Clock.monotonic() > deadline { break }
+    }
+
+    done
+  })
+
+  connection.skip(following[..replies.size - 1].sum(((_, size)) => size))
+  replies.join("")
+}
+
+fn reply_to_publish(edit state: State, from: Name, publication: Publication) -> Text {
+  copies = broker.publish(edit state, from, publication) catch refusal { return refusal.reply() }
+  "OK {copies}\n"
 }

@@ -2,7 +2,8 @@
 import tasks
 import server/scenarios { close, wait, write_bytes }
 import ./scene {
-  add_tenant, confirm, message, publish, receive, receive_last, send, send_last, usage, with_broker,
+  add_tenant, confirm, message, publication, publish, receive, receive_last, send, send_last, usage,
+  with_broker,
 }
 
 with scenarios
@@ -214,5 +215,26 @@ test "a publish that races with the end of an export is delivered and charged, o
       "MSG acme b 6\nracing\n",
       "allowance 9, used 1, held 0, to bolt 1",
     ) | ("OK 0\n", "", "allowance 9, used 0, held 0")
+  })
+}
+
+test "requests that arrive together are answered in order, each on its own merits" {
+  with_broker(() => {
+    add_tenant("acme", 251, ["ann", "abe", "al"])
+    for client in ["abe", "al"] { confirm(client, "SUB both") }
+    confirm("abe", "SUB one")
+
+    var script = List.filled_by(250, n => (publication("one", "{n}"), "OK 1"))
+    script.append([
+      (publication("both", "x"), "ERR allowance"),
+      (publication("*", "x"), "ERR bad"),
+      ("PING", "OK"),
+      (publication("one", "250"), "OK 1"),
+      (publication("one", "x"), "ERR allowance"),
+    ])
+    expect send("ann", script.map(step => step.0).join("\n")).lines()
+      == script.map(step => step.1[..])
+    expect receive("abe") == List.filled_by(251, n => message("acme", "one", "{n}")).join("")
+    expect receive("al") == ""
   })
 }

@@ -45,6 +45,17 @@ pub fn read_frame(input: [u8]) -> Frame? {
   Frame { request: body.request, size: line_size + body.size }
 }
 
+// Reads the whole, valid publishes that the input begins with, each with its frame's size.
+pub fn read_publications(input: [u8], limit: Int) -> List<(Publication, Int)> {
+  var found = List<(Publication, Int)>(), rest = input
+  while found.size < limit and read_frame(rest) is some(Frame { request: :publish(next), size }) {
+    found.push((next, size))
+    rest = rest[size..]
+  }
+
+  found
+}
+
 // A line ends with LF or CR LF. The second part is none if that hasn't arrived.
 fn cut_line(input: [u8]) -> ([u8], [u8]?) {
   (line, rest) = input.cut('\n')
