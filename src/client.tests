@@ -131,11 +131,11 @@ test "a client that falls too far behind gets all that was made for it, and is t
     payload = "x".repeat(65_536)
     var copies = 0
     while publish("ann", "a", payload) == "OK 1\n" { copies += 1 }
-    expect copies == 129  // One is being written, and the rest are just over 8 MiB.
+    expect copies == 512  // One is being written. The rest weigh 65,793 each, and 510 would fit.
     expect publish("ann", "a", "x") == "OK 0\n"
 
-    expect receive_last("stalled") == message("acme", "a", payload).repeat(129) + "BYE slow\n"
-    expect usage("acme") == "allowance 1000, used 129, held 0, to acme 129"
+    expect receive_last("stalled") == message("acme", "a", payload).repeat(512) + "BYE slow\n"
+    expect usage("acme") == "allowance 1000, used 512, held 0, to acme 512"
   })
 }
 

@@ -5,13 +5,13 @@ import ./refusal { Refusal }
 
 pub const max_clients_per_tenant = 1_000
 
-// A client is handed about this much at a time. It's also the most that can be charged for and then
-// lost in a crash, or in a write that fails.
+// A client that's keeping up is handed at most about this much at a time. A batch is the most that
+// can be charged for and then lost, in a crash or in a write that fails.
 const batch_weight = 256 << 10
 
 // How much may wait for one client, and for all of a tenant's.
-const max_client_backlog = 8 << 20
-const max_tenant_backlog = 128 << 20
+const max_client_backlog = 32 << 20
+const max_tenant_backlog = 256 << 20
 
 // A message as one tenant sees it. All of that tenant's copies share it.
 pub data Message { from: Name, topic: Text, payload: Frozen<List<u8>> }
@@ -74,9 +74,11 @@ pub fn Outboxes.push(edit self, client: ClientId, message: Frozen<Message>) {
   @clients.put(key_of(client), outbox)
 }
 
-// Removes the client's oldest copies, and returns them in order.
+// Removes the client's oldest copies, and returns them in order. Each batch waits for the disk, so
+// a client that's behind gets larger ones, or the broker itself would keep it from catching up.
+// Half stays here, so that a client that then stalls still counts against its tenant's backlog.
 pub fn Outboxes.take_batch(edit self, client: ClientId) -> List<Frozen<Message>> {
-  @take_oldest(client, batch_weight)
+  @take_oldest(client, max(batch_weight, @of(client).backlog / 2))
 }
 
 fn Outboxes.take_oldest(edit self, client: ClientId, enough: Int) -> List<Frozen<Message>> {

@@ -17,12 +17,20 @@ test "copies are taken in order, a batch at a time" {
   expect all.copies.size() == 0 and all.tenant_backlogs.get("acme") == 0
 }
 
+test "a client that's behind is handed half of what's waiting" {
+  var all = Outboxes()
+  ann = client("acme", 1)
+  all.open(ann)
+  for _ in 0..64 { all.push(ann, message("a", 65_536)) }
+  for size in [32, 16, 8, 4, 4, 0] { expect all.take_batch(ann).size == size }
+}
+
 test "a tenant with too much waiting loses only its own clients that are behind" {
   var all = Outboxes()
   large = message("a", 65_536)
   for number in 0..20 {
     all.open(client("acme", number))
-    for _ in 0..100 { all.push(client("acme", number), large) }
+    for _ in 0..200 { all.push(client("acme", number), large) }
     expect not all.is_cut_off(client("acme", number))
   }
 
@@ -35,7 +43,7 @@ test "a tenant with too much waiting loses only its own clients that are behind"
   (prompt, outsider) = (client("acme", 20), client("bolt", 21))
   for newcomer in [prompt, outsider] { all.open(newcomer) }
   all.push(prompt, large)
-  for _ in 0..100 { all.push(outsider, large) }
+  for _ in 0..200 { all.push(outsider, large) }
   expect not all.is_cut_off(prompt) and not all.is_cut_off(outsider)
 }
 

@@ -130,6 +130,18 @@ async def flood(broker):
     assert await broker.used("busy") == 100_000
 
 
+async def fan_in(broker):
+    """A subscriber that reads promptly keeps up with many publishers at once."""
+    login = await broker.add_tenant("funnel", 200_000)
+    subscriber = await Client.open(login)
+    await subscriber.expect("SUB a")
+    publishers = [await Client.open(login) for _ in range(50)]
+    requests = [publication("a", b"")] * 4_000
+    for replies in await asyncio.gather(*(p.ask_all(requests) for p in publishers)):
+        assert set(replies) == {"OK 1"}
+    await subscriber.wait_for_messages(200_000)
+
+
 async def shutdown_under_load(broker):
     """After a restart, the usage is just what the subscribers got."""
     login = await broker.add_tenant("late", 1_000_000)
@@ -150,7 +162,7 @@ async def shutdown_under_load(broker):
 async def main():
     try:
         broker = await Broker.start()
-        for check in [widest_publish, flood, shutdown_under_load]:
+        for check in [widest_publish, flood, fan_in, shutdown_under_load]:
             started = time.monotonic()
             await asyncio.wait_for(check(broker), 120)
             print(f"{check.__name__}: {time.monotonic() - started:.1f} s")
