@@ -27,11 +27,56 @@ pub fn Agreements.new() -> Agreements { Agreements {} }
 // A topic in one tenant's space.
 pub data Address { tenant: Name, topic: Topic }
 
+// Whether a message that `from` publishes on `topic` may appear in the tenant `to`, as `name`.
+pub spec fn Agreements.allow(self, from: Name, topic: [Text], to: Name, name: [Text]) -> Bool {
+  (to == from and name == topic)
+    or (@is_exported(from, to, topic) and @is_imported(to, from, topic, name))
+}
+
+spec fn Agreements.is_exported(self, from: Name, to: Name, topic: [Text]) -> Bool {
+  @exports.row((from, to)) is some(patterns)
+    and any pattern in patterns { topics.fits(pattern, topic) }
+}
+
+spec fn Agreements.is_imported(self, to: Name, from: Name, topic: [Text], name: [Text]) -> Bool {
+  @imports.row((to, from)) is some(terms)
+    and any term in terms { renaming.renames(term, topic, name) }
+}
+
+spec fn Agreements.has_every_import(
+  self,
+  found: [Address],
+  to: Name,
+  from: Name,
+  topic: [Text],
+) -> Bool {
+  every term in @imports.row((to, from)) else [] {
+    if topics.fits(term.pattern, topic) {
+      any address in found {
+        address.tenant == to and renaming.renames(term, topic, address.topic)
+      }
+    }
+  }
+}
+
 // Returns each address at which a message published by `from` appears, once. A message that has
 // crossed goes no further, since its publisher has agreed nothing with a third tenant.
 pub fn Agreements.addresses(self, from: Name, topic: Topic) -> List<Address> {
+  claim every address in result { @allow(from, topic, address.tenant, address.topic) }
+
+  // An exported topic reaches the importer under each name that its imports give it.
+  claim every to: Name {
+    if @is_exported(from, to, topic) { @has_every_import(result, to, from, topic) }
+  }
+
   var found: List<Address> = [Address { tenant: from, topic }]
   for row in @exports.all().under(from) {
+    invariant every partner: Name {
+      if @is_exported(from, partner, topic) and not _rest.rows_left().has((from, partner)) {
+        @has_every_import(found, partner, from, topic)
+      }
+    }
+
     if not row.value().any(pattern => pattern.matches(topic)) { continue }
     (_, to) = row.key()
     found.append(@imported_names(to, from, topic).map(name => Address { tenant: to, topic: name }))
@@ -41,6 +86,13 @@ pub fn Agreements.addresses(self, from: Name, topic: Topic) -> List<Address> {
 }
 
 fn Agreements.imported_names(self, to: Name, from: Name, topic: Topic) -> List<Topic> {
+  claim every name in result { @is_imported(to, from, topic, name) }
+  claim every term in @imports.row((to, from)) else [] {
+    if topics.fits(term.pattern, topic) {
+      any name in result { renaming.renames(term, topic, name) }
+    }
+  }
+
   var names = List<Topic>()
   for renaming in @imports.get((to, from)) else [] {
     if renaming.apply(topic) is some(name) { names.push_unique(name) }
@@ -56,6 +108,8 @@ pub fn Agreements.add_export(edit self, from: Name, to: Name, pattern: Pattern) 
 }
 
 pub fn Agreements.remove_export(edit self, from: Name, to: Name, pattern: Pattern) {
+  claim if succeeds { not (@exports.row((from, to)) else []).has(pattern) }
+
   remove(edit @exports, from, to, pattern)
 }
 
@@ -64,6 +118,8 @@ pub fn Agreements.add_import(edit self, to: Name, from: Name, renaming: Renaming
 }
 
 pub fn Agreements.remove_import(edit self, to: Name, from: Name, renaming: Renaming) {
+  claim if succeeds { not (@imports.row((to, from)) else []).has(renaming) }
+
   remove(edit @imports, to, from, renaming)
 }
 

@@ -1,15 +1,35 @@
 // The life of a copy: it's made by a publish, and then handed over or dropped.
 import ./names { ClientId, Name }
-import ./outboxes { Message }
+import ./outboxes { CopyKey, Message }
 import ./requests { Publication }
 import ./state { State }
-import ./topics
 
 // A copy that a publish is about to make.
 data Delivery { client: ClientId, message: Frozen<Message> }
 
+// Whether `message` is a true copy of a publication, under a name that the tenant `to` may see it
+// by.
+spec fn may_receive(
+  state: State,
+  from: Name,
+  publication: Publication,
+  to: Name,
+  message: Message,
+) -> Bool {
+  message.from == from
+    and message.payload == publication.payload
+    and state.agreements.allow(from, publication.topic, to, message.topic)
+}
+
 // Returns the number of copies that it made.
 pub fn publish(edit state: State, from: Name, publication: Publication) -> Size {
+  // **Privacy.** Each new copy stays in its tenant, or crosses by a current export and import.
+  claim every key: CopyKey {
+    identical(state.outboxes.copies.row(key), (old state).outboxes.copies.row(key))
+      or (state.outboxes.copies.row(key) is some(message)
+        and may_receive(old state, from, publication, key.0, message))
+  }
+
   deliveries = plan(state, from, publication)
   state.accounts.hold(from, deliveries.size)
   for delivery in deliveries { state.outboxes.push(delivery.client, delivery.message) }
@@ -17,10 +37,13 @@ pub fn publish(edit state: State, from: Name, publication: Publication) -> Size 
 }
 
 fn plan(state: State, from: Name, publication: Publication) -> List<Delivery> {
+  claim every delivery in result {
+    may_receive(state, from, publication, delivery.client.tenant, delivery.message)
+  }
+
   var deliveries = List<Delivery>()
   for address in state.agreements.addresses(from, publication.topic) {
-    topic = topics.join(address.topic)
-    message = Frozen.of(Message { from, topic, payload: publication.payload })
+    message = Frozen.of(Message { from, topic: address.topic, payload: publication.payload })
     for number in state.subscriptions.subscribers(address.tenant, address.topic) {
       client = ClientId { tenant: address.tenant, number }
       if not state.outboxes.is_cut_off(client) { deliveries.push(Delivery { client, message }) }

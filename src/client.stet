@@ -10,6 +10,7 @@ import ./refusal { Refusal }
 import ./requests { Publication, Request }
 import ./roster
 import ./state { change, database, State }
+import ./topics
 import ./wire
 
 const retry_delay = 1s
@@ -95,7 +96,7 @@ fn Session.has_had_last_copy(self, state: State) -> Bool {
 fn encode(batch: [Frozen<Message>]) -> List<u8> {
   var bytes = List<u8>()
   for message in batch {
-    bytes.extend("MSG {message.from} {message.topic} {message.payload.size}\n")
+    bytes.extend("MSG {message.from} {topics.join(message.topic)} {message.payload.size}\n")
     bytes.extend(message.payload)
     bytes.push('\n')
   }

@@ -10,9 +10,14 @@ import server/config
 import server/listener
 import server/rate
 import server/saved_state
+import ./broker
+import ./outboxes
 import ./roster { Roster }
 import ./state { database }
 import ./talk
+
+// Every copy is made by `publish`, so its claims cover them all.
+claim never uses outboxes.Outboxes.push except [broker.publish]
 
 data Options is cli.Cli {
   listen: net.Address,  // where clients connect

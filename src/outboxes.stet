@@ -2,6 +2,7 @@
 import server/store
 import ./names { ClientId, Name }
 import ./refusal { Refusal }
+import ./topics { Topic }
 
 pub const max_clients_per_tenant = 1_000
 
@@ -14,10 +15,10 @@ const max_client_backlog = 32 << 20
 const max_tenant_backlog = 256 << 20
 
 // A message as one tenant sees it. All of that tenant's copies share it.
-pub data Message { from: Name, topic: Text, payload: Frozen<List<u8>> }
+pub data Message { from: Name, topic: Topic, payload: Frozen<List<u8>> }
 
 // Roughly the memory that a copy would take if it shared nothing.
-fn Message.weight(self) -> Int { 256 + @topic.size + @payload.size }
+fn Message.weight(self) -> Int { 256 + @topic.sum(word => word.size) + @payload.size }
 
 // An outbox that's cut off gets no more copies. Its client is sent those that it has, and then
 // told.
@@ -29,11 +30,12 @@ fn is_too_far_behind(client_backlog: Size, tenant_backlog: Size) -> Bool {
   client_backlog > limit
 }
 
+// The tenant that a copy is for, the number of its client there, and its place in that one's line.
+pub type CopyKey = (Name, Int, Int)
+
 pub type Outboxes {
-  // These are found by the tenant, the client's number, and the copy's place in line.
   clients: store.Table<(Name, Int), Outbox, store.Unsaved> = store.Table(),
-  pub readonly copies: store.Table<(Name, Int, Int), Frozen<Message>, store.Unsaved> =
-    store.Table(),
+  pub readonly copies: store.Table<CopyKey, Frozen<Message>, store.Unsaved> = store.Table(),
   tenant_backlogs: store.Table<Name, Size, store.Unsaved> = store.Table(),
 }
 
@@ -65,6 +67,13 @@ pub fn Outboxes.has_waiting(self, client: ClientId) -> Bool { @of(client).backlo
 pub fn Outboxes.is_cut_off(self, client: ClientId) -> Bool { @of(client).is_cut_off }
 
 pub fn Outboxes.push(edit self, client: ClientId, message: Frozen<Message>) {
+  // It adds one copy, which is this message for this client, and leaves the others alone.
+  claim @copies.size() == (old @copies).size() + 1
+  claim every key: CopyKey {
+    identical(@copies.row(key), (old @copies).row(key))
+      or (key.0 == client.tenant and identical(@copies.row(key), some(message)))
+  }
+
   var outbox = @of(client)
   @copies.insert((client.tenant, client.number, outbox.next_serial), message)
   outbox.next_serial += 1
@@ -82,7 +91,7 @@ pub fn Outboxes.take_batch(edit self, client: ClientId) -> List<Frozen<Message>>
 }
 
 fn Outboxes.take_oldest(edit self, client: ClientId, enough: Int) -> List<Frozen<Message>> {
-  var keys = List<(Name, Int, Int)>(), taken = List<Frozen<Message>>(), weight = 0
+  var keys = List<CopyKey>(), taken = List<Frozen<Message>>(), weight = 0
   for row in @copies.all().under(key_of(client)) {
     if weight >= enough { break }
     weight += row.value().weight()

@@ -1,7 +1,7 @@
 fn client(tenant: Name, number: Int) -> ClientId { ClientId { tenant, number } }
 
 fn message(topic: Str, size: Size) -> Frozen<Message> {
-  Frozen.of(Message { from: "acme", topic, payload: Frozen.of(List.filled(size, u8(0))) })
+  Frozen.of(Message { from: "acme", topic: [topic], payload: Frozen.of(List.filled(size, u8(0))) })
 }
 
 test "copies are taken in order, a batch at a time" {
@@ -10,9 +10,9 @@ test "copies are taken in order, a batch at a time" {
   all.open(ann)
   for topic in ["a", "b", "c", "d", "e", "f"] { all.push(ann, message(topic, 65_536)) }
 
-  expect all.take_batch(ann).map(taken => taken.topic) == ["a", "b", "c", "d"]
+  expect all.take_batch(ann).map(taken => taken.topic[0]) == ["a", "b", "c", "d"]
   expect all.has_waiting(ann)
-  expect all.close(ann).map(dropped => dropped.topic) == ["e", "f"]
+  expect all.close(ann).map(dropped => dropped.topic[0]) == ["e", "f"]
   expect all.close(ann).is_empty()
   expect all.copies.size() == 0 and all.tenant_backlogs.get("acme") == 0
 }
