@@ -22,6 +22,20 @@ pub Accounts is store.Tables
 
 pub fn Accounts.new() -> Accounts { Accounts {} }
 
+// ## Terms for claims
+
+pub spec fn Accounts.allowance_of(self, tenant: Name) -> Int {
+  @tenants.row(tenant)?.allowance else 0
+}
+
+pub spec fn Accounts.used_by(self, tenant: Name) -> Int { @tenants.row(tenant)?.used else 0 }
+
+pub spec fn Accounts.held_by(self, tenant: Name) -> Int { @holds.row(tenant) else 0 }
+
+pub spec fn Accounts.can_afford(self, tenant: Name, copies: Int) -> Bool {
+  @used_by(tenant) + @held_by(tenant) + copies <= @allowance_of(tenant)
+}
+
 // ## Reading
 
 pub fn Accounts.names(self) -> List<Name> { @tenants.all().keys() }
@@ -37,7 +51,7 @@ fn Accounts.of(self, tenant: Name) -> Account {
 fn Accounts.held(self, tenant: Name) -> Count { @holds.get(tenant) else 0 }
 
 // How many more copies the tenant may make.
-pub fn Accounts.remaining(self, tenant: Name) -> Int {
+fn Accounts.remaining(self, tenant: Name) -> Int {
   account = @of(tenant)
   account.allowance - account.used - @held(tenant)
 }
@@ -73,6 +87,14 @@ pub fn Accounts.set_allowance(edit self, tenant: Name, wanted: Count) -> Count {
 // ## Paying for copies
 
 pub fn Accounts.hold(edit self, payer: Name, copies: Size) {
+  claim succeeds == (old self).can_afford(payer, copies)
+  claim if fails { identical(self, old self) }
+  claim identical(@tenants, old @tenants)
+  claim every tenant: Name {
+    @held_by(tenant)
+      == (old self).held_by(tenant) + if succeeds and tenant == payer { copies } else { 0 }
+  }
+
   if copies > @remaining(payer) { fail Refusal.allowance }
   @holds.put(payer, @held(payer) + copies)
 }
@@ -82,6 +104,14 @@ pub fn Accounts.release(edit self, payer: Name, copies: Size) {
 }
 
 pub fn Accounts.charge(edit self, payer: Name, receiver: Name, copies: Size) {
+  // The copies move from the payer's hold to its usage, and nobody else's account changes.
+  claim every tenant: Name {
+    moved = if tenant == payer { copies } else { 0 }
+    @used_by(tenant) == (old self).used_by(tenant) + moved
+      and @held_by(tenant) == (old self).held_by(tenant) - moved
+      and @allowance_of(tenant) == (old self).allowance_of(tenant)
+  }
+
   @release(payer, copies)
   account = @of(payer)
   @tenants.put(payer, Account { ..account, used: account.used + copies })

@@ -10,14 +10,23 @@ import server/config
 import server/listener
 import server/rate
 import server/saved_state
+import ./accounts
 import ./broker
+import ./keyring
+import ./operator
 import ./outboxes
 import ./roster { Roster }
 import ./state { database }
 import ./talk
 
-// Every copy is made by `publish`, so its claims cover them all.
+// Every copy is made by `publish` and charged by `hand_over`, so their claims cover them all.
 claim never uses outboxes.Outboxes.push except [broker.publish]
+claim never uses outboxes.Outboxes.take_batch except [broker.hand_over]
+claim never uses accounts.Accounts.charge except [broker.hand_over]
+
+// No command of a tenant's can change an allowance or make a key.
+claim never uses accounts.Accounts.set_allowance except [operator.serve]
+claim never uses keyring.Keyring.issue except [operator.serve]
 
 data Options is cli.Cli {
   listen: net.Address,  // where clients connect
