@@ -76,6 +76,9 @@ pub fn hand_over(edit state: State, client: ClientId) -> List<Frozen<Message>> {
       and state.accounts.held_by(tenant) == (old state).accounts.held_by(tenant) - copies
   }
 
+  // A client is handed only what was made for it.
+  claim every message in result { (old state).outboxes.is_waiting(client, message) }
+
   batch = state.outboxes.take_batch(client)
   for payer, copies in count_by_payer(batch) { state.accounts.charge(payer, client.tenant, copies) }
   batch

@@ -90,16 +90,35 @@ pub fn Outboxes.take_batch(edit self, client: ClientId) -> List<Frozen<Message>>
   @take_oldest(client, max(batch_weight, @of(client).backlog / 2))
 }
 
-fn Outboxes.take_oldest(edit self, client: ClientId, enough: Int) -> List<Frozen<Message>> {
-  var keys = List<CopyKey>(), taken = List<Frozen<Message>>(), weight = 0
+// Whether the message is in the client's own outbox.
+pub spec fn Outboxes.is_waiting(self, client: ClientId, message: Frozen<Message>) -> Bool {
+  any key: CopyKey { @is_at(client, key, message) }
+}
+
+spec fn Outboxes.is_at(self, client: ClientId, key: CopyKey, message: Frozen<Message>) -> Bool {
+  key.0 == client.tenant and key.1 == client.number and identical(@copies.row(key), some(message))
+}
+
+fn Outboxes.oldest(self, client: ClientId, enough: Int) -> List<(CopyKey, Frozen<Message>)> {
+  claim every row in result { @is_at(client, row.0, row.1) }
+
+  var rows = List<(CopyKey, Frozen<Message>)>(), weight = 0
   for row in @copies.all().under(key_of(client)) {
     if weight >= enough { break }
     weight += row.value().weight()
-    keys.push(row.key())
-    taken.push(row.value())
+    rows.push((row.key(), row.value()))
   }
 
-  for key in keys { @copies.remove(key) }
+  rows
+}
+
+fn Outboxes.take_oldest(edit self, client: ClientId, enough: Int) -> List<Frozen<Message>> {
+  claim every message in result { (old self).is_waiting(client, message) }
+
+  rows = @oldest(client, enough)
+  for (key, _) in rows { @copies.remove(key) }
+  taken = rows.map(((_, message)) => message)
+  weight = taken.sum(message => message.weight())
   outbox = @of(client)
   @clients.put(key_of(client), Outbox { ..outbox, backlog: outbox.backlog - weight })
   _ = @change_tenant_backlog(client.tenant, -weight)
