@@ -14,3 +14,16 @@ SPEC.md is a short brief. These are the choices that its owner is most likely to
 4. **I pay for exactly the copies of my messages that went out,** and for nobody else's.
 5. **Only someone with a current key of mine can act as me,** and only the operator can change my allowance.
 6. **What was confirmed survives a crash.** A withdrawn export or key doesn't come back, and usage isn't forgotten.
+
+## Other rules
+- A connection gets one copy of a message for each name that it has in that tenant, however many of its subscriptions or imports match. A publisher that subscribes gets its own messages, and pays for them.
+- A message crosses once. An imported message isn't exported again, to a third tenant or back.
+- An export and an import needn't have the same pattern, and can be made in either order. What crosses is what both match.
+- Copies that were made before an `UNSUB`, `UNEXPORT` or `UNIMPORT` still arrive. After a key is revoked, its clients are handed no more, and those that were waiting cost nothing.
+- A withdrawal has to repeat the pattern, and the template, exactly. Others that overlap it stay in force. Repeating a `SUB`, `EXPORT` or `IMPORT` is harmless.
+- An agreement has to name another tenant that exists, so that a typo can't offer data to a future customer. So a client can find out whether a name is taken. A tenant is never removed.
+- Any of a tenant's keys may do all that the tenant can, including change its agreements.
+- A publish that makes no copies is free, and succeeds even when the allowance is spent.
+- A slow client never holds up a publisher. Once it's too far behind, no more copies are made for it, and it gets those that are waiting and then `BYE slow`. One that reads nothing for 60 seconds is dropped.
+- While the disk is full, copies wait, since they can't be charged. At a shutdown, those that are waiting are dropped, and cost nothing.
+- A connection has 10 seconds to sign in, and 30 to finish a request that it has begun. After that a client may be silent for good, and an operator for 10 minutes.

@@ -1,2 +1,100 @@
 # Shared broker for tenants
-A message broker that gives each customer a private topic space, with agreed exports between them, and allowances that are charged by the copy. SPEC.md is the brief, and NOTES.md has the rules.
+A message broker that gives each customer, or *tenant*, a private topic space. Two tenants can agree to share topics: one exports a wildcard pattern, and the other imports it under names of its own. Each tenant has an allowance, and pays one from it for each copy of its messages that a subscriber is sent. SPEC.md is the brief, and NOTES.md has the rules and the open questions.
+
+## Running it
+    stet build
+    export TOKEN=$(python3 -c 'import secrets; print(secrets.token_hex(16))')
+    OPERATOR_TOKENS=root:$TOKEN tmp/main --listen 127.0.0.1:7400 --data data
+
+`OPERATOR_TOKENS` is a list of `name:token` pairs, with commas between them. Tenants, keys, agreements and usage are saved in the data folder. Messages and subscriptions aren't saved. There's no TLS, so on a network that you don't trust, put a TLS proxy in front.
+
+Here the operator sets up two tenants, and one shares its orders with the other. Each column is a TCP connection, and `->` marks what the broker sends. `TOKEN` and the secrets stand for real ones.
+
+    operator            acme                      bolt
+    OPERATOR TOKEN
+    -> OK
+    TENANT acme
+    -> OK
+    TENANT bolt
+    -> OK
+    ALLOW acme 1
+    -> OK 1
+    KEY acme main
+    -> OK SECRET1
+    KEY bolt main
+    -> OK SECRET2
+                        LOGIN acme SECRET1        LOGIN bolt SECRET2
+                        -> OK                     -> OK
+                        EXPORT bolt orders.*.*    IMPORT acme orders.*.* acme.$2.$1
+                        -> OK                     -> OK
+                                                  SUB acme.new.*
+                                                  -> OK
+                        PUB orders.eu.new 5
+                        hello
+                        -> OK 1                   -> MSG acme acme.new.eu 5
+                                                  -> hello
+                        PUB orders.eu.new 5
+                        again
+                        -> ERR allowance
+
+## The protocol
+A request is a line of words, which ends with LF or CR LF. The first has to be `LOGIN tenant secret` or `OPERATOR token`. Requests are answered in order, and a client needn't wait for one reply before it sends the next, as long as it goes on reading.
+
+| The broker sends | Meaning |
+|-|-|
+| `OK …` | It's done, and on disk if it's something that is saved. A *listing* is `OK n` and then n lines |
+| `ERR reason` | It was refused, and nothing changed: `bad`, `missing`, `exists`, `many`, `allowance` or `unavailable` |
+| `MSG from topic size` | A copy of a message that the tenant `from` published. Then come that many bytes, and LF. It may arrive between any two replies |
+| `BYE reason` | The connection is ending: `denied`, `revoked`, `slow`, `unknown`, `unframed`, `too_long`, `many`, `unavailable`, `idle`, `full` or `stopping` |
+
+src/refusal.stet explains the reasons, apart from the last three. If a connection ends before a reply, that request may or may not have happened.
+
+| A tenant's client | |
+|-|-|
+| `SUB pattern`, `UNSUB pattern` | Starts or ends one of this connection's subscriptions |
+| `PUB topic size` | Then come that many bytes, and a line ending. The reply is `OK` and the number of copies |
+| `EXPORT tenant pattern`, `UNEXPORT …` | Offers those topics to that tenant, or withdraws the offer |
+| `IMPORT tenant pattern template`, `UNIMPORT …` | Takes those of that tenant's topics that it exports to this one, and renames them |
+| `AGREEMENTS` | Lists this tenant's exports and imports |
+| `USAGE` | Lists `allowance n`, `used n`, `held n` for the copies that are still waiting, and `to tenant n` for each tenant that the used ones went to |
+| `PING` | Replies `OK` |
+
+| An operator | |
+|-|-|
+| `TENANT name`, `TENANTS` | Adds a tenant with an allowance of 0, or lists them |
+| `ALLOW tenant copies` | Sets how many copies it may ever use. The reply has the new allowance, which is never below what's used and held, so `ALLOW acme 0` stops a tenant where it is |
+| `KEY tenant label` | Makes a key, in place of any with that label. The reply has its secret, which can't be had again |
+| `REVOKE tenant label`, `KEYS tenant` | Ends a key and the connections that signed in with it, or lists the labels |
+| `USAGE tenant` | The same as a client's |
+
+A **topic** is words with dots between them, and a word is printable ASCII other than space and `.*>$`. In a **pattern**, `*` stands for one word, and a last `>` for one or more. In a **template**, `$1` is what the pattern's first `*` matched, and so on, and a last `>` is what its `>` matched. A capture may be left out, but not used twice. A tenant's name or a key's label is 1 to 32 of `a-z`, `0-9` and `-`.
+
+| Limit | |
+|-|-|
+| A line, a payload | 1,024 bytes, 64 KiB |
+| A topic, pattern or template | 256 bytes and 16 words. A renamed topic may be up to twice that |
+| A tenant's connections, subscriptions | 1,000, 10,000 |
+| A tenant's exports, and its imports | 64 for each partner, and 2,000 in all |
+| Copies waiting for one client | 32 MiB, counting 256 bytes extra for each. It's 256 KiB while its tenant has over 256 MiB waiting |
+
+## How sure it is
+**Proved,** taking the store's tables on trust:
+- Each copy that a publish makes has its payload and its publisher's name. It's either for that same tenant under the same topic, or it's for a tenant that the topic is exported to at that moment, under a name that one of that tenant's imports gives it. A client is handed only the copies that were made for it.
+- A topic that's exported and imported is looked up under every name that the imports give it. Finding the subscribers to those names is only tested.
+- A publish is refused for its allowance exactly when its copies don't all fit, and then it changes nothing. Otherwise it makes as many copies as it reports, and holds that many of its tenant's allowance.
+- Handing copies over adds to each tenant's usage the number of them that it published. Nothing else charges, and a client's leaving charges nobody.
+- Only an operator's connection can reach the code that sets an allowance or makes a key.
+
+**Checked on every change,** which is refused if it would break one: a tenant's allowance covers what it has used and holds, usage never goes down, and a tenant holds one for each of its copies that's waiting.
+
+**Only tested:** sign-in and revocation, reading requests, patterns and templates, that each command acts for the right tenant, that a subscriber gets each copy once and in order, the usage by receiving tenant, slow clients, and what survives a crash, a bad disk or a shutdown. Routing and accounting are compared with a plain model, and test/load.py runs the built program at its limits.
+
+A copy's charge reaches the disk before the copy is written to its socket. So no copy goes out free, but if the broker crashes or a connection breaks, what was in flight has been charged and may not arrive. That's at most one batch for each subscriber, along with whatever TCP still held. A batch is about 256 KiB, or half the backlog of a client that's behind.
+
+All tenants share one core, which delivers over 100,000 small copies a second. They take turns, but their processor time has no quota, and a publish is never split: one that makes 64,000 copies holds up the others for a few tenths of a second.
+
+## The code
+- **broker.stet** is the heart: a publish, a hand-over and a departure, each as one change to the state.
+- **state.stet** has that state and the rules on every change. Its parts are **accounts**, **keyring**, **agreements**, **subscriptions** and **outboxes**.
+- **topics.stet** and **renaming.stet** have patterns and templates.
+- **talk.stet** signs a connection in, and passes it to **client.stet** or **operator.stet**. **requests.stet** and **wire.stet** read what they send, and **roster.stet** clears up after a client.
