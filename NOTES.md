@@ -3,7 +3,7 @@
 ## Open questions
 SPEC.md is a short brief. These are the choices that its owner is most likely to want a say in.
 - **Who pays for a copy that crosses?** The publisher's tenant pays for every copy of its message, since it's the publish that gets refused. So an importer with many subscribers spends the exporter's allowance. The exporter sees its usage by receiving tenant, and can withdraw the export.
-- **Is a copy charged when it's made, or when it's delivered?** The spec says both. Here a publish *holds* allowance for all its copies, and each becomes *usage* as it's handed to its subscriber's connection. A copy that never gets that far costs nothing.
+- **Is a copy charged when it's made, or when it's delivered?** The spec says both. Here a publish *holds* allowance for all its copies, and each becomes *usage* as it's handed to its subscriber's connection. A copy that never gets that far costs nothing. Subscribers don't acknowledge, so what's in flight at a crash or a broken connection is charged, and may not arrive.
 - **Does an allowance renew?** No. It's a cap on all the copies that a tenant has ever used, and the operator raises it to sell more.
 - **What does "translates subscriptions" ask for?** It's read as behavior: a subscription in the importer's names gets the exporter's matching messages, under those names. The broker does this by renaming each message, so it keeps no translated subscriptions that could outlive an agreement.
 

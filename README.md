@@ -80,7 +80,7 @@ A **topic** is words with dots between them, and a word is printable ASCII other
 ## How sure it is
 **Proved,** taking the store's tables on trust:
 - Each copy that a publish makes has its payload and its publisher's name. It's either for that same tenant under the same topic, or it's for a tenant that the topic is exported to at that moment, under a name that one of that tenant's imports gives it. A client is handed only the copies that were made for it.
-- A topic that's exported and imported is looked up under every name that the imports give it. Finding the subscribers to those names is only tested.
+- A topic that's exported and imported gets every name that the imports give it. Finding all the subscribers to those names, and no others, is only tested.
 - A publish is refused for its allowance exactly when its copies don't all fit, and then it changes nothing. Otherwise it makes as many copies as it reports, and holds that many of its tenant's allowance.
 - Handing copies over adds to each tenant's usage the number of them that it published. Nothing else charges, and a client's leaving charges nobody.
 - Only an operator's connection can reach the code that sets an allowance or makes a key.

@@ -71,6 +71,8 @@ pub fn Accounts.statement(self, tenant: Name) -> List<Text> {
 // ## The operator's changes
 
 pub fn Accounts.open(edit self, tenant: Name) {
+  claim every other: Name { @used_by(other) == (old self).used_by(other) }
+
   if @tenants.has(tenant) { fail Refusal.exists }
   @tenants.insert(tenant, Account {})
 }
@@ -78,6 +80,9 @@ pub fn Accounts.open(edit self, tenant: Name) {
 // What's used or held can't be taken back, so asking for less than that leaves the tenant with
 // nothing more to spend. Returns the new allowance.
 pub fn Accounts.set_allowance(edit self, tenant: Name, wanted: Count) -> Count {
+  claim if succeeds { result == @allowance_of(tenant) and @can_afford(tenant, 0) }
+  claim every other: Name { @used_by(other) == (old self).used_by(other) }
+
   account = @tenants.get(tenant) else fail Refusal.missing
   allowance = max(wanted, account.used + @held(tenant))
   @tenants.put(tenant, Account { ..account, allowance })
