@@ -14,6 +14,7 @@ import ./topics
 import ./wire
 
 const retry_delay = 1s
+const write_size = 64 << 10
 
 // Other clients wait while a run of publishes is made, so it ends at either of these.
 const max_run_size = 100
@@ -84,8 +85,7 @@ fn Session.deliver(self, edit connection: listener.Connection) -> Bool {
     return false
   }
 
-  connection.send(encode(batch))
-  connection.flush()
+  send_copies(edit connection, batch)
   true
 }
 
@@ -93,15 +93,21 @@ fn Session.has_had_last_copy(self, state: State) -> Bool {
   state.outboxes.is_cut_off(@client) and not state.outboxes.has_waiting(@client)
 }
 
-fn encode(batch: [Frozen<Message>]) -> List<u8> {
+// A batch can be megabytes, which other clients share until it's encoded, so that's done in pieces.
+fn send_copies(edit connection: listener.Connection, batch: [Frozen<Message>]) {
   var bytes = List<u8>()
   for message in batch {
     bytes.extend("MSG {message.from} {topics.join(message.topic)} {message.payload.size}\n")
     bytes.extend(message.payload)
     bytes.push('\n')
+    if bytes.size >= write_size {
+      connection.send(bytes)
+      bytes.clear()
+    }
   }
 
-  bytes
+  connection.send(bytes)
+  connection.flush()
 }
 
 // ## Requests
