@@ -29,10 +29,13 @@ pub fn serve(edit connection: listener.Connection, pass: Pass) {
   connection.idle_timeout = forever  // A client may only listen. TCP keepalive drops a dead one.
   connection.send("OK\n")
   loop {
-    session.check_key(database.state())
     can_deliver = session.deliver(edit connection)
     if session.has_had_last_copy(database.state()) { fail Refusal.slow }
-    if session.wait(edit connection, can_deliver) is :input { session.answer(edit connection) }
+    event = session.wait(edit connection, can_deliver)
+
+    // No wait may come between this and an answer, or a client could stall there past a revocation.
+    session.check_key(database.state())
+    if event is :input { session.answer(edit connection) }
   }
 }
 

@@ -51,6 +51,25 @@ test "a key that's revoked or replaced signs its clients out at once, and for go
   })
 }
 
+test "a client that stalls until its key is revoked gets no more copies, and no more answers" {
+  with_broker(() => {
+    add_tenant("acme", 9, ["ann", "stalled"])
+    confirm("stalled", "SUB a")
+    payload = "x".repeat(65_536)
+
+    // Its request arrives while a copy is being charged, and that copy then fills the network.
+    scenarios.set_disk_fault(:slow(1s))
+    expect scene.publish("ann", "a", payload) == "OK 1\n"
+    expect scenarios.write_bytes("stalled", "USAGE\n", 100ms).bytes().is_empty()
+    scenarios.set_disk_fault(:ok)
+    expect scene.publish("ann", "a", "second") == "OK 1\n"
+
+    confirm("operator", "REVOKE acme main")
+    expect receive_last("stalled") == scene.message("acme", "a", payload) + "BYE revoked\n"
+    expect scene.usage("acme") == "allowance 9, used 1, held 0, to acme 1"
+  })
+}
+
 test "the operator is told of a tenant or a key that doesn't exist" {
   with_broker(() => {
     add_tenant("acme", 0, [])
