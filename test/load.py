@@ -20,6 +20,7 @@ class Client:
         self.reader, self.writer = await asyncio.open_connection("127.0.0.1", PORT)
         self.replies, self.messages = asyncio.Queue(), []
         self.reading = asyncio.create_task(self.read())
+        clients.append(self)  # asyncio itself doesn't keep a task alive.
         await self.expect(sign_in, expected)
         return self
 
@@ -173,7 +174,7 @@ async def main():
                 await process.wait()
 
 
-processes = []
+clients, processes = [], []
 _, most_files = resource.getrlimit(resource.RLIMIT_NOFILE)
 resource.setrlimit(resource.RLIMIT_NOFILE, (min(most_files, 8_192), most_files))
 asyncio.run(main())
