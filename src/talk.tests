@@ -1,5 +1,7 @@
 // Signing in, and being signed out.
-import server/scenarios { checkpoint, count_writes_containing, power_loss, start, wait }
+import server/scenarios {
+  checkpoint, count_writes_containing, power_loss, start, wait, write_bytes,
+}
 import ./scene {
   add_tenant, confirm, issue_key, receive, receive_last, send, send_last, with_broker,
 }
@@ -97,5 +99,82 @@ test "a connection has ten seconds to sign in, and may then be silent" {
     expect receive("stranger") == "BYE idle\n"
     wait(1h)
     confirm("ann", "PING")
+  })
+}
+
+test "an operator may be silent for ten minutes, and no longer" {
+  with_broker(() => {
+    wait(595s)
+    expect send("operator", "TENANTS") == "OK 0\n"
+    wait(595s)
+    expect receive("operator") == ""
+    wait(5s)
+    expect receive_last("operator") == "BYE idle\n"
+  })
+}
+
+// Sends part of a request, and returns what comes back in the next second.
+fn send_part(connection: Str, part: Str) -> Text {
+  write_bytes(connection, part, 1s).bytes().utf8_lossy()
+}
+
+test "a request has thirty seconds to arrive, even if it keeps trickling in" {
+  with_broker(() => {
+    add_tenant("acme", 0, ["ann"])
+    (connection, beginning) = each(("ann", "SUB "), ("ann", "PUB a 99\n"), ("operator", "TENANT "))
+    trickle = each("", "x")
+    expect send_part(connection, beginning) == ""
+    for _ in 0..28 { expect send_part(connection, trickle) == "" }
+    wait(2s)
+    expect receive_last(connection) == "BYE idle\n"
+  })
+}
+
+test "each request has thirty seconds of its own" {
+  with_broker(() => {
+    add_tenant("acme", 0, ["ann"])
+    expect send_part("ann", "PUB a 1\n") == ""
+    for _ in 0..3 {
+      wait(25s)
+      expect send_part("ann", "x\nPUB a 1\n") == "OK 0\n"
+    }
+  })
+}
+
+test "the copies that a client is sent don't give it longer to finish a request" {
+  with_broker(() => {
+    add_tenant("acme", 9, ["ann", "abe"])
+    confirm("abe", "SUB a")
+    expect send_part("abe", "PUB a 99\n") == ""
+    wait(25s)
+    expect scene.publish("ann", "a", "x") == "OK 1\n"
+    expect receive("abe") == scene.message("acme", "a", "x")
+    wait(5s)
+    expect receive_last("abe") == "BYE idle\n"
+  })
+}
+
+test "a client that reads nothing for a minute is dropped, which frees its publisher's allowance" {
+  with_broker(() => {
+    add_tenant("acme", 4, ["ann", "abe"])
+    add_tenant("bolt", 0, ["stalled"])
+    confirm("ann", "EXPORT bolt a")
+    confirm("stalled", "IMPORT acme a a")
+    confirm("stalled", "SUB a")
+    confirm("abe", "SUB own")
+
+    // The network takes the first copy and part of the second.
+    for _ in 0..4 {
+      expect scene.publish("ann", "a", "x".repeat(60_000)) == "OK 1\n"
+    }
+
+    wait(57s)
+    expect scene.usage("acme") == "allowance 4, used 2, held 2, to bolt 2"
+    expect scene.publish("ann", "own", "x") == "ERR allowance\n"
+
+    wait(5s)
+    expect scene.usage("acme") == "allowance 4, used 2, held 0, to bolt 2"
+    expect scene.publish("ann", "a", "x") == "OK 0\n"
+    expect scene.publish("ann", "own", "x") == "OK 1\n"
   })
 }
