@@ -6,6 +6,7 @@ import cli
 import net
 import system
 import tasks
+import server/auth_throttle
 import server/config
 import server/listener
 import server/rate
@@ -24,9 +25,16 @@ claim never uses outboxes.Outboxes.push except [broker.publish]
 claim never uses outboxes.Outboxes.take_batch except [broker.hand_over]
 claim never uses accounts.Accounts.charge except [broker.hand_over]
 
-// No command of a tenant's can change an allowance or make a key.
+// Tenants, allowances and keys are changed only by the operator's commands.
+claim never uses accounts.Accounts.open except [operator.serve]
 claim never uses accounts.Accounts.set_allowance except [operator.serve]
 claim never uses keyring.Keyring.issue except [operator.serve]
+claim never uses keyring.Keyring.revoke except [operator.serve]
+
+// Those are run only for a connection that has itself given an operator's token.
+claim before operator.serve(_) inside talk.handle_connection {
+  last auth_throttle.verify_token_text returned :valid(_)
+}
 
 data Options is cli.Cli {
   listen: net.Address,  // where clients connect
