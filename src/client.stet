@@ -1,7 +1,9 @@
 // The connection of a client that has signed in to a tenant. Only its own task writes to its
 // socket, taking turns between the copies in its outbox and the replies to its requests.
 import server/listener
-import server/saved_state
+import server/marks
+import ./accounts
+import ./agreements
 import ./broker
 import ./keyring { Pass }
 import ./names { ClientId, Name }
@@ -21,11 +23,16 @@ const max_run_size = 100
 const max_run_time = 2ms
 
 type Session { client: ClientId, pass: Pass }
+  claim @client.tenant == @pass.tenant
 
 pub fn serve(edit connection: listener.Connection, pass: Pass) {
+  // A client is shown only its own tenant's agreements and usage.
+  claim before agreements.Agreements.listed(_, tenant) { tenant == pass.tenant }
+  claim before accounts.Accounts.statement(_, tenant) { tenant == pass.tenant }
+
   presence = roster.arrive(pass.tenant)
   session = Session { client: presence.client, pass }
-  session.change((state, _) => state.outboxes.open(session.client))
+  session.change((state, client) => state.outboxes.open(client))
   connection.idle_timeout = forever  // A client may only listen. TCP keepalive drops a dead one.
   connection.send("OK\n")
   loop {
@@ -43,19 +50,23 @@ fn Session.check_key(self, state: State) {
   if not state.keyring.is_current(@pass) { fail Refusal.revoked }
 }
 
-// Every change for a client goes through here, so that none is made after its key is revoked.
-fn Session.change<T: Copy + Owned>(self, apply: saved_state.Edit<State, T, Refusal>) -> T {
-  change((state, tx) => {
+// What a change does, given the client whose key has just been checked.
+type ClientEdit<T> = pure fn(edit State, ClientId) -> T fails Refusal allowing marks.InTx
+
+// A change may wait its turn behind a revocation, so the key is checked inside it.
+fn Session.change<T: Copy + Owned>(self, apply: ClientEdit<T>) -> T {
+  change((state, _) => {
     @check_key(state)
-    apply(edit state, edit tx)
+    apply(edit state, @client)
   })
 }
 
 // For a change that takes something away, which has to work even when memory or disk is short.
-fn Session.withdraw<T: Copy + Owned>(self, apply: saved_state.Edit<State, T, Refusal>) -> T {
-  @change((state, tx) => {
+fn Session.withdraw<T: Copy + Owned>(self, apply: ClientEdit<T>) -> T {
+  change((state, tx) => {
     tx.allow_when_full()
-    apply(edit state, edit tx)
+    @check_key(state)
+    apply(edit state, @client)
   })
 }
 
@@ -83,7 +94,7 @@ fn Session.wait(
 fn Session.deliver(self, edit connection: listener.Connection) -> Bool {
   if not database.state().outboxes.has_waiting(@client) { return true }
   batch = @withdraw(
-    (state, _) => broker.hand_over(edit state, @client)
+    (state, client) => broker.hand_over(edit state, client)
   ) catch Refusal(:unavailable) {
     return false
   }
@@ -130,21 +141,22 @@ fn Session.answer(self, edit connection: listener.Connection) {
 fn Session.respond(self, edit connection: listener.Connection, request: Request) -> Text {
   match request {
     :ping => {}
-    :subscribe(pattern) => @change((state, _) => state.subscriptions.add(@client, pattern))
-    :unsubscribe(pattern) => @withdraw((state, _) => state.subscriptions.remove(@client, pattern))
+    :subscribe(pattern) => @change((state, client) => state.subscriptions.add(client, pattern))
+    :unsubscribe(pattern) =>
+      @withdraw((state, client) => state.subscriptions.remove(client, pattern))
     :publish(publication) => return @publish_run(edit connection, publication)
-    :add_export(to, pattern) => @change((state, _) => {
+    :add_export(to, pattern) => @change((state, client) => {
       state.accounts.check_exists(to)
-      state.agreements.add_export(@client.tenant, to, pattern)
+      state.agreements.add_export(client.tenant, to, pattern)
     })
     :remove_export(to, pattern) =>
-      @withdraw((state, _) => state.agreements.remove_export(@client.tenant, to, pattern))
-    :add_import(from, renaming) => @change((state, _) => {
+      @withdraw((state, client) => state.agreements.remove_export(client.tenant, to, pattern))
+    :add_import(from, renaming) => @change((state, client) => {
       state.accounts.check_exists(from)
-      state.agreements.add_import(@client.tenant, from, renaming)
+      state.agreements.add_import(client.tenant, from, renaming)
     })
     :remove_import(from, renaming) =>
-      @withdraw((state, _) => state.agreements.remove_import(@client.tenant, from, renaming))
+      @withdraw((state, client) => state.agreements.remove_import(client.tenant, from, renaming))
     :agreements => return wire.listing(database.state().agreements.listed(@client.tenant))
     :usage => return wire.listing(database.state().accounts.statement(@client.tenant))
     :invalid(refusal) => fail refusal
@@ -158,11 +170,11 @@ fn Session.respond(self, edit connection: listener.Connection, request: Request)
 fn Session.publish_run(self, edit connection: listener.Connection, first: Publication) -> Text {
   following = requests.read_publications(connection.buffered(), max_run_size - 1)
   run = [first] + following.map(((publication, _)) => publication)
-  replies = @change((state, _) => {
+  replies = @change((state, client) => {
     deadline = Clock.monotonic() + max_run_time
     var done = List<Text>()
     for publication in run {
-      done.push(reply_to_publish(edit state, @client.tenant, publication))
+      done.push(reply_to_publish(edit state, client.tenant, publication))
       if Clock.monotonic() > deadline { break }
     }
 

@@ -12,12 +12,15 @@ import server/listener
 import server/rate
 import server/saved_state
 import ./accounts
+import ./agreements { Agreements }
 import ./broker
 import ./keyring
+import ./names { Name }
 import ./operator
 import ./outboxes
 import ./roster { Roster }
 import ./state { database }
+import ./subscriptions { Subscriptions }
 import ./talk
 
 // Every copy is made by `publish` and charged by `hand_over`, so their claims cover them all.
@@ -35,6 +38,22 @@ claim never uses keyring.Keyring.revoke except [operator.serve]
 claim before operator.serve(_) inside talk.handle_connection {
   last auth_throttle.verify_token_text returned :valid(_)
 }
+
+// Whether one of this tenant's keys has been found to be current.
+spec fn has_key_of(tenant: Name) -> Bool {
+  any keyring.Keyring.is_current(_, pass) returned true { pass.tenant == tenant }
+}
+
+// Whatever is done in a tenant's name follows a check of its key, inside the same change.
+claim before outboxes.Outboxes.open(_, client) inside state.change { has_key_of(client.tenant) }
+claim before broker.publish(_, from, _) inside state.change { has_key_of(from) }
+claim before broker.hand_over(_, client) inside state.change { has_key_of(client.tenant) }
+claim before Subscriptions.add(_, client, _) inside state.change { has_key_of(client.tenant) }
+claim before Subscriptions.remove(_, client, _) inside state.change { has_key_of(client.tenant) }
+claim before Agreements.add_export(_, from, _, _) inside state.change { has_key_of(from) }
+claim before Agreements.remove_export(_, from, _, _) inside state.change { has_key_of(from) }
+claim before Agreements.add_import(_, to, _, _) inside state.change { has_key_of(to) }
+claim before Agreements.remove_import(_, to, _, _) inside state.change { has_key_of(to) }
 
 data Options is cli.Cli {
   listen: net.Address,  // where clients connect

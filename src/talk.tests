@@ -72,6 +72,28 @@ test "a client that stalls until its key is revoked gets no more copies, and no 
   })
 }
 
+test "a change that's queued behind its key's revocation isn't made" {
+  with_broker(() => {
+    add_tenant("acme", 0, ["ann"])
+    add_tenant("bolt", 0, [])
+    confirm("abe", "LOGIN acme {issue_key("acme", "spare")}")
+    confirm("abe", "EXPORT bolt kept")
+    request = each("EXPORT bolt a", "UNEXPORT bolt kept")
+
+    // Both requests arrive while the disk is busy, so the key is still good when Ann's is read.
+    scenarios.set_disk_fault(:slow(1s))
+    expect write_bytes("abe", "IMPORT bolt a a\n", 100ms).bytes().is_empty()
+    expect write_bytes("operator", "REVOKE acme main\n", 100ms).bytes().is_empty()
+    expect write_bytes("ann", "{request}\n", 100ms).bytes().is_empty()
+    scenarios.set_disk_fault(:ok)
+    wait(3s)
+
+    for connection in ["abe", "operator"] { expect receive(connection) == "OK\n" }
+    expect receive_last("ann") == "BYE revoked\n"
+    expect send("abe", "AGREEMENTS") == "OK 2\nEXPORT bolt kept\nIMPORT bolt a a\n"
+  })
+}
+
 test "the operator is told of a tenant or a key that doesn't exist" {
   with_broker(() => {
     add_tenant("acme", 0, [])
