@@ -54,7 +54,7 @@ fn issue_key(tenant: Name, label: Name) -> Text {
     state.keyring.issue(tenant, label, secret)
   })
 
-  secret
+  secret.text
 }
 
 fn key_labels(tenant: Name) -> List<Text> {

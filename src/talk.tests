@@ -1,4 +1,5 @@
 // Signing in, and being signed out.
+import codec
 import server/scenarios {
   checkpoint, count_writes_containing, power_loss, start, wait, write_bytes,
 }
@@ -100,6 +101,15 @@ test "the operator is told of a tenant or a key that doesn't exist" {
     for line in ["KEY bolt main", "KEYS bolt", "REVOKE acme other"] {
       expect send("operator", line) == "ERR missing\n"
     }
+  })
+}
+
+test "each key's secret is 128 bits of its own" {
+  with_broker(() => {
+    add_tenant("acme", 0, [])
+    secrets = List.filled_by(20, _ => issue_key("acme", "main"))
+    expect secrets.all(secret => codec.from_hex(secret)?.size == 16)
+    expect Set.of(secrets).size == 20
   })
 }
 
