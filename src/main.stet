@@ -55,6 +55,18 @@ claim before Agreements.remove_export(_, from, _, _) inside state.change { has_k
 claim before Agreements.add_import(_, to, _, _) inside state.change { has_key_of(to) }
 claim before Agreements.remove_import(_, to, _, _) inside state.change { has_key_of(to) }
 
+// Whether this change has asked for the store's reserve, so that it works when memory or disk is
+// short.
+spec fn may_use_reserve() -> Bool { saved_state.Tx.allow_when_full called }
+
+// Every change that takes something away asks for it.
+claim before keyring.Keyring.revoke inside state.change { may_use_reserve() }
+claim before Agreements.remove_export inside state.change { may_use_reserve() }
+claim before Agreements.remove_import inside state.change { may_use_reserve() }
+claim before Subscriptions.remove inside state.change { may_use_reserve() }
+claim before broker.hand_over inside state.change { may_use_reserve() }
+claim before broker.leave inside roster.try_to_clear { may_use_reserve() }
+
 data Options is cli.Cli {
   listen: net.Address,  // where clients connect
   data: cli.File?,      // the folder that holds the broker's records (data by default)

@@ -1,8 +1,9 @@
 // The broker under a bad disk, crashes and shutdowns.
 import tasks
-import server/scenarios { close, power_loss, send_sigterm, set_disk_fault, start, wait }
+import server/scenarios { close, main_host, power_loss, send_sigterm, set_disk_fault, start, wait }
 import ./scene {
-  add_tenant, confirm, message, publish, receive, sign_in_operator, usage, with_broker,
+  add_tenant, confirm, message, publish, receive, receive_last, send, sign_in_operator, usage,
+  with_broker,
 }
 
 with scenarios
@@ -25,7 +26,7 @@ test "a restart keeps what was used, and frees what was only held" {
   })
 }
 
-test "while the disk is full, copies wait, since they can't be charged" {
+test "while the disk takes no writes, copies wait, since they can't be charged" {
   with_broker(() => {
     add_tenant("acme", 9, ["ann", "abe"])
     confirm("abe", "SUB a")
@@ -37,6 +38,48 @@ test "while the disk is full, copies wait, since they can't be charged" {
 
     set_disk_fault(:ok)
     wait(5s)
+    expect receive("abe") == message("acme", "a", "x")
+    expect usage("acme") == "allowance 9, used 1, held 0, to acme 1"
+  })
+}
+
+// Unlike the fault `:full`, this leaves the store the reserve that it has set aside.
+fn use_up_disk_space() {
+  main_host().edit_disk(disk => disk.free_bytes = 0)
+  expect send("operator", "TENANT more") == "ERR unavailable\n"
+}
+
+test "with no disk space left, what's been granted can still be withdrawn, and for good" {
+  with_broker(() => {
+    acme = add_tenant("acme", 9, ["ann"])
+    add_tenant("bolt", 0, ["bo"])
+    for line in ["EXPORT bolt a", "EXPORT bolt b", "IMPORT bolt a a", "IMPORT bolt b b"] {
+      confirm("ann", line)
+    }
+
+    use_up_disk_space()
+    expect send("ann", "EXPORT bolt c") == "ERR unavailable\n"
+    confirm("ann", "UNEXPORT bolt a")
+    confirm("ann", "UNIMPORT bolt a a")
+    confirm("operator", "REVOKE bolt main")
+    expect receive_last("bo") == "BYE revoked\n"
+
+    power_loss()
+    main_host().edit_disk(disk => disk.free_bytes = 1 << 30)
+    start([])
+    sign_in_operator("again")
+    expect send("again", "KEYS bolt") == "OK 0\n"
+    confirm("ann again", "LOGIN acme {acme}")
+    expect send("ann again", "AGREEMENTS") == "OK 2\nEXPORT bolt b\nIMPORT bolt b b\n"
+  })
+}
+
+test "with no disk space left, copies go out while the store's reserve can record their charge" {
+  with_broker(() => {
+    add_tenant("acme", 9, ["ann", "abe"])
+    confirm("abe", "SUB a")
+    use_up_disk_space()
+    expect publish("ann", "a", "x") == "OK 1\n"
     expect receive("abe") == message("acme", "a", "x")
     expect usage("acme") == "allowance 9, used 1, held 0, to acme 1"
   })
@@ -72,9 +115,7 @@ test "a shutdown sends the copies that it's in the middle of charging for" {
 }
 
 // Sends a line and returns whether it got OK, on a connection that may have been lost.
-fn is_confirmed(connection: Str, line: Str) -> Bool {
-  scene.send(connection, line).starts_with("OK")
-}
+fn is_confirmed(connection: Str, line: Str) -> Bool { send(connection, line).starts_with("OK") }
 
 test "whatever fails, what was delivered is charged, and what was withdrawn stays withdrawn" {
   with_broker(() => {
@@ -107,7 +148,7 @@ test "whatever fails, what was delivered is charged, and what was withdrawn stay
     confirm("ann again", "LOGIN acme {acme}")
     confirm("bo again", "LOGIN bolt {bolt}")
     confirm("bo again", "SUB b")
-    expect scene.send("bo again", "AGREEMENTS") == "OK 1\nIMPORT acme a b\n"
+    expect send("bo again", "AGREEMENTS") == "OK 1\nIMPORT acme a b\n"
     if was_withdrawn { expect publish("ann again", "a", "x") == "OK 0\n" }
   })
 }

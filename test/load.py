@@ -1,6 +1,7 @@
 #!/usr/bin/env python3
 """Runs the built broker at its limits and under load, over real sockets and a real disk."""
 import asyncio
+import itertools
 import os
 import resource
 import secrets
@@ -52,16 +53,20 @@ class Client:
 
 class Broker:
     @classmethod
-    async def start(cls):
+    async def start(cls, **settings):
         self = cls()
         self.process = await asyncio.create_subprocess_exec(
             os.environ["PROGRAM"], "--listen", f"127.0.0.1:{PORT}", "--data", "data",
-            env={**os.environ, "OPERATOR_TOKENS": f"root:{OPERATOR_TOKEN}"},
+            env={**os.environ, "OPERATOR_TOKENS": f"root:{OPERATOR_TOKEN}", **settings},
             stdout=asyncio.subprocess.PIPE)
         processes.append(self.process)
         assert await self.process.stdout.readline(), "the broker didn't start"
         self.operator = await Client.open(f"OPERATOR {OPERATOR_TOKEN}")
         return self
+
+    async def stop(self):
+        self.process.send_signal(signal.SIGTERM)
+        assert await self.process.wait() == 0
 
     async def add_tenant(self, name, allowance):
         """Returns the line that signs in to it."""
@@ -158,15 +163,46 @@ async def shutdown_under_load(broker):
     assert await broker.process.wait() == 0
     restarted = await Broker.start()
     assert await restarted.used("late") == sum(len(s.messages) for s in subscribers)
+    await restarted.stop()
+
+
+async def short_of_memory(broker):
+    """Once nothing more can be added, whatever has been granted can still be withdrawn."""
+    login = await broker.add_tenant("full", 0)
+    client = await Client.open(login)
+    grants = ["EXPORT wide a", "IMPORT wide a a", "SUB a"]
+    for request in grants + ["EXPORT wide b", "IMPORT wide b b"]:
+        await client.expect(request)
+
+    # Other tenants fill the memory, each within its quota. Its use wavers near the limit, so they go
+    # on until they're refused many times running.
+    hoarders = [await Client.open(await broker.add_tenant(f"hoard{n}", 0)) for n in range(20)]
+    patterns = (f"{n}." + ".".join(["p" * 15] * 15) for n in itertools.count())
+    refusals = 0
+    while refusals < 1_000:
+        for hoarder in hoarders:
+            for reply in await hoarder.ask_all([f"SUB {next(patterns)}" for _ in range(10)]):
+                assert reply in ["OK", "ERR unavailable"], reply
+                refusals = 0 if reply == "OK" else refusals + 1
+
+    for request in grants:
+        await client.expect(f"UN{request}")
+    await broker.operator.expect("REVOKE full main")
+    assert await client.replies.get() == "BYE revoked"
+
+
+async def run(check, broker):
+    started = time.monotonic()
+    await asyncio.wait_for(check(broker), 120)
+    print(f"{check.__name__}: {time.monotonic() - started:.1f} s")
 
 
 async def main():
     try:
         broker = await Broker.start()
         for check in [widest_publish, flood, fan_in, shutdown_under_load]:
-            started = time.monotonic()
-            await asyncio.wait_for(check(broker), 120)
-            print(f"{check.__name__}: {time.monotonic() - started:.1f} s")
+            await run(check, broker)
+        await run(short_of_memory, await Broker.start(STET_MEMORY="96M"))
     finally:
         for process in processes:
             if process.returncode is None:
