@@ -32,7 +32,7 @@ pub fn serve(edit connection: listener.Connection, pass: Pass) {
 
   presence = roster.arrive(pass.tenant)
   session = Session { client: presence.client, pass }
-  session.change((state, client) => state.outboxes.open(client))
+  session.change_with_reserve((state, client) => state.outboxes.open(client))
   connection.idle_timeout = forever  // A client may only listen. TCP keepalive drops a dead one.
   connection.send("OK\n")
   loop {
@@ -61,8 +61,9 @@ fn Session.change<T: Copy + Owned>(self, apply: ClientEdit<T>) -> T {
   })
 }
 
-// For a change that takes something away, which has to work even when memory or disk is short.
-fn Session.withdraw<T: Copy + Owned>(self, apply: ClientEdit<T>) -> T {
+// For a change that has to work even when memory or disk is short: one that takes something away,
+// or the sign-in that has to come before that.
+fn Session.change_with_reserve<T: Copy + Owned>(self, apply: ClientEdit<T>) -> T {
   change((state, tx) => {
     tx.allow_when_full()
     @check_key(state)
@@ -93,7 +94,7 @@ fn Session.wait(
 // be saved just now, in which case they go on waiting.
 fn Session.deliver(self, edit connection: listener.Connection) -> Bool {
   if not database.state().outboxes.has_waiting(@client) { return true }
-  batch = @withdraw(
+  batch = @change_with_reserve(
     (state, client) => broker.hand_over(edit state, client)
   ) catch Refusal(:unavailable) {
     return false
@@ -143,20 +144,22 @@ fn Session.respond(self, edit connection: listener.Connection, request: Request)
     :ping => {}
     :subscribe(pattern) => @change((state, client) => state.subscriptions.add(client, pattern))
     :unsubscribe(pattern) =>
-      @withdraw((state, client) => state.subscriptions.remove(client, pattern))
+      @change_with_reserve((state, client) => state.subscriptions.remove(client, pattern))
     :publish(publication) => return @publish_run(edit connection, publication)
     :add_export(to, pattern) => @change((state, client) => {
       state.accounts.check_exists(to)
       state.agreements.add_export(client.tenant, to, pattern)
     })
-    :remove_export(to, pattern) =>
-      @withdraw((state, client) => state.agreements.remove_export(client.tenant, to, pattern))
+    :remove_export(to, pattern) => @change_with_reserve(
+      (state, client) => state.agreements.remove_export(client.tenant, to, pattern)
+    )
     :add_import(from, renaming) => @change((state, client) => {
       state.accounts.check_exists(from)
       state.agreements.add_import(client.tenant, from, renaming)
     })
-    :remove_import(from, renaming) =>
-      @withdraw((state, client) => state.agreements.remove_import(client.tenant, from, renaming))
+    :remove_import(from, renaming) => @change_with_reserve(
+      (state, client) => state.agreements.remove_import(client.tenant, from, renaming)
+    )
     :agreements => return wire.listing(database.state().agreements.listed(@client.tenant))
     :usage => return wire.listing(database.state().accounts.statement(@client.tenant))
     :invalid(refusal) => fail refusal

@@ -60,7 +60,8 @@ test "with no disk space left, what's been granted can still be withdrawn, and f
     use_up_disk_space()
     expect send("ann", "EXPORT bolt c") == "ERR unavailable\n"
     confirm("ann", "UNEXPORT bolt a")
-    confirm("ann", "UNIMPORT bolt a a")
+    confirm("abe", "LOGIN acme {acme}")
+    confirm("abe", "UNIMPORT bolt a a")
     confirm("operator", "REVOKE bolt main")
     expect receive_last("bo") == "BYE revoked\n"
 

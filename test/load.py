@@ -185,6 +185,7 @@ async def short_of_memory(broker):
                 assert reply in ["OK", "ERR unavailable"], reply
                 refusals = 0 if reply == "OK" else refusals + 1
 
+    await Client.open(login)  # A tenant may have to sign in before it can withdraw anything.
     for request in grants:
         await client.expect(f"UN{request}")
     await broker.operator.expect("REVOKE full main")
