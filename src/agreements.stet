@@ -103,22 +103,61 @@ fn Agreements.imported_names(self, to: Name, from: Name, topic: Topic) -> List<T
 
 // ## Making and withdrawing them
 
+spec fn has_term<T: Copy + Owned + Equal>(
+  terms: Terms<T>,
+  owner: Name,
+  partner: Name,
+  term: T,
+) -> Bool {
+  (terms.row((owner, partner)) else []).has(term)
+}
+
+// Whether all the terms but this one are as they were, whichever tenant they belong to.
+spec fn others_are_kept<T: Copy + Owned + Equal>(
+  was: Terms<T>,
+  now: Terms<T>,
+  owner: Name,
+  partner: Name,
+  term: T,
+) -> Bool {
+  (every pair: (Name, Name) {
+    pair == (owner, partner) or identical(now.row(pair), was.row(pair))
+  })
+    and every other: T {
+      other == term or has_term(now, owner, partner, other) == has_term(was, owner, partner, other)
+    }
+}
+
 pub fn Agreements.add_export(edit self, from: Name, to: Name, pattern: Pattern) {
+  claim if succeeds { has_term(@exports, from, to, pattern) } else { identical(self, old self) }
+  claim others_are_kept(old @exports, @exports, from, to, pattern)
+  claim identical(@imports, old @imports)
+
   add(edit @exports, from, to, pattern)
 }
 
 pub fn Agreements.remove_export(edit self, from: Name, to: Name, pattern: Pattern) {
-  claim if succeeds { not (@exports.row((from, to)) else []).has(pattern) }
+  claim succeeds == has_term(old @exports, from, to, pattern)
+  claim not has_term(@exports, from, to, pattern)
+  claim others_are_kept(old @exports, @exports, from, to, pattern)
+  claim identical(@imports, old @imports)
 
   remove(edit @exports, from, to, pattern)
 }
 
 pub fn Agreements.add_import(edit self, to: Name, from: Name, renaming: Renaming) {
+  claim if succeeds { has_term(@imports, to, from, renaming) } else { identical(self, old self) }
+  claim others_are_kept(old @imports, @imports, to, from, renaming)
+  claim identical(@exports, old @exports)
+
   add(edit @imports, to, from, renaming)
 }
 
 pub fn Agreements.remove_import(edit self, to: Name, from: Name, renaming: Renaming) {
-  claim if succeeds { not (@imports.row((to, from)) else []).has(renaming) }
+  claim succeeds == has_term(old @imports, to, from, renaming)
+  claim not has_term(@imports, to, from, renaming)
+  claim others_are_kept(old @imports, @imports, to, from, renaming)
+  claim identical(@exports, old @exports)
 
   remove(edit @imports, to, from, renaming)
 }
