@@ -25,6 +25,15 @@ pub Subscriptions is store.Tables
 
 pub fn Subscriptions.new() -> Subscriptions { Subscriptions {} }
 
+// Whether one of the client's subscriptions matches the topic.
+pub spec fn Subscriptions.wants(self, tenant: Name, number: Int, topic: [Text]) -> Bool {
+  any key: Key { key.1 == number and @is_match(key, tenant, topic) }
+}
+
+spec fn Subscriptions.is_match(self, key: Key, tenant: Name, topic: [Text]) -> Bool {
+  key.0 == tenant and @patterns.row(key) is some(pattern) and topics.fits(pattern, topic)
+}
+
 fn key_of(client: ClientId, pattern: Pattern) -> Key {
   (client.tenant, client.number, pattern.text())
 }
@@ -49,12 +58,33 @@ pub fn Subscriptions.remove_all(edit self, client: ClientId) {
 // Returns the numbers of the tenant's clients that want this topic, each of them once. Only the
 // patterns whose stem begins the topic are tried.
 pub fn Subscriptions.subscribers(self, tenant: Name, topic: [Text]) -> List<Int> {
+  claim every number in result { @wants(tenant, number, topic) }
+  claim every number: Int {
+    if @wants(tenant, number, topic) { result.has(number) }
+  }
+
+  claim result.all_distinct(number => number)
+
   var numbers = Set<Int>()
   for size in 0..=topic.size {
+    invariant every number in numbers { @wants(tenant, number, topic) }
+    invariant every key: Key {
+      if @is_match(key, tenant, topic) and @stem_size_at(key) < size { numbers.has(key.1) }
+    }
+
     for row in @patterns.all_with_key(it => it.stem, (tenant, topics.join(topic[..size]))) {
+      invariant every number in numbers { @wants(tenant, number, topic) }
+      invariant every key: Key {
+        if @is_match(key, tenant, topic) and @stem_size_at(key) <= size {
+          numbers.has(key.1) or _rest.rows_left().has(key)
+        }
+      }
+
       if row.value().matches(topic) { numbers.add(row.key().1) }
     }
   }
 
   numbers.keys()
 }
+
+spec fn Subscriptions.stem_size_at(self, key: Key) -> Int { @patterns.row(key)?.stem_size() else 0 }

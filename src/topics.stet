@@ -39,8 +39,15 @@ pub fn Pattern.matches(self, topic: [Text]) -> Bool {
   true
 }
 
+pub spec fn Pattern.stem_size(self) -> Int {
+  @parts.find_where(part => part is :star) else @parts.size
+}
+
 // The words before the first wildcard, which every topic that it matches begins with.
 pub fn Pattern.stem(self) -> Topic {
+  claim result.size == @stem_size()
+  claim every at, word in result { @parts[at] is :word(same) and same == word }
+
   var stem = Topic()
   for part in @parts {
     :word(word) = part else break
