@@ -69,6 +69,13 @@ pub fn Agreements.addresses(self, from: Name, topic: Topic) -> List<Address> {
     if @is_exported(from, to, topic) { @has_every_import(result, to, from, topic) }
   }
 
+  // So it has each address that's allowed, and has none twice.
+  claim every address: Address {
+    if @allow(from, topic, address.tenant, address.topic) { result.has(address) }
+  }
+
+  claim result.all_distinct(address => address)
+
   var found: List<Address> = [Address { tenant: from, topic }]
   for row in @exports.all().under(from) {
     invariant every partner: Name {
@@ -77,8 +84,15 @@ pub fn Agreements.addresses(self, from: Name, topic: Topic) -> List<Address> {
       }
     }
 
+    invariant found.has(Address { tenant: from, topic })
+    invariant found.all_distinct(address => address)
+    invariant every address in found {
+      address.tenant == from or not _rest.rows_left().has((from, address.tenant))
+    }
+
     if not row.value().any(pattern => pattern.matches(topic)) { continue }
     (_, to) = row.key()
+    if to == from { panic("a tenant has no agreement with itself") }
     found.append(@imported_names(to, from, topic).map(name => Address { tenant: to, topic: name }))
   }
 
@@ -92,6 +106,8 @@ fn Agreements.imported_names(self, to: Name, from: Name, topic: Topic) -> List<T
       any name in result { renaming.renames(term, topic, name) }
     }
   }
+
+  claim result.all_distinct(name => name)
 
   var names = List<Topic>()
   for renaming in @imports.get((to, from)) else [] {

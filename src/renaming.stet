@@ -24,6 +24,12 @@ pub spec fn renames(renaming: Renaming, topic: [Text], name: [Text]) -> Bool {
     }
 }
 
+// An import gives a topic only one name.
+pub proof fn gives_one_name(renaming: Renaming, topic: [Text], name: [Text], other: [Text]) {
+  about renames(renaming, topic, name), renames(renaming, topic, other)
+  claim if renames(renaming, topic, name) and renames(renaming, topic, other) { name == other }
+}
+
 // Returns the topic's new name, or none if the pattern doesn't match it.
 pub fn Renaming.apply(self, topic: [Text]) -> Topic? {
   claim (result is not none) == topics.fits(@pattern, topic)
