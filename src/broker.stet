@@ -1,8 +1,10 @@
 // The life of a copy: it's made by a publish, and then handed over or dropped.
+import ./agreements { Address }
 import ./names { ClientId, Name }
-import ./outboxes { CopyKey, Message }
+import ./outboxes { CopyKey, is_for, Message }
 import ./requests { Publication }
 import ./state { State }
+import ./topics { Topic }
 
 // A copy that a publish is about to make.
 data Delivery { client: ClientId, message: Frozen<Message> }
@@ -21,13 +23,60 @@ spec fn may_receive(
     and state.agreements.allow(from, publication.topic, to, message.topic)
 }
 
+// Whether a client is to get a copy of a publish on `topic`, under `name`: the name is agreed, and
+// the client has subscribed to it and is keeping up.
+spec fn is_due(state: State, from: Name, topic: [Text], client: ClientId, name: [Text]) -> Bool {
+  state.agreements.allow(from, topic, client.tenant, name)
+    and state.subscriptions.wants(client.tenant, client.number, name)
+    and state.outboxes.takes_copies(client)
+}
+
+// Whether a copy with this name has been put at `key` since `before`.
+spec fn is_new(before: State, after: State, key: CopyKey, name: [Text]) -> Bool {
+  before.outboxes.copies.row(key) is none
+    and after.outboxes.copies.row(key) is some(message)
+    and message.topic == name
+}
+
 // Returns the number of copies that it made.
 pub fn publish(edit state: State, from: Name, publication: Publication) -> Size {
   // **Privacy.** Each new copy stays in its tenant, or crosses by a current export and import.
   claim every key: CopyKey {
     identical(state.outboxes.copies.row(key), (old state).outboxes.copies.row(key))
-      or (state.outboxes.copies.row(key) is some(message)
+      or ((old state).outboxes.copies.row(key) is none
+        and state.outboxes.copies.row(key) is some(message)
         and may_receive(old state, from, publication, key.0, message))
+  }
+
+  // **Delivery.** Only a client that's due a copy gets one.
+  claim every key: CopyKey {
+    every name: Topic {
+      if is_new(old state, state, key, name) {
+        is_due(old state, from, publication.topic, ClientId { tenant: key.0, number: key.1 }, name)
+      }
+    }
+  }
+
+  // Every client that's due a copy gets it.
+  claim if succeeds {
+    every client: ClientId {
+      every name: Topic {
+        if is_due(old state, from, publication.topic, client, name) {
+          any key: CopyKey { is_for(key, client) and is_new(old state, state, key, name) }
+        }
+      }
+    }
+  }
+
+  // None gets it twice.
+  claim every key: CopyKey {
+    every other: CopyKey {
+      every name: Topic {
+        if is_new(old state, state, key, name) and is_new(old state, state, other, name) {
+          key == other or (key.0, key.1) != (other.0, other.1)
+        }
+      }
+    }
   }
 
   // **Allowance.** It's refused exactly when its copies don't all fit, and then it changes nothing.
@@ -45,7 +94,24 @@ pub fn publish(edit state: State, from: Name, publication: Publication) -> Size 
 
   deliveries = plan(state, from, publication)
   state.accounts.hold(from, deliveries.size)
-  for delivery in deliveries { state.outboxes.push(delivery.client, delivery.message) }
+  spec var keys = List<CopyKey>()
+  for done, delivery in deliveries {
+    // The new copies are at `keys`, which has one for each delivery so far.
+    invariant keys.size == done and every at, key in keys {
+      is_for(key, deliveries[at].client)
+        and (old state).outboxes.copies.row(key) is none
+        and identical(state.outboxes.copies.row(key), some(deliveries[at].message))
+    }
+
+    invariant every key: CopyKey {
+      keys.has(key)
+        or identical(state.outboxes.copies.row(key), (old state).outboxes.copies.row(key))
+    }
+
+    spec keys = keys + [state.outboxes.next_key(delivery.client)]
+    state.outboxes.push(delivery.client, delivery.message)
+  }
+
   deliveries.size
 }
 
@@ -54,16 +120,87 @@ fn plan(state: State, from: Name, publication: Publication) -> List<Delivery> {
     may_receive(state, from, publication, delivery.client.tenant, delivery.message)
   }
 
-  var deliveries = List<Delivery>()
-  for address in state.agreements.addresses(from, publication.topic) {
-    message = Frozen.of(Message { from, topic: address.topic, payload: publication.payload })
-    for number in state.subscriptions.subscribers(address.tenant, address.topic) {
-      client = ClientId { tenant: address.tenant, number }
-      if not state.outboxes.is_cut_off(client) { deliveries.push(Delivery { client, message }) }
+  // It has one delivery for each copy that's due, and no others.
+  claim every delivery in result {
+    is_due(state, from, publication.topic, delivery.client, delivery.message.topic)
+  }
+
+  claim every client: ClientId {
+    every name: Topic {
+      if is_due(state, from, publication.topic, client, name) { has_copy(result, client, name) }
     }
   }
 
+  claim result.all_distinct(delivery => (delivery.client, delivery.message.topic))
+
+  var deliveries = List<Delivery>()
+  addresses = state.agreements.addresses(from, publication.topic)
+  for done, address in addresses {
+    invariant every delivery in deliveries {
+      addresses[..done].has(Address {
+        tenant: delivery.client.tenant,
+        topic: delivery.message.topic,
+      })
+    }
+
+    invariant deliveries.all_distinct(delivery => (delivery.client, delivery.message.topic))
+    invariant every earlier in addresses[..done] {
+      every client: ClientId {
+        if client.tenant == earlier.tenant
+            and is_due(state, from, publication.topic, client, earlier.topic) {
+          has_copy(deliveries, client, earlier.topic)
+        }
+      }
+    }
+
+    message = Frozen.of(Message { from, topic: address.topic, payload: publication.payload })
+    deliveries.append(deliveries_at(state, address.tenant, message))
+  }
+
   deliveries
+}
+
+// One delivery of the message for each of the tenant's clients that's to get it.
+fn deliveries_at(state: State, tenant: Name, message: Frozen<Message>) -> List<Delivery> {
+  claim every delivery in result {
+    identical(delivery.message, message)
+      and delivery.client.tenant == tenant
+      and state.subscriptions.wants(tenant, delivery.client.number, message.topic)
+      and state.outboxes.takes_copies(delivery.client)
+  }
+
+  claim every client: ClientId {
+    if client.tenant == tenant
+        and state.subscriptions.wants(tenant, client.number, message.topic)
+        and state.outboxes.takes_copies(client) {
+      has_copy(result, client, message.topic)
+    }
+  }
+
+  claim result.all_distinct(delivery => delivery.client)
+
+  var deliveries = List<Delivery>()
+  numbers = state.subscriptions.subscribers(tenant, message.topic)
+  for done, number in numbers {
+    invariant every delivery in deliveries { numbers[..done].has(delivery.client.number) }
+    invariant deliveries.all_distinct(delivery => delivery.client)
+    invariant every client: ClientId {
+      if client.tenant == tenant
+          and numbers[..done].has(client.number)
+          and state.outboxes.takes_copies(client) {
+        has_copy(deliveries, client, message.topic)
+      }
+    }
+
+    client = ClientId { tenant, number }
+    if not state.outboxes.is_cut_off(client) { deliveries.push(Delivery { client, message }) }
+  }
+
+  deliveries
+}
+
+spec fn has_copy(deliveries: [Delivery], client: ClientId, name: [Text]) -> Bool {
+  any delivery in deliveries { delivery.client == client and delivery.message.topic == name }
 }
 
 // Returns the next copies to send to a client, and charges their publishers for them.

@@ -64,15 +64,28 @@ pub fn Outboxes.close(edit self, client: ClientId) -> List<Frozen<Message>> {
 
 pub fn Outboxes.has_waiting(self, client: ClientId) -> Bool { @of(client).backlog > 0 }
 
+// Whether the client is connected, and hasn't been cut off.
+pub spec fn Outboxes.takes_copies(self, client: ClientId) -> Bool {
+  @clients.row((client.tenant, client.number)) is some(outbox) and not outbox.is_cut_off
+}
+
+pub spec fn is_for(key: CopyKey, client: ClientId) -> Bool {
+  key.0 == client.tenant and key.1 == client.number
+}
+
+// Where the client's next copy will go.
+pub spec fn Outboxes.next_key(self, client: ClientId) -> CopyKey {
+  (client.tenant, client.number, @clients.row((client.tenant, client.number))?.next_serial else 0)
+}
+
 pub fn Outboxes.is_cut_off(self, client: ClientId) -> Bool { @of(client).is_cut_off }
 
 pub fn Outboxes.push(edit self, client: ClientId, message: Frozen<Message>) {
   // It adds one copy, which is this message for this client, and leaves the others alone.
   claim @copies.size() == (old @copies).size() + 1
-  claim every key: CopyKey {
-    identical(@copies.row(key), (old @copies).row(key))
-      or (key.0 == client.tenant and identical(@copies.row(key), some(message)))
-  }
+  spec key = (old self).next_key(client)
+  claim (old @copies).row(key) is none and identical(@copies.row(key), some(message))
+  claim @copies.differs_only_at(old @copies, key)
 
   var outbox = @of(client)
   @copies.insert((client.tenant, client.number, outbox.next_serial), message)
@@ -96,7 +109,7 @@ pub spec fn Outboxes.is_waiting(self, client: ClientId, message: Frozen<Message>
 }
 
 spec fn Outboxes.is_at(self, client: ClientId, key: CopyKey, message: Frozen<Message>) -> Bool {
-  key.0 == client.tenant and key.1 == client.number and identical(@copies.row(key), some(message))
+  is_for(key, client) and identical(@copies.row(key), some(message))
 }
 
 fn Outboxes.oldest(self, client: ClientId, enough: Int) -> List<(CopyKey, Frozen<Message>)> {
