@@ -216,6 +216,10 @@ pub fn hand_over(edit state: State, client: ClientId) -> List<Frozen<Message>> {
   // A client is handed only what was made for it.
   claim every message in result { (old state).outboxes.is_waiting(client, message) }
 
+  // As many copies stop waiting as are handed over. They're its oldest, and nobody else's.
+  claim state.outboxes.copies.size() == (old state).outboxes.copies.size() - result.size
+  claim state.outboxes.lost_only_oldest((old state).outboxes, client)
+
   batch = state.outboxes.take_batch(client)
   for payer, copies in count_by_payer(batch) { state.accounts.charge(payer, client.tenant, copies) }
   batch
@@ -225,6 +229,9 @@ pub fn hand_over(edit state: State, client: ClientId) -> List<Frozen<Message>> {
 // safe to repeat.
 pub fn leave(edit state: State, client: ClientId) {
   claim identical(state.accounts.tenants, (old state).accounts.tenants)
+
+  // Every other client keeps its copies.
+  claim state.outboxes.lost_only_oldest((old state).outboxes, client)
 
   state.subscriptions.remove_all(client)
   dropped = state.outboxes.close(client)

@@ -112,11 +112,54 @@ spec fn Outboxes.is_at(self, client: ClientId, key: CopyKey, message: Frozen<Mes
   is_for(key, client) and identical(@copies.row(key), some(message))
 }
 
+// Whether the only copies that have changed since `before` are this client's oldest, which are
+// gone.
+pub spec fn Outboxes.lost_only_oldest(self, before: Outboxes, client: ClientId) -> Bool {
+  every key: CopyKey {
+    identical(@copies.row(key), before.copies.row(key))
+      or (is_for(key, client) and @has_none_through(client, key.2))
+  }
+}
+
+spec fn Outboxes.has_none_through(self, client: ClientId, serial: Int) -> Bool {
+  every key: CopyKey {
+    if is_for(key, client) and key.2 <= serial { @copies.row(key) is none }
+  }
+}
+
 fn Outboxes.oldest(self, client: ClientId, enough: Int) -> List<(CopyKey, Frozen<Message>)> {
   claim every row in result { @is_at(client, row.0, row.1) }
 
+  // They're in order, and none is skipped.
+  claim every j in 0..result.size {
+    every i in 0..j { result[i].0.2 < result[j].0.2 }
+  }
+
+  claim every row in result {
+    every key: CopyKey {
+      if is_for(key, client) and key.2 <= row.0.2 and @copies.row(key) is not none {
+        any other in result { other.0 == key }
+      }
+    }
+  }
+
   var rows = List<(CopyKey, Frozen<Message>)>(), weight = 0
   for row in @copies.all().under(key_of(client)) {
+    invariant every taken in rows { @is_at(client, taken.0, taken.1) }
+    invariant every taken in rows {
+      every key: CopyKey {
+        if _rest.rows_left().has(key) { taken.0 < key }
+      }
+    }
+
+    invariant every key: CopyKey {
+      if is_for(key, client) and @copies.row(key) is not none {
+        _rest.rows_left().has(key) or any taken in rows { taken.0 == key }
+      }
+    }
+
+    prove is_for(row.key(), client)
+    prove every taken in rows { taken.0.2 < row.key().2 }
     if weight >= enough { break }
     weight += row.value().weight()
     rows.push((row.key(), row.value()))
@@ -127,9 +170,23 @@ fn Outboxes.oldest(self, client: ClientId, enough: Int) -> List<(CopyKey, Frozen
 
 fn Outboxes.take_oldest(edit self, client: ClientId, enough: Int) -> List<Frozen<Message>> {
   claim every message in result { (old self).is_waiting(client, message) }
+  claim @lost_only_oldest(old self, client)
+  claim @copies.size() == (old @copies).size() - result.size
 
   rows = @oldest(client, enough)
-  for (key, _) in rows { @copies.remove(key) }
+  for done, (key, _) in rows {
+    invariant @copies.size() == (old @copies).size() - done
+    invariant every other: CopyKey {
+      if any taken in rows[..done] { taken.0 == other } {
+        @copies.row(other) is none
+      } else {
+        identical(@copies.row(other), (old @copies).row(other))
+      }
+    }
+
+    @copies.remove(key)
+  }
+
   taken = rows.map(((_, message)) => message)
   weight = taken.sum(message => message.weight())
   outbox = @of(client)
