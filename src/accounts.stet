@@ -32,6 +32,11 @@ pub spec fn Accounts.used_by(self, tenant: Name) -> Int { @tenants.row(tenant)?.
 
 pub spec fn Accounts.held_by(self, tenant: Name) -> Int { @holds.row(tenant) else 0 }
 
+// How many of the payer's used copies went to the receiver.
+pub spec fn Accounts.sent(self, payer: Name, receiver: Name) -> Int {
+  @receipts.row((payer, receiver)) else 0
+}
+
 pub spec fn Accounts.can_afford(self, tenant: Name, copies: Int) -> Bool {
   @used_by(tenant) + @held_by(tenant) + copies <= @allowance_of(tenant)
 }
@@ -72,6 +77,7 @@ pub fn Accounts.statement(self, tenant: Name) -> List<Text> {
 
 pub fn Accounts.open(edit self, tenant: Name) {
   claim every other: Name { @used_by(other) == (old self).used_by(other) }
+  claim every other: Name { @allowance_of(other) == (old self).allowance_of(other) }
 
   if @tenants.has(tenant) { fail Refusal.exists }
   @tenants.insert(tenant, Account {})
@@ -82,6 +88,10 @@ pub fn Accounts.open(edit self, tenant: Name) {
 pub fn Accounts.set_allowance(edit self, tenant: Name, wanted: Count) -> Count {
   claim if succeeds { result == @allowance_of(tenant) and @can_afford(tenant, 0) }
   claim every other: Name { @used_by(other) == (old self).used_by(other) }
+  claim if succeeds { result == max(wanted, @used_by(tenant) + @held_by(tenant)) }
+  claim every other: Name {
+    other == tenant or @allowance_of(other) == (old self).allowance_of(other)
+  }
 
   account = @tenants.get(tenant) else fail Refusal.missing
   allowance = max(wanted, account.used + @held(tenant))
@@ -115,6 +125,13 @@ pub fn Accounts.charge(edit self, payer: Name, receiver: Name, copies: Size) {
     @used_by(tenant) == (old self).used_by(tenant) + moved
       and @held_by(tenant) == (old self).held_by(tenant) - moved
       and @allowance_of(tenant) == (old self).allowance_of(tenant)
+  }
+
+  claim every from: Name {
+    every to: Name {
+      @sent(from, to)
+        == (old self).sent(from, to) + if from == payer and to == receiver { copies } else { 0 }
+    }
   }
 
   @release(payer, copies)

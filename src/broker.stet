@@ -92,6 +92,12 @@ pub fn publish(edit state: State, from: Name, publication: Publication) -> Size 
       and state.accounts.can_afford(from, 0)
   }
 
+  // Nobody else pays, and nothing is charged yet.
+  claim identical(state.accounts.tenants, (old state).accounts.tenants)
+  claim every other: Name {
+    other == from or state.accounts.held_by(other) == (old state).accounts.held_by(other)
+  }
+
   deliveries = plan(state, from, publication)
   state.accounts.hold(from, deliveries.size)
   spec var keys = List<CopyKey>()
@@ -213,6 +219,14 @@ pub fn hand_over(edit state: State, client: ClientId) -> List<Frozen<Message>> {
       and state.accounts.held_by(tenant) == (old state).accounts.held_by(tenant) - copies
   }
 
+  // The charge is recorded under this client's tenant.
+  claim every payer: Name {
+    every to: Name {
+      copies = if to == client.tenant { result.count(message => message.from == payer) } else { 0 }
+      state.accounts.sent(payer, to) == (old state).accounts.sent(payer, to) + copies
+    }
+  }
+
   // A client is handed only what was made for it.
   claim every message in result { (old state).outboxes.is_waiting(client, message) }
 
@@ -221,7 +235,23 @@ pub fn hand_over(edit state: State, client: ClientId) -> List<Frozen<Message>> {
   claim state.outboxes.lost_only_oldest((old state).outboxes, client)
 
   batch = state.outboxes.take_batch(client)
-  for payer, copies in count_by_payer(batch) { state.accounts.charge(payer, client.tenant, copies) }
+  counts = count_by_payer(batch)
+  for payer, copies in counts {
+    invariant every from: Name {
+      every to: Name {
+        charged = if to == client.tenant and not _rest.has(from) {
+          counts.get(from) else 0
+        } else {
+          0
+        }
+
+        state.accounts.sent(from, to) == (old state).accounts.sent(from, to) + charged
+      }
+    }
+
+    state.accounts.charge(payer, client.tenant, copies)
+  }
+
   batch
 }
 
