@@ -260,7 +260,9 @@ pub fn hand_over(edit state: State, client: ClientId) -> List<Frozen<Message>> {
 pub fn leave(edit state: State, client: ClientId) {
   claim identical(state.accounts.tenants, (old state).accounts.tenants)
 
-  // Every other client keeps its copies.
+  // Its subscriptions end, and every other client keeps its own, and its copies.
+  claim state.subscriptions.has_none(client)
+  claim state.subscriptions.keeps_others((old state).subscriptions, client)
   claim state.outboxes.lost_only_oldest((old state).outboxes, client)
 
   state.subscriptions.remove_all(client)

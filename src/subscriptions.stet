@@ -34,11 +34,30 @@ spec fn Subscriptions.is_match(self, key: Key, tenant: Name, topic: [Text]) -> B
   key.0 == tenant and @patterns.row(key) is some(pattern) and topics.fits(pattern, topic)
 }
 
+// Whether every other client has just the subscriptions that it had `before`.
+pub spec fn Subscriptions.keeps_others(self, before: Subscriptions, client: ClientId) -> Bool {
+  every key: Key {
+    is_of(key, client) or identical(@patterns.row(key), before.patterns.row(key))
+  }
+}
+
+pub spec fn Subscriptions.has_none(self, client: ClientId) -> Bool {
+  every key: Key {
+    if is_of(key, client) { @patterns.row(key) is none }
+  }
+}
+
+spec fn is_of(key: Key, client: ClientId) -> Bool {
+  key.0 == client.tenant and key.1 == client.number
+}
+
 fn key_of(client: ClientId, pattern: Pattern) -> Key {
   (client.tenant, client.number, pattern.text())
 }
 
 pub fn Subscriptions.add(edit self, client: ClientId, pattern: Pattern) {
+  claim @keeps_others(old self, client)
+
   key = key_of(client, pattern)
   if @patterns.has(key) { return }
   if @patterns.count_under(client.tenant) >= max_per_tenant { fail Refusal.many }
@@ -46,12 +65,16 @@ pub fn Subscriptions.add(edit self, client: ClientId, pattern: Pattern) {
 }
 
 pub fn Subscriptions.remove(edit self, client: ClientId, pattern: Pattern) {
+  claim @keeps_others(old self, client)
+
   key = key_of(client, pattern)
   if not @patterns.has(key) { fail Refusal.missing }
   @patterns.remove(key)
 }
 
 pub fn Subscriptions.remove_all(edit self, client: ClientId) {
+  claim @has_none(client) and @keeps_others(old self, client)
+
   for key in @patterns.all().under((client.tenant, client.number)).keys() { @patterns.remove(key) }
 }
 
