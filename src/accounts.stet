@@ -41,6 +41,10 @@ pub spec fn Accounts.can_afford(self, tenant: Name, copies: Int) -> Bool {
   @used_by(tenant) + @held_by(tenant) + copies <= @allowance_of(tenant)
 }
 
+pub spec fn Accounts.are_within_allowances(self) -> Bool {
+  every tenant: Name { @can_afford(tenant, 0) }
+}
+
 // ## Reading
 
 pub fn Accounts.names(self) -> List<Name> { @tenants.all().keys() }

@@ -259,6 +259,9 @@ pub fn hand_over(edit state: State, client: ClientId) -> List<Frozen<Message>> {
 // safe to repeat.
 pub fn leave(edit state: State, client: ClientId) {
   claim identical(state.accounts.tenants, (old state).accounts.tenants)
+  claim every tenant: Name {
+    state.accounts.held_by(tenant) <= (old state).accounts.held_by(tenant)
+  }
 
   // Its subscriptions end, and every other client keeps its own, and its copies.
   claim state.subscriptions.has_none(client)

@@ -34,7 +34,8 @@ pub State is saved_state.Stored {
       before.accounts.tenants,
       (_, was, now) => (was?.used else 0) <= (now?.used else 0),
     )
-    tx.guard_rule("usage never goes down", only_grows)
+    kept_only_grows = tx.keeps_rule("usage never goes down", only_grows)
+    proved require kept_only_grows
 
     holds_add_up = after.outboxes.copies.totals_match(
       before.outboxes.copies,
@@ -45,8 +46,17 @@ pub State is saved_state.Stored {
       total: held => held,
     )
     tx.guard_rule("a tenant holds one for each of its copies that's waiting", holds_add_up)
+
+    // The first rule is proved too, from a state that keeps it, as a new one does.
+    if not tx.skips_proof {
+      proved require if before.accounts.are_within_allowances() {
+        after.accounts.are_within_allowances()
+      }
+    }
   }
 }
+
+pub proof fn starts_within_allowances() { claim State {}.accounts.are_within_allowances() }
 
 fn State.covers(self, tenant: Name) -> Bool {
   @accounts.tenants.get(tenant) is some(account)
