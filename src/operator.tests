@@ -16,6 +16,7 @@ test "the operator adds tenants and sets their allowances" {
       ("ALLOW acme 1000000000000000001", "ERR bad"),
       ("ALLOW acme -1", "ERR bad"),
       ("ALLOW nobody 5", "ERR missing"),
+      ("USAGE nobody", "ERR missing"),
     ] {
       expect send("operator", request) == "{reply}\n"
     }

@@ -210,3 +210,10 @@ test "a client that reads nothing for a minute is dropped, which frees its publi
     expect scene.publish("ann", "own", "x") == "OK 1\n"
   })
 }
+
+test "a line that's too long ends the connection, whoever sends it" {
+  with_broker(() => {
+    add_tenant("acme", 0, ["ann"])
+    expect send_last(each("stranger", "operator", "ann"), "x".repeat(1_025)) == "BYE too_long\n"
+  })
+}

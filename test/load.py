@@ -103,8 +103,9 @@ async def widest_publish(broker):
 
     topic, payload = ".".join(["t" * 15] * 16) + "t", os.urandom(65_536)
     await publisher.expect(publication(topic, payload), "OK 1000")
-    await publisher.expect(publication("small", b"x"), "OK 64000")
-    await publisher.expect(publication("small", b"x"), "ERR allowance")
+    # The first of these uses up its run's time, and those behind it still get one reply each.
+    replies = await publisher.ask_all([publication("small", b"x")] * 3 + ["PING"])
+    assert replies == ["OK 64000", "ERR allowance", "ERR allowance", "OK"], replies
     for client in crowd:
         await client.wait_for_messages(65)
         assert len(client.messages) == 65 and client.messages[0] == (f"all.{topic}", payload)
