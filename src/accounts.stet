@@ -67,6 +67,18 @@ fn Accounts.remaining(self, tenant: Name) -> Int {
 
 // The lines of the reply to USAGE.
 pub fn Accounts.statement(self, tenant: Name) -> List<Text> {
+  // It gives the tenant's own totals, and tells of nobody else's copies.
+  claim succeeds == (@tenants.row(tenant) is not none)
+  claim if succeeds {
+    result.size >= 3
+      and result[0] == "allowance {@allowance_of(tenant)}"
+      and result[1] == "used {@used_by(tenant)}"
+      and result[2] == "held {@held_by(tenant)}"
+      and every line in result[3..] {
+        any to: Name { line == "to {to} {@sent(tenant, to)}" }
+      }
+  }
+
   account = @tenants.get(tenant) else fail Refusal.missing
   var lines: List<Text> = [
     "allowance {account.allowance}",

@@ -196,14 +196,32 @@ fn remove<T: Copy + Owned + Equal>(edit terms: Terms<T>, owner: Name, partner: N
 
 // A tenant's own terms, as the requests that would make them.
 pub fn Agreements.listed(self, tenant: Name) -> List<Text> {
+  // No line tells of another tenant's terms.
+  claim every line in result {
+    any pair: (Name, Name) { pair.0 == tenant and @is_line_of(pair, line) }
+  }
+
   var lines = List<Text>()
   for row in @exports.all().under(tenant) {
-    for pattern in row.value() { lines.push("EXPORT {row.key().1} {pattern.text()}") }
+    for pattern in row.value() {
+      line = "EXPORT {row.key().1} {pattern.text()}"
+      prove row.key().0 == tenant and @is_line_of(row.key(), line)
+      lines.push(line)
+    }
   }
 
   for row in @imports.all().under(tenant) {
-    for renaming in row.value() { lines.push("IMPORT {row.key().1} {renaming.text()}") }
+    for renaming in row.value() {
+      line = "IMPORT {row.key().1} {renaming.text()}"
+      prove row.key().0 == tenant and @is_line_of(row.key(), line)
+      lines.push(line)
+    }
   }
 
   lines
+}
+
+spec fn Agreements.is_line_of(self, pair: (Name, Name), line: Text) -> Bool {
+  (any pattern in @exports.row(pair) else [] { line == "EXPORT {pair.1} {pattern.text()}" })
+    or any term in @imports.row(pair) else [] { line == "IMPORT {pair.1} {term.text()}" }
 }

@@ -238,3 +238,53 @@ test "requests that arrive together are answered in order, each on its own merit
     expect receive("al") == ""
   })
 }
+
+// Acme and Bolt share all they can, and Acme spends its allowance. Neither agrees to what the
+// outsider asks for, though each has terms with it.
+fn do_private_business(outsider: Str) {
+  for (client, line) in [
+    ("ann", "EXPORT bolt >"),
+    ("ann", "EXPORT {outsider} unwanted"),
+    ("ann", "IMPORT {outsider} unoffered a"),
+    ("ann", "SUB a"),
+    ("bo", "EXPORT acme >"),
+    ("bo", "IMPORT acme > >"),
+    ("bo", "IMPORT {outsider} > >"),
+    ("bo", "SUB >"),
+  ] {
+    confirm(client, line)
+  }
+
+  expect publish("ann", "a", "secret") == "OK 2\n" + message("acme", "a", "secret")
+  expect publish("ann", "a", "secret") == "ERR allowance\n"
+}
+
+test "what a tenant is told doesn't depend on what others do in private" {
+  with_broker(() => {
+    add_tenant("acme", 2, ["ann"])
+    add_tenant("bolt", 2, ["bo"])
+    add_tenant("acm", 1, ["eve"])  // Its name begins Acme's, so their rows are side by side.
+    for line in ["SUB >", "EXPORT acme a", "IMPORT acme a a", "IMPORT bolt > >"] {
+      confirm("eve", line)
+    }
+
+    if each(false, true) { do_private_business("acm") }
+
+    expect receive("eve") == ""
+    for (request, reply) in [
+      ("AGREEMENTS", "OK 3\nEXPORT acme a\nIMPORT acme a a\nIMPORT bolt > >"),
+      ("USAGE", "OK 3\nallowance 1\nused 0\nheld 0"),
+      ("UNEXPORT bolt >", "ERR missing"),
+      ("UNEXPORT acme unoffered", "ERR missing"),
+      ("UNIMPORT acme > >", "ERR missing"),
+      ("UNSUB a", "ERR missing"),
+      ("IMPORT acme unwanted b", "OK"),
+      ("EXPORT acme unoffered", "OK"),
+      (publication("a", "x"), "OK 1\nMSG acm a 1\nx"),
+      (publication("a", "x"), "ERR allowance"),
+      ("USAGE", "OK 4\nallowance 1\nused 1\nheld 0\nto acm 1"),
+    ] {
+      expect send("eve", request) == "{reply}\n"
+    }
+  })
+}
