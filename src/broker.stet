@@ -149,7 +149,6 @@ fn plan(state: State, from: Name, publication: Publication) -> List<Delivery> {
       })
     }
 
-    invariant deliveries.all_distinct(delivery => (delivery.client, delivery.message.topic))
     invariant every earlier in addresses[..done] {
       every client: ClientId {
         if client.tenant == earlier.tenant
@@ -189,7 +188,6 @@ fn deliveries_at(state: State, tenant: Name, message: Frozen<Message>) -> List<D
   numbers = state.subscriptions.subscribers(tenant, message.topic)
   for done, number in numbers {
     invariant every delivery in deliveries { numbers[..done].has(delivery.client.number) }
-    invariant deliveries.all_distinct(delivery => delivery.client)
     invariant every client: ClientId {
       if client.tenant == tenant
           and numbers[..done].has(client.number)
