@@ -23,7 +23,9 @@ SPEC.md is a short brief. These are the choices that its owner is most likely to
 - A withdrawal has to repeat the pattern, and the template, exactly. Others that overlap it stay in force. Repeating a `SUB`, `EXPORT` or `IMPORT` is harmless.
 - An agreement has to name another tenant that exists, so that a typo can't offer data to a future customer. So a client can find out whether a name is taken. A tenant is never removed.
 - Any of a tenant's keys may do all that the tenant can, including change its agreements.
+- A publisher is told how many copies it made, so an exporter can tell how many its importers take.
 - A publish that makes no copies is free, and succeeds even when the allowance is spent.
 - A slow client never holds up a publisher. Once it's too far behind, no more copies are made for it, and it gets those that are waiting and then `BYE slow`. One that reads nothing for 60 seconds is dropped.
-- While the disk is full, copies wait, since they can't be charged. At a shutdown, those that are waiting are dropped, and cost nothing.
+- While memory or disk is short, a request that adds to it gets `ERR unavailable`. With the disk full, so does `ALLOW`, so revoke a tenant's keys to stop it then. Signing in, `UNSUB`, `UNEXPORT`, `UNIMPORT`, `REVOKE` and deliveries go on, from the store's reserve.
+- While the disk takes no writes at all, nothing that's saved can be withdrawn, and copies wait, since they can't be charged. At a shutdown, those that are waiting are dropped, and cost nothing.
 - A connection has 10 seconds to sign in, and 30 to finish a request that it has begun. After that a client may be silent for good, and an operator for 10 minutes.

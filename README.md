@@ -78,16 +78,30 @@ A **topic** is words with dots between them, and a word is printable ASCII other
 | Copies waiting for one client | 32 MiB, counting 256 bytes extra for each. It's 256 KiB while its tenant has over 256 MiB waiting |
 
 ## How sure it is
-**Proved,** taking the store's tables on trust:
-- Each copy that a publish makes has its payload and its publisher's name. It's either for that same tenant under the same topic, or it's for a tenant that the topic is exported to at that moment, under a name that one of that tenant's imports gives it. A client is handed only the copies that were made for it.
-- A topic that's exported and imported gets every name that the imports give it. Finding all the subscribers to those names, and no others, is only tested.
-- A publish is refused for its allowance exactly when its copies don't all fit, and then it changes nothing. Otherwise it makes as many copies as it reports, and holds that many of its tenant's allowance.
-- Handing copies over adds to each tenant's usage the number of them that it published. Nothing else charges, and a client's leaving charges nobody.
-- Only an operator's connection can reach the code that sets an allowance or makes a key.
+**Proved,** taking the store and the other libraries on trust:
+- **Privacy.** Each copy that a publish makes has its payload and its publisher's name. It's either for that same tenant under the same topic, or it's for a tenant that the topic is exported to at that moment, under a name that one of that tenant's imports gives it. The lines of `AGREEMENTS` and `USAGE` come only from the client's own tenant.
+- **Agreements.** Making or withdrawing an export or an import changes that one term, and leaves all the others as they were, whoever's they are. Withdrawing one that exists removes it.
+- **Delivery.** A publish that's accepted makes one copy for each agreed name that a client has a matching subscription to, unless that client has been cut off, and makes no others. A client is handed only the copies that were made for it. As many then stop waiting, and they're its oldest. A client's `SUB`, `UNSUB` or leaving doesn't touch another's subscriptions, and its leaving doesn't touch another's copies.
+- **Allowance.** A publish is refused for its allowance exactly when those copies don't all fit, and then it changes nothing. Otherwise it makes as many as it reports, and holds that many of its own tenant's allowance. No change takes a tenant over its allowance.
+- **Usage.** Handing copies over adds to each tenant's usage the number of them that it published, under the tenant that got them. Nothing else charges, a client's leaving charges nobody, and usage never goes down.
+- **Keys.** A secret is at least 128 newly drawn bits. It opens a tenant exactly when its hash is that of one of the tenant's current keys. Revoking a key ends that one and no other.
+- **Acting for a tenant.** Each sign-in, publish, hand-over, `SUB`, `UNSUB` and change to an agreement follows a check, inside the same change, that a key of that tenant is current.
+- **The operator.** The code that adds a tenant, sets an allowance, or makes or revokes a key runs only for a connection whose operator's token was accepted.
+- **When memory or disk is short.** A sign-in, a withdrawal, a revocation, a hand-over and a departure each ask for the store's reserve. Whether that's enough is up to the store. All but a departure are tested with the disk or the memory used up.
 
-**Checked on every change,** which is refused if it would break one: a tenant's allowance covers what it has used and holds, usage never goes down, and a tenant holds one for each of its copies that's waiting.
+The proofs begin at a request that has been read, and end at the copies that are handed to a connection. The last three name today's kinds of change, so a new kind needs its own lines in src/main.stet.
 
-**Only tested:** sign-in and revocation, reading requests, patterns and templates, that each command acts for the right tenant, that a subscriber gets each copy once and in order, the usage by receiving tenant, slow clients, and what survives a crash, a bad disk or a shutdown. Routing and accounting are compared with a plain model, and test/load.py runs the built program at its limits.
+**Checked on every change,** which is refused if it would break one: a tenant's allowance covers what it has used and holds, usage never goes down, and a tenant holds one for each of its copies that's waiting. The third isn't proved. A publish also stops if it meets an export from a tenant to itself, which `EXPORT` refuses to make.
+
+**Only tested:**
+- Reading requests, patterns and templates, writing replies and copies, and that each command is passed what its request said.
+- That `SUB` and `UNSUB` record their pattern, that a valid export or import is accepted, and that a listing leaves nothing out.
+- That copies arrive in order and none is sent twice, and when a slow client is cut off.
+- That a change which is queued behind a revocation sees it, and that a revoked client is signed out and gets no more answers.
+- That a tenant's other replies and refusals don't depend on what others do in private.
+- The limits and time limits, and what survives a crash, a bad disk or a shutdown.
+
+Routing and accounting are also compared with a plain model, and test/load.py runs the built program at its limits and short of memory.
 
 A copy's charge reaches the disk before the copy is written to its socket. So no copy goes out free, but if the broker crashes or a connection breaks, what was in flight has been charged and may not arrive. That's at most one batch for each subscriber, along with whatever TCP still held. A batch is about 256 KiB, or half the backlog of a client that's behind.
 
@@ -96,5 +110,6 @@ All tenants share one core, which delivers over 100,000 small copies a second. T
 ## The code
 - **broker.stet** is the heart: a publish, a hand-over and a departure, each as one change to the state.
 - **state.stet** has that state and the rules on every change. Its parts are **accounts**, **keyring**, **agreements**, **subscriptions** and **outboxes**.
+- **main.stet** has the claims about who may make each change.
 - **topics.stet** and **renaming.stet** have patterns and templates.
 - **talk.stet** signs a connection in, and passes it to **client.stet** or **operator.stet**. **requests.stet** and **wire.stet** read what they send, and **roster.stet** clears up after a client.
