@@ -56,6 +56,15 @@ fn key_of(client: ClientId, pattern: Pattern) -> Key {
 }
 
 pub fn Subscriptions.add(edit self, client: ClientId, pattern: Pattern) {
+  // It records the pattern, unless the client already has one that's written the same way.
+  spec own = (client.tenant, client.number, pattern.text())
+  claim if succeeds {
+    @patterns.row(own) == ((old @patterns).row(own) else pattern)
+  } else {
+    identical(self, old self)
+  }
+
+  claim @patterns.differs_only_at(old @patterns, own)
   claim @keeps_others(old self, client)
 
   key = key_of(client, pattern)
@@ -65,6 +74,11 @@ pub fn Subscriptions.add(edit self, client: ClientId, pattern: Pattern) {
 }
 
 pub fn Subscriptions.remove(edit self, client: ClientId, pattern: Pattern) {
+  // It ends this one subscription, and is refused only if the client doesn't have it.
+  spec own = (client.tenant, client.number, pattern.text())
+  claim succeeds == ((old @patterns).row(own) is not none)
+  claim @patterns.row(own) is none
+  claim @patterns.differs_only_at(old @patterns, own)
   claim @keeps_others(old self, client)
 
   key = key_of(client, pattern)
