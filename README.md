@@ -81,7 +81,7 @@ A **topic** is words with dots between them, and a word is printable ASCII other
 **Proved,** taking the store and the other libraries on trust:
 - **Privacy.** Each copy that a publish makes has its payload and its publisher's name. It's either for that same tenant under the same topic, or it's for a tenant that the topic is exported to at that moment, under a name that one of that tenant's imports gives it. The lines of `AGREEMENTS` and `USAGE` come only from the client's own tenant.
 - **Agreements.** Making or withdrawing an export or an import changes that one term, and leaves all the others as they were, whoever's they are. Withdrawing one that exists removes it.
-- **Delivery.** A publish that's accepted makes one copy for each agreed name that a client has a matching subscription to, unless that client has been cut off, and makes no others. A client is handed only the copies that were made for it. As many then stop waiting, and they're its oldest. A client's leaving doesn't touch another's copies.
+- **Delivery.** A publish that's accepted makes one copy for each agreed name that a client has a matching subscription to, unless that client has been cut off, and makes no others. A hand-over gives a client only copies that were made for it, and at least one if any is waiting. As many then stop waiting, and they're its oldest. A client's leaving doesn't touch another's copies.
 - **Subscriptions.** A `SUB` that's accepted records its pattern, unless the client has one that's written the same way. `UNSUB` ends that one, and leaving ends all of the client's. None of them touches any other subscription.
 - **Allowance.** A publish is refused for its allowance exactly when those copies don't all fit, and then it changes nothing. Otherwise it makes as many as it reports, and holds that many of its own tenant's allowance. No change takes a tenant over its allowance.
 - **Usage.** Handing copies over adds to each tenant's usage the number of them that it published, under the tenant that got them. Nothing else charges, a client's leaving charges nobody, and usage never goes down.
@@ -97,7 +97,7 @@ The proofs begin at a request that has been read, and end at the copies that are
 **Only tested:**
 - Reading requests, patterns and templates, writing replies and copies, and that each command is passed what its request said.
 - That a valid `SUB`, export or import is accepted, and that a listing leaves nothing out.
-- That copies arrive in order and none is sent twice, and when a slow client is cut off.
+- That a waiting copy leads to a hand-over, that copies arrive in order and none is sent twice, and when a slow client is cut off.
 - That a change which is queued behind a revocation sees it, and that a revoked client is signed out and gets no more answers.
 - That a tenant's other replies and refusals don't depend on what others do in private.
 - The limits and time limits, and what survives a crash, a bad disk or a shutdown.

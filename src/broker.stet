@@ -228,6 +228,9 @@ pub fn hand_over(edit state: State, client: ClientId) -> List<Frozen<Message>> {
   // A client is handed only what was made for it.
   claim every message in result { (old state).outboxes.is_waiting(client, message) }
 
+  // It's handed something whenever a copy is waiting.
+  claim if (old state).outboxes.has_any_for(client) { result.size > 0 }
+
   // As many copies stop waiting as are handed over. They're its oldest, and nobody else's.
   claim state.outboxes.copies.size() == (old state).outboxes.copies.size() - result.size
   claim state.outboxes.lost_only_oldest((old state).outboxes, client)

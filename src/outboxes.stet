@@ -108,6 +108,10 @@ pub spec fn Outboxes.is_waiting(self, client: ClientId, message: Frozen<Message>
   any key: CopyKey { @is_at(client, key, message) }
 }
 
+pub spec fn Outboxes.has_any_for(self, client: ClientId) -> Bool {
+  any key: CopyKey { is_for(key, client) and @copies.row(key) is not none }
+}
+
 spec fn Outboxes.is_at(self, client: ClientId, key: CopyKey, message: Frozen<Message>) -> Bool {
   is_for(key, client) and identical(@copies.row(key), some(message))
 }
@@ -129,6 +133,7 @@ spec fn Outboxes.has_none_through(self, client: ClientId, serial: Int) -> Bool {
 
 fn Outboxes.oldest(self, client: ClientId, enough: Int) -> List<(CopyKey, Frozen<Message>)> {
   claim every row in result { @is_at(client, row.0, row.1) }
+  claim if enough > 0 and @has_any_for(client) { result.size > 0 }
 
   // They're in order, and none is skipped.
   claim every j in 0..result.size {
@@ -170,6 +175,7 @@ fn Outboxes.oldest(self, client: ClientId, enough: Int) -> List<(CopyKey, Frozen
 
 fn Outboxes.take_oldest(edit self, client: ClientId, enough: Int) -> List<Frozen<Message>> {
   claim every message in result { (old self).is_waiting(client, message) }
+  claim if enough > 0 and (old self).has_any_for(client) { result.size > 0 }
   claim @lost_only_oldest(old self, client)
   claim @copies.size() == (old @copies).size() - result.size
 
