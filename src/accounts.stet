@@ -92,6 +92,9 @@ pub fn Accounts.statement(self, tenant: Name) -> List<Text> {
 // ## The operator's changes
 
 pub fn Accounts.open(edit self, tenant: Name) {
+  // It adds the tenant exactly when the name is free, so no name passes to another customer.
+  claim succeeds == ((old @tenants).row(tenant) is none)
+  claim @tenants.row(tenant) is not none
   claim every other: Name { @used_by(other) == (old self).used_by(other) }
   claim every other: Name { @allowance_of(other) == (old self).allowance_of(other) }
 

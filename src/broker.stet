@@ -38,6 +38,11 @@ spec fn is_new(before: State, after: State, key: CopyKey, name: [Text]) -> Bool 
     and message.topic == name
 }
 
+// Whether every key and every agreement is as it was, so that none that's withdrawn has come back.
+spec fn keeps_grants(before: State, after: State) -> Bool {
+  identical(after.keyring, before.keyring) and identical(after.agreements, before.agreements)
+}
+
 // Returns the number of copies that it made.
 pub fn publish(edit state: State, from: Name, publication: Publication) -> Size {
   // **Privacy.** Each new copy stays in its tenant, or crosses by a current export and import.
@@ -97,6 +102,8 @@ pub fn publish(edit state: State, from: Name, publication: Publication) -> Size 
   claim every other: Name {
     other == from or state.accounts.held_by(other) == (old state).accounts.held_by(other)
   }
+
+  claim keeps_grants(old state, state) and identical(state.subscriptions, (old state).subscriptions)
 
   deliveries = plan(state, from, publication)
   state.accounts.hold(from, deliveries.size)
@@ -235,6 +242,8 @@ pub fn hand_over(edit state: State, client: ClientId) -> List<Frozen<Message>> {
   claim state.outboxes.copies.size() == (old state).outboxes.copies.size() - result.size
   claim state.outboxes.lost_only_oldest((old state).outboxes, client)
 
+  claim keeps_grants(old state, state) and identical(state.subscriptions, (old state).subscriptions)
+
   batch = state.outboxes.take_batch(client)
   counts = count_by_payer(batch)
   for payer, copies in counts {
@@ -268,6 +277,8 @@ pub fn leave(edit state: State, client: ClientId) {
   claim state.subscriptions.has_none(client)
   claim state.subscriptions.keeps_others((old state).subscriptions, client)
   claim state.outboxes.lost_only_oldest((old state).outboxes, client)
+
+  claim keeps_grants(old state, state)
 
   state.subscriptions.remove_all(client)
   dropped = state.outboxes.close(client)
