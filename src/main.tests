@@ -75,6 +75,20 @@ test "with no disk space left, what's been granted can still be withdrawn, and f
   })
 }
 
+test "with no disk space left, the operator can still stop a tenant's spending, and for good" {
+  with_broker(() => {
+    add_tenant("acme", 9, ["ann", "abe"])
+    confirm("abe", "SUB a")
+    use_up_disk_space()
+    expect send("operator", "ALLOW acme 0") == "OK 0\n"
+    expect publish("ann", "a", "x") == "ERR allowance\n"
+
+    power_loss()
+    main_host().edit_disk(disk => disk.free_bytes = 1 << 30)
+    expect usage_after_restart("acme") == "allowance 0, used 0, held 0"
+  })
+}
+
 test "with no disk space left, copies go out while the store's reserve can record their charge" {
   with_broker(() => {
     add_tenant("acme", 9, ["ann", "abe"])
