@@ -62,6 +62,7 @@ spec fn may_use_reserve() -> Bool { saved_state.Tx.allow_when_full called }
 // Every change that takes something away asks for it, and so does the sign-in that comes first.
 claim before outboxes.Outboxes.open inside state.change { may_use_reserve() }
 claim before keyring.Keyring.revoke inside state.change { may_use_reserve() }
+claim before accounts.Accounts.set_allowance inside state.change { may_use_reserve() }
 claim before Agreements.remove_export inside state.change { may_use_reserve() }
 claim before Agreements.remove_import inside state.change { may_use_reserve() }
 claim before Subscriptions.remove inside state.change { may_use_reserve() }
