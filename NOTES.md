@@ -26,6 +26,6 @@ SPEC.md is a short brief. These are the choices that its owner is most likely to
 - A publisher is told how many copies it made, so an exporter can tell how many its importers take.
 - A publish that makes no copies is free, and succeeds even when the allowance is spent.
 - A slow client never holds up a publisher. Once it's too far behind, no more copies are made for it, and it gets those that are waiting and then `BYE slow`. One that reads nothing for 60 seconds is dropped.
-- While memory or disk is short, a request that adds to it gets `ERR unavailable`. With the disk full, so does `ALLOW`, so revoke a tenant's keys to stop it then. Signing in, `UNSUB`, `UNEXPORT`, `UNIMPORT`, `REVOKE` and deliveries go on, from the store's reserve.
+- While memory or disk is short, a request that adds to it gets `ERR unavailable`. Signing in, `UNSUB`, `UNEXPORT`, `UNIMPORT`, `ALLOW`, `REVOKE` and deliveries go on, for as long as the store's reserve lasts.
 - While the disk takes no writes at all, nothing that's saved can be withdrawn, and copies wait, since they can't be charged. At a shutdown, those that are waiting are dropped, and cost nothing.
 - A connection has 10 seconds to sign in, and 30 to finish a request that it has begun. After that a client may be silent for good, and an operator for 10 minutes.

@@ -88,7 +88,7 @@ A **topic** is words with dots between them, and a word is printable ASCII other
 - **Keys.** A secret is at least 128 newly drawn bits. It opens a tenant exactly when its hash is that of one of the tenant's current keys. Revoking a key ends that one and no other.
 - **Acting for a tenant.** Each sign-in, publish, hand-over, `SUB`, `UNSUB` and change to an agreement follows a check, inside the same change, that a key of that tenant is current.
 - **The operator.** The code that adds a tenant, sets an allowance, or makes or revokes a key runs only for a connection whose operator's token was accepted. A tenant is added exactly when its name is free.
-- **When memory or disk is short.** A sign-in, a withdrawal, a revocation, a hand-over and a departure each ask for the store's reserve. Whether that's enough is up to the store. All but a departure are tested with the disk or the memory used up.
+- **When memory or disk is short.** A sign-in, a withdrawal, a revocation, a new allowance, a hand-over and a departure each ask for the store's reserve. Whether that's enough is up to the store. All but a departure are tested with the disk or the memory used up.
 
 The proofs begin at a request that has been read, and end at the copies that are handed to a connection. The last three name today's kinds of change, so a new kind needs its own lines in src/main.stet.
 

@@ -30,10 +30,7 @@ fn respond(words: [Str]) -> Text {
       "OK\n"
     }
     ["TENANTS"] => listing(database.state().accounts.names().map(name => "{name}"))
-    ["ALLOW", name, copies] => {
-      (tenant, wanted) = (parse_name(name), parse_count(copies))
-      "OK {change((state, _) => state.accounts.set_allowance(tenant, wanted))}\n"
-    }
+    ["ALLOW", name, copies] => "OK {set_allowance(parse_name(name), parse_count(copies))}\n"
     ["USAGE", name] => listing(database.state().accounts.statement(parse_name(name)))
     ["KEY", name, label] => "OK {issue_key(parse_name(name), parse_name(label))}\n"
     ["KEYS", name] => listing(key_labels(parse_name(name)))
@@ -44,6 +41,14 @@ fn respond(words: [Str]) -> Text {
     ["TENANT" | "TENANTS" | "ALLOW" | "USAGE" | "KEY" | "KEYS" | "REVOKE", ..] => fail Refusal.bad
     else => fail Refusal.unknown
   }
+}
+
+// Returns the new allowance.
+fn set_allowance(tenant: Name, wanted: Count) -> Count {
+  change((state, tx) => {
+    tx.allow_when_full()
+    state.accounts.set_allowance(tenant, wanted)
+  })
 }
 
 // Returns the key's secret, which can't be had again.
