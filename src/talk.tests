@@ -73,6 +73,22 @@ test "a client that stalls until its key is revoked gets no more copies, and no 
   })
 }
 
+test "a revoked client can't go on holding its tenant's allowance by refusing to read" {
+  with_broker(() => {
+    add_tenant("acme", 4, ["thief"])
+    confirm("ann", "LOGIN acme {issue_key("acme", "spare")}")
+    confirm("thief", "SUB a")
+    for _ in 0..4 {
+      expect scene.publish("ann", "a", "x".repeat(60_000)) == "OK 1\n"
+    }
+
+    confirm("operator", "REVOKE acme main")
+    wait(3s)
+    expect scene.publish("ann", "a", "x") == "OK 0\n"
+    expect scene.usage("acme") == "allowance 4, used 2, held 0, to acme 2"
+  })
+}
+
 test "a change that's queued behind its key's revocation isn't made" {
   with_broker(() => {
     add_tenant("acme", 0, ["ann"])
