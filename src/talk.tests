@@ -89,6 +89,44 @@ test "a revoked client can't go on holding its tenant's allowance by refusing to
   })
 }
 
+// What a client can keep the broker waiting for.
+type Holdup = next_request | rest_of_request | reading_copies | reading_replies
+
+fn hold_up(connection: Str, holdup: Holdup) {
+  match holdup {
+    :next_request => {}
+    :rest_of_request => expect send_part(connection, "PUB a 99\n") == ""
+    :reading_copies => for _ in 0..3 {
+      expect scene.publish("ann", "a", "x".repeat(60_000)) == "OK 1\n"
+    }
+    :reading_replies => {
+      // The first reply waits for the disk, so the client has stopped reading before any comes.
+      scenarios.set_disk_fault(:slow(1s))
+      requests = "EXPORT acme {"x".repeat(256)}\n" + "AGREEMENTS\n".repeat(1_000)
+      expect write_bytes(connection, requests, 100ms).bytes().is_empty()
+      scenarios.set_disk_fault(:ok)
+      wait(3s)
+    }
+  }
+}
+
+test "whatever a client is doing, nothing is left of it soon after its key ends" {
+  with_broker(() => {
+    add_tenant("acme", 9, ["ann"])
+    add_tenant("bolt", 0, ["thief"])
+    confirm("ann", "EXPORT bolt a")
+    confirm("thief", "IMPORT acme a a")
+    confirm("thief", "SUB a")
+    hold_up("thief", each(Holdup.all))
+
+    expect send("operator", each("REVOKE bolt main", "KEY bolt main")).starts_with("OK")
+    wait(2.5s)
+    expect scene.usage("acme").contains("held 0")
+    expect scene.publish("ann", "a", "x") == "OK 0\n"
+    _ = receive_last("thief")
+  })
+}
+
 test "a change that's queued behind its key's revocation isn't made" {
   with_broker(() => {
     add_tenant("acme", 0, ["ann"])
