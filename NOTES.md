@@ -19,7 +19,7 @@ SPEC.md is a short brief. These are the choices that its owner is most likely to
 - A connection gets one copy of a message for each name that it has in that tenant, however many of its subscriptions or imports match. A publisher that subscribes gets its own messages, and pays for them.
 - A message crosses once. An imported message isn't exported again, to a third tenant or back.
 - An export and an import needn't have the same pattern, and can be made in either order. What crosses is what both match.
-- Copies that were made before an `UNSUB`, `UNEXPORT` or `UNIMPORT` still arrive. After a key is revoked, its clients are handed no more, and those that were waiting cost nothing.
+- Copies that were made before an `UNSUB`, `UNEXPORT` or `UNIMPORT` still arrive. After a key is revoked, its clients are handed no more, and those that were waiting cost nothing. Each has 2 seconds to read what it's already been handed and `BYE revoked`, and is then dropped.
 - A withdrawal has to repeat the pattern, and the template, exactly. Others that overlap it stay in force. Repeating a `SUB`, `EXPORT` or `IMPORT` is harmless.
 - An agreement has to name another tenant that exists, so that a typo can't offer data to a future customer. So a client can find out whether a name is taken. A tenant is never removed.
 - Any of a tenant's keys may do all that the tenant can, including change its agreements.

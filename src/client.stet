@@ -1,5 +1,6 @@
 // The connection of a client that has signed in to a tenant. Only its own task writes to its
 // socket, taking turns between the copies in its outbox and the replies to its requests.
+import tasks
 import server/listener
 import server/marks
 import ./accounts
@@ -18,6 +19,9 @@ import ./wire
 const retry_delay = 1s
 const write_size = 64 << 10
 
+// How long a client whose key has ended gets to read what's been charged for, and its goodbye.
+const revocation_grace = 2s
+
 // Other clients wait while a run of publishes is made, so it ends at either of these.
 const max_run_size = 100
 const max_run_time = 2ms
@@ -35,15 +39,31 @@ pub fn serve(edit connection: listener.Connection, pass: Pass) {
   session.change_with_reserve((state, client) => state.outboxes.open(client))
   connection.idle_timeout = forever  // A client may only listen. TCP keepalive drops a dead one.
   connection.send("OK\n")
+
+  // A client that doesn't read can keep its own task from noticing a revocation.
+  tasks.cancel_when(() => session.converse(edit connection), () => outlast_key(pass))
+}
+
+fn Session.converse(self, edit connection: listener.Connection) {
   loop {
-    can_deliver = session.deliver(edit connection)
-    if session.has_had_last_copy(database.state()) { fail Refusal.slow }
-    event = session.wait(edit connection, can_deliver)
+    can_deliver = @deliver(edit connection)
+    if @has_had_last_copy(database.state()) { fail Refusal.slow }
+    event = @wait(edit connection, can_deliver)
 
     // No wait may come between this and an answer, or a client could stall there past a revocation.
-    session.check_key(database.state())
-    if event is :input { session.answer(edit connection) }
+    @check_key(database.state())
+    if event is :input { @answer(edit connection) }
   }
+}
+
+// Returns once the key has ended and its grace is over, or when it's canceled.
+fn outlast_key(pass: Pass) {
+  while database.state().keyring.is_current(pass) {
+    news = database.watch(state => not state.keyring.is_current(pass)) catch _ { return }
+    if not news.key.wait_until(() => news.is_due()) { return }
+  }
+
+  _ = tasks.sleep(revocation_grace)
 }
 
 fn Session.check_key(self, state: State) {
