@@ -1,4 +1,5 @@
 // The broker under a bad disk, crashes and shutdowns.
+import net
 import tasks
 import server/scenarios { close, main_host, power_loss, send_sigterm, set_disk_fault, start, wait }
 import ./scene {
@@ -126,6 +127,46 @@ test "a shutdown sends the copies that it's in the middle of charging for" {
 
     set_disk_fault(:ok)
     expect usage_after_restart("acme") == "allowance 9, used 1, held 0, to acme 1"
+  })
+}
+
+// Reads at a steady pace until the connection ends, and returns all that came.
+fn read_steadily(socket: net.Conn, bytes_per_second: Int) -> List<u8> {
+  var bytes = List<u8>()
+  loop {
+    size = bytes.size
+    _ = net.read_or_idle(socket, edit bytes, 16 << 10, 10s)
+    if bytes.size == size { return bytes }
+    _ = tasks.sleep(1s * (bytes.size - size) / bytes_per_second)
+  }
+}
+
+// Has a subscriber fall 12 MB behind, and calls `stop` as it catches up. Returns how many whole
+// copies it got.
+fn copies_read_until(bytes_per_second: Int, stop: concurrent fn()) -> Int {
+  add_tenant("acme", 200, ["ann"])
+  socket = net.connect("127.0.0.1", scenarios.port) catch _ { panic("the broker is listening") }
+  _ = Net.write(socket, "LOGIN acme {scene.issue_key("acme", "reader")}\nSUB a\n")
+  wait(1s)
+
+  payload = "x".repeat(60_000)
+  (bytes, _) = tasks.all(
+    () => read_steadily(socket, bytes_per_second),
+    () => {
+      requests = List.filled(200, scene.publication("a", payload))
+      expect send("ann", requests.join("\n")) == "OK 1\n".repeat(200)
+      wait(2s)
+      stop()
+    },
+  )
+  bytes.utf8_lossy().count(message("acme", "a", payload))
+}
+
+test "a shutdown charges for just the copies that a subscriber who's behind has got" {
+  with_broker(() => {
+    copies = copies_read_until(1_000_000, () => send_sigterm())
+    expect copies < 200
+    expect usage_after_restart("acme") == "allowance 200, used {copies}, held 0, to acme {copies}"
   })
 }
 
