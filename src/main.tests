@@ -162,10 +162,16 @@ fn copies_read_until(bytes_per_second: Int, stop: concurrent fn()) -> Int {
   bytes.utf8_lossy().count(message("acme", "a", payload))
 }
 
-test "a shutdown charges for just the copies that a subscriber who's behind has got" {
+test "if the broker lets go of a subscriber who's behind, it charges for just what that one got" {
   with_broker(() => {
-    copies = copies_read_until(1_000_000, () => send_sigterm())
-    expect copies < 200
+    is_shutdown = each(true, false)
+    copies = copies_read_until(each(200_000, 1_000_000, 2_000_000), () => {
+      if is_shutdown { send_sigterm() } else { confirm("operator", "REVOKE acme reader") }
+    })
+
+    expect 0 < copies < 200
+
+    power_loss()
     expect usage_after_restart("acme") == "allowance 200, used {copies}, held 0, to acme {copies}"
   })
 }
