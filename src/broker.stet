@@ -2,6 +2,7 @@
 import ./agreements { Address }
 import ./names { ClientId, Name }
 import ./outboxes { CopyKey, is_for, Message }
+import ./pace { Pace }
 import ./requests { Publication }
 import ./state { State }
 import ./topics { Topic }
@@ -215,7 +216,7 @@ spec fn has_copy(deliveries: [Delivery], client: ClientId, name: [Text]) -> Bool
 }
 
 // Returns the next copies to send to a client, and charges their publishers for them.
-pub fn hand_over(edit state: State, client: ClientId) -> List<Frozen<Message>> {
+pub fn hand_over(edit state: State, client: ClientId, pace: Pace) -> List<Frozen<Message>> {
   // **Usage.** Each tenant is charged for just those of the copies that it published, out of its
   // hold.
   claim every tenant: Name {
@@ -244,7 +245,7 @@ pub fn hand_over(edit state: State, client: ClientId) -> List<Frozen<Message>> {
 
   claim keeps_grants(old state, state) and identical(state.subscriptions, (old state).subscriptions)
 
-  batch = state.outboxes.take_batch(client)
+  batch = state.outboxes.take_batch(client, pace)
   counts = count_by_payer(batch)
   for payer, copies in counts {
     invariant every from: Name {

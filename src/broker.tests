@@ -112,7 +112,7 @@ fn World.check_publish(edit self, from: Str, name: Str, payload: Str) {
 // Payloads count up, so they show the order. One message's several names may come in any order.
 fn World.check_delivery(edit self, client: Client) {
   expected = @model.deliver(client).map(sent => (sent.payload, sent.from, sent.topic))
-  actual: List<(Text, Text, Text)> = hand_over(edit @state, id_of(client))
+  actual: List<(Text, Text, Text)> = hand_over(edit @state, id_of(client), Pace())
     .map(sent => (sent.payload.utf8_lossy(), "{sent.from}", sent.topic.join(".")))
   expect actual.map(sent => sent.0).is_sorted()
   expect actual.sorted() == expected.sorted()

@@ -9,6 +9,7 @@ import ./broker
 import ./keyring { Pass }
 import ./names { ClientId, Name }
 import ./outboxes { Message }
+import ./pace { Pace }
 import ./refusal { Refusal }
 import ./requests { Publication, Request }
 import ./roster
@@ -45,8 +46,9 @@ pub fn serve(edit connection: listener.Connection, pass: Pass) {
 }
 
 fn Session.converse(self, edit connection: listener.Connection) {
+  var pace = Pace()
   loop {
-    can_deliver = @deliver(edit connection)
+    can_deliver = @deliver(edit connection, edit pace)
     if @has_had_last_copy(database.state()) { fail Refusal.slow }
     event = @wait(edit connection, can_deliver)
 
@@ -112,15 +114,17 @@ fn Session.wait(
 
 // Sends the next batch of copies, once the charge for them is on disk. Returns false if that can't
 // be saved just now, in which case they go on waiting.
-fn Session.deliver(self, edit connection: listener.Connection) -> Bool {
+fn Session.deliver(self, edit connection: listener.Connection, edit pace: Pace) -> Bool {
   if not database.state().outboxes.has_waiting(@client) { return true }
   batch = @change_with_reserve(
-    (state, client) => broker.hand_over(edit state, client)
+    (state, client) => broker.hand_over(edit state, client, pace)
   ) catch Refusal(:unavailable) {
     return false
   }
 
+  started = Clock.monotonic()
   send_copies(edit connection, batch)
+  pace.record(batch.sum(message => message.weight()), Clock.monotonic() - started)
   true
 }
 

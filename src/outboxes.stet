@@ -1,6 +1,7 @@
 // The copies that are waiting for each client. It all ends with the process, so it isn't saved.
 import server/store
 import ./names { ClientId, Name }
+import ./pace { Pace }
 import ./refusal { Refusal }
 import ./topics { Topic }
 
@@ -18,7 +19,7 @@ const max_tenant_backlog = 256 << 20
 pub data Message { from: Name, topic: Topic, payload: Frozen<List<u8>> }
 
 // Roughly the memory that a copy would take if it shared nothing.
-fn Message.weight(self) -> Int { 256 + @topic.sum(word => word.size) + @payload.size }
+pub fn Message.weight(self) -> Int { 256 + @topic.sum(word => word.size) + @payload.size }
 
 // An outbox that's cut off gets no more copies. Its client is sent those that it has, and then
 // told.
@@ -99,8 +100,8 @@ pub fn Outboxes.push(edit self, client: ClientId, message: Frozen<Message>) {
 // Removes the client's oldest copies, and returns them in order. Each batch waits for the disk, so
 // a client that's behind gets larger ones, or the broker itself would keep it from catching up.
 // Half stays here, so that a client that then stalls still counts against its tenant's backlog.
-pub fn Outboxes.take_batch(edit self, client: ClientId) -> List<Frozen<Message>> {
-  @take_oldest(client, max(batch_weight, @of(client).backlog / 2))
+pub fn Outboxes.take_batch(edit self, client: ClientId, pace: Pace) -> List<Frozen<Message>> {
+  @take_oldest(client, max(batch_weight, min(@of(client).backlog / 2, pace.batch_limit())))
 }
 
 // Whether the message is in the client's own outbox.

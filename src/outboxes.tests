@@ -10,7 +10,7 @@ test "copies are taken in order, a batch at a time" {
   all.open(ann)
   for topic in ["a", "b", "c", "d", "e", "f"] { all.push(ann, message(topic, 65_536)) }
 
-  expect all.take_batch(ann).map(taken => taken.topic[0]) == ["a", "b", "c", "d"]
+  expect all.take_batch(ann, Pace()).map(taken => taken.topic[0]) == ["a", "b", "c", "d"]
   expect all.has_waiting(ann)
   expect all.close(ann).map(dropped => dropped.topic[0]) == ["e", "f"]
   expect all.close(ann).is_empty()
@@ -22,7 +22,7 @@ test "a client that's behind is handed half of what's waiting" {
   ann = client("acme", 1)
   all.open(ann)
   for _ in 0..64 { all.push(ann, message("a", 65_536)) }
-  for size in [32, 16, 8, 4, 4, 0] { expect all.take_batch(ann).size == size }
+  for size in [32, 16, 8, 4, 4, 0] { expect all.take_batch(ann, Pace()).size == size }
 }
 
 test "a tenant with too much waiting loses only its own clients that are behind" {

@@ -2,6 +2,7 @@
 import server/saved_state { fake_tx, run_rules }
 import ./names { ClientId }
 import ./outboxes { Message }
+import ./pace { Pace }
 
 fn keeps_rules(before: State, after: State) -> Bool {
   var tx = fake_tx("", Moment.epoch())
@@ -24,7 +25,7 @@ test "a copy can't be made or dropped without its hold, and usage can't be forgo
   expect keeps_rules(start, published)
 
   var delivered = copy published
-  _ = delivered.outboxes.take_batch(client)
+  _ = delivered.outboxes.take_batch(client, Pace())
   expect not keeps_rules(published, delivered)
   delivered.accounts.charge("acme", "acme", 1)
   expect keeps_rules(published, delivered)
