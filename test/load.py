@@ -149,6 +149,25 @@ async def fan_in(broker):
     await subscriber.wait_for_messages(200_000)
 
 
+async def noisy_neighbor(broker):
+    """Another tenant waits for a few of a tenant's slow publishes, not for one on each connection."""
+    quiet = await Client.open(await broker.add_tenant("quiet", 0))
+    login = await broker.add_tenant("noisy", 0)
+    noisy = [await Client.open(login) for _ in range(60)]
+    partner = await Client.open(await broker.add_tenant("partner", 0))
+    await noisy[0].expect("EXPORT partner >")
+    terms = [f"IMPORT noisy > name{n}.>" for n in range(64)]
+    assert set(await partner.ask_all(terms + [f"SUB *.{n}" for n in range(3_000)])) == {"OK"}
+
+    # Each of these tries every pattern on every name, and is free, since none matches.
+    publishes = [asyncio.create_task(c.expect(publication("a", b""), "OK 0")) for c in noisy]
+    await asyncio.sleep(0.05)
+    await quiet.expect(publication("a", b""), "OK 0")
+    ahead = sum(publish.done() for publish in publishes)
+    assert ahead < 20, ahead
+    await asyncio.gather(*publishes)
+
+
 async def shutdown_under_load(broker):
     """After a restart, the usage is just what the subscribers got."""
     login = await broker.add_tenant("late", 1_000_000)
@@ -202,7 +221,7 @@ async def run(check, broker):
 async def main():
     try:
         broker = await Broker.start()
-        for check in [widest_publish, flood, fan_in, shutdown_under_load]:
+        for check in [widest_publish, flood, fan_in, noisy_neighbor, shutdown_under_load]:
             await run(check, broker)
         await run(short_of_memory, await Broker.start(STET_MEMORY="96M"))
     finally:
