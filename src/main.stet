@@ -22,6 +22,7 @@ import ./roster { Roster }
 import ./state { database }
 import ./subscriptions { Subscriptions }
 import ./talk
+import ./turns { Turns }
 
 // Every copy is made by `publish` and charged by `hand_over`, so their claims cover them all.
 claim never uses outboxes.Outboxes.push except [broker.publish]
@@ -54,6 +55,11 @@ claim before Agreements.add_export(_, from, _, _) inside state.change { has_key_
 claim before Agreements.remove_export(_, from, _, _) inside state.change { has_key_of(from) }
 claim before Agreements.add_import(_, to, _, _) inside state.change { has_key_of(to) }
 claim before Agreements.remove_import(_, to, _, _) inside state.change { has_key_of(to) }
+
+// A tenant publishes only in its turn.
+claim before broker.publish(_, from, _) inside state.change {
+  Turns.is_over(tenant: from) returned false
+}
 
 // Whether this change has asked for the store's reserve, so that it works when memory or disk is
 // short.

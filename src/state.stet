@@ -11,6 +11,7 @@ import ./names { Name }
 import ./outboxes { Outboxes }
 import ./refusal { Refusal }
 import ./subscriptions { Subscriptions }
+import ./turns { Turns }
 
 pub type State {
   pub accounts: Accounts = Accounts(),
@@ -18,6 +19,7 @@ pub type State {
   pub agreements: Agreements = Agreements(),
   pub subscriptions: Subscriptions = Subscriptions(),
   pub outboxes: Outboxes = Outboxes(),
+  pub turns: Turns = Turns(),
 }
 
 pub State is store.Tables
