@@ -106,11 +106,11 @@ Routing and accounting are also compared with a plain model, and test/load.py ru
 
 A copy's charge reaches the disk before the copy is written to its socket. So no copy goes out free, but if the broker crashes or a connection breaks, what was in flight has been charged and may not arrive. That's at most one batch for each subscriber, along with whatever TCP still held. A batch is about 256 KiB. For a client that's behind it's up to half the backlog, but no more than that client has lately been reading in half a second. So a shutdown or a revocation normally leaves time for it to arrive. They can still cut one short if the client reads under 200 KB a second, has just slowed down, or gets a sudden burst before its pace has shown.
 
-All tenants share one core, which delivers over 100,000 small copies a second. They take turns, but their processor time has no quota, and a publish is never split: one that makes 64,000 copies holds up the others for a few tenths of a second.
+All tenants share one core, which delivers over 100,000 small copies a second. Their publishes take turns of 50 ms, however many connections each has. But their processor time has no quota, and a publish is never split: one that makes 64,000 copies, or tries 64 imported names on 10,000 subscriptions, holds up the others for a few tenths of a second. A publish that's refused for lack of memory doesn't count toward a turn.
 
 ## The code
 - **broker.stet** is the heart: a publish, a hand-over and a departure, each as one change to the state.
-- **state.stet** has that state and the rules on every change. Its parts are **accounts**, **keyring**, **agreements**, **subscriptions** and **outboxes**.
+- **state.stet** has that state and the rules on every change. Its parts are **accounts**, **keyring**, **agreements**, **subscriptions**, **outboxes** and **turns**.
 - **main.stet** has the claims about who may make each change.
 - **topics.stet** and **renaming.stet** have patterns and templates.
 - **talk.stet** signs a connection in, and passes it to **client.stet** or **operator.stet**. **requests.stet** and **wire.stet** read what they send, **pace.stet** sizes a client's batches, and **roster.stet** clears up after a client.

@@ -15,6 +15,7 @@ import ./requests { Publication, Request }
 import ./roster
 import ./state { change, database, State }
 import ./topics
+import ./turns
 import ./wire
 
 const retry_delay = 1s
@@ -197,19 +198,27 @@ fn Session.respond(self, edit connection: listener.Connection, request: Request)
 fn Session.publish_run(self, edit connection: listener.Connection, first: Publication) -> Text {
   following = requests.read_publications(connection.buffered(), max_run_size - 1)
   run = [first] + following.map(((publication, _)) => publication)
-  replies = @change((state, client) => {
-    deadline = Clock.monotonic() + max_run_time
-    var done = List<Text>()
-    for publication in run {
-      done.push(reply_to_publish(edit state, client.tenant, publication))
-      if Clock.monotonic() > deadline { break }
-    }
-
-    done
-  })
-
+  replies = turns.take_turn(@client.tenant, () => @try_to_publish(run))
   connection.skip(following[..replies.size - 1].sum(((_, size)) => size))
   replies.join("")
+}
+
+// Returns the replies to as much of the run as there was time for, or none if the tenant had a
+// whole turn while this was in line.
+fn Session.try_to_publish(self, run: [Publication]) -> List<Text>? {
+  spent_earlier = database.state().turns.spent_by(@client.tenant)
+  @change((state, client) => {
+    if state.turns.is_over(client.tenant, spent_earlier) { return none }
+    started = Clock.monotonic()
+    var replies = List<Text>()
+    for publication in run {
+      replies.push(reply_to_publish(edit state, client.tenant, publication))
+      if Clock.monotonic() - started > max_run_time { break }
+    }
+
+    state.turns.spend(client.tenant, Clock.monotonic() - started)
+    some(replies)
+  })
 }
 
 fn reply_to_publish(edit state: State, from: Name, publication: Publication) -> Text {

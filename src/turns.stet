@@ -1,6 +1,7 @@
 // Changes are made one at a time, so a tenant with a slow publish in line on each of its
 // connections could hold up everyone else for minutes. Its turn ends after a while, and those of
 // its publishes that are still in line then go to the back.
+import tasks
 import server/store
 import ./names { Name }
 
@@ -22,4 +23,45 @@ pub fn Turns.spend(edit self, tenant: Name, time: Duration) {
 // Whether the tenant has had a whole turn since it had spent `earlier`.
 pub fn Turns.is_over(self, tenant: Name, earlier: Duration) -> Bool {
   @spent_by(tenant) - earlier >= turn_time
+}
+
+// ## Going to the back
+
+const all_served = tasks.Notify.new()
+
+// The store lets a change that arrives between two others skip its line, so one that has missed its
+// turn stands aside until the rest have had time to miss theirs.
+const stand_aside_time = 10ms
+
+// How many of each tenant's clients have been sent to the back, and have yet to be served.
+pub shared port SentBack = Tally { add, remove, has }
+pub type Tally { counts: Map<Name, Size> = Map() }
+
+default SentBack = Tally {}
+
+pub unique type Place { tenant: Name } cleanup SentBack.remove(tenant)
+
+pub fn Tally.add(edit self, tenant: Name) -> Place {
+  @counts.get_or_insert(tenant, 0) += 1
+  Place { tenant }
+}
+
+pub fn Tally.remove(edit self, tenant: Name) {
+  @counts.get_or_insert(tenant, 0) -= 1
+  if not @has(tenant) { all_served.derive_from_text(tenant).wake_all() }
+}
+
+pub fn Tally.has(self, tenant: Name) -> Bool { (@counts.get(tenant) else 0) > 0 }
+
+// Repeats `attempt` for as long as it returns none, which means that it missed its tenant's turn.
+// The tenant's later attempts wait for it, or a busy client could take every one of those turns.
+pub fn take_turn<T: Owned, E>(tenant: Name, attempt: fn() -> T? fails E) -> T {
+  _ = all_served.derive_from_text(tenant).wait_until(() => not SentBack.has(tenant))
+  if attempt() is some(outcome) { return outcome }
+
+  _place = SentBack.add(tenant)
+  loop {
+    _ = tasks.sleep(stand_aside_time)
+    if attempt() is some(outcome) { return outcome }
+  }
 }
