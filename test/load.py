@@ -16,12 +16,17 @@ class Client:
     """One connection. It reads all the time, as a real client has to."""
 
     @classmethod
-    async def open(cls, sign_in, expected="OK"):
+    async def connect(cls):
         self = cls()
         self.reader, self.writer = await asyncio.open_connection("127.0.0.1", PORT)
         self.replies, self.messages = asyncio.Queue(), []
         self.reading = asyncio.create_task(self.read())
         clients.append(self)  # asyncio itself doesn't keep a task alive.
+        return self
+
+    @classmethod
+    async def open(cls, sign_in, expected="OK"):
+        self = await cls.connect()
         await self.expect(sign_in, expected)
         return self
 
@@ -186,6 +191,22 @@ async def shutdown_under_load(broker):
     await restarted.stop()
 
 
+async def short_of_connections(broker):
+    """A tenant that takes all the connections it can leaves room for others, and so do they."""
+    logins = [await broker.add_tenant(f"greedy{n}", 0) for n in range(4)]
+    admitted = []
+    for login in logins:
+        admitted.append(0)
+        while await (client := await Client.connect()).ask(login) == "OK":
+            admitted[-1] += 1
+        client.writer.close()
+    assert admitted[0] >= 80 and admitted[1] > 0, admitted  # The broker has room for 96.
+
+    operator = await Client.open(f"OPERATOR {OPERATOR_TOKEN}")
+    await operator.expect("REVOKE greedy0 main")
+    await broker.stop()
+
+
 async def short_of_memory(broker):
     """Once nothing more can be added, whatever has been granted can still be withdrawn."""
     login = await broker.add_tenant("full", 0)
@@ -223,6 +244,7 @@ async def main():
         broker = await Broker.start()
         for check in [widest_publish, flood, fan_in, noisy_neighbor, shutdown_under_load]:
             await run(check, broker)
+        await run(short_of_connections, await Broker.start(STET_MEMORY="96M"))
         await run(short_of_memory, await Broker.start(STET_MEMORY="96M"))
     finally:
         for process in processes:
