@@ -89,7 +89,7 @@ fn World.take_step(edit self, step: Step, serial: Int) {
     :reconnect => {
       @model.leave(client)
       leave(edit @state, id_of(client))
-      @state.outboxes.open(id_of(client))
+      @state.outboxes.open(id_of(client), slots: 2_000)
     }
     :allow => {
       wanted = @rng.below(serial + 10)
@@ -122,7 +122,9 @@ fn play(seed: Int) -> World {
   var world = World { rng: random.new(seed) }
   for tenant in tenants {
     world.state.accounts.open(tenant)
-    for number in 0..clients_per_tenant { world.state.outboxes.open(ClientId { tenant, number }) }
+    for number in 0..clients_per_tenant {
+      world.state.outboxes.open(ClientId { tenant, number }, slots: 2_000)
+    }
   }
 
   steps = Step.all.flat_map(step => List.filled(step.weight, step))

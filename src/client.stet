@@ -31,14 +31,14 @@ const max_run_time = 2ms
 type Session { client: ClientId, pass: Pass }
   claim @client.tenant == @pass.tenant
 
-pub fn serve(edit connection: listener.Connection, pass: Pass) {
+pub fn serve(edit connection: listener.Connection, pass: Pass, slots: Int) {
   // A client is shown only its own tenant's agreements and usage.
   claim before agreements.Agreements.listed(_, tenant) { tenant == pass.tenant }
   claim before accounts.Accounts.statement(_, tenant) { tenant == pass.tenant }
 
   presence = roster.arrive(pass.tenant)
   session = Session { client: presence.client, pass }
-  session.change_with_reserve((state, client) => state.outboxes.open(client))
+  session.change_with_reserve((state, client) => state.outboxes.open(client, slots))
   connection.idle_timeout = forever  // A client may only listen. TCP keepalive drops a dead one.
   connection.send("OK\n")
 

@@ -50,7 +50,16 @@ fn Outboxes.of(self, client: ClientId) -> Outbox {
   @clients.get(key_of(client)) else panic("a client has an outbox until it leaves")
 }
 
-pub fn Outboxes.open(edit self, client: ClientId) {
+// `slots` is the number of connections that the broker has room for.
+pub fn Outboxes.open(edit self, client: ClientId, slots: Int) {
+  // Four slots are always left for operators, and an eighth for tenants that have few clients.
+  spec own = (old @clients).count_under(client.tenant)
+  claim if succeeds { @clients.size() <= slots - 4 }
+  claim if succeeds and own >= 8 { @clients.size() <= slots - slots / 8 }
+
+  // Until then, only the tenant's own quota keeps a client out.
+  claim if (old @clients).size() < slots - max(4, slots / 8) { succeeds == (own < 1_000) }
+
   if @clients.count_under(client.tenant) >= max_clients_per_tenant { fail Refusal.many }
   @clients.insert(key_of(client), Outbox {})
 }

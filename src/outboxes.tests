@@ -7,7 +7,7 @@ fn message(topic: Str, size: Size) -> Frozen<Message> {
 test "copies are taken in order, a batch at a time" {
   var all = Outboxes()
   ann = client("acme", 1)
-  all.open(ann)
+  all.open(ann, slots: 2_000)
   for topic in ["a", "b", "c", "d", "e", "f"] { all.push(ann, message(topic, 65_536)) }
 
   expect all.take_batch(ann, Pace()).map(taken => taken.topic[0]) == ["a", "b", "c", "d"]
@@ -20,7 +20,7 @@ test "copies are taken in order, a batch at a time" {
 test "a client that's behind is handed half of what's waiting" {
   var all = Outboxes()
   ann = client("acme", 1)
-  all.open(ann)
+  all.open(ann, slots: 2_000)
   for _ in 0..64 { all.push(ann, message("a", 65_536)) }
   for size in [32, 16, 8, 4, 4, 0] { expect all.take_batch(ann, Pace()).size == size }
 }
@@ -29,7 +29,7 @@ test "a tenant with too much waiting loses only its own clients that are behind"
   var all = Outboxes()
   large = message("a", 65_536)
   for number in 0..20 {
-    all.open(client("acme", number))
+    all.open(client("acme", number), slots: 2_000)
     for _ in 0..200 { all.push(client("acme", number), large) }
     expect not all.is_cut_off(client("acme", number))
   }
@@ -41,7 +41,7 @@ test "a tenant with too much waiting loses only its own clients that are behind"
   expect all.is_cut_off(client("acme", 0))
 
   (prompt, outsider) = (client("acme", 20), client("bolt", 21))
-  for newcomer in [prompt, outsider] { all.open(newcomer) }
+  for newcomer in [prompt, outsider] { all.open(newcomer, slots: 2_000) }
   all.push(prompt, large)
   for _ in 0..200 { all.push(outsider, large) }
   expect not all.is_cut_off(prompt) and not all.is_cut_off(outsider)
@@ -49,10 +49,10 @@ test "a tenant with too much waiting loses only its own clients that are behind"
 
 test "a tenant's quota of connections is its own" {
   var all = Outboxes()
-  for number in 0..1_000 { all.open(client("acme", number)) }
+  for number in 0..1_000 { all.open(client("acme", number), slots: 2_000) }
 
-  expect all.open(client("acme", 1_000)) fails :many
-  all.open(client("bolt", 1_001))
+  expect all.open(client("acme", 1_000), slots: 2_000) fails :many
+  all.open(client("bolt", 1_001), slots: 2_000)
   _ = all.close(client("acme", 0))
-  all.open(client("acme", 1_002))
+  all.open(client("acme", 1_002), slots: 2_000)
 }

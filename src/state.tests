@@ -16,7 +16,7 @@ test "a copy can't be made or dropped without its hold, and usage can't be forgo
   var start = State {}
   start.accounts.open("acme")
   _ = start.accounts.set_allowance("acme", 1)
-  start.outboxes.open(client)
+  start.outboxes.open(client, slots: 2_000)
 
   var published = copy start
   published.outboxes.push(client, message)

@@ -38,7 +38,7 @@ fn sign_in_and_serve(edit connection: listener.Connection, operators: config.Tok
           () => database.state().keyring.sign_in(try Name.of(tenant), secret),
         )
       )
-      client.serve(edit connection, pass)
+      client.serve(edit connection, pass, options.effective_max_connections())
     }
     ["OPERATOR", token] => {
       _ = admitted(auth_throttle.verify_token_text(connection.socket, token, operators))
