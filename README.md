@@ -45,9 +45,9 @@ A request is a line of words, which ends with LF or CR LF. The first has to be `
 | `OK …` | It's done, and on disk if it's something that is saved. A *listing* is `OK n` and then n lines |
 | `ERR reason` | It was refused, and nothing changed: `bad`, `missing`, `exists`, `many`, `allowance` or `unavailable` |
 | `MSG from topic size` | A copy of a message that the tenant `from` published. Then come that many bytes, and LF. It may arrive between any two replies |
-| `BYE reason` | The connection is ending: `denied`, `revoked`, `slow`, `unknown`, `unframed`, `too_long`, `many`, `unavailable`, `idle`, `full` or `stopping` |
+| `BYE reason` | The connection is ending: `denied`, `revoked`, `slow`, `unknown`, `unframed`, `too_long`, `many`, `unavailable`, `full`, `idle` or `stopping` |
 
-src/refusal.stet explains the reasons, apart from the last three. If a connection ends before a reply, that request may or may not have happened.
+src/refusal.stet explains the reasons, apart from the last two. If a connection ends before a reply, that request may or may not have happened.
 
 | A tenant's client | |
 |-|-|
@@ -74,6 +74,7 @@ A **topic** is words with dots between them, and a word is printable ASCII other
 | A line, a payload | 1,024 bytes, 64 KiB |
 | A topic, pattern or template | 256 bytes and 16 words. A renamed topic may be up to twice that |
 | A tenant's connections, subscriptions | 1,000, 10,000 |
+| All connections | One for each MiB of memory (`STET_MEMORY`, or the machine's), within three quarters of the limit on open files. The last eighth are for tenants that have fewer than 8, and the last 4 for operators |
 | A tenant's exports, and its imports | 64 for each partner, and 2,000 in all |
 | Copies waiting for one client | 32 MiB, counting 256 bytes extra for each. It's 256 KiB while its tenant has over 256 MiB waiting |
 

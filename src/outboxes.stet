@@ -7,6 +7,11 @@ import ./topics { Topic }
 
 pub const max_clients_per_tenant = 1_000
 
+// No client gets the broker's last few slots, and only a small tenant's gets any of the last
+// eighth.
+const operator_slots = 4
+const small_tenant_clients = 8
+
 // A client that's keeping up is handed at most about this much at a time. A batch is the most that
 // can be charged for and then lost, in a crash or in a write that fails.
 const batch_weight = 256 << 10
@@ -53,14 +58,17 @@ fn Outboxes.of(self, client: ClientId) -> Outbox {
 // `slots` is the number of connections that the broker has room for.
 pub fn Outboxes.open(edit self, client: ClientId, slots: Int) {
   // Four slots are always left for operators, and an eighth for tenants that have few clients.
-  spec own = (old @clients).count_under(client.tenant)
+  spec had = (old @clients).count_under(client.tenant)
   claim if succeeds { @clients.size() <= slots - 4 }
-  claim if succeeds and own >= 8 { @clients.size() <= slots - slots / 8 }
+  claim if succeeds and had >= 8 { @clients.size() <= slots - slots / 8 }
 
   // Until then, only the tenant's own quota keeps a client out.
-  claim if (old @clients).size() < slots - max(4, slots / 8) { succeeds == (own < 1_000) }
+  claim if (old @clients).size() < slots - max(4, slots / 8) { succeeds == (had < 1_000) }
 
-  if @clients.count_under(client.tenant) >= max_clients_per_tenant { fail Refusal.many }
+  own = @clients.count_under(client.tenant)
+  if own >= max_clients_per_tenant { fail Refusal.many }
+  kept_free = max(operator_slots, if own < small_tenant_clients { 0 } else { slots / 8 })
+  if @clients.size() + kept_free >= slots { fail Refusal.full }
   @clients.insert(key_of(client), Outbox {})
 }
 

@@ -5,6 +5,7 @@ pub type Refusal =
   | denied  // The sign-in failed. The connection ends.
   | revoked  // The key that the client signed in with is no longer good. The connection ends.
   | slow  // The client fell too far behind, and has missed what came next. The connection ends.
+  | full  // The broker has no room for another of this tenant's clients. The connection ends.
   | too_long  // A line or a payload is over its limit. The connection ends.
   | unframed  // A payload's size is missing or wrong. The connection ends.
   | bad  // An argument is missing, malformed or out of range.
@@ -15,7 +16,7 @@ pub type Refusal =
   | unavailable  // The broker can't do that just now, as when its disk is full.
 
 pub fn Refusal.ends_connection(self) -> Bool {
-  self is :unknown | :denied | :revoked | :slow | :too_long | :unframed
+  self is :unknown | :denied | :revoked | :slow | :full | :too_long | :unframed
 }
 
 pub fn Refusal.reply(self) -> Text { "ERR {@name}\n" }
