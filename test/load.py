@@ -79,10 +79,11 @@ class Broker:
         await self.operator.expect(f"ALLOW {name} {allowance}", f"OK {allowance}")
         return f"LOGIN {name} " + (await self.operator.ask(f"KEY {name} main")).split()[1]
 
-    async def used(self, name):
+    async def total(self, name, kind):
+        """Returns a tenant's `used` or `held`."""
         count = int((await self.operator.ask(f"USAGE {name}")).split()[1])
         lines = [await self.operator.replies.get() for _ in range(count)]
-        return int(lines[1].removeprefix("used "))
+        return int(dict(line.split() for line in lines[:3])[kind])
 
 
 def publication(topic, payload):
@@ -115,7 +116,7 @@ async def widest_publish(broker):
         await client.wait_for_messages(65)
         assert len(client.messages) == 65 and client.messages[0] == (f"all.{topic}", payload)
         client.writer.close()
-    assert await broker.used("wide") == 65_000
+    assert await broker.total("wide", "used") == 65_000
 
 
 async def flood(broker):
@@ -139,7 +140,7 @@ async def flood(broker):
         assert each[count:] == ["ERR allowance"] * (10_000 - count)
         for subscriber in subscribers:
             assert [int(p) for t, p in subscriber.messages if t == topic] == list(range(count))
-    assert await broker.used("busy") == 100_000
+    assert await broker.total("busy", "used") == 100_000
 
 
 async def fan_in(broker):
@@ -187,7 +188,7 @@ async def shutdown_under_load(broker):
     await asyncio.gather(*(subscriber.reading for subscriber in subscribers))
     assert await broker.process.wait() == 0
     restarted = await Broker.start()
-    assert await restarted.used("late") == sum(len(s.messages) for s in subscribers)
+    assert await restarted.total("late", "used") == sum(len(s.messages) for s in subscribers)
     await restarted.stop()
 
 
@@ -204,6 +205,33 @@ async def short_of_connections(broker):
 
     operator = await Client.open(f"OPERATOR {OPERATOR_TOKEN}")
     await operator.expect("REVOKE greedy0 main")
+    await broker.stop()
+
+
+async def leaving_when_full(broker):
+    """Clients whose copies have filled the memory are cleared up once they've gone."""
+    login = await broker.add_tenant("leaky", 1_000_000)
+    publisher = await Client.open(login)
+    stalled = [await Client.open(login) for _ in range(2)]
+    patterns = [f"{n}." + ".".join(["p" * 15] * 15) for n in range(9_998)]
+    assert set(await stalled[0].ask_all([f"SUB {p}" for p in patterns])) == {"OK"}
+    for n, client in enumerate(stalled):
+        await client.expect(f"SUB to{n}.>")
+        client.writer.transport.pause_reading()
+
+    requests = [publication(f"to{n}" + ".a" * 15, b"") for n in range(2)] * 500
+    while (replies := set(await publisher.ask_all(requests))) == {"OK 1"}:
+        pass
+    assert "ERR unavailable" in replies, replies
+
+    for client in stalled:
+        client.writer.transport.abort()
+    deadline = time.monotonic() + 30
+    while held := await broker.total("leaky", "held"):
+        assert time.monotonic() < deadline, f"{held} copies are still held"
+        await asyncio.sleep(0.1)
+    await publisher.expect("SUB a")
+    await publisher.expect(publication("a", b"x" * 65_536), "OK 1")
     await broker.stop()
 
 
@@ -244,8 +272,8 @@ async def main():
         broker = await Broker.start()
         for check in [widest_publish, flood, fan_in, noisy_neighbor, shutdown_under_load]:
             await run(check, broker)
-        await run(short_of_connections, await Broker.start(STET_MEMORY="96M"))
-        await run(short_of_memory, await Broker.start(STET_MEMORY="96M"))
+        for check in [short_of_connections, leaving_when_full, short_of_memory]:
+            await run(check, await Broker.start(STET_MEMORY="96M"))
     finally:
         for process in processes:
             if process.returncode is None:
