@@ -281,6 +281,10 @@ pub fn leave(edit state: State, client: ClientId) {
 
   claim keeps_grants(old state, state)
 
+  // It's a small change, since a large one can't be made while memory is short.
+  claim state.outboxes.copies.size() >= (old state).outboxes.copies.size() - 1_024
+  claim state.subscriptions.size() >= (old state).subscriptions.size() - 50
+
   state.subscriptions.remove_all(client)
   dropped = state.outboxes.close(client)
   for payer, copies in count_by_payer(dropped) { state.accounts.release(payer, copies) }

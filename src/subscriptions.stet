@@ -25,6 +25,8 @@ pub Subscriptions is store.Tables
 
 pub fn Subscriptions.new() -> Subscriptions { Subscriptions {} }
 
+pub spec fn Subscriptions.size(self) -> Int { @patterns.size() }
+
 // Whether one of the client's subscriptions matches the topic.
 pub spec fn Subscriptions.wants(self, tenant: Name, number: Int, topic: [Text]) -> Bool {
   any key: Key { key.1 == number and @is_match(key, tenant, topic) }
