@@ -266,16 +266,19 @@ pub fn hand_over(edit state: State, client: ClientId, pace: Pace) -> List<Frozen
   batch
 }
 
-// Forgets a client whose connection has ended. Nobody pays for the copies that it never got. It's
-// safe to repeat.
-pub fn leave(edit state: State, client: ClientId) {
+// Takes a step in forgetting a client whose connection has ended, and returns whether that's now
+// done. Nobody pays for the copies that it never got. It's safe to repeat.
+pub fn leave(edit state: State, client: ClientId) -> Bool {
   claim identical(state.accounts.tenants, (old state).accounts.tenants)
   claim every tenant: Name {
     state.accounts.held_by(tenant) <= (old state).accounts.held_by(tenant)
   }
 
-  // Its subscriptions end, and every other client keeps its own, and its copies.
-  claim state.subscriptions.has_none(client)
+  // No more copies are made for it, and in the end it has no subscriptions and no copies.
+  claim not state.outboxes.takes_copies(client)
+  claim result == (state.subscriptions.has_none(client) and not state.outboxes.has_any_for(client))
+
+  // Every other client keeps its own.
   claim state.subscriptions.keeps_others((old state).subscriptions, client)
   claim state.outboxes.lost_only_oldest((old state).outboxes, client)
 
@@ -285,9 +288,12 @@ pub fn leave(edit state: State, client: ClientId) {
   claim state.outboxes.copies.size() >= (old state).outboxes.copies.size() - 1_024
   claim state.subscriptions.size() >= (old state).subscriptions.size() - 50
 
-  state.subscriptions.remove_all(client)
-  dropped = state.outboxes.close(client)
+  dropped = state.outboxes.drop_batch(client)
   for payer, copies in count_by_payer(dropped) { state.accounts.release(payer, copies) }
+
+  // A publish looks up the outbox of each subscriber, so that has to go last.
+  is_unsubscribed = state.subscriptions.remove_batch(client)
+  is_unsubscribed and state.outboxes.close_if_empty(client)
 }
 
 fn count_by_payer(messages: [Frozen<Message>]) -> Map<Name, Size> {

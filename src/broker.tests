@@ -88,7 +88,7 @@ fn World.take_step(edit self, step: Step, serial: Int) {
     :deliver => @check_delivery(client)
     :reconnect => {
       @model.leave(client)
-      leave(edit @state, id_of(client))
+      while not leave(edit @state, id_of(client)) {}
       @state.outboxes.open(id_of(client), slots: 2_000)
     }
     :allow => {
@@ -148,4 +148,20 @@ test "the broker agrees with a model that translates subscriptions" {
   }
 
   expect crossings > 1_000 and refusals > 1_000  // Otherwise the steps have become too tame.
+}
+
+test "a client that takes several steps to clear up gets no copies meanwhile" {
+  client = ClientId { tenant: "a", number: 0 }
+  publication = Publication { topic: topic("x"), payload: Frozen.of([]) }
+  var state = State {}
+  state.accounts.open("a")
+  _ = state.accounts.set_allowance("a", 3_000)
+  state.outboxes.open(client, slots: 2_000)
+  state.subscriptions.add(client, pattern("x"))
+  for n in 0..each(0, 200) { state.subscriptions.add(client, pattern("{n}")) }
+  for _ in 0..each(1, 3_000) { expect publish(edit state, "a", publication) == 1 }
+
+  while not leave(edit state, client) { expect publish(edit state, "a", publication) == 0 }
+  expect publish(edit state, "a", publication) == 0
+  expect state.accounts.statement("a") == ["allowance 3000", "used 0", "held 0"]
 }

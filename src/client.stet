@@ -120,6 +120,7 @@ fn Session.deliver(self, edit connection: listener.Connection, edit pace: Pace) 
   batch = @change_with_reserve(
     (state, client) => broker.hand_over(edit state, client, pace)
   ) catch Refusal(:unavailable) {
+    pace.record(0, retry_delay)  // If memory is short, a smaller batch may fit.
     return false
   }
 

@@ -72,12 +72,19 @@ pub fn Outboxes.open(edit self, client: ClientId, slots: Int) {
   @clients.insert(key_of(client), Outbox {})
 }
 
-// Returns the copies that were still waiting. It's safe to repeat.
-pub fn Outboxes.close(edit self, client: ClientId) -> List<Frozen<Message>> {
-  if not @clients.has(key_of(client)) { return [] }
-  dropped = @take_oldest(client, Int.max_value())
+// Cuts off a client that has gone, and removes and returns some of its copies. It's safe to repeat.
+pub fn Outboxes.drop_batch(edit self, client: ClientId) -> List<Frozen<Message>> {
+  outbox = @clients.get(key_of(client)) else return []
+  @clients.put(key_of(client), Outbox { ..outbox, is_cut_off: true })
+  @take_oldest(client, batch_weight)
+}
+
+pub fn Outboxes.close_if_empty(edit self, client: ClientId) -> Bool {
+  claim result == not @has_any_for(client)
+
+  if @copies.count_under(key_of(client)) > 0 { return false }
   @clients.remove(key_of(client))
-  dropped
+  true
 }
 
 pub fn Outboxes.has_waiting(self, client: ClientId) -> Bool { @of(client).backlog > 0 }
@@ -152,6 +159,7 @@ spec fn Outboxes.has_none_through(self, client: ClientId, serial: Int) -> Bool {
 fn Outboxes.oldest(self, client: ClientId, enough: Int) -> List<(CopyKey, Frozen<Message>)> {
   claim every row in result { @is_at(client, row.0, row.1) }
   claim if enough > 0 and @has_any_for(client) { result.size > 0 }
+  claim result.size == 0 or 256 * (result.size - 1) < enough
 
   // They're in order, and none is skipped.
   claim every j in 0..result.size {
@@ -168,6 +176,7 @@ fn Outboxes.oldest(self, client: ClientId, enough: Int) -> List<(CopyKey, Frozen
 
   var rows = List<(CopyKey, Frozen<Message>)>(), weight = 0
   for row in @copies.all().under(key_of(client)) {
+    invariant weight >= 256 * rows.size
     invariant every taken in rows { @is_at(client, taken.0, taken.1) }
     invariant every taken in rows {
       every key: CopyKey {
@@ -194,6 +203,7 @@ fn Outboxes.oldest(self, client: ClientId, enough: Int) -> List<(CopyKey, Frozen
 fn Outboxes.take_oldest(edit self, client: ClientId, enough: Int) -> List<Frozen<Message>> {
   claim every message in result { (old self).is_waiting(client, message) }
   claim if enough > 0 and (old self).has_any_for(client) { result.size > 0 }
+  claim result.size == 0 or 256 * (result.size - 1) < enough
   claim @lost_only_oldest(old self, client)
   claim @copies.size() == (old @copies).size() - result.size
 

@@ -12,8 +12,10 @@ test "copies are taken in order, a batch at a time" {
 
   expect all.take_batch(ann, Pace()).map(taken => taken.topic[0]) == ["a", "b", "c", "d"]
   expect all.has_waiting(ann)
-  expect all.close(ann).map(dropped => dropped.topic[0]) == ["e", "f"]
-  expect all.close(ann).is_empty()
+  expect not all.close_if_empty(ann)
+  expect all.drop_batch(ann).map(dropped => dropped.topic[0]) == ["e", "f"]
+  expect all.close_if_empty(ann)
+  expect all.drop_batch(ann).is_empty()
   expect all.copies.size() == 0 and all.tenant_backlogs.get("acme") == 0
 }
 
@@ -53,6 +55,6 @@ test "a tenant's quota of connections is its own" {
 
   expect all.open(client("acme", 1_000), slots: 2_000) fails :many
   all.open(client("bolt", 1_001), slots: 2_000)
-  _ = all.close(client("acme", 0))
+  expect all.close_if_empty(client("acme", 0))
   all.open(client("acme", 1_002), slots: 2_000)
 }

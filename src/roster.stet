@@ -37,19 +37,29 @@ pub fn clear_departures() {
   tasks.workers(
     max_tasks: 16,
     () => client_left.wait_for_item(() => Roster.next_departure()),
-    client => {
-      while not try_to_clear(client) and tasks.sleep(1s) is :woke {}
-    },
+    client => clear(client),
   )
 }
 
-fn try_to_clear(client: ClientId) -> Bool {
-  database.change(rules.no_caller(), (state, tx) => {
+fn clear(client: ClientId) {
+  loop {
+    match try_to_clear(client) {
+      :done => return
+      :more_left => {}
+      :failed => if tasks.sleep(1s) is not :woke { return }
+    }
+  }
+}
+
+type Progress = done | more_left | failed
+
+fn try_to_clear(client: ClientId) -> Progress {
+  is_gone = database.change(rules.no_caller(), (state, tx) => {
     tx.allow_when_full()
     broker.leave(edit state, client)
   }) catch _ {
-    return false
+    return :failed
   }
 
-  true
+  if is_gone { :done } else { :more_left }
 }

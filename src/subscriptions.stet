@@ -5,6 +5,7 @@ import ./refusal { Refusal }
 import ./topics { Pattern }
 
 pub const max_per_tenant = 10_000
+const batch_size = 50
 
 // The tenant, the client's number and the pattern's text.
 type Key = (Name, Int, Text)
@@ -88,10 +89,13 @@ pub fn Subscriptions.remove(edit self, client: ClientId, pattern: Pattern) {
   @patterns.remove(key)
 }
 
-pub fn Subscriptions.remove_all(edit self, client: ClientId) {
-  claim @has_none(client) and @keeps_others(old self, client)
+// Ends some of the client's subscriptions, and returns whether that was all of them.
+pub fn Subscriptions.remove_batch(edit self, client: ClientId) -> Bool {
+  claim result == @has_none(client) and @keeps_others(old self, client)
 
-  for key in @patterns.all().under((client.tenant, client.number)).keys() { @patterns.remove(key) }
+  owner = (client.tenant, client.number)
+  for key in @patterns.all().under(owner).limit(batch_size).keys() { @patterns.remove(key) }
+  @patterns.count_under(owner) == 0
 }
 
 // Returns the numbers of the tenant's clients that want this topic, each of them once. Only the

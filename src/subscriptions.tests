@@ -14,7 +14,7 @@ test "a topic finds each of its tenant's subscribers once" {
   expect all.subscribers("acme", topic("a")).sorted() == [3, 5]
 
   all.remove(client("acme", 1), pattern("a.*"))
-  all.remove_all(client("acme", 3))
+  expect all.remove_batch(client("acme", 3))
   expect all.subscribers("acme", topic("a.b")).sorted() == [1, 2, 4]
   expect all.subscribers("acme", topic("a.c")) == [4]
 }
@@ -26,6 +26,6 @@ test "a tenant's quota of subscriptions is its own" {
   expect all.add(client("acme", 0), pattern("b")) fails :many
   all.add(client("acme", 0), pattern("a"))
   all.add(client("bolt", 0), pattern("b"))
-  all.remove_all(client("acme", 1))
+  expect all.remove_batch(client("acme", 1))
   all.add(client("acme", 0), pattern("b"))
 }
