@@ -85,13 +85,13 @@ A **topic** is words with dots between them, and a word is printable ASCII other
 - **Delivery.** A publish that's accepted makes one copy for each agreed name that a client has a matching subscription to, unless that client has been cut off, and makes no others. A hand-over gives a client only copies that were made for it, and at least one if any is waiting. As many then stop waiting, and they're its oldest. A client's leaving doesn't touch another's copies.
 - **Subscriptions.** A `SUB` that's accepted records its pattern, unless the client has one that's written the same way. `UNSUB` ends that one, and a departure is finished only when the client has no subscriptions and no copies left. None of them touches any other subscription.
 - **Allowance.** A publish is refused for its allowance exactly when those copies don't all fit, and then it changes nothing. Otherwise it makes as many as it reports, and holds that many of its own tenant's allowance. No change takes a tenant over its allowance.
-- **Usage.** Handing copies over adds to each tenant's usage the number of them that it published, under the tenant that got them. Nothing else charges, a client's leaving charges nobody, and usage never goes down.
+- **Usage.** Handing copies over adds to each tenant's usage the number of them that it published, under the tenant that got them. Nothing else charges, a publish or a client's leaving changes nothing in any account but its hold, and usage never goes down.
 - **Keys.** A secret is at least 128 newly drawn bits. It opens a tenant exactly when its hash is that of one of the tenant's current keys. Revoking a key ends that one and no other.
-- **Acting for a tenant.** Each sign-in, publish, hand-over, `SUB`, `UNSUB` and change to an agreement follows a check, inside the same change, that a key of that tenant is current.
+- **Acting for a tenant.** Each sign-in, publish, hand-over, `SUB`, `UNSUB` and change to an agreement follows a check, inside the same change, that a key of that tenant is current. Any other kind of change, apart from the operator's and a departure, also succeeds only if its client's key is found current.
 - **The operator.** The code that adds a tenant, sets an allowance, or makes or revokes a key runs only for a connection whose operator's token was accepted. A tenant is added exactly when its name is free.
 - **When memory or disk is short.** A sign-in, a withdrawal, a revocation, a new allowance, a hand-over and a departure each ask for the store's reserve. A departure is cleared up in steps of at most 1,024 copies and 50 subscriptions. Whether that's enough is up to the store. Each is tested with the disk or the memory used up.
 
-The proofs begin at a request that has been read, and end at the copies that are handed to a connection. The last three name today's kinds of change, so a new kind needs its own lines in src/main.stet.
+The proofs begin at a request that has been read, and end at the copies that are handed to a connection. A new kind of change needs its own lines in src/main.stet to say which tenant it acts for, that it's the operator's alone, or that it asks for the reserve.
 
 **Checked on every change,** which is refused if it would break one: a tenant's allowance covers what it has used and holds, usage never goes down, and a tenant holds one for each of its copies that's waiting. The third isn't proved. A publish also stops if it meets an export from a tenant to itself, which `EXPORT` refuses to make.
 

@@ -45,6 +45,11 @@ pub spec fn Accounts.are_within_allowances(self) -> Bool {
   every tenant: Name { @can_afford(tenant, 0) }
 }
 
+// Whether every allowance, total and receipt is as it was `before`.
+pub spec fn Accounts.differ_only_in_holds(self, before: Accounts) -> Bool {
+  identical(@tenants, before.tenants) and identical(@receipts, before.receipts)
+}
+
 // ## Reading
 
 pub fn Accounts.names(self) -> List<Name> { @tenants.all().keys() }
@@ -123,7 +128,7 @@ pub fn Accounts.set_allowance(edit self, tenant: Name, wanted: Count) -> Count {
 pub fn Accounts.hold(edit self, payer: Name, copies: Size) {
   claim succeeds == (old self).can_afford(payer, copies)
   claim if fails { identical(self, old self) }
-  claim identical(@tenants, old @tenants)
+  claim @differ_only_in_holds(old self)
   claim every tenant: Name {
     @held_by(tenant)
       == (old self).held_by(tenant) + if succeeds and tenant == payer { copies } else { 0 }

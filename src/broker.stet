@@ -99,7 +99,7 @@ pub fn publish(edit state: State, from: Name, publication: Publication) -> Size 
   }
 
   // Nobody else pays, and nothing is charged yet.
-  claim identical(state.accounts.tenants, (old state).accounts.tenants)
+  claim state.accounts.differ_only_in_holds((old state).accounts)
   claim every other: Name {
     other == from or state.accounts.held_by(other) == (old state).accounts.held_by(other)
   }
@@ -269,7 +269,7 @@ pub fn hand_over(edit state: State, client: ClientId, pace: Pace) -> List<Frozen
 // Takes a step in forgetting a client whose connection has ended, and returns whether that's now
 // done. Nobody pays for the copies that it never got. It's safe to repeat.
 pub fn leave(edit state: State, client: ClientId) -> Bool {
-  claim identical(state.accounts.tenants, (old state).accounts.tenants)
+  claim state.accounts.differ_only_in_holds((old state).accounts)
   claim every tenant: Name {
     state.accounts.held_by(tenant) <= (old state).accounts.held_by(tenant)
   }

@@ -78,6 +78,8 @@ type ClientEdit<T> = pure fn(edit State, ClientId) -> T fails Refusal allowing m
 
 // A change may wait its turn behind a revocation, so the key is checked inside it.
 fn Session.change<T: Copy + Owned>(self, apply: ClientEdit<T>) -> T {
+  claim if succeeds { keyring.Keyring.is_current(pass: @pass) returned true }
+
   change((state, _) => {
     @check_key(state)
     apply(edit state, @client)
@@ -87,6 +89,8 @@ fn Session.change<T: Copy + Owned>(self, apply: ClientEdit<T>) -> T {
 // For a change that has to work even when memory or disk is short: one that takes something away,
 // or the sign-in that has to come before that.
 fn Session.change_with_reserve<T: Copy + Owned>(self, apply: ClientEdit<T>) -> T {
+  claim if succeeds { keyring.Keyring.is_current(pass: @pass) returned true }
+
   change((state, tx) => {
     tx.allow_when_full()
     @check_key(state)

@@ -14,6 +14,7 @@ import server/saved_state
 import ./accounts
 import ./agreements { Agreements }
 import ./broker
+import ./client
 import ./keyring
 import ./names { Name }
 import ./operator
@@ -29,6 +30,13 @@ claim never uses outboxes.Outboxes.push except [broker.publish]
 claim never uses outboxes.Outboxes.take_batch except [broker.hand_over]
 claim never uses accounts.Accounts.charge except [broker.hand_over]
 
+// Only a publish holds allowance, and only a departure drops copies or ends subscriptions unasked.
+claim never uses accounts.Accounts.hold except [broker.publish]
+claim never uses accounts.Accounts.release except [accounts.Accounts.charge, broker.leave]
+claim never uses outboxes.Outboxes.drop_batch except [broker.leave]
+claim never uses Subscriptions.remove_batch except [broker.leave]
+claim never uses broker.leave except [roster.clear_departures]
+
 // Tenants, allowances and keys are changed only by the operator's commands.
 claim never uses accounts.Accounts.open except [operator.serve]
 claim never uses accounts.Accounts.set_allowance except [operator.serve]
@@ -39,6 +47,16 @@ claim never uses keyring.Keyring.revoke except [operator.serve]
 claim before operator.serve(_) inside talk.handle_connection {
   last auth_throttle.verify_token_text returned :valid(_)
 }
+
+// A change of any kind, even one that isn't named below, is a client's, the operator's or a
+// departure. A client's checks its key first.
+claim never uses saved_state.Database.change except [state.change, roster.try_to_clear]
+
+claim never uses state.change except [
+  client.Session.change,
+  client.Session.change_with_reserve,
+  operator.serve,
+]
 
 // Whether one of this tenant's keys has been found to be current.
 spec fn has_key_of(tenant: Name) -> Bool {
