@@ -93,7 +93,7 @@ A **topic** is words with dots between them, and a word is printable ASCII other
 
 The proofs begin at a request that has been read, and end at the copies that are handed to a connection. A new kind of change needs its own lines in src/main.stet to say which tenant it acts for, that it's the operator's alone, or that it asks for the reserve.
 
-**Checked on every change,** which is refused if it would break one: a tenant's allowance covers what it has used and holds, usage never goes down, and a tenant holds one for each of its copies that's waiting. The third isn't proved. A publish also stops if it meets an export from a tenant to itself, which `EXPORT` refuses to make.
+**Checked on every change,** which is refused if it would break one: a tenant's allowance covers what it has used and holds, usage never goes down, and a tenant holds one for each of its copies that's waiting. The third is proved of a publish, a hand-over and a departure, but not of every change. A publish also stops if it meets an export from a tenant to itself, which `EXPORT` refuses to make.
 
 **Only tested:**
 - Reading requests, patterns and templates, writing replies and copies, and that each command is passed what its request said.

@@ -44,6 +44,14 @@ spec fn keeps_grants(before: State, after: State) -> Bool {
   identical(after.keyring, before.keyring) and identical(after.agreements, before.agreements)
 }
 
+// Whether each tenant's hold has moved in step with the number of its copies that are waiting.
+spec fn holds_follow_copies(before: State, after: State) -> Bool {
+  every payer: Name {
+    after.accounts.held_by(payer) - before.accounts.held_by(payer)
+      == after.outboxes.gained(before.outboxes, payer)
+  }
+}
+
 // Returns the number of copies that it made.
 pub fn publish(edit state: State, from: Name, publication: Publication) -> Size {
   // **Privacy.** Each new copy stays in its tenant, or crosses by a current export and import.
@@ -104,6 +112,7 @@ pub fn publish(edit state: State, from: Name, publication: Publication) -> Size 
     other == from or state.accounts.held_by(other) == (old state).accounts.held_by(other)
   }
 
+  claim holds_follow_copies(old state, state)
   claim keeps_grants(old state, state) and identical(state.subscriptions, (old state).subscriptions)
 
   deliveries = plan(state, from, publication)
@@ -120,6 +129,10 @@ pub fn publish(edit state: State, from: Name, publication: Publication) -> Size 
     invariant every key: CopyKey {
       keys.has(key)
         or identical(state.outboxes.copies.row(key), (old state).outboxes.copies.row(key))
+    }
+
+    invariant every payer: Name {
+      state.outboxes.gained((old state).outboxes, payer) == if payer == from { done } else { 0 }
     }
 
     spec keys = keys + [state.outboxes.next_key(delivery.client)]
@@ -243,6 +256,7 @@ pub fn hand_over(edit state: State, client: ClientId, pace: Pace) -> List<Frozen
   claim state.outboxes.copies.size() == (old state).outboxes.copies.size() - result.size
   claim state.outboxes.lost_only_oldest((old state).outboxes, client)
 
+  claim holds_follow_copies(old state, state)
   claim keeps_grants(old state, state) and identical(state.subscriptions, (old state).subscriptions)
 
   batch = state.outboxes.take_batch(client, pace)
@@ -282,6 +296,7 @@ pub fn leave(edit state: State, client: ClientId) -> Bool {
   claim state.subscriptions.keeps_others((old state).subscriptions, client)
   claim state.outboxes.lost_only_oldest((old state).outboxes, client)
 
+  claim holds_follow_copies(old state, state)
   claim keeps_grants(old state, state)
 
   // It's a small change, since a large one can't be made while memory is short.
@@ -289,7 +304,15 @@ pub fn leave(edit state: State, client: ClientId) -> Bool {
   claim state.subscriptions.size() >= (old state).subscriptions.size() - 50
 
   dropped = state.outboxes.drop_batch(client)
-  for payer, copies in count_by_payer(dropped) { state.accounts.release(payer, copies) }
+  counts = count_by_payer(dropped)
+  for payer, copies in counts {
+    invariant every tenant: Name {
+      released = if _rest.has(tenant) { 0 } else { counts.get(tenant) else 0 }
+      state.accounts.held_by(tenant) == (old state).accounts.held_by(tenant) - released
+    }
+
+    state.accounts.release(payer, copies)
+  }
 
   // A publish looks up the outbox of each subscriber, so that has to go last.
   is_unsubscribed = state.subscriptions.remove_batch(client)

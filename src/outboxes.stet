@@ -74,6 +74,8 @@ pub fn Outboxes.open(edit self, client: ClientId, slots: Int) {
 
 // Cuts off a client that has gone, and removes and returns some of its copies. It's safe to repeat.
 pub fn Outboxes.drop_batch(edit self, client: ClientId) -> List<Frozen<Message>> {
+  claim not @takes_copies(client)
+
   outbox = @clients.get(key_of(client)) else return []
   @clients.put(key_of(client), Outbox { ..outbox, is_cut_off: true })
   @take_oldest(client, batch_weight)
@@ -81,6 +83,7 @@ pub fn Outboxes.drop_batch(edit self, client: ClientId) -> List<Frozen<Message>>
 
 pub fn Outboxes.close_if_empty(edit self, client: ClientId) -> Bool {
   claim result == not @has_any_for(client)
+  claim if result { @clients.row(key_of(client)) is none } else { identical(self, old self) }
 
   if @copies.count_under(key_of(client)) > 0 { return false }
   @clients.remove(key_of(client))
@@ -111,6 +114,9 @@ pub fn Outboxes.push(edit self, client: ClientId, message: Frozen<Message>) {
   spec key = (old self).next_key(client)
   claim (old @copies).row(key) is none and identical(@copies.row(key), some(message))
   claim @copies.differs_only_at(old @copies, key)
+  claim every payer: Name {
+    @gained(old self, payer) == if message.from == payer { 1 } else { 0 }
+  }
 
   var outbox = @of(client)
   @copies.insert((client.tenant, client.number, outbox.next_serial), message)
@@ -131,6 +137,12 @@ pub fn Outboxes.take_batch(edit self, client: ClientId, pace: Pace) -> List<Froz
 // Whether the message is in the client's own outbox.
 pub spec fn Outboxes.is_waiting(self, client: ClientId, message: Frozen<Message>) -> Bool {
   any key: CopyKey { @is_at(client, key, message) }
+}
+
+// How many more of the payer's copies are waiting than `before`.
+pub spec fn Outboxes.gained(self, before: Outboxes, payer: Name) -> Int {
+  @copies.sum(message => if message.from == payer { 1 } else { 0 })
+    - before.copies.sum(message => if message.from == payer { 1 } else { 0 })
 }
 
 pub spec fn Outboxes.has_any_for(self, client: ClientId) -> Bool {
@@ -206,10 +218,17 @@ fn Outboxes.take_oldest(edit self, client: ClientId, enough: Int) -> List<Frozen
   claim result.size == 0 or 256 * (result.size - 1) < enough
   claim @lost_only_oldest(old self, client)
   claim @copies.size() == (old @copies).size() - result.size
+  claim every payer: Name {
+    @gained(old self, payer) == -result.count(message => message.from == payer)
+  }
 
   rows = @oldest(client, enough)
   for done, (key, _) in rows {
     invariant @copies.size() == (old @copies).size() - done
+    invariant every payer: Name {
+      @gained(old self, payer) == -rows[..done].count(row => row.1.from == payer)
+    }
+
     invariant every other: CopyKey {
       if any taken in rows[..done] { taken.0 == other } {
         @copies.row(other) is none
