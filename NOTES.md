@@ -3,9 +3,12 @@
 ## Open questions
 SPEC.md is a short brief. These are the choices that its owner is most likely to want a say in.
 - **Who pays for a copy that crosses?** The publisher's tenant pays for every copy of its message, since it's the publish that gets refused. So an importer with many subscribers spends the exporter's allowance. The exporter sees its usage by receiving tenant, and can withdraw the export.
-- **Is a copy charged when it's made, or when it's delivered?** The spec says both. Here a publish *holds* allowance for all its copies, and each becomes *usage* as it's handed to its subscriber's connection. A copy that never gets that far costs nothing. Subscribers don't acknowledge, so what's in flight at a crash or a broken connection is charged, and may not arrive.
+- **Is a copy charged when it's made, or when it's delivered?** The spec says both. Here a publish *holds* allowance for all its copies, and each becomes *usage* as it's handed to its subscriber's connection. A copy that never gets that far costs nothing. Subscribers don't acknowledge, so what's in flight at a crash or a broken connection is charged, and may not arrive. That can be one batch, of up to 65,000 small copies, even if the connection is an importer's. Charging only for what arrives would take acknowledgements, and a crash would then give copies away.
 - **Does an allowance renew?** No. It's a cap on all the copies that a tenant has ever used, and the operator raises it to sell more.
 - **What does "translates subscriptions" ask for?** It's read as behavior: a subscription in the importer's names gets the exporter's matching messages, under those names. The broker does this by renaming each message, so it keeps no translated subscriptions that could outlive an agreement.
+- **Should deliveries go on when the disk is full?** They do, but each batch's charge uses the reserve that withdrawals need. After about 11,000 batches it's gone, and `REVOKE` gets `ERR unavailable` too until there's space, though no copy goes out meanwhile. The alternative is to stop delivering as soon as the disk fills.
+- **Should a payload that many subscribers share count once toward their tenant's backlog?** It counts for each. So a burst of six 64 KiB messages to 1,000 subscribers cuts them off as slow, however promptly they read, though it takes little memory.
+- **Should tenants have a share of the memory and the processor?** Their limits are fixed, whatever the machine. A full backlog of small copies with 16-word topics takes about 800 MB, so one tenant can fill a small broker, and others get `ERR unavailable` until it drains. A publish that's refused or makes no copies is free, and can take a few tenths of a second for each partner that imports it.
 
 ## Rules that must always hold
 1. **My messages stay in my tenant,** unless, as I publish, I export that topic to another tenant and it imports it from me.

@@ -89,6 +89,7 @@ A **topic** is words with dots between them, and a word is printable ASCII other
 - **Keys.** A secret is at least 128 newly drawn bits. It opens a tenant exactly when its hash is that of one of the tenant's current keys. Revoking a key ends that one and no other.
 - **Acting for a tenant.** Each sign-in, publish, hand-over, `SUB`, `UNSUB` and change to an agreement follows a check, inside the same change, that a key of that tenant is current. Any other kind of change, apart from the operator's and a departure, also succeeds only if its client's key is found current.
 - **The operator.** The code that adds a tenant, sets an allowance, or makes or revokes a key runs only for a connection whose operator's token was accepted. A tenant is added exactly when its name is free.
+- **Room for others.** A sign-in leaves four of the broker's connections free of clients, and an eighth of them if its tenant already has 8. How many the broker has is only tested.
 - **When memory or disk is short.** A sign-in, a withdrawal, a revocation, a new allowance, a hand-over and a departure each ask for the store's reserve. A departure is cleared up in steps of at most 1,024 copies and 50 subscriptions. Whether that's enough is up to the store. Each is tested with the disk or the memory used up.
 
 The proofs begin at a request that has been read, and end at the copies that are handed to a connection. A new kind of change needs its own lines in src/main.stet to say which tenant it acts for, that it's the operator's alone, or that it asks for the reserve.
@@ -101,9 +102,10 @@ The proofs begin at a request that has been read, and end at the copies that are
 - That a waiting copy leads to a hand-over, that copies arrive in order and none is sent twice, and when a slow client is cut off.
 - That a change which is queued behind a revocation sees it, and that a revoked client is signed out and gets no more answers.
 - That a tenant's other replies and refusals don't depend on what others do in private.
+- That tenants take turns, and that a batch suits its reader's pace.
 - The limits and time limits, and what survives a crash, a bad disk or a shutdown.
 
-Routing and accounting are also compared with a plain model, and test/load.py runs the built program at its limits and short of memory.
+Routing and accounting are also compared with a plain model, and test/load.py runs the built program at its limits, beside a noisy tenant, and short of memory or connections.
 
 A copy's charge reaches the disk before the copy is written to its socket. So no copy goes out free, but if the broker crashes or a connection breaks, what was in flight has been charged and may not arrive. That's at most one batch for each subscriber, along with whatever TCP still held. A batch is about 256 KiB. For a client that's behind it's up to half the backlog, but no more than that client has lately been reading in half a second. So a shutdown or a revocation normally leaves time for it to arrive. They can still cut one short if the client reads under 200 KB a second, has just slowed down, or gets a sudden burst before its pace has shown.
 
