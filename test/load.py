@@ -3,91 +3,10 @@
 import asyncio
 import itertools
 import os
-import resource
-import secrets
 import signal
 import time
 
-PORT = int(os.environ["PORT"])
-OPERATOR_TOKEN = secrets.token_hex(16)
-
-
-class Client:
-    """One connection. It reads all the time, as a real client has to."""
-
-    @classmethod
-    async def connect(cls):
-        self = cls()
-        self.reader, self.writer = await asyncio.open_connection("127.0.0.1", PORT)
-        self.replies, self.messages = asyncio.Queue(), []
-        self.reading = asyncio.create_task(self.read())
-        clients.append(self)  # asyncio itself doesn't keep a task alive.
-        return self
-
-    @classmethod
-    async def open(cls, sign_in, expected="OK"):
-        self = await cls.connect()
-        await self.expect(sign_in, expected)
-        return self
-
-    async def read(self):
-        while line := await self.reader.readline():
-            words = line.decode().split()
-            if words[0] == "MSG":
-                payload = await self.reader.readexactly(int(words[3]) + 1)
-                self.messages.append((words[2], payload[:-1]))
-            else:
-                self.replies.put_nowait(" ".join(words))
-
-    async def ask_all(self, requests):
-        self.writer.write(b"".join(r.encode() + b"\n" if isinstance(r, str) else r for r in requests))
-        return [await self.replies.get() for _ in requests]
-
-    async def ask(self, request):
-        return (await self.ask_all([request]))[0]
-
-    async def expect(self, request, expected="OK"):
-        reply = await self.ask(request)
-        assert reply == expected, (request[:60], reply)
-
-    async def wait_for_messages(self, count):
-        while len(self.messages) < count:
-            assert not self.reading.done(), "the broker closed a subscriber's connection"
-            await asyncio.sleep(0.005)
-
-
-class Broker:
-    @classmethod
-    async def start(cls, **settings):
-        self = cls()
-        self.process = await asyncio.create_subprocess_exec(
-            os.environ["PROGRAM"], "--listen", f"127.0.0.1:{PORT}", "--data", "data",
-            env={**os.environ, "OPERATOR_TOKENS": f"root:{OPERATOR_TOKEN}", **settings},
-            stdout=asyncio.subprocess.PIPE)
-        processes.append(self.process)
-        assert await self.process.stdout.readline(), "the broker didn't start"
-        self.operator = await Client.open(f"OPERATOR {OPERATOR_TOKEN}")
-        return self
-
-    async def stop(self):
-        self.process.send_signal(signal.SIGTERM)
-        assert await self.process.wait() == 0
-
-    async def add_tenant(self, name, allowance):
-        """Returns the line that signs in to it."""
-        await self.operator.expect(f"TENANT {name}")
-        await self.operator.expect(f"ALLOW {name} {allowance}", f"OK {allowance}")
-        return f"LOGIN {name} " + (await self.operator.ask(f"KEY {name} main")).split()[1]
-
-    async def total(self, name, kind):
-        """Returns a tenant's `used` or `held`."""
-        count = int((await self.operator.ask(f"USAGE {name}")).split()[1])
-        lines = [await self.operator.replies.get() for _ in range(count)]
-        return int(dict(line.split() for line in lines[:3])[kind])
-
-
-def publication(topic, payload):
-    return b"PUB %s %d\n%s\n" % (topic.encode(), len(payload), payload)
+from harness import OPERATOR_TOKEN, Broker, Client, publication, run, run_script
 
 
 async def widest_publish(broker):
@@ -261,27 +180,12 @@ async def short_of_memory(broker):
     assert await client.replies.get() == "BYE revoked"
 
 
-async def run(check, broker):
-    started = time.monotonic()
-    await asyncio.wait_for(check(broker), 120)
-    print(f"{check.__name__}: {time.monotonic() - started:.1f} s")
-
-
 async def main():
-    try:
-        broker = await Broker.start()
-        for check in [widest_publish, flood, fan_in, noisy_neighbor, shutdown_under_load]:
-            await run(check, broker)
-        for check in [short_of_connections, leaving_when_full, short_of_memory]:
-            await run(check, await Broker.start(STET_MEMORY="96M"))
-    finally:
-        for process in processes:
-            if process.returncode is None:
-                process.kill()
-                await process.wait()
+    broker = await Broker.start()
+    for check in [widest_publish, flood, fan_in, noisy_neighbor, shutdown_under_load]:
+        await run(check, broker)
+    for check in [short_of_connections, leaving_when_full, short_of_memory]:
+        await run(check, await Broker.start(STET_MEMORY="96M"))
 
 
-clients, processes = [], []
-_, most_files = resource.getrlimit(resource.RLIMIT_NOFILE)
-resource.setrlimit(resource.RLIMIT_NOFILE, (min(most_files, 8_192), most_files))
-asyncio.run(main())
+run_script(main)
