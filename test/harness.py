@@ -4,6 +4,8 @@ import os
 import resource
 import secrets
 import signal
+import socket
+import tempfile
 import time
 
 PORT = int(os.environ["PORT"])
@@ -49,6 +51,14 @@ class Client:
         reply = await self.ask(request)
         assert reply == expected, (request[:60], reply)
 
+    def stall(self):
+        """Stops reading, and keeps TCP from taking much off the broker's hands."""
+        self.writer.get_extra_info("socket").setsockopt(socket.SOL_SOCKET, socket.SO_RCVBUF, 65_536)
+        self.writer.transport.pause_reading()
+
+    def read_again(self):
+        self.writer.transport.resume_reading()
+
     async def wait_for_messages(self, count):
         while len(self.messages) < count:
             assert not self.reading.done(), "the broker closed a subscriber's connection"
@@ -57,16 +67,20 @@ class Client:
 
 class Broker:
     @classmethod
-    async def start(cls, **settings):
+    async def start(cls, folder="data", **settings):
         self = cls()
         self.process = await asyncio.create_subprocess_exec(
-            os.environ["PROGRAM"], "--listen", f"127.0.0.1:{PORT}", "--data", "data",
+            os.environ["PROGRAM"], "--listen", f"127.0.0.1:{PORT}", "--data", folder,
             env={**os.environ, "OPERATOR_TOKENS": f"root:{OPERATOR_TOKEN}", **settings},
             stdout=asyncio.subprocess.PIPE)
         processes.append(self.process)
         assert await self.process.stdout.readline(), "the broker didn't start"
         self.operator = await Client.open(f"OPERATOR {OPERATOR_TOKEN}")
         return self
+
+    @classmethod
+    async def start_empty(cls, memory):
+        return await cls.start(tempfile.mkdtemp(dir="."), STET_MEMORY=memory)
 
     async def stop(self):
         self.process.send_signal(signal.SIGTERM)
@@ -87,6 +101,30 @@ class Broker:
 
 def publication(topic, payload):
     return b"PUB %s %d\n%s\n" % (topic.encode(), len(payload), payload)
+
+
+async def subscriber(login, pattern):
+    client = await Client.open(login)
+    await client.expect(f"SUB {pattern}")
+    return client
+
+
+def hang_up():
+    """Closes every connection, so that no stalled client holds up a shutdown."""
+    while clients:
+        client = clients.pop()
+        client.reading.cancel()
+        client.writer.transport.abort()
+
+
+async def run_alone(memory, check, *arguments):
+    """Runs a check on a broker of its own."""
+    started = time.monotonic()
+    broker = await Broker.start_empty(memory)
+    await asyncio.wait_for(check(broker, *arguments), 120)
+    hang_up()
+    await broker.stop()
+    print(check.__name__, *arguments, f"in {memory}: {time.monotonic() - started:.1f} s")
 
 
 async def run(check, broker):
