@@ -1,6 +1,7 @@
 #!/usr/bin/env python3
 """Runs the built broker with subscribers that fall behind, which takes real memory."""
 import itertools
+from collections import deque
 
 from harness import Client, publication, run_alone, run_script, subscriber
 
@@ -60,8 +61,40 @@ async def stalled_subscribers(broker):
     await bystander.check()
 
 
+async def any_backlog(broker, subscribers, words, size):
+    """However a tenant's backlog is made up, its stalled clients are cut off and others go on."""
+    bystander = await Bystander.join(broker)
+    login = await broker.add_tenant("hog", AMPLE)
+    stalled = [await subscriber(login, f"t{n}.>") for n in range(subscribers)]
+    if words > 16:  # Only an import can make a topic that long.
+        publisher = await Client.open(await broker.add_tenant("wire", AMPLE))
+        await publisher.expect("EXPORT hog >")
+        await stalled[0].expect("IMPORT wire *.> $1" + ".a" * (words - 16) + ".>")
+    else:
+        publisher = await Client.open(login)
+    for client in stalled:
+        client.stall()
+
+    tail = ".a" * (min(words, 16) - 1)
+    topics = deque(f"t{n}{tail}" for n in range(subscribers))
+    for topic in topics:  # It would take thousands of small messages to fill each socket.
+        for _ in range(4):
+            await publisher.expect(publication(topic, b"x" * 60_000), "OK 1")
+    while topics:
+        topic = topics.popleft()
+        requests = [publication(topic, b"x" * size)] * (1 + 250_000 // (size + 250))
+        replies = await publisher.ask_all(requests)
+        assert set(replies) <= {"OK 0", "OK 1"}, set(replies)
+        if replies[-1] == "OK 1":
+            topics.append(topic)
+        await bystander.check()
+
+
 async def main():
     await run_alone("256M", stalled_subscribers)
+    for shape in [(16, 16, 0), (16, 3, 60_000), (200, 16, 1_000), (200, 3, 60_000)]:
+        await run_alone("256M", any_backlog, *shape)
 
 
-run_script(main)
+if __name__ == "__main__":
+    run_script(main)
