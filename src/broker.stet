@@ -1,7 +1,8 @@
 // The life of a copy: it's made by a publish, and then handed over or dropped.
 import ./agreements { Address }
+import ./messages { Message }
 import ./names { ClientId, Name }
-import ./outboxes { CopyKey, is_for, Message }
+import ./outboxes { CopyKey, is_for }
 import ./pace { Pace }
 import ./requests { Publication }
 import ./state { State }
@@ -179,15 +180,22 @@ fn plan(state: State, from: Name, publication: Publication) -> List<Delivery> {
       }
     }
 
-    message = Frozen.of(Message { from, topic: address.topic, payload: publication.payload })
-    deliveries.append(deliveries_at(state, address.tenant, message))
+    message = Frozen.of(Message(from, address.topic, publication.payload))
+    deliveries.append(deliveries_at(state, address.tenant, address.topic, message))
   }
 
   deliveries
 }
 
 // One delivery of the message for each of the tenant's clients that's to get it.
-fn deliveries_at(state: State, tenant: Name, message: Frozen<Message>) -> List<Delivery> {
+fn deliveries_at(
+  state: State,
+  tenant: Name,
+  topic: Topic,
+  message: Frozen<Message>,
+) -> List<Delivery> {
+  proved require topic == message.topic
+
   claim every delivery in result {
     identical(delivery.message, message)
       and delivery.client.tenant == tenant
@@ -206,7 +214,7 @@ fn deliveries_at(state: State, tenant: Name, message: Frozen<Message>) -> List<D
   claim result.all_distinct(delivery => delivery.client)
 
   var deliveries = List<Delivery>()
-  numbers = state.subscriptions.subscribers(tenant, message.topic)
+  numbers = state.subscriptions.subscribers(tenant, topic)
   for done, number in numbers {
     invariant every delivery in deliveries { numbers[..done].has(delivery.client.number) }
     invariant every client: ClientId {

@@ -113,7 +113,7 @@ fn World.check_publish(edit self, from: Str, name: Str, payload: Str) {
 fn World.check_delivery(edit self, client: Client) {
   expected = @model.deliver(client).map(sent => (sent.payload, sent.from, sent.topic))
   actual: List<(Text, Text, Text)> = hand_over(edit @state, id_of(client), Pace())
-    .map(sent => (sent.payload.utf8_lossy(), "{sent.from}", sent.topic.join(".")))
+    .map(sent => (sent.payload.utf8_lossy(), "{sent.from}", sent.topic_text))
   expect actual.map(sent => sent.0).is_sorted()
   expect actual.sorted() == expected.sorted()
 }

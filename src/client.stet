@@ -1,5 +1,6 @@
 // The connection of a client that has signed in to a tenant. Only its own task writes to its
 // socket, taking turns between the copies in its outbox and the replies to its requests.
+import runtime
 import tasks
 import server/listener
 import server/marks
@@ -7,14 +8,14 @@ import ./accounts
 import ./agreements
 import ./broker
 import ./keyring { Pass }
+import ./messages { Message }
 import ./names { ClientId, Name }
-import ./outboxes { Message }
+import ./outboxes
 import ./pace { Pace }
 import ./refusal { Refusal }
 import ./requests { Publication, Request }
 import ./roster
 import ./state { change, database, State }
-import ./topics
 import ./turns
 import ./wire
 
@@ -38,7 +39,8 @@ pub fn serve(edit connection: listener.Connection, pass: Pass, slots: Int) {
 
   presence = roster.arrive(pass.tenant)
   session = Session { client: presence.client, pass }
-  session.change_with_reserve((state, client) => state.outboxes.open(client, slots))
+  memory = runtime.read(:memory_limit) else outboxes.assumed_memory
+  session.change_with_reserve((state, client) => state.outboxes.open(client, slots, memory))
   connection.idle_timeout = forever  // A client may only listen. TCP keepalive drops a dead one.
   connection.send("OK\n")
 
@@ -142,7 +144,7 @@ fn Session.has_had_last_copy(self, state: State) -> Bool {
 fn send_copies(edit connection: listener.Connection, batch: [Frozen<Message>]) {
   var bytes = List<u8>()
   for message in batch {
-    bytes.extend("MSG {message.from} {topics.join(message.topic)} {message.payload.size}\n")
+    bytes.extend("MSG {message.from} {message.topic_text} {message.payload.size}\n")
     bytes.extend(message.payload)
     bytes.push('\n')
     if bytes.size >= write_size {

@@ -64,7 +64,10 @@ spec fn has_key_of(tenant: Name) -> Bool {
 }
 
 // Whatever is done in a tenant's name follows a check of its key, inside the same change.
-claim before outboxes.Outboxes.open(_, client, _) inside state.change { has_key_of(client.tenant) }
+claim before outboxes.Outboxes.open(_, client, _, _) inside state.change {
+  has_key_of(client.tenant)
+}
+
 claim before broker.publish(_, from, _) inside state.change { has_key_of(from) }
 claim before broker.hand_over(_, client, _) inside state.change { has_key_of(client.tenant) }
 claim before Subscriptions.add(_, client, _) inside state.change { has_key_of(client.tenant) }

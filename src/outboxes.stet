@@ -1,9 +1,9 @@
 // The copies that are waiting for each client. It all ends with the process, so it isn't saved.
 import server/store
+import ./messages { Message }
 import ./names { ClientId, Name }
 import ./pace { Pace }
 import ./refusal { Refusal }
-import ./topics { Topic }
 
 pub const max_clients_per_tenant = 1_000
 
@@ -16,25 +16,21 @@ const small_tenant_clients = 8
 // can be charged for and then lost, in a crash or in a write that fails.
 const batch_weight = 256 << 10
 
-// How much may wait for one client, and for all of a tenant's.
+// How much may wait for one client, and what part of the memory for all of a tenant's.
 const max_client_backlog = 32 << 20
-const max_tenant_backlog = 256 << 20
+const shares_in_memory = 16
 
-// A message as one tenant sees it. All of that tenant's copies share it.
-pub data Message { from: Name, topic: Topic, payload: Frozen<List<u8>> }
+// For a runtime that doesn't say how much memory there is, as in a test.
+pub const assumed_memory = 4 << 30
 
-// Roughly the memory that a copy would take if it shared nothing.
-pub fn Message.weight(self) -> Int { 256 + @topic.sum(word => word.size) + @payload.size }
+type Weight = Int where it > 0
 
 // An outbox that's cut off gets no more copies. Its client is sent those that it has, and then
 // told.
 data Outbox { next_serial: Int = 0, backlog: Size = 0, is_cut_off: Bool = false }
 
-// Once a tenant has too much waiting, only its clients that are keeping up may stay.
-fn is_too_far_behind(client_backlog: Size, tenant_backlog: Size) -> Bool {
-  limit = if tenant_backlog > max_tenant_backlog { batch_weight } else { max_client_backlog }
-  client_backlog > limit
-}
+// How much is waiting for all of a tenant's clients, and its share of the memory for that.
+data Backlog { share: Size, waiting: Size = 0 }
 
 // The tenant that a copy is for, the number of its client there, and its place in that one's line.
 pub type CopyKey = (Name, Int, Int)
@@ -42,7 +38,7 @@ pub type CopyKey = (Name, Int, Int)
 pub type Outboxes {
   clients: store.Table<(Name, Int), Outbox, store.Unsaved> = store.Table(),
   pub readonly copies: store.Table<CopyKey, Frozen<Message>, store.Unsaved> = store.Table(),
-  tenant_backlogs: store.Table<Name, Size, store.Unsaved> = store.Table(),
+  tenant_backlogs: store.Table<Name, Backlog, store.Unsaved> = store.Table(),
 }
 
 pub Outboxes is store.Tables
@@ -55,8 +51,25 @@ fn Outboxes.of(self, client: ClientId) -> Outbox {
   @clients.get(key_of(client)) else panic("a client has an outbox until it leaves")
 }
 
-// `slots` is the number of connections that the broker has room for.
-pub fn Outboxes.open(edit self, client: ClientId, slots: Int) {
+fn Outboxes.backlog_of(self, tenant: Name) -> Backlog {
+  @tenant_backlogs.get(tenant) else panic("a tenant has a backlog from its first sign-in")
+}
+
+// How much can wait for a client that's keeping up. Each of a tenant's clients can have that much
+// waiting and as much again in a batch, so in a crowd it's less, or they'd outweigh its share.
+fn Outboxes.usual_batch(self, tenant: Name) -> Weight {
+  min(batch_weight, @backlog_of(tenant).share / @clients.count_under(tenant))
+}
+
+// Once a tenant has more than its share waiting, only its clients that are keeping up may stay.
+fn Outboxes.is_too_far_behind(self, tenant: Name, client_backlog: Size) -> Bool {
+  backlog = @backlog_of(tenant)
+  client_backlog
+    > if backlog.waiting > backlog.share { @usual_batch(tenant) } else { max_client_backlog }
+}
+
+// `slots` is the number of connections that the broker has room for, and `memory` is its limit.
+pub fn Outboxes.open(edit self, client: ClientId, slots: Int, memory: Size = assumed_memory) {
   // Four slots are always left for operators, and an eighth for tenants that have few clients.
   spec had = (old @clients).count_under(client.tenant)
   claim if succeeds { @clients.size() <= slots - 4 }
@@ -70,6 +83,9 @@ pub fn Outboxes.open(edit self, client: ClientId, slots: Int) {
   kept_free = max(operator_slots, if own < small_tenant_clients { 0 } else { slots / 8 })
   if @clients.size() + kept_free >= slots { fail Refusal.full }
   @clients.insert(key_of(client), Outbox {})
+  if not @tenant_backlogs.has(client.tenant) {
+    @tenant_backlogs.insert(client.tenant, Backlog { share: memory / shares_in_memory })
+  }
 }
 
 // Cuts off a client that has gone, and removes and returns some of its copies. It's safe to repeat.
@@ -122,8 +138,8 @@ pub fn Outboxes.push(edit self, client: ClientId, message: Frozen<Message>) {
   @copies.insert((client.tenant, client.number, outbox.next_serial), message)
   outbox.next_serial += 1
   outbox.backlog += message.weight()
-  tenant_backlog = @change_tenant_backlog(client.tenant, message.weight())
-  if is_too_far_behind(outbox.backlog, tenant_backlog) { outbox.is_cut_off = true }
+  @change_tenant_backlog(client.tenant, message.weight())
+  if @is_too_far_behind(client.tenant, outbox.backlog) { outbox.is_cut_off = true }
   @clients.put(key_of(client), outbox)
 }
 
@@ -131,7 +147,8 @@ pub fn Outboxes.push(edit self, client: ClientId, message: Frozen<Message>) {
 // a client that's behind gets larger ones, or the broker itself would keep it from catching up.
 // Half stays here, so that a client that then stalls still counts against its tenant's backlog.
 pub fn Outboxes.take_batch(edit self, client: ClientId, pace: Pace) -> List<Frozen<Message>> {
-  @take_oldest(client, max(batch_weight, min(@of(client).backlog / 2, pace.batch_limit())))
+  large = min(@of(client).backlog / 2, pace.batch_limit())
+  @take_oldest(client, max(@usual_batch(client.tenant), large))
 }
 
 // Whether the message is in the client's own outbox.
@@ -244,13 +261,11 @@ fn Outboxes.take_oldest(edit self, client: ClientId, enough: Int) -> List<Frozen
   weight = taken.sum(message => message.weight())
   outbox = @of(client)
   @clients.put(key_of(client), Outbox { ..outbox, backlog: outbox.backlog - weight })
-  _ = @change_tenant_backlog(client.tenant, -weight)
+  @change_tenant_backlog(client.tenant, -weight)
   taken
 }
 
-// Returns the new backlog.
-fn Outboxes.change_tenant_backlog(edit self, tenant: Name, change: Int) -> Size {
-  backlog: Size = (@tenant_backlogs.get(tenant) else 0) + change
-  @tenant_backlogs.put(tenant, backlog)
-  backlog
+fn Outboxes.change_tenant_backlog(edit self, tenant: Name, change: Int) {
+  backlog = @backlog_of(tenant)
+  @tenant_backlogs.put(tenant, Backlog { ..backlog, waiting: backlog.waiting + change })
 }

@@ -129,24 +129,28 @@ async def short_of_connections(broker):
 
 async def leaving_when_full(broker):
     """Clients whose copies have filled the memory are cleared up once they've gone."""
-    login = await broker.add_tenant("leaky", 1_000_000)
-    publisher = await Client.open(login)
-    stalled = [await Client.open(login) for _ in range(2)]
+    names = [f"leaky{n}" for n in range(16)]  # It takes several tenants' shares to fill it.
+    logins = [await broker.add_tenant(name, 1_000_000) for name in names]
+    publishers = [await Client.open(login) for login in logins]
+    stalled = [await Client.open(login) for login in logins]
     patterns = [f"{n}." + ".".join(["p" * 15] * 15) for n in range(9_998)]
     assert set(await stalled[0].ask_all([f"SUB {p}" for p in patterns])) == {"OK"}
-    for n, client in enumerate(stalled):
-        await client.expect(f"SUB to{n}.>")
-        client.writer.transport.pause_reading()
+    for client in stalled:
+        await client.expect("SUB to.>")
+        client.stall()
 
-    requests = [publication(f"to{n}" + ".a" * 15, b"") for n in range(2)] * 500
-    while (replies := set(await publisher.ask_all(requests))) == {"OK 1"}:
-        pass
+    requests = [publication("to" + ".a" * 15, b"")] * 1_000
+    for publisher in publishers:
+        while (replies := set(await publisher.ask_all(requests))) == {"OK 1"}:
+            pass
+        if "ERR unavailable" in replies:
+            break
     assert "ERR unavailable" in replies, replies
 
     for client in stalled:
         client.writer.transport.abort()
     deadline = time.monotonic() + 30
-    while held := await broker.total("leaky", "held"):
+    while held := sum([await broker.total(name, "held") for name in names]):
         assert time.monotonic() < deadline, f"{held} copies are still held"
         await asyncio.sleep(0.1)
     await publisher.expect("SUB a")
