@@ -1,5 +1,6 @@
 #!/usr/bin/env python3
 """Runs the built broker with subscribers that fall behind, which takes real memory."""
+import asyncio
 import itertools
 from collections import deque
 
@@ -90,10 +91,60 @@ async def any_backlog(broker, subscribers, words, size):
         await bystander.check()
 
 
+async def burst(broker):
+    """A payload that a thousand clients are waiting for is no reason to cut them off."""
+    wire = await Client.open(await broker.add_tenant("wire", AMPLE))
+    login = await broker.add_tenant("news", 0)
+    crowd = [await subscriber(login, "a") for _ in range(1_000)]
+    await wire.expect("EXPORT news a")
+    await crowd[0].expect("IMPORT wire a a")
+
+    async def send_burst(readers):
+        for client in crowd:
+            client.messages, client.keep = [], lambda payload: (payload[0], len(payload))
+            client.writer.transport.pause_reading()
+        requests = [publication("a", bytes([n]) * 65_536) for n in range(20)]
+        assert await wire.ask_all(requests) == ["OK 1000"] * 20
+        for client in readers:
+            client.read_again()
+            await client.wait_for_messages(20)
+            assert client.messages == [("a", (n, 65_536)) for n in range(20)]
+            await client.expect("PING")
+
+    await send_burst(crowd)
+    assert await broker.total("wire", "used") == 20_000
+    for _ in range(2):
+        await send_burst(crowd[:500])
+        for client in crowd[500:]:
+            client.writer.transport.abort()
+        while await broker.total("wire", "held"):
+            await asyncio.sleep(0.1)
+        crowd = [await subscriber(login, "a") for _ in range(500)] + crowd[:500]
+
+
+async def one_of_two_stalls(broker):
+    """Toward its own limit, a client's copies count in full, though another shares them."""
+    login = await broker.add_tenant("pair", AMPLE)
+    prompt, stalled = [await subscriber(login, "a") for _ in range(2)]
+    stalled.stall()
+    publisher = await Client.open(login)
+    replies = [await publisher.ask(publication("a", b"x" * 60_000)) for _ in range(900)]
+    made = replies.count("OK 2")
+    assert replies[made:] == ["OK 1"] * (900 - made)
+    assert 557 <= made < 700, made  # That's 32 MiB, and what TCP has taken.
+
+    await prompt.wait_for_messages(900)
+    stalled.read_again()
+    assert await stalled.replies.get() == "BYE slow"
+    assert len(stalled.messages) == made
+
+
 async def main():
     await run_alone("256M", stalled_subscribers)
     for shape in [(16, 16, 0), (16, 3, 60_000), (200, 16, 1_000), (200, 3, 60_000)]:
         await run_alone("256M", any_backlog, *shape)
+    await run_alone("4G", one_of_two_stalls)
+    await run_alone("4G", burst)
 
 
 if __name__ == "__main__":

@@ -36,9 +36,13 @@ class Client:
             words = line.decode().split()
             if words[0] == "MSG":
                 payload = await self.reader.readexactly(int(words[3]) + 1)
-                self.messages.append((words[2], payload[:-1]))
+                self.messages.append((words[2], self.keep(payload[:-1])))
             else:
                 self.replies.put_nowait(" ".join(words))
+
+    def keep(self, payload):
+        """What `messages` holds of a payload. A check that gets gigabytes replaces this."""
+        return payload
 
     async def ask_all(self, requests):
         self.writer.write(b"".join(r.encode() + b"\n" if isinstance(r, str) else r for r in requests))
