@@ -1,6 +1,6 @@
 // Takes random steps in the real broker and in a plain model, and compares all that can be seen.
 import random
-import ./model { Client, Import, Model }
+import ./model { Client, Import, is_behind, Model }
 import ./renaming { renaming }
 import ./topics { pattern, topic }
 
@@ -21,7 +21,16 @@ table Step      | weight: Int {
   allow         | 1
 }
 
-type World { rng: random.Rng, state: State = State {}, model: Model = Model {}, refusals: Int = 0 }
+const ample_memory = 4 << 30
+
+type World {
+  rng: random.Rng,
+  memory: Size,
+  state: State = State {},
+  model: Model = Model {},
+  refusals: Int = 0,
+  cut_offs: Int = 0,
+}
 
 fn id_of(client: Client) -> ClientId { ClientId { tenant: client.tenant, number: client.number } }
 
@@ -84,12 +93,18 @@ fn World.take_step(edit self, step: Step, serial: Int) {
       @model.imports.swap_remove(terms)
       @state.agreements.remove_import(terms.to, terms.from, renaming(terms.pattern, terms.template))
     }
-    :publish => @check_publish(tenant, @words(["x", "y"], 1).join("."), serial.zero_pad(4))
+    :publish => {
+      name = @words(["x", "y"], 1).join(".")
+      padding = if @memory < ample_memory { @pick([0, 500, 2_000]) } else { 0 }
+      payload = serial.zero_pad(4) + "x".repeat(padding)
+      @check_publish(tenant, name, payload)
+      @check_cut_offs(payload)
+    }
     :deliver => @check_delivery(client)
     :reconnect => {
       @model.leave(client)
       while not leave(edit @state, id_of(client)) {}
-      @state.outboxes.open(id_of(client), slots: 2_000)
+      @state.outboxes.open(id_of(client), slots: 2_000, memory: @memory)
     }
     :allow => {
       wanted = @rng.below(serial + 10)
@@ -109,21 +124,42 @@ fn World.check_publish(edit self, from: Str, name: Str, payload: Str) {
   }
 }
 
+// A client is cut off only as it gets a copy. The broker may make the others before its own or
+// after, so it has to be cut off if it's behind without them, and may be if it's behind with them.
+fn World.check_cut_offs(edit self, payload: Str) {
+  receivers = Set.of(@model.waiting.filter(new => new.payload == payload).map(new => new.client))
+  for client in receivers {
+    if @state.outboxes.is_cut_off(id_of(client)) {
+      expect is_behind(client, @model.waiting, @memory, clients_per_tenant)
+      @model.cut_off.add(client)
+      @cut_offs += 1
+    } else {
+      earlier = @model.waiting.filter(other => other.payload != payload or other.client == client)
+      expect not is_behind(client, earlier, @memory, clients_per_tenant)
+    }
+  }
+}
+
 // Payloads count up, so they show the order. One message's several names may come in any order.
 fn World.check_delivery(edit self, client: Client) {
   expected = @model.deliver(client).map(sent => (sent.payload, sent.from, sent.topic))
-  actual: List<(Text, Text, Text)> = hand_over(edit @state, id_of(client), Pace())
-    .map(sent => (sent.payload.utf8_lossy(), "{sent.from}", sent.topic_text))
+  var handed = hand_over(edit @state, id_of(client), Pace())
+  while @memory < ample_memory and @state.outboxes.has_waiting(id_of(client)) {
+    handed.append(hand_over(edit @state, id_of(client), Pace()))
+  }
+
+  actual: List<(Text, Text, Text)> =
+    handed.map(sent => (sent.payload.utf8_lossy(), "{sent.from}", sent.topic_text))
   expect actual.map(sent => sent.0).is_sorted()
   expect actual.sorted() == expected.sorted()
 }
 
-fn play(seed: Int) -> World {
-  var world = World { rng: random.new(seed) }
+fn play(seed: Int, memory: Size) -> World {
+  var world = World { rng: random.new(seed), memory }
   for tenant in tenants {
     world.state.accounts.open(tenant)
     for number in 0..clients_per_tenant {
-      world.state.outboxes.open(ClientId { tenant, number }, slots: 2_000)
+      world.state.outboxes.open(ClientId { tenant, number }, slots: 2_000, memory: memory)
     }
   }
 
@@ -142,12 +178,19 @@ test "the broker agrees with a model that translates subscriptions" {
   set_time_limit(120s)
   var crossings = 0, refusals = 0
   for seed in 0..100 {
-    world = play(seed)
+    world = play(seed, ample_memory)
     crossings += world.model.delivered.count(sent => sent.from != sent.client.tenant)
     refusals += world.refusals
   }
 
   expect crossings > 1_000 and refusals > 1_000  // Otherwise the steps have become too tame.
+}
+
+test "a client is cut off just when its backlog and its tenant's say so, as the model counts them" {
+  set_time_limit(120s)
+  var cut_offs = 0
+  for seed in 0..40 { cut_offs += play(seed, memory: 128_000).cut_offs }
+  expect cut_offs > 100
 }
 
 test "a client that takes several steps to clear up gets no copies meanwhile" {

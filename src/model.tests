@@ -13,6 +13,7 @@ pub data Model {
   imports: Set<Import> = Set(),
   waiting: List<Waiting> = [],
   delivered: List<Waiting> = [],
+  cut_off: Set<Client> = Set(),
 }
 
 fn parts(text: Str) -> List<Text> { text.split('.').map(part => copy part) }
@@ -68,6 +69,7 @@ pub fn Model.held(self, tenant: Str) -> Int { @waiting.count(unsent => unsent.fr
 pub fn Model.publish(edit self, from: Str, topic: Str, payload: Str) -> Int? {
   var copies = List<Waiting>()
   for (client, subscription) in @subscriptions {
+    if @cut_off.has(client) { continue }
     if client.tenant == from and matches(parts(subscription), parts(topic)) {
       copies.push_unique(Waiting { client, from, topic, payload })
     }
@@ -97,7 +99,25 @@ pub fn Model.deliver(edit self, client: Client) -> List<Waiting> {
   batch
 }
 
+// Each copy has a small cost of its own.
+fn Waiting.cost(self) -> Int { 256 + parts(@topic).sum(word => word.size) }
+
+// Whether a client is too far behind when these copies are waiting. No two publishes may have the
+// same payload.
+pub fn is_behind(client: Client, waiting: [Waiting], memory: Int, connections: Int) -> Bool {
+  own = waiting.filter(unsent => unsent.client == client)
+  all = waiting.filter(unsent => unsent.client.tenant == client.tenant)
+  own_backlog = own.sum(unsent => unsent.cost() + unsent.payload.size)
+  payloads = Set.of(all.map(unsent => unsent.payload)).keys()
+  tenant_backlog = all.sum(unsent => unsent.cost()) + payloads.sum(payload => payload.size)
+
+  share = memory / 16
+  own_backlog > 32 << 20
+    or (tenant_backlog > share and own_backlog > min(256 << 10, share / connections))
+}
+
 pub fn Model.leave(edit self, client: Client) {
+  @cut_off.swap_remove(client)
   @waiting.retain(unsent => unsent.client != client)
   @subscriptions.retain(((subscriber, _)) => subscriber != client)
 }
