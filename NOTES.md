@@ -7,7 +7,6 @@ SPEC.md is a short brief. These are the choices that its owner is most likely to
 - **Does an allowance renew?** No. It's a cap on all the copies that a tenant has ever used, and the operator raises it to sell more.
 - **What does "translates subscriptions" ask for?** It's read as behavior: a subscription in the importer's names gets the exporter's matching messages, under those names. The broker does this by renaming each message, so it keeps no translated subscriptions that could outlive an agreement.
 - **Should deliveries go on when the disk is full?** They do, but each batch's charge uses the reserve that withdrawals need. After about 11,000 batches it's gone, and `REVOKE` gets `ERR unavailable` too until there's space, though no copy goes out meanwhile. The alternative is to stop delivering as soon as the disk fills.
-- **Should a payload that many subscribers share count once toward their tenant's backlog?** It counts for each. So a burst of six 64 KiB messages to 1,000 subscribers cuts them off as slow, however promptly they read, though it takes little memory.
 - **Should tenants have a share of the processor?** A publish that's refused or makes no copies is free, and can take a few tenths of a second for each partner that imports it.
 
 ## Rules that must always hold
@@ -18,6 +17,7 @@ SPEC.md is a short brief. These are the choices that its owner is most likely to
 5. **Only someone with a current key of mine can act as me,** and only the operator can change my allowance.
 6. **What was confirmed survives a crash.** A withdrawn export or key doesn't come back, and usage isn't forgotten.
 7. **Another tenant's stalled subscribers don't get my requests refused,** in a broker with 256 MiB or more. Several tenants together can still fill the memory.
+8. **I'm cut off as slow only if my backlog or my tenant's is really over its limit,** and my publisher pays for just the copies that went out.
 
 ## Other rules
 - A connection gets one copy of a message for each name that it has in that tenant, however many of its subscriptions or imports match. A publisher that subscribes gets its own messages, and pays for them.

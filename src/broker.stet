@@ -180,7 +180,8 @@ fn plan(state: State, from: Name, publication: Publication) -> List<Delivery> {
       }
     }
 
-    message = Frozen.of(Message(from, address.topic, publication.payload))
+    number = state.outboxes.next_number(address.tenant)
+    message = Frozen.of(Message(number, from, address.topic, publication.payload))
     deliveries.append(deliveries_at(state, address.tenant, address.topic, message))
   }
 

@@ -1,5 +1,6 @@
 // The copies that are waiting for each client. It all ends with the process, so it isn't saved.
 import server/store
+import ./extras { Extras }
 import ./messages { Message }
 import ./names { ClientId, Name }
 import ./pace { Pace }
@@ -27,10 +28,16 @@ type Weight = Int where it > 0
 
 // An outbox that's cut off gets no more copies. Its client is sent those that it has, and then
 // told.
-data Outbox { next_serial: Int = 0, backlog: Size = 0, is_cut_off: Bool = false }
+data Outbox {
+  next_serial: Int = 0,
+  backlog: Size = 0,
+  large_batch: Size = 0,  // The weight of its last batch, if that was more than usual.
+  is_cut_off: Bool = false,
+}
 
-// How much is waiting for all of a tenant's clients, and its share of the memory for that.
-data Backlog { share: Size, waiting: Size = 0 }
+// A tenant's share of the memory, and its clients' totals. A payload counts once in `waiting`,
+// however many of them are waiting for it.
+data Backlog { share: Size, waiting: Size = 0, large_batches: Size = 0, last_number: Size = 0 }
 
 // The tenant that a copy is for, the number of its client there, and its place in that one's line.
 pub type CopyKey = (Name, Int, Int)
@@ -39,6 +46,7 @@ pub type Outboxes {
   clients: store.Table<(Name, Int), Outbox, store.Unsaved> = store.Table(),
   pub readonly copies: store.Table<CopyKey, Frozen<Message>, store.Unsaved> = store.Table(),
   tenant_backlogs: store.Table<Name, Backlog, store.Unsaved> = store.Table(),
+  extras: Extras = Extras(),
 }
 
 pub Outboxes is store.Tables
@@ -62,8 +70,7 @@ fn Outboxes.usual_batch(self, tenant: Name) -> Weight {
 }
 
 // Once a tenant has more than its share waiting, only its clients that are keeping up may stay.
-fn Outboxes.is_too_far_behind(self, tenant: Name, client_backlog: Size) -> Bool {
-  backlog = @backlog_of(tenant)
+fn Outboxes.is_too_far_behind(self, tenant: Name, client_backlog: Size, backlog: Backlog) -> Bool {
   client_backlog
     > if backlog.waiting > backlog.share { @usual_batch(tenant) } else { max_client_backlog }
 }
@@ -94,6 +101,7 @@ pub fn Outboxes.drop_batch(edit self, client: ClientId) -> List<Frozen<Message>>
 
   outbox = @clients.get(key_of(client)) else return []
   @clients.put(key_of(client), Outbox { ..outbox, is_cut_off: true })
+  @set_large_batch(client, 0)
   @take_oldest(client, batch_weight)
 }
 
@@ -124,6 +132,11 @@ pub spec fn Outboxes.next_key(self, client: ClientId) -> CopyKey {
 
 pub fn Outboxes.is_cut_off(self, client: ClientId) -> Bool { @of(client).is_cut_off }
 
+// The number for a tenant's next message. All its copies have to be pushed before any is taken.
+pub fn Outboxes.next_number(self, tenant: Name) -> Size {
+  (@tenant_backlogs.get(tenant)?.last_number else 0) + 1
+}
+
 pub fn Outboxes.push(edit self, client: ClientId, message: Frozen<Message>) {
   // It adds one copy, which is this message for this client, and leaves the others alone.
   claim @copies.size() == (old @copies).size() + 1
@@ -138,17 +151,30 @@ pub fn Outboxes.push(edit self, client: ClientId, message: Frozen<Message>) {
   @copies.insert((client.tenant, client.number, outbox.next_serial), message)
   outbox.next_serial += 1
   outbox.backlog += message.weight()
-  @change_tenant_backlog(client.tenant, message.weight())
-  if @is_too_far_behind(client.tenant, outbox.backlog) { outbox.is_cut_off = true }
+  tenant_backlog = @count_in(client.tenant, message)
+  if @is_too_far_behind(client.tenant, outbox.backlog, tenant_backlog) { outbox.is_cut_off = true }
   @clients.put(key_of(client), outbox)
 }
 
 // Removes the client's oldest copies, and returns them in order. Each batch waits for the disk, so
 // a client that's behind gets larger ones, or the broker itself would keep it from catching up.
-// Half stays here, so that a client that then stalls still counts against its tenant's backlog.
+// A client may stall with its batch still in memory, where no backlog counts it, so a tenant's
+// large batches have a share of their own.
 pub fn Outboxes.take_batch(edit self, client: ClientId, pace: Pace) -> List<Frozen<Message>> {
-  large = min(@of(client).backlog / 2, pace.batch_limit())
-  @take_oldest(client, max(@usual_batch(client.tenant), large))
+  (outbox, backlog) = (@of(client), @backlog_of(client.tenant))
+  room = backlog.share - backlog.large_batches + outbox.large_batch
+  large = min(outbox.backlog / 2, min(pace.batch_limit(), room))
+  usual = @usual_batch(client.tenant)
+  @set_large_batch(client, if large > usual { large } else { 0 })
+  @take_oldest(client, max(usual, large))
+}
+
+// A large batch leaves copies waiting, so once it's written there's always a next, or a departure.
+fn Outboxes.set_large_batch(edit self, client: ClientId, weight: Size) {
+  outbox = @of(client)
+  if weight == outbox.large_batch { return }
+  @clients.put(key_of(client), Outbox { ..outbox, large_batch: weight })
+  @edit_backlog(client.tenant).large_batches += weight - outbox.large_batch
 }
 
 // Whether the message is in the client's own outbox.
@@ -261,11 +287,35 @@ fn Outboxes.take_oldest(edit self, client: ClientId, enough: Int) -> List<Frozen
   weight = taken.sum(message => message.weight())
   outbox = @of(client)
   @clients.put(key_of(client), Outbox { ..outbox, backlog: outbox.backlog - weight })
-  @change_tenant_backlog(client.tenant, -weight)
+  @count_out(client.tenant, taken)
   taken
 }
 
-fn Outboxes.change_tenant_backlog(edit self, tenant: Name, change: Int) {
-  backlog = @backlog_of(tenant)
-  @tenant_backlogs.put(tenant, Backlog { ..backlog, waiting: backlog.waiting + change })
+fn Outboxes.edit_backlog(edit self, tenant: Name) -> edit Backlog {
+  @tenant_backlogs.get_to_edit(tenant) else panic("a tenant has a backlog from its first sign-in")
+}
+
+// Adds a copy to its tenant's backlog, and returns that.
+fn Outboxes.count_in(edit self, tenant: Name, message: Message) -> Backlog {
+  var backlog = @backlog_of(tenant)
+  if message.number > backlog.last_number {
+    backlog.last_number = message.number
+    backlog.waiting += message.weight()
+  } else {
+    @extras.add(tenant, message.number)
+    backlog.waiting += message.overhead()
+  }
+
+  @tenant_backlogs.put(tenant, backlog)
+  backlog
+}
+
+fn Outboxes.count_out(edit self, tenant: Name, taken: [Frozen<Message>]) {
+  var freed = 0
+  for message in taken {
+    is_last = not @extras.remove(tenant, message.number)
+    freed += if is_last { message.weight() } else { message.overhead() }
+  }
+
+  @edit_backlog(tenant).waiting -= freed
 }

@@ -12,7 +12,7 @@ fn keeps_rules(before: State, after: State) -> Bool {
 
 test "a copy can't be made or dropped without its hold, and usage can't be forgotten" {
   client = ClientId { tenant: "acme", number: 1 }
-  message = Frozen.of(Message("acme", ["a"], Frozen.of([])))
+  message = Frozen.of(Message(1, "acme", ["a"], Frozen.of([])))
   var start = State {}
   start.accounts.open("acme")
   _ = start.accounts.set_allowance("acme", 1)

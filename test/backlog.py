@@ -107,6 +107,7 @@ async def burst(broker):
         assert await wire.ask_all(requests) == ["OK 1000"] * 20
         for client in readers:
             client.read_again()
+        for client in readers:
             await client.wait_for_messages(20)
             assert client.messages == [("a", (n, 65_536)) for n in range(20)]
             await client.expect("PING")
