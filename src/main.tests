@@ -90,14 +90,32 @@ test "with no disk space left, the operator can still stop a tenant's spending, 
   })
 }
 
-test "with no disk space left, copies go out while the store's reserve can record their charge" {
+test "with no disk space left, copies wait, and what's been granted can still be withdrawn" {
+  set_time_limit(120s)
   with_broker(() => {
-    add_tenant("acme", 9, ["ann", "abe"])
-    confirm("abe", "SUB a")
-    use_up_disk_space()
-    expect publish("ann", "a", "x") == "OK 1\n"
-    expect receive("abe") == message("acme", "a", "x")
-    expect usage("acme") == "allowance 9, used 1, held 0, to acme 1"
+    acme = add_tenant("acme", 20_000, ["ann"])
+    add_tenant("bolt", 0, [])
+    confirm("ann", "EXPORT bolt b")
+    confirm("ann", "SUB a")
+
+    main_host().edit_disk(disk => disk.free_bytes = 0)
+    payloads = List.filled_by(12_000, n => "{n % 10}")
+    for payload in payloads { expect publish("ann", "a", payload) == "OK 1\n" }
+    expect usage("acme") == "allowance 20000, used 0, held 12000"
+    confirm("ann", "UNEXPORT bolt b")
+    confirm("operator", "REVOKE bolt main")
+    expect send("operator", "ALLOW acme 0") == "OK 12000\n"
+
+    main_host().edit_disk(disk => disk.free_bytes = 1 << 30)
+    wait(5s)
+    expect receive("ann") == payloads.map(payload => message("acme", "a", payload)).join("")
+    expect usage("acme") == "allowance 12000, used 12000, held 0, to acme 12000"
+
+    power_loss()
+    expect usage_after_restart("acme") == "allowance 12000, used 12000, held 0, to acme 12000"
+    expect send("after restart", "KEYS bolt") == "OK 0\n"
+    confirm("ann again", "LOGIN acme {acme}")
+    expect send("ann again", "AGREEMENTS") == "OK 0\n"
   })
 }
 
