@@ -1,5 +1,6 @@
 // The broker under a bad disk, crashes and shutdowns.
 import net
+import runtime
 import tasks
 import server/scenarios { close, main_host, power_loss, send_sigterm, set_disk_fault, start, wait }
 import ./scene {
@@ -116,6 +117,38 @@ test "with no disk space left, copies wait, and what's been granted can still be
     expect send("after restart", "KEYS bolt") == "OK 0\n"
     confirm("ann again", "LOGIN acme {acme}")
     expect send("ann again", "AGREEMENTS") == "OK 0\n"
+  })
+}
+
+test "copies go out just when the disk has room, and no traffic touches its reserve" {
+  with_broker(() => {
+    acme = add_tenant("acme", 9, ["ann", "abe", "al"])
+    add_tenant("bolt", 0, ["bo"])
+    confirm("ann", "EXPORT bolt a")
+    confirm("bo", "IMPORT acme a a")
+    for client in ["abe", "al", "bo"] { confirm(client, "SUB a") }
+    copy_of_a = message("acme", "a", "x")
+    if each(false, true) {
+      expect publish("ann", "a", "x") == "OK 3\n"
+      for client in ["abe", "al", "bo"] { expect receive(client) == copy_of_a }
+    }
+
+    // Copies are made while they can't be charged, and then the shortages begin.
+    set_disk_fault(:full)
+    expect publish("ann", "a", "x") == "OK 3\n"
+    free_bytes = each(0, 100_000, 1 << 30)
+    main_host().edit_disk(disk => disk.free_bytes = free_bytes)
+    runtime.simulate_memory_shortage(each(false, true))
+    set_disk_fault(:ok)
+    close("al")
+    wait(5s)
+    confirm("amy", "LOGIN acme {acme}")
+    for client in ["abe", "bo"] {
+      expect receive(client) == if free_bytes == 0 { "" } else { copy_of_a }
+    }
+
+    // The store gives some of its reserve back to the disk whenever it uses it.
+    if free_bytes == 0 { expect main_host().edit_disk(disk => disk.free_bytes) == 0 }
   })
 }
 
