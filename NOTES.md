@@ -6,7 +6,6 @@ SPEC.md is a short brief. These are the choices that its owner is most likely to
 - **Is a copy charged when it's made, or when it's delivered?** The spec says both. Here a publish *holds* allowance for all its copies, and each becomes *usage* as it's handed to its subscriber's connection. A copy that never gets that far costs nothing. Subscribers don't acknowledge, so what's in flight at a crash or a broken connection is charged, and may not arrive. That can be one batch, of up to 65,000 small copies, even if the connection is an importer's. Charging only for what arrives would take acknowledgements, and a crash would then give copies away.
 - **Does an allowance renew?** No. It's a cap on all the copies that a tenant has ever used, and the operator raises it to sell more.
 - **What does "translates subscriptions" ask for?** It's read as behavior: a subscription in the importer's names gets the exporter's matching messages, under those names. The broker does this by renaming each message, so it keeps no translated subscriptions that could outlive an agreement.
-- **Should deliveries go on when the disk is full?** They do, but each batch's charge uses the reserve that withdrawals need. After about 11,000 batches it's gone, and `REVOKE` gets `ERR unavailable` too until there's space, though no copy goes out meanwhile. The alternative is to stop delivering as soon as the disk fills.
 - **Should tenants have a share of the processor?** A publish that's refused or makes no copies is free, and can take a few tenths of a second for each partner that imports it.
 
 ## Rules that must always hold
@@ -18,6 +17,7 @@ SPEC.md is a short brief. These are the choices that its owner is most likely to
 6. **What was confirmed survives a crash.** A withdrawn export or key doesn't come back, and usage isn't forgotten.
 7. **Another tenant's stalled subscribers don't get my requests refused,** in a broker with 256 MiB or more. Several tenants together can still fill the memory.
 8. **I'm cut off as slow only if my backlog or my tenant's is really over its limit,** and my publisher pays for just the copies that went out.
+9. **However much is published while the disk is full, I can still withdraw a key or an export,** and it stays withdrawn.
 
 ## Other rules
 - A connection gets one copy of a message for each name that it has in that tenant, however many of its subscriptions or imports match. A publisher that subscribes gets its own messages, and pays for them.
@@ -30,6 +30,7 @@ SPEC.md is a short brief. These are the choices that its owner is most likely to
 - A publisher is told how many copies it made, so an exporter can tell how many its importers take.
 - A publish that makes no copies is free, and succeeds even when the allowance is spent.
 - A slow client never holds up a publisher. Once it's too far behind, no more copies are made for it, and it gets those that are waiting and then `BYE slow`. One that reads nothing for 60 seconds is dropped.
-- While memory or disk is short, a request that adds to it gets `ERR unavailable`. Signing in, `UNSUB`, `UNEXPORT`, `UNIMPORT`, `ALLOW`, `REVOKE` and deliveries go on, for as long as the store's reserve lasts.
-- While the disk takes no writes at all, nothing that's saved can be withdrawn, and copies wait, since they can't be charged. At a shutdown, those that are waiting are dropped, and cost nothing.
+- While memory or disk is short, a request that adds to it gets `ERR unavailable`. Signing in, `UNSUB`, `UNEXPORT`, `UNIMPORT`, `ALLOW` and `REVOKE` go on, for as long as the store's reserve lasts.
+- While the disk is full, publishes are accepted but no copies go out. They wait, held and uncharged, within the usual backlog limits, and go out in order once there's space. While only memory is short, deliveries go on.
+- While the disk takes no writes at all, nothing that's saved can be withdrawn either. At a shutdown, copies that are waiting are dropped, and cost nothing.
 - A connection has 10 seconds to sign in, and 30 to finish a request that it has begun. After that a client may be silent for good, and an operator for 10 minutes.

@@ -138,6 +138,13 @@ pub fn Accounts.hold(edit self, payer: Name, copies: Size) {
   @holds.put(payer, @held(payer) + copies)
 }
 
+// Writes the tenant's account as it is, which takes disk space but no memory.
+pub fn Accounts.save_again(edit self, tenant: Name) {
+  claim every name: Name { @tenants.row(name) == (old @tenants).row(name) }
+
+  @tenants.put(tenant, @of(tenant))
+}
+
 pub fn Accounts.release(edit self, payer: Name, copies: Size) {
   @holds.put(payer, @held(payer) - copies)
 }

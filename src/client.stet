@@ -7,6 +7,7 @@ import server/marks
 import ./accounts
 import ./agreements
 import ./broker
+import ./headroom
 import ./keyring { Pass }
 import ./messages { Message }
 import ./names { ClientId, Name }
@@ -89,7 +90,7 @@ fn Session.change<T: Copy + Owned>(self, apply: ClientEdit<T>) -> T {
 }
 
 // For a change that has to work even when memory or disk is short: one that takes something away,
-// or the sign-in that has to come before that.
+// or the sign-in that has to come before that. A hand-over uses it for the sake of memory alone.
 fn Session.change_with_reserve<T: Copy + Owned>(self, apply: ClientEdit<T>) -> T {
   claim if succeeds { keyring.Keyring.is_current(pass: @pass) returned true }
 
@@ -123,6 +124,7 @@ fn Session.wait(
 // be saved just now, in which case they go on waiting.
 fn Session.deliver(self, edit connection: listener.Connection, edit pace: Pace) -> Bool {
   if not database.state().outboxes.has_waiting(@client) { return true }
+  if not headroom.has_room(() => @try_to_save()) { return false }
   batch = @change_with_reserve(
     (state, client) => broker.hand_over(edit state, client, pace)
   ) catch Refusal(:unavailable) {
@@ -133,6 +135,14 @@ fn Session.deliver(self, edit connection: listener.Connection, edit pace: Pace) 
   started = Clock.monotonic()
   send_copies(edit connection, batch)
   pace.record(batch.sum(message => message.weight()), Clock.monotonic() - started)
+  true
+}
+
+fn Session.try_to_save(self) -> Bool {
+  @change((state, client) => state.accounts.save_again(client.tenant)) catch Refusal(:unavailable) {
+    return false
+  }
+
   true
 }
 

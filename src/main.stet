@@ -15,6 +15,7 @@ import ./accounts
 import ./agreements { Agreements }
 import ./broker
 import ./client
+import ./headroom { Headroom }
 import ./keyring
 import ./names { Name }
 import ./operator
@@ -96,6 +97,10 @@ claim before Subscriptions.remove inside state.change { may_use_reserve() }
 claim before broker.hand_over inside state.change { may_use_reserve() }
 claim before broker.leave inside roster.try_to_clear { may_use_reserve() }
 
+// The disk's reserve is left for withdrawals, so each hand-over follows a check for room.
+claim before broker.hand_over inside client.Session.deliver { last headroom.has_room returned true }
+claim never uses broker.hand_over except [client.Session.deliver]
+
 data Options is cli.Cli {
   listen: net.Address,  // where clients connect
   data: cli.File?,      // the folder that holds the broker's records (data by default)
@@ -123,6 +128,7 @@ fn main() {
   data: Path = options.data?.path() else "data"
   with saved_state.Store = database.open_in(data),
       rate.Rates = rate.Meter.new(),
+      Headroom = headroom.new(data),
       Roster = roster.new() {
     database.upkeep().run(() => run_listener(options.listen, operators))
   }

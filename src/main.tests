@@ -101,7 +101,11 @@ test "with no disk space left, copies wait, and what's been granted can still be
 
     main_host().edit_disk(disk => disk.free_bytes = 0)
     payloads = List.filled_by(12_000, n => "{n % 10}")
-    for payload in payloads { expect publish("ann", "a", payload) == "OK 1\n" }
+    for n, payload in payloads {
+      expect publish("ann", "a", payload) == "OK 1\n"
+      if n % 1_000 == 0 { _ = usage("acme") }  // The operator mustn't be silent for too long.
+    }
+
     expect usage("acme") == "allowance 20000, used 0, held 12000"
     confirm("ann", "UNEXPORT bolt b")
     confirm("operator", "REVOKE bolt main")
@@ -138,10 +142,11 @@ test "copies go out just when the disk has room, and no traffic touches its rese
     expect publish("ann", "a", "x") == "OK 3\n"
     free_bytes = each(0, 100_000, 1 << 30)
     main_host().edit_disk(disk => disk.free_bytes = free_bytes)
-    runtime.simulate_memory_shortage(each(false, true))
     set_disk_fault(:ok)
+    runtime.simulate_memory_shortage(each(false, true))
     close("al")
     wait(5s)
+    runtime.simulate_memory_shortage(false)  // This shortage is too deep for a sign-in.
     confirm("amy", "LOGIN acme {acme}")
     for client in ["abe", "bo"] {
       expect receive(client) == if free_bytes == 0 { "" } else { copy_of_a }
@@ -149,6 +154,25 @@ test "copies go out just when the disk has room, and no traffic touches its rese
 
     // The store gives some of its reserve back to the disk whenever it uses it.
     if free_bytes == 0 { expect main_host().edit_disk(disk => disk.free_bytes) == 0 }
+  })
+}
+
+test "clients that keep trying a full disk get nobody's request refused" {
+  with_broker(() => {
+    listeners = List.filled_by(10, n => "listener {n}")
+    add_tenant("acme", 1_000, listeners.map(name => name[..]) + ["ann"])
+    add_tenant("bolt", 0, [])
+    for listener in listeners { confirm(listener, "SUB a") }
+    for n in 0..20 { _ = scene.issue_key("bolt", "key{n}") }
+
+    main_host().edit_disk(disk => disk.free_bytes = 0)
+    set_disk_fault(:slow(each(1ms, 30ms, 300ms)))
+    _ = tasks.all(
+      () => for _ in 0..20 { expect publish("ann", "a", "x") == "OK 10\n" },
+      () => for n in 0..20 { confirm("operator", "REVOKE bolt key{n}") },
+      () => tasks.map(listeners, listener => for _ in 0..20 { confirm(listener, "PING") }),
+    )
+    expect usage("acme") == "allowance 1000, used 0, held 200"
   })
 }
 
