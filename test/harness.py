@@ -1,5 +1,6 @@
 """What the scripts share: the built broker, and its clients."""
 import asyncio
+import itertools
 import os
 import resource
 import secrets
@@ -101,6 +102,27 @@ class Broker:
         count = int((await self.operator.ask(f"USAGE {name}")).split()[1])
         lines = [await self.operator.replies.get() for _ in range(count)]
         return int(dict(line.split() for line in lines[:3])[kind])
+
+
+class Hoard:
+    """Tenants that fill the broker's memory with subscriptions, each within its quota."""
+
+    @classmethod
+    async def join(cls, broker, tenants):
+        self = cls()
+        logins = [await broker.add_tenant(f"hoard{n}", 0) for n in range(tenants)]
+        self.clients = [await Client.open(login) for login in logins]
+        self.patterns = (f"{n}." + ".".join(["p" * 15] * 15) for n in itertools.count())
+        return self
+
+    async def fill(self):
+        """The memory's use wavers near the limit, so they go on until it's refused them many times."""
+        refusals = 0
+        while refusals < 1_000:
+            asked = [c.ask_all([f"SUB {next(self.patterns)}" for _ in range(10)]) for c in self.clients]
+            for reply in itertools.chain(*await asyncio.gather(*asked)):
+                assert reply in ["OK", "ERR unavailable"], reply
+                refusals = 0 if reply == "OK" else refusals + 1
 
 
 def publication(topic, payload):

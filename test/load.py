@@ -1,12 +1,11 @@
 #!/usr/bin/env python3
 """Runs the built broker at its limits and under load, over real sockets and a real disk."""
 import asyncio
-import itertools
 import os
 import signal
 import time
 
-from harness import OPERATOR_TOKEN, Broker, Client, publication, run, run_script
+from harness import OPERATOR_TOKEN, Broker, Client, Hoard, publication, run, run_script
 
 
 async def widest_publish(broker):
@@ -166,17 +165,7 @@ async def short_of_memory(broker):
     for request in grants + ["EXPORT wide b", "IMPORT wide b b"]:
         await client.expect(request)
 
-    # Other tenants fill the memory, each within its quota. Its use wavers near the limit, so they go
-    # on until they're refused many times running.
-    hoarders = [await Client.open(await broker.add_tenant(f"hoard{n}", 0)) for n in range(20)]
-    patterns = (f"{n}." + ".".join(["p" * 15] * 15) for n in itertools.count())
-    refusals = 0
-    while refusals < 1_000:
-        for hoarder in hoarders:
-            for reply in await hoarder.ask_all([f"SUB {next(patterns)}" for _ in range(10)]):
-                assert reply in ["OK", "ERR unavailable"], reply
-                refusals = 0 if reply == "OK" else refusals + 1
-
+    await (await Hoard.join(broker, 20)).fill()
     await Client.open(login)  # A tenant may have to sign in before it can withdraw anything.
     for request in grants:
         await client.expect(f"UN{request}")
