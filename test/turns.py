@@ -5,29 +5,53 @@ import asyncio
 from harness import Client, Hoard, publication, run_alone, run_script
 
 
-async def refused_publishes(broker):
-    """With memory full, a REVOKE waits for only a few of a tenant's slow publishes."""
-    await broker.add_tenant("victim", 0)
-    login = await broker.add_tenant("noisy", 10**9)
-    noisy = [await Client.open(login) for _ in range(60)]
-    partner = await Client.open(await broker.add_tenant("partner", 0))
-    await noisy[0].expect("EXPORT partner q")
-    terms = [f"IMPORT noisy > n{n}.>" for n in range(64)]
-    patterns = [f"SUB *.never{n}" for n in range(9_000)] + ["SUB *.q"]
+async def add_partner(broker, exporter, topic, imports):
+    """Makes each publish to the topic try 9,000 patterns on that many names."""
+    partner = await Client.open(await broker.add_tenant(f"partner-{topic}", 0))
+    await exporter.expect(f"EXPORT partner-{topic} {topic}")
+    terms = [f"IMPORT noisy > n{n}.>" for n in range(imports)]
+    patterns = [f"SUB *.never{n}" for n in range(9_000)] + [f"SUB *.{topic}"]
     assert set(await partner.ask_all(terms + patterns)) == {"OK"}
-    await (await Hoard.join(broker, 60)).fill()
+    return partner
 
-    request = publication("q", b"x" * 60_000)
-    publishes = [asyncio.create_task(client.ask(request)) for client in noisy]
+
+async def revoke_behind(broker, clients, request, expected, label):
+    """Returns how many of the clients' publishes were answered before a REVOKE that came later."""
+    publishes = [asyncio.create_task(client.expect(request, expected)) for client in clients]
     await asyncio.sleep(0.05)
-    await broker.operator.expect("REVOKE victim main")
+    await broker.operator.expect(f"REVOKE victim {label}")
     ahead = sum(publish.done() for publish in publishes)
-    assert ahead < 10, ahead
-    assert set(await asyncio.gather(*publishes)) == {"ERR unavailable"}
+    await asyncio.gather(*publishes)
+    print(f"{ahead} of {len(clients)} got {expected} ahead of a REVOKE")
+    return ahead
+
+
+async def however_publishes_end(broker):
+    """A REVOKE waits for a turn's worth of a tenant's publishes, whatever becomes of them."""
+    await broker.add_tenant("victim", 0)
+    for n in range(5):
+        await broker.operator.ask(f"KEY victim key{n}")
+    login = await broker.add_tenant("noisy", 0)
+    noisy = [await Client.open(login) for _ in range(150)]
+    await add_partner(broker, noisy[0], "q", 64)
+    partner = await add_partner(broker, noisy[0], "r", 4)
+    slow, brisk = publication("q", b"x" * 60_000), publication("r", b"x" * 5_000)
+
+    # Several brisk ones fit in a turn, and a slow one takes more than a turn by itself.
+    assert await revoke_behind(broker, noisy, brisk, "ERR allowance", "key0") < 75
+    await broker.operator.ask("ALLOW noisy 1000000")
+    assert await revoke_behind(broker, noisy, brisk, "OK 4", "key1") < 75
+    await partner.expect("UNSUB *.r")
+    assert await revoke_behind(broker, noisy, brisk, "OK 0", "key2") < 75
+    await partner.expect("SUB *.r")
+
+    await (await Hoard.join(broker, 60)).fill()
+    assert await revoke_behind(broker, noisy, brisk, "ERR unavailable", "key3") < 75
+    assert await revoke_behind(broker, noisy[:60], slow, "ERR unavailable", "key4") < 10
 
 
 async def main():
-    await run_alone("256M", refused_publishes)
+    await run_alone("256M", however_publishes_end)
 
 
 run_script(main)
