@@ -17,7 +17,7 @@ import ./refusal { Refusal }
 import ./requests { Publication, Request }
 import ./roster
 import ./state { change, database, State }
-import ./turns
+import ./turns { Tickets }
 import ./wire
 
 const retry_delay = 1s
@@ -224,9 +224,11 @@ fn Session.publish_run(self, edit connection: listener.Connection, first: Public
 // whole turn while this was in line.
 fn Session.try_to_publish(self, run: [Publication]) -> List<Text>? {
   spent_earlier = database.state().turns.spent_by(@client.tenant)
+  (ticket, joined) = (Tickets.next(@client.tenant), Clock.monotonic())
   @change((state, client) => {
-    if state.turns.is_over(client.tenant, spent_earlier) { return none }
     started = Clock.monotonic()
+    state.turns.check_in(client.tenant, ticket, spent_earlier, started - joined)
+    if state.turns.is_over(client.tenant, spent_earlier) { return none }
     var replies = List<Text>()
     for publication in run {
       replies.push(reply_to_publish(edit state, client.tenant, publication))

@@ -78,9 +78,10 @@ claim before Agreements.remove_export(_, from, _, _) inside state.change { has_k
 claim before Agreements.add_import(_, to, _, _) inside state.change { has_key_of(to) }
 claim before Agreements.remove_import(_, to, _, _) inside state.change { has_key_of(to) }
 
-// A tenant publishes only in its turn.
+// A tenant publishes only in its turn, counting any time that its earlier publishes couldn't
+// record.
 claim before broker.publish(_, from, _) inside state.change {
-  Turns.is_over(tenant: from) returned false
+  Turns.check_in(tenant: from) called and Turns.is_over(tenant: from) returned false
 }
 
 // Whether this change has asked for the store's reserve, so that it works when memory or disk is

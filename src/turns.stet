@@ -7,22 +7,50 @@ import ./names { Name }
 
 const turn_time = 50ms
 
-// The time that each tenant's publishes have taken since the broker started.
-pub type Turns { spent: store.Table<Name, Duration, store.Unsaved> = store.Table() }
+// The time that a tenant's publishes have taken since the broker started, and the last to record
+// it.
+data Record { spent: Duration = 0s, last_ticket: Int = 0 }
+
+pub type Turns { records: store.Table<Name, Record, store.Unsaved> = store.Table() }
 
 pub Turns is store.Tables
 
 pub fn Turns.new() -> Turns { Turns {} }
 
-pub fn Turns.spent_by(self, tenant: Name) -> Duration { @spent.get(tenant) else 0s }
+fn Turns.of(self, tenant: Name) -> Record { @records.get(tenant) else Record {} }
+
+pub fn Turns.spent_by(self, tenant: Name) -> Duration { @of(tenant).spent }
 
 pub fn Turns.spend(edit self, tenant: Name, time: Duration) {
-  @spent.put(tenant, @spent_by(tenant) + time)
+  record = @of(tenant)
+  @records.put(tenant, Record { ..record, spent: record.spent + time })
+}
+
+// A change that's refused or stopped is thrown away, and its time with it. So each of a tenant's
+// publishes has a numbered ticket, and one that finds no record of the last takes it that all its
+// wait in line was its own tenant's doing. The tenant had spent `earlier` when that wait began.
+pub fn Turns.check_in(edit self, tenant: Name, ticket: Int, earlier: Duration, waited: Duration) {
+  record = @of(tenant)
+  is_whole = record.last_ticket == ticket - 1
+  spent = if is_whole { record.spent } else { max(record.spent, earlier + waited) }
+  @records.put(tenant, Record { spent, last_ticket: ticket })
 }
 
 // Whether the tenant has had a whole turn since it had spent `earlier`.
 pub fn Turns.is_over(self, tenant: Name, earlier: Duration) -> Bool {
   @spent_by(tenant) - earlier >= turn_time
+}
+
+// The store can't number the tickets, since it would forget the ones that matter.
+pub shared port Tickets = Dispenser { next }
+pub type Dispenser { issued: Map<Name, Int> = Map() }
+
+default Tickets = Dispenser {}
+
+pub fn Dispenser.next(edit self, tenant: Name) -> Int {
+  edit issued = @issued.get_or_insert(tenant, 0)
+  issued += 1
+  issued
 }
 
 // ## Going to the back

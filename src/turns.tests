@@ -9,6 +9,27 @@ test "a turn is 50 ms of a tenant's own time" {
   expect turns.is_over("acme", earlier)
 }
 
+data Attempt { length: u8, is_refused: Bool }
+
+test "a line of one tenant's publishes gets just its turn, whichever of them are refused" (
+  line: List<Attempt>,
+) {
+  var turns = Turns(), waited = 0s
+  for at, attempt in line {
+    var draft = copy turns
+    draft.check_in("acme", ticket: at + 1, earlier: 0s, waited: waited)
+    is_over = draft.is_over("acme", 0s)
+    expect is_over == (waited >= 50ms)
+    if not is_over {
+      time = 250us * Int(attempt.length)
+      draft.spend("acme", time)
+      waited += time
+    }
+
+    if not attempt.is_refused { turns = draft }
+  }
+}
+
 // Arrives after `delay`, and misses that many turns of a second each. Returns when it was served.
 fn served_after(tenant: Name, delay: Duration, misses: Int) -> Duration {
   started = Clock.monotonic()
