@@ -106,7 +106,7 @@ The proofs begin at a request that has been read, and end at the copies that are
 - That tenants take turns, and that a batch suits its reader's pace.
 - The limits and time limits, and what survives a crash, a bad disk or a shutdown.
 
-Routing, accounting and who is cut off are also compared with a plain model, and test/load.py runs the built program at its limits, beside a noisy tenant, and short of memory or connections. test/backlog.py runs it with subscribers that fall behind, and slow/backlog.py, which the gate doesn't run, has more such cases. test/turns.py has a `REVOKE` wait behind slow publishes, however they end.
+Routing, accounting and who is cut off are also compared with a plain model, and test/load.py runs the built program at its limits, beside a noisy tenant, and short of memory or connections. test/backlog.py runs it with subscribers that fall behind, and slow/backlog.py, which the gate doesn't run, has more such cases. test/catching_up.py has one read its backlog with the memory full, and test/turns.py has a `REVOKE` wait behind slow publishes, however they end.
 
 A copy's charge reaches the disk before the copy is written to its socket. So no copy goes out free, but if the broker crashes or a connection breaks, what was in flight has been charged and may not arrive. That's at most one batch for each subscriber, along with whatever TCP still held. A batch is about 256 KiB, or less for a tenant with many connections in a small broker. For a client that's behind it's up to half the backlog, but no more than that client has lately been reading in half a second, and a tenant's large batches come to no more than another share. So a shutdown or a revocation normally leaves time for it to arrive. They can still cut one short if the client reads under 200 KB a second, has just slowed down, or gets a sudden burst before its pace has shown.
 

@@ -7,7 +7,7 @@ import server/marks
 import ./accounts
 import ./agreements
 import ./broker
-import ./headroom
+import ./headroom { Headroom }
 import ./keyring { Pass }
 import ./messages { Message }
 import ./names { ClientId, Name }
@@ -123,12 +123,14 @@ fn Session.wait(
 // Sends the next batch of copies, once the charge for them is on disk. Returns false if that can't
 // be saved just now, in which case they go on waiting.
 fn Session.deliver(self, edit connection: listener.Connection, edit pace: Pace) -> Bool {
+  claim if succeeds and not result { Headroom.note_write(was_saved: false) called }
+
   if not database.state().outboxes.has_waiting(@client) { return true }
   if not headroom.has_room(() => @try_to_save()) { return false }
   batch = @change_with_reserve(
     (state, client) => broker.hand_over(edit state, client, pace)
   ) catch Refusal(:unavailable) {
-    pace.record(0, retry_delay)  // If memory is short, a smaller batch may fit.
+    Headroom.note_write(was_saved: false)  // A trial is cheaper to repeat than a large batch.
     return false
   }
 

@@ -7,7 +7,7 @@ import unix { FileInfo }
 const plenty = 64 << 20
 const skips_per_trial = 1_000
 
-pub shared port Headroom = Gauge { folder, skip_trial, note_trial }
+pub shared port Headroom = Gauge { folder, skip_trial, note_write }
 pub type Gauge { data: Path, skips_left: Size = skips_per_trial }
 
 pub fn new(data: Path) -> Gauge { Gauge { data } }
@@ -20,7 +20,7 @@ pub fn Gauge.skip_trial(edit self) -> Bool {
   true
 }
 
-pub fn Gauge.note_trial(edit self, was_saved: Bool) {
+pub fn Gauge.note_write(edit self, was_saved: Bool) {
   @skips_left = if was_saved { skips_per_trial } else { 0 }
 }
 
@@ -30,6 +30,6 @@ pub fn has_room<E>(trial: fn() -> Bool fails E) -> Bool {
   if has_plenty and Headroom.skip_trial() { return true }
 
   was_saved = trial()
-  Headroom.note_trial(was_saved)
+  Headroom.note_write(was_saved)
   was_saved
 }
