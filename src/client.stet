@@ -123,6 +123,7 @@ fn Session.wait(
 // Sends the next batch of copies, once the charge for them is on disk. Returns false if that can't
 // be saved just now, in which case they go on waiting.
 fn Session.deliver(self, edit connection: listener.Connection, edit pace: Pace) -> Bool {
+  claim before Session.change_with_reserve { last headroom.has_room returned true }
   claim if succeeds and not result { Headroom.note_write(was_saved: false) called }
 
   if not database.state().outboxes.has_waiting(@client) { return true }

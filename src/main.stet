@@ -98,8 +98,7 @@ claim before Subscriptions.remove inside state.change { may_use_reserve() }
 claim before broker.hand_over inside state.change { may_use_reserve() }
 claim before broker.leave inside roster.try_to_clear { may_use_reserve() }
 
-// The disk's reserve is left for withdrawals, so each hand-over follows a check for room.
-claim before broker.hand_over inside client.Session.deliver { last headroom.has_room returned true }
+// The disk's reserve is left for withdrawals, so every hand-over is made where room is checked.
 claim never uses broker.hand_over except [client.Session.deliver]
 
 data Options is cli.Cli {
