@@ -1,12 +1,7 @@
 # Notes
 
 ## Open questions
-SPEC.md is a short brief. These are the choices that its owner is most likely to want a say in.
-- **Who pays for a copy that crosses?** The publisher's tenant pays for every copy of its message, since it's the publish that gets refused. So an importer with many subscribers spends the exporter's allowance. The exporter sees its usage by receiving tenant, and can withdraw the export.
-- **Is a copy charged when it's made, or when it's delivered?** The spec says both. Here a publish *holds* allowance for all its copies, and each becomes *usage* as it's handed to its subscriber's connection. A copy that never gets that far costs nothing. Subscribers don't acknowledge, so what's in flight at a crash or a broken connection is charged, and may not arrive. That can be one batch, of up to 65,000 small copies, even if the connection is an importer's. Charging only for what arrives would take acknowledgements, and a crash would then give copies away.
-- **Does an allowance renew?** No. It's a cap on all the copies that a tenant has ever used, and the operator raises it to sell more.
-- **What does "translates subscriptions" ask for?** It's read as behavior: a subscription in the importer's names gets the exporter's matching messages, under those names. The broker does this by renaming each message, so it keeps no translated subscriptions that could outlive an agreement.
-- **Should tenants have a share of the processor?** A publish that's refused or makes no copies is free, and can take a few tenths of a second for each partner that imports it.
+None.
 
 ## Rules that must always hold
 1. **My messages stay in my tenant,** unless, as I publish, I export that topic to another tenant and it imports it from me.
@@ -20,6 +15,11 @@ SPEC.md is a short brief. These are the choices that its owner is most likely to
 9. **However much is published while the disk is full, I can still withdraw a key or an export,** and it stays withdrawn.
 
 ## Other rules
+- The publisher's tenant pays for a copy that crosses. So an importer with many subscribers spends the exporter's allowance. The exporter sees its usage by receiving tenant, and can withdraw the export.
+- A copy is held at its publish and charged at its hand-over, without acknowledgements. One that never gets that far costs nothing. A batch that's in flight at a crash or a broken connection is charged and may not arrive, even if the connection is an importer's.
+- An allowance doesn't renew. It's a cap on all the copies that a tenant has ever used, and the operator raises it to sell more.
+- Renaming each message is what SPEC.md's "translates subscriptions" asks for. A subscription in the importer's names gets the exporter's matching messages, under those names.
+- Processor time has turns, and no quota. A publish's time counts toward its tenant's turn however it ends.
 - A connection gets one copy of a message for each name that it has in that tenant, however many of its subscriptions or imports match. A publisher that subscribes gets its own messages, and pays for them.
 - A message crosses once. An imported message isn't exported again, to a third tenant or back.
 - An export and an import needn't have the same pattern, and can be made in either order. What crosses is what both match.
