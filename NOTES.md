@@ -1,7 +1,7 @@
 # Notes
 
 ## Open questions
-None.
+- **Should some of a full disk's reserve be kept for the operator?** Every tenant's withdrawals share it, and each saves the rest of that tenant's terms with that partner again. So about 100 withdrawals from long lists of the longest patterns use it up, and further ones get `ERR unavailable` until there's space.
 
 ## Rules that must always hold
 1. **My messages stay in my tenant,** unless, as I publish, I export that topic to another tenant and it imports it from me.

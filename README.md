@@ -77,7 +77,7 @@ A **topic** is words with dots between them, and a word is printable ASCII other
 | All connections | One for each MiB of memory (`STET_MEMORY`, or the machine's), within three quarters of the limit on open files. The last eighth are for tenants that have fewer than 8, and the last 4 for operators |
 | A tenant's exports, and its imports | 64 for each partner, and 2,000 in all |
 | Copies waiting for one client | 32 MiB, counting each copy's payload and topic, and 256 bytes extra. Past that it's cut off as slow |
-| Copies waiting for one tenant | Its *share*, which is a sixteenth of the memory. Each copy counts its 256 bytes and its topic, and a payload counts once, however many copies of it are waiting. While it has more, a client is cut off past 256 KiB, or past the share divided by the tenant's connections if that's less |
+| Copies waiting for one tenant | Its *share*, which is a sixteenth of the memory. Each copy counts its 256 bytes and its topic, and a payload counts once, however many copies of it are waiting. While a tenant has more than its share, a client is cut off past 256 KiB, or past the share divided by the tenant's connections if that's less |
 
 ## How sure it is
 **Proved,** taking the store and the other libraries on trust:
@@ -103,16 +103,17 @@ The proofs begin at a request that has been read, and end at the copies that are
 - That a waiting copy leads to a hand-over, that copies arrive in order and none is sent twice, and when a slow client is cut off.
 - That a change which is queued behind a revocation sees it, and that a revoked client is signed out and gets no more answers.
 - That a tenant's other replies and refusals don't depend on what others do in private.
+- That one tenant's backlog leaves memory for the others, and that a full disk's reserve is left for withdrawals.
 - That tenants take turns, and that a batch suits its reader's pace.
 - The limits and time limits, and what survives a crash, a bad disk or a shutdown.
 
 Routing, accounting and who is cut off are also compared with a plain model, and test/load.py runs the built program at its limits, beside a noisy tenant, and short of memory or connections. test/backlog.py runs it with subscribers that fall behind, and slow/backlog.py, which the gate doesn't run, has more such cases. test/catching_up.py has one read its backlog with the memory full, and test/turns.py has a `REVOKE` wait behind slow publishes, however they end.
 
-A copy's charge reaches the disk before the copy is written to its socket. So no copy goes out free, but if the broker crashes or a connection breaks, what was in flight has been charged and may not arrive. That's at most one batch for each subscriber, along with whatever TCP still held. A batch is about 256 KiB, or less for a tenant with many connections in a small broker. For a client that's behind it's up to half the backlog, but no more than that client has lately been reading in half a second, and a tenant's large batches come to no more than another share. So a shutdown or a revocation normally leaves time for it to arrive. They can still cut one short if the client reads under 200 KB a second, has just slowed down, or gets a sudden burst before its pace has shown.
+A copy's charge reaches the disk before the copy is written to its socket. So no copy goes out free, but if the broker crashes or a connection breaks, what was in flight has been charged and may not arrive. That's at most one batch for each subscriber, along with whatever TCP still held. A batch is about 256 KiB, or less for a tenant with many connections in a small broker. For a client that's behind it's up to half the backlog, but no more than that client has lately been reading in half a second, and a tenant's large batches come to about one more share at most. So a shutdown or a revocation normally leaves time for it to arrive. They can still cut one short if the client reads under 200 KB a second, has just slowed down, or gets a sudden burst before its pace has shown.
 
 While the disk is full, copies wait, so that the store's reserve is left for withdrawals. Before each batch the broker looks at the disk's free space, and under 64 MiB it makes a trial write, which takes one more sync. A batch that's already in line as the disk fills still goes out. So can up to 1,000 more if the disk reports space that it won't give, as under some quotas. The reserve has room for about 11,000.
 
-All tenants share one core, which delivers over 100,000 small copies a second. Their publishes take turns of 50 ms, however many connections each has. But their processor time has no quota, and a publish is never split: one that makes 64,000 copies, or tries 64 imported names on 10,000 subscriptions, holds up the others for a few tenths of a second. One that's refused for lack of memory counts too.
+All tenants share one core, which delivers over 100,000 small copies a second. Their publishes take turns of 50 ms, however many connections each has. But their processor time has no quota, and a publish is never split: one that makes 64,000 copies, or tries 64 imported names on 10,000 subscriptions, holds up the others for a few tenths of a second. A publish counts toward its tenant's turn even if it's refused for lack of memory.
 
 ## The code
 - **broker.stet** is the heart: a publish, a hand-over and a departure, each as one change to the state.
