@@ -1,6 +1,6 @@
 // The life of a copy: it's made by a publish, and then handed over or dropped.
 import ./agreements { Address }
-import ./messages { Message }
+import ./messages { Item, Message }
 import ./names { ClientId, Name }
 import ./outboxes { CopyKey, is_for }
 import ./pace { Pace }
@@ -36,7 +36,7 @@ spec fn is_due(state: State, from: Name, topic: [Text], client: ClientId, name: 
 // Whether a copy with this name has been put at `key` since `before`.
 spec fn is_new(before: State, after: State, key: CopyKey, name: [Text]) -> Bool {
   before.outboxes.copies.row(key) is none
-    and after.outboxes.copies.row(key) is some(message)
+    and after.outboxes.copies.row(key) is some(:message(message))
     and message.topic == name
 }
 
@@ -59,7 +59,7 @@ pub fn publish(edit state: State, from: Name, publication: Publication) -> Size 
   claim every key: CopyKey {
     identical(state.outboxes.copies.row(key), (old state).outboxes.copies.row(key))
       or ((old state).outboxes.copies.row(key) is none
-        and state.outboxes.copies.row(key) is some(message)
+        and state.outboxes.copies.row(key) is some(:message(message))
         and may_receive(old state, from, publication, key.0, message))
   }
 
@@ -124,7 +124,7 @@ pub fn publish(edit state: State, from: Name, publication: Publication) -> Size 
     invariant keys.size == done and every at, key in keys {
       is_for(key, deliveries[at].client)
         and (old state).outboxes.copies.row(key) is none
-        and identical(state.outboxes.copies.row(key), some(deliveries[at].message))
+        and identical(state.outboxes.copies.row(key), some(Item.message(deliveries[at].message)))
     }
 
     invariant every key: CopyKey {
@@ -137,7 +137,7 @@ pub fn publish(edit state: State, from: Name, publication: Publication) -> Size 
     }
 
     spec keys = keys + [state.outboxes.next_key(delivery.client)]
-    state.outboxes.push(delivery.client, delivery.message)
+    state.outboxes.push(delivery.client, :message(delivery.message))
   }
 
   deliveries.size
@@ -238,11 +238,11 @@ spec fn has_copy(deliveries: [Delivery], client: ClientId, name: [Text]) -> Bool
 }
 
 // Returns the next copies to send to a client, and charges their publishers for them.
-pub fn hand_over(edit state: State, client: ClientId, pace: Pace) -> List<Frozen<Message>> {
+pub fn hand_over(edit state: State, client: ClientId, pace: Pace) -> List<Item> {
   // **Usage.** Each tenant is charged for just those of the copies that it published, out of its
   // hold.
   claim every tenant: Name {
-    copies = result.count(message => message.from == tenant)
+    copies = result.count(item => item.is_paid_by(tenant))
     state.accounts.used_by(tenant) == (old state).accounts.used_by(tenant) + copies
       and state.accounts.held_by(tenant) == (old state).accounts.held_by(tenant) - copies
   }
@@ -250,13 +250,13 @@ pub fn hand_over(edit state: State, client: ClientId, pace: Pace) -> List<Frozen
   // The charge is recorded under this client's tenant.
   claim every payer: Name {
     every to: Name {
-      copies = if to == client.tenant { result.count(message => message.from == payer) } else { 0 }
+      copies = if to == client.tenant { result.count(item => item.is_paid_by(payer)) } else { 0 }
       state.accounts.sent(payer, to) == (old state).accounts.sent(payer, to) + copies
     }
   }
 
   // A client is handed only what was made for it.
-  claim every message in result { (old state).outboxes.is_waiting(client, message) }
+  claim every item in result { (old state).outboxes.is_waiting(client, item) }
 
   // It's handed something whenever a copy is waiting.
   claim if (old state).outboxes.has_any_for(client) { result.size > 0 }
@@ -297,9 +297,9 @@ pub fn leave(edit state: State, client: ClientId) -> Bool {
     state.accounts.held_by(tenant) <= (old state).accounts.held_by(tenant)
   }
 
-  // No more copies are made for it, and in the end it has no subscriptions and no copies.
+  // No more copies are made for it, and in the end it has no subscriptions, copies or gaps.
   claim not state.outboxes.takes_copies(client)
-  claim result == (state.subscriptions.has_none(client) and not state.outboxes.has_any_for(client))
+  claim result == (state.subscriptions.has_none(client) and state.outboxes.has_nothing_of(client))
 
   // Every other client keeps its own.
   claim state.subscriptions.keeps_others((old state).subscriptions, client)
@@ -328,12 +328,15 @@ pub fn leave(edit state: State, client: ClientId) -> Bool {
   is_unsubscribed and state.outboxes.close_if_empty(client)
 }
 
-fn count_by_payer(messages: [Frozen<Message>]) -> Map<Name, Size> {
+fn count_by_payer(items: [Item]) -> Map<Name, Size> {
   claim every payer: Name {
-    (result.get(payer) else 0) == messages.count(message => message.from == payer)
+    (result.get(payer) else 0) == items.count(item => item.is_paid_by(payer))
   }
 
   var counts = Map<Name, Size>()
-  for message in messages { counts.get_or_insert(message.from, 0) += 1 }
+  for item in items {
+    if item is :message(message) { counts.get_or_insert(message.from, 0) += 1 }
+  }
+
   counts
 }

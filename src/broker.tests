@@ -148,8 +148,11 @@ fn World.check_delivery(edit self, client: Client) {
     handed.append(hand_over(edit @state, id_of(client), Pace()))
   }
 
-  actual: List<(Text, Text, Text)> =
-    handed.map(sent => (sent.payload.utf8_lossy(), "{sent.from}", sent.topic_text))
+  actual: List<(Text, Text, Text)> = handed.map(item => {
+    :message(sent) = item else panic("every copy is paid for")
+    (sent.payload.utf8_lossy(), "{sent.from}", sent.topic_text)
+  })
+
   expect actual.map(sent => sent.0).is_sorted()
   expect actual.sorted() == expected.sorted()
 }

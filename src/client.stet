@@ -9,7 +9,7 @@ import ./agreements
 import ./broker
 import ./headroom { Headroom }
 import ./keyring { Pass }
-import ./messages { Message }
+import ./messages { Item }
 import ./names { ClientId, Name }
 import ./outboxes
 import ./pace { Pace }
@@ -137,7 +137,7 @@ fn Session.deliver(self, edit connection: listener.Connection, edit pace: Pace) 
 
   started = Clock.monotonic()
   send_copies(edit connection, batch)
-  pace.record(batch.sum(message => message.weight()), Clock.monotonic() - started)
+  pace.record(batch.sum(item => item.weight()), Clock.monotonic() - started)
   true
 }
 
@@ -154,12 +154,18 @@ fn Session.has_had_last_copy(self, state: State) -> Bool {
 }
 
 // A batch can be megabytes, which other clients share until it's encoded, so that's done in pieces.
-fn send_copies(edit connection: listener.Connection, batch: [Frozen<Message>]) {
+fn send_copies(edit connection: listener.Connection, batch: [Item]) {
   var bytes = List<u8>()
-  for message in batch {
-    bytes.extend("MSG {message.from} {message.topic_text} {message.payload.size}\n")
-    bytes.extend(message.payload)
-    bytes.push('\n')
+  for item in batch {
+    match item {
+      :message(message) => {
+        bytes.extend("MSG {message.from} {message.topic_text} {message.payload.size}\n")
+        bytes.extend(message.payload)
+        bytes.push('\n')
+      }
+      :gap(from) => bytes.extend("GAP {from}\n")
+    }
+
     if bytes.size >= write_size {
       connection.send(bytes)
       bytes.clear()

@@ -2,6 +2,9 @@
 import ./names { Name }
 import ./topics { Topic }
 
+// Roughly the memory that a place in an outbox takes.
+const item_weight = 256
+
 // Only the topic's text is kept. Its words could take five times the memory that it's weighed at.
 pub type Message {
   pub readonly number: Size,  // One publish has the same number under each of its names.
@@ -18,7 +21,29 @@ pub fn Message.new(number: Size, from: Name, topic: Topic, payload: Frozen<List<
 }
 
 // Roughly the memory that a copy takes apart from its payload.
-pub fn Message.overhead(self) -> Int { 256 + @topic_text.bytes.count(byte => byte != '.') }
+pub fn Message.overhead(self) -> Int { item_weight + @topic_text.bytes.count(byte => byte != '.') }
 
 // Roughly the memory that a copy would take if it shared nothing.
 pub fn Message.weight(self) -> Int { @overhead() + @payload.size }
+
+// What waits for a client: a copy, or word that it has missed some from this publisher.
+pub type Item = message(Frozen<Message>) | gap(from: Name)
+
+pub fn Item.from(self) -> Name {
+  match self {
+    :message(message) => message.from
+    :gap(from) => from
+  }
+}
+
+// A gap is free.
+pub fn Item.is_paid_by(self, tenant: Name) -> Bool {
+  self is :message(message) and message.from == tenant
+}
+
+pub fn Item.weight(self) -> Int {
+  match self {
+    :message(message) => message.weight()
+    :gap(_) => item_weight
+  }
+}

@@ -1,7 +1,8 @@
-// The copies that are waiting for each client. It all ends with the process, so it isn't saved.
+// The copies that are waiting for each client, and the gaps among them. It all ends with the
+// process, so it isn't saved.
 import server/store
 import ./extras { Extras }
-import ./messages { Message }
+import ./messages { Item }
 import ./names { ClientId, Name }
 import ./pace { Pace }
 import ./refusal { Refusal }
@@ -24,6 +25,9 @@ const shares_in_memory = 16
 // For a runtime that doesn't say how much memory there is, as in a test.
 pub const assumed_memory = 4 << 30
 
+// How many of a departed client's open gaps are forgotten in one step.
+const gaps_per_step = 50
+
 type Weight = Int where it > 0
 
 // An outbox that's cut off gets no more copies. Its client is sent those that it has, and then
@@ -44,9 +48,11 @@ pub type CopyKey = (Name, Int, Int)
 
 pub type Outboxes {
   clients: store.Table<(Name, Int), Outbox, store.Unsaved> = store.Table(),
-  pub readonly copies: store.Table<CopyKey, Frozen<Message>, store.Unsaved> = store.Table(),
+  pub readonly copies: store.Table<CopyKey, Item, store.Unsaved> = store.Table(),
   tenant_backlogs: store.Table<Name, Backlog, store.Unsaved> = store.Table(),
   extras: Extras = Extras(),
+  // Each client's publishers whose latest item for it, sent or not, is a gap.
+  open_gaps: store.Table<(Name, Int, Name), Bool, store.Unsaved> = store.Table(),
 }
 
 pub Outboxes is store.Tables
@@ -96,20 +102,25 @@ pub fn Outboxes.open(edit self, client: ClientId, slots: Int, memory: Size = ass
 }
 
 // Cuts off a client that has gone, and removes and returns some of its copies. It's safe to repeat.
-pub fn Outboxes.drop_batch(edit self, client: ClientId) -> List<Frozen<Message>> {
+pub fn Outboxes.drop_batch(edit self, client: ClientId) -> List<Item> {
   claim not @takes_copies(client)
 
   outbox = @clients.get(key_of(client)) else return []
   @clients.put(key_of(client), Outbox { ..outbox, is_cut_off: true })
   @set_large_batch(client, 0)
+  for key in @open_gaps.all().under(key_of(client)).limit(gaps_per_step).keys() {
+    @open_gaps.remove(key)
+  }
+
   @take_oldest(client, batch_weight)
 }
 
 pub fn Outboxes.close_if_empty(edit self, client: ClientId) -> Bool {
-  claim result == not @has_any_for(client)
+  claim result == @has_nothing_of(client)
   claim if result { @clients.row(key_of(client)) is none } else { identical(self, old self) }
 
   if @copies.count_under(key_of(client)) > 0 { return false }
+  if @open_gaps.count_under(key_of(client)) > 0 { return false }
   @clients.remove(key_of(client))
   true
 }
@@ -125,6 +136,15 @@ pub spec fn is_for(key: CopyKey, client: ClientId) -> Bool {
   key.0 == client.tenant and key.1 == client.number
 }
 
+// Whether the client has been given a gap from this publisher, and no copy since.
+pub spec fn Outboxes.is_in_gap(self, client: ClientId, from: Name) -> Bool {
+  @open_gaps.row((client.tenant, client.number, from)) is not none
+}
+
+pub spec fn Outboxes.has_nothing_of(self, client: ClientId) -> Bool {
+  not @has_any_for(client) and every from: Name { not @is_in_gap(client, from) }
+}
+
 // Where the client's next copy will go.
 pub spec fn Outboxes.next_key(self, client: ClientId) -> CopyKey {
   (client.tenant, client.number, @clients.row((client.tenant, client.number))?.next_serial else 0)
@@ -137,21 +157,36 @@ pub fn Outboxes.next_number(self, tenant: Name) -> Size {
   (@tenant_backlogs.get(tenant)?.last_number else 0) + 1
 }
 
-pub fn Outboxes.push(edit self, client: ClientId, message: Frozen<Message>) {
-  // It adds one copy, which is this message for this client, and leaves the others alone.
-  claim @copies.size() == (old @copies).size() + 1
+// Puts an item at the end of the client's line. One gap stands for a whole run of misses.
+pub fn Outboxes.push(edit self, client: ClientId, item: Item) {
+  // It adds just this item for this client, unless that repeats a gap, and leaves the others alone.
   spec key = (old self).next_key(client)
-  claim (old @copies).row(key) is none and identical(@copies.row(key), some(message))
-  claim @copies.differs_only_at(old @copies, key)
+  claim if item is :gap(from) and (old self).is_in_gap(client, from) {
+    identical(self, old self)
+  } else {
+    @copies.size() == (old @copies).size() + 1
+      and (old @copies).row(key) is none
+      and identical(@copies.row(key), some(item))
+      and @copies.differs_only_at(old @copies, key)
+  }
+
   claim every payer: Name {
-    @gained(old self, payer) == if message.from == payer { 1 } else { 0 }
+    @gained(old self, payer) == if item.is_paid_by(payer) { 1 } else { 0 }
+  }
+
+  gap_key = (client.tenant, client.number, item.from())
+  match (item is :gap(_), @open_gaps.has(gap_key)) {
+    (true, true) => return
+    (true, false) => @open_gaps.insert(gap_key, true)
+    (false, true) => @open_gaps.remove(gap_key)
+    (false, false) => {}
   }
 
   var outbox = @of(client)
-  @copies.insert((client.tenant, client.number, outbox.next_serial), message)
+  @copies.insert((client.tenant, client.number, outbox.next_serial), item)
   outbox.next_serial += 1
-  outbox.backlog += message.weight()
-  tenant_backlog = @count_in(client.tenant, message)
+  outbox.backlog += item.weight()
+  tenant_backlog = @count_in(client.tenant, item)
   if @is_too_far_behind(client.tenant, outbox.backlog, tenant_backlog) { outbox.is_cut_off = true }
   @clients.put(key_of(client), outbox)
 }
@@ -160,7 +195,7 @@ pub fn Outboxes.push(edit self, client: ClientId, message: Frozen<Message>) {
 // a client that's behind gets larger ones, or the broker itself would keep it from catching up.
 // A client may stall with its batch still in memory, where no backlog counts it, so a tenant's
 // large batches have a share of their own.
-pub fn Outboxes.take_batch(edit self, client: ClientId, pace: Pace) -> List<Frozen<Message>> {
+pub fn Outboxes.take_batch(edit self, client: ClientId, pace: Pace) -> List<Item> {
   (outbox, backlog) = (@of(client), @backlog_of(client.tenant))
   room = backlog.share - backlog.large_batches + outbox.large_batch
   large = min(outbox.backlog / 2, min(pace.batch_limit(), room))
@@ -177,23 +212,23 @@ fn Outboxes.set_large_batch(edit self, client: ClientId, weight: Size) {
   @edit_backlog(client.tenant).large_batches += weight - outbox.large_batch
 }
 
-// Whether the message is in the client's own outbox.
-pub spec fn Outboxes.is_waiting(self, client: ClientId, message: Frozen<Message>) -> Bool {
-  any key: CopyKey { @is_at(client, key, message) }
+// Whether the item is in the client's own outbox.
+pub spec fn Outboxes.is_waiting(self, client: ClientId, item: Item) -> Bool {
+  any key: CopyKey { @is_at(client, key, item) }
 }
 
 // How many more of the payer's copies are waiting than `before`.
 pub spec fn Outboxes.gained(self, before: Outboxes, payer: Name) -> Int {
-  @copies.sum(message => if message.from == payer { 1 } else { 0 })
-    - before.copies.sum(message => if message.from == payer { 1 } else { 0 })
+  @copies.sum(item => if item.is_paid_by(payer) { 1 } else { 0 })
+    - before.copies.sum(item => if item.is_paid_by(payer) { 1 } else { 0 })
 }
 
 pub spec fn Outboxes.has_any_for(self, client: ClientId) -> Bool {
   any key: CopyKey { is_for(key, client) and @copies.row(key) is not none }
 }
 
-spec fn Outboxes.is_at(self, client: ClientId, key: CopyKey, message: Frozen<Message>) -> Bool {
-  is_for(key, client) and identical(@copies.row(key), some(message))
+spec fn Outboxes.is_at(self, client: ClientId, key: CopyKey, item: Item) -> Bool {
+  is_for(key, client) and identical(@copies.row(key), some(item))
 }
 
 // Whether the only copies that have changed since `before` are this client's oldest, which are
@@ -211,7 +246,7 @@ spec fn Outboxes.has_none_through(self, client: ClientId, serial: Int) -> Bool {
   }
 }
 
-fn Outboxes.oldest(self, client: ClientId, enough: Int) -> List<(CopyKey, Frozen<Message>)> {
+fn Outboxes.oldest(self, client: ClientId, enough: Int) -> List<(CopyKey, Item)> {
   claim every row in result { @is_at(client, row.0, row.1) }
   claim if enough > 0 and @has_any_for(client) { result.size > 0 }
   claim result.size == 0 or 256 * (result.size - 1) < enough
@@ -229,7 +264,7 @@ fn Outboxes.oldest(self, client: ClientId, enough: Int) -> List<(CopyKey, Frozen
     }
   }
 
-  var rows = List<(CopyKey, Frozen<Message>)>(), weight = 0
+  var rows = List<(CopyKey, Item)>(), weight = 0
   for row in @copies.all().under(key_of(client)) {
     invariant weight >= 256 * rows.size
     invariant every taken in rows { @is_at(client, taken.0, taken.1) }
@@ -255,21 +290,21 @@ fn Outboxes.oldest(self, client: ClientId, enough: Int) -> List<(CopyKey, Frozen
   rows
 }
 
-fn Outboxes.take_oldest(edit self, client: ClientId, enough: Int) -> List<Frozen<Message>> {
-  claim every message in result { (old self).is_waiting(client, message) }
+fn Outboxes.take_oldest(edit self, client: ClientId, enough: Int) -> List<Item> {
+  claim every item in result { (old self).is_waiting(client, item) }
   claim if enough > 0 and (old self).has_any_for(client) { result.size > 0 }
   claim result.size == 0 or 256 * (result.size - 1) < enough
   claim @lost_only_oldest(old self, client)
   claim @copies.size() == (old @copies).size() - result.size
   claim every payer: Name {
-    @gained(old self, payer) == -result.count(message => message.from == payer)
+    @gained(old self, payer) == -result.count(item => item.is_paid_by(payer))
   }
 
   rows = @oldest(client, enough)
   for done, (key, _) in rows {
     invariant @copies.size() == (old @copies).size() - done
     invariant every payer: Name {
-      @gained(old self, payer) == -rows[..done].count(row => row.1.from == payer)
+      @gained(old self, payer) == -rows[..done].count(row => row.1.is_paid_by(payer))
     }
 
     invariant every other: CopyKey {
@@ -283,8 +318,8 @@ fn Outboxes.take_oldest(edit self, client: ClientId, enough: Int) -> List<Frozen
     @copies.remove(key)
   }
 
-  taken = rows.map(((_, message)) => message)
-  weight = taken.sum(message => message.weight())
+  taken = rows.map(((_, item)) => item)
+  weight = taken.sum(item => item.weight())
   outbox = @of(client)
   @clients.put(key_of(client), Outbox { ..outbox, backlog: outbox.backlog - weight })
   @count_out(client.tenant, taken)
@@ -295,26 +330,33 @@ fn Outboxes.edit_backlog(edit self, tenant: Name) -> edit Backlog {
   @tenant_backlogs.get_to_edit(tenant) else panic("a tenant has a backlog from its first sign-in")
 }
 
-// Adds a copy to its tenant's backlog, and returns that.
-fn Outboxes.count_in(edit self, tenant: Name, message: Message) -> Backlog {
+// Adds an item to its tenant's backlog, and returns that.
+fn Outboxes.count_in(edit self, tenant: Name, item: Item) -> Backlog {
   var backlog = @backlog_of(tenant)
-  if message.number > backlog.last_number {
-    backlog.last_number = message.number
-    backlog.waiting += message.weight()
-  } else {
-    @extras.add(tenant, message.number)
-    backlog.waiting += message.overhead()
+  match item {
+    :gap(_) => backlog.waiting += item.weight()
+    :message(message) if message.number > backlog.last_number => {
+      backlog.last_number = message.number
+      backlog.waiting += message.weight()
+    }
+    :message(message) => {
+      @extras.add(tenant, message.number)
+      backlog.waiting += message.overhead()
+    }
   }
 
   @tenant_backlogs.put(tenant, backlog)
   backlog
 }
 
-fn Outboxes.count_out(edit self, tenant: Name, taken: [Frozen<Message>]) {
+fn Outboxes.count_out(edit self, tenant: Name, taken: [Item]) {
   var freed = 0
-  for message in taken {
-    is_last = not @extras.remove(tenant, message.number)
-    freed += if is_last { message.weight() } else { message.overhead() }
+  for item in taken {
+    if item is :message(message) and @extras.remove(tenant, message.number) {
+      freed += message.overhead()
+    } else {
+      freed += item.weight()
+    }
   }
 
   @edit_backlog(tenant).waiting -= freed

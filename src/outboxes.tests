@@ -1,11 +1,20 @@
+import ./messages { Message }
+
 fn client(tenant: Name, number: Int) -> ClientId { ClientId { tenant, number } }
 
 fn largest_payload() -> Frozen<List<u8>> { Frozen.of(List.filled(65_536, u8(0))) }
 
 // The message of a new publish. It counts as a payload of its own, which saves a test the memory.
-fn Outboxes.message(self, payload: Frozen<List<u8>>, topic: Str = "a") -> Frozen<Message> {
+fn Outboxes.message(self, payload: Frozen<List<u8>>, topic: Str = "a") -> Item {
   number = max(@next_number("acme"), @next_number("bolt"))
-  Frozen.of(Message(number, "acme", [topic], payload))
+  :message(Frozen.of(Message(number, "acme", [topic], payload)))
+}
+
+fn label(item: Item) -> Text {
+  match item {
+    :message(message) => message.topic_text
+    :gap(from) => "gap {from}"
+  }
 }
 
 test "copies are taken in order, a batch at a time" {
@@ -15,10 +24,10 @@ test "copies are taken in order, a batch at a time" {
   all.open(ann, slots: 2_000)
   for topic in ["a", "b", "c", "d", "e", "f"] { all.push(ann, all.message(large, topic)) }
 
-  expect all.take_batch(ann, Pace()).map(taken => taken.topic_text) == ["a", "b", "c", "d"]
+  expect all.take_batch(ann, Pace()).map(label) == ["a", "b", "c", "d"]
   expect all.has_waiting(ann)
   expect not all.close_if_empty(ann)
-  expect all.drop_batch(ann).map(dropped => dropped.topic_text) == ["e", "f"]
+  expect all.drop_batch(ann).map(label) == ["e", "f"]
   expect all.close_if_empty(ann)
   expect all.drop_batch(ann).is_empty()
   expect all.copies.size() == 0 and all.backlog_of("acme").waiting == 0 and all.extras.is_empty()
@@ -130,4 +139,38 @@ test "a tenant's quota of connections is its own" {
   all.open(client("bolt", 1_001), slots: 2_000)
   expect all.close_if_empty(client("acme", 0))
   all.open(client("acme", 1_002), slots: 2_000)
+}
+
+test "a client gets one gap for each run of misses from a publisher, even one that it has been sent" {
+  var all = Outboxes()
+  (bo, bea) = (client("bolt", 1), client("bolt", 2))
+  for receiver in [bo, bea] { all.open(receiver, slots: 2_000) }
+  all.push(bo, :gap("acme"))
+  all.push(bo, :gap("cog"))
+  all.push(bo, :gap("acme"))
+  expect all.take_batch(bo, Pace()).map(label) == ["gap acme", "gap cog"]
+
+  all.push(bo, :gap("acme"))
+  expect not all.has_waiting(bo)
+  all.push(bo, all.message(largest_payload()))
+  for receiver in [bo, bea] {
+    for from in ["cog", "acme"] { all.push(receiver, :gap(from)) }
+  }
+
+  expect all.take_batch(bo, Pace()).map(label) == ["a", "gap acme"]
+  expect all.take_batch(bea, Pace()).map(label) == ["gap cog", "gap acme"]
+  expect all.backlog_of("bolt").waiting == 0
+}
+
+test "gaps count toward backlogs, and are all forgotten when their client leaves" {
+  var all = Outboxes()
+  bo = client("bolt", 1)
+  all.open(bo, slots: 2_000, memory: 16 * 200 * 256)
+  for n in 0..200 { all.push(bo, :gap("t{n}")) }
+  expect not all.is_cut_off(bo)
+  all.push(bo, :gap("more"))
+  expect all.is_cut_off(bo)
+
+  while not all.close_if_empty(bo) { _ = all.drop_batch(bo) }
+  expect all.open_gaps.size() == 0 and all.backlog_of("bolt").waiting == 0
 }

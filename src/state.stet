@@ -41,8 +41,8 @@ pub State is saved_state.Stored {
 
     holds_add_up = after.outboxes.copies.totals_match(
       before.outboxes.copies,
-      key: message => message.from,
-      amount: _ => 1,
+      key: item => item.from(),
+      amount: item => if item is :gap(_) { 0 } else { 1 },
       totals: holds,
       totals_before: before.accounts.holds,
       total: held => held,

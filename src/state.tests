@@ -19,7 +19,7 @@ test "a copy can't be made or dropped without its hold, and usage can't be forgo
   start.outboxes.open(client, slots: 2_000)
 
   var published = copy start
-  published.outboxes.push(client, message)
+  published.outboxes.push(client, :message(message))
   expect not keeps_rules(start, published)
   published.accounts.hold("acme", 1)
   expect keeps_rules(start, published)
