@@ -1,4 +1,4 @@
-// The tenants, and their allowances. A publish *holds* part of its tenant's allowance, one for each
+// The tenants, and their allowances. A publish *holds* part of each payer's allowance, one for each
 // copy. That becomes *used* when the copy is handed over, or is released if the copy is dropped.
 import server/store
 import ./names { Name }
@@ -9,13 +9,25 @@ pub type Count = Int where 0 <= it <= 1_000_000_000_000_000_000
 
 pub data Account { allowance: Count = 0, used: Count = 0 }
 
+// A copy is paid for under its publisher's cap for the receiver, even if that has no limit, or else
+// under its receiver's cover for the publisher. A tenant's copies to itself count as the first
+// kind.
+pub type Kind = cap | cover
+pub data Budget { payer: Name, kind: Kind, partner: Name }
+
+// A number of copies for each payer and partner.
+type Tally<In: store.Place<Count>> = store.Table<(Name, Name), Count, In>
+
 pub type Accounts {
   // A tenant is never removed, so its name can't pass to another customer.
   pub readonly tenants: store.Table<Name, Account> = store.Table(),
   // The copies that these stand for are lost at a restart, so they aren't saved either.
   pub readonly holds: store.Table<Name, Count, store.Unsaved> = store.Table(),
-  // What each tenant has used, by the tenant that got the copies.
-  receipts: store.Table<(Name, Name), Count> = store.Table(),
+  // What each tenant has used and holds under each of its caps, and then under each of its covers.
+  receipts: Tally<store.InMemory> = store.Table(),
+  cap_holds: Tally<store.Unsaved> = store.Table(),
+  cover_receipts: Tally<store.InMemory> = store.Table(),
+  cover_holds: Tally<store.Unsaved> = store.Table(),
 }
 
 pub Accounts is store.Tables
@@ -32,9 +44,14 @@ pub spec fn Accounts.used_by(self, tenant: Name) -> Int { @tenants.row(tenant)?.
 
 pub spec fn Accounts.held_by(self, tenant: Name) -> Int { @holds.row(tenant) else 0 }
 
-// How many of the payer's used copies went to the receiver.
-pub spec fn Accounts.sent(self, payer: Name, receiver: Name) -> Int {
-  @receipts.row((payer, receiver)) else 0
+pub spec fn Accounts.used_under(self, budget: Budget) -> Int {
+  key = (budget.payer, budget.partner)
+  if budget.kind is :cap { @receipts.row(key) else 0 } else { @cover_receipts.row(key) else 0 }
+}
+
+pub spec fn Accounts.held_under(self, budget: Budget) -> Int {
+  key = (budget.payer, budget.partner)
+  if budget.kind is :cap { @cap_holds.row(key) else 0 } else { @cover_holds.row(key) else 0 }
 }
 
 pub spec fn Accounts.can_afford(self, tenant: Name, copies: Int) -> Bool {
@@ -47,7 +64,9 @@ pub spec fn Accounts.are_within_allowances(self) -> Bool {
 
 // Whether every allowance, total and receipt is as it was `before`.
 pub spec fn Accounts.differ_only_in_holds(self, before: Accounts) -> Bool {
-  identical(@tenants, before.tenants) and identical(@receipts, before.receipts)
+  identical(@tenants, before.tenants)
+    and identical(@receipts, before.receipts)
+    and identical(@cover_receipts, before.cover_receipts)
 }
 
 // ## Reading
@@ -64,10 +83,12 @@ fn Accounts.of(self, tenant: Name) -> Account {
 
 fn Accounts.held(self, tenant: Name) -> Count { @holds.get(tenant) else 0 }
 
-// How many more copies the tenant may make.
-fn Accounts.remaining(self, tenant: Name) -> Int {
+// Whether the tenant's allowance has room for this many more copies.
+pub fn Accounts.has_room(self, tenant: Name, copies: Size) -> Bool {
+  claim result == @can_afford(tenant, copies)
+
   account = @of(tenant)
-  account.allowance - account.used - @held(tenant)
+  account.used + @held(tenant) + copies <= account.allowance
 }
 
 // The lines of the reply to USAGE.
@@ -80,7 +101,11 @@ pub fn Accounts.statement(self, tenant: Name) -> List<Text> {
       and result[1] == "used {@used_by(tenant)}"
       and result[2] == "held {@held_by(tenant)}"
       and every line in result[3..] {
-        any to: Name { line == "to {to} {@sent(tenant, to)}" }
+        any partner: Name {
+          line == "to {partner} {@used_under(Budget { payer: tenant, kind: :cap, partner })}"
+            or line
+              == "from {partner} {@used_under(Budget { payer: tenant, kind: :cover, partner })}"
+        }
       }
   }
 
@@ -91,6 +116,7 @@ pub fn Accounts.statement(self, tenant: Name) -> List<Text> {
     "held {@held(tenant)}",
   ]
   for row in @receipts.all().under(tenant) { lines.push("to {row.key().1} {row.value()}") }
+  for row in @cover_receipts.all().under(tenant) { lines.push("from {row.key().1} {row.value()}") }
   lines
 }
 
@@ -125,17 +151,11 @@ pub fn Accounts.set_allowance(edit self, tenant: Name, wanted: Count) -> Count {
 
 // ## Paying for copies
 
-pub fn Accounts.hold(edit self, payer: Name, copies: Size) {
-  claim succeeds == (old self).can_afford(payer, copies)
-  claim if fails { identical(self, old self) }
-  claim @differ_only_in_holds(old self)
-  claim every tenant: Name {
-    @held_by(tenant)
-      == (old self).held_by(tenant) + if succeeds and tenant == payer { copies } else { 0 }
-  }
+// The caller has found room for them.
+pub fn Accounts.hold(edit self, budget: Budget, copies: Size) {
+  claim @differ_only_in_holds(old self) and @holds_moved(old self, budget, copies)
 
-  if copies > @remaining(payer) { fail Refusal.allowance }
-  @holds.put(payer, @held(payer) + copies)
+  @move_hold(budget, copies)
 }
 
 // Writes the tenant's account as it is, which takes disk space but no memory.
@@ -145,28 +165,52 @@ pub fn Accounts.save_again(edit self, tenant: Name) {
   @tenants.put(tenant, @of(tenant))
 }
 
-pub fn Accounts.release(edit self, payer: Name, copies: Size) {
-  @holds.put(payer, @held(payer) - copies)
+pub fn Accounts.release(edit self, budget: Budget, copies: Size) {
+  claim @differ_only_in_holds(old self) and @holds_moved(old self, budget, -copies)
+
+  @move_hold(budget, -copies)
 }
 
-pub fn Accounts.charge(edit self, payer: Name, receiver: Name, copies: Size) {
+pub fn Accounts.charge(edit self, budget: Budget, copies: Size) {
   // The copies move from the payer's hold to its usage, and nobody else's account changes.
+  claim @holds_moved(old self, budget, -copies)
   claim every tenant: Name {
-    moved = if tenant == payer { copies } else { 0 }
-    @used_by(tenant) == (old self).used_by(tenant) + moved
-      and @held_by(tenant) == (old self).held_by(tenant) - moved
+    @used_by(tenant) == (old self).used_by(tenant) + if tenant == budget.payer { copies } else { 0 }
       and @allowance_of(tenant) == (old self).allowance_of(tenant)
   }
 
-  claim every from: Name {
-    every to: Name {
-      @sent(from, to)
-        == (old self).sent(from, to) + if from == payer and to == receiver { copies } else { 0 }
-    }
+  claim every other: Budget {
+    @used_under(other) == (old self).used_under(other) + if other == budget { copies } else { 0 }
   }
 
-  @release(payer, copies)
-  account = @of(payer)
-  @tenants.put(payer, Account { ..account, used: account.used + copies })
-  @receipts.put((payer, receiver), (@receipts.get((payer, receiver)) else 0) + copies)
+  @release(budget, copies)
+  account = @of(budget.payer)
+  @tenants.put(budget.payer, Account { ..account, used: account.used + copies })
+  match budget.kind {
+    :cap => add(edit @receipts, budget, copies)
+    :cover => add(edit @cover_receipts, budget, copies)
+  }
+}
+
+// Whether this budget and its payer hold that many more than `before`, and all others the same.
+spec fn Accounts.holds_moved(self, before: Accounts, budget: Budget, copies: Int) -> Bool {
+  (every tenant: Name {
+    @held_by(tenant) == before.held_by(tenant) + if tenant == budget.payer { copies } else { 0 }
+  })
+    and every other: Budget {
+      @held_under(other) == before.held_under(other) + if other == budget { copies } else { 0 }
+    }
+}
+
+fn Accounts.move_hold(edit self, budget: Budget, copies: Int) {
+  @holds.put(budget.payer, @held(budget.payer) + copies)
+  match budget.kind {
+    :cap => add(edit @cap_holds, budget, copies)
+    :cover => add(edit @cover_holds, budget, copies)
+  }
+}
+
+fn add<In: store.Place<Count>>(edit tally: Tally<In>, budget: Budget, copies: Int) {
+  key = (budget.payer, budget.partner)
+  tally.put(key, (tally.get(key) else 0) + copies)
 }

@@ -1,9 +1,11 @@
 // The life of a copy: it's made by a publish, and then handed over or dropped.
+import ./accounts { Budget }
 import ./agreements { Address }
 import ./messages { Item, Message }
 import ./names { ClientId, Name }
 import ./outboxes { CopyKey, is_for }
 import ./pace { Pace }
+import ./refusal { Refusal }
 import ./requests { Publication }
 import ./state { State }
 import ./topics { Topic }
@@ -21,6 +23,7 @@ spec fn may_receive(
   message: Message,
 ) -> Bool {
   message.from == from
+    and message.to == to
     and message.payload == publication.payload
     and state.agreements.allow(from, publication.topic, to, message.topic)
 }
@@ -36,7 +39,7 @@ spec fn is_due(state: State, from: Name, topic: [Text], client: ClientId, name: 
 // Whether a copy with this name has been put at `key` since `before`.
 spec fn is_new(before: State, after: State, key: CopyKey, name: [Text]) -> Bool {
   before.outboxes.copies.row(key) is none
-    and after.outboxes.copies.row(key) is some(:message(message))
+    and after.outboxes.copies.row(key) is some(:message(message, _))
     and message.topic == name
 }
 
@@ -59,7 +62,7 @@ pub fn publish(edit state: State, from: Name, publication: Publication) -> Size 
   claim every key: CopyKey {
     identical(state.outboxes.copies.row(key), (old state).outboxes.copies.row(key))
       or ((old state).outboxes.copies.row(key) is none
-        and state.outboxes.copies.row(key) is some(:message(message))
+        and state.outboxes.copies.row(key) is some(:message(message, _))
         and may_receive(old state, from, publication, key.0, message))
   }
 
@@ -117,14 +120,16 @@ pub fn publish(edit state: State, from: Name, publication: Publication) -> Size 
   claim keeps_grants(old state, state) and identical(state.subscriptions, (old state).subscriptions)
 
   deliveries = plan(state, from, publication)
-  state.accounts.hold(from, deliveries.size)
+  if not state.accounts.has_room(from, deliveries.size) { fail Refusal.allowance }
+  items = deliveries.map(delivery => Item.message(delivery.message, :cap))
+  for budget, copies in count_by_budget(items) { state.accounts.hold(budget, copies) }
   spec var keys = List<CopyKey>()
   for done, delivery in deliveries {
     // The new copies are at `keys`, which has one for each delivery so far.
     invariant keys.size == done and every at, key in keys {
       is_for(key, deliveries[at].client)
         and (old state).outboxes.copies.row(key) is none
-        and identical(state.outboxes.copies.row(key), some(Item.message(deliveries[at].message)))
+        and identical(state.outboxes.copies.row(key), some(items[at]))
     }
 
     invariant every key: CopyKey {
@@ -137,7 +142,7 @@ pub fn publish(edit state: State, from: Name, publication: Publication) -> Size 
     }
 
     spec keys = keys + [state.outboxes.next_key(delivery.client)]
-    state.outboxes.push(delivery.client, :message(delivery.message))
+    state.outboxes.push(delivery.client, items[done])
   }
 
   deliveries.size
@@ -181,7 +186,7 @@ fn plan(state: State, from: Name, publication: Publication) -> List<Delivery> {
     }
 
     number = state.outboxes.next_number(address.tenant)
-    message = Frozen.of(Message(number, from, address.topic, publication.payload))
+    message = Frozen.of(Message(number, from, address.tenant, address.topic, publication.payload))
     deliveries.append(deliveries_at(state, address.tenant, address.topic, message))
   }
 
@@ -237,9 +242,9 @@ spec fn has_copy(deliveries: [Delivery], client: ClientId, name: [Text]) -> Bool
   any delivery in deliveries { delivery.client == client and delivery.message.topic == name }
 }
 
-// Returns the next copies to send to a client, and charges their publishers for them.
+// Returns the next copies to send to a client, and charges their payers for them.
 pub fn hand_over(edit state: State, client: ClientId, pace: Pace) -> List<Item> {
-  // **Usage.** Each tenant is charged for just those of the copies that it published, out of its
+  // **Usage.** Each tenant is charged for just those of the copies that fell to it, out of its
   // hold.
   claim every tenant: Name {
     copies = result.count(item => item.is_paid_by(tenant))
@@ -247,11 +252,17 @@ pub fn hand_over(edit state: State, client: ClientId, pace: Pace) -> List<Item> 
       and state.accounts.held_by(tenant) == (old state).accounts.held_by(tenant) - copies
   }
 
-  // The charge is recorded under this client's tenant.
-  claim every payer: Name {
-    every to: Name {
-      copies = if to == client.tenant { result.count(item => item.is_paid_by(payer)) } else { 0 }
-      state.accounts.sent(payer, to) == (old state).accounts.sent(payer, to) + copies
+  // The charge is recorded under each copy's own budget.
+  claim every budget: Budget {
+    copies = result.count(item => item.budget() == budget)
+    state.accounts.used_under(budget) == (old state).accounts.used_under(budget) + copies
+      and state.accounts.held_under(budget) == (old state).accounts.held_under(budget) - copies
+  }
+
+  // That's a budget for copies to this client's tenant. State.rules shows that the condition holds.
+  claim if (old state).outboxes.are_addressed() {
+    every item in result {
+      if item is :message(message, _) { message.to == client.tenant }
     }
   }
 
@@ -269,23 +280,7 @@ pub fn hand_over(edit state: State, client: ClientId, pace: Pace) -> List<Item> 
   claim keeps_grants(old state, state) and identical(state.subscriptions, (old state).subscriptions)
 
   batch = state.outboxes.take_batch(client, pace)
-  counts = count_by_payer(batch)
-  for payer, copies in counts {
-    invariant every from: Name {
-      every to: Name {
-        charged = if to == client.tenant and not _rest.has(from) {
-          counts.get(from) else 0
-        } else {
-          0
-        }
-
-        state.accounts.sent(from, to) == (old state).accounts.sent(from, to) + charged
-      }
-    }
-
-    state.accounts.charge(payer, client.tenant, copies)
-  }
-
+  for budget, copies in count_by_budget(batch) { state.accounts.charge(budget, copies) }
   batch
 }
 
@@ -313,30 +308,30 @@ pub fn leave(edit state: State, client: ClientId) -> Bool {
   claim state.subscriptions.size() >= (old state).subscriptions.size() - 50
 
   dropped = state.outboxes.drop_batch(client)
-  counts = count_by_payer(dropped)
-  for payer, copies in counts {
-    invariant every tenant: Name {
-      released = if _rest.has(tenant) { 0 } else { counts.get(tenant) else 0 }
-      state.accounts.held_by(tenant) == (old state).accounts.held_by(tenant) - released
-    }
-
-    state.accounts.release(payer, copies)
-  }
+  for budget, copies in count_by_budget(dropped) { state.accounts.release(budget, copies) }
 
   // A publish looks up the outbox of each subscriber, so that has to go last.
   is_unsubscribed = state.subscriptions.remove_batch(client)
   is_unsubscribed and state.outboxes.close_if_empty(client)
 }
 
-fn count_by_payer(items: [Item]) -> Map<Name, Size> {
-  claim every payer: Name {
-    (result.get(payer) else 0) == items.count(item => item.is_paid_by(payer))
+fn count_by_budget(items: [Item]) -> Map<Budget, Size> {
+  claim every budget: Budget {
+    (result.get(budget) else 0) == items.count(item => item.budget() == budget)
   }
 
-  var counts = Map<Name, Size>()
+  claim every payer: Name {
+    total_for(payer, result) == items.count(item => item.is_paid_by(payer))
+  }
+
+  var counts = Map<Budget, Size>()
   for item in items {
-    if item is :message(message) { counts.get_or_insert(message.from, 0) += 1 }
+    if item.budget() is some(budget) { counts.get_or_insert(budget, 0) += 1 }
   }
 
   counts
+}
+
+spec fn total_for(payer: Name, counts: Map<Budget, Size>) -> Int {
+  counts.entry_list().sum(entry => if entry.key.payer == payer { entry.value } else { 0 })
 }

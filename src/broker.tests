@@ -149,7 +149,7 @@ fn World.check_delivery(edit self, client: Client) {
   }
 
   actual: List<(Text, Text, Text)> = handed.map(item => {
-    :message(sent) = item else panic("every copy is paid for")
+    :message(sent, _) = item else panic("every copy is paid for")
     (sent.payload.utf8_lossy(), "{sent.from}", sent.topic_text)
   })
 

@@ -158,7 +158,7 @@ fn send_copies(edit connection: listener.Connection, batch: [Item]) {
   var bytes = List<u8>()
   for item in batch {
     match item {
-      :message(message) => {
+      :message(message, _) => {
         bytes.extend("MSG {message.from} {message.topic_text} {message.payload.size}\n")
         bytes.extend(message.payload)
         bytes.push('\n')

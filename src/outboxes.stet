@@ -145,6 +145,13 @@ pub spec fn Outboxes.has_nothing_of(self, client: ClientId) -> Bool {
   not @has_any_for(client) and every from: Name { not @is_in_gap(client, from) }
 }
 
+// Whether each waiting copy names the tenant that it's waiting in, which its budget depends on.
+pub spec fn Outboxes.are_addressed(self) -> Bool {
+  every key: CopyKey {
+    if @copies.row(key) is some(:message(message, _)) { message.to == key.0 }
+  }
+}
+
 // Where the client's next copy will go.
 pub spec fn Outboxes.next_key(self, client: ClientId) -> CopyKey {
   (client.tenant, client.number, @clients.row((client.tenant, client.number))?.next_serial else 0)
@@ -335,11 +342,11 @@ fn Outboxes.count_in(edit self, tenant: Name, item: Item) -> Backlog {
   var backlog = @backlog_of(tenant)
   match item {
     :gap(_) => backlog.waiting += item.weight()
-    :message(message) if message.number > backlog.last_number => {
+    :message(message, _) if message.number > backlog.last_number => {
       backlog.last_number = message.number
       backlog.waiting += message.weight()
     }
-    :message(message) => {
+    :message(message, _) => {
       @extras.add(tenant, message.number)
       backlog.waiting += message.overhead()
     }
@@ -352,7 +359,7 @@ fn Outboxes.count_in(edit self, tenant: Name, item: Item) -> Backlog {
 fn Outboxes.count_out(edit self, tenant: Name, taken: [Item]) {
   var freed = 0
   for item in taken {
-    if item is :message(message) and @extras.remove(tenant, message.number) {
+    if item is :message(message, _) and @extras.remove(tenant, message.number) {
       freed += message.overhead()
     } else {
       freed += item.weight()

@@ -7,12 +7,12 @@ fn largest_payload() -> Frozen<List<u8>> { Frozen.of(List.filled(65_536, u8(0)))
 // The message of a new publish. It counts as a payload of its own, which saves a test the memory.
 fn Outboxes.message(self, payload: Frozen<List<u8>>, topic: Str = "a") -> Item {
   number = max(@next_number("acme"), @next_number("bolt"))
-  :message(Frozen.of(Message(number, "acme", [topic], payload)))
+  :message(Frozen.of(Message(number, "acme", "acme", [topic], payload)), :cap)
 }
 
 fn label(item: Item) -> Text {
   match item {
-    :message(message) => message.topic_text
+    :message(message, _) => message.topic_text
     :gap(from) => "gap {from}"
   }
 }

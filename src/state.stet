@@ -41,24 +41,28 @@ pub State is saved_state.Stored {
 
     holds_add_up = after.outboxes.copies.totals_match(
       before.outboxes.copies,
-      key: item => item.from(),
+      key: item => if item is :message(message, :cover) { message.to } else { item.from() },
       amount: item => if item is :gap(_) { 0 } else { 1 },
       totals: holds,
       totals_before: before.accounts.holds,
       total: held => held,
     )
-    tx.guard_rule("a tenant holds one for each of its copies that's waiting", holds_add_up)
+    tx.guard_rule("a tenant holds one for each waiting copy that it pays for", holds_add_up)
 
     // The first rule is proved too, from a state that keeps it, as a new one does.
     if not tx.skips_proof {
       proved require if before.accounts.are_within_allowances() {
         after.accounts.are_within_allowances()
       }
+
+      proved require if before.outboxes.are_addressed() { after.outboxes.are_addressed() }
     }
   }
 }
 
 pub proof fn starts_within_allowances() { claim State {}.accounts.are_within_allowances() }
+
+pub proof fn starts_addressed() { claim State {}.outboxes.are_addressed() }
 
 fn State.covers(self, tenant: Name) -> Bool {
   @accounts.tenants.get(tenant) is some(account)

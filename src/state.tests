@@ -1,5 +1,6 @@
 // Each rule refuses a change that breaks it.
 import server/saved_state { fake_tx, run_rules }
+import ./accounts { Budget }
 import ./messages { Message }
 import ./names { ClientId }
 import ./pace { Pace }
@@ -12,24 +13,48 @@ fn keeps_rules(before: State, after: State) -> Bool {
 
 test "a copy can't be made or dropped without its hold, and usage can't be forgotten" {
   client = ClientId { tenant: "acme", number: 1 }
-  message = Frozen.of(Message(1, "acme", ["a"], Frozen.of([])))
+  message = Frozen.of(Message(1, "acme", "acme", ["a"], Frozen.of([])))
+  budget = Budget { payer: "acme", kind: :cap, partner: "acme" }
   var start = State {}
   start.accounts.open("acme")
   _ = start.accounts.set_allowance("acme", 1)
   start.outboxes.open(client, slots: 2_000)
 
   var published = copy start
-  published.outboxes.push(client, :message(message))
+  published.outboxes.push(client, :message(message, :cap))
   expect not keeps_rules(start, published)
-  published.accounts.hold("acme", 1)
+  published.accounts.hold(budget, 1)
   expect keeps_rules(start, published)
 
   var delivered = copy published
   _ = delivered.outboxes.take_batch(client, Pace())
   expect not keeps_rules(published, delivered)
-  delivered.accounts.charge("acme", "acme", 1)
+  delivered.accounts.charge(budget, 1)
   expect keeps_rules(published, delivered)
 
   expect not keeps_rules(delivered, start)
   expect not keeps_rules(start, State {})
+}
+
+test "a covered copy has to be held by its receiver, and a gap by nobody" {
+  client = ClientId { tenant: "bolt", number: 1 }
+  var start = State {}
+  for tenant in ["acme", "bolt"] {
+    start.accounts.open(tenant)
+    _ = start.accounts.set_allowance(tenant, 1)
+  }
+
+  start.outboxes.open(client, slots: 2_000)
+  var published = copy start
+  published.outboxes.push(client, :gap("acme"))
+  expect keeps_rules(start, published)
+
+  message = Frozen.of(Message(1, "acme", "bolt", ["a"], Frozen.of([])))
+  published.outboxes.push(client, :message(message, :cover))
+  budget = each(
+    Budget { payer: "acme", kind: :cap, partner: "bolt" },
+    Budget { payer: "bolt", kind: :cover, partner: "acme" },
+  )
+  published.accounts.hold(budget, 1)
+  expect keeps_rules(start, published) == (budget.payer == "bolt")
 }
