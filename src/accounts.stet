@@ -54,6 +54,10 @@ pub spec fn Accounts.held_under(self, budget: Budget) -> Int {
   if budget.kind is :cap { @cap_holds.row(key) else 0 } else { @cover_holds.row(key) else 0 }
 }
 
+pub spec fn Accounts.spent_under(self, budget: Budget) -> Int {
+  @used_under(budget) + @held_under(budget)
+}
+
 pub spec fn Accounts.can_afford(self, tenant: Name, copies: Int) -> Bool {
   @used_by(tenant) + @held_by(tenant) + copies <= @allowance_of(tenant)
 }
@@ -89,6 +93,17 @@ pub fn Accounts.has_room(self, tenant: Name, copies: Size) -> Bool {
 
   account = @of(tenant)
   account.used + @held(tenant) + copies <= account.allowance
+}
+
+// What's used and held under a budget.
+pub fn Accounts.spent(self, budget: Budget) -> Int {
+  claim result == @spent_under(budget)
+
+  key = (budget.payer, budget.partner)
+  match budget.kind {
+    :cap => (@receipts.get(key) else 0) + (@cap_holds.get(key) else 0)
+    :cover => (@cover_receipts.get(key) else 0) + (@cover_holds.get(key) else 0)
+  }
 }
 
 // The lines of the reply to USAGE.

@@ -43,9 +43,12 @@ spec fn is_new(before: State, after: State, key: CopyKey, name: [Text]) -> Bool 
     and message.topic == name
 }
 
-// Whether every key and every agreement is as it was, so that none that's withdrawn has come back.
+// Whether every key, agreement, cap and cover is as it was, so that none that's withdrawn has come
+// back.
 spec fn keeps_grants(before: State, after: State) -> Bool {
-  identical(after.keyring, before.keyring) and identical(after.agreements, before.agreements)
+  identical(after.keyring, before.keyring)
+    and identical(after.agreements, before.agreements)
+    and identical(after.budgets, before.budgets)
 }
 
 // Whether each tenant's hold has moved in step with the number of its copies that are waiting.

@@ -4,9 +4,10 @@ import runtime
 import tasks
 import server/listener
 import server/marks
-import ./accounts
+import ./accounts { Budget }
 import ./agreements
 import ./broker
+import ./budgets
 import ./headroom { Headroom }
 import ./keyring { Pass }
 import ./messages { Item }
@@ -34,8 +35,9 @@ type Session { client: ClientId, pass: Pass }
   claim @client.tenant == @pass.tenant
 
 pub fn serve(edit connection: listener.Connection, pass: Pass, slots: Int) {
-  // A client is shown only its own tenant's agreements and usage.
+  // A client is shown only its own tenant's agreements, budgets and usage.
   claim before agreements.Agreements.listed(_, tenant) { tenant == pass.tenant }
+  claim before budgets.Budgets.listed(_, _, tenant) { tenant == pass.tenant }
   claim before accounts.Accounts.statement(_, tenant) { tenant == pass.tenant }
 
   presence = roster.arrive(pass.tenant)
@@ -211,6 +213,19 @@ fn Session.respond(self, edit connection: listener.Connection, request: Request)
     :remove_import(from, renaming) => @change_with_reserve(
       (state, client) => state.agreements.remove_import(client.tenant, from, renaming)
     )
+    :set_budget(kind, partner, wanted) => {
+      limit = @change((state, client) => {
+        state.budgets.set(state.accounts, Budget { payer: client.tenant, kind, partner }, wanted)
+      })
+
+      return "OK {limit}\n"
+    }
+    :remove_cap(partner) =>
+      @change((state, client) => state.budgets.remove_cap(client.tenant, partner))
+    :budgets => {
+      state = database.state()
+      return wire.listing(state.budgets.listed(state.accounts, @client.tenant))
+    }
     :agreements => return wire.listing(database.state().agreements.listed(@client.tenant))
     :usage => return wire.listing(database.state().accounts.statement(@client.tenant))
     :invalid(refusal) => fail refusal

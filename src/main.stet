@@ -14,6 +14,7 @@ import server/saved_state
 import ./accounts
 import ./agreements { Agreements }
 import ./broker
+import ./budgets { Budgets }
 import ./client
 import ./headroom { Headroom }
 import ./keyring
@@ -77,6 +78,8 @@ claim before Agreements.add_export(_, from, _, _) inside state.change { has_key_
 claim before Agreements.remove_export(_, from, _, _) inside state.change { has_key_of(from) }
 claim before Agreements.add_import(_, to, _, _) inside state.change { has_key_of(to) }
 claim before Agreements.remove_import(_, to, _, _) inside state.change { has_key_of(to) }
+claim before Budgets.set(_, _, budget, _) inside state.change { has_key_of(budget.payer) }
+claim before Budgets.remove_cap(_, payer, _) inside state.change { has_key_of(payer) }
 
 // A tenant publishes only in its turn, counting any time that its earlier publishes couldn't
 // record.

@@ -5,7 +5,7 @@ import ./keyring
 import ./names { Name }
 import ./refusal { Refusal }
 import ./state { change, database }
-import ./wire { listing, parse_name }
+import ./wire { listing, parse_count, parse_name }
 
 pub fn serve(edit connection: listener.Connection) {
   connection.idle_timeout = 10m
@@ -73,8 +73,4 @@ fn revoke_key(tenant: Name, label: Name) {
     tx.allow_when_full()
     state.keyring.revoke(tenant, label)
   })
-}
-
-fn parse_count(word: Str) -> Count {
-  Count.of(word.parse_digits(10) else fail Refusal.bad) else fail Refusal.bad
 }

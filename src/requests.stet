@@ -1,9 +1,10 @@
 // Reads what a tenant's client sends. README.md lists the commands.
+import ./accounts { Count, Kind }
 import ./names { Name }
 import ./refusal { Refusal }
 import ./renaming { Renaming }
 import ./topics { Pattern, Topic }
-import ./wire { parse_name }
+import ./wire { parse_count, parse_name }
 
 pub const max_payload_size = 64 << 10
 
@@ -18,7 +19,10 @@ pub type Request =
   | remove_export(to: Name, pattern: Pattern)
   | add_import(from: Name, renaming: Renaming)
   | remove_import(from: Name, renaming: Renaming)
+  | set_budget(kind: Kind, partner: Name, limit: Count)
+  | remove_cap(partner: Name)
   | agreements
+  | budgets
   | usage
   | invalid(Refusal)
 
@@ -89,7 +93,11 @@ fn parse(words: [Str]) -> Request {
       :add_import(parse_name(from), parse_renaming(pattern, template))
     ["UNIMPORT", from, pattern, template] =>
       :remove_import(parse_name(from), parse_renaming(pattern, template))
+    ["CAP", partner, copies] => :set_budget(:cap, parse_name(partner), parse_count(copies))
+    ["COVER", partner, copies] => :set_budget(:cover, parse_name(partner), parse_count(copies))
+    ["UNCAP", partner] => :remove_cap(parse_name(partner))
     ["AGREEMENTS"] => :agreements
+    ["BUDGETS"] => :budgets
     ["USAGE"] => :usage
     [word, ..] if is_command(word) => fail Refusal.bad
     else => fail Refusal.unknown
@@ -98,7 +106,7 @@ fn parse(words: [Str]) -> Request {
 
 fn is_command(word: Str) -> Bool {
   word is "PING" | "SUB" | "UNSUB" | "EXPORT" | "UNEXPORT" | "IMPORT" | "UNIMPORT" | "AGREEMENTS"
-    | "USAGE"
+    | "USAGE" | "CAP" | "COVER" | "UNCAP" | "BUDGETS"
 }
 
 fn parse_pattern(word: Str) -> Pattern { topics.parse_pattern(word) else fail Refusal.bad }

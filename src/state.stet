@@ -6,6 +6,7 @@ import server/saved_state
 import server/store
 import ./accounts { Accounts }
 import ./agreements { Agreements }
+import ./budgets { Budgets }
 import ./keyring { Keyring }
 import ./names { Name }
 import ./outboxes { Outboxes }
@@ -17,6 +18,7 @@ pub type State {
   pub accounts: Accounts = Accounts(),
   pub keyring: Keyring = Keyring(),
   pub agreements: Agreements = Agreements(),
+  pub budgets: Budgets = Budgets(),
   pub subscriptions: Subscriptions = Subscriptions(),
   pub outboxes: Outboxes = Outboxes(),
   pub turns: Turns = Turns(),

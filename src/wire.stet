@@ -1,4 +1,5 @@
 // The pieces that all requests and replies are made of.
+import ./accounts { Count }
 import ./names { Name }
 import ./refusal { Refusal }
 
@@ -9,6 +10,10 @@ pub const max_line_size = 1024
 pub fn words(line: [u8]) -> List<Str> { (line.utf8() else return []).words().list() }
 
 pub fn parse_name(word: Str) -> Name { Name.of(word) else fail Refusal.bad }
+
+pub fn parse_count(word: Str) -> Count {
+  Count.of(word.parse_digits(10) else fail Refusal.bad) else fail Refusal.bad
+}
 
 // A reply of several lines, which begins with how many follow.
 pub fn listing(lines: [Text]) -> Text {
