@@ -1,5 +1,5 @@
 // The life of a copy: it's made by a publish, and then handed over or dropped.
-import ./accounts { Budget }
+import ./accounts { Budget, Kind }
 import ./agreements { Address }
 import ./messages { Item, Message }
 import ./names { ClientId, Name }
@@ -10,7 +10,7 @@ import ./requests { Publication }
 import ./state { State }
 import ./topics { Topic }
 
-// A copy that a publish is about to make.
+// A copy that a publish will make, if someone pays for it.
 data Delivery { client: ClientId, message: Frozen<Message> }
 
 // Whether `message` is a true copy of a publication, under a name that the tenant `to` may see it
@@ -28,7 +28,7 @@ spec fn may_receive(
     and state.agreements.allow(from, publication.topic, to, message.topic)
 }
 
-// Whether a client is to get a copy of a publish on `topic`, under `name`: the name is agreed, and
+// Whether a client is due a copy of a publish on `topic`, under `name`: the name is agreed, and
 // the client has subscribed to it and is keeping up.
 spec fn is_due(state: State, from: Name, topic: [Text], client: ClientId, name: [Text]) -> Bool {
   state.agreements.allow(from, topic, client.tenant, name)
@@ -41,6 +41,21 @@ spec fn is_new(before: State, after: State, key: CopyKey, name: [Text]) -> Bool 
   before.outboxes.copies.row(key) is none
     and after.outboxes.copies.row(key) is some(:message(message, _))
     and message.topic == name
+}
+
+// Whether a gap has been put at `key` since `before`.
+spec fn is_new_gap(before: State, after: State, key: CopyKey) -> Bool {
+  before.outboxes.copies.row(key) is none and after.outboxes.copies.row(key) is some(:gap(_))
+}
+
+// The kind of budget that's to pay for the tenant `to`'s part of the copies that are due, if any.
+spec fn kind_for(state: State, from: Name, due: [Delivery], to: Name) -> Kind? {
+  state.budgets.kind_due(
+    state.accounts,
+    from,
+    to,
+    due.count(delivery => delivery.client.tenant == to),
+  )
 }
 
 // Whether every key, agreement, cap and cover is as it was, so that none that's withdrawn has come
@@ -62,11 +77,15 @@ spec fn holds_follow_copies(before: State, after: State) -> Bool {
 // Returns the number of copies that it made.
 pub fn publish(edit state: State, from: Name, publication: Publication) -> Size {
   // **Privacy.** Each new copy stays in its tenant, or crosses by a current export and import.
+  // A gap names the publisher.
   claim every key: CopyKey {
     identical(state.outboxes.copies.row(key), (old state).outboxes.copies.row(key))
       or ((old state).outboxes.copies.row(key) is none
         and state.outboxes.copies.row(key) is some(:message(message, _))
         and may_receive(old state, from, publication, key.0, message))
+      or ((old state).outboxes.copies.row(key) is none
+        and state.outboxes.copies.row(key) is some(:gap(named))
+        and named == from)
   }
 
   // **Delivery.** Only a client that's due a copy gets one.
@@ -78,11 +97,13 @@ pub fn publish(edit state: State, from: Name, publication: Publication) -> Size 
     }
   }
 
-  // Every client that's due a copy gets it.
+  // Every client that's due a copy gets it, if someone pays for its tenant's.
+  spec due = plan(old state, from, publication)
   claim if succeeds {
     every client: ClientId {
       every name: Topic {
-        if is_due(old state, from, publication.topic, client, name) {
+        if is_due(old state, from, publication.topic, client, name)
+            and kind_for(old state, from, due, client.tenant) is not none {
           any key: CopyKey { is_for(key, client) and is_new(old state, state, key, name) }
         }
       }
@@ -100,55 +121,102 @@ pub fn publish(edit state: State, from: Name, publication: Publication) -> Size 
     }
   }
 
-  // **Allowance.** It's refused exactly when its copies don't all fit, and then it changes nothing.
-  spec wanted = plan(old state, from, publication).size
-  claim succeeds == (old state).accounts.can_afford(from, wanted)
+  // **Who pays.** All of a tenant's copies go under the one budget that the rule gives.
+  claim every key: CopyKey {
+    if (old state).outboxes.copies.row(key) is none
+        and state.outboxes.copies.row(key) is some(:message(_, kind)) {
+      kind_for(old state, from, due, key.0) == kind
+    }
+  }
+
+  // **Gaps.** A client gets one exactly when nobody pays for its copies, and that starts a run.
+  claim if succeeds {
+    every client: ClientId {
+      (any key: CopyKey { is_for(key, client) and is_new_gap(old state, state, key) })
+        == (is_among(due, client)
+          and kind_for(old state, from, due, client.tenant) is none
+          and not (old state).outboxes.is_in_gap(client, from))
+    }
+  }
+
+  claim every key: CopyKey {
+    every other: CopyKey {
+      if is_new_gap(old state, state, key) and is_new_gap(old state, state, other) {
+        key == other or (key.0, key.1) != (other.0, other.1)
+      }
+    }
+  }
+
+  // A run starts with a miss, and ends only with a copy from the same publisher.
+  claim if succeeds {
+    every client: ClientId {
+      every publisher: Name {
+        state.outboxes.is_in_gap(client, publisher)
+          == if publisher == from and is_among(due, client) {
+            kind_for(old state, from, due, client.tenant) is none
+          } else {
+            (old state).outboxes.is_in_gap(client, publisher)
+          }
+      }
+    }
+  }
+
+  // **Allowance.** It's refused exactly when the copies that fall to the publisher don't all fit,
+  // and then it changes nothing.
+  spec own = due.count(delivery => kind_for(old state, from, due, delivery.client.tenant) == :cap)
+  claim succeeds == (old state).accounts.can_afford(from, own)
   claim if fails { identical(state, old state) }
 
-  // It makes as many copies as it says, and holds that much of the publisher's allowance.
+  // It makes as many copies as it says, and holds the publisher's part of them from its allowance.
   claim if succeeds {
-    result == wanted
-      and state.outboxes.copies.size() == (old state).outboxes.copies.size() + result
-      and state.accounts.held_by(from) == (old state).accounts.held_by(from) + result
+    result
+        == due.count(delivery => kind_for(old state, from, due, delivery.client.tenant) is not none)
+      and state.outboxes.copy_count() == (old state).outboxes.copy_count() + result
+      and state.accounts.held_by(from) == (old state).accounts.held_by(from) + own
       and state.accounts.can_afford(from, 0)
   }
 
-  // Nobody else pays, and nothing is charged yet.
+  // Another tenant holds just the copies to it that it covers, and nothing is charged yet.
   claim state.accounts.differ_only_in_holds((old state).accounts)
   claim every other: Name {
-    other == from or state.accounts.held_by(other) == (old state).accounts.held_by(other)
+    is_covering = succeeds and kind_for(old state, from, due, other) == :cover
+    covered = if is_covering { due.count(delivery => delivery.client.tenant == other) } else { 0 }
+    other == from or state.accounts.held_by(other) == (old state).accounts.held_by(other) + covered
   }
 
   claim holds_follow_copies(old state, state)
   claim keeps_grants(old state, state) and identical(state.subscriptions, (old state).subscriptions)
 
   deliveries = plan(state, from, publication)
-  if not state.accounts.has_room(from, deliveries.size) { fail Refusal.allowance }
-  items = deliveries.map(delivery => Item.message(delivery.message, :cap))
-  for budget, copies in count_by_budget(items) { state.accounts.hold(budget, copies) }
-  spec var keys = List<CopyKey>()
-  for done, delivery in deliveries {
-    // The new copies are at `keys`, which has one for each delivery so far.
-    invariant keys.size == done and every at, key in keys {
-      is_for(key, deliveries[at].client)
-        and (old state).outboxes.copies.row(key) is none
-        and identical(state.outboxes.copies.row(key), some(items[at]))
-    }
-
-    invariant every key: CopyKey {
-      keys.has(key)
-        or identical(state.outboxes.copies.row(key), (old state).outboxes.copies.row(key))
-    }
-
-    invariant every payer: Name {
-      state.outboxes.gained((old state).outboxes, payer) == if payer == from { done } else { 0 }
-    }
-
-    spec keys = keys + [state.outboxes.next_key(delivery.client)]
-    state.outboxes.push(delivery.client, items[done])
+  items = settle(state, from, deliveries)
+  if not state.accounts.has_room(from, items.count(item => item is :message(_, :cap))) {
+    fail Refusal.allowance
   }
 
-  deliveries.size
+  for budget, copies in count_by_budget(items) { state.accounts.hold(budget, copies) }
+  for at, delivery in deliveries { state.outboxes.push(delivery.client, items[at]) }
+  items.count(item => item is :message(_, _))
+}
+
+// Decides who pays, and returns what each delivery comes to: a copy, or a gap if nobody will.
+fn settle(state: State, from: Name, deliveries: [Delivery]) -> List<Item> {
+  var counts = Map<Name, Size>(), kinds = Map<Name, Kind>()
+  for delivery in deliveries { counts.get_or_insert(delivery.client.tenant, 0) += 1 }
+  for to, copies in counts {
+    if state.budgets.choose(state.accounts, from, to, copies) is some(kind) { kinds[to] = kind }
+  }
+
+  deliveries.map(delivery => {
+    if kinds.get(delivery.client.tenant) is some(kind) {
+      Item.message(delivery.message, kind)
+    } else {
+      Item.gap(from)
+    }
+  })
+}
+
+spec fn is_among(deliveries: [Delivery], client: ClientId) -> Bool {
+  any delivery in deliveries { delivery.client == client }
 }
 
 fn plan(state: State, from: Name, publication: Publication) -> List<Delivery> {

@@ -1,7 +1,7 @@
 // Each tenant's caps and covers: the most that it will ever pay for its copies to a partner, and
 // for a partner's copies to it. What's been spent under them is in its account.
 import server/store
-import ./accounts { Accounts, Budget, Count }
+import ./accounts { Accounts, Budget, Count, Kind }
 import ./names { Name }
 import ./refusal { Refusal }
 
@@ -17,6 +17,10 @@ pub Budgets is store.Tables
 
 pub fn Budgets.new() -> Budgets { Budgets {} }
 
+fn Budgets.cap(self, payer: Name, partner: Name) -> Count? { try @caps.get((payer, partner)) }
+
+// ## Terms for claims
+
 // Without a cap there's no limit, and a cover starts at 0.
 pub spec fn Budgets.limit_of(self, budget: Budget) -> Count? {
   key = (budget.payer, budget.partner)
@@ -29,6 +33,46 @@ spec fn Budgets.keeps_others(self, before: Budgets, budget: Budget) -> Bool {
     other == budget or @limit_of(other) == before.limit_of(other)
   }
 }
+
+spec fn Budgets.can_afford(self, accounts: Accounts, budget: Budget, copies: Int) -> Bool {
+  @limit_of(budget) is not some(limit) or accounts.spent_under(budget) + copies <= limit
+}
+
+// Whether no partner has cost any tenant more than its cap or its cover, even counting holds.
+pub spec fn Budgets.are_kept(self, accounts: Accounts) -> Bool {
+  every budget: Budget {
+    budget.partner == budget.payer or @can_afford(accounts, budget, 0)
+  }
+}
+
+// The kind of budget that's to pay for all the copies that one publish would make for `to`, if any.
+pub spec fn Budgets.kind_due(self, accounts: Accounts, from: Name, to: Name, copies: Int) -> Kind? {
+  if to == from or @can_afford(accounts, Budget { payer: from, kind: :cap, partner: to }, copies) {
+    :cap
+  } else if @can_afford(accounts, Budget { payer: to, kind: :cover, partner: from }, copies)
+      and accounts.can_afford(to, copies) {
+    :cover
+  } else {
+    none
+  }
+}
+
+// ## Who pays
+
+// The publisher's own allowance has no say here, so a cover can't rescue a publish that's over it.
+pub fn Budgets.choose(self, accounts: Accounts, from: Name, to: Name, copies: Size) -> Kind? {
+  claim result == @kind_due(accounts, from, to, copies)
+
+  if to == from { return :cap }
+  cap = @cap(from, to) else return :cap
+  if accounts.spent(Budget { payer: from, kind: :cap, partner: to }) + copies <= cap { return :cap }
+
+  cover = @covers.get((to, from)) else 0
+  fits_cover = accounts.spent(Budget { payer: to, kind: :cover, partner: from }) + copies <= cover
+  if fits_cover and accounts.has_room(to, copies) { :cover } else { none }
+}
+
+// ## Setting and listing them
 
 // What's spent can't be taken back, so the limit is never below that. Returns the new limit.
 pub fn Budgets.set(edit self, accounts: Accounts, budget: Budget, wanted: Count) -> Count {
@@ -58,7 +102,7 @@ pub fn Budgets.remove_cap(edit self, payer: Name, partner: Name) {
   claim succeeds == ((old self).limit_of(budget) is not none)
   claim @limit_of(budget) is none and @keeps_others(old self, budget)
 
-  if @caps.get((payer, partner)) is not some(some(_)) { fail Refusal.missing }
+  if @cap(payer, partner) is none { fail Refusal.missing }
   @caps.put((payer, partner), none)
 }
 

@@ -1,6 +1,8 @@
 // Caps and covers, against the real main.
-import server/scenarios { main_host, power_loss, start }
-import ./scene { add_tenant, confirm, publish, send, with_broker }
+import server/scenarios { close, main_host, power_loss, start, wait }
+import ./scene {
+  add_tenant, confirm, message, publication, publish, receive, send, usage, with_broker,
+}
 
 with scenarios
 
@@ -21,6 +23,19 @@ fn share_with(partner: Str) {
 fn set(connection: Str, line: Str, limit: Int) { expect send(connection, line) == "OK {limit}\n" }
 
 fn budgets(connection: Str) -> Text { send(connection, "BUDGETS").lines()[1..].join(", ") }
+
+// Has the shop publish these numbers at once, and expects each to make that many copies.
+fn order(numbers: [Int], copies: [Int]) {
+  requests = numbers.map(number => publication("o", "{number}"))
+  expect send("shop", requests.join("\n")) == copies.map(count => "OK {count}\n").join("")
+}
+
+// The copies of those publishes, as a subscriber gets them.
+fn orders(numbers: [Int]) -> Text {
+  numbers.map(number => message("shop", "o", "{number}")).join("")
+}
+
+const gap = "GAP shop\n"
 
 test "a cap or a cover needs another tenant that exists, and a number that ALLOW would take" {
   with_broker(() => {
@@ -82,5 +97,140 @@ test "changing caps and covers on a full disk leaves its reserve for withdrawals
     start([])
     confirm("shop again", "LOGIN shop {shop}")
     expect budgets("shop again") == "cap bolt 1000 0, cover bolt 1000 0"
+  })
+}
+
+test "a partner's copies stop at the cap, and each of its clients is told once for each run" {
+  with_broker(() => {
+    join("shop", 100, ["sam"])
+    bolt = join("bolt", 100, ["bo", "bea", "ben"])
+    share_with("bolt")
+    set("shop", "CAP bolt 7", 7)
+    order([1, 2, 3, 4], copies: [4, 4, 1, 1])
+    for client in ["bo", "bea", "ben"] { expect receive(client) == orders([1, 2]) + gap }
+    expect usage("shop") == "allowance 100, used 10, held 0, to bolt 6, to shop 4"
+    expect budgets("shop") == "cap bolt 7 6"
+
+    for client in ["bea", "ben"] { confirm(client, "UNSUB o") }
+    order([5, 6], copies: [2, 1])
+    expect receive("bo") == orders([5]) + gap
+
+    for line in ["LOGIN bolt {bolt}", "SUB o"] { confirm("new", line) }
+    order([7], copies: [1])
+    expect receive("new") == gap and receive("bo") == ""
+  })
+}
+
+test "past the cap a partner pays, for as long as both its cover and its allowance last" {
+  with_broker(() => {
+    join("shop", 100, [])
+    join("bolt", 5, ["bo", "bea"])
+    share_with("bolt")
+    set("shop", "CAP bolt 3", 3)
+    set("bolt", "COVER shop 100", 100)
+    order([1, 2, 3, 4], copies: [2, 2, 2, 0])
+    for client in ["bo", "bea"] { expect receive(client) == orders([1, 2, 3]) + gap }
+    expect usage("shop") == "allowance 100, used 2, held 0, to bolt 2"
+    expect usage("bolt") == "allowance 5, used 4, held 0, from shop 4"
+    expect budgets("bolt") == "cover shop 100 4"
+
+    set("operator", "ALLOW bolt 100", 100)
+    order([5], copies: [2])
+    set("bolt", "COVER shop 0", 6)
+    order([6], copies: [0])
+    for client in ["bo", "bea"] { expect receive(client) == orders([5]) + gap }
+  })
+}
+
+test "a cover doesn't rescue a publish that's over its publisher's allowance" {
+  with_broker(() => {
+    join("shop", 1, ["sam", "sue"])
+    for (partner, subscriber) in [("bolt", "bo"), ("cog", "cy")] {
+      join(partner, 100, [subscriber])
+      share_with(partner)
+      set("shop", "CAP {partner} 0", 0)
+    }
+
+    set("bolt", "COVER shop 10", 10)
+    expect publish("shop", "o", "1") == "ERR allowance\n"
+    for client in ["sam", "sue", "bo", "cy"] { expect receive(client) == "" }
+    for tenant in ["shop", "bolt", "cog"] { expect usage(tenant).ends_with("used 0, held 0") }
+
+    for client in ["sam", "sue"] { confirm(client, "UNSUB o") }
+    set("operator", "ALLOW shop 0", 0)
+    order([2], copies: [1])
+    expect receive("bo") == orders([2]) and receive("cy") == gap
+    expect usage("bolt") == "allowance 100, used 1, held 0, from shop 1"
+
+    confirm("shop", "UNCAP cog")
+    set("cog", "COVER shop 10", 10)
+    expect publish("shop", "o", "3") == "ERR allowance\n"
+  })
+}
+
+test "a waiting copy counts as spent by its payer, until it's dropped" {
+  with_broker(() => {
+    join("shop", 100, [])
+    join("bolt", 100, ["bo", "bea"])
+    share_with("bolt")
+    set("shop", "CAP bolt 2", 2)
+    set("bolt", "COVER shop 2", 2)
+    main_host().edit_disk(disk => disk.free_bytes = 0)
+    order([1, 2, 3], copies: [2, 2, 0])
+    for tenant in ["shop", "bolt"] { expect usage(tenant) == "allowance 100, used 0, held 2" }
+
+    close("bea")
+    wait(5s)
+    for tenant in ["shop", "bolt"] { expect usage(tenant) == "allowance 100, used 0, held 1" }
+    expect budgets("shop") == "cap bolt 2 1" and budgets("bolt") == "cover shop 2 1"
+    order([4, 5], copies: [1, 1])
+
+    main_host().edit_disk(disk => disk.free_bytes = 1 << 30)
+    wait(5s)
+    expect receive("bo") == orders([1, 2]) + gap + orders([4, 5])
+    expect usage("shop") == "allowance 100, used 2, held 0, to bolt 2"
+    expect usage("bolt") == "allowance 100, used 2, held 0, from shop 2"
+  })
+}
+
+test "a cap counts what was paid before it was set, and budgets outlast an export and a crash" {
+  with_broker(() => {
+    shop = join("shop", 100, [])
+    bolt = join("bolt", 100, ["bo"])
+    share_with("bolt")
+    order([1, 2, 3, 4, 5], copies: [1, 1, 1, 1, 1])
+    set("shop", "CAP bolt 0", 5)
+    set("bolt", "COVER shop 3", 3)
+    order([6], copies: [1])
+    confirm("shop", "UNEXPORT bolt o")
+    order([7], copies: [0])
+    expect receive("bo") == orders([1, 2, 3, 4, 5, 6])
+
+    power_loss()
+    start([])
+    confirm("shop again", "LOGIN shop {shop}")
+    confirm("bolt again", "LOGIN bolt {bolt}")
+    expect budgets("shop again") == "cap bolt 5 5" and budgets("bolt again") == "cover shop 3 1"
+  })
+}
+
+test "what two tenants pay for each other's messages is kept apart in each direction" {
+  with_broker(() => {
+    join("shop", 100, ["sam"])
+    join("bolt", 100, ["bo"])
+    share_with("bolt")
+    confirm("bolt", "EXPORT shop p")
+    confirm("shop", "IMPORT bolt p o")
+    set("shop", "COVER bolt 5", 5)
+    set("shop", "CAP bolt 9", 9)
+    set("bolt", "CAP shop 1", 1)
+    order([1], copies: [2])
+    for _ in 0..3 { expect publish("bolt", "p", "x") == "OK 1\n" }
+
+    expect send("shop", "USAGE")
+      == "OK 6\nallowance 100\nused 4\nheld 0\nto bolt 1\nto shop 1\nfrom bolt 2\n"
+    expect send("shop", "BUDGETS") == "OK 2\ncap bolt 9 1\ncover bolt 5 2\n"
+    expect usage("bolt") == "allowance 100, used 1, held 0, to shop 1"
+    expect budgets("bolt") == "cap shop 1 1"
   })
 }

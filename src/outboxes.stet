@@ -224,6 +224,11 @@ pub spec fn Outboxes.is_waiting(self, client: ClientId, item: Item) -> Bool {
   any key: CopyKey { @is_at(client, key, item) }
 }
 
+// How many copies are waiting, without the gaps.
+pub spec fn Outboxes.copy_count(self) -> Int {
+  @copies.sum(item => if item is :gap(_) { 0 } else { 1 })
+}
+
 // How many more of the payer's copies are waiting than `before`.
 pub spec fn Outboxes.gained(self, before: Outboxes, payer: Name) -> Int {
   @copies.sum(item => if item.is_paid_by(payer) { 1 } else { 0 })

@@ -12,7 +12,7 @@ pub type Refusal =
   | missing  // What the request names doesn't exist.
   | exists  // A tenant already has that name.
   | many  // The tenant has as many connections, subscriptions or agreements as it may.
-  | allowance  // The publish would make more copies than its tenant has left.
+  | allowance  // The copies that fall to the publisher are more than it has left.
   | unavailable  // The broker can't do that just now, as when its disk is full.
 
 pub fn Refusal.ends_connection(self) -> Bool {

@@ -57,12 +57,19 @@ pub State is saved_state.Stored {
         after.accounts.are_within_allowances()
       }
 
+      // Whatever a partner does, it never costs a tenant more than its cap or its cover.
+      proved require if before.budgets.are_kept(before.accounts) {
+        after.budgets.are_kept(after.accounts)
+      }
+
       proved require if before.outboxes.are_addressed() { after.outboxes.are_addressed() }
     }
   }
 }
 
 pub proof fn starts_within_allowances() { claim State {}.accounts.are_within_allowances() }
+
+pub proof fn starts_within_budgets() { claim State {}.budgets.are_kept(State {}.accounts) }
 
 pub proof fn starts_addressed() { claim State {}.outboxes.are_addressed() }
 
