@@ -19,6 +19,9 @@ table Step      | weight: Int {
   deliver       | 3
   reconnect     | 1
   allow         | 1
+  cap           | 2
+  uncap         | 1
+  cover         | 2
 }
 
 const ample_memory = 4 << 30
@@ -111,7 +114,29 @@ fn World.take_step(edit self, step: Step, serial: Int) {
       @model.allowances[tenant] = max(wanted, @model.used(tenant) + @model.held(tenant))
       _ = @state.accounts.set_allowance(tenant, wanted)
     }
+    :cap => {
+      spent = @model.spent(tenant, tenant, partner)
+      limit = @check_budget(Budget { payer: tenant, kind: :cap, partner }, spent)
+      @model.caps[(tenant, partner)] = limit
+    }
+    :uncap => if @model.caps.swap_remove((tenant, partner)) is none {
+      expect @state.budgets.remove_cap(tenant, partner) fails :missing
+    } else {
+      @state.budgets.remove_cap(tenant, partner)
+    }
+    :cover => {
+      spent = @model.spent(tenant, partner, tenant)
+      limit = @check_budget(Budget { payer: tenant, kind: :cover, partner }, spent)
+      @model.covers[(tenant, partner)] = limit
+    }
   }
+}
+
+// Sets a limit that's close to what's spent, and returns it.
+fn World.check_budget(edit self, budget: Budget, spent: Int) -> Int {
+  wanted = @pick([0, spent + 1, spent + 2, spent + 5])
+  expect @state.budgets.set(@state.accounts, budget, wanted) == max(wanted, spent)
+  max(wanted, spent)
 }
 
 fn World.check_publish(edit self, from: Str, name: Str, payload: Str) {
@@ -142,22 +167,25 @@ fn World.check_cut_offs(edit self, payload: Str) {
 
 // Payloads count up, so they show the order. One message's several names may come in any order.
 fn World.check_delivery(edit self, client: Client) {
-  expected = @model.deliver(client).map(sent => (sent.payload, sent.from, sent.topic))
+  expected = @model.deliver(client).map(sent => {
+    if sent.payer is none { ("gap", sent.from, "") } else { (sent.payload, sent.from, sent.topic) }
+  })
+
   var handed = hand_over(edit @state, id_of(client), Pace())
   while @memory < ample_memory and @state.outboxes.has_waiting(id_of(client)) {
     handed.append(hand_over(edit @state, id_of(client), Pace()))
   }
 
-  actual: List<(Text, Text, Text)> = handed.map(item => {
-    :message(sent, _) = item else panic("every copy is paid for")
-    (sent.payload.utf8_lossy(), "{sent.from}", sent.topic_text)
+  actual: List<(Text, Text, Text)> = handed.map(item => match item {
+    :message(sent, _) => (sent.payload.utf8_lossy(), "{sent.from}", sent.topic_text)
+    :gap(from) => ("gap", "{from}", "")
   })
 
-  expect actual.map(sent => sent.0).is_sorted()
+  expect actual.map(sent => (sent.0, sent.1)) == expected.map(sent => (sent.0, sent.1))
   expect actual.sorted() == expected.sorted()
 }
 
-fn play(seed: Int, memory: Size) -> World {
+fn play(seed: Int, memory: Size, has_budgets: Bool = false) -> World {
   var world = World { rng: random.new(seed), memory }
   for tenant in tenants {
     world.state.accounts.open(tenant)
@@ -166,11 +194,22 @@ fn play(seed: Int, memory: Size) -> World {
     }
   }
 
-  steps = Step.all.flat_map(step => List.filled(step.weight, step))
+  // Budgets only matter where much is shared.
+  if has_budgets {
+    for _ in 0..10 {
+      for step in [Step.subscribe, :add_export, :add_import] { world.take_step(step, 0) }
+    }
+  }
+
+  steps = Step.all
+    .filter(step => has_budgets or step is not :cap | :uncap | :cover)
+    .flat_map(step => List.filled(step.weight, step))
   for serial in 0..300 {
     world.take_step(world.pick(steps), serial)
     for tenant in tenants {
       expect world.state.accounts.statement(tenant) == world.model.statement(tenant, tenants)
+      expect world.state.budgets.listed(world.state.accounts, tenant)
+        == world.model.budgets(tenant, tenants)
     }
   }
 
@@ -194,6 +233,19 @@ test "a client is cut off just when its backlog and its tenant's say so, as the 
   var cut_offs = 0
   for seed in 0..40 { cut_offs += play(seed, memory: 128_000).cut_offs }
   expect cut_offs > 100
+}
+
+test "the broker agrees with the model on who pays, and on where the gaps are" {
+  set_time_limit(120s)
+  var covered = 0, gaps = 0, cut_offs = 0
+  for seed in 0..150 {
+    world = play(seed, if seed < 100 { ample_memory } else { 128_000 }, has_budgets: true)
+    covered += world.model.delivered.count(sent => sent.payer is some(payer) and payer != sent.from)
+    gaps += world.model.delivered.count(sent => sent.payer is none)
+    cut_offs += world.cut_offs
+  }
+
+  expect covered > 200 and gaps > 300 and cut_offs > 100
 }
 
 test "a client that takes several steps to clear up gets no copies meanwhile" {

@@ -4,7 +4,9 @@
 
 pub data Client { tenant: Text, number: Int }
 pub data Import { to: Text, from: Text, pattern: Text, template: Text }
-pub data Waiting { client: Client, from: Text, topic: Text, payload: Text }
+
+// A copy, or a gap if it has no payer. A gap's payload only says which publish it came from.
+pub data Waiting { client: Client, from: Text, topic: Text, payload: Text, payer: Text? = none }
 
 pub data Model {
   allowances: Map<Text, Int> = Map(),
@@ -14,6 +16,9 @@ pub data Model {
   waiting: List<Waiting> = [],
   delivered: List<Waiting> = [],
   cut_off: Set<Client> = Set(),
+  caps: Map<(Text, Text), Int> = Map(),  // by payer and partner
+  covers: Map<(Text, Text), Int> = Map(),
+  history: List<Waiting> = [],  // all that's been made for the clients that are still connected
 }
 
 fn parts(text: Str) -> List<Text> { text.split('.').map(part => copy part) }
@@ -61,9 +66,28 @@ fn Import.name_for(self, topic: [Text]) -> Text {
     .join(".")
 }
 
-pub fn Model.used(self, tenant: Str) -> Int { @delivered.count(sent => sent.from == tenant) }
+pub fn Model.used(self, tenant: Str) -> Int { @delivered.count(sent => sent.payer == tenant) }
 
-pub fn Model.held(self, tenant: Str) -> Int { @waiting.count(unsent => unsent.from == tenant) }
+pub fn Model.held(self, tenant: Str) -> Int { @waiting.count(unsent => unsent.payer == tenant) }
+
+fn Model.left(self, tenant: Str) -> Int {
+  (@allowances.get(tenant) else 0) - @used(tenant) - @held(tenant)
+}
+
+fn count_paid(copies: [Waiting], payer: Str, from: Str, to: Str) -> Int {
+  copies.count(made => made.payer == payer and made.from == from and made.client.tenant == to)
+}
+
+pub fn Model.spent(self, payer: Str, from: Str, to: Str) -> Int {
+  count_paid(@delivered, payer, from, to) + count_paid(@waiting, payer, from, to)
+}
+
+fn Model.payer(self, from: Text, to: Text, copies: Int) -> Text? {
+  cap = @caps.get((from, to)) else return from
+  if @spent(from, from, to) + copies <= cap { return from }
+  cover = @covers.get((to, from)) else 0
+  if @spent(to, from, to) + copies <= cover and copies <= @left(to) { to } else { none }
+}
 
 // Returns the number of copies, or none if the publish is refused.
 pub fn Model.publish(edit self, from: Str, topic: Str, payload: Str) -> Int? {
@@ -87,9 +111,21 @@ pub fn Model.publish(edit self, from: Str, topic: Str, payload: Str) -> Int? {
     }
   }
 
-  if @used(from) + @held(from) + copies.size > (@allowances.get(from) else 0) { return none }
-  @waiting.extend(copies)
-  copies.size
+  settled = copies.map(due => {
+    together = copies.count(other => other.client.tenant == due.client.tenant)
+    Waiting { ..due, payer: @payer(from, due.client.tenant, together) }
+  })
+
+  if settled.count(due => due.payer == from) > @left(from) { return none }
+
+  for due in settled {
+    last = @history.last_where(made => made.client == due.client and made.from == from)
+    if due.payer is none and last is some(Waiting { payer: none, .. }) { continue }
+    @waiting.push(due)
+    @history.push(due)
+  }
+
+  settled.count(due => due.payer is not none)
 }
 
 pub fn Model.deliver(edit self, client: Client) -> List<Waiting> {
@@ -100,15 +136,21 @@ pub fn Model.deliver(edit self, client: Client) -> List<Waiting> {
 }
 
 // Each copy has a small cost of its own.
-fn Waiting.cost(self) -> Int { 256 + parts(@topic).sum(word => word.size) }
+fn Waiting.cost(self) -> Int {
+  if @payer is none { 256 } else { 256 + parts(@topic).sum(word => word.size) }
+}
+
+fn Waiting.body(self) -> Text {
+  if @payer is none { "" } else { @payload }
+}
 
 // Whether a client is too far behind when these copies are waiting. No two publishes may have the
 // same payload.
 pub fn is_behind(client: Client, waiting: [Waiting], memory: Int, connections: Int) -> Bool {
   own = waiting.filter(unsent => unsent.client == client)
   all = waiting.filter(unsent => unsent.client.tenant == client.tenant)
-  own_backlog = own.sum(unsent => unsent.cost() + unsent.payload.size)
-  payloads = Set.of(all.map(unsent => unsent.payload)).keys()
+  own_backlog = own.sum(unsent => unsent.cost() + unsent.body().size)
+  payloads = Set.of(all.map(unsent => unsent.body())).keys()
   tenant_backlog = all.sum(unsent => unsent.cost()) + payloads.sum(payload => payload.size)
 
   share = memory / 16
@@ -119,6 +161,7 @@ pub fn is_behind(client: Client, waiting: [Waiting], memory: Int, connections: I
 pub fn Model.leave(edit self, client: Client) {
   @cut_off.swap_remove(client)
   @waiting.retain(unsent => unsent.client != client)
+  @history.retain(made => made.client != client)
   @subscriptions.retain(((subscriber, _)) => subscriber != client)
 }
 
@@ -130,8 +173,32 @@ pub fn Model.statement(self, tenant: Str, tenants: [Text]) -> List<Text> {
     "held {@held(tenant)}",
   ]
   for receiver in tenants {
-    copies = @delivered.count(sent => sent.from == tenant and sent.client.tenant == receiver)
+    copies = count_paid(@delivered, tenant, tenant, receiver)
     if copies > 0 { lines.push("to {receiver} {copies}") }
+  }
+
+  for publisher in tenants {
+    copies = count_paid(@delivered, tenant, publisher, tenant)
+    if publisher != tenant and copies > 0 { lines.push("from {publisher} {copies}") }
+  }
+
+  lines
+}
+
+// The reply to BUDGETS. `tenants` has to be sorted.
+pub fn Model.budgets(self, tenant: Text, tenants: [Text]) -> List<Text> {
+  var lines = List<Text>()
+  for to in tenants {
+    if @caps.get((tenant, to)) is some(cap) {
+      lines.push("cap {to} {cap} {@spent(tenant, tenant, to)}")
+    }
+  }
+
+  for from in tenants {
+    cover = @covers.get((tenant, from)) else 0
+    if cover > 0 {
+      lines.push("cover {from} {cover} {@spent(tenant, from, tenant)}")
+    }
   }
 
   lines
