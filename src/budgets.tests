@@ -1,7 +1,9 @@
 // Caps and covers, against the real main.
+import tasks
 import server/scenarios { close, main_host, power_loss, start, wait }
 import ./scene {
-  add_tenant, confirm, message, publication, publish, receive, send, usage, with_broker,
+  add_tenant, confirm, message, publication, publish, receive, send, sign_in_operator, usage,
+  with_broker,
 }
 
 with scenarios
@@ -232,5 +234,85 @@ test "what two tenants pay for each other's messages is kept apart in each direc
     expect send("shop", "BUDGETS") == "OK 2\ncap bolt 9 1\ncover bolt 5 2\n"
     expect usage("bolt") == "allowance 100, used 1, held 0, to shop 1"
     expect budgets("bolt") == "cap shop 1 1"
+  })
+}
+
+test "publishers that race with a lowered cap and cover cost nobody more than was confirmed" {
+  with_broker(() => {
+    add_tenant("shop", 100, ["shop", "sam", "sue"])
+    join("bolt", 100, ["bo"])
+    share_with("bolt")
+    set("shop", "CAP bolt 2", 2)
+    set("bolt", "COVER shop 2", 2)
+
+    (_, cap_reply, cover_reply) = simulate(
+      only: [],
+      () => tasks.all(
+        () => tasks.map(["sam", "sue"], client => for _ in 0..3 { _ = publish(client, "o", "1") }),
+        () => send("shop", "CAP bolt 1"),
+        () => send("bolt", "COVER shop 1"),
+      ),
+    )
+
+    expect [cap_reply, cover_reply].all(reply => reply is "OK 1\n" | "OK 2\n")
+    (cap, cover) =
+      (if cap_reply == "OK 1\n" { 1 } else { 2 }, if cover_reply == "OK 1\n" { 1 } else { 2 })
+    expect receive("bo") == orders([1]).repeat(cap + cover) + gap
+    expect usage("shop") == "allowance 100, used {cap}, held 0, to bolt {cap}"
+    expect usage("bolt") == "allowance 100, used {cover}, held 0, from shop {cover}"
+  })
+}
+
+test "a partner's own publish and a copy that it covers can't both have the last of its allowance" {
+  with_broker(() => {
+    join("shop", 100, [])
+    join("bolt", 1, ["bo"])
+    share_with("bolt")
+    set("shop", "CAP bolt 0", 0)
+    set("bolt", "COVER shop 9", 9)
+
+    replies =
+      simulate(only: [], () => tasks.map(["shop", "bolt"], client => publish(client, "o", "1")))
+    if replies[0] == "OK 1\n" {
+      expect replies[1] == "ERR allowance\n" and receive("bo") == orders([1])
+      expect usage("bolt") == "allowance 1, used 1, held 0, from shop 1"
+    } else {
+      expect replies == ["OK 0\n", "OK 1\n"] and receive("bo") == message("bolt", "o", "1") + gap
+      expect usage("bolt") == "allowance 1, used 1, held 0, to bolt 1"
+    }
+  })
+}
+
+test "whatever fails, no copy goes out free, and none is charged past a cap or a cover" {
+  with_broker(() => {
+    join("shop", 100, [])
+    join("bolt", 100, ["bo"])
+    share_with("bolt")
+    set("shop", "CAP bolt 1", 1)
+    set("bolt", "COVER shop 1", 1)
+
+    var received = simulate(() => {
+      var text = ""
+      for _ in 0..3 {
+        _ = publish("shop", "o", "1")
+        text += receive("bo")
+      }
+
+      text
+    })
+
+    wait(10s)
+    received += receive("bo")
+    power_loss()
+    start([])
+    sign_in_operator("again")
+    charged = [("shop", "to bolt"), ("bolt", "from shop")].count(((tenant, line)) => {
+      statement = usage(tenant, operator: "again")
+      is_charged = statement == "allowance 100, used 1, held 0, {line} 1"
+      expect is_charged or statement == "allowance 100, used 0, held 0"
+      is_charged
+    })
+
+    expect received.count(orders([1])) <= charged
   })
 }
