@@ -56,6 +56,10 @@ class Client:
         reply = await self.ask(request)
         assert reply == expected, (request[:60], reply)
 
+    async def listing(self, request):
+        count = int((await self.ask(request)).split()[1])
+        return [await self.replies.get() for _ in range(count)]
+
     def stall(self):
         """Stops reading, and keeps TCP from taking much off the broker's hands."""
         self.writer.get_extra_info("socket").setsockopt(socket.SOL_SOCKET, socket.SO_RCVBUF, 65_536)
@@ -99,8 +103,7 @@ class Broker:
 
     async def total(self, name, kind):
         """Returns a tenant's `used` or `held`."""
-        count = int((await self.operator.ask(f"USAGE {name}")).split()[1])
-        lines = [await self.operator.replies.get() for _ in range(count)]
+        lines = await self.operator.listing(f"USAGE {name}")
         return int(dict(line.split() for line in lines[:3])[kind])
 
 
