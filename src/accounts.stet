@@ -15,6 +15,9 @@ pub data Account { allowance: Count = 0, used: Count = 0 }
 pub type Kind = cap | cover
 pub data Budget { payer: Name, kind: Kind, partner: Name }
 
+// A number of copies under each of several budgets.
+pub type Bill = Map<Budget, Size>
+
 // A number of copies for each payer and partner.
 type Tally<In: store.Place<Count>> = store.Table<(Name, Name), Count, In>
 
@@ -56,6 +59,10 @@ pub spec fn Accounts.held_under(self, budget: Budget) -> Int {
 
 pub spec fn Accounts.spent_under(self, budget: Budget) -> Int {
   @used_under(budget) + @held_under(budget)
+}
+
+pub spec fn total_for(payer: Name, bill: Bill) -> Int {
+  bill.entry_list().sum(entry => if entry.key.payer == payer { entry.value } else { 0 })
 }
 
 pub spec fn Accounts.can_afford(self, tenant: Name, copies: Int) -> Bool {
@@ -167,10 +174,17 @@ pub fn Accounts.set_allowance(edit self, tenant: Name, wanted: Count) -> Count {
 // ## Paying for copies
 
 // The caller has found room for them.
-pub fn Accounts.hold(edit self, budget: Budget, copies: Size) {
-  claim @differ_only_in_holds(old self) and @holds_moved(old self, budget, copies)
+pub fn Accounts.hold(edit self, bill: Bill) {
+  claim @differ_only_in_holds(old self)
+  claim every tenant: Name {
+    @held_by(tenant) == (old self).held_by(tenant) + total_for(tenant, bill)
+  }
 
-  @move_hold(budget, copies)
+  claim every budget: Budget {
+    @held_under(budget) == (old self).held_under(budget) + (bill.get(budget) else 0)
+  }
+
+  for budget, copies in bill { @move_hold(budget, copies) }
 }
 
 // Writes the tenant's account as it is, which takes disk space but no memory.
@@ -180,15 +194,53 @@ pub fn Accounts.save_again(edit self, tenant: Name) {
   @tenants.put(tenant, @of(tenant))
 }
 
-pub fn Accounts.release(edit self, budget: Budget, copies: Size) {
-  claim @differ_only_in_holds(old self) and @holds_moved(old self, budget, -copies)
+pub fn Accounts.release(edit self, bill: Bill) {
+  claim @differ_only_in_holds(old self)
+  claim every tenant: Name {
+    @held_by(tenant) == (old self).held_by(tenant) - total_for(tenant, bill)
+  }
 
-  @move_hold(budget, -copies)
+  claim every budget: Budget {
+    @held_under(budget) == (old self).held_under(budget) - (bill.get(budget) else 0)
+  }
+
+  for budget, copies in bill { @move_hold(budget, -copies) }
 }
 
-pub fn Accounts.charge(edit self, budget: Budget, copies: Size) {
-  // The copies move from the payer's hold to its usage, and nobody else's account changes.
-  claim @holds_moved(old self, budget, -copies)
+pub fn Accounts.charge(edit self, bill: Bill) {
+  // The copies move from each payer's hold to its usage, and nobody else's account changes.
+  claim every tenant: Name {
+    @used_by(tenant) == (old self).used_by(tenant) + total_for(tenant, bill)
+      and @held_by(tenant) == (old self).held_by(tenant) - total_for(tenant, bill)
+      and @allowance_of(tenant) == (old self).allowance_of(tenant)
+  }
+
+  claim every budget: Budget {
+    @used_under(budget) == (old self).used_under(budget) + (bill.get(budget) else 0)
+      and @held_under(budget) == (old self).held_under(budget) - (bill.get(budget) else 0)
+  }
+
+  @release(bill)
+  for budget, copies in bill {
+    invariant every tenant: Name {
+      @used_by(tenant)
+          == (old self).used_by(tenant)
+            + total_for(tenant, bill)
+            - _rest.entry_list()
+              .sum(entry => if entry.key.payer == tenant { entry.value } else { 0 })
+        and @allowance_of(tenant) == (old self).allowance_of(tenant)
+    }
+
+    invariant every other: Budget {
+      @used_under(other)
+        == (old self).used_under(other) + if _rest.has(other) { 0 } else { bill.get(other) else 0 }
+    }
+
+    @add_usage(budget, copies)
+  }
+}
+
+fn Accounts.add_usage(edit self, budget: Budget, copies: Size) {
   claim every tenant: Name {
     @used_by(tenant) == (old self).used_by(tenant) + if tenant == budget.payer { copies } else { 0 }
       and @allowance_of(tenant) == (old self).allowance_of(tenant)
@@ -198,7 +250,6 @@ pub fn Accounts.charge(edit self, budget: Budget, copies: Size) {
     @used_under(other) == (old self).used_under(other) + if other == budget { copies } else { 0 }
   }
 
-  @release(budget, copies)
   account = @of(budget.payer)
   @tenants.put(budget.payer, Account { ..account, used: account.used + copies })
   match budget.kind {
@@ -207,17 +258,15 @@ pub fn Accounts.charge(edit self, budget: Budget, copies: Size) {
   }
 }
 
-// Whether this budget and its payer hold that many more than `before`, and all others the same.
-spec fn Accounts.holds_moved(self, before: Accounts, budget: Budget, copies: Int) -> Bool {
-  (every tenant: Name {
-    @held_by(tenant) == before.held_by(tenant) + if tenant == budget.payer { copies } else { 0 }
-  })
-    and every other: Budget {
-      @held_under(other) == before.held_under(other) + if other == budget { copies } else { 0 }
-    }
-}
-
 fn Accounts.move_hold(edit self, budget: Budget, copies: Int) {
+  claim every tenant: Name {
+    @held_by(tenant) == (old self).held_by(tenant) + if tenant == budget.payer { copies } else { 0 }
+  }
+
+  claim every other: Budget {
+    @held_under(other) == (old self).held_under(other) + if other == budget { copies } else { 0 }
+  }
+
   @holds.put(budget.payer, @held(budget.payer) + copies)
   match budget.kind {
     :cap => add(edit @cap_holds, budget, copies)

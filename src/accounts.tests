@@ -9,9 +9,9 @@ test "usage lists what was published and then what was covered, each in order of
     (:cap, "bolt", 4),
   ] {
     budget = Budget { payer: "bolt", kind, partner }
-    all.hold(budget, used + 2)
-    all.charge(budget, used)
-    all.release(budget, 1)
+    all.hold(Map.of_pairs([(budget, used + 2)]))
+    all.charge(Map.of_pairs([(budget, used)]))
+    all.release(Map.of_pairs([(budget, 1)]))
   }
 
   expect all.statement("bolt").join(", ")

@@ -1,5 +1,5 @@
 // The life of a copy: it's made by a publish, and then handed over or dropped.
-import ./accounts { Budget, Kind }
+import ./accounts { Bill, Budget, total_for }
 import ./agreements { Address }
 import ./messages { Item, Message }
 import ./names { ClientId, Name }
@@ -7,11 +7,9 @@ import ./outboxes { CopyKey, is_for }
 import ./pace { Pace }
 import ./refusal { Refusal }
 import ./requests { Publication }
+import ./settling { count_for, Delivery, is_among, kind_for, post, settle }
 import ./state { State }
 import ./topics { Topic }
-
-// A copy that a publish will make, if someone pays for it.
-data Delivery { client: ClientId, message: Frozen<Message> }
 
 // Whether `message` is a true copy of a publication, under a name that the tenant `to` may see it
 // by.
@@ -48,16 +46,6 @@ spec fn is_new_gap(before: State, after: State, key: CopyKey) -> Bool {
   before.outboxes.copies.row(key) is none and after.outboxes.copies.row(key) is some(:gap(_))
 }
 
-// The kind of budget that's to pay for the tenant `to`'s part of the copies that are due, if any.
-spec fn kind_for(state: State, from: Name, due: [Delivery], to: Name) -> Kind? {
-  state.budgets.kind_due(
-    state.accounts,
-    from,
-    to,
-    due.count(delivery => delivery.client.tenant == to),
-  )
-}
-
 // Whether every key, agreement, cap and cover is as it was, so that none that's withdrawn has come
 // back.
 spec fn keeps_grants(before: State, after: State) -> Bool {
@@ -66,12 +54,17 @@ spec fn keeps_grants(before: State, after: State) -> Bool {
     and identical(after.budgets, before.budgets)
 }
 
-// Whether each tenant's hold has moved in step with the number of its copies that are waiting.
+// Whether each tenant's hold, and each budget's, has moved in step with its copies that are
+// waiting.
 spec fn holds_follow_copies(before: State, after: State) -> Bool {
-  every payer: Name {
+  (every payer: Name {
     after.accounts.held_by(payer) - before.accounts.held_by(payer)
       == after.outboxes.gained(before.outboxes, payer)
-  }
+  })
+    and every budget: Budget {
+      after.accounts.held_under(budget) - before.accounts.held_under(budget)
+        == after.outboxes.gained_under(before.outboxes, budget)
+    }
 }
 
 // Returns the number of copies that it made.
@@ -180,12 +173,33 @@ pub fn publish(edit state: State, from: Name, publication: Publication) -> Size 
   claim state.accounts.differ_only_in_holds((old state).accounts)
   claim every other: Name {
     is_covering = succeeds and kind_for(old state, from, due, other) == :cover
-    covered = if is_covering { due.count(delivery => delivery.client.tenant == other) } else { 0 }
+    covered = if is_covering { count_for(due, other) } else { 0 }
     other == from or state.accounts.held_by(other) == (old state).accounts.held_by(other) + covered
+  }
+
+  // Those count as spent under the publisher's cap, or the partner's cover.
+  claim if succeeds {
+    every to: Name {
+      if kind_for(old state, from, due, to) is some(kind) {
+        budget = if kind is :cap {
+          Budget { payer: from, kind, partner: to }
+        } else {
+          Budget { payer: to, kind, partner: from }
+        }
+
+        state.accounts.held_under(budget)
+          == (old state).accounts.held_under(budget) + count_for(due, to)
+      }
+    }
   }
 
   claim holds_follow_copies(old state, state)
   claim keeps_grants(old state, state) and identical(state.subscriptions, (old state).subscriptions)
+
+  // It takes nobody past a cap or a cover.
+  claim if (old state).budgets.are_kept((old state).accounts) {
+    state.budgets.are_kept(state.accounts)
+  }
 
   deliveries = plan(state, from, publication)
   items = settle(state, from, deliveries)
@@ -193,30 +207,9 @@ pub fn publish(edit state: State, from: Name, publication: Publication) -> Size 
     fail Refusal.allowance
   }
 
-  for budget, copies in count_by_budget(items) { state.accounts.hold(budget, copies) }
-  for at, delivery in deliveries { state.outboxes.push(delivery.client, items[at]) }
+  state.accounts.hold(bill_for(items))
+  post(edit state.outboxes, from, deliveries, items)
   items.count(item => item is :message(_, _))
-}
-
-// Decides who pays, and returns what each delivery comes to: a copy, or a gap if nobody will.
-fn settle(state: State, from: Name, deliveries: [Delivery]) -> List<Item> {
-  var counts = Map<Name, Size>(), kinds = Map<Name, Kind>()
-  for delivery in deliveries { counts.get_or_insert(delivery.client.tenant, 0) += 1 }
-  for to, copies in counts {
-    if state.budgets.choose(state.accounts, from, to, copies) is some(kind) { kinds[to] = kind }
-  }
-
-  deliveries.map(delivery => {
-    if kinds.get(delivery.client.tenant) is some(kind) {
-      Item.message(delivery.message, kind)
-    } else {
-      Item.gap(from)
-    }
-  })
-}
-
-spec fn is_among(deliveries: [Delivery], client: ClientId) -> Bool {
-  any delivery in deliveries { delivery.client == client }
 }
 
 fn plan(state: State, from: Name, publication: Publication) -> List<Delivery> {
@@ -343,6 +336,9 @@ pub fn hand_over(edit state: State, client: ClientId, pace: Pace) -> List<Item> 
   // It's handed something whenever a copy is waiting.
   claim if (old state).outboxes.has_any_for(client) { result.size > 0 }
 
+  // Sending a gap doesn't end its run of misses.
+  claim every other: ClientId { state.outboxes.keeps_runs((old state).outboxes, other) }
+
   // As many copies stop waiting as are handed over. They're its oldest, and nobody else's.
   claim state.outboxes.copies.size() == (old state).outboxes.copies.size() - result.size
   claim state.outboxes.lost_only_oldest((old state).outboxes, client)
@@ -351,7 +347,7 @@ pub fn hand_over(edit state: State, client: ClientId, pace: Pace) -> List<Item> 
   claim keeps_grants(old state, state) and identical(state.subscriptions, (old state).subscriptions)
 
   batch = state.outboxes.take_batch(client, pace)
-  for budget, copies in count_by_budget(batch) { state.accounts.charge(budget, copies) }
+  state.accounts.charge(bill_for(batch))
   batch
 }
 
@@ -368,6 +364,10 @@ pub fn leave(edit state: State, client: ClientId) -> Bool {
   claim result == (state.subscriptions.has_none(client) and state.outboxes.has_nothing_of(client))
 
   // Every other client keeps its own.
+  claim every other: ClientId {
+    other == client or state.outboxes.keeps_runs((old state).outboxes, other)
+  }
+
   claim state.subscriptions.keeps_others((old state).subscriptions, client)
   claim state.outboxes.lost_only_oldest((old state).outboxes, client)
 
@@ -379,14 +379,14 @@ pub fn leave(edit state: State, client: ClientId) -> Bool {
   claim state.subscriptions.size() >= (old state).subscriptions.size() - 50
 
   dropped = state.outboxes.drop_batch(client)
-  for budget, copies in count_by_budget(dropped) { state.accounts.release(budget, copies) }
+  state.accounts.release(bill_for(dropped))
 
   // A publish looks up the outbox of each subscriber, so that has to go last.
   is_unsubscribed = state.subscriptions.remove_batch(client)
   is_unsubscribed and state.outboxes.close_if_empty(client)
 }
 
-fn count_by_budget(items: [Item]) -> Map<Budget, Size> {
+fn bill_for(items: [Item]) -> Bill {
   claim every budget: Budget {
     (result.get(budget) else 0) == items.count(item => item.budget() == budget)
   }
@@ -401,8 +401,4 @@ fn count_by_budget(items: [Item]) -> Map<Budget, Size> {
   }
 
   counts
-}
-
-spec fn total_for(payer: Name, counts: Map<Budget, Size>) -> Int {
-  counts.entry_list().sum(entry => if entry.key.payer == payer { entry.value } else { 0 })
 }

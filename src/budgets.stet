@@ -34,7 +34,7 @@ spec fn Budgets.keeps_others(self, before: Budgets, budget: Budget) -> Bool {
   }
 }
 
-spec fn Budgets.can_afford(self, accounts: Accounts, budget: Budget, copies: Int) -> Bool {
+pub spec fn Budgets.can_afford(self, accounts: Accounts, budget: Budget, copies: Int) -> Bool {
   @limit_of(budget) is not some(limit) or accounts.spent_under(budget) + copies <= limit
 }
 

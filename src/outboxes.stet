@@ -1,6 +1,7 @@
 // The copies that are waiting for each client, and the gaps among them. It all ends with the
 // process, so it isn't saved.
 import server/store
+import ./accounts { Budget }
 import ./extras { Extras }
 import ./messages { Item }
 import ./names { ClientId, Name }
@@ -104,6 +105,15 @@ pub fn Outboxes.open(edit self, client: ClientId, slots: Int, memory: Size = ass
 // Cuts off a client that has gone, and removes and returns some of its copies. It's safe to repeat.
 pub fn Outboxes.drop_batch(edit self, client: ClientId) -> List<Item> {
   claim not @takes_copies(client)
+  claim every other: ClientId { other == client or @keeps_runs(old self, other) }
+  claim @lost_only_oldest(old self, client) and @copies.size() >= (old @copies).size() - 1_024
+  claim every payer: Name {
+    @gained(old self, payer) == -result.count(item => item.is_paid_by(payer))
+  }
+
+  claim every budget: Budget {
+    @gained_under(old self, budget) == -result.count(item => item.budget() == budget)
+  }
 
   outbox = @clients.get(key_of(client)) else return []
   @clients.put(key_of(client), Outbox { ..outbox, is_cut_off: true })
@@ -139,6 +149,11 @@ pub spec fn is_for(key: CopyKey, client: ClientId) -> Bool {
 // Whether the client has been given a gap from this publisher, and no copy since.
 pub spec fn Outboxes.is_in_gap(self, client: ClientId, from: Name) -> Bool {
   @open_gaps.row((client.tenant, client.number, from)) is not none
+}
+
+// Whether the client's runs of misses are just those that were open `before`.
+pub spec fn Outboxes.keeps_runs(self, before: Outboxes, client: ClientId) -> Bool {
+  every from: Name { @is_in_gap(client, from) == before.is_in_gap(client, from) }
 }
 
 pub spec fn Outboxes.has_nothing_of(self, client: ClientId) -> Bool {
@@ -179,6 +194,22 @@ pub fn Outboxes.push(edit self, client: ClientId, item: Item) {
 
   claim every payer: Name {
     @gained(old self, payer) == if item.is_paid_by(payer) { 1 } else { 0 }
+  }
+
+  claim every budget: Budget {
+    @gained_under(old self, budget) == if item.budget() == budget { 1 } else { 0 }
+  }
+
+  claim @copy_count() == (old self).copy_count() + if item is :gap(_) { 0 } else { 1 }
+  claim every other: ClientId {
+    every from: Name {
+      @is_in_gap(other, from)
+        == if other == client and from == item.from() {
+          item is :gap(_)
+        } else {
+          (old self).is_in_gap(other, from)
+        }
+    }
   }
 
   gap_key = (client.tenant, client.number, item.from())
@@ -233,6 +264,12 @@ pub spec fn Outboxes.copy_count(self) -> Int {
 pub spec fn Outboxes.gained(self, before: Outboxes, payer: Name) -> Int {
   @copies.sum(item => if item.is_paid_by(payer) { 1 } else { 0 })
     - before.copies.sum(item => if item.is_paid_by(payer) { 1 } else { 0 })
+}
+
+// The same, for the copies under one budget.
+pub spec fn Outboxes.gained_under(self, before: Outboxes, budget: Budget) -> Int {
+  @copies.sum(item => if item.budget() == budget { 1 } else { 0 })
+    - before.copies.sum(item => if item.budget() == budget { 1 } else { 0 })
 }
 
 pub spec fn Outboxes.has_any_for(self, client: ClientId) -> Bool {
@@ -312,11 +349,19 @@ fn Outboxes.take_oldest(edit self, client: ClientId, enough: Int) -> List<Item> 
     @gained(old self, payer) == -result.count(item => item.is_paid_by(payer))
   }
 
+  claim every budget: Budget {
+    @gained_under(old self, budget) == -result.count(item => item.budget() == budget)
+  }
+
   rows = @oldest(client, enough)
   for done, (key, _) in rows {
     invariant @copies.size() == (old @copies).size() - done
     invariant every payer: Name {
       @gained(old self, payer) == -rows[..done].count(row => row.1.is_paid_by(payer))
+    }
+
+    invariant every budget: Budget {
+      @gained_under(old self, budget) == -rows[..done].count(row => row.1.budget() == budget)
     }
 
     invariant every other: CopyKey {

@@ -23,13 +23,13 @@ test "a copy can't be made or dropped without its hold, and usage can't be forgo
   var published = copy start
   published.outboxes.push(client, :message(message, :cap))
   expect not keeps_rules(start, published)
-  published.accounts.hold(budget, 1)
+  published.accounts.hold(Map.of_pairs([(budget, 1)]))
   expect keeps_rules(start, published)
 
   var delivered = copy published
   _ = delivered.outboxes.take_batch(client, Pace())
   expect not keeps_rules(published, delivered)
-  delivered.accounts.charge(budget, 1)
+  delivered.accounts.charge(Map.of_pairs([(budget, 1)]))
   expect keeps_rules(published, delivered)
 
   expect not keeps_rules(delivered, start)
@@ -55,6 +55,6 @@ test "a covered copy has to be held by its receiver, and a gap by nobody" {
     Budget { payer: "acme", kind: :cap, partner: "bolt" },
     Budget { payer: "bolt", kind: :cover, partner: "acme" },
   )
-  published.accounts.hold(budget, 1)
+  published.accounts.hold(Map.of_pairs([(budget, 1)]))
   expect keeps_rules(start, published) == (budget.payer == "bolt")
 }
