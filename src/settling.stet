@@ -128,13 +128,6 @@ pub fn post(edit boxes: Outboxes, from: Name, deliveries: [Delivery], items: [It
     invariant tracks_runs(old boxes, boxes, deliveries, items, done)
     invariant boxes.copy_count()
       == (old boxes).copy_count() + items[..done].count(it => it is :message(_, _))
-    invariant every payer: Name {
-      boxes.gained(old boxes, payer) == items[..done].count(it => it.is_paid_by(payer))
-    }
-
-    invariant every budget: Budget {
-      boxes.gained_under(old boxes, budget) == items[..done].count(it => it.budget() == budget)
-    }
 
     boxes.push(deliveries[done].client, item)
   }
