@@ -1,12 +1,12 @@
 # Shared broker for tenants
-A message broker that gives each customer, or *tenant*, a private topic space. Two tenants can agree to share topics: one exports a wildcard pattern, and the other imports it under names of its own. Each tenant has an allowance, and pays one from it for each copy of its messages that a subscriber is sent. SPEC.md is the brief, and NOTES.md has the rules and the open questions.
+A message broker that gives each customer, or *tenant*, a private topic space. Two tenants can agree to share topics: one exports a wildcard pattern, and the other imports it under names of its own. Each tenant has an allowance, and pays one from it for each copy of its messages that a subscriber is sent. It can cap what a partner costs it, and the partner can pay for the rest. SPEC.md is the brief, and NOTES.md has the rules and the open questions.
 
 ## Running it
     stet build
     export TOKEN=$(python3 -c 'import secrets; print(secrets.token_hex(16))')
     OPERATOR_TOKENS=root:$TOKEN tmp/main --listen 127.0.0.1:7400 --data data
 
-`OPERATOR_TOKENS` is a list of `name:token` pairs, with commas between them. Tenants, keys, agreements and usage are saved in the data folder. Messages and subscriptions aren't saved. There's no TLS, so on a network that you don't trust, put a TLS proxy in front.
+`OPERATOR_TOKENS` is a list of `name:token` pairs, with commas between them. Tenants, keys, agreements, caps, covers and usage are saved in the data folder. Once a cap or a cover has been set, a broker from before those existed won't open it. Messages and subscriptions aren't saved. There's no TLS, so on a network that you don't trust, put a TLS proxy in front.
 
 Here the operator sets up two tenants, and one shares its orders with the other. Each column is a TCP connection, and `->` marks what the broker sends. `TOKEN` and the secrets stand for real ones.
 
@@ -45,6 +45,7 @@ A request is a line of words, which ends with LF or CR LF. The first has to be `
 | `OK …` | It's done, and on disk if it's something that is saved. A *listing* is `OK n` and then n lines |
 | `ERR reason` | It was refused, and nothing changed: `bad`, `missing`, `exists`, `many`, `allowance` or `unavailable` |
 | `MSG from topic size` | A copy of a message that the tenant `from` published. Then come that many bytes, and LF. It may arrive between any two replies |
+| `GAP from` | This client has missed copies from that tenant here, because nobody would pay for them. Another comes only after a copy from the same tenant. It's free, and may arrive between any two replies |
 | `BYE reason` | The connection is ending: `denied`, `revoked`, `slow`, `unknown`, `unframed`, `too_long`, `many`, `unavailable`, `full`, `idle` or `stopping` |
 
 src/refusal.stet explains the reasons, apart from the last two. If a connection ends before a reply, that request may or may not have happened.
@@ -52,11 +53,14 @@ src/refusal.stet explains the reasons, apart from the last two. If a connection 
 | A tenant's client | |
 |-|-|
 | `SUB pattern`, `UNSUB pattern` | Starts or ends one of this connection's subscriptions |
-| `PUB topic size` | Then come that many bytes, and a line ending. The reply is `OK` and the number of copies |
+| `PUB topic size` | Then come that many bytes, and a line ending. The reply is `OK` and the number of copies made, whoever pays |
 | `EXPORT tenant pattern`, `UNEXPORT …` | Offers those topics to that tenant, or withdraws the offer |
 | `IMPORT tenant pattern template`, `UNIMPORT …` | Takes those of that tenant's topics that it exports to this one, and renames them |
 | `AGREEMENTS` | Lists this tenant's exports and imports |
-| `USAGE` | Lists `allowance n`, `used n`, `held n` for the copies that are still waiting, and `to tenant n` for each tenant that the used ones went to |
+| `CAP tenant copies`, `UNCAP tenant` | Sets the most of this tenant's copies to that one that it will ever pay for, or removes the limit. The reply to `CAP` has the new limit, which is never below what's spent |
+| `COVER tenant copies` | The same for that tenant's copies to this one. It starts at 0 |
+| `BUDGETS` | Lists `cap tenant limit spent` for each cap, and then `cover tenant limit spent` for each cover above 0. *Spent* is what's used and held under it, even from before a cap was set |
+| `USAGE` | Lists `allowance n`, `used n`, and `held n` for the copies that are still waiting, of those that this tenant pays for. The used ones follow: `to tenant n` for each receiver of its own, and `from tenant n` for each publisher that it has covered |
 | `PING` | Replies `OK` |
 
 | An operator | |
@@ -67,6 +71,13 @@ src/refusal.stet explains the reasons, apart from the last two. If a connection 
 | `REVOKE tenant label`, `KEYS tenant` | Ends a key and the connections that signed in with it, or lists the labels |
 | `USAGE tenant` | The same as a client's |
 
+**Who pays.** All the copies that one publish would make for one partner go together:
+1. If they all fit under the publisher's cap for that partner, or it has none, the publisher pays.
+2. Otherwise, if they all fit both the partner's cover and its allowance, the partner pays.
+3. Otherwise none is made, and the clients that miss them are told by `GAP`. The publish goes on for everyone else.
+
+If the copies for the publisher's own clients and those under 1 don't all fit its allowance, the publish gets `ERR allowance`, and nothing happens for anyone.
+
 A **topic** is words with dots between them, and a word is printable ASCII other than space and `.*>$`. In a **pattern**, `*` stands for one word, and a last `>` for one or more. In a **template**, `$1` is what the pattern's first `*` matched, and so on, and a last `>` is what its `>` matched. A capture may be left out, but not used twice. A tenant's name or a key's label is 1 to 32 of `a-z`, `0-9` and `-`.
 
 | Limit | |
@@ -76,48 +87,52 @@ A **topic** is words with dots between them, and a word is printable ASCII other
 | A tenant's connections, subscriptions | 1,000, 10,000 |
 | All connections | One for each MiB of memory (`STET_MEMORY`, or the machine's), within three quarters of the limit on open files. The last eighth are for tenants that have fewer than 8, and the last 4 for operators |
 | A tenant's exports, and its imports | 64 for each partner, and 2,000 in all |
-| Copies waiting for one client | 32 MiB, counting each copy's payload and topic, and 256 bytes extra. Past that it's cut off as slow |
+| Copies waiting for one client | 32 MiB, counting each copy's payload and topic, and 256 bytes extra. A `GAP` counts as 256, here and below. Past that it's cut off as slow |
 | Copies waiting for one tenant | Its *share*, which is a sixteenth of the memory. Each copy counts its 256 bytes and its topic, and a payload counts once, however many copies of it are waiting. While a tenant has more than its share, a client is cut off past 256 KiB, or past the share divided by the tenant's connections if that's less |
 
 ## How sure it is
 **Proved,** taking the store and the other libraries on trust:
-- **Privacy.** Each copy that a publish makes has its payload and its publisher's name. It's either for that same tenant under the same topic, or it's for a tenant that the topic is exported to at that moment, under a name that one of that tenant's imports gives it. The lines of `AGREEMENTS` and `USAGE` come only from the client's own tenant.
-- **Agreements.** Making or withdrawing an export or an import changes that one term, and leaves all the others as they were, whoever's they are. Withdrawing one that exists removes it. A publish, a hand-over or a client's leaving changes no agreement, and no key.
-- **Delivery.** A publish that's accepted makes one copy for each agreed name that a client has a matching subscription to, unless that client has been cut off, and makes no others. A hand-over gives a client only copies that were made for it, and at least one if any is waiting. As many then stop waiting, and they're its oldest. A client's leaving doesn't touch another's copies.
-- **Subscriptions.** A `SUB` that's accepted records its pattern, unless the client has one that's written the same way. `UNSUB` ends that one, and a departure is finished only when the client has no subscriptions and no copies left. None of them touches any other subscription.
-- **Allowance.** A publish is refused for its allowance exactly when those copies don't all fit, and then it changes nothing. Otherwise it makes as many as it reports, and holds that many of its own tenant's allowance. No change takes a tenant over its allowance.
-- **Usage.** Handing copies over adds to each tenant's usage the number of them that it published, under the tenant that got them. Nothing else charges, a publish or a client's leaving changes nothing in any account but its hold, and usage never goes down.
+- **Privacy.** Each copy that a publish makes has its payload and its publisher's name. It's either for that same tenant under the same topic, or it's for a tenant that the topic is exported to at that moment, under a name that one of that tenant's imports gives it. The lines of `AGREEMENTS`, `BUDGETS` and `USAGE` come only from the client's own tenant.
+- **Agreements.** Making or withdrawing an export or an import changes that one term, and leaves all the others as they were, whoever's they are. Withdrawing one that exists removes it. A publish, a hand-over or a client's leaving changes no agreement, key, cap or cover.
+- **Delivery.** A publish that's accepted makes one copy for each agreed name that a client has a matching subscription to, unless that client has been cut off or nobody pays, and makes no others. A hand-over gives a client only copies and gaps that were made for it, and at least one if any is waiting. As many then stop waiting, and they're its oldest. A client's leaving doesn't touch another's copies.
+- **Subscriptions.** A `SUB` that's accepted records its pattern, unless the client has one that's written the same way. `UNSUB` ends that one, and a departure is finished only when the client has no subscriptions, copies or gaps left. None of them touches any other subscription.
+- **Allowance.** A publish is refused for its allowance exactly when the copies that fall to its own tenant don't all fit, and then it changes nothing. Otherwise it makes as many as it reports, and holds each from its payer's allowance. No change takes a tenant over its allowance.
+- **Caps and covers.** Each copy's payer is the one that the three rules above give. No change takes what a tenant has used and holds for a partner past its cap or its cover. Setting or removing one changes no other, and the new limit is the one asked for, or what's spent if that's more. A copy that's dropped stops counting as spent.
+- **Gaps.** A publish that's accepted makes a `GAP` for a client exactly when it would have had copies but nobody pays, and it has had no `GAP` from that publisher since its last copy from it. It makes just one, which names the publisher and costs nothing.
+- **Usage.** Handing copies over adds each one to its payer's usage, and nobody else's, under the tenant that got it or, if it's covered, the one that published it. Nothing else charges, a publish or a client's leaving changes nothing in any account but its hold, and usage never goes down.
 - **Keys.** A secret is at least 128 newly drawn bits. It opens a tenant exactly when its hash is that of one of the tenant's current keys. Revoking a key ends that one and no other.
-- **Acting for a tenant.** Each sign-in, publish, hand-over, `SUB`, `UNSUB` and change to an agreement follows a check, inside the same change, that a key of that tenant is current. Any other kind of change, apart from the operator's and a departure, also succeeds only if its client's key is found current.
+- **Acting for a tenant.** Each sign-in, publish, hand-over, `SUB`, `UNSUB` and change to an agreement, a cap or a cover follows a check, inside the same change, that a key of that tenant is current. Any other kind of change, apart from the operator's and a departure, also succeeds only if its client's key is found current.
 - **The operator.** The code that adds a tenant, sets an allowance, or makes or revokes a key runs only for a connection whose operator's token was accepted. A tenant is added exactly when its name is free.
 - **Room for others.** A sign-in leaves four of the broker's connections free of clients, and an eighth of them if its tenant already has 8. How many the broker has is only tested.
 - **When memory or disk is short.** A sign-in, a withdrawal, a revocation, a new allowance, a hand-over and a departure each ask for the store's reserve. A departure is cleared up in steps of at most 1,024 copies and 50 subscriptions. Whether that's enough is up to the store. Each is tested with the disk or the memory used up. Every hand-over follows a check that found room on the disk. That the check is right is only tested.
 
 The proofs begin at a request that has been read, and end at the copies that are handed to a connection. A new kind of change needs its own lines in src/main.stet to say which tenant it acts for, that it's the operator's alone, or that it asks for the reserve.
 
-**Checked on every change,** which is refused if it would break one: a tenant's allowance covers what it has used and holds, usage never goes down, and a tenant holds one for each of its copies that's waiting. The third is proved of a publish, a hand-over and a departure, but not of every change. A publish also stops if it meets an export from a tenant to itself, which `EXPORT` refuses to make.
+**Checked on every change,** which is refused if it would break one: a tenant's allowance covers what it has used and holds, usage never goes down, and a tenant holds one for each waiting copy that it pays for. The third is proved of a publish, a hand-over and a departure, but not of every change. A publish also stops if it meets an export from a tenant to itself, which `EXPORT` refuses to make.
 
 **Only tested:**
 - Reading requests, patterns and templates, writing replies and copies, and that each command is passed what its request said.
 - That a valid `SUB`, export or import is accepted, and that a listing leaves nothing out.
-- That a waiting copy leads to a hand-over, that copies arrive in order and none is sent twice, and when a slow client is cut off.
+- That a waiting copy leads to a hand-over, that copies and gaps arrive in order and none is sent twice, and when a slow client is cut off.
 - That a change which is queued behind a revocation sees it, and that a revoked client is signed out and gets no more answers.
-- That a tenant's other replies and refusals don't depend on what others do in private.
+- That a tenant's other replies and refusals don't depend on what others do in private. Past a cap, though, a publish's count shows whether the partner could pay.
 - That one tenant's backlog leaves memory for the others, and that a full disk's reserve is left for withdrawals.
 - That tenants take turns, and that a batch suits its reader's pace.
 - The limits and time limits, and what survives a crash, a bad disk or a shutdown.
 
-Routing, accounting and who is cut off are also compared with a plain model, and test/load.py runs the built program at its limits, beside a noisy tenant, and short of memory or connections. test/backlog.py runs it with subscribers that fall behind, and slow/backlog.py, which the gate doesn't run, has more such cases. test/catching_up.py has one read its backlog with the memory full, and test/turns.py has a `REVOKE` wait behind slow publishes, however they end.
+Routing, accounting, gaps and who is cut off are also compared with a plain model, and test/load.py runs the built program at its limits, beside a noisy tenant, and short of memory or connections. test/backlog.py runs it with subscribers that fall behind, and slow/backlog.py, which the gate doesn't run, has more such cases. test/budgets.py runs the widest capped publishes, and opens data from before there were budgets. test/catching_up.py has one read its backlog with the memory full, and test/turns.py has a `REVOKE` wait behind slow publishes, however they end.
 
 A copy's charge reaches the disk before the copy is written to its socket. So no copy goes out free, but if the broker crashes or a connection breaks, what was in flight has been charged and may not arrive. That's at most one batch for each subscriber, along with whatever TCP still held. A batch is about 256 KiB, or less for a tenant with many connections in a small broker. For a client that's behind it's up to half the backlog, but no more than that client has lately been reading in half a second, and a tenant's large batches come to about one more share at most. So a shutdown or a revocation normally leaves time for it to arrive. They can still cut one short if the client reads under 200 KB a second, has just slowed down, or gets a sudden burst before its pace has shown.
 
 While the disk is full, copies wait, so that the store's reserve is left for withdrawals. Before each batch the broker looks at the disk's free space, and under 64 MiB it makes a trial write, which takes one more sync. A batch that's already in line as the disk fills still goes out. So can up to 1,000 more if the disk reports space that it won't give, as under some quotas. The reserve has room for about 11,000.
 
+The broker remembers each `GAP` until its client gets a copy from that publisher, or leaves. That takes about 50 bytes, which no backlog counts.
+
 All tenants share one core, which delivers over 100,000 small copies a second. Their publishes take turns of 50 ms, however many connections each has. But their processor time has no quota, and a publish is never split: one that makes 64,000 copies, or tries 64 imported names on 10,000 subscriptions, holds up the others for a few tenths of a second. A publish counts toward its tenant's turn even if it's refused for lack of memory.
 
 ## The code
-- **broker.stet** is the heart: a publish, a hand-over and a departure, each as one change to the state.
-- **state.stet** has that state and the rules on every change. Its parts are **accounts**, **keyring**, **agreements**, **subscriptions**, **outboxes** and **turns**. **extras.stet** helps the outboxes to count a shared payload once.
+- **broker.stet** is the heart: a publish, a hand-over and a departure, each as one change to the state. **settling.stet** turns what a publish is due to make into paid copies and gaps.
+- **state.stet** has that state and the rules on every change. Its parts are **accounts**, **keyring**, **agreements**, **budgets**, **subscriptions**, **outboxes** and **turns**. **extras.stet** helps the outboxes to count a shared payload once.
 - **main.stet** has the claims about who may make each change.
-- **topics.stet** and **renaming.stet** have patterns and templates, and **messages.stet** has a message as it waits.
+- **topics.stet** and **renaming.stet** have patterns and templates, and **messages.stet** has a copy or a gap as it waits.
 - **talk.stet** signs a connection in, and passes it to **client.stet** or **operator.stet**. **requests.stet** and **wire.stet** read what they send, **pace.stet** sizes a client's batches, **headroom.stet** stops its deliveries while the disk is full, and **roster.stet** clears up after a client.
