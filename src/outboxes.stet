@@ -212,12 +212,15 @@ pub fn Outboxes.push(edit self, client: ClientId, item: Item) {
     }
   }
 
-  gap_key = (client.tenant, client.number, item.from())
-  match (item is :gap(_), @open_gaps.has(gap_key)) {
-    (true, true) => return
-    (true, false) => @open_gaps.insert(gap_key, true)
-    (false, true) => @open_gaps.remove(gap_key)
-    (false, false) => {}
+  match item {
+    :gap(from) => {
+      if @open_gaps.has((client.tenant, client.number, from)) { return }
+      @open_gaps.insert((client.tenant, client.number, from), true)
+    }
+    // There's usually no gap to end, and then a copy is spared the search.
+    :message(message, _) => if @open_gaps.size() > 0 {
+      @open_gaps.remove((client.tenant, client.number, message.from))
+    }
   }
 
   var outbox = @of(client)
