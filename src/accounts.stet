@@ -1,5 +1,6 @@
 // The tenants, and their allowances. A publish *holds* part of each payer's allowance, one for each
 // copy. That becomes *used* when the copy is handed over, or is released if the copy is dropped.
+// An allowance is for one period. What was used in a period that has closed is *billed*.
 import server/store
 import ./names { Name }
 import ./refusal { Refusal }
@@ -7,7 +8,8 @@ import ./refusal { Refusal }
 // A number of copies.
 pub type Count = Int where 0 <= it <= 1_000_000_000_000_000_000
 
-pub data Account { allowance: Count = 0, used: Count = 0 }
+// `allowance` and `used` are the current period's, and `earlier` is what all the closed ones used.
+pub data Account { allowance: Count = 0, used: Count = 0, earlier: Count = 0 }
 
 // A copy is paid for under its publisher's cap for the receiver, even if that has no limit, or else
 // under its receiver's cover for the publisher. A tenant's copies to itself count as the first
@@ -27,10 +29,14 @@ pub type Accounts {
   // The copies that these stand for are lost at a restart, so they aren't saved either.
   pub readonly holds: store.Table<Name, Count, store.Unsaved> = store.Table(),
   // What each tenant has used and holds under each of its caps, and then under each of its covers.
+  // Those don't renew, so a receipt counts all periods.
   receipts: Tally<store.InMemory> = store.Table(),
   cap_holds: Tally<store.Unsaved> = store.Table(),
   cover_receipts: Tally<store.InMemory> = store.Table(),
   cover_holds: Tally<store.Unsaved> = store.Table(),
+  // How much of each receipt has been billed. The rest is the current period's.
+  cap_billed: Tally<store.InMemory> = store.Table(),
+  cover_billed: Tally<store.InMemory> = store.Table(),
 }
 
 pub Accounts is store.Tables
@@ -137,9 +143,31 @@ pub fn Accounts.statement(self, tenant: Name) -> List<Text> {
     "used {account.used}",
     "held {@held(tenant)}",
   ]
-  for row in @receipts.all().under(tenant) { lines.push("to {row.key().1} {row.value()}") }
-  for row in @cover_receipts.all().under(tenant) { lines.push("from {row.key().1} {row.value()}") }
+  for (partner, copies) in unbilled(@receipts, @cap_billed, tenant) {
+    lines.push("to {partner} {copies}")
+  }
+
+  for (partner, copies) in unbilled(@cover_receipts, @cover_billed, tenant) {
+    lines.push("from {partner} {copies}")
+  }
+
+  if account.earlier > 0 { lines.push("earlier {account.earlier}") }
   lines
+}
+
+// The partners that have cost the payer something in its current period, and how many copies.
+fn unbilled(
+  receipts: Tally<store.InMemory>,
+  billed: Tally<store.InMemory>,
+  payer: Name,
+) -> List<(Name, Count)> {
+  var found = List<(Name, Count)>()
+  for row in receipts.all().under(payer) {
+    copies = row.value() - (billed.get(row.key()) else 0)
+    if copies > 0 { found.push((row.key().1, copies)) }
+  }
+
+  found
 }
 
 // ## The operator's changes
@@ -169,6 +197,23 @@ pub fn Accounts.set_allowance(edit self, tenant: Name, wanted: Count) -> Count {
   allowance = max(wanted, account.used + @held(tenant))
   @tenants.put(tenant, Account { ..account, allowance })
   allowance
+}
+
+// Closes the tenant's period and starts its next. Returns the closed one's statement.
+pub fn Accounts.renew(edit self, tenant: Name, wanted: Count) -> List<Text> {
+  closing = @statement(tenant)
+  account = @of(tenant)
+  allowance = max(wanted, @held(tenant))
+  @tenants.put(tenant, Account { allowance, used: 0, earlier: account.earlier + account.used })
+  mark_billed(@receipts, edit @cap_billed, tenant)
+  mark_billed(@cover_receipts, edit @cover_billed, tenant)
+  closing
+}
+
+fn mark_billed(receipts: Tally<store.InMemory>, edit billed: Tally<store.InMemory>, payer: Name) {
+  for row in receipts.all().under(payer) {
+    if billed.get(row.key()) != row.value() { billed.put(row.key(), row.value()) }
+  }
 }
 
 // ## Paying for copies

@@ -39,9 +39,10 @@ claim never uses outboxes.Outboxes.drop_batch except [broker.leave]
 claim never uses Subscriptions.remove_batch except [broker.leave]
 claim never uses broker.leave except [roster.clear_departures]
 
-// Tenants, allowances and keys are changed only by the operator's commands.
+// Tenants, allowances, periods and keys are changed only by the operator's commands.
 claim never uses accounts.Accounts.open except [operator.serve]
 claim never uses accounts.Accounts.set_allowance except [operator.serve]
+claim never uses accounts.Accounts.renew except [operator.serve]
 claim never uses keyring.Keyring.issue except [operator.serve]
 claim never uses keyring.Keyring.revoke except [operator.serve]
 

@@ -31,6 +31,7 @@ fn respond(words: [Str]) -> Text {
     }
     ["TENANTS"] => listing(database.state().accounts.names().map(name => "{name}"))
     ["ALLOW", name, copies] => "OK {set_allowance(parse_name(name), parse_count(copies))}\n"
+    ["RENEW", name, copies] => renew(parse_name(name), parse_count(copies))
     ["USAGE", name] => listing(database.state().accounts.statement(parse_name(name)))
     ["KEY", name, label] => "OK {issue_key(parse_name(name), parse_name(label))}\n"
     ["KEYS", name] => listing(key_labels(parse_name(name)))
@@ -38,7 +39,8 @@ fn respond(words: [Str]) -> Text {
       revoke_key(parse_name(name), parse_name(label))
       "OK\n"
     }
-    ["TENANT" | "TENANTS" | "ALLOW" | "USAGE" | "KEY" | "KEYS" | "REVOKE", ..] => fail Refusal.bad
+    ["TENANT" | "TENANTS" | "ALLOW" | "RENEW" | "USAGE" | "KEY" | "KEYS" | "REVOKE", ..] =>
+      fail Refusal.bad
     else => fail Refusal.unknown
   }
 }
@@ -49,6 +51,11 @@ fn set_allowance(tenant: Name, wanted: Count) -> Count {
     tx.allow_when_full()
     state.accounts.set_allowance(tenant, wanted)
   })
+}
+
+// Returns the reply. That can't be had again, so it's built before the period is closed for good.
+fn renew(tenant: Name, wanted: Count) -> Text {
+  change((state, _) => listing(state.accounts.renew(tenant, wanted)))
 }
 
 // Returns the key's secret, which can't be had again.

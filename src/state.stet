@@ -4,7 +4,7 @@ import server/listener
 import server/rules
 import server/saved_state
 import server/store
-import ./accounts { Accounts }
+import ./accounts { Account, Accounts }
 import ./agreements { Agreements }
 import ./budgets { Budgets }
 import ./keyring { Keyring }
@@ -36,10 +36,17 @@ pub State is saved_state.Stored {
 
     only_grows = tenants.all_changes(
       before.accounts.tenants,
-      (_, was, now) => (was?.used else 0) <= (now?.used else 0),
+      (_, was, now) => ever_used(was) <= ever_used(now),
     )
     kept_only_grows = tx.keeps_rule("usage never goes down", only_grows)
     proved require kept_only_grows
+
+    bills_once = tenants.all_changes(
+      before.accounts.tenants,
+      (_, was, now) => keeps_or_closes_period(was else Account {}, now else Account {}),
+    )
+    kept_bills_once = tx.keeps_rule("a period is billed whole, and once", bills_once)
+    proved require kept_bills_once
 
     holds_add_up = after.outboxes.copies.totals_match(
       before.outboxes.copies,
@@ -76,6 +83,12 @@ pub proof fn starts_addressed() { claim State {}.outboxes.are_addressed() }
 fn State.covers(self, tenant: Name) -> Bool {
   @accounts.tenants.get(tenant) is some(account)
     and account.used + (@accounts.holds.get(tenant) else 0) <= account.allowance
+}
+
+fn ever_used(account: Account?) -> Int { (account?.earlier else 0) + (account?.used else 0) }
+
+fn keeps_or_closes_period(was: Account, now: Account) -> Bool {
+  now.earlier == was.earlier or (now.earlier == was.earlier + was.used and now.used == 0)
 }
 
 pub const database = saved_state.Database<State>.new()

@@ -58,3 +58,32 @@ test "a covered copy has to be held by its receiver, and a gap by nobody" {
   published.accounts.hold(Map.of_pairs([(budget, 1)]))
   expect keeps_rules(start, published) == (budget.payer == "bolt")
 }
+
+test "a period's usage can be billed, but not in part, twice or in advance, and then stays billed" {
+  was = Account { allowance: 9, used: 3, earlier: 4 }
+  for (used, earlier, is_kept) in [
+    (0, 7, true),
+    (5, 4, true),
+    (0, 4, false),
+    (1, 6, false),
+    (3, 7, false),
+    (0, 8, false),
+    (7, 0, false),
+  ] {
+    now = Account { ..was, used, earlier }
+    expect (ever_used(was) <= ever_used(now) and keeps_or_closes_period(was, now)) == is_kept
+  }
+}
+
+test "a renewal keeps the rules, and can't be undone" {
+  bill = Map.of_pairs([(Budget { payer: "acme", kind: :cap, partner: "acme" }, Size(1))])
+  var start = State {}
+  start.accounts.open("acme")
+  _ = start.accounts.set_allowance("acme", 1)
+  start.accounts.hold(bill)
+  start.accounts.charge(bill)
+
+  var renewed = copy start
+  _ = renewed.accounts.renew("acme", 1)
+  expect keeps_rules(start, renewed) and not keeps_rules(renewed, start)
+}
