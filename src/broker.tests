@@ -22,6 +22,7 @@ table Step      | weight: Int {
   cap           | 2
   uncap         | 1
   cover         | 2
+  renew         | 2
 }
 
 const ample_memory = 4 << 30
@@ -33,6 +34,7 @@ type World {
   model: Model = Model {},
   refusals: Int = 0,
   cut_offs: Int = 0,
+  bills: List<List<Text>> = [],
 }
 
 fn id_of(client: Client) -> ClientId { ClientId { tenant: client.tenant, number: client.number } }
@@ -114,6 +116,13 @@ fn World.take_step(edit self, step: Step, serial: Int) {
       @model.allowances[tenant] = max(wanted, @model.used(tenant) + @model.held(tenant))
       _ = @state.accounts.set_allowance(tenant, wanted)
     }
+    :renew => {
+      wanted = @pick([0, 1, 5, 50])
+      bill = @state.accounts.renew(tenant, wanted)
+      expect bill == @model.statement(tenant, tenants)
+      @model.renew(tenant, wanted)
+      @bills.push(bill)
+    }
     :cap => {
       spent = @model.spent(tenant, tenant, partner)
       limit = @check_budget(Budget { payer: tenant, kind: :cap, partner }, spent)
@@ -185,7 +194,7 @@ fn World.check_delivery(edit self, client: Client) {
   expect actual.sorted() == expected.sorted()
 }
 
-fn play(seed: Int, memory: Size, has_budgets: Bool = false) -> World {
+fn play(seed: Int, memory: Size, has_budgets: Bool = false, has_periods: Bool = false) -> World {
   var world = World { rng: random.new(seed), memory }
   for tenant in tenants {
     world.state.accounts.open(tenant)
@@ -203,6 +212,7 @@ fn play(seed: Int, memory: Size, has_budgets: Bool = false) -> World {
 
   steps = Step.all
     .filter(step => has_budgets or step is not :cap | :uncap | :cover)
+    .filter(step => has_periods or step is not :renew)
     .flat_map(step => List.filled(step.weight, step))
   for serial in 0..300 {
     world.take_step(world.pick(steps), serial)
@@ -246,6 +256,20 @@ test "the broker agrees with the model on who pays, and on where the gaps are" {
   }
 
   expect covered > 200 and gaps > 300 and cut_offs > 100
+}
+
+test "the broker agrees with the model on each period's bill, and on budgets that outlast it" {
+  set_time_limit(120s)
+  var bills = List<List<Text>>()
+  for seed in 0..100 {
+    bills.extend(play(seed, ample_memory, has_budgets: true, has_periods: true).bills)
+  }
+
+  for start in ["to ", "from ", "earlier "] {
+    expect bills.count(bill => bill.any(line => line.starts_with(start))) > 50
+  }
+
+  expect bills.count(bill => not bill.has("held 0")) > 50
 }
 
 test "a client that takes several steps to clear up gets no copies meanwhile" {

@@ -15,6 +15,7 @@ pub data Model {
   imports: Set<Import> = Set(),
   waiting: List<Waiting> = [],
   delivered: List<Waiting> = [],
+  period_starts: Map<Text, Int> = Map(),  // how many had been delivered at a tenant's last renewal
   cut_off: Set<Client> = Set(),
   caps: Map<(Text, Text), Int> = Map(),  // by payer and partner
   covers: Map<(Text, Text), Int> = Map(),
@@ -66,7 +67,11 @@ fn Import.name_for(self, topic: [Text]) -> Text {
     .join(".")
 }
 
-pub fn Model.used(self, tenant: Str) -> Int { @delivered.count(sent => sent.payer == tenant) }
+fn Model.period_start(self, tenant: Str) -> Int { @period_starts.get(tenant) else 0 }
+
+pub fn Model.used(self, tenant: Str) -> Int {
+  @delivered[@period_start(tenant)..].count(sent => sent.payer == tenant)
+}
 
 pub fn Model.held(self, tenant: Str) -> Int { @waiting.count(unsent => unsent.payer == tenant) }
 
@@ -165,6 +170,11 @@ pub fn Model.leave(edit self, client: Client) {
   @subscriptions.retain(((subscriber, _)) => subscriber != client)
 }
 
+pub fn Model.renew(edit self, tenant: Str, copies: Int) {
+  @period_starts[tenant] = @delivered.size
+  @allowances[tenant] = max(copies, @held(tenant))
+}
+
 // The reply to USAGE. `tenants` has to be sorted.
 pub fn Model.statement(self, tenant: Str, tenants: [Text]) -> List<Text> {
   var lines: List<Text> = [
@@ -172,16 +182,19 @@ pub fn Model.statement(self, tenant: Str, tenants: [Text]) -> List<Text> {
     "used {@used(tenant)}",
     "held {@held(tenant)}",
   ]
+  start = @period_start(tenant)
   for receiver in tenants {
-    copies = count_paid(@delivered, tenant, tenant, receiver)
+    copies = count_paid(@delivered[start..], tenant, tenant, receiver)
     if copies > 0 { lines.push("to {receiver} {copies}") }
   }
 
   for publisher in tenants {
-    copies = count_paid(@delivered, tenant, publisher, tenant)
+    copies = count_paid(@delivered[start..], tenant, publisher, tenant)
     if publisher != tenant and copies > 0 { lines.push("from {publisher} {copies}") }
   }
 
+  earlier = @delivered[..start].count(sent => sent.payer == tenant)
+  if earlier > 0 { lines.push("earlier {earlier}") }
   lines
 }
 
