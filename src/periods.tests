@@ -1,5 +1,7 @@
 // Billing periods, against the real main.
-import server/scenarios { power_loss, start }
+import runtime
+import tasks
+import server/scenarios { close, main_host, power_loss, start, wait }
 import ./scene {
   add_tenant, confirm, message, publication, publish, receive, send, send_last, sign_in_operator,
   usage, with_broker,
@@ -155,5 +157,115 @@ test "a renewal doesn't refill a cap or a cover, or touch the partner's usage" {
     expect listed("shop", "BUDGETS") == "cap bolt 2 2"
     expect listed("bolt", "BUDGETS") == "cover shop 3 3"
     expect send("shop", "CAP bolt 0") == "OK 2\n" and send("bolt", "COVER shop 0") == "OK 3\n"
+  })
+}
+
+test "a waiting copy that its receiver covers is held over too, and is never billed if it's dropped" {
+  with_broker(() => {
+    add_tenant("shop", 100, ["shop"])
+    share_with_bolt(100)
+    expect send("shop", "CAP bolt 0") == "OK 0\n" and send("bolt", "COVER shop 9") == "OK 9\n"
+    for _ in 0..3 { expect publish("shop", "o", "x".repeat(60_000)) == "OK 1\n" }
+    expect renew("shop", 0) == "allowance 100, used 0, held 0"
+    expect renew("bolt", 0) == "allowance 100, used 2, held 1, from shop 2"
+    order(1, copies: 0)
+
+    close("bo")
+    wait(5s)
+    expect renew("bolt", 0) == "allowance 1, used 0, held 0, earlier 2"
+  })
+}
+
+test "a renewal on a full disk leaves the period open, and the reserve for withdrawals" {
+  with_broker(() => {
+    open_shop(1_000_000)
+    has_renewed = each(false, true)
+    if has_renewed {
+      order(1)
+      _ = renew("shop", 1_000_000)
+    }
+
+    order(each(0, 2))
+    statement = usage("shop")
+    main_host().edit_disk(disk => disk.free_bytes = 0)
+    expect send("operator", "RENEW shop 0") == "ERR unavailable\n"
+    expect usage("shop") == statement
+
+    // The store gives some of its reserve back to the disk whenever it uses it.
+    expect main_host().edit_disk(disk => disk.free_bytes) == 0
+    main_host().edit_disk(disk => disk.free_bytes = 1 << 30)
+    expect renew("shop", 0) == statement
+  })
+}
+
+test "a renewal that's refused for lack of memory leaves the period open" {
+  with_broker(() => {
+    open_shop(5)
+    order(2)
+    runtime.simulate_memory_shortage(true)
+    expect send("operator", "RENEW shop 9") == "ERR unavailable\n"
+    runtime.simulate_memory_shortage(false)
+    expect renew("shop", 9) == "allowance 5, used 2, held 0, to shop 2"
+  })
+}
+
+// The number on a statement's line, or 0 if that's left out.
+fn count_in(statement: Str, label: Str) -> Int {
+  line = statement.split_text(", ").first_where(it => it.starts_with("{label} ")) else return 0
+  line[label.size + 1..].to_int() else panic("a line ends with a number")
+}
+
+test "two operators who renew amid publishes bill each copy once" {
+  with_broker(() => {
+    add_tenant("shop", 100, ["sam", "sue", "sid"])
+    confirm("sam", "SUB o")
+    sign_in_operator("other")
+
+    (_, bills) = simulate(
+      only: [],
+      () => tasks.all(
+        () => tasks.map(
+          ["sue", "sid"],
+          client => for _ in 0..3 { expect publish(client, "o", "x") == "OK 1\n" },
+        ),
+        () => tasks.map(["operator", "other"], operator => {
+          [listed(operator, "RENEW shop 100"), listed(operator, "RENEW shop 100")]
+        }),
+      ),
+    )
+
+    expect receive("sam") == orders(6)
+    periods = (bills.flat_map(pair => copy pair[..]) + [usage("shop")]).sorted_by(
+      period => (count_in(period, "earlier"), count_in(period, "used"))
+    )
+    var billed = 0
+    for period in periods {
+      expect count_in(period, "earlier") == billed
+      expect count_in(period, "to shop") == count_in(period, "used")
+      billed += count_in(period, "used")
+    }
+
+    expect billed == 6
+  })
+}
+
+test "whatever fails, a renewal happens whole or not at all, and as its reply said" {
+  with_broker(() => {
+    open_shop(5)
+    order(3)
+    received = simulate(() => send("operator", "RENEW shop 4"))
+    reply = received.trim_suffix("BYE stopping\n")  // One of the faults is a shutdown.
+
+    wait(10s)
+    power_loss()
+    start([])
+    sign_in_operator("again")
+    statement = usage("shop", operator: "again")
+    was_renewed = statement == "allowance 4, used 0, held 0, earlier 3"
+    expect was_renewed or statement == "allowance 5, used 3, held 0, to shop 3"
+    bill = "OK 4\nallowance 5\nused 3\nheld 0\nto shop 3\n"
+    if reply != "" {
+      expect reply == if was_renewed { bill } else { "ERR unavailable\n" }
+    }
   })
 }
