@@ -51,11 +51,22 @@ pub spec fn Accounts.allowance_of(self, tenant: Name) -> Int {
 
 pub spec fn Accounts.used_by(self, tenant: Name) -> Int { @tenants.row(tenant)?.used else 0 }
 
+pub spec fn Accounts.billed_to(self, tenant: Name) -> Int { @tenants.row(tenant)?.earlier else 0 }
+
 pub spec fn Accounts.held_by(self, tenant: Name) -> Int { @holds.row(tenant) else 0 }
 
 pub spec fn Accounts.used_under(self, budget: Budget) -> Int {
   key = (budget.payer, budget.partner)
   if budget.kind is :cap { @receipts.row(key) else 0 } else { @cover_receipts.row(key) else 0 }
+}
+
+pub spec fn Accounts.billed_under(self, budget: Budget) -> Int {
+  key = (budget.payer, budget.partner)
+  if budget.kind is :cap { @cap_billed.row(key) else 0 } else { @cover_billed.row(key) else 0 }
+}
+
+pub spec fn Accounts.unbilled_under(self, budget: Budget) -> Int {
+  @used_under(budget) - @billed_under(budget)
 }
 
 pub spec fn Accounts.held_under(self, budget: Budget) -> Int {
@@ -79,11 +90,48 @@ pub spec fn Accounts.are_within_allowances(self) -> Bool {
   every tenant: Name { @can_afford(tenant, 0) }
 }
 
+pub spec fn Accounts.bill_only_usage(self) -> Bool {
+  every budget: Budget { @billed_under(budget) <= @used_under(budget) }
+}
+
 // Whether every allowance, total and receipt is as it was `before`.
 pub spec fn Accounts.differ_only_in_holds(self, before: Accounts) -> Bool {
   identical(@tenants, before.tenants)
     and identical(@receipts, before.receipts)
     and identical(@cover_receipts, before.cover_receipts)
+    and @keeps_bills(before)
+}
+
+// Whether the closed periods are as they were `before`.
+pub spec fn Accounts.keeps_bills(self, before: Accounts) -> Bool {
+  (every tenant: Name { @billed_to(tenant) == before.billed_to(tenant) })
+    and identical(@cap_billed, before.cap_billed)
+    and identical(@cover_billed, before.cover_billed)
+}
+
+// Whether these are a tenant's own totals for its current period, with a line for each partner that
+// it has paid for in that period. They tell of nobody else's copies.
+spec fn Accounts.is_statement(self, tenant: Name, lines: [Text]) -> Bool {
+  end = if @billed_to(tenant) > 0 { lines.size - 1 } else { lines.size }
+  end >= 3
+    and lines[0] == "allowance {@allowance_of(tenant)}"
+    and lines[1] == "used {@used_by(tenant)}"
+    and lines[2] == "held {@held_by(tenant)}"
+    and (end == lines.size or lines[end] == "earlier {@billed_to(tenant)}")
+    and every at in 3..end { @is_partner_line(tenant, lines[at]) }
+    and every partner: Name {
+      to = @unbilled_under(Budget { payer: tenant, kind: :cap, partner })
+      from = @unbilled_under(Budget { payer: tenant, kind: :cover, partner })
+      (to <= 0 or lines.has("to {partner} {to}"))
+        and (from <= 0 or lines.has("from {partner} {from}"))
+    }
+}
+
+spec fn Accounts.is_partner_line(self, tenant: Name, line: Text) -> Bool {
+  any partner: Name {
+    line == "to {partner} {@unbilled_under(Budget { payer: tenant, kind: :cap, partner })}"
+      or line == "from {partner} {@unbilled_under(Budget { payer: tenant, kind: :cover, partner })}"
+  }
 }
 
 // ## Reading
@@ -121,21 +169,8 @@ pub fn Accounts.spent(self, budget: Budget) -> Int {
 
 // The lines of the reply to USAGE.
 pub fn Accounts.statement(self, tenant: Name) -> List<Text> {
-  // It gives the tenant's own totals, and tells of nobody else's copies.
   claim succeeds == (@tenants.row(tenant) is not none)
-  claim if succeeds {
-    result.size >= 3
-      and result[0] == "allowance {@allowance_of(tenant)}"
-      and result[1] == "used {@used_by(tenant)}"
-      and result[2] == "held {@held_by(tenant)}"
-      and every line in result[3..] {
-        any partner: Name {
-          line == "to {partner} {@used_under(Budget { payer: tenant, kind: :cap, partner })}"
-            or line
-              == "from {partner} {@used_under(Budget { payer: tenant, kind: :cover, partner })}"
-        }
-      }
-  }
+  claim if succeeds { @is_statement(tenant, result) }
 
   account = @tenants.get(tenant) else fail Refusal.missing
   var lines: List<Text> = [
@@ -143,31 +178,51 @@ pub fn Accounts.statement(self, tenant: Name) -> List<Text> {
     "used {account.used}",
     "held {@held(tenant)}",
   ]
-  for (partner, copies) in unbilled(@receipts, @cap_billed, tenant) {
-    lines.push("to {partner} {copies}")
-  }
-
-  for (partner, copies) in unbilled(@cover_receipts, @cover_billed, tenant) {
-    lines.push("from {partner} {copies}")
-  }
-
+  lines.append(partner_lines("to", @receipts, @cap_billed, tenant))
+  lines.append(partner_lines("from", @cover_receipts, @cover_billed, tenant))
   if account.earlier > 0 { lines.push("earlier {account.earlier}") }
   lines
 }
 
-// The partners that have cost the payer something in its current period, and how many copies.
-fn unbilled(
+// A line for each partner that has cost the payer something in its current period.
+fn partner_lines(
+  word: Str,
   receipts: Tally<store.InMemory>,
   billed: Tally<store.InMemory>,
   payer: Name,
-) -> List<(Name, Count)> {
-  var found = List<(Name, Count)>()
-  for row in receipts.all().under(payer) {
-    copies = row.value() - (billed.get(row.key()) else 0)
-    if copies > 0 { found.push((row.key().1, copies)) }
+) -> List<Text> {
+  claim every line in result {
+    any partner: Name {
+      line == "{word} {partner} {unbilled(receipts, billed, payer, partner)}"
+    }
   }
 
-  found
+  claim every partner: Name {
+    copies = unbilled(receipts, billed, payer, partner)
+    copies <= 0 or result.has("{word} {partner} {copies}")
+  }
+
+  var lines = List<Text>()
+  for row in receipts.all().under(payer) {
+    invariant every partner: Name {
+      due = unbilled(receipts, billed, payer, partner)
+      due <= 0 or _rest.rows_left().has((payer, partner)) or lines.has("{word} {partner} {due}")
+    }
+
+    copies = row.value() - (billed.get(row.key()) else 0)
+    if copies > 0 { lines.push("{word} {row.key().1} {copies}") }
+  }
+
+  lines
+}
+
+spec fn unbilled(
+  receipts: Tally<store.InMemory>,
+  billed: Tally<store.InMemory>,
+  payer: Name,
+  partner: Name,
+) -> Int {
+  (receipts.row((payer, partner)) else 0) - (billed.row((payer, partner)) else 0)
 }
 
 // ## The operator's changes
@@ -201,6 +256,36 @@ pub fn Accounts.set_allowance(edit self, tenant: Name, wanted: Count) -> Count {
 
 // Closes the tenant's period and starts its next. Returns the closed one's statement.
 pub fn Accounts.renew(edit self, tenant: Name, wanted: Count) -> List<Text> {
+  claim succeeds == ((old @tenants).row(tenant) is not none)
+  claim if fails { identical(self, old self) }
+
+  // What the reply shows as used is now billed, and the new period starts from nothing.
+  claim if succeeds {
+    (old self).is_statement(tenant, result)
+      and @billed_to(tenant) == (old self).billed_to(tenant) + (old self).used_by(tenant)
+      and @used_by(tenant) == 0
+      and @allowance_of(tenant) == max(wanted, @held_by(tenant))
+  }
+
+  claim every budget: Budget {
+    if succeeds and budget.payer == tenant {
+      if (old self).bill_only_usage() { @unbilled_under(budget) == 0 }
+    } else {
+      @billed_under(budget) == (old self).billed_under(budget)
+    }
+  }
+
+  // No other account changes, waiting copies stay held, and no cap or cover gets any room back.
+  claim every other: Name {
+    other == tenant or @tenants.row(other) == (old @tenants).row(other)
+  }
+
+  claim every other: Name { @held_by(other) == (old self).held_by(other) }
+  claim every budget: Budget {
+    @used_under(budget) == (old self).used_under(budget)
+      and @held_under(budget) == (old self).held_under(budget)
+  }
+
   closing = @statement(tenant)
   account = @of(tenant)
   allowance = max(wanted, @held(tenant))
@@ -211,7 +296,21 @@ pub fn Accounts.renew(edit self, tenant: Name, wanted: Count) -> List<Text> {
 }
 
 fn mark_billed(receipts: Tally<store.InMemory>, edit billed: Tally<store.InMemory>, payer: Name) {
+  claim every key: (Name, Name) {
+    billed.row(key)
+      == if key.0 == payer and receipts.row(key) is not none {
+        receipts.row(key)
+      } else {
+        (old billed).row(key)
+      }
+  }
+
   for row in receipts.all().under(payer) {
+    invariant every key: (Name, Name) {
+      is_done = key.0 == payer and receipts.row(key) is not none and not _rest.rows_left().has(key)
+      billed.row(key) == if is_done { receipts.row(key) } else { (old billed).row(key) }
+    }
+
     if billed.get(row.key()) != row.value() { billed.put(row.key(), row.value()) }
   }
 }
@@ -254,6 +353,7 @@ pub fn Accounts.release(edit self, bill: Bill) {
 
 pub fn Accounts.charge(edit self, bill: Bill) {
   // The copies move from each payer's hold to its usage, and nobody else's account changes.
+  claim @keeps_bills(old self)
   claim every tenant: Name {
     @used_by(tenant) == (old self).used_by(tenant) + total_for(tenant, bill)
       and @held_by(tenant) == (old self).held_by(tenant) - total_for(tenant, bill)
@@ -286,6 +386,7 @@ pub fn Accounts.charge(edit self, bill: Bill) {
 }
 
 fn Accounts.add_usage(edit self, budget: Budget, copies: Size) {
+  claim @keeps_bills(old self)
   claim every tenant: Name {
     @used_by(tenant) == (old self).used_by(tenant) + if tenant == budget.payer { copies } else { 0 }
       and @allowance_of(tenant) == (old self).allowance_of(tenant)

@@ -323,6 +323,9 @@ pub fn hand_over(edit state: State, client: ClientId, pace: Pace) -> List<Item> 
       and state.accounts.held_under(budget) == (old state).accounts.held_under(budget) - copies
   }
 
+  // It falls in the payer's current period.
+  claim state.accounts.keeps_bills((old state).accounts)
+
   // That's a budget for copies to this client's tenant. State.rules shows that the condition holds.
   claim if (old state).outboxes.are_addressed() {
     every item in result {

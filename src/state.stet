@@ -4,7 +4,7 @@ import server/listener
 import server/rules
 import server/saved_state
 import server/store
-import ./accounts { Account, Accounts }
+import ./accounts { Account, Accounts, Budget }
 import ./agreements { Agreements }
 import ./budgets { Budgets }
 import ./keyring { Keyring }
@@ -69,6 +69,14 @@ pub State is saved_state.Stored {
         after.budgets.are_kept(after.accounts)
       }
 
+      // Nor does any change, such as a renewal, forget what's been paid under one.
+      proved require every budget: Budget {
+        before.accounts.used_under(budget) <= after.accounts.used_under(budget)
+      }
+
+      // No copy is billed before it goes out, or twice.
+      proved require if before.accounts.bill_only_usage() { after.accounts.bill_only_usage() }
+
       proved require if before.outboxes.are_addressed() { after.outboxes.are_addressed() }
     }
   }
@@ -77,6 +85,8 @@ pub State is saved_state.Stored {
 pub proof fn starts_within_allowances() { claim State {}.accounts.are_within_allowances() }
 
 pub proof fn starts_within_budgets() { claim State {}.budgets.are_kept(State {}.accounts) }
+
+pub proof fn starts_unbilled() { claim State {}.accounts.bill_only_usage() }
 
 pub proof fn starts_addressed() { claim State {}.outboxes.are_addressed() }
 
