@@ -1,12 +1,12 @@
 # Shared broker for tenants
-A message broker that gives each customer, or *tenant*, a private topic space. Two tenants can agree to share topics: one exports a wildcard pattern, and the other imports it under names of its own. Each tenant has an allowance, and pays one from it for each copy of its messages that a subscriber is sent. It can cap what a partner costs it, and the partner can pay for the rest. SPEC.md is the brief, and NOTES.md has the rules and the open questions.
+A message broker that gives each customer, or *tenant*, a private topic space. Two tenants can agree to share topics: one exports a wildcard pattern, and the other imports it under names of its own. Each tenant has an allowance for its billing period, and pays one from it for each copy of its messages that a subscriber is sent. It can cap what a partner costs it, and the partner can pay for the rest. SPEC.md is the brief, and NOTES.md has the rules and the open questions.
 
 ## Running it
     stet build
     export TOKEN=$(python3 -c 'import secrets; print(secrets.token_hex(16))')
     OPERATOR_TOKENS=root:$TOKEN tmp/main --listen 127.0.0.1:7400 --data data
 
-`OPERATOR_TOKENS` is a list of `name:token` pairs, with commas between them. Tenants, keys, agreements, caps, covers and usage are saved in the data folder. Once a cap or a cover has been set, a broker from before those existed won't open it. Messages and subscriptions aren't saved. There's no TLS, so on a network that you don't trust, put a TLS proxy in front.
+`OPERATOR_TOKENS` is a list of `name:token` pairs, with commas between them. Tenants, keys, agreements, caps, covers and usage are saved in the data folder. Once a cap or a cover has been set, a broker from before those existed won't open it. The same goes for a period that has closed with any usage. Messages and subscriptions aren't saved. There's no TLS, so on a network that you don't trust, put a TLS proxy in front.
 
 Here the operator sets up two tenants, and one shares its orders with the other. Each column is a TCP connection, and `->` marks what the broker sends. `TOKEN` and the secrets stand for real ones.
 
@@ -59,14 +59,15 @@ src/refusal.stet explains the reasons, apart from the last two. If a connection 
 | `AGREEMENTS` | Lists this tenant's exports and imports |
 | `CAP tenant copies`, `UNCAP tenant` | Sets the most of this tenant's copies to that one that it will ever pay for, or removes the limit. The reply to `CAP` has the new limit, which is never below what's spent |
 | `COVER tenant copies` | The same for that tenant's copies to this one. It starts at 0 |
-| `BUDGETS` | Lists `cap tenant limit spent` for each cap, and then `cover tenant limit spent` for each cover above 0. *Spent* is what's used and held under it, even from before a cap was set |
-| `USAGE` | Lists `allowance n`, `used n`, and `held n` for the copies that are still waiting, of those that this tenant pays for. The used ones follow: `to tenant n` for each receiver of its own, and `from tenant n` for each publisher that it has covered |
+| `BUDGETS` | Lists `cap tenant limit spent` for each cap, and then `cover tenant limit spent` for each cover above 0. *Spent* is what's used and held under it, in all periods, even from before a cap was set |
+| `USAGE` | Lists `allowance n`, `used n`, and `held n` for the copies that are still waiting, of those that this tenant pays for in its current period. The used ones follow: `to tenant n` for each receiver of its own, and `from tenant n` for each publisher that it has covered. Last is `earlier n`, the total used in all closed periods, unless that's 0 |
 | `PING` | Replies `OK` |
 
 | An operator | |
 |-|-|
 | `TENANT name`, `TENANTS` | Adds a tenant with an allowance of 0, or lists them |
-| `ALLOW tenant copies` | Sets how many copies it may ever use. The reply has the new allowance, which is never below what's used and held, so `ALLOW acme 0` stops a tenant where it is |
+| `ALLOW tenant copies` | Sets how many copies it may use in its current period. The reply has the new allowance, which is never below what's used in that period and held, so `ALLOW acme 0` stops a tenant where it is |
+| `RENEW tenant copies` | Closes its period, and starts the next with that allowance, or with what's held if that's more. The reply is what `USAGE` would have listed as the period closed |
 | `KEY tenant label` | Makes a key, in place of any with that label. The reply has its secret, which can't be had again |
 | `REVOKE tenant label`, `KEYS tenant` | Ends a key and the connections that signed in with it, or lists the labels |
 | `USAGE tenant` | The same as a client's |
@@ -77,6 +78,8 @@ src/refusal.stet explains the reasons, apart from the last two. If a connection 
 3. Otherwise none is made, and the clients that miss them are told by `GAP`. The publish goes on for everyone else.
 
 If the copies for the publisher's own clients and those under 1 don't all fit its allowance, the publish gets `ERR allowance`, and nothing happens for anyone.
+
+**Periods.** A copy counts in the period in which it goes out. A renewal leaves clients connected and waiting copies held, and it doesn't refill a cap or a cover. Keep its reply, since the broker can't give it again. If the connection ends before that arrives, look at `USAGE` before you repeat the `RENEW`. If `earlier` has grown, the period closed, and the growth is what it used.
 
 A **topic** is words with dots between them, and a word is printable ASCII other than space and `.*>$`. In a **pattern**, `*` stands for one word, and a last `>` for one or more. In a **template**, `$1` is what the pattern's first `*` matched, and so on, and a last `>` is what its `>` matched. A capture may be left out, but not used twice. A tenant's name or a key's label is 1 to 32 of `a-z`, `0-9` and `-`.
 
@@ -99,20 +102,21 @@ A **topic** is words with dots between them, and a word is printable ASCII other
 - **Allowance.** A publish is refused for its allowance exactly when the copies that fall to its own tenant don't all fit, and then it changes nothing. Otherwise it makes as many as it reports, and holds each from its payer's allowance. No change takes a tenant over its allowance.
 - **Caps and covers.** Each copy's payer is the one that the three rules above give. No change takes what a tenant has used and holds for a partner past its cap or its cover. Setting or removing one changes no other, and the new limit is the one asked for, or what's spent if that's more. A copy that's dropped stops counting as spent.
 - **Gaps.** A publish that's accepted makes a `GAP` for a client exactly when it would have had copies but nobody pays, and it has had no `GAP` from that publisher since its last copy from it. It makes just one, which names the publisher and costs nothing.
-- **Usage.** Handing copies over adds each one to its payer's usage, and nobody else's, under the tenant that got it or, if it's covered, the one that published it. Nothing else charges, a publish or a client's leaving changes nothing in any account but its hold, and usage never goes down.
+- **Usage.** Handing copies over adds each one to its payer's usage for the current period, and nobody else's, under the tenant that got it or, if it's covered, the one that published it. Nothing else charges, a publish or a client's leaving changes nothing in any account but its hold, and a tenant's usage over all its periods never goes down.
+- **Periods.** `USAGE` and a renewal list the period's allowance, usage and hold, each partner's count for that period, and the total of the earlier ones. A renewal adds just the usage that it lists to that total, and starts the period's usage and each partner's count at 0. No change can move that total except by taking all of a period's usage, so each copy is in exactly one period's `used`. The new allowance is the one asked for, or what's held if that's more. A renewal changes no hold, no other tenant's account, and nothing that's spent under a cap or a cover. That the partners' lines add up to `used` is only tested.
 - **Keys.** A secret is at least 128 newly drawn bits. It opens a tenant exactly when its hash is that of one of the tenant's current keys. Revoking a key ends that one and no other.
 - **Acting for a tenant.** Each sign-in, publish, hand-over, `SUB`, `UNSUB` and change to an agreement, a cap or a cover follows a check, inside the same change, that a key of that tenant is current. Any other kind of change, apart from the operator's and a departure, also succeeds only if its client's key is found current.
-- **The operator.** The code that adds a tenant, sets an allowance, or makes or revokes a key runs only for a connection whose operator's token was accepted. A tenant is added exactly when its name is free.
+- **The operator.** The code that adds a tenant, sets an allowance, renews a tenant, or makes or revokes a key runs only for a connection whose operator's token was accepted. A tenant is added exactly when its name is free.
 - **Room for others.** A sign-in leaves four of the broker's connections free of clients, and an eighth of them if its tenant already has 8. How many the broker has is only tested.
 - **When memory or disk is short.** A sign-in, a withdrawal, a revocation, a new allowance, a hand-over and a departure each ask for the store's reserve. A departure is cleared up in steps of at most 1,024 copies and 50 subscriptions. Whether that's enough is up to the store. Each is tested with the disk or the memory used up. Every hand-over follows a check that found room on the disk. That the check is right is only tested.
 
 The proofs begin at a request that has been read, and end at the copies that are handed to a connection. A new kind of change needs its own lines in src/main.stet to say which tenant it acts for, that it's the operator's alone, or that it asks for the reserve.
 
-**Checked on every change,** which is refused if it would break one: a tenant's allowance covers what it has used and holds, usage never goes down, and a tenant holds one for each waiting copy that it pays for. The third is proved of a publish, a hand-over and a departure, but not of every change. A publish also stops if it meets an export from a tenant to itself, which `EXPORT` refuses to make.
+**Checked on every change,** which is refused if it would break one: a tenant's allowance covers what it has used and holds, its usage over all periods never goes down, a period is billed whole and once, and a tenant holds one for each waiting copy that it pays for. The last is proved of a publish, a hand-over and a departure, but not of every change. A publish also stops if it meets an export from a tenant to itself, which `EXPORT` refuses to make.
 
 **Only tested:**
 - Reading requests, patterns and templates, writing replies and copies, and that each command is passed what its request said.
-- That a valid `SUB`, export or import is accepted, and that a listing leaves nothing out.
+- That a valid `SUB`, export or import is accepted, and that a listing other than a tenant's usage leaves nothing out.
 - That a waiting copy leads to a hand-over, that copies and gaps arrive in order and none is sent twice, and when a slow client is cut off.
 - That a change which is queued behind a revocation sees it, and that a revoked client is signed out and gets no more answers.
 - That a tenant's other replies and refusals don't depend on what others do in private. Past a cap, though, a publish's count shows whether the partner could pay.
@@ -120,7 +124,7 @@ The proofs begin at a request that has been read, and end at the copies that are
 - That tenants take turns, and that a batch suits its reader's pace.
 - The limits and time limits, and what survives a crash, a bad disk or a shutdown.
 
-Routing, accounting, gaps and who is cut off are also compared with a plain model, and test/load.py runs the built program at its limits, beside a noisy tenant, and short of memory or connections. test/backlog.py runs it with subscribers that fall behind, and slow/backlog.py, which the gate doesn't run, has more such cases. test/budgets.py runs the widest capped publishes, and opens data from before there were budgets. test/catching_up.py has one read its backlog with the memory full, and test/turns.py has a `REVOKE` wait behind slow publishes, however they end.
+Routing, accounting, periods, gaps and who is cut off are also compared with a plain model, and test/load.py runs the built program at its limits, beside a noisy tenant, and short of memory or connections. test/backlog.py runs it with subscribers that fall behind, and slow/backlog.py, which the gate doesn't run, has more such cases. test/budgets.py runs the widest capped publishes, and opens data from before there were budgets. test/periods.py renews under load and with 2,000 partners, and opens data from before there were periods. test/catching_up.py has one read its backlog with the memory full, and test/turns.py has a `REVOKE` wait behind slow publishes, however they end.
 
 A copy's charge reaches the disk before the copy is written to its socket. So no copy goes out free, but if the broker crashes or a connection breaks, what was in flight has been charged and may not arrive. That's at most one batch for each subscriber, along with whatever TCP still held. A batch is about 256 KiB, or less for a tenant with many connections in a small broker. For a client that's behind it's up to half the backlog, but no more than that client has lately been reading in half a second, and a tenant's large batches come to about one more share at most. So a shutdown or a revocation normally leaves time for it to arrive. They can still cut one short if the client reads under 200 KB a second, has just slowed down, or gets a sudden burst before its pace has shown.
 
@@ -128,7 +132,7 @@ While the disk is full, copies wait, so that the store's reserve is left for wit
 
 The broker remembers each `GAP` until its client gets a copy from that publisher, or leaves. That takes about 50 bytes, which no backlog counts.
 
-All tenants share one core, which delivers over 100,000 small copies a second. Their publishes take turns of 50 ms, however many connections each has. But their processor time has no quota, and a publish is never split: one that makes 64,000 copies, or tries 64 imported names on 10,000 subscriptions, holds up the others for a few tenths of a second. A publish counts toward its tenant's turn even if it's refused for lack of memory.
+All tenants share one core, which delivers over 100,000 small copies a second. Their publishes take turns of 50 ms, however many connections each has. But their processor time has no quota, and a publish is never split: one that makes 64,000 copies, or tries 64 imported names on 10,000 subscriptions, holds up the others for a few tenths of a second. A publish counts toward its tenant's turn even if it's refused for lack of memory. A renewal isn't split either, and one with 25,000 partners takes about 0.2 s.
 
 ## The code
 - **broker.stet** is the heart: a publish, a hand-over and a departure, each as one change to the state. **settling.stet** turns what a publish is due to make into paid copies and gaps.
