@@ -94,23 +94,28 @@ A **topic** is words with dots between them, and a word is printable ASCII other
 | Copies waiting for one tenant | Its *share*, which is a sixteenth of the memory. Each copy counts its 256 bytes and its topic, and a payload counts once, however many copies of it are waiting. While a tenant has more than its share, a client is cut off past 256 KiB, or past the share divided by the tenant's connections if that's less |
 
 ## How sure it is
+Below, a *change* is one step that the broker takes whole or not at all. A *hand-over* charges for a batch of waiting copies and passes it to its client's connection. A *departure* clears up after a client that has gone.
+
+The proofs begin at a request that has been read, and end at the reply or the copies that are ready to send. They don't say that those arrive, so a charged copy or a renewal's listing can still be lost on the way.
+
 **Proved,** taking the store and the other libraries on trust:
 - **Privacy.** Each copy that a publish makes has its payload and its publisher's name. It's either for that same tenant under the same topic, or it's for a tenant that the topic is exported to at that moment, under a name that one of that tenant's imports gives it. The lines of `AGREEMENTS`, `BUDGETS` and `USAGE` come only from the client's own tenant.
 - **Agreements.** Making or withdrawing an export or an import changes that one term, and leaves all the others as they were, whoever's they are. Withdrawing one that exists removes it. A publish, a hand-over or a client's leaving changes no agreement, key, cap or cover.
-- **Delivery.** A publish that's accepted makes one copy for each agreed name that a client has a matching subscription to, unless that client has been cut off or nobody pays, and makes no others. A hand-over gives a client only copies and gaps that were made for it, and at least one if any is waiting. As many then stop waiting, and they're its oldest. A client's leaving doesn't touch another's copies.
+- **Delivery.** A publish that's accepted makes one copy for each agreed name that a client has a matching subscription to, unless that client has been cut off or nobody pays, and makes no others. A hand-over gives a client only copies and gaps that were made for it, and at least one if any is waiting. That many of its oldest then stop waiting. A client's leaving doesn't touch another's copies.
 - **Subscriptions.** A `SUB` that's accepted records its pattern, unless the client has one that's written the same way. `UNSUB` ends that one, and a departure is finished only when the client has no subscriptions, copies or gaps left. None of them touches any other subscription.
-- **Allowance.** A publish is refused for its allowance exactly when the copies that fall to its own tenant don't all fit, and then it changes nothing. Otherwise it makes as many as it reports, and holds each from its payer's allowance. No change takes a tenant over its allowance.
+- **Allowance.** A publish is refused for its allowance exactly when the copies that fall to its own tenant don't all fit, and then it changes nothing. One that's accepted makes as many copies as it reports, and holds each from its payer's allowance. No change takes a tenant over its allowance.
 - **Caps and covers.** Each copy's payer is the one that the three rules above give. No change takes what a tenant has used and holds for a partner past its cap or its cover. Setting or removing one changes no other, and the new limit is the one asked for, or what's spent if that's more. A copy that's dropped stops counting as spent.
 - **Gaps.** A publish that's accepted makes a `GAP` for a client exactly when it would have had copies but nobody pays, and it has had no `GAP` from that publisher since its last copy from it. It makes just one, which names the publisher and costs nothing.
-- **Usage.** Handing copies over adds each one to its payer's usage for the current period, and nobody else's, under the tenant that got it or, if it's covered, the one that published it. Nothing else charges, a publish or a client's leaving changes nothing in any account but its hold, and a tenant's usage over all its periods never goes down.
-- **Periods.** `USAGE` and a renewal list the period's allowance, usage and hold, each partner's count for that period, and the total of the earlier ones. A renewal adds just the usage that it lists to that total, and starts the period's usage and each partner's count at 0. No change can move that total except by taking all of a period's usage, so each copy is in exactly one period's `used`. The new allowance is the one asked for, or what's held if that's more. A renewal changes no hold, no other tenant's account, and nothing that's spent under a cap or a cover. That the partners' lines add up to `used` is only tested.
+- **Usage.** A hand-over adds each copy to its payer's usage for the current period, and nobody else's. It's counted as `to` the tenant that got it or, if it's covered, `from` the one that published it. Nothing else charges: a publish or a departure changes only what's held. A tenant's usage over all its periods never goes down.
+- **Periods.** Each copy that's charged is in exactly one period's `used`. `USAGE` and `RENEW` list the tenant's `allowance`, `used`, `held` and `earlier`, and its count for each partner. That those counts add up to `used` is only tested.
+- **Renewing.** `RENEW` adds the `used` that it lists to `earlier`, and starts `used` and each partner's count again at 0. The new allowance is the one asked for, or what's held if that's more. It doesn't change what's held, what's spent under a cap or a cover, or another tenant's account.
 - **Keys.** A secret is at least 128 newly drawn bits. It opens a tenant exactly when its hash is that of one of the tenant's current keys. Revoking a key ends that one and no other.
 - **Acting for a tenant.** Each sign-in, publish, hand-over, `SUB`, `UNSUB` and change to an agreement, a cap or a cover follows a check, inside the same change, that a key of that tenant is current. Any other kind of change, apart from the operator's and a departure, also succeeds only if its client's key is found current.
 - **The operator.** The code that adds a tenant, sets an allowance, renews a tenant, or makes or revokes a key runs only for a connection whose operator's token was accepted. A tenant is added exactly when its name is free.
 - **Room for others.** A sign-in leaves four of the broker's connections free of clients, and an eighth of them if its tenant already has 8. How many the broker has is only tested.
-- **When memory or disk is short.** A sign-in, a withdrawal, a revocation, a new allowance, a hand-over and a departure each ask for the store's reserve. A departure is cleared up in steps of at most 1,024 copies and 50 subscriptions. Whether that's enough is up to the store. Each is tested with the disk or the memory used up. Every hand-over follows a check that found room on the disk. That the check is right is only tested.
+- **When memory or disk is short.** A sign-in, `UNSUB`, `UNEXPORT`, `UNIMPORT`, `REVOKE`, `ALLOW`, a hand-over and a departure each ask for the room that the store keeps in reserve. That they then succeed is only tested. `RENEW` and changes to caps and covers don't ask for it, and may be refused. A departure goes in steps of at most 1,024 copies and 50 subscriptions. Every hand-over follows a check that found room on the disk. That the check is right is only tested.
 
-The proofs begin at a request that has been read, and end at the copies that are handed to a connection. A new kind of change needs its own lines in src/main.stet to say which tenant it acts for, that it's the operator's alone, or that it asks for the reserve.
+A new kind of change needs its own lines in src/main.stet to say which tenant it acts for, that it's the operator's alone, or that it asks for the reserve.
 
 **Checked on every change,** which is refused if it would break one: a tenant's allowance covers what it has used and holds, its usage over all periods never goes down, a period is billed whole and once, and a tenant holds one for each waiting copy that it pays for. The last is proved of a publish, a hand-over and a departure, but not of every change. A publish also stops if it meets an export from a tenant to itself, which `EXPORT` refuses to make.
 
@@ -120,7 +125,8 @@ The proofs begin at a request that has been read, and end at the copies that are
 - That a waiting copy leads to a hand-over, that copies and gaps arrive in order and none is sent twice, and when a slow client is cut off.
 - That a change which is queued behind a revocation sees it, and that a revoked client is signed out and gets no more answers.
 - That a tenant's other replies and refusals don't depend on what others do in private. Past a cap, though, a publish's count shows whether the partner could pay.
-- That one tenant's backlog leaves memory for the others, and that a full disk's reserve is left for withdrawals.
+- That one tenant's waiting copies leave memory for the others. Its unread replies count toward no limit, and can get others disconnected (see REVIEWS.md).
+- That a full disk's reserve is left for withdrawals.
 - That tenants take turns, and that a batch suits its reader's pace.
 - The limits and time limits, and what survives a crash, a bad disk or a shutdown.
 
