@@ -96,7 +96,7 @@ A **topic** is words with dots between them, and a word is printable ASCII other
 ## How sure it is
 Below, a *change* is one step that the broker takes whole or not at all. A *hand-over* charges for a batch of waiting copies and passes it to its client's connection. A *departure* clears up after a client that has gone.
 
-The proofs begin at a request that has been read, and end at the reply or the copies that are ready to send. They don't say that those arrive, so a charged copy or a renewal's listing can still be lost on the way.
+The proofs begin at a request that has been read, and end before anything is written to a connection. So a charged copy or a renewal's listing can still be lost on the way.
 
 **Proved,** taking the store and the other libraries on trust:
 - **Privacy.** Each copy that a publish makes has its payload and its publisher's name. It's either for that same tenant under the same topic, or it's for a tenant that the topic is exported to at that moment, under a name that one of that tenant's imports gives it. The lines of `AGREEMENTS`, `BUDGETS` and `USAGE` come only from the client's own tenant.
