@@ -26,10 +26,10 @@ The rules allow each of these, but it could hurt a user. I saw them all.
 4. **A spent cap stays spent after `RENEW`,** so its partner gets `GAP` in every later period until the cap is raised. A customer who buys by the month may expect a monthly cap.
 5. **A subscriber that reads at once can be cut off as slow.** With 100 connections publishing 60,000 bytes flat out, one that was mostly idle got `BYE slow` in 0.3 s, since the broker took messages in faster than it sent them. Single bursts of 60 MB all arrived.
 6. **A crash charges for copies that never arrive:** 71 and 233 copies of 1,000 bytes in two runs.
-7. **A data folder that's swapped for a copy while in use goes unnoticed.** The broker confirmed a `RENEW`, which was missing after a restart on the copy.
+7. **A data folder that's swapped for a copy while in use isn't noticed at once.** Just after the swap, the broker confirmed a `RENEW`, which was missing after a restart on the copy.
 
 ### What else I tried, on the built program
-- 30,000 random steps against a model of my own, with renamed imports, caps, covers, gaps, pipelined publishes, payloads that look like commands, 2,200 renewals and 87 kills or shutdowns.
+- 30,000 random steps against a model of my own, with renamed imports, caps, covers, gaps, pipelined publishes, payloads that look like commands, about 2,200 renewals and 87 kills or shutdowns.
 - Odd numbers and spacing in `RENEW`, lines and payloads at their limits, half-closed connections, the wrong kind of sign-in, and 300 strangers on a broker with 256 slots.
 - 3,000 pipelined `RENEW`s across a shutdown. A `RENEW` with 10,000 partners while memory was full, and one while the disk took no writes.
 - Readers of 10 KB to 1 MB a second that send requests meanwhile, pause for 35 s, are cut off, are revoked or meet a shutdown. All that was charged arrived in the runs that ended.
