@@ -36,3 +36,41 @@ The rules allow each of these, but it could hurt a user. I saw them all.
 - A second broker on the same data, data behind a link, and each data file cut short. A damaged journal is refused, except that after a kill, a cut in its last write is taken for a torn write.
 
 I couldn't fill a real disk here, so I didn't try the reserve, or README.md's gaps about it.
+
+## 2027-01-07, a second look
+I looked where the review above didn't, and found one more bug. The code hasn't changed since, so the first one is still open.
+
+### Bug: when one tenant's stalled subscribers hang up, others are refused, miss messages or pay in error
+**Input.** Start with `STET_MEMORY=8G`, or with it unset on a 24 GB machine. Memory and disk are never short.
+1. Set up these tenants. Each of `quiet`, `bolt` and `cog` has one client with `SUB x`.
+   - `quiet` has an allowance of 1, and a second client to publish with.
+   - `acme`, `bolt` and `cog` have 100 each. `acme` sends `EXPORT bolt x`, `CAP bolt 1`, `EXPORT cog x` and `CAP cog 1`. Both partners send `IMPORT acme x x`, and `cog` also sends `COVER acme 100`.
+   - `hog` has an ample allowance, and no agreements.
+2. 16 clients of `hog`, with 4 KB receive buffers, send `SUB o` and stop reading. Another publishes 60,000 bytes to `o` 8 times, and then `hello` 100,000 times. Nobody is cut off. The 16 then hang up.
+3. A tenth of a second later, the subscribers of `quiet`, `bolt` and `cog` each hang up, sign in again and send `SUB x`. So each tenant still has just one.
+4. A second after that, `acme` and `quiet` each publish `hello` to `x`.
+
+**Right answer.** One copy is due in each tenant, and each fits. So `quiet` gets `OK 1`, by rules 3 and 7 in NOTES.md. `bolt` and `cog` each get the message, and `acme` pays for both under its caps, by rule 2 and README.md's "Who pays". That's what happened with 15 stalled clients, in 3 runs of 3, and with 16 that had only 100 `hello`s waiting.
+
+**What it did,** in 6 runs of 6:
+- **`bolt` never got the message.** It got `GAP acme`, though `acme`'s `BUDGETS` showed `cap bolt 1 0`.
+- **`cog` was billed for a copy that was `acme`'s to pay.** Its `USAGE` showed `used 1` and `from acme 1`, while `acme` had `used 0` and `cap cog 1 0`.
+- **`quiet` got `ERR allowance`,** while its `USAGE` showed `allowance 1`, `used 0` and `held 0`. That went on until about 3 seconds after it had hung up.
+
+The connections that had closed were still being counted as subscribers. With 40 stalled clients that lasted 9 seconds. With 60,000 `hello`s at 4G it lasted 1.6, and with 14,000 at 1G, 0.3. I didn't see it at 256M. The limits needn't be as small as 1: with an allowance of 10, `quiet` was refused one copy after ten of its subscribers had left.
+
+### More gaps for the owner to decide
+README.md or NOTES.md names each of these, but it could hurt a user. I saw them all.
+
+8. **An importer can slow its exporter to five publishes a second, even under a cap of 0.** `bolt` had no allowance, 64 imports of `orders.>` under different names, and 10,000 subscriptions like `*.w1` that matched none. 1,000 pipelined publishes by `acme` took 191 s, and the first reply took 44 s. Without `bolt` they took under 0.1 s. All got `OK 0`, and neither `USAGE` nor `BUDGETS` showed which partner was the cause. `UNEXPORT` ended it. Should an importer's matching count toward its own turn?
+9. **Listings take no turns.** A tenant with 2,000 exports and 2,000 imports, all of the longest kind, sent one `AGREEMENTS` on each of 999 connections. Another tenant's publish, and the operator's `REVOKE` of that tenant's key, waited 6 to 7 s, in 3 runs of 3. When each connection sent many, a publish waited 17 s.
+10. **One tenant can use up a full disk's reserve in about 20 requests,** where NOTES.md says about 100. From lists of 64 of the longest terms, its 20th `UNIMPORT` was refused, and in another run its 66th `UNEXPORT`. After three or four shorter withdrawals, another tenant's `UNEXPORT` and the operator's `ALLOW a 0` got `ERR unavailable` too. `REVOKE` and signing in still worked. This was on the pretend disk below.
+
+### What else I tried, on the built program
+- A disk that fills. It was a pretend one: a tracer failed the broker's writes past a quota, and reported the space left. Copies waited and later all arrived, `RENEW` was refused, and withdrawals worked and survived a kill. Thirty seconds of publishes to 100 subscribers got no sign-in or withdrawal refused.
+- Writes and syncs that fail now and then, and syncs that take up to 7 s, amid publishes and renewals. The listings always added up to `earlier`, also after a kill. A failed sync ends the connection that was waiting for it with no `BYE`, even a subscriber's.
+- Memory filled with 192,400 saved terms, and then three restarts, which kept them all. With memory full, the largest `AGREEMENTS` listing, and a covered backlog of 60,000 copies.
+- Stalled subscribers that join one at a time, at 256M and 1G, which got nobody refused. 12,000 idle clients through a revocation and a shutdown.
+- Readers of 2 to 100 KB a second that publish up to 64 KiB while they're behind. Only those at 2 KB a second were dropped, as having read nothing for a minute.
+- Odd bytes and spaces in requests, requests sent a byte at a time or right behind `LOGIN`, and odd operator's tokens. A token with a space in it is accepted at startup, but can never sign in.
+- Each data file removed in turn, and the last broker without periods on renewed data. Each start either had the right usage or was refused.
