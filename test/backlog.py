@@ -4,9 +4,7 @@ import asyncio
 import itertools
 from collections import deque
 
-from harness import Client, publication, run_alone, run_script, subscriber
-
-AMPLE = 10**9
+from harness import AMPLE, Client, publication, run_alone, run_script, subscriber
 
 
 class Bystander:

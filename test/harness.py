@@ -11,6 +11,7 @@ import time
 
 PORT = int(os.environ["PORT"])
 OPERATOR_TOKEN = secrets.token_hex(16)
+AMPLE = 10**9
 clients, processes = [], []
 
 
@@ -18,9 +19,15 @@ class Client:
     """One connection. It reads all the time, as a real client has to."""
 
     @classmethod
-    async def connect(cls):
+    async def connect(cls, receive_buffer=None):
         self = cls()
-        self.reader, self.writer = await asyncio.open_connection("127.0.0.1", PORT)
+        connection = socket.socket()
+        if receive_buffer:
+            connection.setsockopt(socket.SOL_SOCKET, socket.SO_RCVBUF, receive_buffer)
+        connection.setsockopt(socket.IPPROTO_TCP, socket.TCP_NODELAY, 1)
+        connection.setblocking(False)
+        await asyncio.get_running_loop().sock_connect(connection, ("127.0.0.1", PORT))
+        self.reader, self.writer = await asyncio.open_connection(sock=connection)
         self.replies, self.messages = asyncio.Queue(), []
         self.reading = asyncio.create_task(self.read())
         clients.append(self)  # asyncio itself doesn't keep a task alive.
@@ -67,6 +74,10 @@ class Client:
 
     def read_again(self):
         self.writer.transport.resume_reading()
+
+    def hang_up(self):
+        self.reading.cancel()
+        self.writer.transport.abort()
 
     async def wait_for_messages(self, count):
         while len(self.messages) < count:
@@ -138,12 +149,18 @@ async def subscriber(login, pattern):
     return client
 
 
+async def stalled_client(login, *patterns):
+    """A client with a 4 KB receive buffer, which has stopped reading."""
+    client = await Client.connect(receive_buffer=4_096)
+    assert set(await client.ask_all([login] + [f"SUB {p}" for p in patterns])) == {"OK"}
+    client.writer.transport.pause_reading()
+    return client
+
+
 def hang_up():
     """Closes every connection, so that no stalled client holds up a shutdown."""
     while clients:
-        client = clients.pop()
-        client.reading.cancel()
-        client.writer.transport.abort()
+        clients.pop().hang_up()
 
 
 async def run_alone(memory, check, *arguments):
