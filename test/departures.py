@@ -1,8 +1,10 @@
 #!/usr/bin/env python3
 """Runs the built broker with subscribers that hang up on backlogs, which take time to clear."""
 import asyncio
+import itertools
 
 from harness import AMPLE, Client, publication, run_alone, run_script, stalled_client, subscriber
+from turns import add_partner
 
 HELLO, LARGE = b"hello", b"x" * 60_000
 
@@ -62,9 +64,67 @@ async def released_behind_a_crowd(broker):
         await publisher.expect(publication("o", HELLO), "OK 0")
 
 
+async def behind_any_crowd(broker, tenants, count, copies):
+    """Whoever has just left, and whoever pays for whatever waits for a client, a second after it
+    hangs up no publish counts it and nothing is held for it."""
+    crowd, publishers = [], []
+    for n in range(tenants):
+        login = await broker.add_tenant(f"hog{n}", AMPLE)
+        publisher, stalled = await fall_behind(login, count, [LARGE] * 8 + [HELLO] * copies)
+        crowd += stalled
+        publishers.append(publisher)
+
+    late, payers = [], []
+    backlogs = [[], [LARGE] * 500, [LARGE] * 8 + [HELLO] * 1_500]
+    for n, (payer, payloads) in enumerate(itertools.product(["self", "cap", "cover"], backlogs)):
+        login = await broker.add_tenant(f"to{n}", AMPLE)
+        own = publisher = await Client.open(login)
+        if payer != "self":
+            publisher = await Client.open(await broker.add_tenant(f"from{n}", AMPLE))
+            await publisher.ask_all([f"EXPORT to{n} o", f"CAP to{n} {AMPLE * (payer == 'cap')}"])
+            await own.ask_all([f"IMPORT from{n} o o", f"COVER from{n} {AMPLE}"])
+        late.append(await stalled_client(login, "o"))
+        replies = await publisher.ask_all([publication("o", payload) for payload in payloads])
+        assert set(replies) <= {"OK 1"}, set(replies)
+        publishers.append(publisher)
+        payers.append(f"from{n}" if payer == "cap" else f"to{n}")
+
+    await leave(crowd, 0.1)
+    await leave(late, 1)
+    held = [await broker.total(payer, "held") for payer in payers]
+    replies = await asyncio.gather(*(p.ask(publication("o", HELLO)) for p in publishers))
+    assert (set(held), set(replies)) == ({0}, {"OK 0"}), (held, replies)
+
+
+async def hanging_up_in_line(broker):
+    """A subscriber stops counting even if its own publish is still waiting for its turn."""
+    login = await broker.add_tenant("noisy", 0)
+    noisy = [await subscriber(login, "o") for _ in range(150)]
+    wire = await Client.open(await broker.add_tenant("wire", AMPLE))
+    await wire.expect("EXPORT noisy o")
+    await noisy[0].expect("IMPORT wire o o")
+    await add_partner(broker, noisy[0], "q", 12)
+
+    for client in noisy:
+        client.writer.write(publication("q", HELLO))
+    await asyncio.sleep(0.05)
+    for client in noisy:
+        client.writer.write_eof()
+    await asyncio.sleep(1)
+    await wire.expect(publication("o", HELLO), "OK 0")
+
+    # All that the broker can see is that they've stopped sending, so it still answers them.
+    for client in noisy:
+        await client.reading
+        assert await client.replies.get() == "ERR allowance" and client.replies.empty()
+
+
 async def main():
     await run_alone("8G", reconnecting_behind_a_crowd)
     await run_alone("8G", released_behind_a_crowd)
+    for crowd in [(1, 900, 1_500), (20, 2, 30_000)]:
+        await run_alone("8G", behind_any_crowd, *crowd)
+    await run_alone("8G", hanging_up_in_line)
 
 
 if __name__ == "__main__":

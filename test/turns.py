@@ -54,4 +54,5 @@ async def main():
     await run_alone("256M", however_publishes_end)
 
 
-run_script(main)
+if __name__ == "__main__":
+    run_script(main)
