@@ -38,6 +38,7 @@ claim never uses accounts.Accounts.release except [accounts.Accounts.charge, bro
 claim never uses outboxes.Outboxes.drop_batch except [broker.leave]
 claim never uses Subscriptions.remove_batch except [broker.leave]
 claim never uses broker.leave except [roster.clear_departures]
+claim never uses outboxes.Outboxes.hang_up except [roster.clear_departures]
 
 // Tenants, allowances, periods and keys are changed only by the operator's commands.
 claim never uses accounts.Accounts.open except [operator.serve]
@@ -101,6 +102,7 @@ claim before Agreements.remove_import inside state.change { may_use_reserve() }
 claim before Subscriptions.remove inside state.change { may_use_reserve() }
 claim before broker.hand_over inside state.change { may_use_reserve() }
 claim before broker.leave inside roster.try_to_clear { may_use_reserve() }
+claim before outboxes.Outboxes.hang_up inside roster.try_to_clear { may_use_reserve() }
 
 // The disk's reserve is left for withdrawals, so every hand-over is made where room is checked.
 claim never uses broker.hand_over except [client.Session.deliver]

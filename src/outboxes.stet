@@ -26,7 +26,9 @@ const shares_in_memory = 16
 // For a runtime that doesn't say how much memory there is, as in a test.
 pub const assumed_memory = 4 << 30
 
-// How many of a departed client's open gaps are forgotten in one step.
+// How many of a departed client's copies and open gaps are forgotten in one step. A large copy
+// takes no longer to drop than a small one.
+const copies_per_step = 1_024
 const gaps_per_step = 50
 
 type Weight = Int where it > 0
@@ -102,6 +104,19 @@ pub fn Outboxes.open(edit self, client: ClientId, slots: Int, memory: Size = ass
   }
 }
 
+// No more copies are made for a client that has gone. It's safe to repeat.
+pub fn Outboxes.hang_up(edit self, client: ClientId) {
+  claim not @takes_copies(client)
+  claim every other: ClientId {
+    other == client or @takes_copies(other) == (old self).takes_copies(other)
+  }
+
+  outbox = @clients.get(key_of(client)) else return
+  if not outbox.is_cut_off {
+    @clients.put(key_of(client), Outbox { ..outbox, is_cut_off: true })
+  }
+}
+
 // Cuts off a client that has gone, and removes and returns some of its copies. It's safe to repeat.
 pub fn Outboxes.drop_batch(edit self, client: ClientId) -> List<Item> {
   claim not @takes_copies(client)
@@ -115,14 +130,14 @@ pub fn Outboxes.drop_batch(edit self, client: ClientId) -> List<Item> {
     @gained_under(old self, budget) == -result.count(item => item.budget() == budget)
   }
 
-  outbox = @clients.get(key_of(client)) else return []
-  @clients.put(key_of(client), Outbox { ..outbox, is_cut_off: true })
+  if not @clients.has(key_of(client)) { return [] }
+  @hang_up(client)
   @set_large_batch(client, 0)
   for key in @open_gaps.all().under(key_of(client)).limit(gaps_per_step).keys() {
     @open_gaps.remove(key)
   }
 
-  @take_oldest(client, batch_weight)
+  @take_oldest(client, enough: Int.max_value(), most: copies_per_step)
 }
 
 pub fn Outboxes.close_if_empty(edit self, client: ClientId) -> Bool {
@@ -242,7 +257,7 @@ pub fn Outboxes.take_batch(edit self, client: ClientId, pace: Pace) -> List<Item
   large = min(outbox.backlog / 2, min(pace.batch_limit(), room))
   usual = @usual_batch(client.tenant)
   @set_large_batch(client, if large > usual { large } else { 0 })
-  @take_oldest(client, max(usual, large))
+  @take_oldest(client, enough: max(usual, large), most: Int.max_value())
 }
 
 // A large batch leaves copies waiting, so once it's written there's always a next, or a departure.
@@ -298,10 +313,11 @@ spec fn Outboxes.has_none_through(self, client: ClientId, serial: Int) -> Bool {
   }
 }
 
-fn Outboxes.oldest(self, client: ClientId, enough: Int) -> List<(CopyKey, Item)> {
+// The client's oldest items, up to `enough` weight or `most` of them.
+fn Outboxes.oldest(self, client: ClientId, enough: Int, most: Int) -> List<(CopyKey, Item)> {
   claim every row in result { @is_at(client, row.0, row.1) }
-  claim if enough > 0 and @has_any_for(client) { result.size > 0 }
-  claim result.size == 0 or 256 * (result.size - 1) < enough
+  claim if enough > 0 and most > 0 and @has_any_for(client) { result.size > 0 }
+  claim result.size <= max(most, 0)
 
   // They're in order, and none is skipped.
   claim every j in 0..result.size {
@@ -318,7 +334,6 @@ fn Outboxes.oldest(self, client: ClientId, enough: Int) -> List<(CopyKey, Item)>
 
   var rows = List<(CopyKey, Item)>(), weight = 0
   for row in @copies.all().under(key_of(client)) {
-    invariant weight >= 256 * rows.size
     invariant every taken in rows { @is_at(client, taken.0, taken.1) }
     invariant every taken in rows {
       every key: CopyKey {
@@ -334,7 +349,7 @@ fn Outboxes.oldest(self, client: ClientId, enough: Int) -> List<(CopyKey, Item)>
 
     prove is_for(row.key(), client)
     prove every taken in rows { taken.0.2 < row.key().2 }
-    if weight >= enough { break }
+    if weight >= enough or rows.size >= most { break }
     weight += row.value().weight()
     rows.push((row.key(), row.value()))
   }
@@ -342,10 +357,10 @@ fn Outboxes.oldest(self, client: ClientId, enough: Int) -> List<(CopyKey, Item)>
   rows
 }
 
-fn Outboxes.take_oldest(edit self, client: ClientId, enough: Int) -> List<Item> {
+fn Outboxes.take_oldest(edit self, client: ClientId, enough: Int, most: Int) -> List<Item> {
   claim every item in result { (old self).is_waiting(client, item) }
-  claim if enough > 0 and (old self).has_any_for(client) { result.size > 0 }
-  claim result.size == 0 or 256 * (result.size - 1) < enough
+  claim if enough > 0 and most > 0 and (old self).has_any_for(client) { result.size > 0 }
+  claim result.size <= max(most, 0)
   claim @lost_only_oldest(old self, client)
   claim @copies.size() == (old @copies).size() - result.size
   claim every payer: Name {
@@ -356,7 +371,7 @@ fn Outboxes.take_oldest(edit self, client: ClientId, enough: Int) -> List<Item> 
     @gained_under(old self, budget) == -result.count(item => item.budget() == budget)
   }
 
-  rows = @oldest(client, enough)
+  rows = @oldest(client, enough, most)
   for done, (key, _) in rows {
     invariant @copies.size() == (old @copies).size() - done
     invariant every payer: Name {

@@ -33,6 +33,15 @@ test "copies are taken in order, a batch at a time" {
   expect all.copies.size() == 0 and all.backlog_of("acme").waiting == 0 and all.extras.is_empty()
 }
 
+test "a departure's step drops 1,024 copies, whatever their size" {
+  var all = Outboxes()
+  payload = Frozen.of(List.filled(each(0, 20_000), u8(0)))
+  ann = client("acme", 1)
+  all.open(ann, slots: 2_000)
+  for _ in 0..1_500 { all.push(ann, all.message(payload)) }
+  for size in [1_024, 476, 0] { expect all.drop_batch(ann).size == size }
+}
+
 test "a client that's behind is handed half of what's waiting" {
   var all = Outboxes()
   large = largest_payload()

@@ -1,15 +1,20 @@
-// Numbers the clients, and clears up after each one that has gone. Clearing up is a change to the
+// Numbers the clients, and clears up after each one that has gone. Clearing up takes changes to the
 // store, which may fail, so a task of its own keeps trying until it's done.
 import tasks
 import server/rules
 import ./broker
+import ./departures { Departures }
 import ./names { ClientId, Name }
-import ./state { database }
+import ./state { database, State }
+
+// A change has to be small to be made while memory is short.
+const cut_offs_per_change = 1_000
+const retry_delay = 1s
 
 const client_left = tasks.Notify.new()
 
-pub shared port Roster = Register { next_number, note_departure, next_departure }
-pub type Register { last_number: Int = 0, departures: Deque<ClientId> = Deque() }
+pub shared port Roster = Register { next_number, note_departure, has_news, take_departures }
+pub type Register { last_number: Int = 0, departures: List<ClientId> = [] }
 
 pub fn new() -> Register { Register {} }
 
@@ -19,11 +24,13 @@ pub fn Register.next_number(edit self) -> Int {
 }
 
 pub fn Register.note_departure(edit self, client: ClientId) {
-  @departures.push_back(client)
+  @departures.push(client)
   client_left.wake_all()
 }
 
-pub fn Register.next_departure(edit self) -> ClientId? { @departures.pop_front() }
+pub fn Register.has_news(self) -> Bool { not @departures.is_empty() }
+
+pub fn Register.take_departures(edit self) -> List<ClientId> { replace(edit @departures, []) }
 
 // A connection's task owns one of these. However that ends, even in a panic, the cleanup runs.
 pub unique type Presence { pub readonly client: ClientId } cleanup Roster.note_departure(client)
@@ -32,34 +39,46 @@ pub fn arrive(tenant: Name) -> Presence {
   Presence { client: ClientId { tenant, number: Roster.next_number() } }
 }
 
-// Runs until it's canceled.
+// Runs until it's canceled. Each round cuts off every client that has gone, so that none counts
+// toward a publish while it waits to be cleared up, and takes a few steps in clearing up.
 pub fn clear_departures() {
-  tasks.workers(
-    max_tasks: 16,
-    () => client_left.wait_for_item(() => Roster.next_departure()),
-    client => clear(client),
-  )
-}
-
-fn clear(client: ClientId) {
-  loop {
-    match try_to_clear(client) {
-      :done => return
-      :more_left => {}
-      :failed => if tasks.sleep(1s) is not :woke { return }
+  var uncut = List<ClientId>(), pending = Departures()
+  while client_left.wait_until(() => Roster.has_news() or not pending.is_empty()) {
+    for client in Roster.take_departures() {
+      uncut.push(client)
+      pending.add(client)
     }
+
+    round = pending.next_round()
+    (_, outcomes) = tasks.all(
+      () => cut_off(edit uncut),
+      () => tasks.map(round, client => try_to_clear((state) => broker.leave(edit state, client))),
+    )
+    for at, client in round {
+      if outcomes[at] == true { pending.remove(client) }
+    }
+
+    is_stuck = outcomes.all(outcome => outcome is none)
+    if tasks.sleep(if is_stuck { retry_delay } else { 0s }) is not :woke { return }
   }
 }
 
-type Progress = done | more_left | failed
-
-fn try_to_clear(client: ClientId) -> Progress {
-  is_gone = database.change(rules.no_caller(), (state, tx) => {
-    tx.allow_when_full()
-    broker.leave(edit state, client)
-  }) catch _ {
-    return :failed
+// Leaves in the list just the clients that it couldn't cut off.
+fn cut_off(edit clients: List<ClientId>) {
+  while not clients.is_empty() {
+    batch = clients.first_items(cut_offs_per_change)
+    _ = try_to_clear(state => for client in batch { state.outboxes.hang_up(client) }) else return
+    clients.remove_range(0, batch.size)
   }
+}
 
-  if is_gone { :done } else { :more_left }
+// Returns none if the change failed. It's isolated, so that being stopped for lack of memory is
+// just another failure, and no departure is forgotten.
+fn try_to_clear<T: Copy + Owned>(apply: pure fn(edit State) -> T) -> T? {
+  tasks.isolated(() => database.change(rules.no_caller(), (state, tx) => {
+    tx.allow_when_full()
+    some(apply(edit state))
+  })) catch _ {
+    none
+  }
 }
