@@ -1,5 +1,6 @@
 // The connection of a client that has signed in to a tenant. Only its own task writes to its
 // socket, taking turns between the copies in its outbox and the replies to its requests.
+import net
 import runtime
 import tasks
 import server/listener
@@ -16,7 +17,7 @@ import ./outboxes
 import ./pace { Pace }
 import ./refusal { Refusal }
 import ./requests { Publication, Request }
-import ./roster
+import ./roster { Roster }
 import ./state { change, database, State }
 import ./turns { Tickets }
 import ./wire
@@ -26,6 +27,9 @@ const write_size = 64 << 10
 
 // How long a client whose key has ended gets to read what's been charged for, and its goodbye.
 const revocation_grace = 2s
+
+// How long a request may wait in line before the broker looks to see if its client has hung up.
+const unwatched_wait = 100ms
 
 // Other clients wait while a run of publishes is made, so it ends at either of these.
 const max_run_size = 100
@@ -152,7 +156,7 @@ fn Session.try_to_save(self) -> Bool {
 }
 
 fn Session.has_had_last_copy(self, state: State) -> Bool {
-  state.outboxes.is_cut_off(@client) and not state.outboxes.has_waiting(@client)
+  state.outboxes.is_slow(@client) and not state.outboxes.has_waiting(@client)
 }
 
 // A batch can be megabytes, which other clients share until it's encoded, so that's done in pieces.
@@ -234,12 +238,25 @@ fn Session.respond(self, edit connection: listener.Connection, request: Request)
   "OK\n"
 }
 
+// Runs `wait`, which may take seconds, and doesn't read from the connection. If the client hangs up
+// meanwhile it stops counting as a subscriber. It may only have stopped sending, so it's answered.
+fn Session.in_line<T: Owned, E>(self, socket: net.ConnId, wait: fn() -> T fails E) -> T {
+  tasks.cancel_when(wait, () => {
+    if tasks.sleep(unwatched_wait) is :woke and Net.wait_for_close(socket) is :closed {
+      Roster.note_hang_up(@client)
+    }
+
+    _ = tasks.sleep(forever)
+  })
+}
+
 // Makes a publish, along with those that have arrived right behind it, and returns their replies.
 // They share one change, or each would wait for the disk to charge for the one before.
 fn Session.publish_run(self, edit connection: listener.Connection, first: Publication) -> Text {
   following = requests.read_publications(connection.buffered(), max_run_size - 1)
   run = [first] + following.map(((publication, _)) => publication)
-  replies = turns.take_turn(@client.tenant, () => @try_to_publish(run))
+  replies =
+    @in_line(connection.socket, () => turns.take_turn(@client.tenant, () => @try_to_publish(run)))
   connection.skip(following[..replies.size - 1].sum(((_, size)) => size))
   replies.join("")
 }

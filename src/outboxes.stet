@@ -33,13 +33,14 @@ const gaps_per_step = 50
 
 type Weight = Int where it > 0
 
-// An outbox that's cut off gets no more copies. Its client is sent those that it has, and then
-// told.
+// Why an outbox gets no more copies. A slow client is sent those that it has, and then told.
+type CutOff = slow | hung_up
+
 data Outbox {
   next_serial: Int = 0,
   backlog: Size = 0,
   large_batch: Size = 0,  // The weight of its last batch, if that was more than usual.
-  is_cut_off: Bool = false,
+  cut_off: CutOff? = none,
 }
 
 // A tenant's share of the memory, and its clients' totals. A payload counts once in `waiting`,
@@ -104,7 +105,7 @@ pub fn Outboxes.open(edit self, client: ClientId, slots: Int, memory: Size = ass
   }
 }
 
-// No more copies are made for a client that has gone. It's safe to repeat.
+// No more copies are made for a client that has hung up. It's safe to repeat.
 pub fn Outboxes.hang_up(edit self, client: ClientId) {
   claim not @takes_copies(client)
   claim every other: ClientId {
@@ -112,8 +113,8 @@ pub fn Outboxes.hang_up(edit self, client: ClientId) {
   }
 
   outbox = @clients.get(key_of(client)) else return
-  if not outbox.is_cut_off {
-    @clients.put(key_of(client), Outbox { ..outbox, is_cut_off: true })
+  if outbox.cut_off is none {
+    @clients.put(key_of(client), Outbox { ..outbox, cut_off: :hung_up })
   }
 }
 
@@ -154,7 +155,7 @@ pub fn Outboxes.has_waiting(self, client: ClientId) -> Bool { @of(client).backlo
 
 // Whether the client is connected, and hasn't been cut off.
 pub spec fn Outboxes.takes_copies(self, client: ClientId) -> Bool {
-  @clients.row((client.tenant, client.number)) is some(outbox) and not outbox.is_cut_off
+  @clients.row((client.tenant, client.number)) is some(outbox) and outbox.cut_off is none
 }
 
 pub spec fn is_for(key: CopyKey, client: ClientId) -> Bool {
@@ -187,7 +188,9 @@ pub spec fn Outboxes.next_key(self, client: ClientId) -> CopyKey {
   (client.tenant, client.number, @clients.row((client.tenant, client.number))?.next_serial else 0)
 }
 
-pub fn Outboxes.is_cut_off(self, client: ClientId) -> Bool { @of(client).is_cut_off }
+pub fn Outboxes.is_cut_off(self, client: ClientId) -> Bool { @of(client).cut_off is not none }
+
+pub fn Outboxes.is_slow(self, client: ClientId) -> Bool { @of(client).cut_off == :slow }
 
 // The number for a tenant's next message. All its copies have to be pushed before any is taken.
 pub fn Outboxes.next_number(self, tenant: Name) -> Size {
@@ -243,7 +246,7 @@ pub fn Outboxes.push(edit self, client: ClientId, item: Item) {
   outbox.next_serial += 1
   outbox.backlog += item.weight()
   tenant_backlog = @count_in(client.tenant, item)
-  if @is_too_far_behind(client.tenant, outbox.backlog, tenant_backlog) { outbox.is_cut_off = true }
+  if @is_too_far_behind(client.tenant, outbox.backlog, tenant_backlog) { outbox.cut_off = :slow }
   @clients.put(key_of(client), outbox)
 }
 

@@ -13,8 +13,11 @@ const retry_delay = 1s
 
 const client_left = tasks.Notify.new()
 
-pub shared port Roster = Register { next_number, note_departure, has_news, take_departures }
-pub type Register { last_number: Int = 0, departures: List<ClientId> = [] }
+// A client that has hung up may still have requests to be answered. One that has departed hasn't.
+pub data News { hung_up: List<ClientId> = [], departed: List<ClientId> = [] }
+
+pub shared port Roster = Register { next_number, note_hang_up, note_departure, has_news, take_news }
+pub type Register { last_number: Int = 0, news: News = News {} }
 
 pub fn new() -> Register { Register {} }
 
@@ -23,14 +26,19 @@ pub fn Register.next_number(edit self) -> Int {
   @last_number
 }
 
-pub fn Register.note_departure(edit self, client: ClientId) {
-  @departures.push(client)
+pub fn Register.note_hang_up(edit self, client: ClientId) {
+  @news.hung_up.push(client)
   client_left.wake_all()
 }
 
-pub fn Register.has_news(self) -> Bool { not @departures.is_empty() }
+pub fn Register.note_departure(edit self, client: ClientId) {
+  @note_hang_up(client)
+  @news.departed.push(client)
+}
 
-pub fn Register.take_departures(edit self) -> List<ClientId> { replace(edit @departures, []) }
+pub fn Register.has_news(self) -> Bool { not @news.hung_up.is_empty() }
+
+pub fn Register.take_news(edit self) -> News { replace(edit @news, News {}) }
 
 // A connection's task owns one of these. However that ends, even in a panic, the cleanup runs.
 pub unique type Presence { pub readonly client: ClientId } cleanup Roster.note_departure(client)
@@ -39,15 +47,16 @@ pub fn arrive(tenant: Name) -> Presence {
   Presence { client: ClientId { tenant, number: Roster.next_number() } }
 }
 
-// Runs until it's canceled. Each round cuts off every client that has gone, so that none counts
+// Runs until it's canceled. Each round cuts off every client that has hung up, so that none counts
 // toward a publish while it waits to be cleared up, and takes a few steps in clearing up.
 pub fn clear_departures() {
   var uncut = List<ClientId>(), pending = Departures()
-  while client_left.wait_until(() => Roster.has_news() or not pending.is_empty()) {
-    for client in Roster.take_departures() {
-      uncut.push(client)
-      pending.add(client)
-    }
+  while client_left.wait_until(
+    () => Roster.has_news() or uncut.size > 0 or not pending.is_empty()
+  ) {
+    news = Roster.take_news()
+    uncut.extend(news.hung_up)
+    for client in news.departed { pending.add(client) }
 
     round = pending.next_round()
     (_, outcomes) = tasks.all(
@@ -58,7 +67,7 @@ pub fn clear_departures() {
       if outcomes[at] == true { pending.remove(client) }
     }
 
-    is_stuck = outcomes.all(outcome => outcome is none)
+    is_stuck = if round.is_empty() { uncut.size > 0 } else { outcomes.all(it => it is none) }
     if tasks.sleep(if is_stuck { retry_delay } else { 0s }) is not :woke { return }
   }
 }
