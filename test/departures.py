@@ -115,8 +115,7 @@ async def hanging_up_in_line(broker):
 
     # All that the broker can see is that they've stopped sending, so it still answers them.
     for client in noisy:
-        await client.reading
-        assert await client.replies.get() == "ERR allowance" and client.replies.empty()
+        assert [await client.replies.get() for _ in range(2)] == ["ERR allowance", "(disconnected)"]
 
 
 async def main():

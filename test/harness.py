@@ -30,6 +30,7 @@ class Client:
         self.reader, self.writer = await asyncio.open_connection(sock=connection)
         self.replies, self.messages = asyncio.Queue(), []
         self.reading = asyncio.create_task(self.read())
+        self.reading.add_done_callback(lambda _: self.replies.put_nowait("(disconnected)"))
         clients.append(self)  # asyncio itself doesn't keep a task alive.
         return self
 
@@ -74,6 +75,9 @@ class Client:
 
     def read_again(self):
         self.writer.transport.resume_reading()
+
+    def was_reset(self):
+        return self.writer.get_extra_info("socket").getsockopt(socket.SOL_SOCKET, socket.SO_ERROR) != 0
 
     def hang_up(self):
         self.reading.cancel()

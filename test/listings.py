@@ -1,0 +1,86 @@
+#!/usr/bin/env python3
+"""Runs the built broker beside a tenant that asks for long listings, which take memory and time."""
+import asyncio
+
+from harness import AMPLE, Client, publication, run_alone, run_script, stalled_client, subscriber
+
+HELLO, LARGE = b"hello", b"x" * 60_000
+
+
+async def add_hog(broker, terms):
+    """Gives `hog` that many of the longest exports, and as many imports. Returns its sign-in."""
+    login = await broker.add_tenant("hog", AMPLE)
+    partners = [f"{n:032}" for n in range((terms + 63) // 64)]
+    assert set(await broker.operator.ask_all([f"TENANT {name}" for name in partners])) == {"OK"}
+    requests = []
+    for n in range(terms):
+        partner, words = partners[n // 64], ".".join([f"{n:015}"] * 16)
+        requests += [f"EXPORT {partner} {words}", f"IMPORT {partner} {words} {words}"]
+    client = await Client.open(login)
+    assert set(await client.ask_all(requests)) == {"OK"}
+    client.hang_up()
+    return login
+
+
+async def while_others_work(broker, nuisance):
+    """Another tenant and the operator make requests without a pause, and all have to work."""
+    login = await broker.add_tenant("quiet", 1_000_000)
+    listeners = [await subscriber(login, f"q{n}") for n in range(12)]
+    task = asyncio.create_task(nuisance)
+
+    async def publish(client, topic, payload):
+        client.keep, sent = len, 0
+        while not task.done():
+            await client.expect(publication(topic, payload), "OK 1")
+            sent += 1
+        await client.wait_for_messages(sent)
+        assert client.messages == [(topic, len(payload))] * sent
+
+    async def renew():
+        while not task.done():
+            assert (await broker.operator.listing("RENEW quiet 1000000"))[0] == "allowance 1000000"
+
+    work = [publish(client, f"q{n}", [HELLO, LARGE][n % 2]) for n, client in enumerate(listeners)]
+    await asyncio.gather(task, renew(), *work)
+
+
+async def unread_listings(broker, partners, count):
+    """Nobody else is refused or disconnected, and listings come back once the stalled have gone."""
+    login = await add_hog(broker, 64 * partners)
+    stalled = [await stalled_client(login, f"o{n}") for n in range(count)]
+    publisher = await Client.open(login)
+
+    async def ask_and_stall():
+        for client in stalled:
+            client.writer.write(b"AGREEMENTS\n")
+        for _ in range(10):
+            for n in range(count):
+                assert await publisher.ask(publication(f"o{n}", LARGE)) in ["OK 0", "OK 1"]
+
+    await while_others_work(broker, ask_and_stall())
+
+    # Which connections a shortage ends is a matter of timing, so none may be ended, even the hog's.
+    assert not any(client.was_reset() for client in stalled)
+    for client in stalled:
+        client.hang_up()
+    await asyncio.sleep(1)
+    assert len(await (await Client.open(login)).listing("AGREEMENTS")) == 128 * partners
+
+
+async def twenty_at_once(broker):
+    """A tenant's only client gets every one of the longest listings."""
+    client = await Client.open(await add_hog(broker, 2_000))
+    client.writer.write(b"AGREEMENTS\n" * 20)
+    listings = [[await client.replies.get() for _ in range(4_001)] for _ in range(20)]
+    assert listings[0][0] == "OK 4000" and listings == [listings[0]] * 20
+
+
+async def main():
+    for partners in [12, 16, 31]:
+        await run_alone("256M", unread_listings, partners, 200)
+    await run_alone("512M", unread_listings, 16, 400)
+    await run_alone("256M", twenty_at_once)
+
+
+if __name__ == "__main__":
+    run_script(main)
