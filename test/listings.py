@@ -1,6 +1,7 @@
 #!/usr/bin/env python3
 """Runs the built broker beside a tenant that asks for long listings, which take memory and time."""
 import asyncio
+import random
 
 from harness import AMPLE, Client, publication, run_alone, run_script, stalled_client, subscriber
 
@@ -20,6 +21,15 @@ async def add_hog(broker, terms):
     assert set(await client.ask_all(requests)) == {"OK"}
     client.hang_up()
     return login
+
+
+async def add_partners(broker, login, count):
+    """Makes the tenant's BUDGETS long, with a cap and a cover for each."""
+    names = [f"p{n:031}" for n in range(count)]
+    await broker.operator.ask_all([f"TENANT {name}" for name in names])
+    client = await Client.open(login)
+    await client.ask_all([f"{word} {name} {10**18}" for name in names for word in ["CAP", "COVER"]])
+    client.hang_up()
 
 
 async def while_others_work(broker, nuisance):
@@ -67,6 +77,40 @@ async def unread_listings(broker, partners, count):
     assert len(await (await Client.open(login)).listing("AGREEMENTS")) == 128 * partners
 
 
+async def whatever_is_unread(broker, seed):
+    """Nearly all the clients that a tenant may have each leave a few requests of any kind unread.
+    Nobody is disconnected, and when they read at last, each listing is whole or was refused."""
+    login = await add_hog(broker, 1_000)
+    await add_partners(broker, login, 4_000)
+    publisher = await Client.open(login)
+    whole = {request: await publisher.listing(request) for request in ["AGREEMENTS", "BUDGETS"]}
+    draw = random.Random(seed)
+    stalled = [await stalled_client(login, f"o{n}") for n in range(205)]
+    scripts = [draw.choices([*whole, "PING"], k=draw.randint(1, 4)) for _ in stalled]
+
+    async def ask_and_stall():
+        steps = [(n, None) for n in range(len(stalled))] + [(n, LARGE) for n in range(len(stalled))] * 5
+        for n, payload in draw.sample(steps, len(steps)):
+            if payload:
+                assert await publisher.ask(publication(f"o{n}", payload)) in ["OK 0", "OK 1"]
+            else:
+                stalled[n].writer.write("".join(f"{request}\n" for request in scripts[n]).encode())
+
+    await while_others_work(broker, ask_and_stall())
+    assert not any(client.was_reset() for client in stalled)
+    for client, script in zip(stalled, scripts):
+        client.read_again()
+        for request in script:
+            reply = await client.replies.get()
+            if reply == "BYE slow":
+                break
+            if request == "PING":
+                assert reply == "OK"
+            elif reply != "ERR unavailable":
+                assert reply == f"OK {len(whole[request])}", reply
+                assert [await client.replies.get() for _ in whole[request]] == whole[request]
+
+
 async def twenty_at_once(broker):
     """A tenant's only client gets every one of the longest listings."""
     client = await Client.open(await add_hog(broker, 2_000))
@@ -79,6 +123,7 @@ async def main():
     for partners in [12, 16, 31]:
         await run_alone("256M", unread_listings, partners, 200)
     await run_alone("512M", unread_listings, 16, 400)
+    await run_alone("256M", whatever_is_unread, 1)
     await run_alone("256M", twenty_at_once)
 
 
