@@ -1,7 +1,6 @@
 // The connection of a client that has signed in to a tenant. Only its own task writes to its
 // socket, taking turns between the copies in its outbox and the replies to its requests.
 import net
-import runtime
 import tasks
 import server/listener
 import server/marks
@@ -11,6 +10,7 @@ import ./broker
 import ./budgets
 import ./headroom { Headroom }
 import ./keyring { Pass }
+import ./listings
 import ./messages { Item }
 import ./names { ClientId, Name }
 import ./outboxes
@@ -20,7 +20,6 @@ import ./requests { Publication, Request }
 import ./roster { Roster }
 import ./state { change, database, State }
 import ./turns { Tickets }
-import ./wire
 
 const retry_delay = 1s
 const write_size = 64 << 10
@@ -46,7 +45,7 @@ pub fn serve(edit connection: listener.Connection, pass: Pass, slots: Int) {
 
   presence = roster.arrive(pass.tenant)
   session = Session { client: presence.client, pass }
-  memory = runtime.read(:memory_limit) else outboxes.assumed_memory
+  memory = outboxes.memory_limit()
   session.change_with_reserve((state, client) => state.outboxes.open(client, slots, memory))
   connection.idle_timeout = forever  // A client may only listen. TCP keepalive drops a dead one.
   connection.send("OK\n")
@@ -188,15 +187,13 @@ fn send_copies(edit connection: listener.Connection, batch: [Item]) {
 fn Session.answer(self, edit connection: listener.Connection) {
   frame = requests.read_frame(connection.buffered()) else return
   connection.skip(frame.size)
-  reply = @respond(edit connection, frame.request) catch Refusal(refusal) {
+  @respond(edit connection, frame.request) catch Refusal(refusal) {
     if refusal.ends_connection() { fail refusal }
-    refusal.reply()
+    connection.send(refusal.reply())
   }
-
-  connection.send(reply)
 }
 
-fn Session.respond(self, edit connection: listener.Connection, request: Request) -> Text {
+fn Session.respond(self, edit connection: listener.Connection, request: Request) {
   match request {
     :ping => {}
     :subscribe(pattern) => @change((state, client) => state.subscriptions.add(client, pattern))
@@ -222,20 +219,26 @@ fn Session.respond(self, edit connection: listener.Connection, request: Request)
         state.budgets.set(state.accounts, Budget { payer: client.tenant, kind, partner }, wanted)
       })
 
-      return "OK {limit}\n"
+      return connection.send("OK {limit}\n")
     }
     :remove_cap(partner) =>
       @change((state, client) => state.budgets.remove_cap(client.tenant, partner))
-    :budgets => {
-      state = database.state()
-      return wire.listing(state.budgets.listed(state.accounts, @client.tenant))
-    }
-    :agreements => return wire.listing(database.state().agreements.listed(@client.tenant))
-    :usage => return wire.listing(database.state().accounts.statement(@client.tenant))
+    :budgets =>
+      return @list(edit connection, (state, tenant) => state.budgets.listed(state.accounts, tenant))
+    :agreements => return @list(edit connection, (state, tenant) => state.agreements.listed(tenant))
+    :usage => return @list(edit connection, (state, tenant) => state.accounts.statement(tenant))
     :invalid(refusal) => fail refusal
   }
 
-  "OK\n"
+  connection.send("OK\n")
+}
+
+// The lines of one of a tenant's listings.
+type Lines = pure fn(State, Name) -> List<Text> fails Refusal
+
+fn Session.list(self, edit connection: listener.Connection, lines: Lines) {
+  listing = listings.build(@client.tenant, () => lines(database.state(), @client.tenant))
+  connection.send(listing.text)
 }
 
 // Runs `wait`, which may take seconds, and doesn't read from the connection. If the client hangs up
@@ -250,15 +253,15 @@ fn Session.in_line<T: Owned, E>(self, socket: net.ConnId, wait: fn() -> T fails 
   })
 }
 
-// Makes a publish, along with those that have arrived right behind it, and returns their replies.
+// Makes a publish, along with those that have arrived right behind it, and sends their replies.
 // They share one change, or each would wait for the disk to charge for the one before.
-fn Session.publish_run(self, edit connection: listener.Connection, first: Publication) -> Text {
+fn Session.publish_run(self, edit connection: listener.Connection, first: Publication) {
   following = requests.read_publications(connection.buffered(), max_run_size - 1)
   run = [first] + following.map(((publication, _)) => publication)
   replies =
     @in_line(connection.socket, () => turns.take_turn(@client.tenant, () => @try_to_publish(run)))
   connection.skip(following[..replies.size - 1].sum(((_, size)) => size))
-  replies.join("")
+  connection.send(replies.join(""))
 }
 
 // Returns the replies to as much of the run as there was time for, or none if the tenant had a

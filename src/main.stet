@@ -18,6 +18,7 @@ import ./budgets { Budgets }
 import ./client
 import ./headroom { Headroom }
 import ./keyring
+import ./listings { Listings }
 import ./names { Name }
 import ./operator
 import ./outboxes
@@ -26,6 +27,7 @@ import ./state { database }
 import ./subscriptions { Subscriptions }
 import ./talk
 import ./turns { Turns }
+import ./wire
 
 // Every copy is made by `publish` and charged by `hand_over`, so their claims cover them all.
 claim never uses outboxes.Outboxes.push except [broker.publish]
@@ -107,6 +109,9 @@ claim before outboxes.Outboxes.hang_up inside roster.try_to_clear { may_use_rese
 // The disk's reserve is left for withdrawals, so every hand-over is made where room is checked.
 claim never uses broker.hand_over except [client.Session.deliver]
 
+// A tenant's listing of any kind counts toward what that tenant has unread.
+claim never uses wire.listing except [listings.build, operator.serve]
+
 data Options is cli.Cli {
   listen: net.Address,  // where clients connect
   data: cli.File?,      // the folder that holds the broker's records (data by default)
@@ -135,6 +140,7 @@ fn main() {
   with saved_state.Store = database.open_in(data),
       rate.Rates = rate.Meter.new(),
       Headroom = headroom.new(data),
+      Listings = listings.new(outboxes.memory_limit()),
       Roster = roster.new() {
     database.upkeep().run(() => run_listener(options.listen, operators))
   }

@@ -1,5 +1,6 @@
 // The copies that are waiting for each client, and the gaps among them. It all ends with the
 // process, so it isn't saved.
+import runtime
 import server/store
 import ./accounts { Budget }
 import ./extras { Extras }
@@ -24,7 +25,9 @@ const max_client_backlog = 32 << 20
 const shares_in_memory = 16
 
 // For a runtime that doesn't say how much memory there is, as in a test.
-pub const assumed_memory = 4 << 30
+const assumed_memory = 4 << 30
+
+pub fn memory_limit() -> Size { runtime.read(:memory_limit) else assumed_memory }
 
 // How many of a departed client's copies and open gaps are forgotten in one step. A large copy
 // takes no longer to drop than a small one.
