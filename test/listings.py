@@ -1,35 +1,31 @@
 #!/usr/bin/env python3
 """Runs the built broker beside a tenant that asks for long listings, which take memory and time."""
 import asyncio
+import itertools
 import random
+import time
 
 from harness import AMPLE, Client, publication, run_alone, run_script, stalled_client, subscriber
 
 HELLO, LARGE = b"hello", b"x" * 60_000
 
 
-async def add_hog(broker, terms):
-    """Gives `hog` that many of the longest exports, and as many imports. Returns its sign-in."""
-    login = await broker.add_tenant("hog", AMPLE)
+async def add_terms(broker, client, terms):
+    """Gives the client's tenant that many of the longest exports, and as many imports."""
     partners = [f"{n:032}" for n in range((terms + 63) // 64)]
     assert set(await broker.operator.ask_all([f"TENANT {name}" for name in partners])) == {"OK"}
     requests = []
     for n in range(terms):
         partner, words = partners[n // 64], ".".join([f"{n:015}"] * 16)
         requests += [f"EXPORT {partner} {words}", f"IMPORT {partner} {words} {words}"]
-    client = await Client.open(login)
     assert set(await client.ask_all(requests)) == {"OK"}
-    client.hang_up()
-    return login
 
 
-async def add_partners(broker, login, count):
+async def add_partners(broker, client, count):
     """Makes the tenant's BUDGETS long, with a cap and a cover for each."""
     names = [f"p{n:031}" for n in range(count)]
     await broker.operator.ask_all([f"TENANT {name}" for name in names])
-    client = await Client.open(login)
     await client.ask_all([f"{word} {name} {10**18}" for name in names for word in ["CAP", "COVER"]])
-    client.hang_up()
 
 
 async def while_others_work(broker, nuisance):
@@ -56,9 +52,10 @@ async def while_others_work(broker, nuisance):
 
 async def unread_listings(broker, partners, count):
     """Nobody else is refused or disconnected, and listings come back once the stalled have gone."""
-    login = await add_hog(broker, 64 * partners)
+    login = await broker.add_tenant("hog", AMPLE)
     stalled = [await stalled_client(login, f"o{n}") for n in range(count)]
     publisher = await Client.open(login)
+    await add_terms(broker, publisher, 64 * partners)
 
     async def ask_and_stall():
         for client in stalled:
@@ -80,12 +77,13 @@ async def unread_listings(broker, partners, count):
 async def whatever_is_unread(broker, seed):
     """Nearly all the clients that a tenant may have each leave a few requests of any kind unread.
     Nobody is disconnected, and when they read at last, each listing is whole or was refused."""
-    login = await add_hog(broker, 1_000)
-    await add_partners(broker, login, 4_000)
+    login = await broker.add_tenant("hog", AMPLE)
+    stalled = [await stalled_client(login, f"o{n}") for n in range(205)]
     publisher = await Client.open(login)
+    await add_terms(broker, publisher, 1_000)
+    await add_partners(broker, publisher, 4_000)
     whole = {request: await publisher.listing(request) for request in ["AGREEMENTS", "BUDGETS"]}
     draw = random.Random(seed)
-    stalled = [await stalled_client(login, f"o{n}") for n in range(205)]
     scripts = [draw.choices([*whole, "PING"], k=draw.randint(1, 4)) for _ in stalled]
 
     async def ask_and_stall():
@@ -113,10 +111,48 @@ async def whatever_is_unread(broker, seed):
 
 async def twenty_at_once(broker):
     """A tenant's only client gets every one of the longest listings."""
-    client = await Client.open(await add_hog(broker, 2_000))
+    client = await Client.open(await broker.add_tenant("hog", AMPLE))
+    await add_terms(broker, client, 2_000)
     client.writer.write(b"AGREEMENTS\n" * 20)
     listings = [[await client.replies.get() for _ in range(4_001)] for _ in range(20)]
     assert listings[0][0] == "OK 4000" and listings == [listings[0]] * 20
+
+
+async def drain(client):
+    """Reads all that the broker sends, faster than a Client can."""
+    client.reading.cancel()
+    await asyncio.wait([client.reading])
+    client.read_again()
+    while await client.reader.read(1 << 20):
+        pass
+
+
+async def others_go_first(broker, prepare, requests, is_read=False):
+    """Has 999 clients each send one of the requests, just ahead of a publish and a REVOKE."""
+    login = await broker.add_tenant("hog", AMPLE)
+    quiet_login = await broker.add_tenant("quiet", AMPLE)
+    quiet, listener = await Client.open(quiet_login), await subscriber(quiet_login, "x")
+    crowd = [await (Client.open if is_read else stalled_client)(login) for _ in range(999)]
+    await prepare(await Client.open(login))
+    readers = [asyncio.create_task(drain(client)) for client in crowd if is_read]
+    for client, request in zip(crowd, itertools.cycle(requests)):
+        client.writer.write(request)
+    await asyncio.sleep(0.05)
+
+    started = time.monotonic()
+    await quiet.expect(publication("x", HELLO), "OK 1")
+    await listener.wait_for_messages(1)
+    await broker.operator.expect("REVOKE hog main")
+    waited = time.monotonic() - started
+    assert waited < 1, waited
+    print(f"a publish, its copy and a REVOKE took {waited:.2f} s")
+    for reader in readers:
+        reader.cancel()
+
+
+async def agreements_at_once(broker, times, is_read):
+    requests = [b"AGREEMENTS\n" * times]
+    await others_go_first(broker, lambda hog: add_terms(broker, hog, 2_000), requests, is_read)
 
 
 async def main():
@@ -125,6 +161,8 @@ async def main():
     await run_alone("512M", unread_listings, 16, 400)
     await run_alone("256M", whatever_is_unread, 1)
     await run_alone("256M", twenty_at_once)
+    for times, is_read in [(1, False), (3, False), (3, True)]:
+        await run_alone("8G", agreements_at_once, times, is_read)
 
 
 if __name__ == "__main__":
