@@ -6,6 +6,7 @@ import random
 import time
 
 from harness import AMPLE, Client, publication, run_alone, run_script, stalled_client, subscriber
+from turns import add_partner
 
 HELLO, LARGE = b"hello", b"x" * 60_000
 
@@ -129,7 +130,7 @@ async def drain(client):
 
 async def others_go_first(broker, prepare, requests, is_read=False):
     """Has 999 clients each send one of the requests, just ahead of a publish and a REVOKE."""
-    login = await broker.add_tenant("hog", AMPLE)
+    login = await broker.add_tenant("noisy", AMPLE)
     quiet_login = await broker.add_tenant("quiet", AMPLE)
     quiet, listener = await Client.open(quiet_login), await subscriber(quiet_login, "x")
     crowd = [await (Client.open if is_read else stalled_client)(login) for _ in range(999)]
@@ -142,7 +143,7 @@ async def others_go_first(broker, prepare, requests, is_read=False):
     started = time.monotonic()
     await quiet.expect(publication("x", HELLO), "OK 1")
     await listener.wait_for_messages(1)
-    await broker.operator.expect("REVOKE hog main")
+    await broker.operator.expect("REVOKE noisy main")
     waited = time.monotonic() - started
     assert waited < 1, waited
     print(f"a publish, its copy and a REVOKE took {waited:.2f} s")
@@ -152,7 +153,31 @@ async def others_go_first(broker, prepare, requests, is_read=False):
 
 async def agreements_at_once(broker, times, is_read):
     requests = [b"AGREEMENTS\n" * times]
-    await others_go_first(broker, lambda hog: add_terms(broker, hog, 2_000), requests, is_read)
+    await others_go_first(broker, lambda client: add_terms(broker, client, 2_000), requests, is_read)
+
+
+async def slow_down_budgets(broker, client):
+    """Makes the tenant's BUDGETS slow but empty, so that no limit on memory holds it back."""
+    names = [f"p{n:031}" for n in range(10_000)]
+    await broker.operator.ask_all([f"TENANT {name}" for name in names])
+    assert set(await client.ask_all([f"COVER {name} 0" for name in names])) == {"OK 0"}
+
+
+async def any_requests_at_once(broker, seed):
+    """Each client sends a drawn run of listings and of publishes, which are quick or slow."""
+    async def prepare(client):
+        await slow_down_budgets(broker, client)
+        await add_terms(broker, client, 1_900)
+        await add_partner(broker, client, "slow", 1)
+
+    draw = random.Random(seed)
+    kinds = [b"AGREEMENTS\n", b"BUDGETS\n" * 20, b"USAGE\n" * 200]
+    kinds += [publication(topic, HELLO) for topic in ["quick", "slow"]]
+    await others_go_first(broker, prepare, [b"".join(draw.choices(kinds, k=3)) for _ in range(999)])
+
+
+async def budgets_at_once(broker):
+    await others_go_first(broker, lambda client: slow_down_budgets(broker, client), [b"BUDGETS\n" * 20])
 
 
 async def main():
@@ -163,6 +188,8 @@ async def main():
     await run_alone("256M", twenty_at_once)
     for times, is_read in [(1, False), (3, False), (3, True)]:
         await run_alone("8G", agreements_at_once, times, is_read)
+    await run_alone("8G", budgets_at_once)
+    await run_alone("8G", any_requests_at_once, 1)
 
 
 if __name__ == "__main__":
