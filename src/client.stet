@@ -19,7 +19,7 @@ import ./refusal { Refusal }
 import ./requests { Publication, Request }
 import ./roster { Roster }
 import ./state { change, database, State }
-import ./turns { Tickets }
+import ./turns { max_run_time, Tickets }
 
 const retry_delay = 1s
 const write_size = 64 << 10
@@ -30,9 +30,8 @@ const revocation_grace = 2s
 // How long a request may wait in line before the broker looks to see if its client has hung up.
 const unwatched_wait = 100ms
 
-// Other clients wait while a run of publishes is made, so it ends at either of these.
+// A run of publishes ends at this many, if it hasn't run out of time.
 const max_run_size = 100
-const max_run_time = 2ms
 
 type Session { client: ClientId, pass: Pass }
   claim @client.tenant == @pass.tenant
@@ -237,8 +236,27 @@ fn Session.respond(self, edit connection: listener.Connection, request: Request)
 type Lines = pure fn(State, Name) -> List<Text> fails Refusal
 
 fn Session.list(self, edit connection: listener.Connection, lines: Lines) {
-  listing = listings.build(@client.tenant, () => lines(database.state(), @client.tenant))
+  listing = @in_line(connection.socket, () => {
+    listings.build(
+      @client.tenant,
+      time => @spend(time),
+      () => {
+        state = database.state()
+        @check_key(state)  // It may have ended while this was in line.
+        lines(state, @client.tenant)
+      },
+    )
+  })
+
   connection.send(listing.text)
+}
+
+// Counts a listing's time. A listing changes nothing, so it's given even if the store can't count
+// its time.
+fn Session.spend(self, time: Duration) {
+  turns.take_turn(@client.tenant, () => {
+    some(@change_with_reserve((state, client) => state.turns.spend(client.tenant, time)))
+  }) catch _ {}
 }
 
 // Runs `wait`, which may take seconds, and doesn't read from the connection. If the client hangs up

@@ -15,6 +15,7 @@ pub const options: listener.Options = listener.Options {
   idle_timeout: 10s,  // This is the time to sign in. Each kind of client then sets its own.
   request_read_timeout: 30s,
   shutdown_timeout: 4s,
+  queues_new_callers: false,  // A sign-in is quick, and mustn't wait for a busy tenant's work.
   files_per_connection: 0,
   memory_per_connection: 512 << 10,  // It may hold a batch of copies, and a request.
   limits: tasks.Limits { cpu: :per_slice(10s) },

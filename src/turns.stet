@@ -5,10 +5,13 @@ import tasks
 import server/store
 import ./names { Name }
 
-const turn_time = 50ms
+pub const turn_time = 50ms
 
-// The time that a tenant's publishes have taken since the broker started, and the last to record
-// it.
+// Others wait while a run of a tenant's publishes or listings is made, so it ends after this long.
+pub const max_run_time = 2ms
+
+// The time that a tenant's publishes and listings have taken since the broker started, and the last
+// publish to record it.
 data Record { spent: Duration = 0s, last_ticket: Int = 0 }
 
 pub type Turns { records: store.Table<Name, Record, store.Unsaved> = store.Table() }

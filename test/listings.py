@@ -1,6 +1,7 @@
 #!/usr/bin/env python3
 """Runs the built broker beside a tenant that asks for long listings, which take memory and time."""
 import asyncio
+import contextlib
 import itertools
 import random
 import time
@@ -124,12 +125,20 @@ async def drain(client):
     client.reading.cancel()
     await asyncio.wait([client.reading])
     client.read_again()
-    while await client.reader.read(1 << 20):
-        pass
+    with contextlib.suppress(ConnectionResetError):  # It may be dropped once it's revoked.
+        while await client.reader.read(1 << 20):
+            pass
+
+
+async def within_a_second(request):
+    started = time.monotonic()
+    await request
+    waited = time.monotonic() - started
+    assert waited < 1, waited
 
 
 async def others_go_first(broker, prepare, requests, is_read=False):
-    """Has 999 clients each send one of the requests, just ahead of a publish and a REVOKE."""
+    """Has 999 clients each send one of the requests, just ahead of others' work."""
     login = await broker.add_tenant("noisy", AMPLE)
     quiet_login = await broker.add_tenant("quiet", AMPLE)
     quiet, listener = await Client.open(quiet_login), await subscriber(quiet_login, "x")
@@ -140,13 +149,10 @@ async def others_go_first(broker, prepare, requests, is_read=False):
         client.writer.write(request)
     await asyncio.sleep(0.05)
 
-    started = time.monotonic()
-    await quiet.expect(publication("x", HELLO), "OK 1")
-    await listener.wait_for_messages(1)
-    await broker.operator.expect("REVOKE noisy main")
-    waited = time.monotonic() - started
-    assert waited < 1, waited
-    print(f"a publish, its copy and a REVOKE took {waited:.2f} s")
+    await within_a_second(quiet.expect(publication("x", HELLO), "OK 1"))
+    await within_a_second(listener.wait_for_messages(1))
+    await within_a_second(Client.open(quiet_login))
+    await within_a_second(broker.operator.expect("REVOKE noisy main"))
     for reader in readers:
         reader.cancel()
 
@@ -180,6 +186,25 @@ async def budgets_at_once(broker):
     await others_go_first(broker, lambda client: slow_down_budgets(broker, client), [b"BUDGETS\n" * 20])
 
 
+async def listings_among_publishes(broker):
+    """A few clients' listings mustn't slip in between each two of the others' publishes."""
+    requests = [b"AGREEMENTS\n" * 9] + [publication("quick", HELLO) * 500] * 20
+    await others_go_first(broker, lambda client: add_terms(broker, client, 2_000), requests, True)
+
+
+async def hanging_up_in_line(broker):
+    """Subscribers that hang up stop counting, though their listings are still waiting their turns."""
+    login = await broker.add_tenant("noisy", AMPLE)
+    crowd = [await subscriber(login, "o") for _ in range(999)]
+    publisher = await Client.open(login)
+    await slow_down_budgets(broker, publisher)
+    for client in crowd:
+        client.writer.write(b"BUDGETS\n" * 20)
+        client.writer.write_eof()
+    await asyncio.sleep(1)
+    await publisher.expect(publication("o", HELLO), "OK 0")
+
+
 async def main():
     for partners in [12, 16, 31]:
         await run_alone("256M", unread_listings, partners, 200)
@@ -189,6 +214,8 @@ async def main():
     for times, is_read in [(1, False), (3, False), (3, True)]:
         await run_alone("8G", agreements_at_once, times, is_read)
     await run_alone("8G", budgets_at_once)
+    await run_alone("8G", listings_among_publishes)
+    await run_alone("8G", hanging_up_in_line)
     await run_alone("8G", any_requests_at_once, 1)
 
 
