@@ -126,5 +126,4 @@ async def main():
     await run_alone("8G", hanging_up_in_line)
 
 
-if __name__ == "__main__":
-    run_script(main)
+run_script(main)
