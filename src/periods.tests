@@ -269,3 +269,53 @@ test "whatever fails, a renewal happens whole or not at all, and as its reply sa
     }
   })
 }
+
+fn bill_of(tenant: Str, operator: Str = "operator") -> Text { listed(operator, "BILL {tenant}") }
+
+test "BILL gives the latest renewal's listing, even if that reply was lost, until the next" {
+  with_broker(() => {
+    open_shop(5)
+    share_with_bolt(0)
+    secret = scene.issue_key("shop", "spare")
+    expect send("operator", "BILL shop") == "ERR missing\n"
+    order(2, copies: 2)
+
+    scenarios.set_disk_fault(:slow(1s))
+    expect scenarios.write_bytes("operator", "RENEW shop 3\n", 100ms).bytes().is_empty()
+    close("operator")
+    scenarios.set_disk_fault(:ok)
+    wait(5s)
+    sign_in_operator("operator")
+    first = "allowance 5, used 4, held 0, to bolt 2, to shop 2"
+    expect bill_of("shop") == first
+
+    order(1, copies: 2)
+    expect bill_of("shop") == first
+    expect send("operator", "ALLOW shop 9") == "OK 9\n"
+    expect bill_of("shop") == first
+    power_loss()
+    start([])
+    close("operator")
+    sign_in_operator("operator")
+    expect bill_of("shop") == first
+
+    for closing in [
+      "allowance 9, used 2, held 0, to bolt 1, to shop 1, earlier 4",
+      "allowance 0, used 0, held 0, earlier 6",
+    ] {
+      expect renew("shop", 0) == closing and bill_of("shop") == closing
+    }
+
+    for (request, reason) in [
+      ("BILL bolt", "missing"),
+      ("BILL nobody", "missing"),
+      ("BILL", "bad"),
+      ("BILL Shop", "bad"),
+    ] {
+      expect send("operator", request) == "ERR {reason}\n"
+    }
+
+    confirm("client", "LOGIN shop {secret}")
+    expect send_last("client", "BILL shop") == "BYE unknown\n"
+  })
+}

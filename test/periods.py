@@ -59,7 +59,38 @@ async def many_partners(broker, count):
     print(f"a bill of {len(bill)} lines: {time.monotonic() - started:.2f} s")
     lines = [f"{word} {name} 1" for word in ["to", "from"] for name in names]
     assert bill == [f"allowance {2 * count}", f"used {2 * count}", "held 0"] + lines
+    assert await broker.operator.listing("BILL shop") == bill
     assert await shop.listing("USAGE") == ["allowance 1", "used 0", "held 0", f"earlier {2 * count}"]
+
+
+async def killed_amid_renewals(broker):
+    """After each crash, BILL is the last listing that the operator got, or the one after it."""
+    login = await broker.add_tenant("shop", 1)
+    for delay in [0.05, 0.11, 0.17, 0.23, 0.29, 0.35]:
+        shop, bills = await subscriber(login, "o"), []
+
+        async def order_and_renew():
+            while True:
+                await shop.expect(ORDER, "OK 1")
+                await shop.wait_for_messages(len(bills) + 1)
+                bills.append(await broker.operator.listing("RENEW shop 1"))
+
+        await broker.operator.listing("RENEW shop 1")
+        work = asyncio.create_task(order_and_renew())
+        while not bills:
+            await asyncio.sleep(0.01)
+        await asyncio.sleep(delay)
+        broker.process.kill()
+        work.cancel()
+        hang_up()
+        await broker.process.wait()
+
+        broker = await Broker.start("crashes")
+        bill, last = counts(await broker.operator.listing("BILL shop")), counts(bills[-1])
+        assert bill in [last, {**last, "earlier": last.get("earlier", 0) + 1}], (bill, last)
+        usage = counts(await broker.operator.listing("USAGE shop"))
+        assert bill["used"] + bill.get("earlier", 0) == usage["earlier"]
+    await broker.stop()
 
 
 async def older_data(broker):
@@ -93,11 +124,25 @@ async def older_data(broker):
     await broker.stop()
 
 
+async def renewed_without_bills(broker):
+    """The last broker without BILL wrote this data. It renewed the shop after three orders, and
+    one more followed."""
+    usage = ["allowance 4", "used 1", "held 0", "to shop 1", "earlier 3"]
+    assert await broker.operator.listing("USAGE shop") == usage
+    await broker.operator.expect("BILL shop", "ERR missing")
+    for request in ["RENEW shop 0", "BILL shop"]:
+        assert await broker.operator.listing(request) == usage
+    await broker.stop()
+
+
 async def main():
     await run_alone("4G", renewals_under_load)
     await run_alone("4G", many_partners, 2_000)
-    zipfile.ZipFile(pathlib.Path(__file__).with_name("before_periods.zip")).extractall("data")
-    await run(older_data, await Broker.start())
+    await run(killed_amid_renewals, await Broker.start("crashes"))
+    for check, name, folder in [(older_data, "before_periods", "data"),
+                                (renewed_without_bills, "before_bills", "renewed")]:
+        zipfile.ZipFile(pathlib.Path(__file__).with_name(f"{name}.zip")).extractall(folder)
+        await run(check, await Broker.start(folder))
 
 
 run_script(main)
