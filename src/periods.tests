@@ -264,6 +264,7 @@ test "whatever fails, a renewal happens whole or not at all, and as its reply sa
     was_renewed = statement == "allowance 4, used 0, held 0, earlier 3"
     expect was_renewed or statement == "allowance 5, used 3, held 0, to shop 3"
     bill = "OK 4\nallowance 5\nused 3\nheld 0\nto shop 3\n"
+    expect send("again", "BILL shop") == if was_renewed { bill } else { "ERR missing\n" }
     if reply != "" {
       expect reply == if was_renewed { bill } else { "ERR unavailable\n" }
     }
@@ -317,5 +318,81 @@ test "BILL gives the latest renewal's listing, even if that reply was lost, unti
 
     confirm("client", "LOGIN shop {secret}")
     expect send_last("client", "BILL shop") == "BYE unknown\n"
+  })
+}
+
+type Event =
+  | ordered
+  | allowed
+  | renewed
+  | renewed_unheard
+  | renewed_on_full_disk
+  | renewed_short_of_memory
+  | crashed
+
+// Returns whether it closed the shop's period.
+fn cause(event: Event, secret: Str) -> Bool {
+  match event {
+    :ordered => {
+      _ = publish("shop", "o", "x")
+      return false
+    }
+    :allowed => {
+      _ = send("operator", "ALLOW shop 1000000")
+      return false
+    }
+    :renewed => _ = renew("shop", 9)
+    :renewed_unheard => {
+      scenarios.set_disk_fault(:slow(1s))
+      expect scenarios.write_bytes("operator", "RENEW shop 9\n", 100ms).bytes().is_empty()
+      close("operator")
+      scenarios.set_disk_fault(:ok)
+      wait(5s)
+      sign_in_operator("operator")
+    }
+    :renewed_on_full_disk => {
+      bill = send("operator", "BILL shop")
+      main_host().edit_disk(disk => disk.free_bytes = 0)
+      expect send("operator", "RENEW shop 9") == "ERR unavailable\n"
+      expect send("operator", "BILL shop") == bill
+
+      // The store gives some of its reserve back to the disk whenever it uses it.
+      expect main_host().edit_disk(disk => disk.free_bytes) == 0
+      main_host().edit_disk(disk => disk.free_bytes = 1 << 30)
+      return false
+    }
+    :renewed_short_of_memory => {
+      runtime.simulate_memory_shortage(true)
+      reply = send("operator", "RENEW shop 9")
+      runtime.simulate_memory_shortage(false)
+      return reply != "ERR unavailable\n"
+    }
+    :crashed => {
+      power_loss()
+      start([])
+      for connection in ["operator", "shop"] { close(connection) }
+      sign_in_operator("operator")
+      confirm("shop", "LOGIN shop {secret}")
+      confirm("shop", "SUB o")
+      return false
+    }
+  }
+
+  true
+}
+
+test "whatever happens, BILL is what USAGE listed as the latest period closed" (
+  events: [Event; 10],
+) {
+  set_time_limit(120s)
+  with_broker(() => {
+    secret = add_tenant("shop", 1_000_000, ["shop"])
+    confirm("shop", "SUB o")
+    var bill = "ERR missing\n"
+    for event in events {
+      statement = send("operator", "USAGE shop")
+      if cause(event, secret) { bill = statement }
+      expect send("operator", "BILL shop") == bill
+    }
   })
 }
