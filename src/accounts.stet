@@ -37,6 +37,8 @@ pub type Accounts {
   // How much of each receipt has been billed. The rest is the current period's.
   cap_billed: Tally<store.InMemory> = store.Table(),
   cover_billed: Tally<store.InMemory> = store.Table(),
+  // The statement of each tenant's latest closed period.
+  closings: store.Table<Name, List<Text>> = store.Table(),
 }
 
 pub Accounts is store.Tables
@@ -52,6 +54,8 @@ pub spec fn Accounts.allowance_of(self, tenant: Name) -> Int {
 pub spec fn Accounts.used_by(self, tenant: Name) -> Int { @tenants.row(tenant)?.used else 0 }
 
 pub spec fn Accounts.billed_to(self, tenant: Name) -> Int { @tenants.row(tenant)?.earlier else 0 }
+
+pub spec fn Accounts.closing_of(self, tenant: Name) -> List<Text>? { @closings.row(tenant) }
 
 pub spec fn Accounts.held_by(self, tenant: Name) -> Int { @holds.row(tenant) else 0 }
 
@@ -107,6 +111,17 @@ pub spec fn Accounts.keeps_bills(self, before: Accounts) -> Bool {
   (every tenant: Name { @billed_to(tenant) == before.billed_to(tenant) })
     and identical(@cap_billed, before.cap_billed)
     and identical(@cover_billed, before.cover_billed)
+    and identical(@closings, before.closings)
+}
+
+// Whether a tenant's closed periods and their kept statement are as they were `before`, or else the
+// period that was open then has closed, and its whole statement is the one that's kept.
+pub spec fn Accounts.keeps_closing(self, before: Accounts, tenant: Name) -> Bool {
+  (@billed_to(tenant) == before.billed_to(tenant)
+      and identical(@closing_of(tenant), before.closing_of(tenant)))
+    or (@billed_to(tenant) == before.billed_to(tenant) + before.used_by(tenant)
+      and @closing_of(tenant) is some(lines)
+      and before.is_statement(tenant, lines))
 }
 
 // Whether these are a tenant's own totals for its current period, with a line for each partner that
@@ -184,6 +199,13 @@ pub fn Accounts.statement(self, tenant: Name) -> List<Text> {
   lines
 }
 
+// The lines of the reply to BILL.
+pub fn Accounts.closing(self, tenant: Name) -> List<Text> {
+  claim if succeeds { @closing_of(tenant) == result } else { @closing_of(tenant) is none }
+
+  @closings.get(tenant) else fail Refusal.missing
+}
+
 // A line for each partner that has cost the payer something in its current period.
 fn partner_lines(
   word: Str,
@@ -254,7 +276,7 @@ pub fn Accounts.set_allowance(edit self, tenant: Name, wanted: Count) -> Count {
   allowance
 }
 
-// Closes the tenant's period and starts its next. Returns the closed one's statement.
+// Closes the tenant's period and starts its next. Returns the closed one's statement, and keeps it.
 pub fn Accounts.renew(edit self, tenant: Name, wanted: Count) -> List<Text> {
   claim succeeds == ((old @tenants).row(tenant) is not none)
   claim if fails { identical(self, old self) }
@@ -266,6 +288,9 @@ pub fn Accounts.renew(edit self, tenant: Name, wanted: Count) -> List<Text> {
       and @used_by(tenant) == 0
       and @allowance_of(tenant) == max(wanted, @held_by(tenant))
   }
+
+  claim if succeeds { identical(@closing_of(tenant), some(result)) }
+  claim @closings.differs_only_at(old @closings, tenant)
 
   claim every budget: Budget {
     if succeeds and budget.payer == tenant {
@@ -292,6 +317,7 @@ pub fn Accounts.renew(edit self, tenant: Name, wanted: Count) -> List<Text> {
   @tenants.put(tenant, Account { allowance, used: 0, earlier: account.earlier + account.used })
   mark_billed(@receipts, edit @cap_billed, tenant)
   mark_billed(@cover_receipts, edit @cover_billed, tenant)
+  @closings.put(tenant, closing)
   closing
 }
 

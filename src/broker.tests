@@ -120,7 +120,7 @@ fn World.take_step(edit self, step: Step, serial: Int) {
       wanted = @pick([0, 1, 5, 50])
       bill = @state.accounts.renew(tenant, wanted)
       expect bill == @model.statement(tenant, tenants)
-      @model.renew(tenant, wanted)
+      @model.renew(tenant, wanted, tenants)
       @bills.push(bill)
     }
     :cap => {
@@ -220,6 +220,8 @@ fn play(seed: Int, memory: Size, has_budgets: Bool = false, has_periods: Bool = 
       expect world.state.accounts.statement(tenant) == world.model.statement(tenant, tenants)
       expect world.state.budgets.listed(world.state.accounts, tenant)
         == world.model.budgets(tenant, tenants)
+      expect (some(world.state.accounts.closing(tenant)) catch :missing { none })
+        == world.model.last_bills.get(tenant)
     }
   }
 

@@ -16,6 +16,7 @@ pub data Model {
   waiting: List<Waiting> = [],
   delivered: List<Waiting> = [],
   period_starts: Map<Text, Int> = Map(),  // how many had been delivered at a tenant's last renewal
+  last_bills: Map<Text, List<Text>> = Map(),
   cut_off: Set<Client> = Set(),
   caps: Map<(Text, Text), Int> = Map(),  // by payer and partner
   covers: Map<(Text, Text), Int> = Map(),
@@ -170,7 +171,8 @@ pub fn Model.leave(edit self, client: Client) {
   @subscriptions.retain(((subscriber, _)) => subscriber != client)
 }
 
-pub fn Model.renew(edit self, tenant: Str, copies: Int) {
+pub fn Model.renew(edit self, tenant: Str, copies: Int, tenants: [Text]) {
+  @last_bills[tenant] = @statement(tenant, tenants)
   @period_starts[tenant] = @delivered.size
   @allowances[tenant] = max(copies, @held(tenant))
 }

@@ -31,7 +31,8 @@ fn respond(words: [Str]) -> Text {
     }
     ["TENANTS"] => listing(database.state().accounts.names().map(name => "{name}"))
     ["ALLOW", name, copies] => "OK {set_allowance(parse_name(name), parse_count(copies))}\n"
-    ["RENEW", name, copies] => renew(parse_name(name), parse_count(copies))
+    ["RENEW", name, copies] => listing(renew(parse_name(name), parse_count(copies)))
+    ["BILL", name] => listing(database.state().accounts.closing(parse_name(name)))
     ["USAGE", name] => listing(database.state().accounts.statement(parse_name(name)))
     ["KEY", name, label] => "OK {issue_key(parse_name(name), parse_name(label))}\n"
     ["KEYS", name] => listing(key_labels(parse_name(name)))
@@ -39,7 +40,7 @@ fn respond(words: [Str]) -> Text {
       revoke_key(parse_name(name), parse_name(label))
       "OK\n"
     }
-    ["TENANT" | "TENANTS" | "ALLOW" | "RENEW" | "USAGE" | "KEY" | "KEYS" | "REVOKE", ..] =>
+    ["TENANT" | "TENANTS" | "ALLOW" | "RENEW" | "BILL" | "USAGE" | "KEY" | "KEYS" | "REVOKE", ..] =>
       fail Refusal.bad
     else => fail Refusal.unknown
   }
@@ -53,9 +54,9 @@ fn set_allowance(tenant: Name, wanted: Count) -> Count {
   })
 }
 
-// Returns the reply. That can't be had again, so it's built before the period is closed for good.
-fn renew(tenant: Name, wanted: Count) -> Text {
-  change((state, _) => listing(state.accounts.renew(tenant, wanted)))
+// Returns the closed period's statement.
+fn renew(tenant: Name, wanted: Count) -> List<Text> {
+  change((state, _) => state.accounts.renew(tenant, wanted))
 }
 
 // Returns the key's secret, which can't be had again.

@@ -198,6 +198,30 @@ test "a renewal on a full disk leaves the period open, and the reserve for withd
   })
 }
 
+test "a renewal that would replace a long listing with a short one leaves the reserve too" {
+  set_time_limit(120s)
+  with_broker(() => {
+    add_tenant("shop", 200, ["shop"])
+    for n in 0..200 {
+      partner = n.zero_pad(32)
+      add_tenant(partner, 0, [partner])
+      confirm("shop", "EXPORT {partner} o")
+      for line in ["IMPORT shop o o", "SUB o"] { confirm(partner, line) }
+    }
+
+    order(1, copies: 200)
+    bill = renew("shop", 200)
+    main_host().edit_disk(disk => disk.free_bytes = 0)
+
+    // The journal may have some room left of its own.
+    var spare = 0
+    while send("operator", "TENANT spare{spare}") == "OK\n" { spare += 1 }
+    expect send("operator", "RENEW shop 0") == "ERR unavailable\n"
+    expect main_host().edit_disk(disk => disk.free_bytes) == 0
+    expect bill_of("shop") == bill
+  })
+}
+
 test "a renewal that's refused for lack of memory leaves the period open" {
   with_broker(() => {
     open_shop(5)

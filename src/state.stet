@@ -77,6 +77,9 @@ pub State is saved_state.Stored {
       // No copy is billed before it goes out, or twice.
       proved require if before.accounts.bill_only_usage() { after.accounts.bill_only_usage() }
 
+      // No period closes without its statement being kept, and nothing else replaces that.
+      proved require every tenant: Name { after.accounts.keeps_closing(before.accounts, tenant) }
+
       proved require if before.outboxes.are_addressed() { after.outboxes.are_addressed() }
     }
   }
