@@ -1,5 +1,6 @@
-import server/scenarios { power_loss, set_disk_fault, start }
-import ./scene { send, send_last, sign_in_operator, with_broker }
+import shlex
+import server/scenarios { power_loss, run_command, set_disk_fault, start }
+import ./scene { operator_token, send, send_last, sign_in_operator, with_broker }
 
 with scenarios
 
@@ -44,5 +45,35 @@ test "a tenant that was confirmed survives a power failure, and one that wasn't 
     start([])
     sign_in_operator("again")
     expect send("again", "TENANTS") == "OK 1\nacme\n"
+  })
+}
+
+// Runs a second broker with these tokens, which it has to refuse. Returns what it printed. The port
+// is in use, so one that accepted them would exit with 1.
+fn refusal_for(tokens: Str) -> Text {
+  setting = shlex.join([tokens])
+  ended = run_command("OPERATOR_TOKENS={setting} --listen 127.0.0.1:8090 --data other")
+  expect ended.exit_code == 2 and ended.stdout == ""
+  ended.stderr
+}
+
+test "the broker won't start with a token that can't sign in, and says whose it is and why" {
+  with_broker(() => {
+    (token, reason) = each(
+      ("correct horse battery staple on a long walk", "space"),
+      ("abc123".repeat(187)[..1_120], "too long"),
+    )
+    printed = refusal_for("root:{operator_token},night:{token}")
+    expect printed.contains("night") and printed.contains(reason) and not printed.contains("root")
+    expect not printed.contains(operator_token) and not printed.contains(token[..12])
+  })
+}
+
+test "a long token that fits in a request signs in" {
+  with_broker(() => {
+    token = "ab123".repeat(100)
+    start(["OPERATOR_TOKENS=root:{operator_token},night:{token}"])
+    sign_in_operator("root")
+    expect send("night", "OPERATOR {token}") == "OK\n"
   })
 }
