@@ -1,3 +1,4 @@
+import json
 import shlex
 import server/scenarios { power_loss, run_command, set_disk_fault, start }
 import ./scene { operator_token, send, send_last, sign_in_operator, with_broker }
@@ -75,5 +76,34 @@ test "a long token that fits in a request signs in" {
     start(["OPERATOR_TOKENS=root:{operator_token},night:{token}"])
     sign_in_operator("root")
     expect send("night", "OPERATOR {token}") == "OK\n"
+  })
+}
+
+type Filler = letter | colon | accented | space | tab | line_break | no_break_space
+
+test "the broker starts with a token, however it's written, exactly when that can sign in" (
+  fillers: [Filler; 2],
+  spare: u8,
+  is_long: Bool,
+  is_json: Bool,
+) {
+  set_time_limit(120s)
+  middle = fillers.map(filler => ["x", ":", "é", " ", "\t", "\n", "\u{a0}"][Int(filler)]).join("")
+  size = if is_long { 1_013 + Int(spare) % 5 } else { 30 }
+  token = "secretsecret{middle}" + "z".repeat(size - 12 - middle.size)
+  tokens = if is_json {
+    json.encode(Map.of_pairs([(Text(operator_token), "root"), (token, "night")]))
+  } else {
+    "root:{operator_token},night:{token}"
+  }
+
+  with_broker(() => {
+    if size <= 1_015 and not fillers.any(filler => filler is :space | :tab | :line_break) {
+      start(["OPERATOR_TOKENS={tokens}"])
+      expect send("night", "OPERATOR {token}") == "OK\n"
+    } else {
+      printed = refusal_for(tokens)
+      expect printed.contains("night") and not printed.contains("secretsecret")
+    }
   })
 }
