@@ -26,6 +26,7 @@ import ./roster { Roster }
 import ./state { database }
 import ./subscriptions { Subscriptions }
 import ./talk
+import ./tokens
 import ./turns { Turns }
 import ./wire
 
@@ -135,7 +136,7 @@ fn run_listener(address: net.Address, operators: config.Tokens) {
 fn main() {
   system.private_file_modes()  // so that this machine's other users can't read what it saves
   options = cli.read<Options>("broker")
-  operators = config.tokens_from_env("OPERATOR_TOKENS")
+  operators = tokens.read()
   data: Path = options.data?.path() else "data"
   with saved_state.Store = database.open_in(data),
       rate.Rates = rate.Meter.new(),
