@@ -111,6 +111,7 @@ pub fn Outboxes.open(edit self, client: ClientId, slots: Int, memory: Size = ass
 // No more copies are made for a client that has hung up. It's safe to repeat.
 pub fn Outboxes.hang_up(edit self, client: ClientId) {
   claim not @takes_copies(client)
+  claim identical(@copies, old @copies) and identical(@open_gaps, old @open_gaps)
   claim every other: ClientId {
     other == client or @takes_copies(other) == (old self).takes_copies(other)
   }
@@ -137,7 +138,11 @@ pub fn Outboxes.drop_batch(edit self, client: ClientId) -> List<Item> {
   if not @clients.has(key_of(client)) { return [] }
   @hang_up(client)
   @set_large_batch(client, 0)
-  for key in @open_gaps.all().under(key_of(client)).limit(gaps_per_step).keys() {
+  gaps = @open_gaps.all().under(key_of(client)).limit(gaps_per_step).keys()
+  prove every key in gaps { key.0 == client.tenant and key.1 == client.number }
+  for key in gaps {
+    invariant every other: ClientId { other == client or @keeps_runs(old self, other) }
+
     @open_gaps.remove(key)
   }
 
