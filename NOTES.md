@@ -16,6 +16,8 @@ None.
 10. **Whatever a partner does, it never costs me more than my cap or my cover for it.**
 11. **If I miss messages because nobody would pay, I'm told at the place where I missed them.**
 12. **Every copy that I pay for is billed in exactly one period,** the one in which it goes out.
+13. **Whatever another tenant's clients ask for, leave unread or leave behind, I stay connected, get my messages and pay only what's mine to pay,** in a broker with 256 MiB or more. Several tenants together can still fill the memory.
+14. **Once a period has closed, the operator can have its whole listing until the next one closes,** even after a crash.
 
 ## Other rules
 - All the copies that one publish would make for one partner go together. The publisher pays if they fit under its cap for that partner, or it has none. Otherwise the partner pays, if they fit both its cover and its allowance. Otherwise none is made, and the publish goes on for everyone else.
@@ -26,9 +28,9 @@ None.
 - A copy's payer is fixed at its publish. It's held then, and charged at its hand-over, without acknowledgements. One that never gets that far costs nothing, and no longer counts as spent. A batch that's in flight at a crash or a broken connection is charged and may not arrive, even if the connection is an importer's.
 - An allowance is for one period, which only the operator's `RENEW` ends. What was left doesn't carry over. A tenant's first period has all that it used before its first renewal.
 - Copies that are waiting at a `RENEW` stay held, so the new allowance is never below them. As after `ALLOW`, it stays that high if they're then dropped.
-- A closed period's listing is given once, as the reply to `RENEW`. Only its total is kept, as part of `earlier`.
+- Only a tenant's latest closed period has its listing kept. Of the others there's just the total, as part of `earlier`. A period that closed before there was `BILL` has none.
 - Renaming each message is what SPEC.md's "translates subscriptions" asks for. A subscription in the importer's names gets the exporter's matching messages, under those names.
-- Processor time has turns, and no quota. A publish's time counts toward its tenant's turn however it ends.
+- Processor time has turns, and no quota. A publish's time counts toward its tenant's turn however it ends, and so does the time to build its listings. The operator's listings take no turns, and have no limit.
 - A connection gets one copy of a message for each name that it has in that tenant, however many of its subscriptions or imports match. A publisher that subscribes gets its own messages, and pays for them.
 - A message crosses once. An imported message isn't exported again, to a third tenant or back.
 - An export and an import needn't have the same pattern, and can be made in either order. What crosses is what both match.
@@ -38,9 +40,11 @@ None.
 - Any of a tenant's keys may do all that the tenant can, including change its agreements.
 - A publisher is told how many copies it made, whoever pays, so an exporter can tell how many its importers take, and when one stops paying.
 - A publish that makes no copies is free, and succeeds even when the allowance is spent.
+- A connection that has ended stops counting toward publishes at once, before its copies are released. Tenants take turns at that release, and so do each one's departed clients.
+- A client that closes its sending side while its publish or listing is in line stops counting too, once that has waited a tenth of a second. It's still answered, and the copies that were already waiting for it stay held until then.
 - A slow client never holds up a publisher. Once it's too far behind, no more copies are made for it, and it gets those that are waiting and then `BYE slow`. One that reads nothing for 60 seconds is dropped.
 - While memory or disk is short, a request that adds to it gets `ERR unavailable`, and so may a `RENEW`, or any change to a cap or a cover. Signing in, `UNSUB`, `UNEXPORT`, `UNIMPORT`, `ALLOW` and `REVOKE` go on, for as long as the store's reserve lasts.
-- A full disk's reserve is shared by all withdrawals, and none of it is kept for the operator. About 100 withdrawals from long lists of the longest patterns use it up, and further ones get `ERR unavailable` until there's space.
+- A full disk's reserve is shared by all withdrawals, and none of it is kept for the operator. Withdrawals from long lists of the longest terms use it up fastest, and the twentieth of those can be refused. Further ones get `ERR unavailable` until there's space.
 - While the disk is full, publishes are accepted but no copies go out. They wait, held and uncharged, within the usual backlog limits, and go out in order once there's space. While only memory is short, deliveries go on.
 - While the disk takes no writes at all, nothing that's saved can be withdrawn either. At a shutdown, copies that are waiting are dropped, and cost nothing.
 - A connection has 10 seconds to sign in, and 30 to finish a request that it has begun. After that a client may be silent for good, and an operator for 10 minutes.

@@ -6,7 +6,7 @@ A message broker that gives each customer, or *tenant*, a private topic space. T
     export TOKEN=$(python3 -c 'import secrets; print(secrets.token_hex(16))')
     OPERATOR_TOKENS=root:$TOKEN tmp/main --listen 127.0.0.1:7400 --data data
 
-`OPERATOR_TOKENS` is a list of `name:token` pairs, with commas between them. Tenants, keys, agreements, caps, covers and usage are saved in the data folder. Once a cap or a cover has been set, a broker from before those existed won't open it. The same goes for a period that has closed with any usage. Messages and subscriptions aren't saved. There's no TLS, so on a network that you don't trust, put a TLS proxy in front.
+`OPERATOR_TOKENS` is a list of `name:token` pairs, with commas between them. A token has to fit in an `OPERATOR` request, so it's one word of at most 1,015 bytes. If one isn't, the broker says whose and why, and exits with 2. Tenants, keys, agreements, caps, covers, usage and each tenant's latest bill are saved in the data folder. Once a cap or a cover has been set, a broker from before those existed won't open it. The same goes for a broker from before `BILL`, once a period has closed. Messages and subscriptions aren't saved. There's no TLS, so on a network that you don't trust, put a TLS proxy in front.
 
 Here the operator sets up two tenants, and one shares its orders with the other. Each column is a TCP connection, and `->` marks what the broker sends. `TOKEN` and the secrets stand for real ones.
 
@@ -68,6 +68,7 @@ src/refusal.stet explains the reasons, apart from the last two. If a connection 
 | `TENANT name`, `TENANTS` | Adds a tenant with an allowance of 0, or lists them |
 | `ALLOW tenant copies` | Sets how many copies it may use in its current period. The reply has the new allowance, which is never below what's used in that period and held, so `ALLOW acme 0` stops a tenant where it is |
 | `RENEW tenant copies` | Closes its period, and starts the next with that allowance, or with what's held if that's more. The reply is what `USAGE` would have listed as the period closed |
+| `BILL tenant` | Lists exactly what that tenant's latest `RENEW` did, or gets `ERR missing` if none is kept. It changes nothing, and works on a full disk |
 | `KEY tenant label` | Makes a key, in place of any with that label. The reply has its secret, which can't be had again |
 | `REVOKE tenant label`, `KEYS tenant` | Ends a key and the connections that signed in with it, or lists the labels |
 | `USAGE tenant` | The same as a client's |
@@ -79,7 +80,9 @@ src/refusal.stet explains the reasons, apart from the last two. If a connection 
 
 If the copies for the publisher's own clients and those under 1 don't all fit its allowance, the publish gets `ERR allowance`, and nothing happens for anyone.
 
-**Periods.** A copy counts in the period in which it goes out. A renewal leaves clients connected and waiting copies held, and it doesn't refill a cap or a cover. Keep its reply, since the broker can't give it again. If the connection ends before that arrives, look at `USAGE` before you repeat the `RENEW`. If `earlier` has grown, the period closed, and the growth is what it used.
+**Periods.** A copy counts in the period in which it goes out. A renewal leaves clients connected and waiting copies held, and it doesn't refill a cap or a cover. `BILL` gives its reply again, until the next renewal replaces that. So if the connection ends before the reply arrives, look at `BILL` before you repeat the `RENEW`. If that has changed, the period closed.
+
+**Listings.** A tenant's `AGREEMENTS`, `BUDGETS` and `USAGE` are built one at a time, in the order that its clients asked. One gets `ERR unavailable` if its tenant then has more than a 64th of the memory in listings that are still unread. A listing counts in full until TCP has taken all of it, or its connection has ended. So one that's asked for alone is never refused for this.
 
 A **topic** is words with dots between them, and a word is printable ASCII other than space and `.*>$`. In a **pattern**, `*` stands for one word, and a last `>` for one or more. In a **template**, `$1` is what the pattern's first `*` matched, and so on, and a last `>` is what its `>` matched. A capture may be left out, but not used twice. A tenant's name or a key's label is 1 to 32 of `a-z`, `0-9` and `-`.
 
@@ -94,9 +97,9 @@ A **topic** is words with dots between them, and a word is printable ASCII other
 | Copies waiting for one tenant | Its *share*, which is a sixteenth of the memory. Each copy counts its 256 bytes and its topic, and a payload counts once, however many copies of it are waiting. While a tenant has more than its share, a client is cut off past 256 KiB, or past the share divided by the tenant's connections if that's less |
 
 ## How sure it is
-Below, a *change* is one step that the broker takes whole or not at all. A *hand-over* charges for a batch of waiting copies and passes it to its client's connection. A *departure* clears up after a client that has gone.
+Below, a *change* is one step that the broker takes whole or not at all. A *hand-over* charges for a batch of waiting copies and passes it to its client's connection. A *departure* cuts off a client that has gone, and clears up after it.
 
-The proofs begin at a request that has been read, and end before anything is written to a connection. So a charged copy or a renewal's listing can still be lost on the way.
+The proofs begin at a request that has been read, and end before anything is written to a connection. So a charged copy can still be lost on the way.
 
 **Proved,** taking the store and the other libraries on trust:
 - **Privacy.** Each copy that a publish makes has its payload and its publisher's name. It's either for that same tenant under the same topic, or it's for a tenant that the topic is exported to at that moment, under a name that one of that tenant's imports gives it. The lines of `AGREEMENTS`, `BUDGETS` and `USAGE` come only from the client's own tenant.
@@ -109,6 +112,7 @@ The proofs begin at a request that has been read, and end before anything is wri
 - **Usage.** A hand-over adds each copy to its payer's usage for the current period, and nobody else's. It's counted as `to` the tenant that got it or, if it's covered, `from` the one that published it. Nothing else charges: a publish or a departure changes only what's held. A tenant's usage over all its periods never goes down.
 - **Periods.** Each copy that's charged is in exactly one period's `used`. `USAGE` and `RENEW` list the tenant's `allowance`, `used`, `held` and `earlier`, and its count for each partner. That those counts add up to `used` is only tested.
 - **Renewing.** `RENEW` adds the `used` that it lists to `earlier`, and starts `used` and each partner's count again at 0. The new allowance is the one asked for, or what's held if that's more. It doesn't change what's held, what's spent under a cap or a cover, or another tenant's account.
+- **Bills.** `RENEW` keeps the lines that it lists, and changes no other tenant's. No change adds to `earlier` without keeping that period's listing, or replaces a kept listing with anything but that of the period which it ends. `BILL` gives the lines that are kept, and is refused exactly when there are none.
 - **Keys.** A secret is at least 128 newly drawn bits. It opens a tenant exactly when its hash is that of one of the tenant's current keys. Revoking a key ends that one and no other.
 - **Acting for a tenant.** Each sign-in, publish, hand-over, `SUB`, `UNSUB` and change to an agreement, a cap or a cover follows a check, inside the same change, that a key of that tenant is current. Any other kind of change, apart from the operator's and a departure, also succeeds only if its client's key is found current.
 - **The operator.** The code that adds a tenant, sets an allowance, renews a tenant, or makes or revokes a key runs only for a connection whose operator's token was accepted. A tenant is added exactly when its name is free.
@@ -125,12 +129,14 @@ A new kind of change needs its own lines in src/main.stet to say which tenant it
 - That a waiting copy leads to a hand-over, that copies and gaps arrive in order and none is sent twice, and when a slow client is cut off.
 - That a change which is queued behind a revocation sees it, and that a revoked client is signed out and gets no more answers.
 - That a tenant's other replies and refusals don't depend on what others do in private. Past a cap, though, a publish's count shows whether the partner could pay.
-- That one tenant's waiting copies leave memory for the others. Its unread replies count toward no limit, and can get others disconnected (see REVIEWS.md).
+- That one tenant's waiting copies and unread listings leave memory for the others.
+- That a client which has hung up is promptly cut off and cleared up, whoever else has left.
+- That the broker starts just when every operator's token can sign in.
 - That a full disk's reserve is left for withdrawals.
-- That tenants take turns, and that a batch suits its reader's pace.
+- That tenants' publishes and listings take turns, and that a batch suits its reader's pace.
 - The limits and time limits, and what survives a crash, a bad disk or a shutdown.
 
-Routing, accounting, periods, gaps and who is cut off are also compared with a plain model, and test/load.py runs the built program at its limits, beside a noisy tenant, and short of memory or connections. test/backlog.py runs it with subscribers that fall behind, and slow/backlog.py, which the gate doesn't run, has more such cases. test/budgets.py runs the widest capped publishes, and opens data from before there were budgets. test/periods.py renews under load and with 2,000 partners, and opens data from before there were periods. test/catching_up.py has one read its backlog with the memory full, and test/turns.py has a `REVOKE` wait behind slow publishes, however they end.
+Routing, accounting, periods, bills, gaps and who is cut off are also compared with a plain model, and test/load.py runs the built program at its limits, beside a noisy tenant, and short of memory or connections. test/backlog.py runs it with subscribers that fall behind, and slow/backlog.py, which the gate doesn't run, has more such cases. test/budgets.py runs the widest capped publishes, and opens data from before there were budgets. test/periods.py renews under load and with 2,000 partners, kills the broker amid renewals, and opens data from before there were periods or bills. test/catching_up.py has one read its backlog with the memory full, and test/turns.py has a `REVOKE` wait behind slow publishes, however they end. test/departures.py has crowds hang up on their backlogs, test/listings.py leaves listings unread, and test/listing_turns.py asks for them on 999 connections. slow/unread.py and slow/full_memory.py have more of those.
 
 A copy's charge reaches the disk before the copy is written to its socket. So no copy goes out free, but if the broker crashes or a connection breaks, what was in flight has been charged and may not arrive. That's at most one batch for each subscriber, along with whatever TCP still held. A batch is about 256 KiB, or less for a tenant with many connections in a small broker. For a client that's behind it's up to half the backlog, but no more than that client has lately been reading in half a second, and a tenant's large batches come to about one more share at most. So a shutdown or a revocation normally leaves time for it to arrive. They can still cut one short if the client reads under 200 KB a second, has just slowed down, or gets a sudden burst before its pace has shown.
 
@@ -138,11 +144,12 @@ While the disk is full, copies wait, so that the store's reserve is left for wit
 
 The broker remembers each `GAP` until its client gets a copy from that publisher, or leaves. That takes about 50 bytes, which no backlog counts.
 
-All tenants share one core, which delivers over 100,000 small copies a second. Their publishes take turns of 50 ms, however many connections each has. But their processor time has no quota, and a publish is never split: one that makes 64,000 copies, or tries 64 imported names on 10,000 subscriptions, holds up the others for a few tenths of a second. A publish counts toward its tenant's turn even if it's refused for lack of memory. A renewal isn't split either, and one with 25,000 partners takes about 0.2 s.
+All tenants share one core, which delivers over 100,000 small copies a second. Their publishes take turns of 50 ms, however many connections each has. The time that a tenant's listings take counts toward its turn, and after 2 ms of them the next one waits for everyone who's in line. The longest `AGREEMENTS` takes about 5 ms. But their processor time has no quota, and a publish is never split: one that makes 64,000 copies, or tries 64 imported names on 10,000 subscriptions, holds up the others for a few tenths of a second. A publish counts toward its tenant's turn even if it's refused for lack of memory. A renewal isn't split either, and one with 25,000 partners takes about 0.2 s.
 
 ## The code
 - **broker.stet** is the heart: a publish, a hand-over and a departure, each as one change to the state. **settling.stet** turns what a publish is due to make into paid copies and gaps.
 - **state.stet** has that state and the rules on every change. Its parts are **accounts**, **keyring**, **agreements**, **budgets**, **subscriptions**, **outboxes** and **turns**. **extras.stet** helps the outboxes to count a shared payload once.
 - **main.stet** has the claims about who may make each change.
 - **topics.stet** and **renaming.stet** have patterns and templates, and **messages.stet** has a copy or a gap as it waits.
-- **talk.stet** signs a connection in, and passes it to **client.stet** or **operator.stet**. **requests.stet** and **wire.stet** read what they send, **pace.stet** sizes a client's batches, **headroom.stet** stops its deliveries while the disk is full, and **roster.stet** clears up after a client.
+- **talk.stet** signs a connection in, and passes it to **client.stet** or **operator.stet**. **requests.stet** and **wire.stet** read what they send, **pace.stet** sizes a client's batches, **headroom.stet** stops its deliveries while the disk is full, and **listings.stet** limits a tenant's listings. **tokens.stet** reads the operators' tokens.
+- **roster.stet** cuts off a client that has gone and clears up after it, in the order that **departures.stet** gives.
