@@ -144,7 +144,7 @@ While the disk is full, copies wait, so that the store's reserve is left for wit
 
 The broker remembers each `GAP` until its client gets a copy from that publisher, or leaves. That takes about 50 bytes, which no backlog counts.
 
-All tenants share one core, which delivers over 100,000 small copies a second. Their publishes take turns of 50 ms, however many connections each has. The time that a tenant's listings take counts toward its turn, and after 2 ms of them the next one waits for everyone who's in line. The longest `AGREEMENTS` takes about 5 ms. But their processor time has no quota, and a publish is never split: one that makes 64,000 copies, or tries 64 imported names on 10,000 subscriptions, holds up the others for a few tenths of a second. A publish counts toward its tenant's turn even if it's refused for lack of memory. A renewal isn't split either, and one with 25,000 partners takes about 0.2 s.
+All tenants share one core, which delivers over 100,000 small copies a second. Their publishes take turns of 50 ms, however many connections each has. But their processor time has no quota, and a publish is never split: one that makes 64,000 copies, or tries 64 imported names on 10,000 subscriptions, holds up the others for a few tenths of a second. A publish counts toward its tenant's turn even if it's refused for lack of memory. So does the time to build a listing, which is about 5 ms for the longest `AGREEMENTS`. After 2 ms of a tenant's listings with no pause, its next one waits for everyone who's in line. A renewal isn't split either, and one with 25,000 partners takes about 0.2 s.
 
 ## The code
 - **broker.stet** is the heart: a publish, a hand-over and a departure, each as one change to the state. **settling.stet** turns what a publish is due to make into paid copies and gaps.
