@@ -198,7 +198,10 @@ fn Session.respond(self, edit connection: listener.Connection, request: Request)
     :subscribe(pattern) => @change((state, client) => state.subscriptions.add(client, pattern))
     :unsubscribe(pattern) =>
       @change_with_reserve((state, client) => state.subscriptions.remove(client, pattern))
-    :publish(publication) => return @publish_run(edit connection, publication)
+    :publish(publication) => {
+      replies = @publish_run(edit connection, publication)
+      return connection.send(replies)
+    }
     :add_export(to, pattern) => @change((state, client) => {
       state.accounts.check_exists(to)
       state.agreements.add_export(client.tenant, to, pattern)
@@ -271,15 +274,15 @@ fn Session.in_line<T: Owned, E>(self, socket: net.ConnId, wait: fn() -> T fails 
   })
 }
 
-// Makes a publish, along with those that have arrived right behind it, and sends their replies.
+// Makes a publish, along with those that have arrived right behind it, and returns their replies.
 // They share one change, or each would wait for the disk to charge for the one before.
-fn Session.publish_run(self, edit connection: listener.Connection, first: Publication) {
+fn Session.publish_run(self, edit connection: listener.Connection, first: Publication) -> Text {
   following = requests.read_publications(connection.buffered(), max_run_size - 1)
   run = [first] + following.map(((publication, _)) => publication)
   replies =
     @in_line(connection.socket, () => turns.take_turn(@client.tenant, () => @try_to_publish(run)))
   connection.skip(following[..replies.size - 1].sum(((_, size)) => size))
-  connection.send(replies.join(""))
+  replies.join("")
 }
 
 // Returns the replies to as much of the run as there was time for, or none if the tenant had a
