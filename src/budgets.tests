@@ -1,9 +1,9 @@
 // Caps and covers, against the real main.
 import tasks
-import server/scenarios { close, main_host, power_loss, start, wait }
+import server/scenarios { close, wait }
 import ./scene {
-  add_tenant, confirm, message, publication, publish, receive, send, sign_in_operator, usage,
-  with_broker,
+  add_tenant, confirm, crash_and_restart, expect_reserve_untouched, fill_disk, free_disk, listed,
+  message, publication, publish, receive, send, sign_in, usage, with_broker,
 }
 
 with scenarios
@@ -24,7 +24,7 @@ fn share_with(partner: Str) {
 // Sends a line that has to get OK and this number.
 fn set(connection: Str, line: Str, limit: Int) { expect send(connection, line) == "OK {limit}\n" }
 
-fn budgets(connection: Str) -> Text { send(connection, "BUDGETS").lines()[1..].join(", ") }
+fn budgets(connection: Str) -> Text { listed(connection, "BUDGETS") }
 
 // Has the shop publish these numbers at once, and expects each to make that many copies.
 fn order(numbers: [Int], copies: [Int]) {
@@ -89,15 +89,11 @@ test "changing caps and covers on a full disk leaves its reserve for withdrawals
     join("bolt", 100, [])
     for line in ["CAP bolt 1000", "COVER bolt 1000"] { set("shop", line, 1_000) }
 
-    main_host().edit_disk(disk => disk.free_bytes = 0)
+    fill_disk()
     expect send("shop", each("CAP bolt 1", "COVER bolt 0", "UNCAP bolt")) == "ERR unavailable\n"
-
-    // The store gives some of its reserve back to the disk whenever it uses it.
-    expect main_host().edit_disk(disk => disk.free_bytes) == 0
-    power_loss()
-    main_host().edit_disk(disk => disk.free_bytes = 1 << 30)
-    start([])
-    confirm("shop again", "LOGIN shop {shop}")
+    expect_reserve_untouched()
+    crash_and_restart()
+    sign_in("shop again", "shop", shop)
     expect budgets("shop again") == "cap bolt 1000 0, cover bolt 1000 0"
   })
 }
@@ -117,7 +113,8 @@ test "a partner's copies stop at the cap, and each of its clients is told once f
     order([5, 6], copies: [2, 1])
     expect receive("bo") == orders([5]) + gap
 
-    for line in ["LOGIN bolt {bolt}", "SUB o"] { confirm("new", line) }
+    sign_in("new", "bolt", bolt)
+    confirm("new", "SUB o")
     order([7], copies: [1])
     expect receive("new") == gap and receive("bo") == ""
   })
@@ -177,7 +174,7 @@ test "a waiting copy counts as spent by its payer, until it's dropped" {
     share_with("bolt")
     set("shop", "CAP bolt 2", 2)
     set("bolt", "COVER shop 2", 2)
-    main_host().edit_disk(disk => disk.free_bytes = 0)
+    fill_disk()
     order([1, 2, 3], copies: [2, 2, 0])
     for tenant in ["shop", "bolt"] { expect usage(tenant) == "allowance 100, used 0, held 2" }
 
@@ -187,7 +184,7 @@ test "a waiting copy counts as spent by its payer, until it's dropped" {
     expect budgets("shop") == "cap bolt 2 1" and budgets("bolt") == "cover shop 2 1"
     order([4, 5], copies: [1, 1])
 
-    main_host().edit_disk(disk => disk.free_bytes = 1 << 30)
+    free_disk()
     wait(5s)
     expect receive("bo") == orders([1, 2]) + gap + orders([4, 5])
     expect usage("shop") == "allowance 100, used 2, held 0, to bolt 2"
@@ -208,10 +205,9 @@ test "a cap counts what was paid before it was set, and budgets outlast an expor
     order([7], copies: [0])
     expect receive("bo") == orders([1, 2, 3, 4, 5, 6])
 
-    power_loss()
-    start([])
-    confirm("shop again", "LOGIN shop {shop}")
-    confirm("bolt again", "LOGIN bolt {bolt}")
+    crash_and_restart()
+    sign_in("shop again", "shop", shop)
+    sign_in("bolt again", "bolt", bolt)
     expect budgets("shop again") == "cap bolt 5 5" and budgets("bolt again") == "cover shop 3 1"
   })
 }
@@ -303,11 +299,9 @@ test "whatever fails, no copy goes out free, and none is charged past a cap or a
 
     wait(10s)
     received += receive("bo")
-    power_loss()
-    start([])
-    sign_in_operator("again")
+    crash_and_restart()
     charged = [("shop", "to bolt"), ("bolt", "from shop")].count(((tenant, line)) => {
-      statement = usage(tenant, operator: "again")
+      statement = usage(tenant)
       is_charged = statement == "allowance 100, used 1, held 0, {line} 1"
       expect is_charged or statement == "allowance 100, used 0, held 0"
       is_charged

@@ -2,19 +2,13 @@
 import net
 import runtime
 import tasks
-import server/scenarios { close, main_host, power_loss, send_sigterm, set_disk_fault, start, wait }
+import server/scenarios { close, main_host, send_sigterm, set_disk_fault, start, wait }
 import ./scene {
-  add_tenant, confirm, message, publish, receive, receive_last, send, sign_in_operator, usage,
-  with_broker,
+  add_tenant, confirm, crash_and_restart, expect_reserve_untouched, fill_disk, free_disk, listed,
+  message, publish, receive, receive_last, send, sign_in, sign_in_operator, usage, with_broker,
 }
 
 with scenarios
-
-fn usage_after_restart(tenant: Str) -> Text {
-  start([])
-  sign_in_operator("after restart")
-  usage(tenant, operator: "after restart")
-}
 
 test "a restart keeps what was used, and frees what was only held" {
   with_broker(() => {
@@ -23,8 +17,8 @@ test "a restart keeps what was used, and frees what was only held" {
     for _ in 0..3 { expect publish("ann", "a", "x".repeat(60_000)) == "OK 1\n" }
     expect usage("acme") == "allowance 9, used 2, held 1, to acme 2"
 
-    power_loss()
-    expect usage_after_restart("acme") == "allowance 9, used 2, held 0, to acme 2"
+    crash_and_restart()
+    expect usage("acme") == "allowance 9, used 2, held 0, to acme 2"
   })
 }
 
@@ -45,9 +39,9 @@ test "while the disk takes no writes, copies wait, since they can't be charged" 
   })
 }
 
-// Unlike the fault `:full`, this leaves the store the reserve that it has set aside.
+// Fills the disk, and sees that the broker has run into that.
 fn use_up_disk_space() {
-  main_host().edit_disk(disk => disk.free_bytes = 0)
+  fill_disk()
   expect send("operator", "TENANT more") == "ERR unavailable\n"
 }
 
@@ -62,17 +56,14 @@ test "with no disk space left, what's been granted can still be withdrawn, and f
     use_up_disk_space()
     expect send("ann", "EXPORT bolt c") == "ERR unavailable\n"
     confirm("ann", "UNEXPORT bolt a")
-    confirm("abe", "LOGIN acme {acme}")
+    sign_in("abe", "acme", acme)
     confirm("abe", "UNIMPORT bolt a a")
     confirm("operator", "REVOKE bolt main")
     expect receive_last("bo") == "BYE revoked\n"
 
-    power_loss()
-    main_host().edit_disk(disk => disk.free_bytes = 1 << 30)
-    start([])
-    sign_in_operator("again")
-    expect send("again", "KEYS bolt") == "OK 0\n"
-    confirm("ann again", "LOGIN acme {acme}")
+    crash_and_restart()
+    expect send("operator", "KEYS bolt") == "OK 0\n"
+    sign_in("ann again", "acme", acme)
     expect send("ann again", "AGREEMENTS") == "OK 2\nEXPORT bolt b\nIMPORT bolt b b\n"
   })
 }
@@ -85,9 +76,8 @@ test "with no disk space left, the operator can still stop a tenant's spending, 
     expect send("operator", "ALLOW acme 0") == "OK 0\n"
     expect publish("ann", "a", "x") == "ERR allowance\n"
 
-    power_loss()
-    main_host().edit_disk(disk => disk.free_bytes = 1 << 30)
-    expect usage_after_restart("acme") == "allowance 0, used 0, held 0"
+    crash_and_restart()
+    expect usage("acme") == "allowance 0, used 0, held 0"
   })
 }
 
@@ -99,7 +89,7 @@ test "with no disk space left, copies wait, and what's been granted can still be
     confirm("ann", "EXPORT bolt b")
     confirm("ann", "SUB a")
 
-    main_host().edit_disk(disk => disk.free_bytes = 0)
+    fill_disk()
     payloads = List.filled_by(12_000, n => "{n % 10}")
     for n, payload in payloads {
       expect publish("ann", "a", payload) == "OK 1\n"
@@ -111,15 +101,15 @@ test "with no disk space left, copies wait, and what's been granted can still be
     confirm("operator", "REVOKE bolt main")
     expect send("operator", "ALLOW acme 0") == "OK 12000\n"
 
-    main_host().edit_disk(disk => disk.free_bytes = 1 << 30)
+    free_disk()
     wait(5s)
     expect receive("ann") == payloads.map(payload => message("acme", "a", payload)).join("")
     expect usage("acme") == "allowance 12000, used 12000, held 0, to acme 12000"
 
-    power_loss()
-    expect usage_after_restart("acme") == "allowance 12000, used 12000, held 0, to acme 12000"
-    expect send("after restart", "KEYS bolt") == "OK 0\n"
-    confirm("ann again", "LOGIN acme {acme}")
+    crash_and_restart()
+    expect usage("acme") == "allowance 12000, used 12000, held 0, to acme 12000"
+    expect send("operator", "KEYS bolt") == "OK 0\n"
+    sign_in("ann again", "acme", acme)
     expect send("ann again", "AGREEMENTS") == "OK 0\n"
   })
 }
@@ -147,13 +137,12 @@ test "copies go out just when the disk has room, and no traffic touches its rese
     close("al")
     wait(5s)
     runtime.simulate_memory_shortage(false)  // This shortage is too deep for a sign-in.
-    confirm("amy", "LOGIN acme {acme}")
+    sign_in("amy", "acme", acme)
     for client in ["abe", "bo"] {
       expect receive(client) == if free_bytes == 0 { "" } else { copy_of_a }
     }
 
-    // The store gives some of its reserve back to the disk whenever it uses it.
-    if free_bytes == 0 { expect main_host().edit_disk(disk => disk.free_bytes) == 0 }
+    if free_bytes == 0 { expect_reserve_untouched() }
   })
 }
 
@@ -165,7 +154,7 @@ test "clients that keep trying a full disk get nobody's request refused" {
     for listener in listeners { confirm(listener, "SUB a") }
     for n in 0..20 { _ = scene.issue_key("bolt", "key{n}") }
 
-    main_host().edit_disk(disk => disk.free_bytes = 0)
+    fill_disk()
     set_disk_fault(:slow(each(1ms, 30ms, 300ms)))
     _ = tasks.all(
       () => for _ in 0..20 { expect publish("ann", "a", "x") == "OK 10\n" },
@@ -201,7 +190,9 @@ test "a shutdown sends the copies that it's in the middle of charging for" {
     expect receive("abe") == message("acme", "a", "x") + "BYE stopping\n"
 
     set_disk_fault(:ok)
-    expect usage_after_restart("acme") == "allowance 9, used 1, held 0, to acme 1"
+    start([])
+    sign_in_operator("again")
+    expect listed("again", "USAGE acme") == "allowance 9, used 1, held 0, to acme 1"
   })
 }
 
@@ -246,8 +237,8 @@ test "if the broker lets go of a subscriber who's behind, it charges for just wh
 
     expect 0 < copies < 200
 
-    power_loss()
-    expect usage_after_restart("acme") == "allowance 200, used {copies}, held 0, to acme {copies}"
+    crash_and_restart()
+    expect usage("acme") == "allowance 200, used {copies}, held 0, to acme {copies}"
   })
 }
 
@@ -274,16 +265,16 @@ test "whatever fails, what was delivered is charged, and what was withdrawn stay
 
     wait(10s)
     copies = received + receive("bo").count(message("acme", "b", "x"))
-    power_loss()
-    statement = usage_after_restart("acme")
+    crash_and_restart()
+    statement = usage("acme")
 
     // A failure between a charge and its write can lose that one batch, but no copy goes out free.
     expect [copies, copies + 1].any(
       used => statement.starts_with("allowance 9, used {used}, held 0")
     )
 
-    confirm("ann again", "LOGIN acme {acme}")
-    confirm("bo again", "LOGIN bolt {bolt}")
+    sign_in("ann again", "acme", acme)
+    sign_in("bo again", "bolt", bolt)
     confirm("bo again", "SUB b")
     expect send("bo again", "AGREEMENTS") == "OK 1\nIMPORT acme a b\n"
     if was_withdrawn { expect publish("ann again", "a", "x") == "OK 0\n" }

@@ -1,7 +1,7 @@
 import json
 import shlex
-import server/scenarios { power_loss, run_command, set_disk_fault, start }
-import ./scene { operator_token, send, send_last, sign_in_operator, with_broker }
+import server/scenarios { run_command, set_disk_fault, start }
+import ./scene { crash_and_restart, operator_token, send, send_last, sign_in_operator, with_broker }
 
 with scenarios
 
@@ -42,10 +42,8 @@ test "a tenant that was confirmed survives a power failure, and one that wasn't 
     expect send("operator", "TENANT bolt") == "ERR unavailable\n"
     set_disk_fault(:ok)
 
-    power_loss()
-    start([])
-    sign_in_operator("again")
-    expect send("again", "TENANTS") == "OK 1\nacme\n"
+    crash_and_restart()
+    expect send("operator", "TENANTS") == "OK 1\nacme\n"
   })
 }
 

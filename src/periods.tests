@@ -1,10 +1,10 @@
 // Billing periods, against the real main.
 import runtime
 import tasks
-import server/scenarios { close, main_host, power_loss, start, wait }
+import server/scenarios { close, set_disk_fault, wait, write_bytes }
 import ./scene {
-  add_tenant, confirm, message, publication, publish, receive, send, send_last, sign_in_operator,
-  usage, with_broker,
+  add_tenant, confirm, crash_and_restart, expect_reserve_untouched, fill_disk, free_disk, listed,
+  message, publish, receive, send, send_last, sign_in, sign_in_operator, usage, with_broker,
 }
 
 with scenarios
@@ -23,14 +23,19 @@ fn share_with_bolt(allowance: Int) {
   confirm("bo", "SUB o")
 }
 
-// Sends a request for a listing, and returns that on one line.
-fn listed(connection: Str, request: Str) -> Text {
-  lines = send(connection, request).lines().map(line => copy line)
-  expect lines[0] == "OK {lines.size - 1}"
-  lines[1..].join(", ")
+fn renew(tenant: Str, copies: Int) -> Text { listed("operator", "RENEW {tenant} {copies}") }
+
+// Sends a RENEW for the shop, and hangs up before the reply. The operator then signs in again.
+fn renew_unheard(copies: Int) {
+  set_disk_fault(:slow(1s))
+  expect write_bytes("operator", "RENEW shop {copies}\n", 100ms).bytes().is_empty()
+  close("operator")
+  set_disk_fault(:ok)
+  wait(5s)
+  sign_in_operator("operator")
 }
 
-fn renew(tenant: Str, copies: Int) -> Text { listed("operator", "RENEW {tenant} {copies}") }
+fn bill_of(tenant: Str) -> Text { listed("operator", "BILL {tenant}") }
 
 // Has the shop publish this many times, and expects each to make that many copies.
 fn order(times: Int, copies: Int = 1) {
@@ -109,10 +114,8 @@ test "a renewal survives a crash" {
     _ = renew("shop", 4)
     order(1)
 
-    power_loss()
-    start([])
-    sign_in_operator("again")
-    expect usage("shop", operator: "again") == "allowance 4, used 1, held 0, to shop 1, earlier 3"
+    crash_and_restart()
+    expect usage("shop") == "allowance 4, used 1, held 0, to shop 1, earlier 3"
   })
 }
 
@@ -187,13 +190,11 @@ test "a renewal on a full disk leaves the period open, and the reserve for withd
 
     order(each(0, 2))
     statement = usage("shop")
-    main_host().edit_disk(disk => disk.free_bytes = 0)
+    fill_disk()
     expect send("operator", "RENEW shop 0") == "ERR unavailable\n"
     expect usage("shop") == statement
-
-    // The store gives some of its reserve back to the disk whenever it uses it.
-    expect main_host().edit_disk(disk => disk.free_bytes) == 0
-    main_host().edit_disk(disk => disk.free_bytes = 1 << 30)
+    expect_reserve_untouched()
+    free_disk()
     expect renew("shop", 0) == statement
   })
 }
@@ -211,13 +212,13 @@ test "a renewal that would replace a long listing with a short one leaves the re
 
     order(1, copies: 200)
     bill = renew("shop", 200)
-    main_host().edit_disk(disk => disk.free_bytes = 0)
+    fill_disk()
 
     // The journal may have some room left of its own.
     var spare = 0
     while send("operator", "TENANT spare{spare}") == "OK\n" { spare += 1 }
     expect send("operator", "RENEW shop 0") == "ERR unavailable\n"
-    expect main_host().edit_disk(disk => disk.free_bytes) == 0
+    expect_reserve_untouched()
     expect bill_of("shop") == bill
   })
 }
@@ -281,21 +282,17 @@ test "whatever fails, a renewal happens whole or not at all, and as its reply sa
     reply = received.trim_suffix("BYE stopping\n")  // One of the faults is a shutdown.
 
     wait(10s)
-    power_loss()
-    start([])
-    sign_in_operator("again")
-    statement = usage("shop", operator: "again")
+    crash_and_restart()
+    statement = usage("shop")
     was_renewed = statement == "allowance 4, used 0, held 0, earlier 3"
     expect was_renewed or statement == "allowance 5, used 3, held 0, to shop 3"
     bill = "OK 4\nallowance 5\nused 3\nheld 0\nto shop 3\n"
-    expect send("again", "BILL shop") == if was_renewed { bill } else { "ERR missing\n" }
+    expect send("operator", "BILL shop") == if was_renewed { bill } else { "ERR missing\n" }
     if reply != "" {
       expect reply == if was_renewed { bill } else { "ERR unavailable\n" }
     }
   })
 }
-
-fn bill_of(tenant: Str, operator: Str = "operator") -> Text { listed(operator, "BILL {tenant}") }
 
 test "BILL gives the latest renewal's listing, even if that reply was lost, until the next" {
   with_broker(() => {
@@ -305,12 +302,7 @@ test "BILL gives the latest renewal's listing, even if that reply was lost, unti
     expect send("operator", "BILL shop") == "ERR missing\n"
     order(2, copies: 2)
 
-    scenarios.set_disk_fault(:slow(1s))
-    expect scenarios.write_bytes("operator", "RENEW shop 3\n", 100ms).bytes().is_empty()
-    close("operator")
-    scenarios.set_disk_fault(:ok)
-    wait(5s)
-    sign_in_operator("operator")
+    renew_unheard(3)
     first = "allowance 5, used 4, held 0, to bolt 2, to shop 2"
     expect bill_of("shop") == first
 
@@ -318,10 +310,7 @@ test "BILL gives the latest renewal's listing, even if that reply was lost, unti
     expect bill_of("shop") == first
     expect send("operator", "ALLOW shop 9") == "OK 9\n"
     expect bill_of("shop") == first
-    power_loss()
-    start([])
-    close("operator")
-    sign_in_operator("operator")
+    crash_and_restart()
     expect bill_of("shop") == first
 
     for closing in [
@@ -340,7 +329,7 @@ test "BILL gives the latest renewal's listing, even if that reply was lost, unti
       expect send("operator", request) == "ERR {reason}\n"
     }
 
-    confirm("client", "LOGIN shop {secret}")
+    sign_in("client", "shop", secret)
     expect send_last("client", "BILL shop") == "BYE unknown\n"
   })
 }
@@ -366,23 +355,14 @@ fn cause(event: Event, secret: Str) -> Bool {
       return false
     }
     :renewed => _ = renew("shop", 9)
-    :renewed_unheard => {
-      scenarios.set_disk_fault(:slow(1s))
-      expect scenarios.write_bytes("operator", "RENEW shop 9\n", 100ms).bytes().is_empty()
-      close("operator")
-      scenarios.set_disk_fault(:ok)
-      wait(5s)
-      sign_in_operator("operator")
-    }
+    :renewed_unheard => renew_unheard(9)
     :renewed_on_full_disk => {
       bill = send("operator", "BILL shop")
-      main_host().edit_disk(disk => disk.free_bytes = 0)
+      fill_disk()
       expect send("operator", "RENEW shop 9") == "ERR unavailable\n"
       expect send("operator", "BILL shop") == bill
-
-      // The store gives some of its reserve back to the disk whenever it uses it.
-      expect main_host().edit_disk(disk => disk.free_bytes) == 0
-      main_host().edit_disk(disk => disk.free_bytes = 1 << 30)
+      expect_reserve_untouched()
+      free_disk()
       return false
     }
     :renewed_short_of_memory => {
@@ -392,11 +372,9 @@ fn cause(event: Event, secret: Str) -> Bool {
       return reply != "ERR unavailable\n"
     }
     :crashed => {
-      power_loss()
-      start([])
-      for connection in ["operator", "shop"] { close(connection) }
-      sign_in_operator("operator")
-      confirm("shop", "LOGIN shop {secret}")
+      crash_and_restart()
+      close("shop")
+      sign_in("shop", "shop", secret)
       confirm("shop", "SUB o")
       return false
     }

@@ -1,5 +1,5 @@
 // Helpers for the tests that run the real main, on a simulated network, disk and clock.
-import server/scenarios { write_bytes }
+import server/scenarios { close, main_host, power_loss, start, write_bytes }
 import ./main
 
 pub const operator_token = "0123456789abcdef0123456789abcdef"
@@ -14,6 +14,10 @@ pub fn with_broker(scene: fn()) {
 }
 
 pub fn sign_in_operator(connection: Str) { confirm(connection, "OPERATOR {operator_token}") }
+
+pub fn sign_in(connection: Str, tenant: Str, secret: Str) {
+  confirm(connection, "LOGIN {tenant} {secret}")
+}
 
 // Sends a line on the named connection, which stays open, and returns what comes back.
 pub fn send(connection: Str, line: Str) -> Text {
@@ -51,7 +55,7 @@ pub fn add_tenant(tenant: Str, allowance: Int, clients: [Str]) -> ignorable Text
   confirm("operator", "TENANT {tenant}")
   expect send("operator", "ALLOW {tenant} {allowance}") == "OK {allowance}\n"
   secret = issue_key(tenant, "main")
-  for client in clients { confirm(client, "LOGIN {tenant} {secret}") }
+  for client in clients { sign_in(client, tenant, secret) }
   secret
 }
 
@@ -67,7 +71,32 @@ pub fn message(from: Str, topic: Str, payload: Str) -> Text {
   "MSG {from} {topic} {payload.size}\n{payload}\n"
 }
 
-// Returns a tenant's usage on one line, as the named connection of an operator sees it.
-pub fn usage(tenant: Str, operator: Str = "operator") -> Text {
-  send(operator, "USAGE {tenant}").lines()[1..].join(", ")
+// ## Listings
+
+// Sends a request for a listing, checks its count, and returns its lines with commas between them.
+pub fn listed(connection: Str, request: Str) -> Text {
+  lines = send(connection, request).lines().map(line => copy line)
+  expect lines[0] == "OK {lines.size - 1}"
+  lines[1..].join(", ")
 }
+
+pub fn usage(tenant: Str) -> Text { listed("operator", "USAGE {tenant}") }
+
+// ## Crashes and full disks
+
+// Cuts the power, starts the broker again with space on its disk, and signs "operator" in again.
+pub fn crash_and_restart() {
+  power_loss()
+  free_disk()
+  start([])
+  close("operator")
+  sign_in_operator("operator")
+}
+
+// Unlike the fault `:full`, this leaves the store the reserve that it has set aside.
+pub fn fill_disk() { main_host().edit_disk(disk => disk.free_bytes = 0) }
+
+pub fn free_disk() { main_host().edit_disk(disk => disk.free_bytes = 1 << 30) }
+
+// The store gives some of its reserve back to a full disk whenever it uses it.
+pub fn expect_reserve_untouched() { expect main_host().edit_disk(disk => disk.free_bytes) == 0 }

@@ -1,10 +1,9 @@
 // Signing in, and being signed out.
 import codec
-import server/scenarios {
-  checkpoint, count_writes_containing, power_loss, start, wait, write_bytes,
-}
+import server/scenarios { checkpoint, count_writes_containing, wait, write_bytes }
 import ./scene {
-  add_tenant, confirm, issue_key, receive, receive_last, send, send_last, with_broker,
+  add_tenant, confirm, crash_and_restart, issue_key, receive, receive_last, send, send_last,
+  sign_in, with_broker,
 }
 
 with scenarios
@@ -40,17 +39,16 @@ test "a key that's revoked or replaced signs its clients out at once, and for go
   with_broker(() => {
     secret = add_tenant("acme", 0, ["ann"])
     spare = issue_key("acme", "spare")
-    confirm("abe", "LOGIN acme {spare}")
+    sign_in("abe", "acme", spare)
     expect send("operator", "KEYS acme") == "OK 2\nmain\nspare\n"
 
     expect send("operator", each("REVOKE acme main", "KEY acme main")).starts_with("OK")
     expect receive_last("ann") == "BYE revoked\n"
     confirm("abe", "PING")
 
-    power_loss()
-    start([])
+    crash_and_restart()
     expect send_last("old", "LOGIN acme {secret}") == "BYE denied\n"
-    confirm("new", "LOGIN acme {spare}")
+    sign_in("new", "acme", spare)
   })
 }
 
@@ -76,7 +74,7 @@ test "a client that stalls until its key is revoked gets no more copies, and no 
 test "a revoked client can't go on holding its tenant's allowance by refusing to read" {
   with_broker(() => {
     add_tenant("acme", 4, ["thief"])
-    confirm("ann", "LOGIN acme {issue_key("acme", "spare")}")
+    sign_in("ann", "acme", issue_key("acme", "spare"))
     confirm("thief", "SUB a")
     for _ in 0..4 {
       expect scene.publish("ann", "a", "x".repeat(60_000)) == "OK 1\n"
@@ -131,7 +129,7 @@ test "a change that's queued behind its key's revocation isn't made" {
   with_broker(() => {
     add_tenant("acme", 0, ["ann"])
     add_tenant("bolt", 0, [])
-    confirm("abe", "LOGIN acme {issue_key("acme", "spare")}")
+    sign_in("abe", "acme", issue_key("acme", "spare"))
     confirm("abe", "EXPORT bolt kept")
     request = each("EXPORT bolt a", "UNEXPORT bolt kept")
 
