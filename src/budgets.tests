@@ -2,42 +2,12 @@
 import tasks
 import server/scenarios { close, wait }
 import ./scene {
-  add_tenant, confirm, crash_and_restart, expect_reserve_untouched, fill_disk, free_disk, listed,
-  message, publication, publish, receive, send, sign_in, usage, with_broker,
+  add_tenant, budgets, confirm, crash_and_restart, expect_reserve_untouched, fill_disk, free_disk,
+  message, publish, receive, send, set, sign_in, usage, with_broker,
 }
+import ./shop { gap, join, order, order_at_once, orders, share_with }
 
 with scenarios
-
-// Adds a tenant with a connection of the same name, which doesn't subscribe, and subscribers to
-// `o`. Returns their secret.
-fn join(tenant: Str, allowance: Int, subscribers: [Str]) -> ignorable Text {
-  secret = add_tenant(tenant, allowance, subscribers + [tenant])
-  for subscriber in subscribers { confirm(subscriber, "SUB o") }
-  secret
-}
-
-fn share_with(partner: Str) {
-  confirm("shop", "EXPORT {partner} o")
-  confirm(partner, "IMPORT shop o o")
-}
-
-// Sends a line that has to get OK and this number.
-fn set(connection: Str, line: Str, limit: Int) { expect send(connection, line) == "OK {limit}\n" }
-
-fn budgets(connection: Str) -> Text { listed(connection, "BUDGETS") }
-
-// Has the shop publish these numbers at once, and expects each to make that many copies.
-fn order(numbers: [Int], copies: [Int]) {
-  requests = numbers.map(number => publication("o", "{number}"))
-  expect send("shop", requests.join("\n")) == copies.map(count => "OK {count}\n").join("")
-}
-
-// The copies of those publishes, as a subscriber gets them.
-fn orders(numbers: [Int]) -> Text {
-  numbers.map(number => message("shop", "o", "{number}")).join("")
-}
-
-const gap = "GAP shop\n"
 
 test "a cap or a cover needs another tenant that exists, and a number that ALLOW would take" {
   with_broker(() => {
@@ -104,18 +74,18 @@ test "a partner's copies stop at the cap, and each of its clients is told once f
     bolt = join("bolt", 100, ["bo", "bea", "ben"])
     share_with("bolt")
     set("shop", "CAP bolt 7", 7)
-    order([1, 2, 3, 4], copies: [4, 4, 1, 1])
+    order_at_once([1, 2, 3, 4], copies: [4, 4, 1, 1])
     for client in ["bo", "bea", "ben"] { expect receive(client) == orders([1, 2]) + gap }
     expect usage("shop") == "allowance 100, used 10, held 0, to bolt 6, to shop 4"
     expect budgets("shop") == "cap bolt 7 6"
 
     for client in ["bea", "ben"] { confirm(client, "UNSUB o") }
-    order([5, 6], copies: [2, 1])
+    order_at_once([5, 6], copies: [2, 1])
     expect receive("bo") == orders([5]) + gap
 
     sign_in("new", "bolt", bolt)
     confirm("new", "SUB o")
-    order([7], copies: [1])
+    order([7])
     expect receive("new") == gap and receive("bo") == ""
   })
 }
@@ -127,16 +97,16 @@ test "past the cap a partner pays, for as long as both its cover and its allowan
     share_with("bolt")
     set("shop", "CAP bolt 3", 3)
     set("bolt", "COVER shop 100", 100)
-    order([1, 2, 3, 4], copies: [2, 2, 2, 0])
+    order_at_once([1, 2, 3, 4], copies: [2, 2, 2, 0])
     for client in ["bo", "bea"] { expect receive(client) == orders([1, 2, 3]) + gap }
     expect usage("shop") == "allowance 100, used 2, held 0, to bolt 2"
     expect usage("bolt") == "allowance 5, used 4, held 0, from shop 4"
     expect budgets("bolt") == "cover shop 100 4"
 
     set("operator", "ALLOW bolt 100", 100)
-    order([5], copies: [2])
+    order([5], copies: 2)
     set("bolt", "COVER shop 0", 6)
-    order([6], copies: [0])
+    order([6], copies: 0)
     for client in ["bo", "bea"] { expect receive(client) == orders([5]) + gap }
   })
 }
@@ -157,7 +127,7 @@ test "a cover doesn't rescue a publish that's over its publisher's allowance" {
 
     for client in ["sam", "sue"] { confirm(client, "UNSUB o") }
     set("operator", "ALLOW shop 0", 0)
-    order([2], copies: [1])
+    order([2])
     expect receive("bo") == orders([2]) and receive("cy") == gap
     expect usage("bolt") == "allowance 100, used 1, held 0, from shop 1"
 
@@ -175,14 +145,14 @@ test "a waiting copy counts as spent by its payer, until it's dropped" {
     set("shop", "CAP bolt 2", 2)
     set("bolt", "COVER shop 2", 2)
     fill_disk()
-    order([1, 2, 3], copies: [2, 2, 0])
+    order_at_once([1, 2, 3], copies: [2, 2, 0])
     for tenant in ["shop", "bolt"] { expect usage(tenant) == "allowance 100, used 0, held 2" }
 
     close("bea")
     wait(5s)
     for tenant in ["shop", "bolt"] { expect usage(tenant) == "allowance 100, used 0, held 1" }
     expect budgets("shop") == "cap bolt 2 1" and budgets("bolt") == "cover shop 2 1"
-    order([4, 5], copies: [1, 1])
+    order_at_once([4, 5], copies: [1, 1])
 
     free_disk()
     wait(5s)
@@ -197,12 +167,12 @@ test "a cap counts what was paid before it was set, and budgets outlast an expor
     shop = join("shop", 100, [])
     bolt = join("bolt", 100, ["bo"])
     share_with("bolt")
-    order([1, 2, 3, 4, 5], copies: [1, 1, 1, 1, 1])
+    order_at_once([1, 2, 3, 4, 5], copies: [1, 1, 1, 1, 1])
     set("shop", "CAP bolt 0", 5)
     set("bolt", "COVER shop 3", 3)
-    order([6], copies: [1])
+    order([6])
     confirm("shop", "UNEXPORT bolt o")
-    order([7], copies: [0])
+    order([7], copies: 0)
     expect receive("bo") == orders([1, 2, 3, 4, 5, 6])
 
     crash_and_restart()
@@ -222,7 +192,7 @@ test "what two tenants pay for each other's messages is kept apart in each direc
     set("shop", "COVER bolt 5", 5)
     set("shop", "CAP bolt 9", 9)
     set("bolt", "CAP shop 1", 1)
-    order([1], copies: [2])
+    order([1], copies: 2)
     for _ in 0..3 { expect publish("bolt", "p", "x") == "OK 1\n" }
 
     expect send("shop", "USAGE")

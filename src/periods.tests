@@ -3,27 +3,13 @@ import runtime
 import tasks
 import server/scenarios { close, set_disk_fault, wait, write_bytes }
 import ./scene {
-  add_tenant, confirm, crash_and_restart, expect_reserve_untouched, fill_disk, free_disk, listed,
-  message, publish, receive, send, send_last, sign_in, sign_in_operator, usage, with_broker,
+  add_tenant, bill_of, budgets, confirm, crash_and_restart, expect_reserve_untouched, fill_disk,
+  free_disk, listed, message, publish, receive, renew, send, send_last, set, sign_in,
+  sign_in_operator, usage, with_broker,
 }
+import ./shop { gap, join, order, orders, share_with }
 
 with scenarios
-
-// Adds the shop, with a connection of the same name, and "sam", who subscribes to `o`.
-fn open_shop(allowance: Int) {
-  add_tenant("shop", allowance, ["shop", "sam"])
-  confirm("sam", "SUB o")
-}
-
-// Adds bolt, with a connection of the same name, and "bo", who subscribes to the shop's `o`.
-fn share_with_bolt(allowance: Int) {
-  add_tenant("bolt", allowance, ["bolt", "bo"])
-  confirm("shop", "EXPORT bolt o")
-  confirm("bolt", "IMPORT shop o o")
-  confirm("bo", "SUB o")
-}
-
-fn renew(tenant: Str, copies: Int) -> Text { listed("operator", "RENEW {tenant} {copies}") }
 
 // Sends a RENEW for the shop, and hangs up before the reply. The operator then signs in again.
 fn renew_unheard(copies: Int) {
@@ -35,45 +21,37 @@ fn renew_unheard(copies: Int) {
   sign_in_operator("operator")
 }
 
-fn bill_of(tenant: Str) -> Text { listed("operator", "BILL {tenant}") }
-
-// Has the shop publish this many times, and expects each to make that many copies.
-fn order(times: Int, copies: Int = 1) {
-  for _ in 0..times { expect publish("shop", "o", "x") == "OK {copies}\n" }
-}
-
-fn orders(count: Int) -> Text { message("shop", "o", "x").repeat(count) }
-
 fn expect_allowance_spent() { expect publish("shop", "o", "x") == "ERR allowance\n" }
 
 test "a renewal lists the closed period, and the next starts at 0 on the same connections" {
   with_broker(() => {
-    open_shop(5)
-    order(5)
+    join("shop", 5, ["sam"])
+    order([1, 2, 3, 4, 5])
     expect_allowance_spent()
-    expect receive("sam") == orders(5)
+    expect receive("sam") == orders([1, 2, 3, 4, 5])
 
     expect renew("shop", 3) == "allowance 5, used 5, held 0, to shop 5"
     for (connection, request) in [("operator", "USAGE shop"), ("shop", "USAGE")] {
       expect listed(connection, request) == "allowance 3, used 0, held 0, earlier 5"
     }
 
-    order(3)
+    order([6, 7, 8])
     expect_allowance_spent()
-    expect receive("sam") == orders(3)
+    expect receive("sam") == orders([6, 7, 8])
   })
 }
 
 test "a period has lines only for its own partners, and the earlier ones add up" {
   with_broker(() => {
-    open_shop(5)
-    share_with_bolt(0)
-    order(2, copies: 2)
+    join("shop", 5, ["sam"])
+    join("bolt", 0, ["bo"])
+    share_with("bolt")
+    order([1, 2], copies: 2)
     expect renew("shop", 5) == "allowance 5, used 4, held 0, to bolt 2, to shop 2"
 
-    expect receive("bo") == orders(2)
+    expect receive("bo") == orders([1, 2])
     confirm("bo", "UNSUB o")
-    order(5)
+    order([3, 4, 5, 6, 7])
     expect_allowance_spent()
     expect renew("shop", 0) == "allowance 5, used 5, held 0, to shop 5, earlier 4"
     expect usage("shop") == "allowance 0, used 0, held 0, earlier 9"
@@ -82,13 +60,13 @@ test "a period has lines only for its own partners, and the earlier ones add up"
 
 test "ALLOW goes by what's used in the current period" {
   with_broker(() => {
-    open_shop(5)
-    order(4)
+    join("shop", 5, ["sam"])
+    order([1, 2, 3, 4])
     _ = renew("shop", 10)
-    order(2)
+    order([5, 6])
     expect send("operator", "ALLOW shop 0") == "OK 2\n"
     expect send("operator", "ALLOW shop 3") == "OK 3\n"
-    order(1)
+    order([7])
     expect_allowance_spent()
   })
 }
@@ -96,7 +74,7 @@ test "ALLOW goes by what's used in the current period" {
 test "copies that are waiting stay held, and count in the period in which they go out" {
   set_time_limit(120s)
   with_broker(() => {
-    open_shop(1_000)
+    join("shop", 1_000, ["sam"])
     payloads = List.filled_by(300, n => n.zero_pad(3) + "x".repeat(59_997))
     for payload in payloads { expect publish("shop", "o", payload) == "OK 1\n" }
     expect renew("shop", 0) == "allowance 1000, used 2, held 298, to shop 2"
@@ -109,10 +87,10 @@ test "copies that are waiting stay held, and count in the period in which they g
 
 test "a renewal survives a crash" {
   with_broker(() => {
-    open_shop(5)
-    order(3)
+    join("shop", 5, ["sam"])
+    order([1, 2, 3])
     _ = renew("shop", 4)
-    order(1)
+    order([4])
 
     crash_and_restart()
     expect usage("shop") == "allowance 4, used 1, held 0, to shop 1, earlier 3"
@@ -121,7 +99,7 @@ test "a renewal survives a crash" {
 
 test "a renewal needs the operator, a tenant that exists, and a number that ALLOW would take" {
   with_broker(() => {
-    open_shop(5)
+    join("shop", 5, ["sam"])
     expect send("operator", "RENEW nobody 5") == "ERR missing\n"
     for arguments in ["shop", "shop -1", "Shop 5", "shop 5 5", "shop 1000000000000000001"] {
       expect send("operator", "RENEW {arguments}") == "ERR bad\n"
@@ -138,40 +116,45 @@ test "a renewal needs the operator, a tenant that exists, and a number that ALLO
 
 test "a renewal doesn't refill a cap or a cover, or touch the partner's usage" {
   with_broker(() => {
-    add_tenant("shop", 100, ["shop"])
-    share_with_bolt(2)
-    expect send("shop", "CAP bolt 2") == "OK 2\n" and send("bolt", "COVER shop 3") == "OK 3\n"
-    order(4)
-    order(1, copies: 0)
-    expect receive("bo") == orders(4) + "GAP shop\n"
+    join("shop", 100, [])
+    join("bolt", 2, ["bo"])
+    share_with("bolt")
+    set("shop", "CAP bolt 2", 2)
+    set("bolt", "COVER shop 3", 3)
+    order([1, 2, 3, 4])
+    order([5], copies: 0)
+    expect receive("bo") == orders([1, 2, 3, 4]) + gap
 
     expect renew("shop", 100) == "allowance 100, used 2, held 0, to bolt 2"
     expect usage("bolt") == "allowance 2, used 2, held 0, from shop 2"
-    order(1, copies: 0)
+    order([6], copies: 0)
     expect receive("bo") == ""
 
     // Bolt's allowance is what ran out, and its cover has room for just one more.
     expect renew("bolt", 100) == "allowance 2, used 2, held 0, from shop 2"
-    order(1)
-    order(1, copies: 0)
-    expect receive("bo") == orders(1) + "GAP shop\n"
+    order([7])
+    order([8], copies: 0)
+    expect receive("bo") == orders([7]) + gap
     expect usage("shop") == "allowance 100, used 0, held 0, earlier 2"
     expect usage("bolt") == "allowance 100, used 1, held 0, from shop 1, earlier 2"
-    expect listed("shop", "BUDGETS") == "cap bolt 2 2"
-    expect listed("bolt", "BUDGETS") == "cover shop 3 3"
-    expect send("shop", "CAP bolt 0") == "OK 2\n" and send("bolt", "COVER shop 0") == "OK 3\n"
+    expect budgets("shop") == "cap bolt 2 2"
+    expect budgets("bolt") == "cover shop 3 3"
+    set("shop", "CAP bolt 0", 2)
+    set("bolt", "COVER shop 0", 3)
   })
 }
 
 test "a waiting copy that its receiver covers is held over too, and is never billed if it's dropped" {
   with_broker(() => {
-    add_tenant("shop", 100, ["shop"])
-    share_with_bolt(100)
-    expect send("shop", "CAP bolt 0") == "OK 0\n" and send("bolt", "COVER shop 9") == "OK 9\n"
+    join("shop", 100, [])
+    join("bolt", 100, ["bo"])
+    share_with("bolt")
+    set("shop", "CAP bolt 0", 0)
+    set("bolt", "COVER shop 9", 9)
     for _ in 0..3 { expect publish("shop", "o", "x".repeat(60_000)) == "OK 1\n" }
     expect renew("shop", 0) == "allowance 100, used 0, held 0"
     expect renew("bolt", 0) == "allowance 100, used 2, held 1, from shop 2"
-    order(1, copies: 0)
+    order([1], copies: 0)
 
     close("bo")
     wait(5s)
@@ -181,14 +164,14 @@ test "a waiting copy that its receiver covers is held over too, and is never bil
 
 test "a renewal on a full disk leaves the period open, and the reserve for withdrawals" {
   with_broker(() => {
-    open_shop(1_000_000)
+    join("shop", 1_000_000, ["sam"])
     has_renewed = each(false, true)
     if has_renewed {
-      order(1)
+      order([1])
       _ = renew("shop", 1_000_000)
     }
 
-    order(each(0, 2))
+    if each(false, true) { order([2, 3]) }
     statement = usage("shop")
     fill_disk()
     expect send("operator", "RENEW shop 0") == "ERR unavailable\n"
@@ -202,15 +185,15 @@ test "a renewal on a full disk leaves the period open, and the reserve for withd
 test "a renewal that would replace a long listing with a short one leaves the reserve too" {
   set_time_limit(120s)
   with_broker(() => {
-    add_tenant("shop", 200, ["shop"])
+    join("shop", 200, [])
     for n in 0..200 {
       partner = n.zero_pad(32)
-      add_tenant(partner, 0, [partner])
-      confirm("shop", "EXPORT {partner} o")
-      for line in ["IMPORT shop o o", "SUB o"] { confirm(partner, line) }
+      join(partner, 0, [])
+      share_with(partner)
+      confirm(partner, "SUB o")
     }
 
-    order(1, copies: 200)
+    order([1], copies: 200)
     bill = renew("shop", 200)
     fill_disk()
 
@@ -225,8 +208,8 @@ test "a renewal that would replace a long listing with a short one leaves the re
 
 test "a renewal that's refused for lack of memory leaves the period open" {
   with_broker(() => {
-    open_shop(5)
-    order(2)
+    join("shop", 5, ["sam"])
+    order([1, 2])
     runtime.simulate_memory_shortage(true)
     expect send("operator", "RENEW shop 9") == "ERR unavailable\n"
     runtime.simulate_memory_shortage(false)
@@ -251,7 +234,7 @@ test "two operators who renew amid publishes bill each copy once" {
       () => tasks.all(
         () => tasks.map(
           ["sue", "sid"],
-          client => for _ in 0..3 { expect publish(client, "o", "x") == "OK 1\n" },
+          client => for _ in 0..3 { expect publish(client, "o", "1") == "OK 1\n" },
         ),
         () => tasks.map(["operator", "other"], operator => {
           [listed(operator, "RENEW shop 100"), listed(operator, "RENEW shop 100")]
@@ -259,7 +242,7 @@ test "two operators who renew amid publishes bill each copy once" {
       ),
     )
 
-    expect receive("sam") == orders(6)
+    expect receive("sam") == orders([1]).repeat(6)
     periods = (bills.flat_map(pair => copy pair[..]) + [usage("shop")]).sorted_by(
       period => (count_in(period, "earlier"), count_in(period, "used"))
     )
@@ -276,8 +259,8 @@ test "two operators who renew amid publishes bill each copy once" {
 
 test "whatever fails, a renewal happens whole or not at all, and as its reply said" {
   with_broker(() => {
-    open_shop(5)
-    order(3)
+    join("shop", 5, ["sam"])
+    order([1, 2, 3])
     received = simulate(() => send("operator", "RENEW shop 4"))
     reply = received.trim_suffix("BYE stopping\n")  // One of the faults is a shutdown.
 
@@ -296,17 +279,18 @@ test "whatever fails, a renewal happens whole or not at all, and as its reply sa
 
 test "BILL gives the latest renewal's listing, even if that reply was lost, until the next" {
   with_broker(() => {
-    open_shop(5)
-    share_with_bolt(0)
+    join("shop", 5, ["sam"])
+    join("bolt", 0, ["bo"])
+    share_with("bolt")
     secret = scene.issue_key("shop", "spare")
     expect send("operator", "BILL shop") == "ERR missing\n"
-    order(2, copies: 2)
+    order([1, 2], copies: 2)
 
     renew_unheard(3)
     first = "allowance 5, used 4, held 0, to bolt 2, to shop 2"
     expect bill_of("shop") == first
 
-    order(1, copies: 2)
+    order([3], copies: 2)
     expect bill_of("shop") == first
     expect send("operator", "ALLOW shop 9") == "OK 9\n"
     expect bill_of("shop") == first

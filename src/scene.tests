@@ -44,6 +44,11 @@ pub fn receive_last(connection: Str) -> Text {
 // Sends a line that has to get a plain OK.
 pub fn confirm(connection: Str, line: Str) { expect send(connection, line) == "OK\n" }
 
+// Sends a line that has to get OK and this limit.
+pub fn set(connection: Str, line: Str, limit: Int) {
+  expect send(connection, line) == "OK {limit}\n"
+}
+
 // Returns the new key's secret.
 pub fn issue_key(tenant: Str, label: Str) -> Text {
   reply = send("operator", "KEY {tenant} {label}")
@@ -53,7 +58,7 @@ pub fn issue_key(tenant: Str, label: Str) -> Text {
 // Adds a tenant and signs in its clients, which are the named connections. Returns their secret.
 pub fn add_tenant(tenant: Str, allowance: Int, clients: [Str]) -> ignorable Text {
   confirm("operator", "TENANT {tenant}")
-  expect send("operator", "ALLOW {tenant} {allowance}") == "OK {allowance}\n"
+  set("operator", "ALLOW {tenant} {allowance}", allowance)
   secret = issue_key(tenant, "main")
   for client in clients { sign_in(client, tenant, secret) }
   secret
@@ -81,6 +86,12 @@ pub fn listed(connection: Str, request: Str) -> Text {
 }
 
 pub fn usage(tenant: Str) -> Text { listed("operator", "USAGE {tenant}") }
+
+pub fn budgets(connection: Str) -> Text { listed(connection, "BUDGETS") }
+
+pub fn renew(tenant: Str, copies: Int) -> Text { listed("operator", "RENEW {tenant} {copies}") }
+
+pub fn bill_of(tenant: Str) -> Text { listed("operator", "BILL {tenant}") }
 
 // ## Crashes and full disks
 
