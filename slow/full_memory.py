@@ -6,15 +6,15 @@ import pathlib
 import sys
 
 sys.path.insert(0, str(pathlib.Path(__file__).resolve().parent.parent / "test"))
-from harness import AMPLE, Client, Hoard, publication, run_alone, run_script, stalled_client
-from listings import LARGE, add_terms
+from harness import AMPLE, LARGE, Client, publication, run_alone, run_script, stalled_client
+from workloads import Hoard, lengthen_agreements
 
 
 async def with_memory_full(broker):
     """The largest steps of a departure still fit, and so do the longest listings."""
     login = await broker.add_tenant("shop", AMPLE)
     shop = await Client.open(login)
-    await add_terms(broker, shop, 2_000)
+    await lengthen_agreements(broker, shop, 2_000)
     hoard = await Hoard.join(broker, 60)
     crowd = [await stalled_client(login, topic) for topic in ["o"] + ["idle"] * 150]
     assert set(await shop.ask_all([publication("o", LARGE[:14_000])] * 1_050)) == {"OK 1"}

@@ -4,7 +4,9 @@ import asyncio
 import itertools
 from collections import deque
 
-from harness import AMPLE, Client, publication, run_alone, run_script, subscriber
+from harness import (
+    AMPLE, HELLO, LARGE, SMALL_BUFFER, Client, publication, run_alone, run_script, stalled_client,
+    subscriber)
 
 
 class Bystander:
@@ -20,7 +22,7 @@ class Bystander:
     async def check(self):
         self.rounds += 1
         await self.client.expect(f"SUB new.{self.rounds}")
-        await self.client.expect(publication("x", b"hello"), "OK 1")
+        await self.client.expect(publication("x", HELLO), "OK 1")
         await self.client.wait_for_messages(self.rounds)
 
 
@@ -28,9 +30,7 @@ async def stalled_subscribers(broker):
     """They're cut off before another tenant is refused, and each gets all that was made for it."""
     bystander = await Bystander.join(broker)
     login = await broker.add_tenant("hog", AMPLE)
-    stalled = [await subscriber(login, f"t{n}.>") for n in range(16)]
-    for client in stalled:
-        client.stall()
+    stalled = [await stalled_client(login, f"t{n}.>", receive_buffer=SMALL_BUFFER) for n in range(16)]
 
     publisher = await Client.open(login)
     made, serials, replies = [[] for _ in stalled], itertools.count(), []
@@ -50,10 +50,9 @@ async def stalled_subscribers(broker):
     assert await broker.total("hog", "held") == 0
     assert await broker.total("hog", "used") == sum(map(len, made))
 
-    newcomer = await subscriber(login, "late")
-    newcomer.stall()
+    newcomer = await stalled_client(login, "late", receive_buffer=SMALL_BUFFER)
     for _ in range(40):
-        await publisher.expect(publication("late", b"x" * 60_000), "OK 1")
+        await publisher.expect(publication("late", LARGE), "OK 1")
     newcomer.read_again()
     await newcomer.wait_for_messages(40)
     await newcomer.expect("PING")
@@ -64,7 +63,8 @@ async def any_backlog(broker, subscribers, words, size):
     """However a tenant's backlog is made up, its stalled clients are cut off and others go on."""
     bystander = await Bystander.join(broker)
     login = await broker.add_tenant("hog", AMPLE)
-    stalled = [await subscriber(login, f"t{n}.>") for n in range(subscribers)]
+    stalled = [await subscriber(login, f"t{n}.>", receive_buffer=SMALL_BUFFER)
+               for n in range(subscribers)]
     if words > 16:  # Only an import can make a topic that long.
         publisher = await Client.open(await broker.add_tenant("wire", AMPLE))
         await publisher.expect("EXPORT hog >")
@@ -78,7 +78,7 @@ async def any_backlog(broker, subscribers, words, size):
     topics = deque(f"t{n}{tail}" for n in range(subscribers))
     for topic in topics:  # It would take thousands of small messages to fill each socket.
         for _ in range(4):
-            await publisher.expect(publication(topic, b"x" * 60_000), "OK 1")
+            await publisher.expect(publication(topic, LARGE), "OK 1")
     while topics:
         topic = topics.popleft()
         requests = [publication(topic, b"x" * size)] * (1 + 250_000 // (size + 250))
@@ -100,7 +100,7 @@ async def burst(broker):
     async def send_burst(readers):
         for client in crowd:
             client.messages, client.keep = [], lambda payload: (payload[0], len(payload))
-            client.writer.transport.pause_reading()
+            client.stall()
         requests = [publication("a", bytes([n]) * 65_536) for n in range(20)]
         assert await wire.ask_all(requests) == ["OK 1000"] * 20
         for client in readers:
@@ -115,7 +115,7 @@ async def burst(broker):
     for _ in range(2):
         await send_burst(crowd[:500])
         for client in crowd[500:]:
-            client.writer.transport.abort()
+            client.hang_up()
         while await broker.total("wire", "held"):
             await asyncio.sleep(0.1)
         crowd = [await subscriber(login, "a") for _ in range(500)] + crowd[:500]
@@ -124,10 +124,10 @@ async def burst(broker):
 async def one_of_two_stalls(broker):
     """Toward its own limit, a client's copies count in full, though another shares them."""
     login = await broker.add_tenant("pair", AMPLE)
-    prompt, stalled = [await subscriber(login, "a") for _ in range(2)]
-    stalled.stall()
+    prompt = await subscriber(login, "a")
+    stalled = await stalled_client(login, "a", receive_buffer=SMALL_BUFFER)
     publisher = await Client.open(login)
-    replies = [await publisher.ask(publication("a", b"x" * 60_000)) for _ in range(900)]
+    replies = [await publisher.ask(publication("a", LARGE)) for _ in range(900)]
     made = replies.count("OK 2")
     assert replies[made:] == ["OK 1"] * (900 - made)
     assert 557 <= made < 700, made  # That's 32 MiB, and what TCP has taken.

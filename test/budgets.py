@@ -1,11 +1,6 @@
 #!/usr/bin/env python3
 """Runs the built broker with caps and covers, at its limits and on older data."""
-import pathlib
-import zipfile
-
-from harness import Broker, Client, hang_up, publication, run, run_alone, run_script, subscriber
-
-ORDER = publication("o", b"x")
+from harness import ORDER, Broker, Client, run, run_alone, run_script, subscriber
 
 
 async def crowd_of_importers(broker, shop, clients):
@@ -55,11 +50,7 @@ async def widest_publish(broker):
 
 async def older_data(broker):
     """The last broker without budgets wrote this data, as the shop sent bolt five orders."""
-    async def sign_in(tenant):
-        secret = (await broker.operator.ask(f"KEY {tenant} main")).split()[1]
-        return await Client.open(f"LOGIN {tenant} {secret}")
-
-    shop, bolt = await sign_in("shop"), await sign_in("bolt")
+    shop, bolt = await broker.sign_in("shop"), await broker.sign_in("bolt")
     assert await shop.listing("USAGE") == ["allowance 100", "used 5", "held 0", "to bolt 5"]
     await shop.expect("CAP bolt 0", "OK 5")
     await bolt.expect("COVER shop 3", "OK 3")
@@ -70,20 +61,16 @@ async def older_data(broker):
     await shop.expect(ORDER, "OK 0")
     await bolt.expect("PING")
 
-    hang_up()
-    broker.process.kill()
-    await broker.process.wait()
-    broker = await Broker.start()
-    assert await (await sign_in("shop")).listing("BUDGETS") == ["cap bolt 5 5"]
-    assert await (await sign_in("bolt")).listing("BUDGETS") == ["cover shop 3 1"]
+    await broker.kill_and_restart()
+    assert await (await broker.sign_in("shop")).listing("BUDGETS") == ["cap bolt 5 5"]
+    assert await (await broker.sign_in("bolt")).listing("BUDGETS") == ["cover shop 3 1"]
     await broker.stop()
 
 
 async def main():
     await run_alone("4G", greedy_partner)
     await run_alone("4G", widest_publish)
-    zipfile.ZipFile(pathlib.Path(__file__).with_name("before_budgets.zip")).extractall("data")
-    await run(older_data, await Broker.start())
+    await run(older_data, await Broker.start_on_older_data("before_budgets"))
 
 
 run_script(main)

@@ -2,13 +2,15 @@
 """Runs the built broker with its memory full, and a client that has a backlog to read."""
 import asyncio
 
-from harness import Client, Hoard, publication, run_alone, run_script, subscriber
+from harness import AMPLE, SMALL_BUFFER, Client, publication, run_alone, run_script, subscriber
+from workloads import Hoard
 
 
 async def catching_up_when_full(broker):
     """A client gets all of the largest backlog that it may have, while others keep memory full."""
-    login = await broker.add_tenant("late", 10**9)
-    reader, publisher = await subscriber(login, ">"), await Client.open(login)
+    login = await broker.add_tenant("late", AMPLE)
+    reader = await subscriber(login, ">", receive_buffer=SMALL_BUFFER)
+    publisher = await Client.open(login)
     made = []
 
     # Most of the filling comes first, since the reader can stall for only a minute.

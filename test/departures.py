@@ -3,10 +3,9 @@
 import asyncio
 import itertools
 
-from harness import AMPLE, Client, publication, run_alone, run_script, stalled_client, subscriber
-from turns import add_partner
-
-HELLO, LARGE = b"hello", b"x" * 60_000
+from harness import (
+    AMPLE, HELLO, LARGE, Client, publication, run_alone, run_script, stalled_client, subscriber)
+from workloads import slow_down_publishes
 
 
 async def fall_behind(login, count, payloads):
@@ -18,10 +17,10 @@ async def fall_behind(login, count, payloads):
     return publisher, stalled
 
 
-async def leave(clients, seconds_to_wait):
+async def hang_up_and_wait(clients, seconds):
     for client in clients:
         client.hang_up()
-    await asyncio.sleep(seconds_to_wait)
+    await asyncio.sleep(seconds)
 
 
 async def reconnecting_behind_a_crowd(broker):
@@ -37,8 +36,8 @@ async def reconnecting_behind_a_crowd(broker):
     await listeners[2].expect("COVER acme 100", "OK 100")
 
     _, stalled = await fall_behind(logins["hog"], 16, [LARGE] * 8 + [HELLO] * 100_000)
-    await leave(stalled, 0.1)
-    await leave(listeners, 0)
+    await hang_up_and_wait(stalled, 0.1)
+    await hang_up_and_wait(listeners, 0)
     listeners = [await subscriber(logins[name], "x") for name in names]
     await asyncio.sleep(1)
 
@@ -56,8 +55,8 @@ async def released_behind_a_crowd(broker):
     hog, crowd = await fall_behind(
         await broker.add_tenant("hog", AMPLE), 100, [LARGE] * 8 + [HELLO] * 16_000)
     quiet, own = await fall_behind(await broker.add_tenant("quiet", 300), 1, [LARGE] * 300)
-    await leave(crowd, 0.1)
-    await leave(own, 1)
+    await hang_up_and_wait(crowd, 0.1)
+    await hang_up_and_wait(own, 1)
 
     assert await broker.total("quiet", "held") == 0
     for publisher in [quiet, hog]:
@@ -89,8 +88,8 @@ async def behind_any_crowd(broker, tenants, count, copies):
         publishers.append(publisher)
         payers.append(f"from{n}" if payer == "cap" else f"to{n}")
 
-    await leave(crowd, 0.1)
-    await leave(late, 1)
+    await hang_up_and_wait(crowd, 0.1)
+    await hang_up_and_wait(late, 1)
     held = [await broker.total(payer, "held") for payer in payers]
     replies = await asyncio.gather(*(p.ask(publication("o", HELLO)) for p in publishers))
     assert (set(held), set(replies)) == ({0}, {"OK 0"}), (held, replies)
@@ -103,7 +102,7 @@ async def hanging_up_in_line(broker):
     wire = await Client.open(await broker.add_tenant("wire", AMPLE))
     await wire.expect("EXPORT noisy o")
     await noisy[0].expect("IMPORT wire o o")
-    await add_partner(broker, noisy[0], "q", 12)
+    await slow_down_publishes(broker, noisy[0], "noisy", "q", 12)
 
     for client in noisy:
         client.writer.write(publication("q", HELLO))

@@ -1,17 +1,24 @@
-"""What the scripts share: the built broker, and its clients."""
+"""The built broker and its clients, for the scripts to use. workloads.py has what they load it with."""
 import asyncio
-import itertools
 import os
+import pathlib
 import resource
 import secrets
 import signal
 import socket
 import tempfile
 import time
+import zipfile
 
 PORT = int(os.environ["PORT"])
 OPERATOR_TOKEN = secrets.token_hex(16)
 AMPLE = 10**9
+HELLO, LARGE = b"hello", b"x" * 60_000
+
+# Receive buffers that keep TCP from taking much off the broker's hands. The larger is for a client
+# that will have megabytes to read when its stall is over.
+TINY_BUFFER, SMALL_BUFFER = 4_096, 65_536
+
 clients, processes = [], []
 
 
@@ -69,8 +76,7 @@ class Client:
         return [await self.replies.get() for _ in range(count)]
 
     def stall(self):
-        """Stops reading, and keeps TCP from taking much off the broker's hands."""
-        self.writer.get_extra_info("socket").setsockopt(socket.SOL_SOCKET, socket.SO_RCVBUF, 65_536)
+        """Stops reading."""
         self.writer.transport.pause_reading()
 
     def read_again(self):
@@ -93,18 +99,34 @@ class Broker:
     @classmethod
     async def start(cls, folder="data", **settings):
         self = cls()
-        self.process = await asyncio.create_subprocess_exec(
-            os.environ["PROGRAM"], "--listen", f"127.0.0.1:{PORT}", "--data", folder,
-            env={**os.environ, "OPERATOR_TOKENS": f"root:{OPERATOR_TOKEN}", **settings},
-            stdout=asyncio.subprocess.PIPE)
-        processes.append(self.process)
-        assert await self.process.stdout.readline(), "the broker didn't start"
-        self.operator = await Client.open(f"OPERATOR {OPERATOR_TOKEN}")
+        self.folder, self.settings = folder, settings
+        await self.launch()
         return self
 
     @classmethod
     async def start_empty(cls, memory):
         return await cls.start(tempfile.mkdtemp(dir="."), STET_MEMORY=memory)
+
+    @classmethod
+    async def start_on_older_data(cls, name):
+        """Opens the data in test/NAME.zip."""
+        zipfile.ZipFile(pathlib.Path(__file__).with_name(f"{name}.zip")).extractall(name)
+        return await cls.start(name)
+
+    async def launch(self):
+        self.process = await asyncio.create_subprocess_exec(
+            os.environ["PROGRAM"], "--listen", f"127.0.0.1:{PORT}", "--data", self.folder,
+            env={**os.environ, "OPERATOR_TOKENS": f"root:{OPERATOR_TOKEN}", **self.settings},
+            stdout=asyncio.subprocess.PIPE)
+        processes.append(self.process)
+        assert await self.process.stdout.readline(), "the broker didn't start"
+        self.operator = await Client.open(f"OPERATOR {OPERATOR_TOKEN}")
+
+    async def kill_and_restart(self):
+        self.process.kill()
+        hang_up_all()
+        await self.process.wait()
+        await self.launch()
 
     async def stop(self):
         self.process.send_signal(signal.SIGTERM)
@@ -114,7 +136,15 @@ class Broker:
         """Returns the line that signs in to it."""
         await self.operator.expect(f"TENANT {name}")
         await self.operator.expect(f"ALLOW {name} {allowance}", f"OK {allowance}")
+        return await self.new_login(name)
+
+    async def new_login(self, name):
+        """Replaces a tenant's key, and returns the line that signs in with the new one."""
         return f"LOGIN {name} " + (await self.operator.ask(f"KEY {name} main")).split()[1]
+
+    async def sign_in(self, name):
+        """Returns a client of a tenant whose secret isn't known."""
+        return await Client.open(await self.new_login(name))
 
     async def total(self, name, kind):
         """Returns a tenant's `used` or `held`."""
@@ -122,46 +152,26 @@ class Broker:
         return int(dict(line.split() for line in lines[:3])[kind])
 
 
-class Hoard:
-    """Tenants that fill the broker's memory with subscriptions, each within its quota."""
-
-    @classmethod
-    async def join(cls, broker, tenants):
-        self = cls()
-        logins = [await broker.add_tenant(f"hoard{n}", 0) for n in range(tenants)]
-        self.clients = [await Client.open(login) for login in logins]
-        self.patterns = (f"{n}." + ".".join(["p" * 15] * 15) for n in itertools.count())
-        return self
-
-    async def fill(self):
-        """The memory's use wavers near the limit, so they go on until it's refused them many times."""
-        refusals = 0
-        while refusals < 1_000:
-            asked = [c.ask_all([f"SUB {next(self.patterns)}" for _ in range(10)]) for c in self.clients]
-            for reply in itertools.chain(*await asyncio.gather(*asked)):
-                assert reply in ["OK", "ERR unavailable"], reply
-                refusals = 0 if reply == "OK" else refusals + 1
-
-
 def publication(topic, payload):
     return b"PUB %s %d\n%s\n" % (topic.encode(), len(payload), payload)
 
 
-async def subscriber(login, pattern):
-    client = await Client.open(login)
-    await client.expect(f"SUB {pattern}")
-    return client
+ORDER = publication("o", b"x")
 
 
-async def stalled_client(login, *patterns):
-    """A client with a 4 KB receive buffer, which has stopped reading."""
-    client = await Client.connect(receive_buffer=4_096)
+async def subscriber(login, *patterns, receive_buffer=None):
+    client = await Client.connect(receive_buffer)
     assert set(await client.ask_all([login] + [f"SUB {p}" for p in patterns])) == {"OK"}
-    client.writer.transport.pause_reading()
     return client
 
 
-def hang_up():
+async def stalled_client(login, *patterns, receive_buffer=TINY_BUFFER):
+    client = await subscriber(login, *patterns, receive_buffer=receive_buffer)
+    client.stall()
+    return client
+
+
+def hang_up_all():
     """Closes every connection, so that no stalled client holds up a shutdown."""
     while clients:
         clients.pop().hang_up()
@@ -172,7 +182,7 @@ async def run_alone(memory, check, *arguments):
     started = time.monotonic()
     broker = await Broker.start_empty(memory)
     await asyncio.wait_for(check(broker, *arguments), 120)
-    hang_up()
+    hang_up_all()
     await broker.stop()
     print(check.__name__, *arguments, f"in {memory}: {time.monotonic() - started:.1f} s")
 

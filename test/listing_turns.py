@@ -6,9 +6,9 @@ import itertools
 import random
 import time
 
-from harness import AMPLE, Client, publication, run_alone, run_script, stalled_client, subscriber
-from listings import HELLO, add_terms
-from turns import add_partner
+from harness import (
+    AMPLE, HELLO, Client, publication, run_alone, run_script, stalled_client, subscriber)
+from workloads import lengthen_agreements, slow_down_budgets, slow_down_publishes
 
 
 async def drain(client):
@@ -50,22 +50,16 @@ async def others_go_first(broker, prepare, requests, is_read=False):
 
 async def agreements_at_once(broker, times, is_read):
     requests = [b"AGREEMENTS\n" * times]
-    await others_go_first(broker, lambda client: add_terms(broker, client, 2_000), requests, is_read)
-
-
-async def slow_down_budgets(broker, client):
-    """Makes the tenant's BUDGETS slow but empty, so that no limit on memory holds it back."""
-    names = [f"p{n:031}" for n in range(10_000)]
-    await broker.operator.ask_all([f"TENANT {name}" for name in names])
-    assert set(await client.ask_all([f"COVER {name} 0" for name in names])) == {"OK 0"}
+    await others_go_first(
+        broker, lambda client: lengthen_agreements(broker, client, 2_000), requests, is_read)
 
 
 async def any_requests_at_once(broker, seed):
     """Each client sends a drawn run of listings and of publishes, which are quick or slow."""
     async def prepare(client):
         await slow_down_budgets(broker, client)
-        await add_terms(broker, client, 1_900)
-        await add_partner(broker, client, "slow", 1)
+        await lengthen_agreements(broker, client, 1_900)
+        await slow_down_publishes(broker, client, "noisy", "slow", 1)
 
     draw = random.Random(seed)
     kinds = [b"AGREEMENTS\n", b"BUDGETS\n" * 20, b"USAGE\n" * 200]
@@ -80,7 +74,8 @@ async def budgets_at_once(broker):
 async def listings_among_publishes(broker):
     """A few clients' listings mustn't slip in between each two of the others' publishes."""
     requests = [b"AGREEMENTS\n" * 9] + [publication("quick", HELLO) * 500] * 20
-    await others_go_first(broker, lambda client: add_terms(broker, client, 2_000), requests, True)
+    await others_go_first(
+        broker, lambda client: lengthen_agreements(broker, client, 2_000), requests, True)
 
 
 async def hanging_up_in_line(broker):

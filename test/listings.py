@@ -3,27 +3,9 @@
 import asyncio
 import random
 
-from harness import AMPLE, Client, publication, run_alone, run_script, stalled_client, subscriber
-
-HELLO, LARGE = b"hello", b"x" * 60_000
-
-
-async def add_terms(broker, client, terms):
-    """Gives the client's tenant that many of the longest exports, and as many imports."""
-    partners = [f"{n:032}" for n in range((terms + 63) // 64)]
-    assert set(await broker.operator.ask_all([f"TENANT {name}" for name in partners])) == {"OK"}
-    requests = []
-    for n in range(terms):
-        partner, words = partners[n // 64], ".".join([f"{n:015}"] * 16)
-        requests += [f"EXPORT {partner} {words}", f"IMPORT {partner} {words} {words}"]
-    assert set(await client.ask_all(requests)) == {"OK"}
-
-
-async def add_partners(broker, client, count):
-    """Makes the tenant's BUDGETS long, with a cap and a cover for each."""
-    names = [f"p{n:031}" for n in range(count)]
-    await broker.operator.ask_all([f"TENANT {name}" for name in names])
-    await client.ask_all([f"{word} {name} {10**18}" for name in names for word in ["CAP", "COVER"]])
+from harness import (
+    AMPLE, HELLO, LARGE, Client, publication, run_alone, run_script, stalled_client, subscriber)
+from workloads import lengthen_agreements, lengthen_budgets
 
 
 async def while_others_work(broker, nuisance):
@@ -53,7 +35,7 @@ async def unread_listings(broker, partners, count):
     login = await broker.add_tenant("hog", AMPLE)
     stalled = [await stalled_client(login, f"o{n}") for n in range(count)]
     publisher = await Client.open(login)
-    await add_terms(broker, publisher, 64 * partners)
+    await lengthen_agreements(broker, publisher, 64 * partners)
 
     async def ask_and_stall():
         for client in stalled:
@@ -78,8 +60,8 @@ async def whatever_is_unread(broker, seed):
     login = await broker.add_tenant("hog", AMPLE)
     stalled = [await stalled_client(login, f"o{n}") for n in range(205)]
     publisher = await Client.open(login)
-    await add_terms(broker, publisher, 1_000)
-    await add_partners(broker, publisher, 4_000)
+    await lengthen_agreements(broker, publisher, 1_000)
+    await lengthen_budgets(broker, publisher, 4_000)
     whole = {request: await publisher.listing(request) for request in ["AGREEMENTS", "BUDGETS"]}
     draw = random.Random(seed)
     scripts = [draw.choices([*whole, "PING"], k=draw.randint(1, 4)) for _ in stalled]
@@ -110,7 +92,7 @@ async def whatever_is_unread(broker, seed):
 async def twenty_at_once(broker):
     """A tenant's only client gets every one of the longest listings."""
     client = await Client.open(await broker.add_tenant("hog", AMPLE))
-    await add_terms(broker, client, 2_000)
+    await lengthen_agreements(broker, client, 2_000)
     client.writer.write(b"AGREEMENTS\n" * 20)
     listings = [[await client.replies.get() for _ in range(4_001)] for _ in range(20)]
     assert listings[0][0] == "OK 4000" and listings == [listings[0]] * 20

@@ -5,7 +5,9 @@ import os
 import signal
 import time
 
-from harness import OPERATOR_TOKEN, Broker, Client, Hoard, publication, run, run_script
+from harness import (
+    OPERATOR_TOKEN, SMALL_BUFFER, Broker, Client, publication, run, run_script, subscriber)
+from workloads import Hoard
 
 
 async def widest_publish(broker):
@@ -105,9 +107,9 @@ async def shutdown_under_load(broker):
     broker.process.send_signal(signal.SIGTERM)
     await asyncio.gather(*(subscriber.reading for subscriber in subscribers))
     assert await broker.process.wait() == 0
-    restarted = await Broker.start()
-    assert await restarted.total("late", "used") == sum(len(s.messages) for s in subscribers)
-    await restarted.stop()
+    await broker.launch()
+    assert await broker.total("late", "used") == sum(len(s.messages) for s in subscribers)
+    await broker.stop()
 
 
 async def short_of_connections(broker):
@@ -131,11 +133,10 @@ async def leaving_when_full(broker):
     names = [f"leaky{n}" for n in range(16)]  # It takes several tenants' shares to fill it.
     logins = [await broker.add_tenant(name, 1_000_000) for name in names]
     publishers = [await Client.open(login) for login in logins]
-    stalled = [await Client.open(login) for login in logins]
+    stalled = [await subscriber(login, "to.>", receive_buffer=SMALL_BUFFER) for login in logins]
     patterns = [f"{n}." + ".".join(["p" * 15] * 15) for n in range(9_998)]
     assert set(await stalled[0].ask_all([f"SUB {p}" for p in patterns])) == {"OK"}
     for client in stalled:
-        await client.expect("SUB to.>")
         client.stall()
 
     requests = [publication("to" + ".a" * 15, b"")] * 1_000
@@ -147,7 +148,7 @@ async def leaving_when_full(broker):
     assert "ERR unavailable" in replies, replies
 
     for client in stalled:
-        client.writer.transport.abort()
+        client.hang_up()
     deadline = time.monotonic() + 30
     while held := sum([await broker.total(name, "held") for name in names]):
         assert time.monotonic() < deadline, f"{held} copies are still held"
@@ -159,10 +160,11 @@ async def leaving_when_full(broker):
 
 async def short_of_memory(broker):
     """Once nothing more can be added, whatever has been granted can still be withdrawn."""
+    await broker.add_tenant("other", 0)
     login = await broker.add_tenant("full", 0)
     client = await Client.open(login)
-    grants = ["EXPORT wide a", "IMPORT wide a a", "SUB a"]
-    for request in grants + ["EXPORT wide b", "IMPORT wide b b"]:
+    grants = ["EXPORT other a", "IMPORT other a a", "SUB a"]
+    for request in grants + ["EXPORT other b", "IMPORT other b b"]:
         await client.expect(request)
 
     await (await Hoard.join(broker, 20)).fill()
@@ -178,7 +180,7 @@ async def main():
     for check in [widest_publish, flood, fan_in, noisy_neighbor, shutdown_under_load]:
         await run(check, broker)
     for check in [short_of_connections, leaving_when_full, short_of_memory]:
-        await run(check, await Broker.start(STET_MEMORY="96M"))
+        await run(check, await Broker.start_empty("96M"))
 
 
 run_script(main)

@@ -1,13 +1,9 @@
 #!/usr/bin/env python3
 """Runs the built broker with renewals under load, with many partners and on older data."""
 import asyncio
-import pathlib
 import time
-import zipfile
 
-from harness import Broker, Client, hang_up, publication, run, run_alone, run_script, subscriber
-
-ORDER = publication("o", b"x")
+from harness import ORDER, Broker, Client, publication, run, run_alone, run_script, subscriber
 
 
 def counts(statement):
@@ -80,12 +76,9 @@ async def killed_amid_renewals(broker):
         while not bills:
             await asyncio.sleep(0.01)
         await asyncio.sleep(delay)
-        broker.process.kill()
         work.cancel()
-        hang_up()
-        await broker.process.wait()
+        await broker.kill_and_restart()
 
-        broker = await Broker.start("crashes")
         bill, last = counts(await broker.operator.listing("BILL shop")), counts(bills[-1])
         assert bill in [last, {**last, "earlier": last.get("earlier", 0) + 1}], (bill, last)
         usage = counts(await broker.operator.listing("USAGE shop"))
@@ -96,29 +89,22 @@ async def killed_amid_renewals(broker):
 async def older_data(broker):
     """The last broker without periods wrote this data. The shop had sent itself three orders, and
     cog had sent bolt four, of which two were past its cap."""
-    async def sign_in(tenant):
-        secret = (await broker.operator.ask(f"KEY {tenant} main")).split()[1]
-        return await Client.open(f"LOGIN {tenant} {secret}")
-
     for request, bill in [
         ("RENEW shop 4", ["allowance 5", "used 3", "held 0", "to shop 3"]),
         ("RENEW cog 4", ["allowance 100", "used 2", "held 0", "to bolt 2"]),
         ("RENEW bolt 4", ["allowance 100", "used 2", "held 0", "from cog 2"]),
     ]:
         assert await broker.operator.listing(request) == bill
-    shop = await sign_in("shop")
+    shop = await broker.sign_in("shop")
     await shop.expect("SUB o")
     await shop.expect(ORDER, "OK 1")
     await shop.wait_for_messages(1)
 
-    hang_up()
-    broker.process.kill()
-    await broker.process.wait()
-    broker = await Broker.start()
+    await broker.kill_and_restart()
     usage = ["allowance 4", "used 1", "held 0", "to shop 1", "earlier 3"]
     assert await broker.operator.listing("USAGE shop") == usage
     for tenant, budget in [("cog", "cap bolt 2 2"), ("bolt", "cover cog 3 2")]:
-        client = await sign_in(tenant)
+        client = await broker.sign_in(tenant)
         assert await client.listing("USAGE") == ["allowance 4", "used 0", "held 0", "earlier 2"]
         assert await client.listing("BUDGETS") == [budget]
     await broker.stop()
@@ -139,10 +125,8 @@ async def main():
     await run_alone("4G", renewals_under_load)
     await run_alone("4G", many_partners, 2_000)
     await run(killed_amid_renewals, await Broker.start("crashes"))
-    for check, name, folder in [(older_data, "before_periods", "data"),
-                                (renewed_without_bills, "before_bills", "renewed")]:
-        zipfile.ZipFile(pathlib.Path(__file__).with_name(f"{name}.zip")).extractall(folder)
-        await run(check, await Broker.start(folder))
+    await run(older_data, await Broker.start_on_older_data("before_periods"))
+    await run(renewed_without_bills, await Broker.start_on_older_data("before_bills"))
 
 
 run_script(main)

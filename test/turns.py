@@ -2,17 +2,8 @@
 """Runs the built broker beside a tenant whose publishes are slow, which takes real time."""
 import asyncio
 
-from harness import Client, Hoard, publication, run_alone, run_script
-
-
-async def add_partner(broker, exporter, topic, imports):
-    """Makes each publish to the topic try 9,000 patterns on that many names."""
-    partner = await Client.open(await broker.add_tenant(f"partner-{topic}", 0))
-    await exporter.expect(f"EXPORT partner-{topic} {topic}")
-    terms = [f"IMPORT noisy > n{n}.>" for n in range(imports)]
-    patterns = [f"SUB *.never{n}" for n in range(9_000)] + [f"SUB *.{topic}"]
-    assert set(await partner.ask_all(terms + patterns)) == {"OK"}
-    return partner
+from harness import LARGE, Client, publication, run_alone, run_script
+from workloads import Hoard, slow_down_publishes
 
 
 async def revoke_behind(broker, clients, request, expected, label):
@@ -33,9 +24,9 @@ async def however_publishes_end(broker):
         await broker.operator.ask(f"KEY victim key{n}")
     login = await broker.add_tenant("noisy", 0)
     noisy = [await Client.open(login) for _ in range(150)]
-    await add_partner(broker, noisy[0], "q", 64)
-    partner = await add_partner(broker, noisy[0], "r", 4)
-    slow, brisk = publication("q", b"x" * 60_000), publication("r", b"x" * 5_000)
+    await slow_down_publishes(broker, noisy[0], "noisy", "q", 64)
+    partner = await slow_down_publishes(broker, noisy[0], "noisy", "r", 4)
+    slow, brisk = publication("q", LARGE), publication("r", b"x" * 5_000)
 
     # Several brisk ones fit in a turn, and a slow one takes more than a turn by itself.
     assert await revoke_behind(broker, noisy, brisk, "ERR allowance", "key0") < 75
@@ -54,5 +45,4 @@ async def main():
     await run_alone("256M", however_publishes_end)
 
 
-if __name__ == "__main__":
-    run_script(main)
+run_script(main)
