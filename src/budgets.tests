@@ -3,7 +3,7 @@ import tasks
 import server/scenarios { close, wait }
 import ./scene {
   add_tenant, budgets, confirm, crash_and_restart, expect_reserve_untouched, fill_disk, free_disk,
-  message, publish, receive, send, set, sign_in, usage, with_broker,
+  message, publish, receive, renew, send, set, sign_in, usage, with_broker,
 }
 import ./shop { gap, join, order, order_at_once, orders, share_with }
 
@@ -87,6 +87,29 @@ test "a partner's copies stop at the cap, and each of its clients is told once f
     confirm("new", "SUB o")
     order([7])
     expect receive("new") == gap and receive("bo") == ""
+  })
+}
+
+test "only a copy ends a run of misses, and not a new subscription, export or period" {
+  with_broker(() => {
+    join("shop", 1_000, [])
+    join("bolt", 0, ["bo"])
+    share_with("bolt")
+    set("shop", "CAP bolt 0", 0)
+    order([1], copies: 0)
+    expect receive("bo") == gap
+
+    for line in ["UNSUB o", "SUB o"] { confirm("bo", line) }
+    for line in ["UNEXPORT bolt o", "EXPORT bolt o"] { confirm("shop", line) }
+    _ = renew("shop", 1_000)
+    _ = renew("bolt", 0)
+    order([2], copies: 0)
+    expect receive("bo") == ""
+
+    set("shop", "CAP bolt 1", 1)
+    order([3])
+    order([4], copies: 0)
+    expect receive("bo") == orders([3]) + gap
   })
 }
 

@@ -5,6 +5,7 @@ import ./scene {
   add_tenant, confirm, message, publication, publish, receive, receive_last, send, send_last, usage,
   with_broker,
 }
+import ./shop { join, share_with }
 
 with scenarios
 
@@ -189,6 +190,38 @@ test "either side can end an agreement, but only its own half" {
     confirm(client, line)
     expect send(client, "AGREEMENTS") == "OK 0\n"
     expect publish("ann", "a.b", "x") == "OK 0\n"
+  })
+}
+
+test "an import can give a message a longer name than a client may write" {
+  with_broker(() => {
+    add_tenant("shop", 1_000, ["shop"])
+    add_tenant("bolt", 0, ["bo"])
+    (prefix, topic) = ("b.".repeat(15), "a.".repeat(15) + "a")
+    confirm("shop", "EXPORT bolt >")
+    for line in ["IMPORT shop > {prefix}>", "SUB b.>"] { confirm("bo", line) }
+
+    expect publish("shop", topic, "hello") == "OK 1\n"
+    expect receive("bo") == message("shop", prefix + topic, "hello")
+    expect send("bo", "SUB {prefix}{topic}") == "ERR bad\n"
+    expect publish("bo", prefix + topic, "hello") == "ERR bad\n"
+  })
+}
+
+test "copies that were made before an agreement ended still arrive, and are paid for" {
+  with_broker(() => {
+    join("shop", 1_000, [])
+    join("bolt", 0, ["stalled"])
+    share_with("bolt")
+    payloads = List.filled_by(100, n => n.zero_pad(60_000))
+    for payload in payloads { expect publish("shop", "o", payload) == "OK 1\n" }
+    expect usage("shop") == "allowance 1000, used 2, held 98, to bolt 2"
+
+    (client, line) = each(("shop", "UNEXPORT bolt o"), ("bolt", "UNIMPORT shop o o"))
+    confirm(client, line)
+    expect publish("shop", "o", "late") == "OK 0\n"
+    expect receive("stalled") == payloads.map(payload => message("shop", "o", payload)).join("")
+    expect usage("shop") == "allowance 1000, used 100, held 0, to bolt 100"
   })
 }
 

@@ -85,6 +85,25 @@ test "copies that are waiting stay held, and count in the period in which they g
   })
 }
 
+test "an allowance that held copies kept high can still be spent once they're dropped" {
+  with_broker(() => {
+    join("shop", 1_000, ["stalled"])
+    for _ in 0..100 { expect publish("shop", "o", "x".repeat(60_000)) == "OK 1\n" }
+    bill = "allowance 1000, used 2, held 98, to shop 2"
+    expect renew("shop", 0) == bill
+
+    close("stalled")
+    wait(1s)
+    expect usage("shop") == "allowance 98, used 0, held 0, earlier 2"
+    expect bill_of("shop") == bill
+
+    sign_in("sam", "shop", scene.issue_key("shop", "spare"))
+    confirm("sam", "SUB o")
+    order(List.filled_by(98, n => n))
+    expect_allowance_spent()
+  })
+}
+
 test "a renewal survives a crash" {
   with_broker(() => {
     join("shop", 5, ["sam"])

@@ -269,3 +269,18 @@ test "a line that's too long ends the connection, whoever sends it" {
     expect send_last(each("stranger", "operator", "ann"), "x".repeat(1_025)) == "BYE too_long\n"
   })
 }
+
+test "a line's words may be spaced in any way, but a command is in capitals and a number is digits" {
+  with_broker(() => {
+    add_tenant("shop", 1_000, ["sam", "sue"])
+    expect send("operator", "  ALLOW\t shop \t 007  \r") == "OK 7\n"
+    for number in ["+7", "7.0"] {
+      expect send("operator", "ALLOW shop {number}") == "ERR bad\n"
+    }
+
+    confirm("sam", "  SUB\t a  \r")
+
+    expect send_last("sam", "ping") == "BYE unknown\n"
+    for connection in ["sue", "operator"] { expect send_last(connection, "") == "BYE unknown\n" }
+  })
+}

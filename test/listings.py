@@ -89,6 +89,31 @@ async def whatever_is_unread(broker, seed):
                 assert [await client.replies.get() for _ in whole[request]] == whole[request]
 
 
+async def only_listings_are_refused(broker):
+    """A tenant with too much unread loses just its own listings, and just until they're read."""
+    login = await broker.add_tenant("shop", 1_000)
+    shop, bolt = await Client.open(login), await Client.open(await broker.add_tenant("bolt", 0))
+    await lengthen_agreements(broker, shop, 2_000)
+    stalled = [await stalled_client(login) for _ in range(20)]
+    for client in stalled:
+        client.writer.write(b"AGREEMENTS\n")
+    await asyncio.sleep(1)
+
+    replies = await shop.ask_all(["USAGE", "BUDGETS", "AGREEMENTS", "SUB a", publication("b", HELLO)])
+    assert replies == ["ERR unavailable"] * 3 + ["OK", "OK 0"], replies
+    usage = ["allowance 1000", "used 0", "held 0"]
+    assert await broker.operator.listing("USAGE shop") == usage
+    assert await bolt.listing("USAGE") == ["allowance 0", "used 0", "held 0"]
+
+    for client in stalled:
+        client.read_again()
+        if (reply := await client.replies.get()) != "ERR unavailable":
+            assert reply == "OK 4000", reply
+            for _ in range(4_000):
+                await client.replies.get()
+    assert await shop.listing("USAGE") == usage
+
+
 async def twenty_at_once(broker):
     """A tenant's only client gets every one of the longest listings."""
     client = await Client.open(await broker.add_tenant("hog", AMPLE))
@@ -101,6 +126,7 @@ async def twenty_at_once(broker):
 async def main():
     await run_alone("256M", unread_listings, 16, 200)
     await run_alone("256M", whatever_is_unread, 1)
+    await run_alone("256M", only_listings_are_refused)
     await run_alone("256M", twenty_at_once)
 
 
