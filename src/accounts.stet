@@ -1,6 +1,7 @@
 // The tenants, and their allowances. A publish *holds* part of each payer's allowance, one for each
 // copy. That becomes *used* when the copy is handed over, or is released if the copy is dropped.
-// An allowance is for one period. What was used in a period that has closed is *billed*.
+// An allowance is for one period. When that closes, what it used is added to *earlier*, and its
+// statement is kept as the tenant's *bill*.
 import server/store
 import ./names { Name }
 import ./refusal { Refusal }
@@ -18,7 +19,7 @@ pub type Kind = cap | cover
 pub data Budget { payer: Name, kind: Kind, partner: Name }
 
 // A number of copies under each of several budgets.
-pub type Bill = Map<Budget, Size>
+pub type CopyCounts = Map<Budget, Size>
 
 // A number of copies for each payer and partner.
 type Tally<In: store.Place<Count>> = store.Table<(Name, Name), Count, In>
@@ -30,18 +31,24 @@ pub type Accounts {
   pub readonly holds: store.Table<Name, Count, store.Unsaved> = store.Table(),
   // What each tenant has used and holds under each of its caps, and then under each of its covers.
   // Those don't renew, so a receipt counts all periods.
-  receipts: Tally<store.InMemory> = store.Table(),
+  cap_receipts: Tally<store.InMemory> = store.Table(),
   cap_holds: Tally<store.Unsaved> = store.Table(),
   cover_receipts: Tally<store.InMemory> = store.Table(),
   cover_holds: Tally<store.Unsaved> = store.Table(),
-  // How much of each receipt has been billed. The rest is the current period's.
-  cap_billed: Tally<store.InMemory> = store.Table(),
-  cover_billed: Tally<store.InMemory> = store.Table(),
+  // How much of each receipt is from closed periods. The rest is the current period's.
+  cap_earlier: Tally<store.InMemory> = store.Table(),
+  cover_earlier: Tally<store.InMemory> = store.Table(),
   // The statement of each tenant's latest closed period.
-  closings: store.Table<Name, List<Text>> = store.Table(),
+  bills: store.Table<Name, List<Text>> = store.Table(),
 }
 
-pub Accounts is store.Tables
+// These were saved under other names first.
+pub Accounts is store.Tables {
+  cap_receipts as "receipts"
+  cap_earlier as "cap_billed"
+  cover_earlier as "cover_billed"
+  bills as "closings"
+}
 
 pub fn Accounts.new() -> Accounts { Accounts {} }
 
@@ -53,24 +60,24 @@ pub spec fn Accounts.allowance_of(self, tenant: Name) -> Int {
 
 pub spec fn Accounts.used_by(self, tenant: Name) -> Int { @tenants.row(tenant)?.used else 0 }
 
-pub spec fn Accounts.billed_to(self, tenant: Name) -> Int { @tenants.row(tenant)?.earlier else 0 }
+pub spec fn Accounts.earlier_of(self, tenant: Name) -> Int { @tenants.row(tenant)?.earlier else 0 }
 
-pub spec fn Accounts.closing_of(self, tenant: Name) -> List<Text>? { @closings.row(tenant) }
+pub spec fn Accounts.bill_of(self, tenant: Name) -> List<Text>? { @bills.row(tenant) }
 
 pub spec fn Accounts.held_by(self, tenant: Name) -> Int { @holds.row(tenant) else 0 }
 
 pub spec fn Accounts.used_under(self, budget: Budget) -> Int {
   key = (budget.payer, budget.partner)
-  if budget.kind is :cap { @receipts.row(key) else 0 } else { @cover_receipts.row(key) else 0 }
+  if budget.kind is :cap { @cap_receipts.row(key) else 0 } else { @cover_receipts.row(key) else 0 }
 }
 
-pub spec fn Accounts.billed_under(self, budget: Budget) -> Int {
+pub spec fn Accounts.earlier_under(self, budget: Budget) -> Int {
   key = (budget.payer, budget.partner)
-  if budget.kind is :cap { @cap_billed.row(key) else 0 } else { @cover_billed.row(key) else 0 }
+  if budget.kind is :cap { @cap_earlier.row(key) else 0 } else { @cover_earlier.row(key) else 0 }
 }
 
-pub spec fn Accounts.unbilled_under(self, budget: Budget) -> Int {
-  @used_under(budget) - @billed_under(budget)
+pub spec fn Accounts.this_period_under(self, budget: Budget) -> Int {
+  @used_under(budget) - @earlier_under(budget)
 }
 
 pub spec fn Accounts.held_under(self, budget: Budget) -> Int {
@@ -82,8 +89,8 @@ pub spec fn Accounts.spent_under(self, budget: Budget) -> Int {
   @used_under(budget) + @held_under(budget)
 }
 
-pub spec fn total_for(payer: Name, bill: Bill) -> Int {
-  bill.entry_list().sum(entry => if entry.key.payer == payer { entry.value } else { 0 })
+pub spec fn total_for(payer: Name, counts: CopyCounts) -> Int {
+  counts.entry_list().sum(entry => if entry.key.payer == payer { entry.value } else { 0 })
 }
 
 pub spec fn Accounts.can_afford(self, tenant: Name, copies: Int) -> Bool {
@@ -94,49 +101,49 @@ pub spec fn Accounts.are_within_allowances(self) -> Bool {
   every tenant: Name { @can_afford(tenant, 0) }
 }
 
-pub spec fn Accounts.bill_only_usage(self) -> Bool {
-  every budget: Budget { @billed_under(budget) <= @used_under(budget) }
+pub spec fn Accounts.earlier_was_all_used(self) -> Bool {
+  every budget: Budget { @earlier_under(budget) <= @used_under(budget) }
 }
 
 // Whether every allowance, total and receipt is as it was `before`.
 pub spec fn Accounts.differ_only_in_holds(self, before: Accounts) -> Bool {
   identical(@tenants, before.tenants)
-    and identical(@receipts, before.receipts)
+    and identical(@cap_receipts, before.cap_receipts)
     and identical(@cover_receipts, before.cover_receipts)
-    and @keeps_bills(before)
+    and @keeps_closed_periods(before)
 }
 
 // Whether the closed periods are as they were `before`.
-pub spec fn Accounts.keeps_bills(self, before: Accounts) -> Bool {
-  (every tenant: Name { @billed_to(tenant) == before.billed_to(tenant) })
-    and identical(@cap_billed, before.cap_billed)
-    and identical(@cover_billed, before.cover_billed)
-    and identical(@closings, before.closings)
+pub spec fn Accounts.keeps_closed_periods(self, before: Accounts) -> Bool {
+  (every tenant: Name { @earlier_of(tenant) == before.earlier_of(tenant) })
+    and identical(@cap_earlier, before.cap_earlier)
+    and identical(@cover_earlier, before.cover_earlier)
+    and identical(@bills, before.bills)
 }
 
-// Whether a tenant's closed periods and their kept statement are as they were `before`, or else the
-// period that was open then has closed, and its whole statement is the one that's kept.
-pub spec fn Accounts.keeps_closing(self, before: Accounts, tenant: Name) -> Bool {
-  (@billed_to(tenant) == before.billed_to(tenant)
-      and identical(@closing_of(tenant), before.closing_of(tenant)))
-    or (@billed_to(tenant) == before.billed_to(tenant) + before.used_by(tenant)
-      and @closing_of(tenant) is some(lines)
+// Whether a tenant's closed periods and its bill are as they were `before`, or else the period that
+// was open then has closed, and its whole statement is the bill.
+pub spec fn Accounts.bills_each_period(self, before: Accounts, tenant: Name) -> Bool {
+  (@earlier_of(tenant) == before.earlier_of(tenant)
+      and identical(@bill_of(tenant), before.bill_of(tenant)))
+    or (@earlier_of(tenant) == before.earlier_of(tenant) + before.used_by(tenant)
+      and @bill_of(tenant) is some(lines)
       and before.is_statement(tenant, lines))
 }
 
 // Whether these are a tenant's own totals for its current period, with a line for each partner that
 // it has paid for in that period. They tell of nobody else's copies.
 spec fn Accounts.is_statement(self, tenant: Name, lines: [Text]) -> Bool {
-  end = if @billed_to(tenant) > 0 { lines.size - 1 } else { lines.size }
+  end = if @earlier_of(tenant) > 0 { lines.size - 1 } else { lines.size }
   end >= 3
     and lines[0] == "allowance {@allowance_of(tenant)}"
     and lines[1] == "used {@used_by(tenant)}"
     and lines[2] == "held {@held_by(tenant)}"
-    and (end == lines.size or lines[end] == "earlier {@billed_to(tenant)}")
+    and (end == lines.size or lines[end] == "earlier {@earlier_of(tenant)}")
     and every at in 3..end { @is_partner_line(tenant, lines[at]) }
     and every partner: Name {
-      to = @unbilled_under(Budget { payer: tenant, kind: :cap, partner })
-      from = @unbilled_under(Budget { payer: tenant, kind: :cover, partner })
+      to = @this_period_under(Budget { payer: tenant, kind: :cap, partner })
+      from = @this_period_under(Budget { payer: tenant, kind: :cover, partner })
       (to <= 0 or lines.has("to {partner} {to}"))
         and (from <= 0 or lines.has("from {partner} {from}"))
     }
@@ -144,8 +151,9 @@ spec fn Accounts.is_statement(self, tenant: Name, lines: [Text]) -> Bool {
 
 spec fn Accounts.is_partner_line(self, tenant: Name, line: Text) -> Bool {
   any partner: Name {
-    line == "to {partner} {@unbilled_under(Budget { payer: tenant, kind: :cap, partner })}"
-      or line == "from {partner} {@unbilled_under(Budget { payer: tenant, kind: :cover, partner })}"
+    line == "to {partner} {@this_period_under(Budget { payer: tenant, kind: :cap, partner })}"
+      or line
+        == "from {partner} {@this_period_under(Budget { payer: tenant, kind: :cover, partner })}"
   }
 }
 
@@ -177,7 +185,7 @@ pub fn Accounts.spent(self, budget: Budget) -> Int {
 
   key = (budget.payer, budget.partner)
   match budget.kind {
-    :cap => (@receipts.get(key) else 0) + (@cap_holds.get(key) else 0)
+    :cap => (@cap_receipts.get(key) else 0) + (@cap_holds.get(key) else 0)
     :cover => (@cover_receipts.get(key) else 0) + (@cover_holds.get(key) else 0)
   }
 }
@@ -193,58 +201,58 @@ pub fn Accounts.statement(self, tenant: Name) -> List<Text> {
     "used {account.used}",
     "held {@held(tenant)}",
   ]
-  lines.append(partner_lines("to", @receipts, @cap_billed, tenant))
-  lines.append(partner_lines("from", @cover_receipts, @cover_billed, tenant))
+  lines.append(partner_lines("to", @cap_receipts, @cap_earlier, tenant))
+  lines.append(partner_lines("from", @cover_receipts, @cover_earlier, tenant))
   if account.earlier > 0 { lines.push("earlier {account.earlier}") }
   lines
 }
 
 // The lines of the reply to BILL.
-pub fn Accounts.closing(self, tenant: Name) -> List<Text> {
-  claim if succeeds { @closing_of(tenant) == result } else { @closing_of(tenant) is none }
+pub fn Accounts.bill(self, tenant: Name) -> List<Text> {
+  claim if succeeds { @bill_of(tenant) == result } else { @bill_of(tenant) is none }
 
-  @closings.get(tenant) else fail Refusal.missing
+  @bills.get(tenant) else fail Refusal.missing
 }
 
 // A line for each partner that has cost the payer something in its current period.
 fn partner_lines(
   word: Str,
   receipts: Tally<store.InMemory>,
-  billed: Tally<store.InMemory>,
+  earlier: Tally<store.InMemory>,
   payer: Name,
 ) -> List<Text> {
   claim every line in result {
     any partner: Name {
-      line == "{word} {partner} {unbilled(receipts, billed, payer, partner)}"
+      line == "{word} {partner} {this_period(receipts, earlier, payer, partner)}"
     }
   }
 
   claim every partner: Name {
-    copies = unbilled(receipts, billed, payer, partner)
+    copies = this_period(receipts, earlier, payer, partner)
     copies <= 0 or result.has("{word} {partner} {copies}")
   }
 
   var lines = List<Text>()
   for row in receipts.all().under(payer) {
     invariant every partner: Name {
-      due = unbilled(receipts, billed, payer, partner)
+      due = this_period(receipts, earlier, payer, partner)
       due <= 0 or _rest.rows_left().has((payer, partner)) or lines.has("{word} {partner} {due}")
     }
 
-    copies = row.value() - (billed.get(row.key()) else 0)
+    copies = row.value() - (earlier.get(row.key()) else 0)
     if copies > 0 { lines.push("{word} {row.key().1} {copies}") }
   }
 
   lines
 }
 
-spec fn unbilled(
+spec fn this_period(
   receipts: Tally<store.InMemory>,
-  billed: Tally<store.InMemory>,
+  earlier: Tally<store.InMemory>,
   payer: Name,
   partner: Name,
 ) -> Int {
-  (receipts.row((payer, partner)) else 0) - (billed.row((payer, partner)) else 0)
+  (receipts.row((payer, partner)) else 0) - (earlier.row((payer, partner)) else 0)
 }
 
 // ## The operator's changes
@@ -276,27 +284,27 @@ pub fn Accounts.set_allowance(edit self, tenant: Name, wanted: Count) -> Count {
   allowance
 }
 
-// Closes the tenant's period and starts its next. Returns the closed one's statement, and keeps it.
+// Closes the tenant's period and starts its next. Returns the closed one's bill, and keeps it.
 pub fn Accounts.renew(edit self, tenant: Name, wanted: Count) -> List<Text> {
   claim succeeds == ((old @tenants).row(tenant) is not none)
   claim if fails { identical(self, old self) }
 
-  // What the reply shows as used is now billed, and the new period starts from nothing.
+  // What the reply shows as used is now earlier, and the new period starts from nothing.
   claim if succeeds {
     (old self).is_statement(tenant, result)
-      and @billed_to(tenant) == (old self).billed_to(tenant) + (old self).used_by(tenant)
+      and @earlier_of(tenant) == (old self).earlier_of(tenant) + (old self).used_by(tenant)
       and @used_by(tenant) == 0
       and @allowance_of(tenant) == max(wanted, @held_by(tenant))
   }
 
-  claim if succeeds { identical(@closing_of(tenant), some(result)) }
-  claim @closings.differs_only_at(old @closings, tenant)
+  claim if succeeds { identical(@bill_of(tenant), some(result)) }
+  claim @bills.differs_only_at(old @bills, tenant)
 
   claim every budget: Budget {
     if succeeds and budget.payer == tenant {
-      if (old self).bill_only_usage() { @unbilled_under(budget) == 0 }
+      if (old self).earlier_was_all_used() { @this_period_under(budget) == 0 }
     } else {
-      @billed_under(budget) == (old self).billed_under(budget)
+      @earlier_under(budget) == (old self).earlier_under(budget)
     }
   }
 
@@ -311,92 +319,89 @@ pub fn Accounts.renew(edit self, tenant: Name, wanted: Count) -> List<Text> {
       and @held_under(budget) == (old self).held_under(budget)
   }
 
-  closing = @statement(tenant)
+  bill = @statement(tenant)
   account = @of(tenant)
   allowance = max(wanted, @held(tenant))
   @tenants.put(tenant, Account { allowance, used: 0, earlier: account.earlier + account.used })
-  mark_billed(@receipts, edit @cap_billed, tenant)
-  mark_billed(@cover_receipts, edit @cover_billed, tenant)
-  @closings.put(tenant, closing)
-  closing
+  count_as_earlier(@cap_receipts, edit @cap_earlier, tenant)
+  count_as_earlier(@cover_receipts, edit @cover_earlier, tenant)
+  @bills.put(tenant, bill)
+  bill
 }
 
-fn mark_billed(receipts: Tally<store.InMemory>, edit billed: Tally<store.InMemory>, payer: Name) {
+fn count_as_earlier(
+  receipts: Tally<store.InMemory>,
+  edit earlier: Tally<store.InMemory>,
+  payer: Name,
+) {
   claim every key: (Name, Name) {
-    billed.row(key)
+    earlier.row(key)
       == if key.0 == payer and receipts.row(key) is not none {
         receipts.row(key)
       } else {
-        (old billed).row(key)
+        (old earlier).row(key)
       }
   }
 
   for row in receipts.all().under(payer) {
     invariant every key: (Name, Name) {
       is_done = key.0 == payer and receipts.row(key) is not none and not _rest.rows_left().has(key)
-      billed.row(key) == if is_done { receipts.row(key) } else { (old billed).row(key) }
+      earlier.row(key) == if is_done { receipts.row(key) } else { (old earlier).row(key) }
     }
 
-    if billed.get(row.key()) != row.value() { billed.put(row.key(), row.value()) }
+    if earlier.get(row.key()) != row.value() { earlier.put(row.key(), row.value()) }
   }
 }
 
 // ## Paying for copies
 
 // The caller has found room for them.
-pub fn Accounts.hold(edit self, bill: Bill) {
+pub fn Accounts.hold(edit self, counts: CopyCounts) {
   claim @differ_only_in_holds(old self)
   claim every tenant: Name {
-    @held_by(tenant) == (old self).held_by(tenant) + total_for(tenant, bill)
+    @held_by(tenant) == (old self).held_by(tenant) + total_for(tenant, counts)
   }
 
   claim every budget: Budget {
-    @held_under(budget) == (old self).held_under(budget) + (bill.get(budget) else 0)
+    @held_under(budget) == (old self).held_under(budget) + (counts.get(budget) else 0)
   }
 
-  for budget, copies in bill { @move_hold(budget, copies) }
+  for budget, copies in counts { @move_hold(budget, copies) }
 }
 
-// Writes the tenant's account as it is, which takes disk space but no memory.
-pub fn Accounts.save_again(edit self, tenant: Name) {
-  claim every name: Name { @tenants.row(name) == (old @tenants).row(name) }
-
-  @tenants.put(tenant, @of(tenant))
-}
-
-pub fn Accounts.release(edit self, bill: Bill) {
+pub fn Accounts.release(edit self, counts: CopyCounts) {
   claim @differ_only_in_holds(old self)
   claim every tenant: Name {
-    @held_by(tenant) == (old self).held_by(tenant) - total_for(tenant, bill)
+    @held_by(tenant) == (old self).held_by(tenant) - total_for(tenant, counts)
   }
 
   claim every budget: Budget {
-    @held_under(budget) == (old self).held_under(budget) - (bill.get(budget) else 0)
+    @held_under(budget) == (old self).held_under(budget) - (counts.get(budget) else 0)
   }
 
-  for budget, copies in bill { @move_hold(budget, -copies) }
+  for budget, copies in counts { @move_hold(budget, -copies) }
 }
 
-pub fn Accounts.charge(edit self, bill: Bill) {
+pub fn Accounts.charge(edit self, counts: CopyCounts) {
   // The copies move from each payer's hold to its usage, and nobody else's account changes.
-  claim @keeps_bills(old self)
+  claim @keeps_closed_periods(old self)
   claim every tenant: Name {
-    @used_by(tenant) == (old self).used_by(tenant) + total_for(tenant, bill)
-      and @held_by(tenant) == (old self).held_by(tenant) - total_for(tenant, bill)
+    @used_by(tenant) == (old self).used_by(tenant) + total_for(tenant, counts)
+      and @held_by(tenant) == (old self).held_by(tenant) - total_for(tenant, counts)
       and @allowance_of(tenant) == (old self).allowance_of(tenant)
   }
 
   claim every budget: Budget {
-    @used_under(budget) == (old self).used_under(budget) + (bill.get(budget) else 0)
-      and @held_under(budget) == (old self).held_under(budget) - (bill.get(budget) else 0)
+    @used_under(budget) == (old self).used_under(budget) + (counts.get(budget) else 0)
+      and @held_under(budget) == (old self).held_under(budget) - (counts.get(budget) else 0)
   }
 
-  @release(bill)
-  for budget, copies in bill {
+  @release(counts)
+  for budget, copies in counts {
     invariant every tenant: Name {
       @used_by(tenant)
           == (old self).used_by(tenant)
-            + total_for(tenant, bill)
+            + total_for(tenant, counts)
             - _rest.entry_list()
               .sum(entry => if entry.key.payer == tenant { entry.value } else { 0 })
         and @allowance_of(tenant) == (old self).allowance_of(tenant)
@@ -404,7 +409,8 @@ pub fn Accounts.charge(edit self, bill: Bill) {
 
     invariant every other: Budget {
       @used_under(other)
-        == (old self).used_under(other) + if _rest.has(other) { 0 } else { bill.get(other) else 0 }
+        == (old self).used_under(other)
+          + if _rest.has(other) { 0 } else { counts.get(other) else 0 }
     }
 
     @add_usage(budget, copies)
@@ -412,7 +418,7 @@ pub fn Accounts.charge(edit self, bill: Bill) {
 }
 
 fn Accounts.add_usage(edit self, budget: Budget, copies: Size) {
-  claim @keeps_bills(old self)
+  claim @keeps_closed_periods(old self)
   claim every tenant: Name {
     @used_by(tenant) == (old self).used_by(tenant) + if tenant == budget.payer { copies } else { 0 }
       and @allowance_of(tenant) == (old self).allowance_of(tenant)
@@ -425,7 +431,7 @@ fn Accounts.add_usage(edit self, budget: Budget, copies: Size) {
   account = @of(budget.payer)
   @tenants.put(budget.payer, Account { ..account, used: account.used + copies })
   match budget.kind {
-    :cap => add(edit @receipts, budget, copies)
+    :cap => add(edit @cap_receipts, budget, copies)
     :cover => add(edit @cover_receipts, budget, copies)
   }
 }
@@ -449,4 +455,14 @@ fn Accounts.move_hold(edit self, budget: Budget, copies: Int) {
 fn add<In: store.Place<Count>>(edit tally: Tally<In>, budget: Budget, copies: Int) {
   key = (budget.payer, budget.partner)
   tally.put(key, (tally.get(key) else 0) + copies)
+}
+
+// ## The disk's trial write
+
+// Writes the tenant's account as it is, which takes disk space but no memory. Whether the store
+// accepts that tells headroom.stet whether there's room to charge for a batch.
+pub fn Accounts.write_as_trial(edit self, tenant: Name) {
+  claim every name: Name { @tenants.row(name) == (old @tenants).row(name) }
+
+  @tenants.put(tenant, @of(tenant))
 }

@@ -1,5 +1,5 @@
 // The life of a copy: it's made by a publish, and then handed over or dropped.
-import ./accounts { Bill, Budget, total_for }
+import ./accounts { CopyCounts, Budget, total_for }
 import ./agreements { Address }
 import ./messages { Item, Message }
 import ./names { ClientId, Name }
@@ -207,7 +207,7 @@ pub fn publish(edit state: State, from: Name, publication: Publication) -> Size 
     fail Refusal.allowance
   }
 
-  state.accounts.hold(bill_for(items))
+  state.accounts.hold(count_by_budget(items))
   post(edit state.outboxes, from, deliveries, items)
   items.count(item => item is :message(_, _))
 }
@@ -324,7 +324,7 @@ pub fn hand_over(edit state: State, client: ClientId, pace: Pace) -> List<Item> 
   }
 
   // It falls in the payer's current period.
-  claim state.accounts.keeps_bills((old state).accounts)
+  claim state.accounts.keeps_closed_periods((old state).accounts)
 
   // That's a budget for copies to this client's tenant. State.rules shows that the condition holds.
   claim if (old state).outboxes.are_addressed() {
@@ -350,7 +350,7 @@ pub fn hand_over(edit state: State, client: ClientId, pace: Pace) -> List<Item> 
   claim keeps_grants(old state, state) and identical(state.subscriptions, (old state).subscriptions)
 
   batch = state.outboxes.take_batch(client, pace)
-  state.accounts.charge(bill_for(batch))
+  state.accounts.charge(count_by_budget(batch))
   batch
 }
 
@@ -382,14 +382,14 @@ pub fn leave(edit state: State, client: ClientId) -> Bool {
   claim state.subscriptions.size() >= (old state).subscriptions.size() - 50
 
   dropped = state.outboxes.drop_batch(client)
-  state.accounts.release(bill_for(dropped))
+  state.accounts.release(count_by_budget(dropped))
 
   // A publish looks up the outbox of each subscriber, so that has to go last.
   is_unsubscribed = state.subscriptions.remove_batch(client)
   is_unsubscribed and state.outboxes.close_if_empty(client)
 }
 
-fn bill_for(items: [Item]) -> Bill {
+fn count_by_budget(items: [Item]) -> CopyCounts {
   claim every budget: Budget {
     (result.get(budget) else 0) == items.count(item => item.budget() == budget)
   }

@@ -220,7 +220,7 @@ fn play(seed: Int, memory: Size, has_budgets: Bool = false, has_periods: Bool = 
       expect world.state.accounts.statement(tenant) == world.model.statement(tenant, tenants)
       expect world.state.budgets.listed(world.state.accounts, tenant)
         == world.model.budgets(tenant, tenants)
-      expect (some(world.state.accounts.closing(tenant)) catch :missing { none })
+      expect (some(world.state.accounts.bill(tenant)) catch :missing { none })
         == world.model.last_bills.get(tenant)
     }
   }

@@ -131,7 +131,7 @@ fn Session.deliver(self, edit connection: listener.Connection, edit pace: Pace) 
   claim if succeeds and not result { Headroom.note_write(was_saved: false) called }
 
   if not database.state().outboxes.has_waiting(@client) { return true }
-  if not headroom.has_room(() => @try_to_save()) { return false }
+  if not headroom.has_room(() => @make_trial_write()) { return false }
   batch = @change_with_reserve(
     (state, client) => broker.hand_over(edit state, client, pace)
   ) catch Refusal(:unavailable) {
@@ -145,8 +145,10 @@ fn Session.deliver(self, edit connection: listener.Connection, edit pace: Pace) 
   true
 }
 
-fn Session.try_to_save(self) -> Bool {
-  @change((state, client) => state.accounts.save_again(client.tenant)) catch Refusal(:unavailable) {
+fn Session.make_trial_write(self) -> Bool {
+  @change(
+    (state, client) => state.accounts.write_as_trial(client.tenant)
+  ) catch Refusal(:unavailable) {
     return false
   }
 

@@ -32,7 +32,7 @@ fn respond(words: [Str]) -> Text {
     ["TENANTS"] => listing(database.state().accounts.names().map(name => "{name}"))
     ["ALLOW", name, copies] => "OK {set_allowance(parse_name(name), parse_count(copies))}\n"
     ["RENEW", name, copies] => listing(renew(parse_name(name), parse_count(copies)))
-    ["BILL", name] => listing(database.state().accounts.closing(parse_name(name)))
+    ["BILL", name] => listing(database.state().accounts.bill(parse_name(name)))
     ["USAGE", name] => listing(database.state().accounts.statement(parse_name(name)))
     ["KEY", name, label] => "OK {issue_key(parse_name(name), parse_name(label))}\n"
     ["KEYS", name] => listing(key_labels(parse_name(name)))
@@ -54,7 +54,7 @@ fn set_allowance(tenant: Name, wanted: Count) -> Count {
   })
 }
 
-// Returns the closed period's statement.
+// Returns the closed period's bill.
 fn renew(tenant: Name, wanted: Count) -> List<Text> {
   change((state, _) => state.accounts.renew(tenant, wanted))
 }

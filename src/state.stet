@@ -41,12 +41,12 @@ pub State is saved_state.Stored {
     kept_only_grows = tx.keeps_rule("usage never goes down", only_grows)
     proved require kept_only_grows
 
-    bills_once = tenants.all_changes(
+    closes_whole = tenants.all_changes(
       before.accounts.tenants,
       (_, was, now) => keeps_or_closes_period(was else Account {}, now else Account {}),
     )
-    kept_bills_once = tx.keeps_rule("a period is billed whole, and once", bills_once)
-    proved require kept_bills_once
+    kept_closes_whole = tx.keeps_rule("a period is billed whole, and once", closes_whole)
+    proved require kept_closes_whole
 
     holds_add_up = after.outboxes.copies.totals_match(
       before.outboxes.copies,
@@ -74,11 +74,15 @@ pub State is saved_state.Stored {
         before.accounts.used_under(budget) <= after.accounts.used_under(budget)
       }
 
-      // No copy is billed before it goes out, or twice.
-      proved require if before.accounts.bill_only_usage() { after.accounts.bill_only_usage() }
+      // No copy counts toward a closed period before it goes out, or toward two.
+      proved require if before.accounts.earlier_was_all_used() {
+        after.accounts.earlier_was_all_used()
+      }
 
-      // No period closes without its statement being kept, and nothing else replaces that.
-      proved require every tenant: Name { after.accounts.keeps_closing(before.accounts, tenant) }
+      // No period closes without its bill being kept, and nothing else replaces that.
+      proved require every tenant: Name {
+        after.accounts.bills_each_period(before.accounts, tenant)
+      }
 
       proved require if before.outboxes.are_addressed() { after.outboxes.are_addressed() }
     }
@@ -89,7 +93,7 @@ pub proof fn starts_within_allowances() { claim State {}.accounts.are_within_all
 
 pub proof fn starts_within_budgets() { claim State {}.budgets.are_kept(State {}.accounts) }
 
-pub proof fn starts_unbilled() { claim State {}.accounts.bill_only_usage() }
+pub proof fn starts_with_nothing_earlier() { claim State {}.accounts.earlier_was_all_used() }
 
 pub proof fn starts_addressed() { claim State {}.outboxes.are_addressed() }
 

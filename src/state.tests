@@ -76,12 +76,12 @@ test "a period's usage can be billed, but not in part, twice or in advance, and 
 }
 
 test "a renewal keeps the rules, and can't be undone" {
-  bill = Map.of_pairs([(Budget { payer: "acme", kind: :cap, partner: "acme" }, Size(1))])
+  counts = Map.of_pairs([(Budget { payer: "acme", kind: :cap, partner: "acme" }, Size(1))])
   var start = State {}
   start.accounts.open("acme")
   _ = start.accounts.set_allowance("acme", 1)
-  start.accounts.hold(bill)
-  start.accounts.charge(bill)
+  start.accounts.hold(counts)
+  start.accounts.charge(counts)
 
   var renewed = copy start
   _ = renewed.accounts.renew("acme", 1)
