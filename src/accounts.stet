@@ -21,23 +21,25 @@ pub data Budget { payer: Name, kind: Kind, partner: Name }
 // A number of copies under each of several budgets.
 pub type CopyCounts = Map<Budget, Size>
 
-// A number of copies for each payer and partner.
-type Tally<In: store.Place<Count>> = store.Table<(Name, Name), Count, In>
+// A number of copies for each budget of one kind, found by its payer and then its partner.
+type Tally = store.Table<(Name, Name), Count>
+
+// A budget doesn't renew, so its `receipts` count what it has used in all periods. `earlier` is how
+// much of that is from the closed ones.
+type Measure = receipts | earlier
 
 pub type Accounts {
   // A tenant is never removed, so its name can't pass to another customer.
   pub readonly tenants: store.Table<Name, Account> = store.Table(),
-  // The copies that these stand for are lost at a restart, so they aren't saved either.
+  // What's held by each tenant, and under each budget. Those copies are lost at a restart, so these
+  // aren't saved either.
   pub readonly holds: store.Table<Name, Count, store.Unsaved> = store.Table(),
-  // What each tenant has used and holds under each of its caps, and then under each of its covers.
-  // Those don't renew, so a receipt counts all periods.
-  cap_receipts: Tally<store.InMemory> = store.Table(),
-  cap_holds: Tally<store.Unsaved> = store.Table(),
-  cover_receipts: Tally<store.InMemory> = store.Table(),
-  cover_holds: Tally<store.Unsaved> = store.Table(),
-  // How much of each receipt is from closed periods. The rest is the current period's.
-  cap_earlier: Tally<store.InMemory> = store.Table(),
-  cover_earlier: Tally<store.InMemory> = store.Table(),
+  budget_holds: store.Table<(Name, Name, Int), Count, store.Unsaved> = store.Table(),
+  // Saved data has a table for each kind and measure. `tally` chooses among them.
+  cap_receipts: Tally = store.Table(),
+  cover_receipts: Tally = store.Table(),
+  cap_earlier: Tally = store.Table(),
+  cover_earlier: Tally = store.Table(),
   // The statement of each tenant's latest closed period.
   bills: store.Table<Name, List<Text>> = store.Table(),
 }
@@ -51,6 +53,19 @@ pub Accounts is store.Tables {
 }
 
 pub fn Accounts.new() -> Accounts { Accounts {} }
+
+fn Accounts.tally(self, kind: Kind, measure: Measure) -> edit Tally {
+  match (kind, measure) {
+    (:cap, :receipts) => @cap_receipts
+    (:cap, :earlier) => @cap_earlier
+    (:cover, :receipts) => @cover_receipts
+    (:cover, :earlier) => @cover_earlier
+  }
+}
+
+fn Budget.tally_key(self) -> (Name, Name) { (@payer, @partner) }
+
+fn Budget.hold_key(self) -> (Name, Name, Int) { (@payer, @partner, Int(@kind)) }
 
 // ## Terms for claims
 
@@ -66,23 +81,27 @@ pub spec fn Accounts.bill_of(self, tenant: Name) -> List<Text>? { @bills.row(ten
 
 pub spec fn Accounts.held_by(self, tenant: Name) -> Int { @holds.row(tenant) else 0 }
 
-pub spec fn Accounts.used_under(self, budget: Budget) -> Int {
+// This finds the table for itself, so that a slip in `tally` would show.
+spec fn Accounts.measured(self, budget: Budget, measure: Measure) -> Int {
   key = (budget.payer, budget.partner)
-  if budget.kind is :cap { @cap_receipts.row(key) else 0 } else { @cover_receipts.row(key) else 0 }
+  match (budget.kind, measure) {
+    (:cap, :receipts) => @cap_receipts.row(key) else 0
+    (:cap, :earlier) => @cap_earlier.row(key) else 0
+    (:cover, :receipts) => @cover_receipts.row(key) else 0
+    (:cover, :earlier) => @cover_earlier.row(key) else 0
+  }
 }
 
-pub spec fn Accounts.earlier_under(self, budget: Budget) -> Int {
-  key = (budget.payer, budget.partner)
-  if budget.kind is :cap { @cap_earlier.row(key) else 0 } else { @cover_earlier.row(key) else 0 }
-}
+pub spec fn Accounts.used_under(self, budget: Budget) -> Int { @measured(budget, :receipts) }
+
+pub spec fn Accounts.earlier_under(self, budget: Budget) -> Int { @measured(budget, :earlier) }
 
 pub spec fn Accounts.this_period_under(self, budget: Budget) -> Int {
   @used_under(budget) - @earlier_under(budget)
 }
 
 pub spec fn Accounts.held_under(self, budget: Budget) -> Int {
-  key = (budget.payer, budget.partner)
-  if budget.kind is :cap { @cap_holds.row(key) else 0 } else { @cover_holds.row(key) else 0 }
+  @budget_holds.row((budget.payer, budget.partner, Int(budget.kind))) else 0
 }
 
 pub spec fn Accounts.spent_under(self, budget: Budget) -> Int {
@@ -183,11 +202,8 @@ pub fn Accounts.has_room(self, tenant: Name, copies: Size) -> Bool {
 pub fn Accounts.spent(self, budget: Budget) -> Int {
   claim result == @spent_under(budget)
 
-  key = (budget.payer, budget.partner)
-  match budget.kind {
-    :cap => (@cap_receipts.get(key) else 0) + (@cap_holds.get(key) else 0)
-    :cover => (@cover_receipts.get(key) else 0) + (@cover_holds.get(key) else 0)
-  }
+  used = @tally(budget.kind, :receipts).get(budget.tally_key()) else 0
+  used + (@budget_holds.get(budget.hold_key()) else 0)
 }
 
 // The lines of the reply to USAGE.
@@ -201,8 +217,8 @@ pub fn Accounts.statement(self, tenant: Name) -> List<Text> {
     "used {account.used}",
     "held {@held(tenant)}",
   ]
-  lines.append(partner_lines("to", @cap_receipts, @cap_earlier, tenant))
-  lines.append(partner_lines("from", @cover_receipts, @cover_earlier, tenant))
+  lines.append(@partner_lines(tenant, :cap, "to"))
+  lines.append(@partner_lines(tenant, :cover, "from"))
   if account.earlier > 0 { lines.push("earlier {account.earlier}") }
   lines
 }
@@ -214,45 +230,32 @@ pub fn Accounts.bill(self, tenant: Name) -> List<Text> {
   @bills.get(tenant) else fail Refusal.missing
 }
 
-// A line for each partner that has cost the payer something in its current period.
-fn partner_lines(
-  word: Str,
-  receipts: Tally<store.InMemory>,
-  earlier: Tally<store.InMemory>,
-  payer: Name,
-) -> List<Text> {
+// A line for each partner that has cost the payer something under this kind of budget, in its
+// current period.
+fn Accounts.partner_lines(self, payer: Name, kind: Kind, word: Str) -> List<Text> {
   claim every line in result {
     any partner: Name {
-      line == "{word} {partner} {this_period(receipts, earlier, payer, partner)}"
+      line == "{word} {partner} {@this_period_under(Budget { payer, kind, partner })}"
     }
   }
 
   claim every partner: Name {
-    copies = this_period(receipts, earlier, payer, partner)
+    copies = @this_period_under(Budget { payer, kind, partner })
     copies <= 0 or result.has("{word} {partner} {copies}")
   }
 
   var lines = List<Text>()
-  for row in receipts.all().under(payer) {
+  for row in @tally(kind, :receipts).all().under(payer) {
     invariant every partner: Name {
-      due = this_period(receipts, earlier, payer, partner)
+      due = @this_period_under(Budget { payer, kind, partner })
       due <= 0 or _rest.rows_left().has((payer, partner)) or lines.has("{word} {partner} {due}")
     }
 
-    copies = row.value() - (earlier.get(row.key()) else 0)
+    copies = row.value() - (@tally(kind, :earlier).get(row.key()) else 0)
     if copies > 0 { lines.push("{word} {row.key().1} {copies}") }
   }
 
   lines
-}
-
-spec fn this_period(
-  receipts: Tally<store.InMemory>,
-  earlier: Tally<store.InMemory>,
-  payer: Name,
-  partner: Name,
-) -> Int {
-  (receipts.row((payer, partner)) else 0) - (earlier.row((payer, partner)) else 0)
 }
 
 // ## The operator's changes
@@ -329,11 +332,7 @@ pub fn Accounts.renew(edit self, tenant: Name, wanted: Count) -> List<Text> {
   bill
 }
 
-fn count_as_earlier(
-  receipts: Tally<store.InMemory>,
-  edit earlier: Tally<store.InMemory>,
-  payer: Name,
-) {
+fn count_as_earlier(receipts: Tally, edit earlier: Tally, payer: Name) {
   claim every key: (Name, Name) {
     earlier.row(key)
       == if key.0 == payer and receipts.row(key) is not none {
@@ -430,10 +429,8 @@ fn Accounts.add_usage(edit self, budget: Budget, copies: Size) {
 
   account = @of(budget.payer)
   @tenants.put(budget.payer, Account { ..account, used: account.used + copies })
-  match budget.kind {
-    :cap => add(edit @cap_receipts, budget, copies)
-    :cover => add(edit @cover_receipts, budget, copies)
-  }
+  edit receipts = @tally(budget.kind, :receipts)
+  receipts.put(budget.tally_key(), (receipts.get(budget.tally_key()) else 0) + copies)
 }
 
 fn Accounts.move_hold(edit self, budget: Budget, copies: Int) {
@@ -446,15 +443,7 @@ fn Accounts.move_hold(edit self, budget: Budget, copies: Int) {
   }
 
   @holds.put(budget.payer, @held(budget.payer) + copies)
-  match budget.kind {
-    :cap => add(edit @cap_holds, budget, copies)
-    :cover => add(edit @cover_holds, budget, copies)
-  }
-}
-
-fn add<In: store.Place<Count>>(edit tally: Tally<In>, budget: Budget, copies: Int) {
-  key = (budget.payer, budget.partner)
-  tally.put(key, (tally.get(key) else 0) + copies)
+  @budget_holds.put(budget.hold_key(), (@budget_holds.get(budget.hold_key()) else 0) + copies)
 }
 
 // ## The disk's trial write
