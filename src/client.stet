@@ -11,9 +11,9 @@ import ./budgets
 import ./headroom { Headroom }
 import ./keyring { Pass }
 import ./listings
+import ./memory
 import ./messages { Item }
 import ./names { ClientId, Name }
-import ./outboxes
 import ./pace { Pace }
 import ./refusal { Refusal }
 import ./requests { Publication, Request }
@@ -44,8 +44,8 @@ pub fn serve(edit connection: listener.Connection, pass: Pass, slots: Int) {
 
   presence = roster.arrive(pass.tenant)
   session = Session { client: presence.client, pass }
-  memory = outboxes.memory_limit()
-  session.change_with_reserve((state, client) => state.outboxes.open(client, slots, memory))
+  memory_limit = memory.limit()
+  session.change_with_reserve((state, client) => state.outboxes.open(client, slots, memory_limit))
   connection.idle_timeout = forever  // A client may only listen. TCP keepalive drops a dead one.
   connection.send("OK\n")
 

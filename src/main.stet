@@ -19,6 +19,7 @@ import ./client
 import ./headroom { Headroom }
 import ./keyring
 import ./listings { Listings }
+import ./memory
 import ./names { Name }
 import ./operator
 import ./outboxes
@@ -141,7 +142,7 @@ fn main() {
   with saved_state.Store = database.open_in(data),
       rate.Rates = rate.Meter.new(),
       Headroom = headroom.new(data),
-      Listings = listings.new(outboxes.memory_limit()),
+      Listings = listings.new(memory.limit()),
       Roster = roster.new() {
     database.upkeep().run(() => run_listener(options.listen, operators))
   }

@@ -1,20 +1,13 @@
 // The copies that are waiting for each client, and the gaps among them. It all ends with the
 // process, so it isn't saved.
-import runtime
 import server/store
 import ./accounts { Budget }
+import ./admission
 import ./extras { Extras }
+import ./memory { assumed_limit }
 import ./messages { Item }
 import ./names { ClientId, Name }
 import ./pace { Pace }
-import ./refusal { Refusal }
-
-pub const max_clients_per_tenant = 1_000
-
-// No client gets the broker's last few slots, and only a small tenant's gets any of the last
-// eighth.
-const operator_slots = 4
-const small_tenant_clients = 8
 
 // A client that's keeping up is handed at most about this much at a time. A batch is the most that
 // can be charged for and then lost, in a crash or in a write that fails.
@@ -23,11 +16,6 @@ const batch_weight = 256 << 10
 // How much may wait for one client, and what part of the memory for all of a tenant's.
 const max_client_backlog = 32 << 20
 const shares_in_memory = 16
-
-// For a runtime that doesn't say how much memory there is, as in a test.
-const assumed_memory = 4 << 30
-
-pub fn memory_limit() -> Size { runtime.read(:memory_limit) else assumed_memory }
 
 // How many of a departed client's copies and open gaps are forgotten in one step. A large copy
 // takes no longer to drop than a small one.
@@ -89,7 +77,7 @@ fn Outboxes.is_too_far_behind(self, tenant: Name, client_backlog: Size, backlog:
 }
 
 // `slots` is the number of connections that the broker has room for, and `memory` is its limit.
-pub fn Outboxes.open(edit self, client: ClientId, slots: Int, memory: Size = assumed_memory) {
+pub fn Outboxes.open(edit self, client: ClientId, slots: Int, memory: Size = assumed_limit) {
   // Four slots are always left for operators, and an eighth for tenants that have few clients.
   spec had = (old @clients).count_under(client.tenant)
   claim if succeeds { @clients.size() <= slots - 4 }
@@ -98,10 +86,7 @@ pub fn Outboxes.open(edit self, client: ClientId, slots: Int, memory: Size = ass
   // Until then, only the tenant's own quota keeps a client out.
   claim if (old @clients).size() < slots - max(4, slots / 8) { succeeds == (had < 1_000) }
 
-  own = @clients.count_under(client.tenant)
-  if own >= max_clients_per_tenant { fail Refusal.many }
-  kept_free = max(operator_slots, if own < small_tenant_clients { 0 } else { slots / 8 })
-  if @clients.size() + kept_free >= slots { fail Refusal.full }
+  admission.check_room(slots, taken: @clients.size(), own: @clients.count_under(client.tenant))
   @clients.insert(key_of(client), Outbox {})
   if not @tenant_backlogs.has(client.tenant) {
     @tenant_backlogs.insert(client.tenant, Backlog { share: memory / shares_in_memory })
