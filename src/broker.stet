@@ -249,7 +249,7 @@ fn plan(state: State, from: Name, publication: Publication) -> List<Delivery> {
       }
     }
 
-    number = state.outboxes.next_number(address.tenant)
+    number = state.outboxes.backlogs.next_number(address.tenant)
     message = Frozen.of(Message(number, from, address.tenant, address.topic, publication.payload))
     deliveries.append(deliveries_at(state, address.tenant, address.topic, message))
   }

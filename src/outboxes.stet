@@ -3,26 +3,16 @@
 import server/store
 import ./accounts { Budget }
 import ./admission
-import ./extras { Extras }
+import ./backlogs { Backlogs }
 import ./memory { assumed_limit }
 import ./messages { Item }
 import ./names { ClientId, Name }
 import ./pace { Pace }
 
-// A client that's keeping up is handed at most about this much at a time. A batch is the most that
-// can be charged for and then lost, in a crash or in a write that fails.
-const batch_weight = 256 << 10
-
-// How much may wait for one client, and what part of the memory for all of a tenant's.
-const max_client_backlog = 32 << 20
-const shares_in_memory = 16
-
 // How many of a departed client's copies and open gaps are forgotten in one step. A large copy
 // takes no longer to drop than a small one.
 const copies_per_step = 1_024
 const gaps_per_step = 50
-
-type Weight = Int where it > 0
 
 // Why an outbox gets no more copies. A slow client is sent those that it has, and then told.
 type CutOff = slow | hung_up
@@ -34,18 +24,13 @@ data Outbox {
   cut_off: CutOff? = none,
 }
 
-// A tenant's share of the memory, and its clients' totals. A payload counts once in `waiting`,
-// however many of them are waiting for it.
-data Backlog { share: Size, waiting: Size = 0, large_batches: Size = 0, last_number: Size = 0 }
-
 // The tenant that a copy is for, the number of its client there, and its place in that one's line.
 pub type CopyKey = (Name, Int, Int)
 
 pub type Outboxes {
   clients: store.Table<(Name, Int), Outbox, store.Unsaved> = store.Table(),
   pub readonly copies: store.Table<CopyKey, Item, store.Unsaved> = store.Table(),
-  tenant_backlogs: store.Table<Name, Backlog, store.Unsaved> = store.Table(),
-  extras: Extras = Extras(),
+  pub readonly backlogs: Backlogs = Backlogs(),
   // Each client's publishers whose latest item for it, sent or not, is a gap.
   open_gaps: store.Table<(Name, Int, Name), Bool, store.Unsaved> = store.Table(),
 }
@@ -60,22 +45,6 @@ fn Outboxes.of(self, client: ClientId) -> Outbox {
   @clients.get(key_of(client)) else panic("a client has an outbox until it leaves")
 }
 
-fn Outboxes.backlog_of(self, tenant: Name) -> Backlog {
-  @tenant_backlogs.get(tenant) else panic("a tenant has a backlog from its first sign-in")
-}
-
-// How much can wait for a client that's keeping up. Each of a tenant's clients can have that much
-// waiting and as much again in a batch, so in a crowd it's less, or they'd outweigh its share.
-fn Outboxes.usual_batch(self, tenant: Name) -> Weight {
-  min(batch_weight, @backlog_of(tenant).share / @clients.count_under(tenant))
-}
-
-// Once a tenant has more than its share waiting, only its clients that are keeping up may stay.
-fn Outboxes.is_too_far_behind(self, tenant: Name, client_backlog: Size, backlog: Backlog) -> Bool {
-  client_backlog
-    > if backlog.waiting > backlog.share { @usual_batch(tenant) } else { max_client_backlog }
-}
-
 // `slots` is the number of connections that the broker has room for, and `memory` is its limit.
 pub fn Outboxes.open(edit self, client: ClientId, slots: Int, memory: Size = assumed_limit) {
   // Four slots are always left for operators, and an eighth for tenants that have few clients.
@@ -88,9 +57,7 @@ pub fn Outboxes.open(edit self, client: ClientId, slots: Int, memory: Size = ass
 
   admission.check_room(slots, taken: @clients.size(), own: @clients.count_under(client.tenant))
   @clients.insert(key_of(client), Outbox {})
-  if not @tenant_backlogs.has(client.tenant) {
-    @tenant_backlogs.insert(client.tenant, Backlog { share: memory / shares_in_memory })
-  }
+  @backlogs.open(client.tenant, memory)
 }
 
 // No more copies are made for a client that has hung up. It's safe to repeat.
@@ -185,11 +152,6 @@ pub fn Outboxes.is_cut_off(self, client: ClientId) -> Bool { @of(client).cut_off
 
 pub fn Outboxes.is_slow(self, client: ClientId) -> Bool { @of(client).cut_off == :slow }
 
-// The number for a tenant's next message. All its copies have to be pushed before any is taken.
-pub fn Outboxes.next_number(self, tenant: Name) -> Size {
-  (@tenant_backlogs.get(tenant)?.last_number else 0) + 1
-}
-
 // Puts an item at the end of the client's line. One gap stands for a whole run of misses.
 pub fn Outboxes.push(edit self, client: ClientId, item: Item) {
   // It adds just this item for this client, unless that repeats a gap, and leaves the others alone.
@@ -238,20 +200,19 @@ pub fn Outboxes.push(edit self, client: ClientId, item: Item) {
   @copies.insert((client.tenant, client.number, outbox.next_serial), item)
   outbox.next_serial += 1
   outbox.backlog += item.weight()
-  tenant_backlog = @count_in(client.tenant, item)
-  if @is_too_far_behind(client.tenant, outbox.backlog, tenant_backlog) { outbox.cut_off = :slow }
+  backlog = @backlogs.add(client.tenant, item)
+  if backlog.is_too_far_behind(outbox.backlog, () => @clients.count_under(client.tenant)) {
+    outbox.cut_off = :slow
+  }
+
   @clients.put(key_of(client), outbox)
 }
 
-// Removes the client's oldest copies, and returns them in order. Each batch waits for the disk, so
-// a client that's behind gets larger ones, or the broker itself would keep it from catching up.
-// A client may stall with its batch still in memory, where no backlog counts it, so a tenant's
-// large batches have a share of their own.
+// Removes the client's oldest copies, and returns them in order.
 pub fn Outboxes.take_batch(edit self, client: ClientId, pace: Pace) -> List<Item> {
-  (outbox, backlog) = (@of(client), @backlog_of(client.tenant))
-  room = backlog.share - backlog.large_batches + outbox.large_batch
-  large = min(outbox.backlog / 2, min(pace.batch_limit(), room))
-  usual = @usual_batch(client.tenant)
+  (outbox, backlog) = (@of(client), @backlogs.of(client.tenant))
+  large = backlog.large_batch(outbox.backlog, outbox.large_batch, pace)
+  usual = backlog.usual_batch(@clients.count_under(client.tenant))
   @set_large_batch(client, if large > usual { large } else { 0 })
   @take_oldest(client, enough: max(usual, large), most: Int.max_value())
 }
@@ -261,7 +222,7 @@ fn Outboxes.set_large_batch(edit self, client: ClientId, weight: Size) {
   outbox = @of(client)
   if weight == outbox.large_batch { return }
   @clients.put(key_of(client), Outbox { ..outbox, large_batch: weight })
-  @edit_backlog(client.tenant).large_batches += weight - outbox.large_batch
+  @backlogs.replace_large_batch(client.tenant, outbox.large_batch, weight)
 }
 
 // Whether the item is in the client's own outbox.
@@ -393,42 +354,6 @@ fn Outboxes.take_oldest(edit self, client: ClientId, enough: Int, most: Int) -> 
   weight = taken.sum(item => item.weight())
   outbox = @of(client)
   @clients.put(key_of(client), Outbox { ..outbox, backlog: outbox.backlog - weight })
-  @count_out(client.tenant, taken)
+  @backlogs.remove(client.tenant, taken)
   taken
-}
-
-fn Outboxes.edit_backlog(edit self, tenant: Name) -> edit Backlog {
-  @tenant_backlogs.get_to_edit(tenant) else panic("a tenant has a backlog from its first sign-in")
-}
-
-// Adds an item to its tenant's backlog, and returns that.
-fn Outboxes.count_in(edit self, tenant: Name, item: Item) -> Backlog {
-  var backlog = @backlog_of(tenant)
-  match item {
-    :gap(_) => backlog.waiting += item.weight()
-    :message(message, _) if message.number > backlog.last_number => {
-      backlog.last_number = message.number
-      backlog.waiting += message.weight()
-    }
-    :message(message, _) => {
-      @extras.add(tenant, message.number)
-      backlog.waiting += message.overhead()
-    }
-  }
-
-  @tenant_backlogs.put(tenant, backlog)
-  backlog
-}
-
-fn Outboxes.count_out(edit self, tenant: Name, taken: [Item]) {
-  var freed = 0
-  for item in taken {
-    if item is :message(message, _) and @extras.remove(tenant, message.number) {
-      freed += message.overhead()
-    } else {
-      freed += item.weight()
-    }
-  }
-
-  @edit_backlog(tenant).waiting -= freed
 }

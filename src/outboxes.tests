@@ -6,7 +6,7 @@ fn largest_payload() -> Frozen<List<u8>> { Frozen.of(List.filled(65_536, u8(0)))
 
 // The message of a new publish. It counts as a payload of its own, which saves a test the memory.
 fn Outboxes.message(self, payload: Frozen<List<u8>>, topic: Str = "a") -> Item {
-  number = max(@next_number("acme"), @next_number("bolt"))
+  number = max(@backlogs.next_number("acme"), @backlogs.next_number("bolt"))
   :message(Frozen.of(Message(number, "acme", "acme", [topic], payload)), :cap)
 }
 
@@ -30,7 +30,9 @@ test "copies are taken in order, a batch at a time" {
   expect all.drop_batch(ann).map(label) == ["e", "f"]
   expect all.close_if_empty(ann)
   expect all.drop_batch(ann).is_empty()
-  expect all.copies.size() == 0 and all.backlog_of("acme").waiting == 0 and all.extras.is_empty()
+  expect all.copies.size() == 0
+    and all.backlogs.of("acme").waiting == 0
+    and all.backlogs.payloads.is_empty()
 }
 
 test "a departure's step drops 1,024 copies, whatever their size" {
@@ -102,14 +104,14 @@ test "a payload counts once for its tenant, until its last copy is handed over o
     all.push(receiver, shared)
   }
 
-  expect all.backlog_of("acme").waiting == 65_536 + 2 * 257
+  expect all.backlogs.of("acme").waiting == 65_536 + 2 * 257
   for (number, left) in [(0, 65_536 + 257), (1, 0)] {
     taker = client("acme", number)
     _ = if each(true, false) { all.take_batch(taker, Pace()) } else { all.drop_batch(taker) }
-    expect all.backlog_of("acme").waiting == left
+    expect all.backlogs.of("acme").waiting == left
   }
 
-  expect all.backlog_of("bolt").waiting == 65_536 + 257
+  expect all.backlogs.of("bolt").waiting == 65_536 + 257
 }
 
 test "clients that stall on large batches keep about one share in memory between them" {
@@ -137,7 +139,7 @@ test "clients that stall on large batches keep about one share in memory between
     }
   }
 
-  expect all.backlog_of("acme").large_batches == 0
+  expect all.backlogs.of("acme").large_batches == 0
 }
 
 test "a tenant's quota of connections is its own" {
@@ -168,7 +170,7 @@ test "a client gets one gap for each run of misses from a publisher, even one th
 
   expect all.take_batch(bo, Pace()).map(label) == ["a", "gap acme"]
   expect all.take_batch(bea, Pace()).map(label) == ["gap cog", "gap acme"]
-  expect all.backlog_of("bolt").waiting == 0
+  expect all.backlogs.of("bolt").waiting == 0
 }
 
 test "gaps count toward backlogs, and are all forgotten when their client leaves" {
@@ -181,5 +183,5 @@ test "gaps count toward backlogs, and are all forgotten when their client leaves
   expect all.is_cut_off(bo)
 
   while not all.close_if_empty(bo) { _ = all.drop_batch(bo) }
-  expect all.open_gaps.size() == 0 and all.backlog_of("bolt").waiting == 0
+  expect all.open_gaps.size() == 0 and all.backlogs.of("bolt").waiting == 0
 }
