@@ -4,15 +4,15 @@ import server/store
 import ./accounts { Budget }
 import ./admission
 import ./backlogs { Backlogs }
+import ./gaps { OpenGaps }
 import ./memory { assumed_limit }
 import ./messages { Item }
 import ./names { ClientId, Name }
 import ./pace { Pace }
 
-// How many of a departed client's copies and open gaps are forgotten in one step. A large copy
-// takes no longer to drop than a small one.
+// How many of a departed client's copies are dropped in one step. A large copy takes no longer to
+// drop than a small one.
 const copies_per_step = 1_024
-const gaps_per_step = 50
 
 // Why an outbox gets no more copies. A slow client is sent those that it has, and then told.
 type CutOff = slow | hung_up
@@ -31,8 +31,7 @@ pub type Outboxes {
   clients: store.Table<(Name, Int), Outbox, store.Unsaved> = store.Table(),
   pub readonly copies: store.Table<CopyKey, Item, store.Unsaved> = store.Table(),
   pub readonly backlogs: Backlogs = Backlogs(),
-  // Each client's publishers whose latest item for it, sent or not, is a gap.
-  open_gaps: store.Table<(Name, Int, Name), Bool, store.Unsaved> = store.Table(),
+  open_gaps: OpenGaps = OpenGaps(),
 }
 
 pub Outboxes is store.Tables
@@ -90,14 +89,7 @@ pub fn Outboxes.drop_batch(edit self, client: ClientId) -> List<Item> {
   if not @clients.has(key_of(client)) { return [] }
   @hang_up(client)
   @set_large_batch(client, 0)
-  gaps = @open_gaps.all().under(key_of(client)).limit(gaps_per_step).keys()
-  prove every key in gaps { key.0 == client.tenant and key.1 == client.number }
-  for key in gaps {
-    invariant every other: ClientId { other == client or @keeps_runs(old self, other) }
-
-    @open_gaps.remove(key)
-  }
-
+  @open_gaps.forget_some(client)
   @take_oldest(client, enough: Int.max_value(), most: copies_per_step)
 }
 
@@ -105,8 +97,7 @@ pub fn Outboxes.close_if_empty(edit self, client: ClientId) -> Bool {
   claim result == @has_nothing_of(client)
   claim if result { @clients.row(key_of(client)) is none } else { identical(self, old self) }
 
-  if @copies.count_under(key_of(client)) > 0 { return false }
-  if @open_gaps.count_under(key_of(client)) > 0 { return false }
+  if @copies.count_under(key_of(client)) > 0 or @open_gaps.has_any_for(client) { return false }
   @clients.remove(key_of(client))
   true
 }
@@ -124,7 +115,7 @@ pub spec fn is_for(key: CopyKey, client: ClientId) -> Bool {
 
 // Whether the client has been given a gap from this publisher, and no copy since.
 pub spec fn Outboxes.is_in_gap(self, client: ClientId, from: Name) -> Bool {
-  @open_gaps.row((client.tenant, client.number, from)) is not none
+  @open_gaps.is_open(client, from)
 }
 
 // Whether the client's runs of misses are just those that were open `before`.
@@ -186,14 +177,8 @@ pub fn Outboxes.push(edit self, client: ClientId, item: Item) {
   }
 
   match item {
-    :gap(from) => {
-      if @open_gaps.has((client.tenant, client.number, from)) { return }
-      @open_gaps.insert((client.tenant, client.number, from), true)
-    }
-    // There's usually no gap to end, and then a copy is spared the search.
-    :message(message, _) => if @open_gaps.size() > 0 {
-      @open_gaps.remove((client.tenant, client.number, message.from))
-    }
+    :gap(from) => if not @open_gaps.start(client, from) { return }
+    :message(message, _) => @open_gaps.end(client, message.from)
   }
 
   var outbox = @of(client)

@@ -183,5 +183,5 @@ test "gaps count toward backlogs, and are all forgotten when their client leaves
   expect all.is_cut_off(bo)
 
   while not all.close_if_empty(bo) { _ = all.drop_batch(bo) }
-  expect all.open_gaps.size() == 0 and all.backlogs.of("bolt").waiting == 0
+  expect all.open_gaps.is_empty() and all.backlogs.of("bolt").waiting == 0
 }
