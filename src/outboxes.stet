@@ -1,5 +1,6 @@
-// The copies that are waiting for each client, and the gaps among them. It all ends with the
-// process, so it isn't saved.
+// Each client's queue of the copies that are waiting for it, and the gaps among them. It all ends
+// with the process, so it isn't saved. As items come and go, it keeps backlogs.stet and gaps.stet
+// in step.
 import server/store
 import ./accounts { Budget }
 import ./admission
@@ -44,6 +45,90 @@ fn Outboxes.of(self, client: ClientId) -> Outbox {
   @clients.get(key_of(client)) else panic("a client has an outbox until it leaves")
 }
 
+// ## Terms for claims
+
+pub spec fn is_for(key: CopyKey, client: ClientId) -> Bool {
+  key.0 == client.tenant and key.1 == client.number
+}
+
+// Whether the client is connected, and hasn't been cut off.
+pub spec fn Outboxes.takes_copies(self, client: ClientId) -> Bool {
+  @clients.row((client.tenant, client.number)) is some(outbox) and outbox.cut_off is none
+}
+
+// Where the client's next copy will go.
+pub spec fn Outboxes.next_key(self, client: ClientId) -> CopyKey {
+  (client.tenant, client.number, @clients.row((client.tenant, client.number))?.next_serial else 0)
+}
+
+spec fn Outboxes.is_at(self, client: ClientId, key: CopyKey, item: Item) -> Bool {
+  is_for(key, client) and identical(@copies.row(key), some(item))
+}
+
+// Whether the item is in the client's own outbox.
+pub spec fn Outboxes.is_waiting(self, client: ClientId, item: Item) -> Bool {
+  any key: CopyKey { @is_at(client, key, item) }
+}
+
+pub spec fn Outboxes.has_any_for(self, client: ClientId) -> Bool {
+  any key: CopyKey { is_for(key, client) and @copies.row(key) is not none }
+}
+
+pub spec fn Outboxes.has_nothing_of(self, client: ClientId) -> Bool {
+  not @has_any_for(client) and every from: Name { not @is_in_gap(client, from) }
+}
+
+// Whether each waiting copy names the tenant that it's waiting in, which its budget depends on.
+pub spec fn Outboxes.are_addressed(self) -> Bool {
+  every key: CopyKey {
+    if @copies.row(key) is some(:message(message, _)) { message.to == key.0 }
+  }
+}
+
+// Whether the only copies that have changed since `before` are this client's oldest, which are
+// gone.
+pub spec fn Outboxes.lost_only_oldest(self, before: Outboxes, client: ClientId) -> Bool {
+  every key: CopyKey {
+    identical(@copies.row(key), before.copies.row(key))
+      or (is_for(key, client) and @has_none_through(client, key.2))
+  }
+}
+
+spec fn Outboxes.has_none_through(self, client: ClientId, serial: Int) -> Bool {
+  every key: CopyKey {
+    if is_for(key, client) and key.2 <= serial { @copies.row(key) is none }
+  }
+}
+
+// How many copies are waiting, without the gaps.
+pub spec fn Outboxes.copy_count(self) -> Int {
+  @copies.sum(item => if item is :gap(_) { 0 } else { 1 })
+}
+
+// How many more of the payer's copies are waiting than `before`.
+pub spec fn Outboxes.gained(self, before: Outboxes, payer: Name) -> Int {
+  @copies.sum(item => if item.is_paid_by(payer) { 1 } else { 0 })
+    - before.copies.sum(item => if item.is_paid_by(payer) { 1 } else { 0 })
+}
+
+// The same, for the copies under one budget.
+pub spec fn Outboxes.gained_under(self, before: Outboxes, budget: Budget) -> Int {
+  @copies.sum(item => if item.budget() == budget { 1 } else { 0 })
+    - before.copies.sum(item => if item.budget() == budget { 1 } else { 0 })
+}
+
+// Whether the client has been given a gap from this publisher, and no copy since.
+pub spec fn Outboxes.is_in_gap(self, client: ClientId, from: Name) -> Bool {
+  @open_gaps.is_open(client, from)
+}
+
+// Whether the client's runs of misses are just those that were open `before`.
+pub spec fn Outboxes.keeps_runs(self, before: Outboxes, client: ClientId) -> Bool {
+  every from: Name { @is_in_gap(client, from) == before.is_in_gap(client, from) }
+}
+
+// ## Opening and closing an outbox
+
 // `slots` is the number of connections that the broker has room for, and `memory` is its limit.
 pub fn Outboxes.open(edit self, client: ClientId, slots: Int, memory: Size = assumed_limit) {
   // Four slots are always left for operators, and an eighth for tenants that have few clients.
@@ -73,25 +158,9 @@ pub fn Outboxes.hang_up(edit self, client: ClientId) {
   }
 }
 
-// Cuts off a client that has gone, and removes and returns some of its copies. It's safe to repeat.
-pub fn Outboxes.drop_batch(edit self, client: ClientId) -> List<Item> {
-  claim not @takes_copies(client)
-  claim every other: ClientId { other == client or @keeps_runs(old self, other) }
-  claim @lost_only_oldest(old self, client) and @copies.size() >= (old @copies).size() - 1_024
-  claim every payer: Name {
-    @gained(old self, payer) == -result.count(item => item.is_paid_by(payer))
-  }
+pub fn Outboxes.is_cut_off(self, client: ClientId) -> Bool { @of(client).cut_off is not none }
 
-  claim every budget: Budget {
-    @gained_under(old self, budget) == -result.count(item => item.budget() == budget)
-  }
-
-  if not @clients.has(key_of(client)) { return [] }
-  @hang_up(client)
-  @set_large_batch(client, 0)
-  @open_gaps.forget_some(client)
-  @take_oldest(client, enough: Int.max_value(), most: copies_per_step)
-}
+pub fn Outboxes.is_slow(self, client: ClientId) -> Bool { @of(client).cut_off == :slow }
 
 pub fn Outboxes.close_if_empty(edit self, client: ClientId) -> Bool {
   claim result == @has_nothing_of(client)
@@ -102,46 +171,9 @@ pub fn Outboxes.close_if_empty(edit self, client: ClientId) -> Bool {
   true
 }
 
+// ## The queue
+
 pub fn Outboxes.has_waiting(self, client: ClientId) -> Bool { @of(client).backlog > 0 }
-
-// Whether the client is connected, and hasn't been cut off.
-pub spec fn Outboxes.takes_copies(self, client: ClientId) -> Bool {
-  @clients.row((client.tenant, client.number)) is some(outbox) and outbox.cut_off is none
-}
-
-pub spec fn is_for(key: CopyKey, client: ClientId) -> Bool {
-  key.0 == client.tenant and key.1 == client.number
-}
-
-// Whether the client has been given a gap from this publisher, and no copy since.
-pub spec fn Outboxes.is_in_gap(self, client: ClientId, from: Name) -> Bool {
-  @open_gaps.is_open(client, from)
-}
-
-// Whether the client's runs of misses are just those that were open `before`.
-pub spec fn Outboxes.keeps_runs(self, before: Outboxes, client: ClientId) -> Bool {
-  every from: Name { @is_in_gap(client, from) == before.is_in_gap(client, from) }
-}
-
-pub spec fn Outboxes.has_nothing_of(self, client: ClientId) -> Bool {
-  not @has_any_for(client) and every from: Name { not @is_in_gap(client, from) }
-}
-
-// Whether each waiting copy names the tenant that it's waiting in, which its budget depends on.
-pub spec fn Outboxes.are_addressed(self) -> Bool {
-  every key: CopyKey {
-    if @copies.row(key) is some(:message(message, _)) { message.to == key.0 }
-  }
-}
-
-// Where the client's next copy will go.
-pub spec fn Outboxes.next_key(self, client: ClientId) -> CopyKey {
-  (client.tenant, client.number, @clients.row((client.tenant, client.number))?.next_serial else 0)
-}
-
-pub fn Outboxes.is_cut_off(self, client: ClientId) -> Bool { @of(client).cut_off is not none }
-
-pub fn Outboxes.is_slow(self, client: ClientId) -> Bool { @of(client).cut_off == :slow }
 
 // Puts an item at the end of the client's line. One gap stands for a whole run of misses.
 pub fn Outboxes.push(edit self, client: ClientId, item: Item) {
@@ -202,101 +234,32 @@ pub fn Outboxes.take_batch(edit self, client: ClientId, pace: Pace) -> List<Item
   @take_oldest(client, enough: max(usual, large), most: Int.max_value())
 }
 
+// Cuts off a client that has gone, and removes and returns some of its copies. It's safe to repeat.
+pub fn Outboxes.drop_batch(edit self, client: ClientId) -> List<Item> {
+  claim not @takes_copies(client)
+  claim every other: ClientId { other == client or @keeps_runs(old self, other) }
+  claim @lost_only_oldest(old self, client) and @copies.size() >= (old @copies).size() - 1_024
+  claim every payer: Name {
+    @gained(old self, payer) == -result.count(item => item.is_paid_by(payer))
+  }
+
+  claim every budget: Budget {
+    @gained_under(old self, budget) == -result.count(item => item.budget() == budget)
+  }
+
+  if not @clients.has(key_of(client)) { return [] }
+  @hang_up(client)
+  @set_large_batch(client, 0)
+  @open_gaps.forget_some(client)
+  @take_oldest(client, enough: Int.max_value(), most: copies_per_step)
+}
+
 // A large batch leaves copies waiting, so once it's written there's always a next, or a departure.
 fn Outboxes.set_large_batch(edit self, client: ClientId, weight: Size) {
   outbox = @of(client)
   if weight == outbox.large_batch { return }
   @clients.put(key_of(client), Outbox { ..outbox, large_batch: weight })
   @backlogs.replace_large_batch(client.tenant, outbox.large_batch, weight)
-}
-
-// Whether the item is in the client's own outbox.
-pub spec fn Outboxes.is_waiting(self, client: ClientId, item: Item) -> Bool {
-  any key: CopyKey { @is_at(client, key, item) }
-}
-
-// How many copies are waiting, without the gaps.
-pub spec fn Outboxes.copy_count(self) -> Int {
-  @copies.sum(item => if item is :gap(_) { 0 } else { 1 })
-}
-
-// How many more of the payer's copies are waiting than `before`.
-pub spec fn Outboxes.gained(self, before: Outboxes, payer: Name) -> Int {
-  @copies.sum(item => if item.is_paid_by(payer) { 1 } else { 0 })
-    - before.copies.sum(item => if item.is_paid_by(payer) { 1 } else { 0 })
-}
-
-// The same, for the copies under one budget.
-pub spec fn Outboxes.gained_under(self, before: Outboxes, budget: Budget) -> Int {
-  @copies.sum(item => if item.budget() == budget { 1 } else { 0 })
-    - before.copies.sum(item => if item.budget() == budget { 1 } else { 0 })
-}
-
-pub spec fn Outboxes.has_any_for(self, client: ClientId) -> Bool {
-  any key: CopyKey { is_for(key, client) and @copies.row(key) is not none }
-}
-
-spec fn Outboxes.is_at(self, client: ClientId, key: CopyKey, item: Item) -> Bool {
-  is_for(key, client) and identical(@copies.row(key), some(item))
-}
-
-// Whether the only copies that have changed since `before` are this client's oldest, which are
-// gone.
-pub spec fn Outboxes.lost_only_oldest(self, before: Outboxes, client: ClientId) -> Bool {
-  every key: CopyKey {
-    identical(@copies.row(key), before.copies.row(key))
-      or (is_for(key, client) and @has_none_through(client, key.2))
-  }
-}
-
-spec fn Outboxes.has_none_through(self, client: ClientId, serial: Int) -> Bool {
-  every key: CopyKey {
-    if is_for(key, client) and key.2 <= serial { @copies.row(key) is none }
-  }
-}
-
-// The client's oldest items, up to `enough` weight or `most` of them.
-fn Outboxes.oldest(self, client: ClientId, enough: Int, most: Int) -> List<(CopyKey, Item)> {
-  claim every row in result { @is_at(client, row.0, row.1) }
-  claim if enough > 0 and most > 0 and @has_any_for(client) { result.size > 0 }
-  claim result.size <= max(most, 0)
-
-  // They're in order, and none is skipped.
-  claim every j in 0..result.size {
-    every i in 0..j { result[i].0.2 < result[j].0.2 }
-  }
-
-  claim every row in result {
-    every key: CopyKey {
-      if is_for(key, client) and key.2 <= row.0.2 and @copies.row(key) is not none {
-        any other in result { other.0 == key }
-      }
-    }
-  }
-
-  var rows = List<(CopyKey, Item)>(), weight = 0
-  for row in @copies.all().under(key_of(client)) {
-    invariant every taken in rows { @is_at(client, taken.0, taken.1) }
-    invariant every taken in rows {
-      every key: CopyKey {
-        if _rest.rows_left().has(key) { taken.0 < key }
-      }
-    }
-
-    invariant every key: CopyKey {
-      if is_for(key, client) and @copies.row(key) is not none {
-        _rest.rows_left().has(key) or any taken in rows { taken.0 == key }
-      }
-    }
-
-    prove is_for(row.key(), client)
-    prove every taken in rows { taken.0.2 < row.key().2 }
-    if weight >= enough or rows.size >= most { break }
-    weight += row.value().weight()
-    rows.push((row.key(), row.value()))
-  }
-
-  rows
 }
 
 fn Outboxes.take_oldest(edit self, client: ClientId, enough: Int, most: Int) -> List<Item> {
@@ -341,4 +304,48 @@ fn Outboxes.take_oldest(edit self, client: ClientId, enough: Int, most: Int) -> 
   @clients.put(key_of(client), Outbox { ..outbox, backlog: outbox.backlog - weight })
   @backlogs.remove(client.tenant, taken)
   taken
+}
+
+// The client's oldest items, up to `enough` weight or `most` of them.
+fn Outboxes.oldest(self, client: ClientId, enough: Int, most: Int) -> List<(CopyKey, Item)> {
+  claim every row in result { @is_at(client, row.0, row.1) }
+  claim if enough > 0 and most > 0 and @has_any_for(client) { result.size > 0 }
+  claim result.size <= max(most, 0)
+
+  // They're in order, and none is skipped.
+  claim every j in 0..result.size {
+    every i in 0..j { result[i].0.2 < result[j].0.2 }
+  }
+
+  claim every row in result {
+    every key: CopyKey {
+      if is_for(key, client) and key.2 <= row.0.2 and @copies.row(key) is not none {
+        any other in result { other.0 == key }
+      }
+    }
+  }
+
+  var rows = List<(CopyKey, Item)>(), weight = 0
+  for row in @copies.all().under(key_of(client)) {
+    invariant every taken in rows { @is_at(client, taken.0, taken.1) }
+    invariant every taken in rows {
+      every key: CopyKey {
+        if _rest.rows_left().has(key) { taken.0 < key }
+      }
+    }
+
+    invariant every key: CopyKey {
+      if is_for(key, client) and @copies.row(key) is not none {
+        _rest.rows_left().has(key) or any taken in rows { taken.0 == key }
+      }
+    }
+
+    prove is_for(row.key(), client)
+    prove every taken in rows { taken.0.2 < row.key().2 }
+    if weight >= enough or rows.size >= most { break }
+    weight += row.value().weight()
+    rows.push((row.key(), row.value()))
+  }
+
+  rows
 }
