@@ -14,7 +14,7 @@ const batch_weight = 256 << 10
 const max_client_backlog = 32 << 20
 const shares_in_memory = 16
 
-pub type Weight = Int where it > 0
+type Weight = Int where it > 0
 
 // A tenant's share of the memory, and its clients' totals. A payload counts once in `waiting`,
 // however many of them are waiting for it.

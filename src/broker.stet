@@ -3,7 +3,7 @@ import ./accounts { CopyCounts, Budget, total_for }
 import ./agreements { Address }
 import ./messages { Item, Message }
 import ./names { ClientId, Name }
-import ./outboxes { CopyKey, is_for }
+import ./outboxes { CopyKey, is_for, stops_at_weight }
 import ./pace { Pace }
 import ./refusal { Refusal }
 import ./requests { Publication }
@@ -338,6 +338,10 @@ pub fn hand_over(edit state: State, client: ClientId, pace: Pace) -> List<Item> 
 
   // It's handed something whenever a copy is waiting.
   claim if (old state).outboxes.has_any_for(client) { result.size > 0 }
+
+  // A batch can be lost once it's charged for, so it stops at 256 KiB, or at half of the client's
+  // backlog if that's more.
+  claim stops_at_weight(result, max(256 << 10, (old state).outboxes.weight_for(client) / 2))
 
   // Sending a gap doesn't end its run of misses.
   claim every other: ClientId { state.outboxes.keeps_runs((old state).outboxes, other) }

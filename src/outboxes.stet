@@ -25,6 +25,10 @@ data Outbox {
   cut_off: CutOff? = none,
 }
 
+// Where a batch ends: with the item that brings it to this weight, or at this many items.
+type Limit = weight(Positive) | count(Positive)
+type Positive = Int where it > 0
+
 // The tenant that a copy is for, the number of its client there, and its place in that one's line.
 pub type CopyKey = (Name, Int, Int)
 
@@ -127,6 +131,25 @@ pub spec fn Outboxes.keeps_runs(self, before: Outboxes, client: ClientId) -> Boo
   every from: Name { @is_in_gap(client, from) == before.is_in_gap(client, from) }
 }
 
+// Whether a batch's items before its last weigh less than `enough`. None weighs under 256, so that
+// limits their number too.
+pub spec fn stops_at_weight(items: [Item], enough: Int) -> Bool {
+  items.size == 0
+    or (items[..items.size - 1].sum(item => item.weight()) < enough
+      and 256 * (items.size - 1) < enough)
+}
+
+spec fn is_within(items: [Item], limit: Limit) -> Bool {
+  match limit {
+    :weight(enough) => stops_at_weight(items, enough)
+    :count(most) => items.size <= most
+  }
+}
+
+pub spec fn Outboxes.weight_for(self, client: ClientId) -> Int {
+  @clients.row((client.tenant, client.number))?.backlog else 0
+}
+
 // ## Opening and closing an outbox
 
 // `slots` is the number of connections that the broker has room for, and `memory` is its limit.
@@ -227,11 +250,14 @@ pub fn Outboxes.push(edit self, client: ClientId, item: Item) {
 
 // Removes the client's oldest copies, and returns them in order.
 pub fn Outboxes.take_batch(edit self, client: ClientId, pace: Pace) -> List<Item> {
+  // It stops at 256 KiB, or at half of what was waiting if that's more.
+  claim stops_at_weight(result, max(256 << 10, (old self).weight_for(client) / 2))
+
   (outbox, backlog) = (@of(client), @backlogs.of(client.tenant))
   large = backlog.large_batch(outbox.backlog, outbox.large_batch, pace)
   usual = backlog.usual_batch(@clients.count_under(client.tenant))
   @set_large_batch(client, if large > usual { large } else { 0 })
-  @take_oldest(client, enough: max(usual, large), most: Int.max_value())
+  @take_oldest(client, :weight(max(usual, large)))
 }
 
 // Cuts off a client that has gone, and removes and returns some of its copies. It's safe to repeat.
@@ -251,7 +277,7 @@ pub fn Outboxes.drop_batch(edit self, client: ClientId) -> List<Item> {
   @hang_up(client)
   @set_large_batch(client, 0)
   @open_gaps.forget_some(client)
-  @take_oldest(client, enough: Int.max_value(), most: copies_per_step)
+  @take_oldest(client, :count(copies_per_step))
 }
 
 // A large batch leaves copies waiting, so once it's written there's always a next, or a departure.
@@ -262,10 +288,10 @@ fn Outboxes.set_large_batch(edit self, client: ClientId, weight: Size) {
   @backlogs.replace_large_batch(client.tenant, outbox.large_batch, weight)
 }
 
-fn Outboxes.take_oldest(edit self, client: ClientId, enough: Int, most: Int) -> List<Item> {
+fn Outboxes.take_oldest(edit self, client: ClientId, limit: Limit) -> List<Item> {
   claim every item in result { (old self).is_waiting(client, item) }
-  claim if enough > 0 and most > 0 and (old self).has_any_for(client) { result.size > 0 }
-  claim result.size <= max(most, 0)
+  claim if (old self).has_any_for(client) { result.size > 0 }
+  claim is_within(result, limit)
   claim @lost_only_oldest(old self, client)
   claim @copies.size() == (old @copies).size() - result.size
   claim every payer: Name {
@@ -276,7 +302,7 @@ fn Outboxes.take_oldest(edit self, client: ClientId, enough: Int, most: Int) -> 
     @gained_under(old self, budget) == -result.count(item => item.budget() == budget)
   }
 
-  rows = @oldest(client, enough, most)
+  rows = @oldest(client, limit)
   for done, (key, _) in rows {
     invariant @copies.size() == (old @copies).size() - done
     invariant every payer: Name {
@@ -306,11 +332,11 @@ fn Outboxes.take_oldest(edit self, client: ClientId, enough: Int, most: Int) -> 
   taken
 }
 
-// The client's oldest items, up to `enough` weight or `most` of them.
-fn Outboxes.oldest(self, client: ClientId, enough: Int, most: Int) -> List<(CopyKey, Item)> {
+// The client's oldest items, up to the limit.
+fn Outboxes.oldest(self, client: ClientId, limit: Limit) -> List<(CopyKey, Item)> {
   claim every row in result { @is_at(client, row.0, row.1) }
-  claim if enough > 0 and most > 0 and @has_any_for(client) { result.size > 0 }
-  claim result.size <= max(most, 0)
+  claim if @has_any_for(client) { result.size > 0 }
+  claim is_within(result.map(row => row.1), limit)
 
   // They're in order, and none is skipped.
   claim every j in 0..result.size {
@@ -327,6 +353,9 @@ fn Outboxes.oldest(self, client: ClientId, enough: Int, most: Int) -> List<(Copy
 
   var rows = List<(CopyKey, Item)>(), weight = 0
   for row in @copies.all().under(key_of(client)) {
+    invariant weight == rows.map(taken => taken.1).sum(item => item.weight())
+    invariant weight >= 256 * rows.size
+    invariant is_within(rows.map(taken => taken.1), limit)
     invariant every taken in rows { @is_at(client, taken.0, taken.1) }
     invariant every taken in rows {
       every key: CopyKey {
@@ -342,7 +371,11 @@ fn Outboxes.oldest(self, client: ClientId, enough: Int, most: Int) -> List<(Copy
 
     prove is_for(row.key(), client)
     prove every taken in rows { taken.0.2 < row.key().2 }
-    if weight >= enough or rows.size >= most { break }
+    match limit {
+      :weight(enough) => if weight >= enough { break }
+      :count(most) => if rows.size >= most { break }
+    }
+
     weight += row.value().weight()
     rows.push((row.key(), row.value()))
   }
