@@ -358,9 +358,9 @@ pub fn hand_over(edit state: State, client: ClientId, pace: Pace) -> List<Item> 
   batch
 }
 
-// Takes a step in forgetting a client whose connection has ended, and returns whether that's now
-// done. Nobody pays for the copies that it never got. It's safe to repeat.
-pub fn leave(edit state: State, client: ClientId) -> Bool {
+// Takes a step in clearing up a departed client, and returns whether that's now done. Nobody pays
+// for the copies that it never got. It's safe to repeat. roster.stet has the stages before this.
+pub fn clear_up(edit state: State, client: ClientId) -> Bool {
   claim state.accounts.differ_only_in_holds((old state).accounts)
   claim every tenant: Name {
     state.accounts.held_by(tenant) <= (old state).accounts.held_by(tenant)

@@ -108,7 +108,7 @@ fn World.take_step(edit self, step: Step, serial: Int) {
     :deliver => @check_delivery(client)
     :reconnect => {
       @model.leave(client)
-      while not leave(edit @state, id_of(client)) {}
+      while not clear_up(edit @state, id_of(client)) {}
       @state.outboxes.open(id_of(client), slots: 2_000, memory: @memory)
     }
     :allow => {
@@ -285,7 +285,7 @@ test "a client that takes several steps to clear up gets no copies meanwhile" {
   for n in 0..each(0, 200) { state.subscriptions.add(client, pattern("{n}")) }
   for _ in 0..each(1, 3_000) { expect publish(edit state, "a", publication) == 1 }
 
-  while not leave(edit state, client) { expect publish(edit state, "a", publication) == 0 }
+  while not clear_up(edit state, client) { expect publish(edit state, "a", publication) == 0 }
   expect publish(edit state, "a", publication) == 0
   expect state.accounts.statement("a") == ["allowance 3000", "used 0", "held 0"]
 }

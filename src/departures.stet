@@ -1,5 +1,5 @@
-// The clients that have gone and have yet to be cleared up. That can take many steps each, so the
-// steps go to each tenant in turn, and a tenant's go to each of its clients in turn.
+// The clients that have departed and have yet to be cleared up. That can take many steps each, so
+// the steps go to each tenant in turn, and a tenant's go to each of its clients in turn.
 import ./names { ClientId, Name }
 
 // How many steps may be in the store's line at once.

@@ -36,13 +36,13 @@ claim never uses outboxes.Outboxes.push except [broker.publish]
 claim never uses outboxes.Outboxes.take_batch except [broker.hand_over]
 claim never uses accounts.Accounts.charge except [broker.hand_over]
 
-// Only a publish holds allowance, and only a departure drops copies or ends subscriptions unasked.
+// Only a publish holds allowance, and only clearing up drops copies or ends subscriptions unasked.
 claim never uses accounts.Accounts.hold except [broker.publish]
-claim never uses accounts.Accounts.release except [accounts.Accounts.charge, broker.leave]
-claim never uses outboxes.Outboxes.drop_batch except [broker.leave]
-claim never uses Subscriptions.remove_batch except [broker.leave]
-claim never uses broker.leave except [roster.clear_departures]
-claim never uses outboxes.Outboxes.hang_up except [roster.clear_departures]
+claim never uses accounts.Accounts.release except [accounts.Accounts.charge, broker.clear_up]
+claim never uses outboxes.Outboxes.drop_batch except [broker.clear_up]
+claim never uses Subscriptions.remove_batch except [broker.clear_up]
+claim never uses broker.clear_up except [roster.clear_departures]
+claim never uses outboxes.Outboxes.cut_off except [roster.clear_departures]
 
 // Tenants, allowances, periods and keys are changed only by the operator's commands.
 claim never uses accounts.Accounts.open except [operator.serve]
@@ -58,7 +58,7 @@ claim before operator.serve(_) inside talk.handle_connection {
 
 // A change of any kind, even one that isn't named below, is a client's, the operator's or a
 // departure. A client's checks its key first.
-claim never uses saved_state.Database.change except [state.change, roster.try_to_clear]
+claim never uses saved_state.Database.change except [state.change, roster.try_to_change]
 
 claim never uses state.change except [
   client.Session.change,
@@ -105,8 +105,8 @@ claim before Agreements.remove_export inside state.change { may_use_reserve() }
 claim before Agreements.remove_import inside state.change { may_use_reserve() }
 claim before Subscriptions.remove inside state.change { may_use_reserve() }
 claim before broker.hand_over inside state.change { may_use_reserve() }
-claim before broker.leave inside roster.try_to_clear { may_use_reserve() }
-claim before outboxes.Outboxes.hang_up inside roster.try_to_clear { may_use_reserve() }
+claim before broker.clear_up inside roster.try_to_change { may_use_reserve() }
+claim before outboxes.Outboxes.cut_off inside roster.try_to_change { may_use_reserve() }
 
 // The disk's reserve is left for withdrawals, so every hand-over is made where room is checked.
 claim never uses broker.hand_over except [client.Session.deliver]

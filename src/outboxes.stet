@@ -15,8 +15,9 @@ import ./pace { Pace }
 // drop than a small one.
 const copies_per_step = 1_024
 
-// Why an outbox gets no more copies. A slow client is sent those that it has, and then told.
-type CutOff = slow | hung_up
+// Why an outbox gets no more copies. A slow client is sent those that it has, and then told. One
+// that's gone has hung up or departed, as roster.stet explains.
+type CutOff = slow | gone
 
 data Outbox {
   next_serial: Int = 0,
@@ -46,7 +47,7 @@ pub fn Outboxes.new() -> Outboxes { Outboxes {} }
 fn key_of(client: ClientId) -> (Name, Int) { (client.tenant, client.number) }
 
 fn Outboxes.of(self, client: ClientId) -> Outbox {
-  @clients.get(key_of(client)) else panic("a client has an outbox until it leaves")
+  @clients.get(key_of(client)) else panic("a client has an outbox until it's cleared up")
 }
 
 // ## Terms for claims
@@ -167,8 +168,8 @@ pub fn Outboxes.open(edit self, client: ClientId, slots: Int, memory: Size = ass
   @backlogs.open(client.tenant, memory)
 }
 
-// No more copies are made for a client that has hung up. It's safe to repeat.
-pub fn Outboxes.hang_up(edit self, client: ClientId) {
+// No more copies are made for a client that has hung up or departed. It's safe to repeat.
+pub fn Outboxes.cut_off(edit self, client: ClientId) {
   claim not @takes_copies(client)
   claim identical(@copies, old @copies) and identical(@open_gaps, old @open_gaps)
   claim every other: ClientId {
@@ -177,7 +178,7 @@ pub fn Outboxes.hang_up(edit self, client: ClientId) {
 
   outbox = @clients.get(key_of(client)) else return
   if outbox.cut_off is none {
-    @clients.put(key_of(client), Outbox { ..outbox, cut_off: :hung_up })
+    @clients.put(key_of(client), Outbox { ..outbox, cut_off: :gone })
   }
 }
 
@@ -260,7 +261,7 @@ pub fn Outboxes.take_batch(edit self, client: ClientId, pace: Pace) -> List<Item
   @take_oldest(client, :weight(max(usual, large)))
 }
 
-// Cuts off a client that has gone, and removes and returns some of its copies. It's safe to repeat.
+// Cuts off a departed client, and removes and returns some of its copies. It's safe to repeat.
 pub fn Outboxes.drop_batch(edit self, client: ClientId) -> List<Item> {
   claim not @takes_copies(client)
   claim every other: ClientId { other == client or @keeps_runs(old self, other) }
@@ -274,7 +275,7 @@ pub fn Outboxes.drop_batch(edit self, client: ClientId) -> List<Item> {
   }
 
   if not @clients.has(key_of(client)) { return [] }
-  @hang_up(client)
+  @cut_off(client)
   @set_large_batch(client, 0)
   @open_gaps.forget_some(client)
   @take_oldest(client, :count(copies_per_step))

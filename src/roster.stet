@@ -1,5 +1,10 @@
-// Numbers the clients, and clears up after each one that has gone. Clearing up takes changes to the
-// store, which may fail, so a task of its own keeps trying until it's done.
+// Numbers the clients, and deals with each one that goes. That has these stages:
+// 1. It *hangs up*, which is to close at least its sending side. It may still be owed replies.
+// 2. It *departs*, when its connection's task ends. That may come without a hang-up being seen.
+// 3. After either of those it's *cut off*, as a slow client is, so no more copies are made for it.
+// 4. Once it has departed it's *cleared up*: its copies, gaps and subscriptions are dropped, in
+//    steps.
+// The last two take changes to the store, which may fail, so a task of their own keeps trying.
 import tasks
 import server/rules
 import ./broker
@@ -11,7 +16,7 @@ import ./state { database, State }
 const cut_offs_per_change = 1_000
 const retry_delay = 1s
 
-const client_left = tasks.Notify.new()
+const news_arrived = tasks.Notify.new()
 
 // A client that has hung up may still have requests to be answered. One that has departed hasn't.
 pub data News { hung_up: List<ClientId> = [], departed: List<ClientId> = [] }
@@ -28,7 +33,7 @@ pub fn Register.next_number(edit self) -> Int {
 
 pub fn Register.note_hang_up(edit self, client: ClientId) {
   @news.hung_up.push(client)
-  client_left.wake_all()
+  news_arrived.wake_all()
 }
 
 pub fn Register.note_departure(edit self, client: ClientId) {
@@ -51,7 +56,7 @@ pub fn arrive(tenant: Name) -> Presence {
 // toward a publish while it waits to be cleared up, and takes a few steps in clearing up.
 pub fn clear_departures() {
   var uncut = List<ClientId>(), pending = Departures()
-  while client_left.wait_until(
+  while news_arrived.wait_until(
     () => Roster.has_news() or uncut.size > 0 or not pending.is_empty()
   ) {
     news = Roster.take_news()
@@ -61,7 +66,10 @@ pub fn clear_departures() {
     round = pending.next_round()
     (_, outcomes) = tasks.all(
       () => cut_off(edit uncut),
-      () => tasks.map(round, client => try_to_clear((state) => broker.leave(edit state, client))),
+      () => tasks.map(
+        round,
+        client => try_to_change((state) => broker.clear_up(edit state, client)),
+      ),
     )
     for at, client in round {
       if outcomes[at] == true { pending.remove(client) }
@@ -76,14 +84,14 @@ pub fn clear_departures() {
 fn cut_off(edit clients: List<ClientId>) {
   while not clients.is_empty() {
     batch = clients.first_items(cut_offs_per_change)
-    _ = try_to_clear(state => for client in batch { state.outboxes.hang_up(client) }) else return
+    _ = try_to_change(state => for client in batch { state.outboxes.cut_off(client) }) else return
     clients.remove_range(0, batch.size)
   }
 }
 
 // Returns none if the change failed. It's isolated, so that being stopped for lack of memory is
 // just another failure, and no departure is forgotten.
-fn try_to_clear<T: Copy + Owned>(apply: pure fn(edit State) -> T) -> T? {
+fn try_to_change<T: Copy + Owned>(apply: pure fn(edit State) -> T) -> T? {
   tasks.isolated(() => database.change(rules.no_caller(), (state, tx) => {
     tx.allow_when_full()
     some(apply(edit state))
