@@ -269,7 +269,7 @@ fn Session.spend(self, time: Duration) {
 fn Session.in_line<T: Owned, E>(self, socket: net.ConnId, wait: fn() -> T fails E) -> T {
   tasks.cancel_when(wait, () => {
     if tasks.sleep(unwatched_wait) is :woke and Net.wait_for_close(socket) is :closed {
-      Roster.note_hang_up(@client)
+      Roster.note(:hung_up(@client))
     }
 
     _ = tasks.sleep(forever)

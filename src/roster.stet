@@ -18,11 +18,10 @@ const retry_delay = 1s
 
 const news_arrived = tasks.Notify.new()
 
-// A client that has hung up may still have requests to be answered. One that has departed hasn't.
-pub data News { hung_up: List<ClientId> = [], departed: List<ClientId> = [] }
+pub type News = hung_up(ClientId) | departed(ClientId)
 
-pub shared port Roster = Register { next_number, note_hang_up, note_departure, has_news, take_news }
-pub type Register { last_number: Int = 0, news: News = News {} }
+pub shared port Roster = Register { next_number, note, has_news, take_news }
+pub type Register { last_number: Int = 0, news: List<News> = [] }
 
 pub fn new() -> Register { Register {} }
 
@@ -31,56 +30,73 @@ pub fn Register.next_number(edit self) -> Int {
   @last_number
 }
 
-pub fn Register.note_hang_up(edit self, client: ClientId) {
-  @news.hung_up.push(client)
+pub fn Register.note(edit self, news: News) {
+  @news.push(news)
   news_arrived.wake_all()
 }
 
-pub fn Register.note_departure(edit self, client: ClientId) {
-  @note_hang_up(client)
-  @news.departed.push(client)
-}
+pub fn Register.has_news(self) -> Bool { not @news.is_empty() }
 
-pub fn Register.has_news(self) -> Bool { not @news.hung_up.is_empty() }
-
-pub fn Register.take_news(edit self) -> News { replace(edit @news, News {}) }
+pub fn Register.take_news(edit self) -> List<News> { replace(edit @news, []) }
 
 // A connection's task owns one of these. However that ends, even in a panic, the cleanup runs.
-pub unique type Presence { pub readonly client: ClientId } cleanup Roster.note_departure(client)
+pub unique type Presence { pub readonly client: ClientId } cleanup Roster.note(:departed(client))
 
 pub fn arrive(tenant: Name) -> Presence {
   Presence { client: ClientId { tenant, number: Roster.next_number() } }
 }
 
-// Runs until it's canceled. Each round cuts off every client that has hung up, so that none counts
-// toward a publish while it waits to be cleared up, and takes a few steps in clearing up.
+// ## Cutting off and clearing up
+
+// Runs until it's canceled.
 pub fn clear_departures() {
-  var uncut = List<ClientId>(), pending = Departures()
-  while news_arrived.wait_until(
-    () => Roster.has_news() or uncut.size > 0 or not pending.is_empty()
-  ) {
-    news = Roster.take_news()
-    uncut.extend(news.hung_up)
-    for client in news.departed { pending.add(client) }
+  var chores = Chores {}
+  while news_arrived.wait_until(() => Roster.has_news() or not chores.are_done()) {
+    for news in Roster.take_news() { chores.add(news) }
+    made_progress = chores.do_round()
 
-    round = pending.next_round()
-    (_, outcomes) = tasks.all(
-      () => cut_off(edit uncut),
-      () => tasks.map(
-        round,
-        client => try_to_change((state) => broker.clear_up(edit state, client)),
-      ),
-    )
-    for at, client in round {
-      if outcomes[at] == true { pending.remove(client) }
-    }
-
-    is_stuck = if round.is_empty() { uncut.size > 0 } else { outcomes.all(it => it is none) }
-    if tasks.sleep(if is_stuck { retry_delay } else { 0s }) is not :woke { return }
+    // While there are chores, the wait above returns at once. So a sleep of no time is what lets
+    // other tasks run between rounds, and it notices a cancel.
+    if tasks.sleep(if made_progress { 0s } else { retry_delay }) is not :woke { return }
   }
 }
 
-// Leaves in the list just the clients that it couldn't cut off.
+type Chores { to_cut_off: List<ClientId> = [], to_clear_up: Departures = Departures() }
+
+fn Chores.are_done(self) -> Bool { @to_cut_off.is_empty() and @to_clear_up.is_empty() }
+
+fn Chores.add(edit self, news: News) {
+  match news {
+    :hung_up(client) => @to_cut_off.push(client)
+    :departed(client) => {
+      @to_cut_off.push(client)
+      @to_clear_up.add(client)
+    }
+  }
+}
+
+// Cuts off all the clients that are due for it, so that none counts toward a publish while it waits
+// to be cleared up, and takes a few steps in clearing up. Returns false if every step failed or, in
+// a round that has none, if cutting off did.
+fn Chores.do_round(edit self) -> Bool {
+  clients = @to_clear_up.next_round()
+  (_, steps) = tasks.all(() => cut_off(edit @to_cut_off), () => tasks.map(clients, take_step))
+  for at, client in clients {
+    if steps[at] is :finished { @to_clear_up.remove(client) }
+  }
+
+  if steps.is_empty() { @to_cut_off.is_empty() } else { steps.any(step => step is not :failed) }
+}
+
+// How a step in clearing up a client ended.
+type Step = finished | more_to_do | failed
+
+fn take_step(client: ClientId) -> Step {
+  is_finished = try_to_change(state => broker.clear_up(edit state, client)) else return :failed
+  if is_finished { :finished } else { :more_to_do }
+}
+
+// Keeps in the list just the clients that it couldn't cut off.
 fn cut_off(edit clients: List<ClientId>) {
   while not clients.is_empty() {
     batch = clients.first_items(cut_offs_per_change)
