@@ -1,6 +1,5 @@
 // The connection of a client that has signed in to a tenant. Only its own task writes to its
 // socket, taking turns between the copies in its outbox and the replies to its requests.
-import net
 import tasks
 import server/listener
 import server/marks
@@ -17,18 +16,16 @@ import ./names { ClientId, Name }
 import ./pace { Pace }
 import ./refusal { Refusal }
 import ./requests { Publication, Request }
-import ./roster { Roster }
+import ./roster
 import ./state { change, database, State }
 import ./turns { max_run_time, Tickets }
+import ./wire
 
 const retry_delay = 1s
 const write_size = 64 << 10
 
 // How long a client whose key has ended gets to read what's been charged for, and its goodbye.
 const revocation_grace = 2s
-
-// How long a request may wait in line before the broker looks to see if its client has hung up.
-const unwatched_wait = 100ms
 
 // A run of publishes ends at this many, if it hasn't run out of time.
 const max_run_size = 100
@@ -163,15 +160,7 @@ fn Session.has_had_last_copy(self, state: State) -> Bool {
 fn send_copies(edit connection: listener.Connection, batch: [Item]) {
   var bytes = List<u8>()
   for item in batch {
-    match item {
-      :message(message, _) => {
-        bytes.extend("MSG {message.from} {message.topic_text} {message.payload.size}\n")
-        bytes.extend(message.payload)
-        bytes.push('\n')
-      }
-      :gap(from) => bytes.extend("GAP {from}\n")
-    }
-
+    wire.encode(item, edit bytes)
     if bytes.size >= write_size {
       connection.send(bytes)
       bytes.clear()
@@ -241,7 +230,7 @@ fn Session.respond(self, edit connection: listener.Connection, request: Request)
 type Lines = pure fn(State, Name) -> List<Text> fails Refusal
 
 fn Session.list(self, edit connection: listener.Connection, lines: Lines) {
-  listing = @in_line(connection.socket, () => {
+  listing = roster.watch_for_hang_up(@client, connection.socket, () => {
     listings.build(
       @client.tenant,
       time => @spend(time),
@@ -264,25 +253,16 @@ fn Session.spend(self, time: Duration) {
   }) catch _ {}
 }
 
-// Runs `wait`, which may take seconds, and doesn't read from the connection. If the client hangs up
-// meanwhile it stops counting as a subscriber. It may only have stopped sending, so it's answered.
-fn Session.in_line<T: Owned, E>(self, socket: net.ConnId, wait: fn() -> T fails E) -> T {
-  tasks.cancel_when(wait, () => {
-    if tasks.sleep(unwatched_wait) is :woke and Net.wait_for_close(socket) is :closed {
-      Roster.note(:hung_up(@client))
-    }
-
-    _ = tasks.sleep(forever)
-  })
-}
-
 // Makes a publish, along with those that have arrived right behind it, and returns their replies.
 // They share one change, or each would wait for the disk to charge for the one before.
 fn Session.publish_run(self, edit connection: listener.Connection, first: Publication) -> Text {
   following = requests.read_publications(connection.buffered(), max_run_size - 1)
   run = [first] + following.map(((publication, _)) => publication)
-  replies =
-    @in_line(connection.socket, () => turns.take_turn(@client.tenant, () => @try_to_publish(run)))
+  replies = roster.watch_for_hang_up(
+    @client,
+    connection.socket,
+    () => turns.take_turn(@client.tenant, () => @try_to_publish(run)),
+  )
   connection.skip(following[..replies.size - 1].sum(((_, size)) => size))
   replies.join("")
 }

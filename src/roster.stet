@@ -5,6 +5,7 @@
 // 4. Once it has departed it's *cleared up*: its copies, gaps and subscriptions are dropped, in
 //    steps.
 // The last two take changes to the store, which may fail, so a task of their own keeps trying.
+import net
 import tasks
 import server/rules
 import ./broker
@@ -15,6 +16,9 @@ import ./state { database, State }
 // A change has to be small to be made while memory is short.
 const cut_offs_per_change = 1_000
 const retry_delay = 1s
+
+// How long a request may wait in line before the broker looks to see if its client has hung up.
+const unwatched_wait = 100ms
 
 const news_arrived = tasks.Notify.new()
 
@@ -44,6 +48,23 @@ pub unique type Presence { pub readonly client: ClientId } cleanup Roster.note(:
 
 pub fn arrive(tenant: Name) -> Presence {
   Presence { client: ClientId { tenant, number: Roster.next_number() } }
+}
+
+// Runs `wait`, which may take seconds, and doesn't read from the connection. If the client hangs up
+// meanwhile it stops counting as a subscriber. It may only have stopped sending, so it's answered.
+pub fn watch_for_hang_up<T: Owned, E>(
+  client: ClientId,
+  socket: net.ConnId,
+  wait: fn() -> T fails E,
+) -> T {
+  tasks.cancel_when(wait, () => {
+    if tasks.sleep(unwatched_wait) is :woke and Net.wait_for_close(socket) is :closed {
+      Roster.note(:hung_up(client))
+    }
+
+    // Returning would cancel `wait`, and the answer with it. This is canceled when that ends.
+    _ = tasks.sleep(forever)
+  })
 }
 
 // ## Cutting off and clearing up

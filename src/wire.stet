@@ -1,5 +1,6 @@
-// The pieces that all requests and replies are made of.
+// The pieces that all requests and replies are made of, and how copies and gaps are written.
 import ./accounts { Count }
+import ./messages { Item }
 import ./names { Name }
 import ./refusal { Refusal }
 
@@ -20,4 +21,16 @@ pub fn listing(lines: [Text]) -> Text {
   var reply = "OK {lines.size}\n"
   for line in lines { reply.add("{line}\n") }
   reply
+}
+
+// Appends a copy's MSG, or a GAP.
+pub fn encode(item: Item, edit bytes: List<u8>) {
+  match item {
+    :message(message, _) => {
+      bytes.extend("MSG {message.from} {message.topic_text} {message.payload.size}\n")
+      bytes.extend(message.payload)
+      bytes.push('\n')
+    }
+    :gap(from) => bytes.extend("GAP {from}\n")
+  }
 }
