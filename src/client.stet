@@ -1,8 +1,7 @@
 // The connection of a client that has signed in to a tenant. Only its own task writes to its
-// socket, taking turns between the copies in its outbox and the replies to its requests.
+// socket, alternating between the copies in its outbox and the replies to its requests.
 import tasks
 import server/listener
-import server/marks
 import ./accounts { Budget }
 import ./agreements
 import ./broker
@@ -12,12 +11,13 @@ import ./keyring { Pass }
 import ./listings
 import ./memory
 import ./messages { Item }
-import ./names { ClientId, Name }
+import ./names { Name }
 import ./pace { Pace }
 import ./refusal { Refusal }
 import ./requests { Publication, Request }
 import ./roster
-import ./state { change, database, State }
+import ./sessions { Session }
+import ./state { database, State }
 import ./turns { max_run_time, Tickets }
 import ./wire
 
@@ -30,9 +30,6 @@ const revocation_grace = 2s
 // A run of publishes ends at this many, if it hasn't run out of time.
 const max_run_size = 100
 
-type Session { client: ClientId, pass: Pass }
-  claim @client.tenant == @pass.tenant
-
 pub fn serve(edit connection: listener.Connection, pass: Pass, slots: Int) {
   // A client is shown only its own tenant's agreements, budgets and usage.
   claim before agreements.Agreements.listed(_, tenant) { tenant == pass.tenant }
@@ -40,26 +37,26 @@ pub fn serve(edit connection: listener.Connection, pass: Pass, slots: Int) {
   claim before accounts.Accounts.statement(_, tenant) { tenant == pass.tenant }
 
   presence = roster.arrive(pass.tenant)
-  session = Session { client: presence.client, pass }
+  session = Session(presence.client, pass)
   memory_limit = memory.limit()
   session.change_with_reserve((state, client) => state.outboxes.open(client, slots, memory_limit))
   connection.idle_timeout = forever  // A client may only listen. TCP keepalive drops a dead one.
   connection.send("OK\n")
 
   // A client that doesn't read can keep its own task from noticing a revocation.
-  tasks.cancel_when(() => session.converse(edit connection), () => outlast_key(pass))
+  tasks.cancel_when(() => converse(session, edit connection), () => outlast_key(pass))
 }
 
-fn Session.converse(self, edit connection: listener.Connection) {
+fn converse(session: Session, edit connection: listener.Connection) {
   var pace = Pace()
   loop {
-    can_deliver = @deliver(edit connection, edit pace)
-    if @has_had_last_copy(database.state()) { fail Refusal.slow }
-    event = @wait(edit connection, can_deliver)
+    can_deliver = deliver(session, edit connection, edit pace)
+    if has_had_last_copy(session, database.state()) { fail Refusal.slow }
+    event = wait_for_work(session, edit connection, can_deliver)
 
     // No wait may come between this and an answer, or a client could stall there past a revocation.
-    @check_key(database.state())
-    if event is :input { @answer(edit connection) }
+    session.check_key(database.state())
+    if event is :input { answer(session, edit connection) }
   }
 }
 
@@ -73,43 +70,15 @@ fn outlast_key(pass: Pass) {
   _ = tasks.sleep(revocation_grace)
 }
 
-fn Session.check_key(self, state: State) {
-  if not state.keyring.is_current(@pass) { fail Refusal.revoked }
-}
-
-// What a change does, given the client whose key has just been checked.
-type ClientEdit<T> = pure fn(edit State, ClientId) -> T fails Refusal allowing marks.InTx
-
-// A change may wait its turn behind a revocation, so the key is checked inside it.
-fn Session.change<T: Copy + Owned>(self, apply: ClientEdit<T>) -> T {
-  claim if succeeds { keyring.Keyring.is_current(pass: @pass) returned true }
-
-  change((state, _) => {
-    @check_key(state)
-    apply(edit state, @client)
-  })
-}
-
-// For a change that has to work even when memory or disk is short: one that takes something away,
-// or the sign-in that has to come before that. A hand-over uses it for the sake of memory alone.
-fn Session.change_with_reserve<T: Copy + Owned>(self, apply: ClientEdit<T>) -> T {
-  claim if succeeds { keyring.Keyring.is_current(pass: @pass) returned true }
-
-  change((state, tx) => {
-    tx.allow_when_full()
-    @check_key(state)
-    apply(edit state, @client)
-  })
-}
-
 // Waits for a request, the end of the client's key, or the time to deliver.
-fn Session.wait(
-  self,
+fn wait_for_work(
+  session: Session,
   edit connection: listener.Connection,
   can_deliver: Bool,
 ) -> listener.InputWaitResult {
   news = database.watch(state => {
-    not state.keyring.is_current(@pass) or (can_deliver and state.outboxes.has_waiting(@client))
+    not state.keyring.is_current(session.pass)
+      or (can_deliver and state.outboxes.has_waiting(session.client))
   }) catch _ {
     fail listener.EndReason.aborted
   }
@@ -123,13 +92,13 @@ fn Session.wait(
 
 // Sends the next batch of copies, once the charge for them is on disk. Returns false if that can't
 // be saved just now, in which case they go on waiting.
-fn Session.deliver(self, edit connection: listener.Connection, edit pace: Pace) -> Bool {
+fn deliver(session: Session, edit connection: listener.Connection, edit pace: Pace) -> Bool {
   claim before Session.change_with_reserve { last headroom.has_room returned true }
   claim if succeeds and not result { Headroom.note_write(was_saved: false) called }
 
-  if not database.state().outboxes.has_waiting(@client) { return true }
-  if not headroom.has_room(() => @make_trial_write()) { return false }
-  batch = @change_with_reserve(
+  if not database.state().outboxes.has_waiting(session.client) { return true }
+  if not headroom.has_room(() => make_trial_write(session)) { return false }
+  batch = session.change_with_reserve(
     (state, client) => broker.hand_over(edit state, client, pace)
   ) catch Refusal(:unavailable) {
     Headroom.note_write(was_saved: false)  // A trial is cheaper to repeat than a large batch.
@@ -142,8 +111,8 @@ fn Session.deliver(self, edit connection: listener.Connection, edit pace: Pace) 
   true
 }
 
-fn Session.make_trial_write(self) -> Bool {
-  @change(
+fn make_trial_write(session: Session) -> Bool {
+  session.change(
     (state, client) => state.accounts.write_as_trial(client.tenant)
   ) catch Refusal(:unavailable) {
     return false
@@ -152,8 +121,8 @@ fn Session.make_trial_write(self) -> Bool {
   true
 }
 
-fn Session.has_had_last_copy(self, state: State) -> Bool {
-  state.outboxes.is_slow(@client) and not state.outboxes.has_waiting(@client)
+fn has_had_last_copy(session: Session, state: State) -> Bool {
+  state.outboxes.is_slow(session.client) and not state.outboxes.has_waiting(session.client)
 }
 
 // A batch can be megabytes, which other clients share until it's encoded, so that's done in pieces.
@@ -174,52 +143,58 @@ fn send_copies(edit connection: listener.Connection, batch: [Item]) {
 // ## Requests
 
 // Answers the next request, if all of it has arrived.
-fn Session.answer(self, edit connection: listener.Connection) {
+fn answer(session: Session, edit connection: listener.Connection) {
   frame = requests.read_frame(connection.buffered()) else return
   connection.skip(frame.size)
-  @respond(edit connection, frame.request) catch Refusal(refusal) {
+  respond(session, edit connection, frame.request) catch Refusal(refusal) {
     if refusal.ends_connection() { fail refusal }
     connection.send(refusal.reply())
   }
 }
 
-fn Session.respond(self, edit connection: listener.Connection, request: Request) {
+fn respond(session: Session, edit connection: listener.Connection, request: Request) {
   match request {
     :ping => {}
-    :subscribe(pattern) => @change((state, client) => state.subscriptions.add(client, pattern))
+    :subscribe(pattern) =>
+      session.change((state, client) => state.subscriptions.add(client, pattern))
     :unsubscribe(pattern) =>
-      @change_with_reserve((state, client) => state.subscriptions.remove(client, pattern))
+      session.change_with_reserve((state, client) => state.subscriptions.remove(client, pattern))
     :publish(publication) => {
-      replies = @publish_run(edit connection, publication)
+      replies = publish_run(session, edit connection, publication)
       return connection.send(replies)
     }
-    :add_export(to, pattern) => @change((state, client) => {
+    :add_export(to, pattern) => session.change((state, client) => {
       state.accounts.check_exists(to)
       state.agreements.add_export(client.tenant, to, pattern)
     })
-    :remove_export(to, pattern) => @change_with_reserve(
+    :remove_export(to, pattern) => session.change_with_reserve(
       (state, client) => state.agreements.remove_export(client.tenant, to, pattern)
     )
-    :add_import(from, renaming) => @change((state, client) => {
+    :add_import(from, renaming) => session.change((state, client) => {
       state.accounts.check_exists(from)
       state.agreements.add_import(client.tenant, from, renaming)
     })
-    :remove_import(from, renaming) => @change_with_reserve(
+    :remove_import(from, renaming) => session.change_with_reserve(
       (state, client) => state.agreements.remove_import(client.tenant, from, renaming)
     )
     :set_budget(kind, partner, wanted) => {
-      limit = @change((state, client) => {
+      limit = session.change((state, client) => {
         state.budgets.set(state.accounts, Budget { payer: client.tenant, kind, partner }, wanted)
       })
 
       return connection.send("OK {limit}\n")
     }
     :remove_cap(partner) =>
-      @change((state, client) => state.budgets.remove_cap(client.tenant, partner))
-    :budgets =>
-      return @list(edit connection, (state, tenant) => state.budgets.listed(state.accounts, tenant))
-    :agreements => return @list(edit connection, (state, tenant) => state.agreements.listed(tenant))
-    :usage => return @list(edit connection, (state, tenant) => state.accounts.statement(tenant))
+      session.change((state, client) => state.budgets.remove_cap(client.tenant, partner))
+    :budgets => return list(
+      session,
+      edit connection,
+      (state, tenant) => state.budgets.listed(state.accounts, tenant),
+    )
+    :agreements =>
+      return list(session, edit connection, (state, tenant) => state.agreements.listed(tenant))
+    :usage =>
+      return list(session, edit connection, (state, tenant) => state.accounts.statement(tenant))
     :invalid(refusal) => fail refusal
   }
 
@@ -229,15 +204,15 @@ fn Session.respond(self, edit connection: listener.Connection, request: Request)
 // The lines of one of a tenant's listings.
 type Lines = pure fn(State, Name) -> List<Text> fails Refusal
 
-fn Session.list(self, edit connection: listener.Connection, lines: Lines) {
-  listing = roster.watch_for_hang_up(@client, connection.socket, () => {
+fn list(session: Session, edit connection: listener.Connection, lines: Lines) {
+  listing = roster.watch_for_hang_up(session.client, connection.socket, () => {
     listings.build(
-      @client.tenant,
-      time => @spend(time),
+      session.client.tenant,
+      time => spend(session, time),
       () => {
         state = database.state()
-        @check_key(state)  // It may have ended while this was in line.
-        lines(state, @client.tenant)
+        session.check_key(state)  // It may have ended while this was in line.
+        lines(state, session.client.tenant)
       },
     )
   })
@@ -247,21 +222,21 @@ fn Session.list(self, edit connection: listener.Connection, lines: Lines) {
 
 // Counts a listing's time. A listing changes nothing, so it's given even if the store can't count
 // its time.
-fn Session.spend(self, time: Duration) {
-  turns.take_turn(@client.tenant, () => {
-    some(@change_with_reserve((state, client) => state.turns.spend(client.tenant, time)))
+fn spend(session: Session, time: Duration) {
+  turns.take_turn(session.client.tenant, () => {
+    some(session.change_with_reserve((state, client) => state.turns.spend(client.tenant, time)))
   }) catch _ {}
 }
 
 // Makes a publish, along with those that have arrived right behind it, and returns their replies.
 // They share one change, or each would wait for the disk to charge for the one before.
-fn Session.publish_run(self, edit connection: listener.Connection, first: Publication) -> Text {
+fn publish_run(session: Session, edit connection: listener.Connection, first: Publication) -> Text {
   following = requests.read_publications(connection.buffered(), max_run_size - 1)
   run = [first] + following.map(((publication, _)) => publication)
   replies = roster.watch_for_hang_up(
-    @client,
+    session.client,
     connection.socket,
-    () => turns.take_turn(@client.tenant, () => @try_to_publish(run)),
+    () => turns.take_turn(session.client.tenant, () => try_to_publish(session, run)),
   )
   connection.skip(following[..replies.size - 1].sum(((_, size)) => size))
   replies.join("")
@@ -269,10 +244,10 @@ fn Session.publish_run(self, edit connection: listener.Connection, first: Public
 
 // Returns the replies to as much of the run as there was time for, or none if the tenant had a
 // whole turn while this was in line.
-fn Session.try_to_publish(self, run: [Publication]) -> List<Text>? {
-  spent_earlier = database.state().turns.spent_by(@client.tenant)
-  (ticket, joined) = (Tickets.next(@client.tenant), Clock.monotonic())
-  @change((state, client) => {
+fn try_to_publish(session: Session, run: [Publication]) -> List<Text>? {
+  spent_earlier = database.state().turns.spent_by(session.client.tenant)
+  (ticket, joined) = (Tickets.next(session.client.tenant), Clock.monotonic())
+  session.change((state, client) => {
     started = Clock.monotonic()
     state.turns.check_in(client.tenant, ticket, spent_earlier, started - joined)
     if state.turns.is_over(client.tenant, spent_earlier) { return none }

@@ -24,6 +24,7 @@ import ./names { Name }
 import ./operator
 import ./outboxes
 import ./roster { Roster }
+import ./sessions
 import ./state { database }
 import ./subscriptions { Subscriptions }
 import ./talk
@@ -61,8 +62,8 @@ claim before operator.serve(_) inside talk.handle_connection {
 claim never uses saved_state.Database.change except [state.change, roster.try_to_change]
 
 claim never uses state.change except [
-  client.Session.change,
-  client.Session.change_with_reserve,
+  sessions.Session.change,
+  sessions.Session.change_with_reserve,
   operator.serve,
 ]
 
@@ -109,7 +110,7 @@ claim before broker.clear_up inside roster.try_to_change { may_use_reserve() }
 claim before outboxes.Outboxes.cut_off inside roster.try_to_change { may_use_reserve() }
 
 // The disk's reserve is left for withdrawals, so every hand-over is made where room is checked.
-claim never uses broker.hand_over except [client.Session.deliver]
+claim never uses broker.hand_over except [client.deliver]
 
 // A tenant's listing of any kind counts toward what that tenant has unread.
 claim never uses wire.listing except [listings.build, operator.serve]
