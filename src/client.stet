@@ -8,7 +8,6 @@ import ./broker
 import ./budgets
 import ./headroom { Headroom }
 import ./keyring { Pass }
-import ./listings
 import ./memory
 import ./messages { Item }
 import ./names { Name }
@@ -18,7 +17,7 @@ import ./requests { Publication, Request }
 import ./roster
 import ./sessions { Session }
 import ./state { database, State }
-import ./turns { max_run_time, Tickets }
+import ./turns
 import ./wire
 
 const retry_delay = 1s
@@ -206,26 +205,14 @@ type Lines = pure fn(State, Name) -> List<Text> fails Refusal
 
 fn list(session: Session, edit connection: listener.Connection, lines: Lines) {
   listing = roster.watch_for_hang_up(session.client, connection.socket, () => {
-    listings.build(
-      session.client.tenant,
-      time => spend(session, time),
-      () => {
-        state = database.state()
-        session.check_key(state)  // It may have ended while this was in line.
-        lines(state, session.client.tenant)
-      },
-    )
+    turns.list(session, () => {
+      state = database.state()
+      session.check_key(state)  // It may have ended while this was in line.
+      lines(state, session.client.tenant)
+    })
   })
 
   connection.send(listing.text)
-}
-
-// Counts a listing's time. A listing changes nothing, so it's given even if the store can't count
-// its time.
-fn spend(session: Session, time: Duration) {
-  turns.take_turn(session.client.tenant, () => {
-    some(session.change_with_reserve((state, client) => state.turns.spend(client.tenant, time)))
-  }) catch _ {}
 }
 
 // Makes a publish, along with those that have arrived right behind it, and returns their replies.
@@ -236,30 +223,10 @@ fn publish_run(session: Session, edit connection: listener.Connection, first: Pu
   replies = roster.watch_for_hang_up(
     session.client,
     connection.socket,
-    () => turns.take_turn(session.client.tenant, () => try_to_publish(session, run)),
+    () => turns.publish(session, run, reply_to_publish),
   )
   connection.skip(following[..replies.size - 1].sum(((_, size)) => size))
   replies.join("")
-}
-
-// Returns the replies to as much of the run as there was time for, or none if the tenant had a
-// whole turn while this was in line.
-fn try_to_publish(session: Session, run: [Publication]) -> List<Text>? {
-  spent_earlier = database.state().turns.spent_by(session.client.tenant)
-  (ticket, joined) = (Tickets.next(session.client.tenant), Clock.monotonic())
-  session.change((state, client) => {
-    started = Clock.monotonic()
-    state.turns.check_in(client.tenant, ticket, spent_earlier, started - joined)
-    if state.turns.is_over(client.tenant, spent_earlier) { return none }
-    var replies = List<Text>()
-    for publication in run {
-      replies.push(reply_to_publish(edit state, client.tenant, publication))
-      if Clock.monotonic() - started > max_run_time { break }
-    }
-
-    state.turns.spend(client.tenant, Clock.monotonic() - started)
-    some(replies)
-  })
 }
 
 fn reply_to_publish(edit state: State, from: Name, publication: Publication) -> Text {

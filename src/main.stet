@@ -112,8 +112,9 @@ claim before outboxes.Outboxes.cut_off inside roster.try_to_change { may_use_res
 // The disk's reserve is left for withdrawals, so every hand-over is made where room is checked.
 claim never uses broker.hand_over except [client.deliver]
 
-// A tenant's listing of any kind counts toward what that tenant has unread.
+// A tenant's listing of any kind counts toward what that tenant has unread, and takes its turn.
 claim never uses wire.listing except [listings.build, operator.serve]
+claim never uses listings.build except [turns.list]
 
 data Options is cli.Cli {
   listen: net.Address,  // where clients connect

@@ -1,3 +1,5 @@
+import sim
+
 test "a turn is 50 ms of a tenant's own time" {
   var turns = Turns()
   turns.spend("acme", 1h)
@@ -51,4 +53,41 @@ test "clients that missed a turn go before their own tenant's later ones, and ho
   ]
   expect tasks.map(clients, ((tenant, delay, misses)) => served_after(tenant, delay, misses))
     == [3.02s, 5.04s, 6.04s, 2.5s]
+}
+
+// What has happened, in order.
+shared port Events = Diary { note, all }
+type Diary { entries: List<Text> = [] }
+
+fn Diary.note(edit self, entry: Str) { @entries.push(entry) }
+
+fn Diary.all(self) -> Text { @entries.join(", ") }
+
+// Building takes no time in a test, so this sleeps in its place.
+fn ask(tenant: Name, time: Duration) {
+  one_at_a_time(
+    tenant,
+    spent => Events.note("{tenant} spent {spent}"),
+    () => {
+      _ = tasks.sleep(time)
+      Events.note(tenant)
+    },
+  )
+}
+
+test "a tenant's listings go one at a time, each after the last one's time is counted"
+    with Events = Diary {} {
+  sim.set_max_delay(0ms)
+  tenants: List<Name> = ["acme", "acme", "acme", "bolt"]
+  _ = tasks.map(tenants, tenant => ask(tenant, if tenant == "acme" { 5ms } else { 7ms }))
+  expect Events.all() == "acme, acme spent 5ms, bolt, acme, acme spent 5ms, acme"
+}
+
+test "a quick listing, or one after a pause, doesn't wait for the store, and its time counts later"
+    with Events = Diary {} {
+  sim.set_max_delay(0ms)
+  for _ in 0..2 { ask("acme", 1ms) }
+  _ = tasks.sleep(50ms)
+  for _ in 0..2 { ask("acme", 5ms) }
+  expect Events.all() == "acme, acme, acme, acme spent 7ms, acme"
 }
