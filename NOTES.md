@@ -43,11 +43,17 @@ None.
 - A connection has 10 seconds to sign in, and 30 to finish a request that it has begun. After that a client may be silent for good, and an operator for 10 minutes.
 - A connection that has ended stops counting toward publishes at once, before its copies are released. Tenants take turns at that release, and so do each one's departed clients.
 - A client that closes its sending side while its publish or listing is in line stops counting too, once that has waited a tenth of a second. It's still answered, and the copies that were already waiting for it stay held until then.
-- A publish's time counts toward its tenant's turn however it ends. The operator's listings take no turns, and have no limit.
+
+### Turns and batches
+- Processor time has turns of 50 ms, however many connections a tenant has, and no quota. A publish or a renewal is never split. A publish's time counts toward its tenant's turn however it ends, even if it's refused for lack of memory, and so does the time to build a listing.
+- A tenant's listings are built one at a time, in the order that its clients asked. After 2 ms of them with no pause, the next waits for everyone who's in line. The operator's listings take no turns, and have no limit.
+- A listing counts in full as unread until TCP has taken all of it, or its connection has ended.
+- A batch is less than the usual 256 KiB for a tenant with many connections in a small broker. A larger one is no more than its client has lately been reading in half a second, and a tenant's large batches come to about one more share at most.
+- The broker remembers each `GAP` until its client gets a copy from that publisher, or departs. That takes about 50 bytes, which no backlog counts.
 
 ### Shortages
 - While memory or disk is short, a request that adds to it gets `ERR unavailable`, and so may a `RENEW`, or any change to a cap or a cover. Signing in, `UNSUB`, `UNEXPORT`, `UNIMPORT`, `ALLOW` and `REVOKE` go on, for as long as the store's reserve lasts.
 - A full disk's reserve is shared by all withdrawals, and none of it is kept for the operator. Withdrawals from long lists of the longest terms use it up fastest, and the twentieth of those can be refused. Further ones get `ERR unavailable` until there's space.
 - While the disk is full, publishes are accepted. Their copies wait, held and uncharged, within the usual backlog limits, and go out in order once there's space. While only memory is short, deliveries go on.
+- Before each batch the broker looks at the disk's free space, and under 64 MiB it makes a trial write, which takes one more sync. A batch that's already in line as the disk fills still goes out. So can up to 1,000 more if the disk reports space that it won't give, as under some quotas. The reserve has room for about 11,000.
 - While the disk takes no writes at all, nothing that's saved can be withdrawn either.
-- At a shutdown, copies that are waiting are dropped, and cost nothing.

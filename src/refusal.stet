@@ -1,5 +1,5 @@
 // Why a request was refused. Nothing has changed, and the client is told the case's name: after
-// "BYE" if its connection then ends, and otherwise after "ERR".
+// "BYE" if its connection then ends, and otherwise after "ERR". README.md lists them for users.
 pub type Refusal =
   | unknown  // There's no such command for this client. The connection ends.
   | denied  // The sign-in failed. The connection ends.
