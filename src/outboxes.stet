@@ -306,10 +306,13 @@ fn Outboxes.take_oldest(edit self, client: ClientId, limit: Limit) -> List<Item>
   rows = @oldest(client, limit)
   for done, (key, _) in rows {
     invariant @copies.size() == (old @copies).size() - done
+
+    // Each payer's waiting copies go down by just those that are taken.
     invariant every payer: Name {
       @gained(old self, payer) == -rows[..done].count(row => row.1.is_paid_by(payer))
     }
 
+    // So do each budget's.
     invariant every budget: Budget {
       @gained_under(old self, budget) == -rows[..done].count(row => row.1.budget() == budget)
     }
